@@ -1,0 +1,34 @@
+// The calls that a portal sends, and the replies that it gets. Each is one line of JSON.
+import json { Json }
+
+pub const max_line_size = 64 << 10
+pub const max_courses = 20
+
+// The portal's own name for a search.
+pub type SearchId = Text where 1 <= it.size <= 128
+
+pub type Call = start(Start)
+pub Call is Json { tag = :member("call") }
+
+pub data Start { id: SearchId, courses: CourseCodes }
+pub type CourseCodes = List<Text> where 1 <= it.size <= max_courses
+
+pub type Reply = accepted(Accepted) | error(Refusal)
+pub Reply is Json { tag = :member("status") }
+
+pub data Accepted { id: SearchId }
+
+pub data Refusal { id: Text? = none, error: Reason, message: Text }
+pub type Reason = not_json | bad_call | unknown_course | busy
+
+// Fails with `:not_json` only if the line isn't a JSON object at all.
+pub fn parse_call(line: [u8]) -> Call fails Refusal {
+  object = json.parse_object(line)
+    else fail Refusal { error: :not_json, message: "a call is one JSON object on one line" }
+
+  json.decode_strict<Call>(line) catch e {
+    fail Refusal { id: object.at("id").as_text(), error: :bad_call, message: e.public_message() }
+  }
+}
+
+pub fn Reply.line(self) -> Text { json.encode(self) + "\n" }
