@@ -1,0 +1,134 @@
+// When and where a class meets, and the rule for when two meetings clash.
+import json { Json }
+
+pub type Day = mon | tue | wed | thu | fri | sat | sun
+pub Day is Json
+
+// ## Times of day
+
+// Minutes since midnight. It's written as "09:30", and "24:00" is the end of the day.
+pub data Time { minutes: Int where 0 <= it <= 24 * 60 }
+
+pub Time is Shown {
+  fn text(self) -> Text {
+    "{(@minutes / 60).zero_pad(2)}:{(@minutes % 60).zero_pad(2)}"
+  }
+}
+
+pub Time is FromText {
+  misfit = "must be a time from 00:00 to 24:00"
+
+  fn read(text: Str) -> Time? {
+    if text.size != 5 or text[2] != ':' { return none }
+    hour = try text[..2].parse_digits(10)
+    minute = try text[3..].parse_digits(10)
+    if hour > 24 or minute > 59 or (hour == 24 and minute > 0) { return none }
+    Time { minutes: Int(hour * 60 + minute) }
+  }
+}
+
+// ## Weeks
+
+pub const last_week = 53
+
+// A set of teaching weeks, in which bit n stands for week n. It's written as "1-6,8,10-13".
+pub data Weeks { bits: u64 }
+
+pub const every_week: Weeks = Weeks { bits: (1 << (last_week + 1)) - 2 }
+
+pub fn Weeks.has(self, week: Int) -> Bool { 0 <= week < 64 and ((@bits >> week) & 1) == 1 }
+
+pub fn Weeks.union(self, other: Weeks) -> Weeks { Weeks { bits: @bits | other.bits } }
+
+pub fn Weeks.has_any(self, other: Weeks) -> Bool {
+  claim result == any week in 0..64 { @has(week) and other.has(week) }
+
+  (@bits & other.bits) != 0
+}
+
+pub Weeks is Shown {
+  fn text(self) -> Text {
+    var runs = List<Text>(), first = 0
+    for week in 1..=last_week {
+      if not @has(week) { continue }
+      if not @has(week - 1) { first = week }
+      if not @has(week + 1) {
+        runs.push(if first == week { "{week}" } else { "{first}-{week}" })
+      }
+    }
+
+    runs.join(",")
+  }
+}
+
+pub Weeks is FromText {
+  misfit = "must list weeks from 1 to 53, as in 1-6,8"
+
+  fn read(text: Str) -> Weeks? {
+    var bits: u64 = 0
+    for run in text.split(',') {
+      (before, after) = run.cut('-')
+      first = try before.parse_digits(10)
+      last = try (after else before).parse_digits(10)
+      if not (1 <= first <= last <= last_week) { return none }
+      for week in first..=last { bits |= u64(1) << week }
+    }
+
+    Weeks { bits }
+  }
+}
+
+// ## Clashes
+
+// The same hours on one day of some weeks. It includes its start, but not its end.
+pub data Period { day: Day, start: Time, end: Time, weeks: Weeks } where start.minutes < end.minutes
+
+spec fn Period.is_during(self, minute: Int) -> Bool { @start.minutes <= minute < @end.minutes }
+
+pub fn Period.overlaps(self, other: Period) -> Bool {
+  claim result
+    == (@day == other.day
+      and any week in 0..64 { @weeks.has(week) and other.weeks.has(week) }
+      and any minute in 0..24 * 60 { @is_during(minute) and other.is_during(minute) })
+
+  share_hours = @start.minutes < other.end.minutes and other.start.minutes < @end.minutes
+  spec later_start = max(@start.minutes, other.start.minutes)
+  prove if share_hours { @is_during(later_start) and other.is_during(later_start) }
+  share_hours and @shares_a_date(other)
+}
+
+fn Period.shares_a_date(self, other: Period) -> Bool {
+  @day == other.day and @weeks.has_any(other.weeks)
+}
+
+pub const max_campuses = 64
+
+// A position in the catalog's list of campuses.
+pub type Campus = Int where 0 <= it < max_campuses
+
+pub data Meeting { period: Period, campus: Campus }
+
+// `minutes[from][to]` is how long the walk from one campus to another takes.
+pub data Walks { minutes: [[u16; max_campuses]; max_campuses] = [[0; max_campuses]; max_campuses] }
+
+// Returns true if nobody could attend both meetings in full.
+pub fn Walks.clash(self, a: Meeting, b: Meeting) -> Bool {
+  claim result == @clash(b, a)
+
+  // Meetings that are allowed together never put a student in two places at once.
+  claim if not result { not a.period.overlaps(b.period) }
+
+  // They clash exactly if, on some date, the walk from the earlier one is longer than the gap.
+  claim if a.period.start.minutes <= b.period.start.minutes {
+    result
+      == (a.period.day == b.period.day
+        and any week in 0..64 { a.period.weeks.has(week) and b.period.weeks.has(week) }
+        and @minutes[a.campus][b.campus] > b.period.start.minutes - a.period.end.minutes)
+  }
+
+  a.period.shares_a_date(b.period) and not @is_on_time(a, b) and not @is_on_time(b, a)
+}
+
+fn Walks.is_on_time(self, from: Meeting, to: Meeting) -> Bool {
+  from.period.end.minutes + @minutes[from.campus][to.campus] <= to.period.start.minutes
+}

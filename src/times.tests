@@ -1,0 +1,39 @@
+fn time(text: Str) -> Time { Time.read(text) else panic("not a time") }
+fn weeks(text: Str) -> Weeks { Weeks.read(text) else panic("not a list of weeks") }
+
+fn meeting(day: Day, start: Str, end: Str, held: Str = "1-12", campus: Campus = 0) -> Meeting {
+  period = Period { day, start: time(start), end: time(end), weeks: weeks(held) }
+  Meeting { period, campus }
+}
+
+expect time("09:30").minutes == 570 and time("24:00").minutes == 1440
+expect Time.read(each("", "9:30", "24:01", "25:00", "09:60", "09-30", "+9:30", "é:30")) is none
+
+test "a time reads back" (written: Time) { expect time("{written}") == written }
+
+expect "{weeks("8,1-3,4,53,2")}" == "1-4,8,53"
+expect "{every_week}" == "1-53"
+expect Weeks.read(each("", "0", "54", "3-2", "1,", "1-", "1-2-3", "99999999999999999999")) is none
+
+test "weeks read back" (bits: u64) {
+  written = Weeks { bits: (bits | 1 << 7) & every_week.bits }
+  expect weeks("{written}") == written
+}
+
+test "meetings clash only in a week and on a day that they share" {
+  walks = Walks {}
+  lecture = meeting(:mon, "09:00", "10:00", "1,3,5")
+  expect walks.clash(lecture, meeting(:mon, "09:59", "11:00", "5-9"))
+  expect not walks.clash(lecture, meeting(:mon, "10:00", "11:00"))
+  expect not walks.clash(lecture, meeting(:mon, "09:00", "10:00", "2,4,6"))
+  expect not walks.clash(lecture, meeting(:tue, "09:00", "10:00"))
+}
+
+test "the gap between campuses has to cover the walk" {
+  var walks = Walks {}
+  walks.minutes[0][1] = 20
+  lecture = meeting(:mon, "09:00", "10:00")
+  expect walks.clash(lecture, meeting(:mon, "10:19", "11:00", campus: 1))
+  expect not walks.clash(lecture, meeting(:mon, "10:20", "11:00", campus: 1))
+  expect not walks.clash(lecture, meeting(:mon, "10:00", "11:00", "13", campus: 1))
+}
