@@ -1,13 +1,178 @@
-// The term's courses.
-import json { Json }
+// The term's courses, with each class's sections grouped by when and where they meet.
+import bitset { BitSet }
+import ./listing { Listing, Name }
+import ./times { Campus, Meeting, Period, Walks, max_campuses }
 
-pub data Listing is Json { courses: List<Course> }
-pub data Course is Json { code: Text }
+// `lectures` has the positions of the course's lecture sections that this one can be taken with.
+// A lecture section has just its own.
+pub data Section { id: Text, lectures: BitSet }
 
-pub type Catalog { courses: Map<Text, Course> }
+// All of a class's sections that have the same meetings. `lectures` is the union of theirs.
+pub data Slot { meetings: List<Meeting>, sections: List<Section>, lectures: BitSet }
 
-pub fn Catalog.of(listing: Listing) -> Catalog {
-  Catalog { courses: Map.of(listing.courses, course => (course.code, course)) }
+pub data Class { name: Text, slots: List<Slot> }
+pub data Course { code: Text, classes: List<Frozen<Class>> }
+
+pub type Catalog {
+  pub readonly campuses: List<Name>,
+  pub readonly walks: Frozen<Walks>,
+  courses: Map<Text, Course>,
 }
 
-pub fn Catalog.course(self, code: Str) -> Course? { @courses.get(code) }
+pub data Invalid { reason: Text }
+
+pub fn Catalog.course(self, code: Str) -> read Course? { @courses.get(code) }
+
+pub fn Catalog.of(listed: Listing) -> Catalog fails Invalid {
+  walks = read_walks(listed)
+  check_unique("course", listed.courses.map(course => course.code))
+  var courses = Map<Text, Course>()
+  for course in listed.courses {
+    courses[course.code] = inside(course.code, () => read_course(listed, walks, course))
+  }
+
+  Catalog { campuses: listed.campuses, walks: Frozen.of(walks), courses }
+}
+
+fn invalid(reason: Str) -> never { fail Invalid { reason } }
+
+// Says where in the file a failure of `read_part` happened.
+fn inside<T>(place: Str, read_part: fn() -> T fails Invalid) -> T {
+  read_part() catch e { invalid("{place}: {e.reason}") }
+}
+
+fn check_unique(kind: Str, names: [Name]) {
+  var seen = Set<Text>()
+  for name in names {
+    if not seen.add(name) { invalid("{kind} {name} is listed twice") }
+  }
+}
+
+// ## Campuses
+
+fn find_campus(listed: Listing, name: Name) -> Campus {
+  listed.campuses.find(name) else invalid("there's no campus {name}")
+}
+
+// Every pair of campuses needs a walk, since taking a missing one as 0 would make students late.
+fn read_walks(listed: Listing) -> Walks {
+  if listed.campuses.size > max_campuses { invalid("there are over {max_campuses} campuses") }
+  check_unique("campus", listed.campuses)
+
+  var walks = Walks {}, pairs = Set<(Int, Int)>()
+  for walk in listed.walks {
+    a = find_campus(listed, walk.between[0])
+    b = find_campus(listed, walk.between[1])
+    if a == b {
+      invalid("a walk from {walk.between[0]} has to go to another campus")
+    }
+
+    if not pairs.add((min(a, b), max(a, b))) {
+      invalid("the walk between {walk.between[0]} and {walk.between[1]} is listed twice")
+    }
+
+    walks.minutes[a][b] = walk.minutes
+    walks.minutes[b][a] = walk.minutes
+  }
+
+  for b, name in listed.campuses {
+    for a in 0..b {
+      if not pairs.has((a, b)) {
+        invalid("there's no walk between {listed.campuses[a]} and {name}")
+      }
+    }
+  }
+
+  walks
+}
+
+// ## Courses
+
+fn read_course(listed: Listing, walks: Walks, course: listing.Course) -> Course {
+  lecture = course.classes.first() else invalid("it has no classes")
+  check_unique("class", course.classes.map(class => class.name))
+
+  var classes = List<Frozen<Class>>()
+  for index, class in course.classes {
+    slots = inside(class.name, () => {
+      read_slots(listed, walks, class.sections, lecture.sections, is_lecture: index == 0)
+    })
+
+    classes.push(Frozen.of(Class { name: class.name, slots }))
+  }
+
+  Course { code: course.code, classes }
+}
+
+fn read_slots(
+  listed: Listing,
+  walks: Walks,
+  sections: [listing.Section],
+  lectures: [listing.Section],
+  is_lecture: Bool,
+) -> List<Slot> {
+  if sections.is_empty() { invalid("it has no sections") }
+  check_unique("section", sections.map(section => section.id))
+
+  var slots = Map<List<Meeting>, Slot>()
+  for section in sections {
+    meetings = inside(section.id, () => read_meetings(listed, walks, section.meetings))
+    permitted = inside(section.id, () => permitted_lectures(section, lectures, is_lecture))
+    edit slot = slots.get_or_insert(meetings, Slot { meetings, sections: [], lectures: BitSet() })
+    slot.lectures.add_all(permitted)
+    slot.sections.push(Section { id: section.id, lectures: permitted })
+  }
+
+  slots.values()
+}
+
+fn permitted_lectures(
+  section: listing.Section,
+  lectures: [listing.Section],
+  is_lecture: Bool,
+) -> BitSet {
+  if is_lecture and section.lectures is not none { invalid("a lecture can't list lectures") }
+  ids: List<Name> = if is_lecture {
+    [section.id]
+  } else {
+    section.lectures else return BitSet().complement(lectures.size)
+  }
+
+  if ids.is_empty() { invalid("it's permitted with no lecture") }
+  BitSet.of(ids.map(id => {
+    lectures.find_where(lecture => lecture.id == id) else invalid("there's no lecture {id}")
+  }))
+}
+
+// Returns a section's meetings in one standard form, so that sections with identical times are
+// equal however the registrar ordered their meetings or divided their weeks.
+fn read_meetings(listed: Listing, walks: Walks, written: [listing.Meeting]) -> List<Meeting> {
+  var meetings = List<Meeting>()
+  for each in written {
+    meeting = read_meeting(listed, each)
+    if meetings.any(earlier => walks.clash(earlier, meeting)) {
+      invalid("its meeting on {each.day.name} at {each.start} clashes with another of its own")
+    }
+
+    if meetings.find_where(earlier => weekly_key(earlier) == weekly_key(meeting)) is some(at) {
+      meetings[at].period.weeks = meetings[at].period.weeks.union(meeting.period.weeks)
+    } else {
+      meetings.push(meeting)
+    }
+  }
+
+  meetings.sorted_by(meeting => weekly_key(meeting))
+}
+
+fn read_meeting(listed: Listing, written: listing.Meeting) -> Meeting {
+  listing.Meeting { day, start, end, campus, weeks } = written
+  if end.minutes <= start.minutes { invalid("its meeting at {start} has to end after it starts") }
+  period = Period { day, start, end, weeks: weeks else listed.weeks }
+  Meeting { period, campus: find_campus(listed, campus) }
+}
+
+// Everything about a meeting but its weeks.
+fn weekly_key(meeting: Meeting) -> (Int, Int, Int, Int) {
+  period = meeting.period
+  (Int(period.day), period.start.minutes, period.end.minutes, meeting.campus)
+}

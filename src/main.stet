@@ -6,8 +6,10 @@ import cli
 import net
 import settings
 import tasks
+import server/config
 import server/listener
 import ./catalog { Catalog }
+import ./listing { Listing }
 import ./talk
 
 data Options is cli.Cli {
@@ -18,7 +20,10 @@ data Options is cli.Cli {
 // The exit code is 2 for a bad option or catalog, and 1 for any other failure.
 fn main() {
   Options { listen: address, catalog: file } = cli.read<Options>("schedules")
-  offered = Catalog.of(settings.json_file<catalog.Listing>(file.path()))
+  offered = Catalog.of(settings.json_file<Listing>(file.path())) catch catalog.Invalid(e) {
+    fail config.exit_error(2, "the catalog is invalid: {e.reason}")
+  }
+
   has_listened = listener.serve(
     address.host,
     address.port,

@@ -1,14 +1,17 @@
 // These tests run the real main on a simulated network and clock.
 import json
 import server/scenarios { checkpoint, send_sigterm, write_bytes }
+import ./samples { course, section, term }
 
-const small_catalog = `{"courses":[{"code":"CS101"}]}`
+fn small_catalog() -> Listing {
+  term([course("CS101", [[section("L1", ["mon 09:00 10:00 north"])]])])
+}
 
-fn with_server(listing: Str, scenario: fn()) {
+fn with_server(listed: Listing, scenario: fn()) {
   scenarios.run(
     main,
     settings: ["--listen", "127.0.0.1:8090", "--catalog", "catalog.json"],
-    files: [("catalog.json", listing)],
+    files: [("catalog.json", json.encode(listed))],
     scenario,
   )
 }
@@ -25,7 +28,7 @@ fn outcome(reply: Str) -> Text {
 }
 
 test "a refused call names its search, and leaves the connection open" with scenarios {
-  with_server(small_catalog, () => {
+  with_server(small_catalog(), () => {
     expect call("portal", `{"call":"start","id":"ann","courses":["CS999"]}`)
       == `{"status":"error","id":"ann","error":"unknown_course","message":"there's no course CS999"}`
 
@@ -43,7 +46,7 @@ test "a refused call names its search, and leaves the connection open" with scen
 }
 
 test "a line that isn't JSON closes the connection" with scenarios {
-  with_server(small_catalog, () => {
+  with_server(small_catalog(), () => {
     reply = write_bytes("portal", "hello\n", 1s)
     expect outcome(reply.bytes().utf8_lossy()) == "not_json"
     expect reply.is_closed()
@@ -51,7 +54,7 @@ test "a line that isn't JSON closes the connection" with scenarios {
 }
 
 test "a shutdown doesn't wait for an idle portal" with scenarios {
-  with_server(small_catalog, () => {
+  with_server(small_catalog(), () => {
     _ = call("portal", `{"call":"start","id":"ann","courses":["CS101"]}`)
     since = checkpoint()
     send_sigterm()

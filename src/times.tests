@@ -1,5 +1,4 @@
-fn time(text: Str) -> Time { Time.read(text) else panic("not a time") }
-fn weeks(text: Str) -> Weeks { Weeks.read(text) else panic("not a list of weeks") }
+import ./samples { time, weeks }
 
 fn meeting(day: Day, start: Str, end: Str, held: Str = "1-12", campus: Campus = 0) -> Meeting {
   period = Period { day, start: time(start), end: time(end), weeks: weeks(held) }
