@@ -1,6 +1,8 @@
-// Short ways to write a catalog in a test.
+// Short ways to write a catalog and a problem in a test.
+import ./catalog { Catalog }
 import ./listing { Class, Course, Listing, Meeting, Name, Section, Walk }
-import ./times { Day, Time, Weeks }
+import ./problem { Problem, Restriction }
+import ./times { Day, Period, Time, Weeks }
 
 pub fn time(text: Str) -> Time { Time.read(text) else panic("not a time") }
 pub fn weeks(text: Str) -> Weeks { Weeks.read(text) else panic("not a list of weeks") }
@@ -38,4 +40,30 @@ pub fn term(take courses: List<Course>) -> Listing {
     walks: [Walk { between: ["north", "city"], minutes: 20 }],
     courses,
   }
+}
+
+// A course with one class, which has a section at each of these hours of the day.
+pub fn hourly(code: Str, day: Str, hours: [Int]) -> Course {
+  course(code, [
+    hours.map(hour => {
+      section("H{hour}", ["{day} {hour.zero_pad(2)}:00 {(hour + 1).zero_pad(2)}:00 north"])
+    }),
+  ])
+}
+
+// `count` courses that compete for one hour too few. No search is quick to see that they can't fit.
+pub fn crowded(count: Size) -> List<Course> {
+  List.filled_by(count, i => hourly("CROWD{i}", "sun", List.filled_by(count - 1, hour => hour)))
+}
+
+// A student who wants every course in the listing.
+pub fn wanting_all(listed: Listing, restrictions: [Restriction] = []) -> Frozen<Problem> {
+  offered = Catalog.of(listed)
+  courses = listed.courses.map(each => copy (offered.course(each.code) else panic("no course")))
+  Frozen.of(Problem.of(courses, restrictions, offered.walks))
+}
+
+pub fn unavailable(name: Str, day: Day, start: Str, end: Str) -> Restriction {
+  period = Period { day, start: time(start), end: time(end), weeks: times.every_week }
+  Restriction { name, periods: [period] }
 }

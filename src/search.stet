@@ -1,0 +1,66 @@
+// A backtracking search for timetables, which can be paused after any step.
+//
+// All of its state is a stack of branches that share no timetable. A step splits the top one in
+// two, by whether some class takes some slot.
+import ./branch { Branch }
+import ./problem { Item, Picks, Problem }
+
+pub type Search {
+  pub readonly problem: Frozen<Problem>,
+  pub readonly items: List<Item>,
+  pub readonly dead_ends: List<Size>,  // for each class, how many it has had a part in
+  branches: List<Branch>,
+}
+
+// Starts a search for the timetables that fit `items`, which are some or all of the problem's.
+pub fn Search.new(take problem: Frozen<Problem>, take items: List<Item>) -> Search {
+  root = Branch.root(problem.value, items)
+  var dead_ends = List<Size>.filled(problem.classes.size, 0), branches = List<Branch>()
+  if root.stuck_class() is some(stuck) { dead_ends[stuck] += 1 } else { branches.push(root) }
+  Search { problem, items, dead_ends, branches }
+}
+
+pub fn Search.is_finished(self) -> Bool { @branches.is_empty() }
+
+// Takes one step, and returns a timetable if that step found one.
+pub fn Search.step(edit self) -> Picks? {
+  var branch = try @branches.pop()
+  class = next_class(branch, @dead_ends) else return branch.picks()
+  :open(options) = branch.choices[class] else panic("the next class is open")
+  slot = options[0]
+
+  rest = options.filter(option => option != slot)
+  if not rest.is_empty() {
+    var later = branch
+    later.choices[class] = :open(rest)
+    @branches.push(later)
+  }
+
+  branch.settle(@problem.value, class, slot)
+  if branch.stuck_class() is some(stuck) {
+    @dead_ends[class] += 1
+    @dead_ends[stuck] += 1
+  } else {
+    @branches.push(branch)
+  }
+
+  none
+}
+
+// Returns the open class to settle next: a forced one, or else the one with the fewest slots for
+// each dead end that it has had a part in. That moves the search to the classes that are in
+// trouble. Otherwise it would meet the same conflict again for every arrangement of the others.
+fn next_class(branch: Branch, dead_ends: [Size]) -> Size? {
+  var best: Size? = none, best_score = 0.0
+  for class, choice in branch.choices {
+    :open(options) = choice else continue
+    if options.size == 1 { return class }
+    score = F64(options.size) / F64(dead_ends[class] + 1)
+    if best is none or score < best_score {
+      best = class
+      best_score = score
+    }
+  }
+
+  best
+}
