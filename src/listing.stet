@@ -23,4 +23,4 @@ pub data Section {
   lectures: List<Name>? = none,  // the lecture sections that it's permitted with, or none for all
 }
 
-pub data Meeting { day: Day, start: Time, end: Time, campus: Name, weeks: Weeks? = none }
+pub data Meeting is Json { day: Day, start: Time, end: Time, campus: Name, weeks: Weeks? = none }

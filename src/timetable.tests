@@ -1,0 +1,49 @@
+import random
+import ./model
+import ./listing { Listing }
+import ./samples { course, section, term, wanting_all }
+import ./search { Search }
+
+fn all_timetables(listed: Listing) -> List<Timetable> {
+  wanted = wanting_all(listed)
+  var finder = Search(wanted, wanted.items()), found = List<Timetable>()
+  while not finder.is_finished() {
+    if finder.step() is some(picks) { found.push(describe(wanted.value, listed.campuses, picks)) }
+  }
+
+  found
+}
+
+test "sections at identical times make one timetable, even if they permit different labs" {
+  monday = ["mon 09:00 10:00 north"]
+  friday = ["fri 14:00 16:00 city 2,4"]
+  lectures = ["L1", "L2", "L3", "L4"].map(id => section(id, monday))
+  labs = [section("A", friday, ["L1", "L3"]), section("B", friday, ["L1", "L2", "L3"])]
+  [[entry]] = all_timetables(term([course("CS101", [lectures, labs])])) else panic("not just one")
+
+  expect json.encode(entry.sections)
+    == `[{"lecture":["L1","L3"],"lab":["A","B"]},{"lecture":["L2"],"lab":["B"]}]`
+  expect json.encode(entry.meetings.get("lab"))
+    == `[{"day":"fri","start":"14:00","end":"16:00","campus":"city","weeks":"2,4"}]`
+}
+
+test "the timetables offer each enrollment that the model allows, once" {
+  var impossible = 0, grouped = 0
+  for seed in 0..1500 {
+    var rng = random.new(seed)
+    listed = model.random_term(edit rng)
+    found = all_timetables(listed)
+    expected = model.enrollments(listed, listed.courses, [])
+    expect model.offered(found) == expected
+
+    // No two even look alike.
+    looks = found.map(each => json.encode(each.map(entry => entry.meetings)))
+    expect Set.of(looks).size == found.size
+
+    if found.is_empty() { impossible += 1 }
+    if found.size < expected.size { grouped += 1 }
+  }
+
+  // The random terms have to reach both kinds of case.
+  expect impossible > 300 and grouped > 300
+}
