@@ -1,10 +1,14 @@
 // These tests run the real main on a simulated network and clock.
 import json
+import tasks
 import server/scenarios { checkpoint, send_sigterm, write_bytes }
-import ./samples { course, section, term }
+import ./samples { course, crowded, hourly, section, term }
 
 fn small_catalog() -> Listing {
-  term([course("CS101", [[section("L1", ["mon 09:00 10:00 north"])]])])
+  term([
+    course("CS101", [[section("L1", ["mon 09:00 10:00 north"])]]),
+    hourly("ART", "tue", [9, 10, 11]),
+  ])
 }
 
 fn with_server(listed: Listing, scenario: fn()) {
@@ -27,6 +31,66 @@ fn outcome(reply: Str) -> Text {
   parsed.at("error").opt_text() else parsed.at("status").text()
 }
 
+// Returns a reply's outcome, and then the first section of each of its timetables.
+fn summary(reply: Str) -> Text {
+  found = json.parse(reply).at("timetables").opt_list(f: each => {
+    each.item(0).at("sections").item(0).at("lecture").item(0).text()
+  })
+
+  ([outcome(reply)] + (found else [])).join(" ")
+}
+
+test "a timetable gives each class's meetings and sections" with scenarios {
+  with_server(small_catalog(), () => {
+    meeting = `{"day":"mon","start":"09:00","end":"10:00","campus":"north","weeks":"1-12"}`
+    expect call("portal", `{"call":"start","id":"ann","courses":["CS101","CS101"]}`)
+      == `{"status":"done","id":"ann","timetables":[[{"course":"CS101","meetings":{"lecture":[`
+        + meeting
+        + `]},"sections":[{"lecture":["L1"]}]}]]}`
+  })
+}
+
+test "each search on a connection continues from where it paused" with scenarios {
+  with_server(small_catalog(), () => {
+    for (line, expected) in [
+      (`{"call":"start","id":"ann","courses":["ART"],"count":1}`, "more H9"),
+      (`{"call":"start","id":"bob","courses":["ART"],"count":2}`, "more H9 H10"),
+      (`{"call":"start","id":"ann","courses":["CS101"]}`, "id_in_use"),
+      (`{"call":"more","id":"ann","count":0}`, "bad_call"),
+      (`{"call":"more","id":"ann"}`, "done H10 H11"),
+      (`{"call":"more","id":"ann"}`, "unknown_search"),
+      (`{"call":"close","id":"bob"}`, "closed"),
+      (`{"call":"close","id":"bob"}`, "closed"),
+      (`{"call":"more","id":"bob"}`, "unknown_search"),
+      (`{"call":"start","id":"bob","courses":["ART"]}`, "done H9 H10 H11"),
+    ] {
+      expect summary(call("portal", line)) == expected
+    }
+  })
+}
+
+test "portals that use the same id at the same time have separate searches" with scenarios {
+  with_server(small_catalog(), () => {
+    streams = simulate(only: [], () => tasks.map_index(3, i => {
+      first = call("portal-{i}", `{"call":"start","id":"ann","courses":["ART"],"count":1}`)
+      rest = call("portal-{i}", `{"call":"more","id":"ann"}`)
+      "{summary(first)}, {summary(rest)}"
+    }))
+
+    expect streams.all(stream => stream == "more H9, done H10 H11")
+  })
+}
+
+test "a hard search is paused, so the call behind it is answered" with scenarios {
+  with_server(term(crowded(20)), () => {
+    codes = json.encode(crowded(20).map(each => copy each.code))
+    hard = `{"call":"start","id":"ann","courses":` + codes + "}"
+    easy = `{"call":"start","id":"bob","courses":["CROWD0"],"count":1}`
+    replies = call("portal", "{hard}\n{easy}")
+    expect replies.lines().map(reply => summary(reply)) == ["searching", "more H0"]
+  })
+}
+
 test "a refused call names its search, and leaves the connection open" with scenarios {
   with_server(small_catalog(), () => {
     expect call("portal", `{"call":"start","id":"ann","courses":["CS999"]}`)
@@ -41,7 +105,7 @@ test "a refused call names its search, and leaves the connection open" with scen
     }
 
     expect outcome(call("portal", "x".repeat(70_000))) == "bad_call"
-    expect outcome(call("portal", `{"call":"start","id":"ann","courses":["CS101"]}`)) == "accepted"
+    expect outcome(call("portal", `{"call":"start","id":"ann","courses":["CS101"]}`)) == "done"
   })
 }
 

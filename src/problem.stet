@@ -15,6 +15,7 @@ pub data Problem {
   classes: List<Required>,
   restrictions: List<Restriction>,
   walks: Frozen<Walks>,
+  most_meetings: Size,  // in any one slot
 }
 
 // For each of a problem's classes, the position of its slot. It's none if the class's course is
@@ -26,12 +27,21 @@ pub fn Problem.of(
   take restrictions: List<Restriction>,
   take walks: Frozen<Walks>,
 ) -> Problem {
-  var classes = List<Required>()
+  var classes = List<Required>(), most_meetings: Size = 0
   for index, course in courses {
-    for class in course.classes { classes.push(Required { course: index, class }) }
+    for class in course.classes {
+      classes.push(Required { course: index, class })
+      for slot in class.slots { most_meetings = max(most_meetings, slot.meetings.size) }
+    }
   }
 
-  Problem { courses: courses.map(course => course.code), classes, restrictions, walks }
+  Problem {
+    courses: courses.map(course => course.code),
+    classes,
+    restrictions,
+    walks,
+    most_meetings,
+  }
 }
 
 pub fn Problem.items(self) -> List<Item> {

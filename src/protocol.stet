@@ -1,5 +1,6 @@
 // The calls that a portal sends, and the replies that it gets. Each is one line of JSON.
 import json { Json }
+import ./timetable { Timetable }
 
 pub const max_line_size = 64 << 10
 pub const max_courses = 20
@@ -7,19 +8,26 @@ pub const max_courses = 20
 // The portal's own name for a search.
 pub type SearchId = Text where 1 <= it.size <= 128
 
-pub type Call = start(Start)
+pub type Call = start(Start) | more(More) | close(Close)
 pub Call is Json { tag = :member("call") }
 
-pub data Start { id: SearchId, courses: CourseCodes }
+pub data Start { id: SearchId, courses: CourseCodes, count: Count = default_count }
+pub data More { id: SearchId, count: Count = default_count }
+pub data Close { id: SearchId }
+
 pub type CourseCodes = List<Text> where 1 <= it.size <= max_courses
 
-pub type Reply = accepted(Accepted) | error(Refusal)
+// The most timetables that the reply may have.
+pub type Count = Int where 1 <= it <= 100
+const default_count = 5
+
+pub type Reply = more(Page) | searching(Page) | done(Page) | closed(Close) | error(Refusal)
 pub Reply is Json { tag = :member("status") }
 
-pub data Accepted { id: SearchId }
+pub data Page { id: SearchId, timetables: List<Timetable> }
 
 pub data Refusal { id: Text? = none, error: Reason, message: Text }
-pub type Reason = not_json | bad_call | unknown_course | busy
+pub type Reason = not_json | bad_call | unknown_course | unknown_search | id_in_use | busy
 
 // Fails with `:not_json` only if the line isn't a JSON object at all.
 pub fn parse_call(line: [u8]) -> Call fails Refusal {

@@ -5,6 +5,9 @@
 import ./branch { Branch }
 import ./problem { Item, Picks, Problem }
 
+// Copying a class's slots takes about as long as this many comparisons.
+const cost_per_class = 8
+
 pub type Search {
   pub readonly problem: Frozen<Problem>,
   pub readonly items: List<Item>,
@@ -21,6 +24,13 @@ pub fn Search.new(take problem: Frozen<Problem>, take items: List<Item>) -> Sear
 }
 
 pub fn Search.is_finished(self) -> Bool { @branches.is_empty() }
+
+// Estimates the work of the next step from above, in comparisons of two meetings.
+pub fn Search.step_cost(self) -> Int {
+  branch = @branches.last() else return 0
+  slots = branch.choices.sum(choice => if choice is :open(options) { options.size } else { 0 })
+  cost_per_class * branch.choices.size + slots * (1 + @problem.most_meetings.pow(2))
+}
 
 // Takes one step, and returns a timetable if that step found one.
 pub fn Search.step(edit self) -> Picks? {

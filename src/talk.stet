@@ -1,8 +1,13 @@
 // Handles one connection: it reads each call, and sends its reply before it reads the next.
 import net
+import tasks
 import server/listener
 import ./catalog { Catalog }
-import ./protocol { Call, Refusal, Reply, max_line_size }
+import ./protocol { Refusal, Reply, max_line_size }
+import ./session { Session }
+
+// A portal may send this much before it reads any reply.
+const max_unread_calls_size = 4 << 20
 
 pub const options: listener.Options = listener.Options {
   shutdown_timeout: 4s,
@@ -10,6 +15,7 @@ pub const options: listener.Options = listener.Options {
 }
 
 pub fn handle_connection(edit connection: listener.Connection, offered: Catalog) {
+  var searches = Session()
   loop {
     connection.mark_idle()
     line = connection.read_line(max_line_size) catch :too_long {
@@ -19,27 +25,24 @@ pub fn handle_connection(edit connection: listener.Connection, offered: Catalog)
       continue
     }
 
-    reply = answer(protocol.parse_call(line), offered) catch refusal { Reply.error(refusal) }
+    reply = searches.answer(offered, protocol.parse_call(line)) catch refusal {
+      Reply.error(refusal)
+    }
+
     send(edit connection, reply)
 
     // This client may be speaking some other protocol. Any other refusal leaves the connection
     // open, since it carries many students' calls.
     if reply is :error(Refusal { error: :not_json, .. }) { return }
+
+    // With calls already waiting, nothing else would give the other connections a turn.
+    if not tasks.yield_now() { return }
   }
 }
 
-fn answer(call: Call, offered: Catalog) -> Reply {
-  :start(start) = call
-  for code in start.courses {
-    if offered.course(code) is none {
-      fail Refusal { id: start.id, error: :unknown_course, message: "there's no course {code}" }
-    }
-  }
-
-  :accepted(protocol.Accepted { id: start.id })
+fn send(edit connection: listener.Connection, reply: Reply) {
+  connection.send_while_reading(reply.line(), max_unread_calls_size)
 }
-
-fn send(edit connection: listener.Connection, reply: Reply) { connection.send(reply.line()) }
 
 pub fn send_goodbye(socket: net.Conn, reason: listener.EndReason) {
   match reason {

@@ -1,0 +1,67 @@
+// The searches that are open on one connection, and the answer to each call.
+import ./catalog { Catalog }
+import ./problem { Problem }
+import ./protocol { Call, Count, Refusal, Reply, SearchId, Start }
+import ./stream { Stream }
+import ./timetable
+
+// This takes some 10 ms, which is how long a hard search holds up the call behind it.
+const work_per_call = 4_000_000
+
+pub type Session { searches: Map<Text, Stream> = Map() }
+
+pub fn Session.new() -> Session { Session {} }
+
+pub fn Session.answer(edit self, offered: Catalog, call: Call) -> Reply fails Refusal {
+  match call {
+    :start(start) => {
+      @open(offered, start)
+      @next_page(offered, start.id, start.count)
+    }
+    :more(more) => @next_page(offered, more.id, more.count)
+    :close(close) => {
+      @searches.swap_remove(close.id)
+      :closed(close)
+    }
+  }
+}
+
+fn Session.open(edit self, offered: Catalog, start: Start) {
+  if @searches.has(start.id) {
+    fail Refusal { id: start.id, error: :id_in_use, message: "a search with this id is open" }
+  }
+
+  @searches[start.id] = Stream(Frozen.of(read_problem(offered, start)))
+}
+
+fn read_problem(offered: Catalog, start: Start) -> Problem {
+  // A course that's listed twice is still taken once.
+  courses = Set.of(start.courses).keys().map(code => {
+    course = offered.course(code) else fail Refusal {
+      id: start.id,
+      error: :unknown_course,
+      message: "there's no course {code}",
+    }
+
+    copy course
+  })
+
+  Problem.of(courses, [], offered.walks)
+}
+
+fn Session.next_page(edit self, offered: Catalog, id: SearchId, count: Count) -> Reply {
+  edit found = @searches.get(id)
+    else fail Refusal { id, error: :unknown_search, message: "no search with this id is open" }
+  page = found.next_page(count, work_per_call)
+  timetables =
+    page.timetables.map(picks => { timetable.describe(found.problem(), offered.campuses, picks) })
+
+  reply: Reply = match page.status {
+    :more => :more(protocol.Page { id, timetables })
+    :searching => :searching(protocol.Page { id, timetables })
+    :done => :done(protocol.Page { id, timetables })
+  }
+
+  if page.status is :done { @searches.swap_remove(id) }
+  reply
+}
