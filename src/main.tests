@@ -69,6 +69,23 @@ test "each search on a connection continues from where it paused" with scenarios
   })
 }
 
+test "classes avoid the unavailable hours, in the weeks that those apply" with scenarios {
+  with_server(small_catalog(), () => {
+    job = `{"name":"job","days":["mon","tue"],"start":"10:00","end":"11:00"`
+    for (hours, expected) in [
+      (job + "}", "done H9 H11"),
+      (job + `,"weeks":"12-20"}`, "done H9 H11"),
+      (job + `,"weeks":"13-20"}`, "done H9 H10 H11"),
+      (job + "}," + job + "}", "bad_call"),
+      (`{"name":"night","days":["mon"],"start":"22:00","end":"06:00"}`, "bad_call"),
+      (`{"name":"never","days":[],"start":"10:00","end":"11:00"}`, "bad_call"),
+    ] {
+      line = `{"call":"start","id":"ann","courses":["ART"],"unavailable":[` + hours + "]}"
+      expect summary(call("portal", line)) == expected
+    }
+  })
+}
+
 test "portals that use the same id at the same time have separate searches" with scenarios {
   with_server(small_catalog(), () => {
     streams = simulate(only: [], () => tasks.map_index(3, i => {

@@ -1,9 +1,11 @@
 // The calls that a portal sends, and the replies that it gets. Each is one line of JSON.
 import json { Json }
+import ./times { Day, Time, Weeks }
 import ./timetable { Timetable }
 
 pub const max_line_size = 64 << 10
 pub const max_courses = 20
+pub const max_restrictions = 64
 
 // The portal's own name for a search.
 pub type SearchId = Text where 1 <= it.size <= 128
@@ -11,11 +13,26 @@ pub type SearchId = Text where 1 <= it.size <= 128
 pub type Call = start(Start) | more(More) | close(Close)
 pub Call is Json { tag = :member("call") }
 
-pub data Start { id: SearchId, courses: CourseCodes, count: Count = default_count }
+pub data Start {
+  id: SearchId,
+  courses: CourseCodes,
+  unavailable: List<Unavailable> where it.size <= max_restrictions = [],
+  count: Count = default_count,
+}
+
 pub data More { id: SearchId, count: Count = default_count }
 pub data Close { id: SearchId }
 
 pub type CourseCodes = List<Text> where 1 <= it.size <= max_courses
+
+// A personal restriction. An explanation refers to it by its name.
+pub data Unavailable {
+  name: Text where 1 <= it.size <= 128,
+  days: List<Day> where 1 <= it.size <= 7,
+  start: Time,
+  end: Time,
+  weeks: Weeks = times.every_week,
+} where start.minutes < end.minutes, "has to end after it starts"
 
 // The most timetables that the reply may have.
 pub type Count = Int where 1 <= it <= 100

@@ -1,8 +1,9 @@
 // The searches that are open on one connection, and the answer to each call.
 import ./catalog { Catalog }
-import ./problem { Problem }
+import ./problem { Problem, Restriction }
 import ./protocol { Call, Count, Refusal, Reply, SearchId, Start }
 import ./stream { Stream }
+import ./times { Period }
 import ./timetable
 
 // This takes some 10 ms, which is how long a hard search holds up the call behind it.
@@ -46,7 +47,21 @@ fn read_problem(offered: Catalog, start: Start) -> Problem {
     copy course
   })
 
-  Problem.of(courses, [], offered.walks)
+  if Set.of(start.unavailable.map(hours => copy hours.name)).size < start.unavailable.size {
+    fail Refusal { id: start.id, error: :bad_call, message: "two restrictions have the same name" }
+  }
+
+  restrictions = start.unavailable.map(hours => Restriction {
+    name: hours.name,
+    periods: hours.days.map(day => Period {
+      day,
+      start: hours.start,
+      end: hours.end,
+      weeks: hours.weeks,
+    }),
+  })
+
+  Problem.of(courses, restrictions, offered.walks)
 }
 
 fn Session.next_page(edit self, offered: Catalog, id: SearchId, count: Count) -> Reply {
