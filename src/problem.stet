@@ -53,10 +53,12 @@ pub fn Problem.items(self) -> List<Item> {
 
 pub fn Problem.slots(self, class: Int) -> [Slot] { @classes[class].class.slots }
 
+pub fn Problem.slot_count(self) -> Int { @classes.sum(required => required.class.slots.size) }
+
 // Returns true if the slot avoids each restriction that's among `items`.
 pub fn Problem.is_available(self, items: [Item], slot: Slot) -> Bool {
   for index, restriction in @restrictions {
-    if items.has(:restriction(index)) and restriction.rules_out(slot) { return false }
+    if restriction.rules_out(slot) and items.has(:restriction(index)) { return false }
   }
 
   true

@@ -12,6 +12,7 @@ pub type Search {
   pub readonly problem: Frozen<Problem>,
   pub readonly items: List<Item>,
   pub readonly dead_ends: List<Size>,  // for each class, how many it has had a part in
+  pub readonly has_found: Bool = false,
   branches: List<Branch>,
 }
 
@@ -25,7 +26,13 @@ pub fn Search.new(take problem: Frozen<Problem>, take items: List<Item>) -> Sear
 
 pub fn Search.is_finished(self) -> Bool { @branches.is_empty() }
 
-// Estimates the work of the next step from above, in comparisons of two meetings.
+// Estimates the work of `Search.new` from above, in comparisons of two meetings.
+pub fn start_cost(problem: Problem) -> Int {
+  periods = problem.restrictions.sum(restriction => restriction.periods.size)
+  problem.slot_count() * (1 + periods * (1 + problem.most_meetings))
+}
+
+// Estimates the work of the next step in the same way.
 pub fn Search.step_cost(self) -> Int {
   branch = @branches.last() else return 0
   slots = branch.choices.sum(choice => if choice is :open(options) { options.size } else { 0 })
@@ -35,7 +42,11 @@ pub fn Search.step_cost(self) -> Int {
 // Takes one step, and returns a timetable if that step found one.
 pub fn Search.step(edit self) -> Picks? {
   var branch = try @branches.pop()
-  class = next_class(branch, @dead_ends) else return branch.picks()
+  class = next_class(branch, @dead_ends) else {
+    @has_found = true
+    return branch.picks()
+  }
+
   :open(options) = branch.choices[class] else panic("the next class is open")
   slot = options[0]
 

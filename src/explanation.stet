@@ -1,0 +1,65 @@
+// Narrows a problem that has no timetable down to a conflict in which every item matters.
+//
+// It tries each item in turn. If the rest still don't fit without it, it's dropped. Otherwise it's
+// needed, and stays so, since dropping more items later can only make the rest easier to fit.
+import ./problem { Item, Problem }
+import ./search { Search }
+
+pub type Explanation {
+  failed: Search,  // the search of the fewest items so far that has ended with no timetable
+  needed: List<Item> = [],
+  trial: Trial? = none,
+}
+
+// A search of the conflict's other items.
+data Trial { without: Item, search: Search }
+
+pub fn Explanation.new(take failed: Search) -> Explanation {
+  require failed.is_finished(), not failed.has_found
+
+  Explanation { failed }
+}
+
+// Returns items that don't fit together. It may have more than it needs until it's finished.
+pub fn Explanation.conflict(self) -> [Item] { @failed.items }
+
+pub fn Explanation.is_finished(self) -> Bool { @failed.items.all(item => @needed.has(item)) }
+
+pub fn Explanation.step_cost(self) -> Int {
+  if @trial is some(trial) {
+    trial.search.step_cost()
+  } else {
+    search.start_cost(@failed.problem.value)
+  }
+}
+
+pub fn Explanation.step(edit self) {
+  var trial = @trial.take() else {
+    suspects = @failed.items.filter(item => not @needed.has(item))
+    without = suspects.min_by(item => suspicion(@failed, item)) else return
+    others = @failed.items.filter(item => item != without)
+    @trial = Trial { without, search: Search(@failed.problem, others) }
+    return
+  }
+
+  if trial.search.step() is not none {
+    @needed.push(trial.without)
+  } else if trial.search.is_finished() {
+    @failed = take trial.search
+  } else {
+    @trial = trial
+  }
+}
+
+// The least suspicious item is tried first. That keeps the conflict that the search ran into, and
+// doesn't trade it for one that may be larger or far harder to confirm. Dead ends aren't counted
+// for restrictions, which come after the courses that had no part in any.
+fn suspicion(failed: Search, item: Item) -> (Int, Int) {
+  :course(course) = item else return (1, 0)
+  var dead_ends = 0
+  for class, required in failed.problem.classes {
+    if required.course == course { dead_ends += failed.dead_ends[class] }
+  }
+
+  if dead_ends == 0 { (0, 0) } else { (2, dead_ends) }
+}
