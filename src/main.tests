@@ -86,6 +86,17 @@ test "classes avoid the unavailable hours, in the weeks that those apply" with s
   })
 }
 
+test "when nothing fits, the reply names the conflict and ends the search" with scenarios {
+  with_server(small_catalog(), () => {
+    gym = `{"name":"gym","days":["tue"],"start":"09:00","end":"10:00"}`
+    job = `{"name":"job","days":["mon"],"start":"08:00","end":"12:00"}`
+    start = `{"call":"start","id":"ann","courses":["ART","CS101"],"unavailable":[`
+    expect call("portal", start + gym + "," + job + "]}")
+      == `{"status":"conflict","id":"ann","courses":["CS101"],"unavailable":["job"]}`
+    expect outcome(call("portal", `{"call":"more","id":"ann"}`)) == "unknown_search"
+  })
+}
+
 test "portals that use the same id at the same time have separate searches" with scenarios {
   with_server(small_catalog(), () => {
     streams = simulate(only: [], () => tasks.map_index(3, i => {

@@ -1,6 +1,7 @@
 // A slow and plain model of the spec, and random terms to try it on. It reads the catalog file's
 // own types, tries every section, and goes through each week in turn. It calls none of the code's
 // rules.
+import json { Json }
 import random { Rng }
 import ./listing { Class, Course, Listing, Meeting, Name, Section, Walk }
 import ./timetable { Timetable }
@@ -8,7 +9,7 @@ import ./times { Day, Time, Weeks }
 
 const term_weeks = 3
 
-pub data Busy { name: Text, days: List<Day>, start: Time, end: Time, weeks: Weeks }
+pub data Busy is Json { name: Text, days: List<Day>, start: Time, end: Time, weeks: Weeks }
 
 // The id of one section for each class of each course, in order.
 pub type Enrollment = List<Text>

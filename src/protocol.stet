@@ -38,10 +38,21 @@ pub data Unavailable {
 pub type Count = Int where 1 <= it <= 100
 const default_count = 5
 
-pub type Reply = more(Page) | searching(Page) | done(Page) | closed(Close) | error(Refusal)
+pub type Reply =
+  | more(Page)
+  | searching(Page)
+  | done(Page)
+  | narrowing(Conflict)
+  | conflict(Conflict)
+  | closed(Close)
+  | error(Refusal)
+
 pub Reply is Json { tag = :member("status") }
 
 pub data Page { id: SearchId, timetables: List<Timetable> }
+
+// The courses' codes and the restrictions' names, in the order of the call.
+pub data Conflict { id: SearchId, courses: List<Text> = [], unavailable: List<Text> = [] }
 
 pub data Refusal { id: Text? = none, error: Reason, message: Text }
 pub type Reason = not_json | bad_call | unknown_course | unknown_search | id_in_use | busy

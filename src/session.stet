@@ -1,7 +1,7 @@
 // The searches that are open on one connection, and the answer to each call.
 import ./catalog { Catalog }
-import ./problem { Problem, Restriction }
-import ./protocol { Call, Count, Refusal, Reply, SearchId, Start }
+import ./problem { Item, Problem, Restriction }
+import ./protocol { Call, Conflict, Count, Refusal, Reply, SearchId, Start }
 import ./stream { Stream }
 import ./times { Period }
 import ./timetable
@@ -75,8 +75,22 @@ fn Session.next_page(edit self, offered: Catalog, id: SearchId, count: Count) ->
     :more => :more(protocol.Page { id, timetables })
     :searching => :searching(protocol.Page { id, timetables })
     :done => :done(protocol.Page { id, timetables })
+    :narrowing(items) => :narrowing(name_conflict(id, found.problem(), items))
+    :conflict(items) => :conflict(name_conflict(id, found.problem(), items))
   }
 
-  if page.status is :done { @searches.swap_remove(id) }
+  if page.status is :done | :conflict(_) { @searches.swap_remove(id) }
   reply
+}
+
+fn name_conflict(id: SearchId, asked: Problem, items: [Item]) -> Conflict {
+  var conflict = Conflict { id }
+  for item in items {
+    match item {
+      :course(index) => conflict.courses.push(asked.courses[index])
+      :restriction(index) => conflict.unavailable.push(asked.restrictions[index].name)
+    }
+  }
+
+  conflict
 }

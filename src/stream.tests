@@ -1,4 +1,4 @@
-import ./samples { hourly, term, wanting_all }
+import ./samples { crowded, hourly, term, wanting_all }
 
 test "the timetables and their order don't depend on where the stream is paused" {
   wanted = wanting_all(term(["A", "B", "C"].map(code => hourly(code, "mon", [9, 10, 11, 12]))))
@@ -16,8 +16,28 @@ test "the timetables and their order don't depend on where the stream is paused"
       :more => expect page.timetables.size == count
       :searching => expect page.timetables.size < count
       :done => break
+      :narrowing(_) | :conflict(_) => panic("these courses fit")
     }
   }
 
   expect found == whole.timetables
+}
+
+test "an explanation that's paused gives a list that only shrinks" {
+  wanted = wanting_all(term(crowded(3) + [hourly("A", "mon", [9]), hourly("B", "tue", [9])]))
+  var paused = Stream(wanted), sizes = List<Int>()
+  loop {
+    match paused.next_page(1, 1).status {
+      :searching => expect sizes.is_empty()
+      :narrowing(items) => sizes.push(items.size)
+      :conflict(items) => {
+        expect items == [:course(0), :course(1), :course(2)]
+        break
+      }
+      :more | :done => panic("these courses don't fit")
+    }
+  }
+
+  sizes.dedup()
+  expect sizes == [5, 4, 3]
 }
