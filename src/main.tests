@@ -1,7 +1,7 @@
 // These tests run the real main on a simulated network and clock.
 import json
 import tasks
-import server/scenarios { checkpoint, send_sigterm, write_bytes }
+import server/scenarios { checkpoint, send_sigterm, wait, write_bytes }
 import ./samples { course, crowded, hourly, section, term }
 
 fn small_catalog() -> Listing {
@@ -116,6 +116,18 @@ test "a hard search is paused, so the call behind it is answered" with scenarios
     easy = `{"call":"start","id":"bob","courses":["CROWD0"],"count":1}`
     replies = call("portal", "{hard}\n{easy}")
     expect replies.lines().map(reply => summary(reply)) == ["searching", "more H0"]
+  })
+}
+
+test "a search is forgotten after 30 minutes without a call" with scenarios {
+  with_server(small_catalog(), () => {
+    _ = call("portal", `{"call":"start","id":"ann","courses":["ART"],"count":1}`)
+    _ = call("portal", `{"call":"start","id":"bob","courses":["ART"],"count":1}`)
+    wait(29m, jumps: 5)
+    expect summary(call("portal", `{"call":"more","id":"ann","count":1}`)) == "more H10"
+    wait(2m)
+    expect summary(call("portal", `{"call":"more","id":"bob"}`)) == "unknown_search"
+    expect summary(call("portal", `{"call":"more","id":"ann"}`)) == "done H11"
   })
 }
 

@@ -26,6 +26,12 @@ pub fn Search.new(take problem: Frozen<Problem>, take items: List<Item>) -> Sear
 
 pub fn Search.is_finished(self) -> Bool { @branches.is_empty() }
 
+// Estimates the most memory that a search holds. It has a branch for each class that it settles.
+pub fn max_bytes(problem: Problem) -> Int {
+  classes = problem.classes.size
+  (classes + 1) * (64 * classes + 8 * problem.slot_count())
+}
+
 // Estimates the work of `Search.new` from above, in comparisons of two meetings.
 pub fn start_cost(problem: Problem) -> Int {
   periods = problem.restrictions.sum(restriction => restriction.periods.size)

@@ -1,7 +1,9 @@
 // The searches that are open on one connection, and the answer to each call.
+import server/config
 import ./catalog { Catalog }
 import ./problem { Item, Problem, Restriction }
 import ./protocol { Call, Conflict, Count, Refusal, Reply, SearchId, Start }
+import ./search
 import ./stream { Stream }
 import ./times { Period }
 import ./timetable
@@ -9,11 +11,22 @@ import ./timetable
 // This takes some 10 ms, which is how long a hard search holds up the call behind it.
 const work_per_call = 4_000_000
 
-pub type Session { searches: Map<Text, Stream> = Map() }
+const max_searches = 2000
+const max_search_bytes = 256 << 20  // for all of a connection's searches together
+
+// A student who walks away never says so, and the portal may not either.
+pub const search_lifetime = 30m
+
+pub type Session { searches: Map<Text, Paused> = Map() }
+
+data Paused { stream: Stream, max_bytes: Int, last_call: MonotonicTime }
 
 pub fn Session.new() -> Session { Session {} }
 
 pub fn Session.answer(edit self, offered: Catalog, call: Call) -> Reply fails Refusal {
+  now = Clock.monotonic()
+  @searches.retain((_, paused) => now - paused.last_call < search_lifetime)
+
   match call {
     :start(start) => {
       @open(offered, start)
@@ -32,7 +45,25 @@ fn Session.open(edit self, offered: Catalog, start: Start) {
     fail Refusal { id: start.id, error: :id_in_use, message: "a search with this id is open" }
   }
 
-  @searches[start.id] = Stream(Frozen.of(read_problem(offered, start)))
+  asked = read_problem(offered, start)
+  max_bytes = search.max_bytes(asked)
+  if not @has_room(max_bytes) {
+    fail Refusal { id: start.id, error: :busy, message: "there's no room for another search" }
+  }
+
+  @searches[start.id] = Paused {
+    stream: Stream(Frozen.of(asked)),
+    max_bytes,
+    last_call: Clock.monotonic(),
+  }
+}
+
+fn Session.has_room(self, bytes: Int) -> Bool {
+  var total = bytes
+  for _, paused in @searches { total += paused.max_bytes }
+  @searches.size < max_searches
+    and total <= max_search_bytes
+    and config.has_memory_for_growth(bytes)
 }
 
 fn read_problem(offered: Catalog, start: Start) -> Problem {
@@ -65,8 +96,10 @@ fn read_problem(offered: Catalog, start: Start) -> Problem {
 }
 
 fn Session.next_page(edit self, offered: Catalog, id: SearchId, count: Count) -> Reply {
-  edit found = @searches.get(id)
+  edit paused = @searches.get(id)
     else fail Refusal { id, error: :unknown_search, message: "no search with this id is open" }
+  paused.last_call = Clock.monotonic()
+  edit found = paused.stream
   page = found.next_page(count, work_per_call)
   timetables =
     page.timetables.map(picks => { timetable.describe(found.problem(), offered.campuses, picks) })

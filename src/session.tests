@@ -2,6 +2,7 @@ import json
 import random { Rng }
 import ./listing { Listing }
 import ./model { Busy }
+import ./samples { hourly, term }
 import ./timetable { Timetable }
 
 // A call and its reply both go through their JSON.
@@ -71,4 +72,18 @@ test "every stream and explanation agrees with the model" {
 
   // The random terms have to reach each kind of case.
   expect streams > 500 and long_conflicts > 20 and restricted_conflicts > 100
+}
+
+test "a full connection refuses new searches until one ends, and continues the rest" {
+  listed = term([hourly("ART", "mon", [9, 10, 11, 12, 13, 14, 15])])
+  offered = Catalog.of(listed)
+  var session = Session()
+  for id in 0..2000 {
+    expect session.send(offered, start_call("{id}", listed.courses)) is :more(_)
+  }
+
+  late = start_call("late", listed.courses)
+  expect session.send(offered, late) is :error(Refusal { error: :busy, .. })
+  expect session.send(offered, more_call("7", 5)) is :done(_)
+  expect session.send(offered, late) is :more(_)
 }

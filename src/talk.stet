@@ -11,7 +11,10 @@ const max_unread_calls_size = 4 << 20
 
 pub const options: listener.Options = listener.Options {
   shutdown_timeout: 4s,
+  idle_timeout: session.search_lifetime,  // Closing the connection would end its searches.
+  read_timeout: 60s,
   files_per_connection: 0,
+  memory_per_connection: 1 << 20,  // A session checks for memory before it opens each search.
 }
 
 pub fn handle_connection(edit connection: listener.Connection, offered: Catalog) {
