@@ -1,0 +1,175 @@
+#!/usr/bin/env python3
+"""Runs the built server on a university-sized catalog, and on the largest calls that it allows."""
+import json, os, random, socket, subprocess, time
+
+PROGRAM, PORT = os.environ["PROGRAM"], int(os.environ["PORT"])
+COMMAND = [PROGRAM, "--listen", f"127.0.0.1:{PORT}", "--catalog", "catalog.json"]
+DAYS = ["mon", "tue", "wed", "thu", "fri"]
+WEEKS = {"1-12": set(range(1, 13)), "1,3,5,7,9,11": set(range(1, 13, 2)), "2,4,6,8,10,12": set(range(2, 13, 2))}
+WALK = 20
+rng = random.Random(1)
+
+
+def clock(minutes):
+    return f"{minutes // 60:02}:{minutes % 60:02}"
+
+
+def minutes(text):
+    return int(text[:2]) * 60 + int(text[3:])
+
+
+def meeting(day, start, length, campus="north", weeks="1-12"):
+    return dict(day=day, start=clock(start), end=clock(start + length), campus=campus, weeks=weeks)
+
+
+def usual_course(code):
+    campus = rng.choice(["north", "city"])
+
+    def section(id, days, length, weeks):
+        start = rng.randrange(8, 18) * 60
+        return dict(id=id, meetings=[meeting(day, start, length, campus, weeks) for day in rng.sample(DAYS, days)])
+
+    lectures = [section(f"L{i}", 2, 50, "1-12") for i in range(rng.randint(1, 4))]
+    labs = [section(f"B{i}", 1, 110, rng.choice(list(WEEKS))) for i in range(rng.randint(2, 30))]
+    tutorials = [section(f"T{i}", 1, 50, "1-12") for i in range(rng.randint(2, 30))]
+    for lab in labs:
+        lab["lectures"] = [rng.choice(lectures)["id"]]
+    return course(code, [lectures, labs, tutorials][:rng.randint(1, 3)])
+
+
+def huge_course(code):
+    def section(i):
+        return dict(id=f"S{i}", meetings=[meeting(day, rng.randrange(280) * 5, 5) for day in rng.sample(DAYS, 3)])
+
+    return course(code, [[section(i) for i in range(200)] for _ in range(6)])
+
+
+def crowded_course(code):
+    """20 of these compete for 19 hours, which no search can finish."""
+    return course(code, [[dict(id=f"S{h}", meetings=[meeting("sun", h * 60, 60)]) for h in range(19)]])
+
+
+def course(code, classes):
+    return dict(code=code, classes=[dict(name=f"class{i}", sections=each) for i, each in enumerate(classes)])
+
+
+def save_catalog(courses):
+    with open("catalog.json", "w") as file:
+        walks = [dict(between=["north", "city"], minutes=WALK)]
+        json.dump(dict(weeks="1-12", campuses=["north", "city"], walks=walks, courses=courses), file)
+
+
+class Portal:
+    def __init__(self):
+        self.socket = socket.create_connection(("127.0.0.1", PORT), timeout=120)
+        self.lines = self.socket.makefile("rb")
+
+    def send(self, calls):
+        self.socket.sendall("".join(json.dumps(call) + "\n" for call in calls).encode())
+
+    def ask(self, label, calls):
+        """Sends all the calls before it reads any reply."""
+        started = time.monotonic()
+        self.send(calls)
+        lines = [self.lines.readline() for _ in calls]
+        print(f"{label}: {len(calls)} calls in {time.monotonic() - started:.3f} s")
+        replies = [json.loads(line) for line in lines]
+        assert [reply["id"] for reply in replies] == [call["id"] for call in calls]
+        return replies
+
+
+def check_stream(call, timetables):
+    assert len({json.dumps([entry["meetings"] for entry in each]) for each in timetables}) == len(timetables)
+    for timetable in timetables:
+        assert [entry["course"] for entry in timetable] == call["courses"]
+        held = []
+        for entry in timetable:
+            assert list(entry["meetings"]) == [each["name"] for each in COURSES[entry["course"]]["classes"]]
+            assert entry["sections"]
+            held += [each for meetings in entry["meetings"].values() for each in meetings]
+        for day in DAYS:
+            today = sorted((each for each in held if each["day"] == day), key=lambda each: each["start"])
+            for i, later in enumerate(today):
+                for hours in call["unavailable"]:
+                    assert day not in hours["days"] or later["end"] <= hours["start"] or hours["end"] <= later["start"]
+                for earlier in today[:i]:
+                    if WEEKS[earlier["weeks"]] & WEEKS[later["weeks"]]:
+                        walk = WALK if earlier["campus"] != later["campus"] else 0
+                        assert minutes(earlier["end"]) + walk <= minutes(later["start"])
+
+
+def registration_day():
+    portal = Portal()
+    starts = []
+    for student in range(2000):
+        job = dict(name="job", days=rng.sample(DAYS, 2), start="15:00", end="20:00")
+        courses = [each["code"] for each in rng.sample(USUAL, rng.randint(4, 7))]
+        starts.append(dict(call="start", id=f"s{student}", courses=courses, unavailable=[job]))
+    firsts = portal.ask("first pages", starts)
+    assert {reply["status"] for reply in firsts} == {"more", "done", "conflict"}
+
+    paused = [(start, first) for start, first in zip(starts, firsts) if first["status"] == "more"]
+    seconds = portal.ask("second pages", [dict(call="more", id=start["id"]) for start, _ in paused])
+    for (start, first), second in zip(paused, seconds):
+        check_stream(start, first["timetables"] + second["timetables"])
+
+    # Without any one of its items, each conflict has a timetable.
+    retries = []
+    for start, first in zip(starts, firsts):
+        for item in first["courses"] + first["unavailable"] if first["status"] == "conflict" else []:
+            courses = [code for code in first["courses"] if code != item]
+            hours = [each for each in start["unavailable"] if item != "job" and first["unavailable"]]
+            if courses:
+                retries.append(dict(call="start", id=f"r{len(retries)}", courses=courses, unavailable=hours, count=1))
+    for at in range(0, len(retries), 2000):  # One connection holds only so many searches.
+        assert all(reply["timetables"] for reply in Portal().ask("conflicts less one item", retries[at:at + 2000]))
+
+
+def largest_calls():
+    portal = Portal()
+    week = DAYS + ["sat", "sun"]
+    hours = [dict(name=f"r{i}", days=week, start=clock(i * 20), end=clock(i * 20 + 1)) for i in range(64)]
+    start = dict(call="start", id="big", courses=[each["code"] for each in HUGE], unavailable=hours, count=100)
+    timetables = portal.ask("largest start", [start])[0]["timetables"]
+    for reply in portal.ask("largest more", [dict(call="more", id="big", count=100)] * 8):
+        timetables += reply["timetables"]
+    assert len(timetables) >= 100
+    check_stream(start, timetables[:100])
+
+    replies = portal.ask("up to the memory quota", [dict(start, id=f"big{i}") for i in range(12)])
+    assert replies[0]["status"] != "error" and replies[-1]["error"] == "busy"
+
+
+def hard_searches():
+    hog, other = Portal(), Portal()
+    start = dict(call="start", id="hard", courses=[each["code"] for each in CROWDED])
+    more = dict(call="more", id="hard")
+    assert {reply["status"] for reply in hog.ask("hard search", [start] + [more] * 20)} == {"searching"}
+
+    # This is over a minute of work, and the other portal doesn't wait for it.
+    hog.send([more] * 20_000)
+    other.socket.settimeout(10)
+    easy = dict(call="start", id="easy", courses=["CROWDED0"])
+    assert other.ask("beside a hard search", [easy])[0]["status"] == "more"
+
+
+USUAL = [usual_course(f"C{i}") for i in range(3000)]
+HUGE = [huge_course(f"HUGE{i}") for i in range(20)]
+CROWDED = [crowded_course(f"CROWDED{i}") for i in range(20)]
+COURSES = {each["code"]: each for each in USUAL + HUGE + CROWDED}
+
+save_catalog([CROWDED[0], CROWDED[0]])
+refused = subprocess.run(COMMAND, capture_output=True, text=True, timeout=30)
+assert refused.returncode == 2 and "CROWDED0 is listed twice" in refused.stderr, refused
+
+save_catalog(list(COURSES.values()))
+server = subprocess.Popen(COMMAND, stdout=subprocess.PIPE)
+try:
+    assert server.stdout.readline().startswith(b"listening on ")
+    registration_day()
+    largest_calls()
+    hard_searches()
+    server.terminate()
+    assert server.wait(timeout=15) == 0
+finally:
+    server.kill()
