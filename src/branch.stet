@@ -7,8 +7,59 @@ pub type Choice = left_out | settled(Size) | open(List<Size>)
 // It has one choice for each of the problem's classes.
 pub data Branch { choices: List<Choice> }
 
+// Whether `picks` is one of the ways to finish this branch.
+pub spec fn Branch.holds(self, picks: [Size?]) -> Bool {
+  picks.size == @choices.size and every class, choice in @choices {
+    if picks[class] is some(slot) { choice.offers(slot) } else { choice is :left_out }
+  }
+}
+
+pub spec fn Choice.offers(self, slot: Size) -> Bool {
+  match self {
+    :left_out => false
+    :settled(pick) => pick == slot
+    :open(options) => options.has(slot)
+  }
+}
+
+// Whether each slot that the branch offers fits with all the slots that it has settled.
+pub spec fn Branch.is_consistent(self, problem: Problem, items: [Item]) -> Bool {
+  @choices.size == problem.classes.size
+    and every class, choice in @choices {
+      (choice is not :left_out) == problem.is_wanted(items, class)
+    }
+    and every class, choice in @choices {
+      every slot: Size {
+        if choice.offers(slot) { @can_take(problem, items, class, slot) }
+      }
+    }
+}
+
+pub spec fn Branch.can_take(self, problem: Problem, items: [Item], class: Int, slot: Size) -> Bool {
+  problem.is_usable(items, class, slot)
+    and every other, choice in @choices {
+      if other != class and choice is :settled(pick) { problem.are_apart(other, pick, class, slot) }
+    }
+    and any lecture: Size {
+      problem.goes_with(class, slot, lecture) and @suits_settled(problem, class, lecture)
+    }
+}
+
+pub spec fn Branch.suits_settled(self, problem: Problem, class: Int, lecture: Size) -> Bool {
+  every other, choice in @choices {
+    if problem.is_same_course(class, other) and choice is :settled(pick) {
+      problem.goes_with(other, pick, lecture)
+    }
+  }
+}
+
 // Returns the branch that holds every timetable for `items`.
 pub fn Branch.root(problem: Problem, items: [Item]) -> Branch {
+  claim result.is_consistent(problem, items)
+  claim every picks: Picks {
+    if problem.fits(items, picks) { result.holds(picks) }
+  }
+
   var choices = List<Choice>()
   for class, required in problem.classes {
     if items.has(:course(required.course)) {
@@ -22,6 +73,12 @@ pub fn Branch.root(problem: Problem, items: [Item]) -> Branch {
 }
 
 fn available_slots(problem: Problem, items: [Item], class: Size) -> List<Size> {
+  claim every slot: Size {
+    result.has(slot)
+      == (problem.is_usable(items, class, slot)
+        and any lecture: Size { problem.goes_with(class, slot, lecture) })
+  }
+
   var available = List<Size>()
   for index, slot in problem.slots(class) {
     if problem.is_available(items, slot) and not slot.lectures.is_empty() { available.push(index) }
@@ -32,6 +89,47 @@ fn available_slots(problem: Problem, items: [Item], class: Size) -> List<Size> {
 
 // Gives an open class one of its slots, and removes whatever that rules out for the others.
 pub fn Branch.settle(edit self, problem: Problem, class: Size, index: Size) {
+  proved require class < @choices.size and @choices[class] is :open(options) and options.has(index)
+  claim every items: List<Item> {
+    if (old self).is_consistent(problem, items) { @is_consistent(problem, items) }
+  }
+
+  // It keeps only the timetables that take this slot, and loses none of those that fit.
+  claim every picks: Picks {
+    if @holds(picks) { (old self).holds(picks) and picks[class] == some(index) }
+  }
+
+  claim every items: List<Item> {
+    every picks: Picks {
+      if (old self).is_consistent(problem, items)
+          and problem.fits(items, picks)
+          and (old self).holds(picks)
+          and picks[class] == some(index) {
+        @holds(picks)
+      }
+    }
+  }
+
+  @narrow(problem, class, index)
+}
+
+// The work of `settle`, with claims that say just what it does to each choice.
+fn Branch.narrow(edit self, problem: Problem, class: Size, index: Size) {
+  claim @choices.size == (old @choices).size and class < @choices.size
+  claim @choices[class] is :settled(pick) and pick == index
+  claim every other, choice in old @choices {
+    if other != class {
+      if choice is :open(_) {
+        @choices[other] is :open(_) and every slot: Size {
+          @choices[other].offers(slot)
+            == (choice.offers(slot) and (old self).survives(problem, class, index, other, slot))
+        }
+      } else {
+        @choices[other] == choice
+      }
+    }
+  }
+
   slot = problem.slots(class)[index]
   lectures = @shared_lectures(problem, class, index)
   @choices[class] = :settled(index)
@@ -47,9 +145,32 @@ pub fn Branch.settle(edit self, problem: Problem, class: Size, index: Size) {
   }
 }
 
+spec fn Branch.survives(
+  self,
+  problem: Problem,
+  class: Size,
+  index: Size,
+  other: Int,
+  slot: Size,
+) -> Bool {
+  problem.are_apart(class, index, other, slot)
+    and if problem.is_same_course(class, other) {
+      any lecture: Size {
+        problem.goes_with(other, slot, lecture)
+          and problem.goes_with(class, index, lecture)
+          and @suits_settled(problem, class, lecture)
+      }
+    }
+}
+
 // Returns the lecture sections that go with this slot and with each that its course already has.
 // Comparing pairs isn't enough, since three slots may share lectures two by two and none in all.
 fn Branch.shared_lectures(self, problem: Problem, class: Size, index: Size) -> BitSet {
+  claim every lecture: Size {
+    result.has(lecture)
+      == (problem.goes_with(class, index, lecture) and @suits_settled(problem, class, lecture))
+  }
+
   var lectures = problem.slots(class)[index].lectures
   for other, choice in @choices {
     if choice is :settled(pick) and problem.classes[other].course == problem.classes[class].course {
@@ -62,10 +183,40 @@ fn Branch.shared_lectures(self, problem: Problem, class: Size, index: Size) -> B
 
 // Returns a class that has no slot left, which makes this branch a dead end.
 pub fn Branch.stuck_class(self) -> Size? {
+  claim if result is not none {
+    every picks: Picks { not @holds(picks) }
+  }
+
   @choices.find_where(choice => choice is :open(options) and options.is_empty())
 }
 
 // Returns the timetable of a branch that has no open class.
 pub fn Branch.picks(self) -> Picks {
+  proved require every choice in @choices { choice is not :open(_) }
+  claim every picks: Picks { @holds(picks) == (picks == result) }
+  claim every problem: Problem {
+    every items: List<Item> {
+      if @is_consistent(problem, items) { problem.fits(items, result) }
+    }
+  }
+
   @choices.map(choice => if choice is :settled(pick) { some(pick) } else { none })
+}
+
+// Returns a copy in which an open class can't take this slot.
+pub fn Branch.without(self, class: Size, slot: Size) -> Branch {
+  claim every picks: Picks {
+    result.holds(picks) == (@holds(picks) and picks[class] != some(slot))
+  }
+
+  claim every problem: Problem {
+    every items: List<Item> {
+      if @is_consistent(problem, items) { result.is_consistent(problem, items) }
+    }
+  }
+
+  var rest = self
+  :open(options) = @choices[class] else panic("the class is open")
+  rest.choices[class] = :open(options.filter(option => option != slot))
+  rest
 }

@@ -57,6 +57,8 @@ pub fn Problem.slot_count(self) -> Int { @classes.sum(required => required.class
 
 // Returns true if the slot avoids each restriction that's among `items`.
 pub fn Problem.is_available(self, items: [Item], slot: Slot) -> Bool {
+  claim result == @avoids_restrictions(items, slot)
+
   for index, restriction in @restrictions {
     if restriction.rules_out(slot) and items.has(:restriction(index)) { return false }
   }
@@ -69,5 +71,97 @@ fn Restriction.rules_out(self, slot: Slot) -> Bool {
 }
 
 pub fn Problem.can_attend_both(self, a: Slot, b: Slot) -> Bool {
+  claim result == @never_clash(a, b)
+  claim result == @never_clash(b, a)
+
   a.meetings.all(x => b.meetings.all(y => not @walks.clash(x, y)))
+}
+
+// ## What a timetable has to be
+
+// Whether `picks` is a timetable for the courses and restrictions in `items`.
+pub spec fn Problem.fits(self, items: [Item], picks: [Size?]) -> Bool {
+  picks.size == @classes.size
+    and @has_each_class_once(items, picks)
+    and @has_no_clash(picks)
+    and @has_permitted_labs(picks)
+}
+
+// Each class of a wanted course has one slot, outside the unavailable hours. No other class has
+// any.
+pub spec fn Problem.has_each_class_once(self, items: [Item], picks: [Size?]) -> Bool {
+  every class, pick in picks {
+    if pick is some(slot) {
+      @is_wanted(items, class) and @is_usable(items, class, slot)
+    } else {
+      not @is_wanted(items, class)
+    }
+  }
+}
+
+pub spec fn Problem.has_no_clash(self, picks: [Size?]) -> Bool {
+  every a in 0..picks.size {
+    every b in 0..picks.size {
+      if a != b and picks[a] is some(x) and picks[b] is some(y) { @are_apart(a, x, b, y) }
+    }
+  }
+}
+
+// Each course has one lecture section that all of its slots go with.
+pub spec fn Problem.has_permitted_labs(self, picks: [Size?]) -> Bool {
+  every class, pick in picks {
+    if pick is not none {
+      any lecture: Size { @suits_course(picks, class, lecture) }
+    }
+  }
+}
+
+pub spec fn Problem.suits_course(self, picks: [Size?], class: Int, lecture: Size) -> Bool {
+  every other, pick in picks {
+    if @is_same_course(class, other) and pick is some(slot) { @goes_with(other, slot, lecture) }
+  }
+}
+
+pub spec fn Problem.is_wanted(self, items: [Item], class: Int) -> Bool {
+  0 <= class < @classes.size and items.has(:course(@classes[class].course))
+}
+
+pub spec fn Problem.is_same_course(self, a: Int, b: Int) -> Bool {
+  0 <= a < @classes.size and 0 <= b < @classes.size and @classes[a].course == @classes[b].course
+}
+
+pub spec fn Problem.has_slot(self, class: Int, slot: Int) -> Bool {
+  0 <= class < @classes.size and 0 <= slot < @classes[class].class.slots.size
+}
+
+pub spec fn Problem.is_usable(self, items: [Item], class: Int, slot: Int) -> Bool {
+  @has_slot(class, slot) and @avoids_restrictions(items, @classes[class].class.slots[slot])
+}
+
+pub spec fn Problem.are_apart(self, a: Int, x: Int, b: Int, y: Int) -> Bool {
+  @has_slot(a, x)
+    and @has_slot(b, y)
+    and @never_clash(@classes[a].class.slots[x], @classes[b].class.slots[y])
+}
+
+pub spec fn Problem.goes_with(self, class: Int, slot: Int, lecture: Size) -> Bool {
+  @has_slot(class, slot) and @classes[class].class.slots[slot].lectures.has(lecture)
+}
+
+pub spec fn Problem.avoids_restrictions(self, items: [Item], slot: Slot) -> Bool {
+  opaque
+  every index, restriction in @restrictions {
+    if items.has(:restriction(index)) {
+      every period in restriction.periods {
+        every meeting in slot.meetings { not period.overlaps(meeting.period) }
+      }
+    }
+  }
+}
+
+pub spec fn Problem.never_clash(self, a: Slot, b: Slot) -> Bool {
+  opaque
+  every x in a.meetings {
+    every y in b.meetings { not @walks.clash(x, y) }
+  }
 }

@@ -13,18 +13,42 @@ pub type Search {
   pub readonly items: List<Item>,
   pub readonly dead_ends: List<Size>,  // for each class, how many it has had a part in
   pub readonly has_found: Bool = false,
+  pub readonly given: ProofOnly<List<Picks>> = proof_only([]),  // each timetable so far
   branches: List<Branch>,
 }
+  claim @has_found == (@given.size > 0)
+  claim every branch in @branches { branch.is_consistent(@problem.value, @items) }
+
+  // Each timetable has either been given once or is waiting in exactly one branch.
+  claim every picks: Picks {
+    @given.count_of(picks) + @branches.count(branch => branch.holds(picks)) <= 1
+  }
+  claim every picks: Picks {
+    if @problem.fits(@items, picks) {
+      @given.has(picks) or any branch in @branches { branch.holds(picks) }
+    }
+  }
 
 // Starts a search for the timetables that fit `items`, which are some or all of the problem's.
 pub fn Search.new(take problem: Frozen<Problem>, take items: List<Item>) -> Search {
+  claim identical(result.problem, problem) and result.items == items and result.given.size == 0
+
   root = Branch.root(problem.value, items)
   var dead_ends = List<Size>.filled(problem.classes.size, 0), branches = List<Branch>()
   if root.stuck_class() is some(stuck) { dead_ends[stuck] += 1 } else { branches.push(root) }
   Search { problem, items, dead_ends, branches }
 }
 
-pub fn Search.is_finished(self) -> Bool { @branches.is_empty() }
+pub fn Search.is_finished(self) -> Bool {
+  // A finished search has missed nothing.
+  claim if result {
+    every picks: Picks {
+      if @problem.fits(@items, picks) { @given.has(picks) }
+    }
+  }
+
+  @branches.is_empty()
+}
 
 // Estimates the most memory that a search holds. It has a branch for each class that it settles.
 pub fn max_bytes(problem: Problem) -> Int {
@@ -47,21 +71,25 @@ pub fn Search.step_cost(self) -> Int {
 
 // Takes one step, and returns a timetable if that step found one.
 pub fn Search.step(edit self) -> Picks? {
+  claim identical(@problem, old @problem) and @items == old @items
+  claim if result is some(picks) {
+    @problem.fits(@items, picks) and not (old @given).has(picks) and @given == old @given + [picks]
+  } else {
+    @given == old @given
+  }
+
   var branch = try @branches.pop()
   class = next_class(branch, @dead_ends) else {
     @has_found = true
-    return branch.picks()
+    picks = branch.picks()
+    @given = proof_only(@given + [picks])
+    return picks
   }
 
   :open(options) = branch.choices[class] else panic("the next class is open")
   slot = options[0]
 
-  rest = options.filter(option => option != slot)
-  if not rest.is_empty() {
-    var later = branch
-    later.choices[class] = :open(rest)
-    @branches.push(later)
-  }
+  if options.size > 1 { @branches.push(branch.without(class, slot)) }
 
   branch.settle(@problem.value, class, slot)
   if branch.stuck_class() is some(stuck) {
@@ -78,6 +106,10 @@ pub fn Search.step(edit self) -> Picks? {
 // each dead end that it has had a part in. That moves the search to the classes that are in
 // trouble. Otherwise it would meet the same conflict again for every arrangement of the others.
 fn next_class(branch: Branch, dead_ends: [Size]) -> Size? {
+  claim if result is none {
+    every choice in branch.choices { choice is not :open(_) }
+  }
+
   var best: Size? = none, best_score = 0.0
   for class, choice in branch.choices {
     :open(options) = choice else continue
