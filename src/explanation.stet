@@ -6,24 +6,41 @@ import ./problem { Item, Problem }
 import ./search { Search }
 
 pub type Explanation {
-  failed: Search,  // the search of the fewest items so far that has ended with no timetable
+  // the search of the fewest items so far that has ended with no timetable
+  pub readonly failed: Search,
   needed: List<Item> = [],
   trial: Trial? = none,
 }
+  claim not @failed.problem.can_fit(@failed.items)
+  claim every item in @needed { @failed.problem.can_fit_without(@failed.items, item) }
+  claim if @trial is some(trial) {
+    identical(trial.search.problem, @failed.problem)
+      and trial.search.items == @failed.items.filter(item => item != trial.without)
+      and not trial.search.has_found
+  }
 
 // A search of the conflict's other items.
 data Trial { without: Item, search: Search }
 
 pub fn Explanation.new(take failed: Search) -> Explanation {
   require failed.is_finished(), not failed.has_found
+  claim identical(result.failed, failed)
 
   Explanation { failed }
 }
 
 // Returns items that don't fit together. It may have more than it needs until it's finished.
-pub fn Explanation.conflict(self) -> [Item] { @failed.items }
+pub fn Explanation.conflict(self) -> [Item] {
+  claim result == @failed.items and not @failed.problem.can_fit(result)
 
-pub fn Explanation.is_finished(self) -> Bool { @failed.items.all(item => @needed.has(item)) }
+  @failed.items
+}
+
+pub fn Explanation.is_finished(self) -> Bool {
+  claim if result { @failed.problem.is_minimal_conflict(@failed.items) }
+
+  @failed.items.all(item => @needed.has(item))
+}
 
 pub fn Explanation.step_cost(self) -> Int {
   if @trial is some(trial) {
@@ -34,6 +51,9 @@ pub fn Explanation.step_cost(self) -> Int {
 }
 
 pub fn Explanation.step(edit self) {
+  claim identical(@failed.problem, old @failed.problem)
+  claim every item in @failed.items { (old @failed.items).has(item) }
+
   var trial = @trial.take() else {
     suspects = @failed.items.filter(item => not @needed.has(item))
     without = suspects.min_by(item => suspicion(@failed, item)) else return
@@ -45,6 +65,14 @@ pub fn Explanation.step(edit self) {
   if trial.search.step() is not none {
     @needed.push(trial.without)
   } else if trial.search.is_finished() {
+    prove every item in @needed { @failed.problem.can_fit_without(trial.search.items, item) } by {
+      problem.fewer_items_fit(
+        @failed.problem.value,
+        @failed.items.filter(other => other != item),
+        trial.search.items.filter(other => other != item),
+      )
+    }
+
     @failed = take trial.search
   } else {
     @trial = trial

@@ -165,3 +165,31 @@ pub spec fn Problem.never_clash(self, a: Slot, b: Slot) -> Bool {
     every y in b.meetings { not @walks.clash(x, y) }
   }
 }
+
+// ## What an explanation has to be
+
+pub spec fn Problem.can_fit(self, items: [Item]) -> Bool {
+  any picks: Picks { @fits(items, picks) }
+}
+
+pub spec fn Problem.can_fit_without(self, items: [Item], dropped: Item) -> Bool {
+  @can_fit(items.filter(item => item != dropped))
+}
+
+pub spec fn Problem.is_minimal_conflict(self, items: [Item]) -> Bool {
+  not @can_fit(items) and every item in items { @can_fit_without(items, item) }
+}
+
+// Asking for less never makes a problem impossible.
+pub proof fn fewer_items_fit(problem: Problem, more: [Item], fewer: [Item]) {
+  require every item in fewer { more.has(item) }
+  claim if problem.can_fit(more) { problem.can_fit(fewer) }
+
+  prove every picks: Picks {
+    if problem.fits(more, picks) { problem.can_fit(fewer) }
+  } by {
+    spec kept = range_list(0, picks.size)
+      .map(class => if problem.is_wanted(fewer, class) { picks[class] } else { none })
+    prove problem.fits(fewer, kept)
+  }
+}
