@@ -27,6 +27,13 @@ pub fn Problem.of(
   take restrictions: List<Restriction>,
   take walks: Frozen<Walks>,
 ) -> Problem {
+  claim result.restrictions == restrictions and identical(result.walks, walks)
+
+  // It has each class of each course, once.
+  claim result.courses.size == courses.size
+  claim every required in result.classes { required.course < courses.size }
+  claim every index, course in courses { classes_of(result.classes, index) == course.classes }
+
   var classes = List<Required>(), most_meetings: Size = 0
   for index, course in courses {
     for class in course.classes {
@@ -44,7 +51,13 @@ pub fn Problem.of(
   }
 }
 
+spec fn classes_of(classes: [Required], course: Int) -> [Frozen<Class>] {
+  classes.filter(required => required.course == course).map(required => required.class)
+}
+
 pub fn Problem.items(self) -> List<Item> {
+  claim @is_everything(result)
+
   var items = List<Item>()
   for index in 0..@courses.size { items.push(:course(index)) }
   for index in 0..@restrictions.size { items.push(:restriction(index)) }
@@ -78,6 +91,13 @@ pub fn Problem.can_attend_both(self, a: Slot, b: Slot) -> Bool {
 }
 
 // ## What a timetable has to be
+
+pub spec fn Problem.is_everything(self, items: [Item]) -> Bool {
+  every index: Size {
+    items.has(:course(index)) == (index < @courses.size)
+      and items.has(:restriction(index)) == (index < @restrictions.size)
+  }
+}
 
 // Whether `picks` is a timetable for the courses and restrictions in `items`.
 pub spec fn Problem.fits(self, items: [Item], picks: [Size?]) -> Bool {

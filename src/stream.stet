@@ -4,7 +4,13 @@ import ./explanation { Explanation }
 import ./problem { Item, Picks, Problem }
 import ./search { Search }
 
-pub type Stream { search: Search, explanation: Explanation? = none }
+pub type Stream { pub readonly search: Search, explanation: Explanation? = none }
+  // It leaves out nothing that the student asked for.
+  claim @search.problem.is_everything(@search.items)
+  claim if @explanation is some(explanation) {
+    identical(explanation.failed.problem, @search.problem)
+      and every item in explanation.failed.items { @search.items.has(item) }
+  }
 
 pub data Page { timetables: List<Picks>, status: Status }
 
@@ -16,6 +22,8 @@ pub type Status =
   | conflict(List<Item>)   // Nothing fits, and each of these items has a part in that.
 
 pub fn Stream.new(take problem: Frozen<Problem>) -> Stream {
+  claim identical(result.search.problem, problem) and result.search.given.size == 0
+
   Stream { search: Search(problem, problem.items()) }
 }
 
@@ -25,6 +33,24 @@ pub fn Stream.problem(self) -> read Problem { @search.problem.value }
 // takes at least one step, so that every call makes progress.
 pub fn Stream.next_page(edit self, count: Size, work: Int) -> Page {
   require count > 0, work > 0
+  claim identical(@search.problem, old @search.problem)
+  claim result.timetables.size <= count
+
+  // Each timetable fits, and is on no other page or elsewhere on this one.
+  claim @search.given == old @search.given + result.timetables
+  claim every picks in result.timetables {
+    @search.problem.fits(@search.items, picks) and @search.given.count_of(picks) == 1
+  }
+
+  claim match result.status {
+    :more => result.timetables.size == count
+    :searching => result.timetables.size < count
+    :done => @search.given.size > 0 and every picks: Picks {
+      if @search.problem.fits(@search.items, picks) { @search.given.has(picks) }
+    }
+    :narrowing(items) => @is_part_of_call(items) and not @search.problem.can_fit(items)
+    :conflict(items) => @is_part_of_call(items) and @search.problem.is_minimal_conflict(items)
+  }
 
   var timetables = List<Picks>(), work_left = work
   while not @search.is_finished() {
@@ -35,6 +61,10 @@ pub fn Stream.next_page(edit self, count: Size, work: Int) -> Page {
   }
 
   Page { timetables, status: if @search.has_found { :done } else { @explain(work_left) } }
+}
+
+pub spec fn Stream.is_part_of_call(self, items: [Item]) -> Bool {
+  every item in items { @search.items.has(item) }
 }
 
 fn Stream.explain(edit self, work: Int) -> Status {
