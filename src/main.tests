@@ -149,6 +149,21 @@ test "a refused call names its search, and leaves the connection open" with scen
   })
 }
 
+test "one student's damaged call doesn't end another's search" with scenarios {
+  with_server(small_catalog(), () => {
+    _ = call("portal", `{"call":"start","id":"ann","courses":["ART"],"count":1}`)
+    for line in [
+      `{"call":"start","id":"bob","courses":["ART\ud83d"]}`,
+      `{"call":"start","id":"bob","id":"bob","courses":["ART"]}`,
+      `{"call":"start","id":"bob","courses":["AR`,
+    ] {
+      expect outcome(call("portal", line)) == "bad_call"
+    }
+
+    expect summary(call("portal", `{"call":"more","id":"ann"}`)) == "done H10 H11"
+  })
+}
+
 test "a line that isn't JSON closes the connection" with scenarios {
   with_server(small_catalog(), () => {
     reply = write_bytes("portal", "hello\n", 1s)

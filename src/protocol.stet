@@ -57,14 +57,21 @@ pub data Conflict { id: SearchId, courses: List<Text> = [], unavailable: List<Te
 pub data Refusal { id: Text? = none, error: Reason, message: Text }
 pub type Reason = not_json | bad_call | unknown_course | unknown_search | id_in_use | busy
 
-// Fails with `:not_json` only if the line isn't a JSON object at all.
+// Fails with `:not_json` only if the line doesn't even begin as an object does. One that's damaged
+// further on, such as by a name that was cut inside a character, is just one student's bad call.
 pub fn parse_call(line: [u8]) -> Call fails Refusal {
-  object = json.parse_object(line)
-    else fail Refusal { error: :not_json, message: "a call is one JSON object on one line" }
+  if not line.trim_start().starts_with("\{") {
+    fail Refusal { error: :not_json, message: "a call is one JSON object on one line" }
+  }
 
   json.decode_strict<Call>(line) catch e {
-    fail Refusal { id: object.at("id").as_text(), error: :bad_call, message: e.public_message() }
+    fail Refusal { id: find_id(line), error: :bad_call, message: e.public_message() }
   }
+}
+
+fn find_id(line: [u8]) -> Text? {
+  object = json.parse(line) catch _ { return none }
+  copy (try object.at("id").as_text())
 }
 
 pub fn Reply.line(self) -> Text { json.encode(self) + "\n" }

@@ -101,15 +101,15 @@ fn Session.next_page(edit self, offered: Catalog, id: SearchId, count: Count) ->
   paused.last_call = Clock.monotonic()
   edit found = paused.stream
   page = found.next_page(count, work_per_call)
-  timetables =
-    page.timetables.map(picks => { timetable.describe(found.problem(), offered.campuses, picks) })
+  asked = found.problem()
+  timetables = page.timetables.map(picks => timetable.describe(asked, offered.campuses, picks))
 
   reply: Reply = match page.status {
     :more => :more(protocol.Page { id, timetables })
     :searching => :searching(protocol.Page { id, timetables })
     :done => :done(protocol.Page { id, timetables })
-    :narrowing(items) => :narrowing(name_conflict(id, found.problem(), items))
-    :conflict(items) => :conflict(name_conflict(id, found.problem(), items))
+    :narrowing(items) => :narrowing(name_conflict(id, asked, items))
+    :conflict(items) => :conflict(name_conflict(id, asked, items))
   }
 
   if page.status is :done | :conflict(_) { @searches.swap_remove(id) }
