@@ -1,5 +1,5 @@
 // The searches that are open on one connection, and the answer to each call.
-import server/config
+import runtime
 import ./catalog { Catalog }
 import ./problem { Item, Problem, Restriction }
 import ./protocol { Call, Conflict, Count, Refusal, Reply, SearchId, Start }
@@ -19,7 +19,9 @@ pub const search_lifetime = 30m
 
 pub type Session { searches: Map<Text, Paused> = Map() }
 
-data Paused { stream: Stream, max_bytes: Int, last_call: MonotonicTime }
+// A search grows as it goes, so `room` sets aside all that it may need. If the process ran out of
+// memory, it would end a whole connection.
+type Paused { stream: Stream, max_bytes: Int, room: runtime.Reservation, last_call: MonotonicTime }
 
 pub fn Session.new() -> Session { Session {} }
 
@@ -34,7 +36,7 @@ pub fn Session.answer(edit self, offered: Catalog, call: Call) -> Reply fails Re
     }
     :more(more) => @next_page(offered, more.id, more.count)
     :close(close) => {
-      @searches.swap_remove(close.id)
+      _ = @searches.swap_remove(close.id)
       :closed(close)
     }
   }
@@ -47,23 +49,22 @@ fn Session.open(edit self, offered: Catalog, start: Start) {
 
   asked = read_problem(offered, start)
   max_bytes = search.max_bytes(asked)
-  if not @has_room(max_bytes) {
-    fail Refusal { id: start.id, error: :busy, message: "there's no room for another search" }
-  }
+  room = @reserve(max_bytes)
+    else fail Refusal { id: start.id, error: :busy, message: "there's no room for another search" }
 
   @searches[start.id] = Paused {
     stream: Stream(Frozen.of(asked)),
     max_bytes,
+    room,
     last_call: Clock.monotonic(),
   }
 }
 
-fn Session.has_room(self, bytes: Int) -> Bool {
+fn Session.reserve(self, bytes: Size) -> runtime.Reservation? {
   var total = bytes
   for _, paused in @searches { total += paused.max_bytes }
-  @searches.size < max_searches
-    and total <= max_search_bytes
-    and config.has_memory_for_growth(bytes)
+  if @searches.size >= max_searches or total > max_search_bytes { return none }
+  runtime.reserve(bytes)
 }
 
 fn read_problem(offered: Catalog, start: Start) -> Problem {
@@ -112,7 +113,7 @@ fn Session.next_page(edit self, offered: Catalog, id: SearchId, count: Count) ->
     :conflict(items) => :conflict(name_conflict(id, asked, items))
   }
 
-  if page.status is :done | :conflict(_) { @searches.swap_remove(id) }
+  if page.status is :done | :conflict(_) { _ = @searches.swap_remove(id) }
   reply
 }
 

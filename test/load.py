@@ -1,6 +1,6 @@
 #!/usr/bin/env python3
 """Runs the built server on a university-sized catalog, and on the largest calls that it allows."""
-import json, os, random, socket, subprocess, time
+import contextlib, json, os, random, socket, subprocess, time
 
 PROGRAM, PORT = os.environ["PROGRAM"], int(os.environ["PORT"])
 COMMAND = [PROGRAM, "--listen", f"127.0.0.1:{PORT}", "--catalog", "catalog.json"]
@@ -153,6 +153,31 @@ def hard_searches():
     assert other.ask("beside a hard search", [easy])[0]["status"] == "more"
 
 
+def short_of_memory():
+    """Portals are told that the server is busy, and keep the searches that they have."""
+    portals = [Portal() for _ in range(6)]
+    start = dict(call="start", courses=[each["code"] for each in HUGE[:8]])
+    for portal in portals:
+        replies = portal.ask("short of memory", [dict(start, id=f"s{i}") for i in range(40)])
+    assert replies[-1]["error"] == "busy"
+    assert portals[0].ask("open search", [dict(call="more", id="s0")])[0]["status"] == "more"
+
+    portals[0].ask("closing", [dict(call="close", id=f"s{i}") for i in range(40)])
+    assert portals[-1].ask("new search", [dict(start, id="new")])[0]["status"] == "more"
+
+
+@contextlib.contextmanager
+def running(**settings):
+    server = subprocess.Popen(COMMAND, stdout=subprocess.PIPE, env=dict(os.environ, **settings))
+    try:
+        assert server.stdout.readline().startswith(b"listening on ")
+        yield
+        server.terminate()
+        assert server.wait(timeout=15) == 0
+    finally:
+        server.kill()
+
+
 USUAL = [usual_course(f"C{i}") for i in range(3000)]
 HUGE = [huge_course(f"HUGE{i}") for i in range(20)]
 CROWDED = [crowded_course(f"CROWDED{i}") for i in range(20)]
@@ -163,13 +188,9 @@ refused = subprocess.run(COMMAND, capture_output=True, text=True, timeout=30)
 assert refused.returncode == 2 and "CROWDED0 is listed twice" in refused.stderr, refused
 
 save_catalog(list(COURSES.values()))
-server = subprocess.Popen(COMMAND, stdout=subprocess.PIPE)
-try:
-    assert server.stdout.readline().startswith(b"listening on ")
+with running():
     registration_day()
     largest_calls()
     hard_searches()
-    server.terminate()
-    assert server.wait(timeout=15) == 0
-finally:
-    server.kill()
+with running(STET_MEMORY="150M"):
+    short_of_memory()
