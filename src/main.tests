@@ -119,6 +119,23 @@ test "a hard search is paused, so the call behind it is answered" with scenarios
   })
 }
 
+test "a slow explanation is `narrowing` until it has no innocent course" with scenarios {
+  courses = crowded(9) + [hourly("ART", "mon", [9]), hourly("BIO", "tue", [9])]
+  with_server(term(courses), () => {
+    codes = courses.map(each => copy each.code)
+    more = `{"call":"more","id":"ann"}`
+    var reply = call("portal", `{"call":"start","id":"ann","courses":` + json.encode(codes) + "}")
+    while outcome(reply) == "searching" { reply = call("portal", more) }
+    expect outcome(reply) == "narrowing" and reply.contains("BIO")
+
+    while outcome(reply) == "narrowing" { reply = call("portal", more) }
+    expect reply
+      == `{"status":"conflict","id":"ann","courses":`
+        + json.encode(codes[..9])
+        + `,"unavailable":[]}`
+  })
+}
+
 test "a search is forgotten after 30 minutes without a call" with scenarios {
   with_server(small_catalog(), () => {
     _ = call("portal", `{"call":"start","id":"ann","courses":["ART"],"count":1}`)

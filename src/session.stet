@@ -9,7 +9,7 @@ import ./times { Period }
 import ./timetable
 
 // This takes some 10 ms, which is how long a hard search holds up the call behind it.
-const work_per_call = 4_000_000
+const usual_work_per_call = 4_000_000
 
 const max_searches = 2000
 const max_search_bytes = 256 << 20  // for all of a connection's searches together
@@ -17,13 +17,15 @@ const max_search_bytes = 256 << 20  // for all of a connection's searches togeth
 // A student who walks away never says so, and the portal may not either.
 pub const search_lifetime = 30m
 
-pub type Session { searches: Map<Text, Paused> = Map() }
+pub type Session { work_per_call: Int where it > 0, searches: Map<Text, Paused> = Map() }
 
 // A search grows as it goes, so `room` sets aside all that it may need. If the process ran out of
 // memory, it would end a whole connection.
 type Paused { stream: Stream, max_bytes: Int, room: runtime.Reservation, last_call: MonotonicTime }
 
-pub fn Session.new() -> Session { Session {} }
+pub fn Session.new(work_per_call: Int = usual_work_per_call) -> Session {
+  Session { work_per_call }
+}
 
 pub fn Session.answer(edit self, offered: Catalog, call: Call) -> Reply fails Refusal {
   now = Clock.monotonic()
@@ -101,7 +103,7 @@ fn Session.next_page(edit self, offered: Catalog, id: SearchId, count: Count) ->
     else fail Refusal { id, error: :unknown_search, message: "no search with this id is open" }
   paused.last_call = Clock.monotonic()
   edit found = paused.stream
-  page = found.next_page(count, work_per_call)
+  page = found.next_page(count, @work_per_call)
   asked = found.problem()
   timetables = page.timetables.map(picks => timetable.describe(asked, offered.campuses, picks))
 

@@ -30,48 +30,86 @@ fn can_fit(listed: Listing, busy: [Busy], names: [Text]) -> Bool {
   not model.enrollments(listed, courses, busy.filter(hours => names.has(hours.name))).is_empty()
 }
 
-test "every stream and explanation agrees with the model" {
-  var streams = 0, long_conflicts = 0, restricted_conflicts = 0
-  for seed in 0..3000 {
-    var rng = random.new(seed)
-    listed = model.random_term(edit rng)
-    busy = model.random_busy(edit rng)
-    var wanted = copy listed.courses
-    rng.shuffle(edit wanted)
+// How many replies there have been of the kinds that a random term only sometimes leads to.
+data Tally {
+  streams: Int = 0,
+  part_pages: Int = 0,      // `searching`, with some timetables
+  innocent_lists: Int = 0,  // `narrowing`, with an item that was dropped later
+  long_conflicts: Int = 0,
+  restricted_conflicts: Int = 0,
+}
 
-    offered = Catalog.of(listed)
-    var session = Session(), found = List<Timetable>()
-    var reply = session.send(offered, start_call("ann", wanted, busy))
-    while reply is :more(page) | :searching(page) {
-      found.extend(page.timetables)
-      reply = session.send(offered, more_call("ann", 1 + rng.below(4)))
-    }
+// Follows one random student's search to its end, and checks each reply against the model.
+fn compare_with_model(seed: Int, take session: Session, edit tally: Tally) {
+  var rng = random.new(seed)
+  listed = model.random_term(edit rng)
+  busy = model.random_busy(edit rng)
+  var wanted = copy listed.courses
+  rng.shuffle(edit wanted)
 
+  offered = Catalog.of(listed)
+  var found = List<Timetable>(), suspects: List<Text>? = none
+  var reply = session.send(offered, start_call("ann", wanted, busy)), count = 5
+  loop {
     match reply {
+      :more(page) => {
+        expect page.timetables.size == count
+        found.extend(page.timetables)
+      }
+      :searching(page) => {
+        expect page.timetables.size < count
+        found.extend(page.timetables)
+        if not page.timetables.is_empty() { tally.part_pages += 1 }
+      }
       :done(page) => {
         found.extend(page.timetables)
-        expect not found.is_empty()
-        streams += 1
+        expect page.timetables.size <= count and not found.is_empty()
+        tally.streams += 1
+        break
       }
-      :conflict(conflict) => {
+      :narrowing(conflict) | :conflict(conflict) => {
         names = conflict.courses + conflict.unavailable
         expect not can_fit(listed, busy, names)
-        for name in names {
-          expect can_fit(listed, busy, names.filter(other => other != name))
+        if suspects is some(earlier) {
+          expect names.all(name => earlier.has(name))
+          if names.size < earlier.size { tally.innocent_lists += 1 }
         }
 
-        if names.size >= 3 { long_conflicts += 1 }
-        if not conflict.unavailable.is_empty() { restricted_conflicts += 1 }
+        if reply is :conflict(_) {
+          expect names.all(name => can_fit(listed, busy, names.filter(other => other != name)))
+          if names.size >= 3 { tally.long_conflicts += 1 }
+          if not conflict.unavailable.is_empty() { tally.restricted_conflicts += 1 }
+          break
+        }
+
+        suspects = names
       }
-      else => panic("the stream didn't end")
+      :closed(_) | :error(_) => panic("the stream didn't end")
     }
 
-    expect model.offered(found) == model.enrollments(listed, wanted, busy)
-    expect session.searches.is_empty()
+    count = 1 + rng.below(4)
+    reply = session.send(offered, more_call("ann", count))
   }
 
+  expect model.offered(found) == model.enrollments(listed, wanted, busy)
+  expect session.searches.is_empty()
+}
+
+test "every stream and explanation agrees with the model" {
+  var tally = Tally {}
+  for seed in 0..3000 { compare_with_model(seed, Session(), edit tally) }
+
   // The random terms have to reach each kind of case.
-  expect streams > 500 and long_conflicts > 20 and restricted_conflicts > 100
+  expect tally.streams > 500 and tally.long_conflicts > 20 and tally.restricted_conflicts > 100
+}
+
+test "they still agree when calls run out of work" {
+  var tally = Tally {}
+  for seed in 0..1500 {
+    compare_with_model(seed, Session(work_per_call: [1, 60, 250][seed % 3]), edit tally)
+  }
+
+  expect tally.part_pages > 200 and tally.innocent_lists > 200
 }
 
 test "a full connection refuses new searches until one ends, and continues the rest" {
