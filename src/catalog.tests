@@ -25,6 +25,21 @@ test "sections with identical times and places share a slot, however they're wri
   expect slots.map(slot => slot.sections.map(each => each.id).join("")) == ["AC", "B", "D"]
 }
 
+test "meetings in alternate weeks stay apart if they differ in any other way" {
+  even = each(
+    "tue 09:00 10:00 north",
+    "mon 09:30 10:00 north",
+    "mon 09:00 12:00 north",
+    "mon 09:00 10:00 city",
+    "mon 09:00 12:00 city",
+  )
+
+  lecture = section("A", ["mon 09:00 10:00 north 1,3,5", "{even} 2,4,6"])
+  offered = Catalog.of(term([course("CS101", [[lecture]])]))
+  slot = (offered.course("CS101") else panic("no course")).classes[0].slots[0]
+  expect slot.meetings.map(meeting => "{meeting.period.weeks}") == ["1,3,5", "2,4,6"]
+}
+
 test "a lab goes with the lectures that it lists, or else with all" {
   offered = Catalog.of(term([
     course("CS101", [
@@ -70,6 +85,11 @@ test "each pair of campuses needs exactly one walk" {
   expect refusal(Listing { ..term([]), walks: [] }) == "there's no walk between north and city"
   expect refusal(Listing { ..term([]), walks: [walk, walk] })
     == "the walk between city and north is listed twice"
+  expect refusal(Listing {
+    ..term([]),
+    walks: [listing.Walk { ..walk, between: ["city", "city"] }],
+  }) == "a walk from city has to go to another campus"
+
   expect refusal(Listing { ..term([]), campuses: List.filled_by(65, i => "c{i}") })
     == "there are over 64 campuses"
 }

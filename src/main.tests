@@ -86,6 +86,18 @@ test "classes avoid the unavailable hours, in the weeks that those apply" with s
   })
 }
 
+test "unavailable hours apply on each day that they list, and on no other" with scenarios {
+  week = ["mon", "tue", "wed", "thu", "fri", "sat", "sun"]
+  daily = course("ART", [week.map(day => section(day, ["{day} 09:00 10:00 north"]))])
+  with_server(term([daily]), () => {
+    for day in week {
+      job = `{"name":"job","days":["` + day + `"],"start":"00:00","end":"24:00"}`
+      line = `{"call":"start","id":"ann","courses":["ART"],"count":7,"unavailable":[` + job + "]}"
+      expect summary(call("portal", line)) == "done " + week.filter(other => other != day).join(" ")
+    }
+  })
+}
+
 test "when nothing fits, the reply names the conflict and ends the search" with scenarios {
   with_server(small_catalog(), () => {
     gym = `{"name":"gym","days":["tue"],"start":"09:00","end":"10:00"}`

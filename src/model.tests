@@ -7,7 +7,7 @@ import ./listing { Class, Course, Listing, Meeting, Name, Section, Walk }
 import ./timetable { Timetable }
 import ./times { Day, Time, Weeks }
 
-const term_weeks = 3
+const last_week = 53
 
 pub data Busy is Json { name: Text, days: List<Day>, start: Time, end: Time, weeks: Weeks }
 
@@ -38,12 +38,11 @@ pub fn enrollments(listed: Listing, courses: [Course], busy: [Busy]) -> List<Enr
 }
 
 fn can_attend(listed: Listing, sections: [Section], busy: [Busy]) -> Bool {
-  for week in 1..=term_weeks {
-    held = sections
-      .flat_map(section => section.meetings)
-      .filter(meeting => is_in(meeting.weeks else listed.weeks, week))
-      .sorted_by(meeting => meeting.start.minutes)
+  meetings =
+    sections.flat_map(section => section.meetings).sorted_by(meeting => meeting.start.minutes)
 
+  for week in 1..=last_week {
+    held = meetings.filter(meeting => is_in(meeting.weeks else listed.weeks, week))
     for index, meeting in held {
       for earlier in held[..index] {
         arrival = earlier.end.minutes + walk(listed, earlier.campus, meeting.campus)
@@ -92,28 +91,98 @@ fn product(parts: [List<Enrollment>]) -> List<Enrollment> {
   joined
 }
 
+// Checks that each timetable shows the meetings of every section that it lists, and that no two
+// timetables have all of their classes at the same times and places.
+pub fn check_meetings(listed: Listing, courses: [Course], timetables: [Timetable]) {
+  var seen = Set<List<List<Text>>>()
+  for timetable in timetables {
+    expect timetable.map(entry => entry.course) == courses.map(course => course.code)
+    var whole = List<List<Text>>()
+    for index, entry in timetable {
+      classes = courses[index].classes
+      names = classes.map(class => Text(class.name))
+      expect entry.meetings.keys() == names and not entry.sections.is_empty()
+      expect entry.sections.all(group => group.keys() == names)
+
+      for class in classes {
+        shown = diary(listed, entry.meetings[class.name])
+        for id in entry.sections.flat_map(group => group[class.name]) {
+          section = class.sections.first_where(each => each.id == id) else panic("no section")
+          expect shown == diary(listed, section.meetings)
+        }
+
+        whole.push(shown)
+      }
+    }
+
+    expect seen.add(whole)
+  }
+}
+
+// Writes out each meeting in each of its weeks.
+fn diary(listed: Listing, meetings: [Meeting]) -> List<Text> {
+  var lines = List<Text>()
+  for meeting in meetings {
+    Meeting { day, start, end, campus, weeks } = meeting
+    for week in 1..=last_week {
+      if is_in(weeks else listed.weeks, week) {
+        lines.push("{week} {day.name} {start.minutes} {end.minutes} {campus}")
+      }
+    }
+  }
+
+  lines.sorted()
+}
+
 // ## Random terms
-// They have few days, hours and weeks, so that sections often clash or meet at identical times.
+// Each has few days, hours and weeks, so that sections often clash or meet at identical times.
+
+// The three days and three weeks that a term uses, and the minute when its days begin.
+pub data Calendar { days: List<Day>, weeks: List<Int>, opening: Int }
+
+pub fn random_calendar(edit rng: Rng) -> Calendar {
+  Calendar {
+    days: rng.sample(Day.all, 3),
+    weeks: rng.sample([1, 2, 3, 4, 31, 32, 33, 52, 53], 3),
+    opening: [0, 540, 1020][rng.below(3)],
+  }
+}
+
+// Bit n of `which` says whether to include the calendar's nth week.
+fn Calendar.some_weeks(self, which: Int) -> Weeks {
+  var bits: u64 = 0
+  for index, week in @weeks {
+    if ((which >> index) & 1) == 1 { bits |= u64(1) << week }
+  }
+
+  Weeks { bits }
+}
 
 const campuses: List<Name> = ["north", "city", "farm"]
 
-pub fn random_term(edit rng: Rng) -> Listing {
+pub fn random_term(edit rng: Rng, calendar: Calendar) -> Listing {
   var walks = List<Walk>()
   for (a, b) in [(0, 1), (2, 0), (1, 2)] {
     walks.push(Walk { between: [campuses[a], campuses[b]], minutes: u16(rng.below(5) * 10) })
   }
 
-  courses = List.filled_by(1 + rng.below(4), index => random_course(edit rng, "C{index}"))
-  Listing { weeks: Weeks { bits: 0b1110 }, campuses, walks, courses }
+  courses = List.filled_by(1 + rng.below(4), index => random_course(edit rng, calendar, "C{index}"))
+  Listing { weeks: calendar.some_weeks(0b111), campuses, walks, courses }
 }
 
-fn random_course(edit rng: Rng, code: Name) -> Course {
+fn random_course(edit rng: Rng, calendar: Calendar, code: Name) -> Course {
   var classes = List<Class>()
   for index in 0..1 + rng.below(3) {
     var sections = List<Section>()
     for number in 0..1 + rng.below(3) {
       is_twin = number > 0 and rng.chance(0.4)
-      meetings = if is_twin { sections[0].meetings.reversed() } else { random_meetings(edit rng) }
+      var meetings = if is_twin {
+        sections[0].meetings.reversed()
+      } else {
+        random_meetings(edit rng, calendar)
+      }
+
+      if rng.chance(0.3) { split_by_weeks(edit rng, calendar, edit meetings) }
       var lectures: List<Name>? = none
       if index > 0 and rng.chance(0.6) {
         ids = classes[0].sections.map(lecture => copy lecture.id)
@@ -129,33 +198,46 @@ fn random_course(edit rng: Rng, code: Name) -> Course {
   Course { code, classes }
 }
 
-const days: List<Day> = [:mon, :tue, :wed]
-
-fn random_meetings(edit rng: Rng) -> List<Meeting> {
+fn random_meetings(edit rng: Rng, calendar: Calendar) -> List<Meeting> {
   count = if rng.chance(0.05) { 0 } else { 1 + rng.below(2) }
-  rng.sample(days, count).map(day => {
-    start = 540 + 30 * rng.below(12)
+  rng.sample(calendar.days, count).map(day => {
+    start = calendar.opening + 30 * rng.below(12)
     Meeting {
       day,
       start: Time { minutes: start },
       end: Time { minutes: start + 30 + 10 * rng.below(4) },
       campus: campuses[rng.below(3)],
-      weeks: if rng.chance(0.5) { none } else { random_weeks(edit rng) },
+      weeks: if rng.chance(0.5) { none } else { calendar.some_weeks(1 + rng.below(7)) },
     }
   })
 }
 
-fn random_weeks(edit rng: Rng) -> Weeks { Weeks { bits: u64(1 + rng.below(7)) << 1 } }
+// Writes a weekly meeting as two that share its weeks out. The second may differ in one other way.
+fn split_by_weeks(edit rng: Rng, calendar: Calendar, edit meetings: List<Meeting>) {
+  at = meetings.find_where(meeting => meeting.weeks is none) else return
+  which = 1 + rng.below(6)
+  meetings[at].weeks = calendar.some_weeks(which)
 
-pub fn random_busy(edit rng: Rng) -> List<Busy> {
+  var other = Meeting { ..meetings[at], weeks: calendar.some_weeks(0b111 - which) }
+  match rng.below(5) {
+    0 => other.start = Time { minutes: other.start.minutes + 10 }
+    1 => other.end = Time { minutes: other.end.minutes + 30 }
+    2 => other.campus = campuses[rng.below(3)]
+    else => {}
+  }
+
+  meetings.push(other)
+}
+
+pub fn random_busy(edit rng: Rng, calendar: Calendar) -> List<Busy> {
   List.filled_by(rng.below(3), index => {
-    start = 540 + 30 * rng.below(12)
+    start = calendar.opening + 30 * rng.below(12)
     Busy {
       name: "busy{index}",
-      days: rng.sample(days, 1 + rng.below(2)),
+      days: rng.sample(calendar.days, 1 + rng.below(2)),
       start: Time { minutes: start },
       end: Time { minutes: start + 30 + 30 * rng.below(3) },
-      weeks: random_weeks(edit rng),
+      weeks: calendar.some_weeks(1 + rng.below(7)),
     }
   })
 }

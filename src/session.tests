@@ -42,8 +42,9 @@ data Tally {
 // Follows one random student's search to its end, and checks each reply against the model.
 fn compare_with_model(seed: Int, take session: Session, edit tally: Tally) {
   var rng = random.new(seed)
-  listed = model.random_term(edit rng)
-  busy = model.random_busy(edit rng)
+  calendar = model.random_calendar(edit rng)
+  listed = model.random_term(edit rng, calendar)
+  busy = model.random_busy(edit rng, calendar)
   var wanted = copy listed.courses
   rng.shuffle(edit wanted)
 
@@ -92,6 +93,7 @@ fn compare_with_model(seed: Int, take session: Session, edit tally: Tally) {
   }
 
   expect model.offered(found) == model.enrollments(listed, wanted, busy)
+  model.check_meetings(listed, wanted, found)
   expect session.searches.is_empty()
 }
 

@@ -31,10 +31,12 @@ test "the timetables offer each enrollment that the model allows, once" {
   var impossible = 0, grouped = 0
   for seed in 0..1500 {
     var rng = random.new(seed)
-    listed = model.random_term(edit rng)
+    calendar = model.random_calendar(edit rng)
+    listed = model.random_term(edit rng, calendar)
     found = all_timetables(listed)
     expected = model.enrollments(listed, listed.courses, [])
     expect model.offered(found) == expected
+    model.check_meetings(listed, listed.courses, found)
 
     // No two even look alike.
     looks = found.map(each => json.encode(each.map(entry => entry.meetings)))
