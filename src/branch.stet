@@ -53,9 +53,21 @@ pub spec fn Branch.suits_settled(self, problem: Problem, class: Int, lecture: Si
   }
 }
 
+// How many slots are still on offer to the open classes. Every split of a branch lowers it.
+pub spec fn Branch.option_count(self) -> Int {
+  claim result >= 0
+
+  @choices.sum(choice => choice.option_count())
+}
+
+pub spec fn Choice.option_count(self) -> Int {
+  if self is :open(options) { options.size } else { 0 }
+}
+
 // Returns the branch that holds every timetable for `items`.
 pub fn Branch.root(problem: Problem, items: [Item]) -> Branch {
   claim result.is_consistent(problem, items)
+  claim result.option_count() <= problem.option_count()
   claim every picks: Picks {
     if problem.fits(items, picks) { result.holds(picks) }
   }
@@ -73,6 +85,7 @@ pub fn Branch.root(problem: Problem, items: [Item]) -> Branch {
 }
 
 fn available_slots(problem: Problem, items: [Item], class: Size) -> List<Size> {
+  claim class < problem.classes.size and result.size <= problem.classes[class].class.slots.size
   claim every slot: Size {
     result.has(slot)
       == (problem.is_usable(items, class, slot)
@@ -90,6 +103,7 @@ fn available_slots(problem: Problem, items: [Item], class: Size) -> List<Size> {
 // Gives an open class one of its slots, and removes whatever that rules out for the others.
 pub fn Branch.settle(edit self, problem: Problem, class: Size, index: Size) {
   proved require class < @choices.size and @choices[class] is :open(options) and options.has(index)
+  claim @option_count() < (old self).option_count()
   claim every items: List<Item> {
     if (old self).is_consistent(problem, items) { @is_consistent(problem, items) }
   }
@@ -117,6 +131,10 @@ pub fn Branch.settle(edit self, problem: Problem, class: Size, index: Size) {
 fn Branch.narrow(edit self, problem: Problem, class: Size, index: Size) {
   claim @choices.size == (old @choices).size and class < @choices.size
   claim @choices[class] is :settled(pick) and pick == index
+  claim every other, choice in old @choices {
+    @choices[other].option_count() <= choice.option_count()
+  }
+
   claim every other, choice in old @choices {
     if other != class {
       if choice is :open(_) {
@@ -205,6 +223,7 @@ pub fn Branch.picks(self) -> Picks {
 
 // Returns a copy in which an open class can't take this slot.
 pub fn Branch.without(self, class: Size, slot: Size) -> Branch {
+  claim if @choices[class].offers(slot) { result.option_count() < @option_count() }
   claim every picks: Picks {
     result.holds(picks) == (@holds(picks) and picks[class] != some(slot))
   }

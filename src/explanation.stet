@@ -17,14 +17,36 @@ pub type Explanation {
     identical(trial.search.problem, @failed.problem)
       and trial.search.items == @failed.items.filter(item => item != trial.without)
       and not trial.search.has_found
+      and @failed.items.has(trial.without)
+      and not @needed.has(trial.without)
   }
 
 // A search of the conflict's other items.
 data Trial { without: Item, search: Search }
 
+// The most steps that it can still take: those of the trial that's under way, and those of a whole
+// trial for each item after that.
+pub spec fn Explanation.steps_left(self) -> Int {
+  claim result >= 0
+
+  untried = @failed.items.count(item => not @needed.has(item))
+  if @trial is some(trial) {
+    trial.search.steps_left() + 1 + max(untried - 1, 0) * max_trial_steps(@failed.problem.value)
+  } else {
+    untried * max_trial_steps(@failed.problem.value)
+  }
+}
+
+pub spec fn max_trial_steps(problem: Problem) -> Int {
+  claim result >= 0
+
+  search.max_steps(problem.option_count()) + 2
+}
+
 pub fn Explanation.new(take failed: Search) -> Explanation {
   require failed.is_finished(), not failed.has_found
   claim identical(result.failed, failed)
+  claim result.steps_left() == failed.items.size * max_trial_steps(failed.problem.value)
 
   Explanation { failed }
 }
@@ -53,6 +75,7 @@ pub fn Explanation.step_cost(self) -> Int {
 pub fn Explanation.step(edit self) {
   claim identical(@failed.problem, old @failed.problem)
   claim every item in @failed.items { (old @failed.items).has(item) }
+  claim if not (old self).is_finished() { @steps_left() < (old self).steps_left() }
 
   var trial = @trial.take() else {
     suspects = @failed.items.filter(item => not @needed.has(item))

@@ -68,6 +68,12 @@ pub fn Problem.slots(self, class: Int) -> [Slot] { @classes[class].class.slots }
 
 pub fn Problem.slot_count(self) -> Int { @classes.sum(required => required.class.slots.size) }
 
+pub spec fn Problem.option_count(self) -> Int {
+  claim result >= 0
+
+  @classes.sum(required => required.class.slots.size)
+}
+
 // Returns true if the slot avoids each restriction that's among `items`.
 pub fn Problem.is_available(self, items: [Item], slot: Slot) -> Bool {
   claim result == @avoids_restrictions(items, slot)

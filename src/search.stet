@@ -29,11 +29,32 @@ pub type Search {
     }
   }
 
+// The most steps that the search can still take. It shows that the search ends, and not how soon.
+pub spec fn Search.steps_left(self) -> Int {
+  claim result >= 0
+
+  @branches.sum(branch => max_steps(branch.option_count()))
+}
+
+// A step replaces a branch with at most two that have fewer options.
+pub spec fn max_steps(options: Int) -> Int {
+  claim result >= 1
+
+  if options <= 0 { 1 } else { 2 * max_steps(options - 1) + 1 }
+}
+
+proof fn fewer_options_take_fewer_steps(fewer: Int, more: Int) {
+  claim if fewer <= more { max_steps(fewer) <= max_steps(more) }
+  claim if 0 <= fewer < more { 2 * max_steps(fewer) < max_steps(more) }
+}
+
 // Starts a search for the timetables that fit `items`, which are some or all of the problem's.
 pub fn Search.new(take problem: Frozen<Problem>, take items: List<Item>) -> Search {
   claim identical(result.problem, problem) and result.items == items and result.given.size == 0
+  claim result.steps_left() <= max_steps(problem.option_count())
 
   root = Branch.root(problem.value, items)
+  proof fewer_options_take_fewer_steps(root.option_count(), problem.option_count())
   var dead_ends = List<Size>.filled(problem.classes.size, 0), branches = List<Branch>()
   if root.stuck_class() is some(stuck) { dead_ends[stuck] += 1 } else { branches.push(root) }
   Search { problem, items, dead_ends, branches }
@@ -78,7 +99,14 @@ pub fn Search.step(edit self) -> Picks? {
     @given == old @given
   }
 
+  claim if (old self).is_finished() {
+    @is_finished()
+  } else {
+    @steps_left() < (old self).steps_left()
+  }
+
   var branch = try @branches.pop()
+  spec options_before = branch.option_count()
   class = next_class(branch, @dead_ends) else {
     @has_found = true
     picks = branch.picks()
@@ -89,9 +117,14 @@ pub fn Search.step(edit self) -> Picks? {
   :open(options) = branch.choices[class] else panic("the next class is open")
   slot = options[0]
 
-  if options.size > 1 { @branches.push(branch.without(class, slot)) }
+  if options.size > 1 {
+    rest = branch.without(class, slot)
+    proof fewer_options_take_fewer_steps(rest.option_count(), options_before)
+    @branches.push(rest)
+  }
 
   branch.settle(@problem.value, class, slot)
+  proof fewer_options_take_fewer_steps(branch.option_count(), options_before)
   if branch.stuck_class() is some(stuck) {
     @dead_ends[class] += 1
     @dead_ends[stuck] += 1

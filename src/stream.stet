@@ -29,6 +29,18 @@ pub fn Stream.new(take problem: Frozen<Problem>) -> Stream {
 
 pub fn Stream.problem(self) -> read Problem { @search.problem.value }
 
+// The most steps that the stream can still take, to search and then to explain.
+pub spec fn Stream.steps_left(self) -> Int {
+  claim result >= 0
+
+  @search.steps_left()
+    + if @explanation is some(started) {
+      started.steps_left()
+    } else {
+      @search.items.size * explanation.max_trial_steps(@search.problem.value)
+    }
+}
+
 // Continues until it has `count` timetables or has done `work`, in the units of `step_cost`. It
 // takes at least one step, so that every call makes progress.
 pub fn Stream.next_page(edit self, count: Size, work: Int) -> Page {
@@ -52,8 +64,14 @@ pub fn Stream.next_page(edit self, count: Size, work: Int) -> Page {
     :conflict(items) => @is_part_of_call(items) and @search.problem.is_minimal_conflict(items)
   }
 
+  // Every call ends, and only so many can leave the stream paused.
+  claim terminates
+  claim result.status is :done | :conflict(_) or @steps_left() < (old self).steps_left()
+
   var timetables = List<Picks>(), work_left = work
   while not @search.is_finished() {
+    decreases @search.steps_left()
+
     if timetables.size == count { return Page { timetables, status: :more } }
     if work_left <= 0 { return Page { timetables, status: :searching } }
     work_left -= @search.step_cost()
@@ -68,8 +86,16 @@ pub spec fn Stream.is_part_of_call(self, items: [Item]) -> Bool {
 }
 
 fn Stream.explain(edit self, work: Int) -> Status {
+  claim @steps_left() <= (old self).steps_left()
+  claim if work > 0 and result is :narrowing(_) { @steps_left() < (old self).steps_left() }
+
   var explanation = @explanation.take() else Explanation(@search), work_left = work
+  spec at_first = explanation.steps_left()
   while work_left > 0 and not explanation.is_finished() {
+    invariant explanation.steps_left() < at_first
+      or (explanation.steps_left() == at_first and work_left == work)
+    decreases explanation.steps_left()
+
     work_left -= explanation.step_cost()
     explanation.step()
   }
