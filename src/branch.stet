@@ -1,6 +1,6 @@
 // A branch of a search: some classes have their slot, and the rest have the slots that still fit.
 import bitset { BitSet }
-import ./problem { Item, Picks, Problem }
+import ./problem { Item, Picks, Problem, clashes_go_both_ways }
 
 pub type Choice = left_out | settled(Size) | open(List<Size>)
 
@@ -19,6 +19,16 @@ pub spec fn Choice.offers(self, slot: Size) -> Bool {
     :left_out => false
     :settled(pick) => pick == slot
     :open(options) => options.has(slot)
+  }
+}
+
+// Whether each class and slot that the branch mentions is one of the problem's.
+pub spec fn Branch.is_within(self, problem: Problem) -> Bool {
+  opaque
+  @choices.size == problem.classes.size and every class, choice in @choices {
+    every slot: Size {
+      if choice.offers(slot) { problem.has_slot(class, slot) }
+    }
   }
 }
 
@@ -102,6 +112,7 @@ fn available_slots(problem: Problem, items: [Item], class: Size) -> List<Size> {
 
 // Gives an open class one of its slots, and removes whatever that rules out for the others.
 pub fn Branch.settle(edit self, problem: Problem, class: Size, index: Size) {
+  proved require @is_within(problem)
   proved require class < @choices.size and @choices[class] is :open(options) and options.has(index)
   claim @option_count() < (old self).option_count()
   claim every items: List<Item> {
@@ -124,11 +135,40 @@ pub fn Branch.settle(edit self, problem: Problem, class: Size, index: Size) {
     }
   }
 
+  spec before = self
   @narrow(problem, class, index)
+  prove every other, choice in before.choices {
+    if choice is :settled(pick) {
+      problem.are_apart(other, pick, class, index) == problem.are_apart(class, index, other, pick)
+    }
+  } by {
+    if choice is :settled(pick) { clashes_go_both_ways(problem, other, pick, class, index) }
+  }
+
+  prove every other, choice in @choices {
+    if other != class and choice is :settled(pick) {
+      before.choices[other] is :settled(earlier) and earlier == pick
+    }
+  }
+
+  prove every other, choice in @choices {
+    every slot: Size {
+      if choice.offers(slot) { before.choices[other].offers(slot) }
+    }
+  }
+
+  prove every other in 0..@choices.size {
+    every lecture: Size {
+      @suits_settled(problem, other, lecture)
+        == (before.suits_settled(problem, other, lecture)
+          and if problem.is_same_course(other, class) { problem.goes_with(class, index, lecture) })
+    }
+  }
 }
 
 // The work of `settle`, with claims that say just what it does to each choice.
 fn Branch.narrow(edit self, problem: Problem, class: Size, index: Size) {
+  proved require @is_within(problem) and problem.has_slot(class, index)
   claim @choices.size == (old @choices).size and class < @choices.size
   claim @choices[class] is :settled(pick) and pick == index
   claim every other, choice in old @choices {
@@ -184,6 +224,7 @@ spec fn Branch.survives(
 // Returns the lecture sections that go with this slot and with each that its course already has.
 // Comparing pairs isn't enough, since three slots may share lectures two by two and none in all.
 fn Branch.shared_lectures(self, problem: Problem, class: Size, index: Size) -> BitSet {
+  proved require @is_within(problem) and problem.has_slot(class, index)
   claim every lecture: Size {
     result.has(lecture)
       == (problem.goes_with(class, index, lecture) and @suits_settled(problem, class, lecture))
@@ -199,8 +240,13 @@ fn Branch.shared_lectures(self, problem: Problem, class: Size, index: Size) -> B
   lectures
 }
 
+pub spec fn Branch.is_stuck(self) -> Bool {
+  any choice in @choices { choice is :open(options) and options.size == 0 }
+}
+
 // Returns a class that has no slot left, which makes this branch a dead end.
 pub fn Branch.stuck_class(self) -> Size? {
+  claim (result is not none) == @is_stuck()
   claim if result is not none {
     every picks: Picks { not @holds(picks) }
   }
@@ -223,6 +269,13 @@ pub fn Branch.picks(self) -> Picks {
 
 // Returns a copy in which an open class can't take this slot.
 pub fn Branch.without(self, class: Size, slot: Size) -> Branch {
+  proved require class < @choices.size and @choices[class] is :open(_)
+  claim if not @is_stuck()
+      and @choices[class] is :open(options)
+      and options.any(other => other != slot) {
+    not result.is_stuck()
+  }
+
   claim if @choices[class].offers(slot) { result.option_count() < @option_count() }
   claim every picks: Picks {
     result.holds(picks) == (@holds(picks) and picks[class] != some(slot))

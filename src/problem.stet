@@ -219,3 +219,7 @@ pub proof fn fewer_items_fit(problem: Problem, more: [Item], fewer: [Item]) {
     prove problem.fits(fewer, kept)
   }
 }
+
+pub proof fn clashes_go_both_ways(problem: Problem, a: Int, x: Int, b: Int, y: Int) {
+  claim problem.are_apart(a, x, b, y) == problem.are_apart(b, y, a, x)
+}

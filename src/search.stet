@@ -18,6 +18,8 @@ pub type Search {
 }
   claim @has_found == (@given.size > 0)
   claim every branch in @branches { branch.is_consistent(@problem.value, @items) }
+  claim every branch in @branches { not branch.is_stuck() }
+  claim @dead_ends.size == @problem.classes.size
 
   // Each timetable has either been given once or is waiting in exactly one branch.
   claim every picks: Picks {
@@ -56,7 +58,12 @@ pub fn Search.new(take problem: Frozen<Problem>, take items: List<Item>) -> Sear
   root = Branch.root(problem.value, items)
   proof fewer_options_take_fewer_steps(root.option_count(), problem.option_count())
   var dead_ends = List<Size>.filled(problem.classes.size, 0), branches = List<Branch>()
-  if root.stuck_class() is some(stuck) { dead_ends[stuck] += 1 } else { branches.push(root) }
+  if root.stuck_class() is some(stuck) {
+    count_dead_end(edit dead_ends[stuck])
+  } else {
+    branches.push(root)
+  }
+
   Search { problem, items, dead_ends, branches }
 }
 
@@ -117,7 +124,7 @@ pub fn Search.step(edit self) -> Picks? {
   :open(options) = branch.choices[class] else panic("the next class is open")
   slot = options[0]
 
-  if options.size > 1 {
+  if options.any(other => other != slot) {
     rest = branch.without(class, slot)
     proof fewer_options_take_fewer_steps(rest.option_count(), options_before)
     @branches.push(rest)
@@ -126,8 +133,8 @@ pub fn Search.step(edit self) -> Picks? {
   branch.settle(@problem.value, class, slot)
   proof fewer_options_take_fewer_steps(branch.option_count(), options_before)
   if branch.stuck_class() is some(stuck) {
-    @dead_ends[class] += 1
-    @dead_ends[stuck] += 1
+    count_dead_end(edit @dead_ends[class])
+    count_dead_end(edit @dead_ends[stuck])
   } else {
     @branches.push(branch)
   }
@@ -135,11 +142,16 @@ pub fn Search.step(edit self) -> Picks? {
   none
 }
 
+fn count_dead_end(edit count: Size) { count += 1 }
+
 // Returns the open class to settle next: a forced one, or else the one with the fewest slots for
 // each dead end that it has had a part in. That moves the search to the classes that are in
 // trouble. Otherwise it would meet the same conflict again for every arrangement of the others.
 fn next_class(branch: Branch, dead_ends: [Size]) -> Size? {
-  claim if result is none {
+  proved require dead_ends.size == branch.choices.size
+  claim if result is some(class) {
+    class < branch.choices.size and branch.choices[class] is :open(_)
+  } else {
     every choice in branch.choices { choice is not :open(_) }
   }
 

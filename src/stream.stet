@@ -66,6 +66,17 @@ pub fn Stream.next_page(edit self, count: Size, work: Int) -> Page {
 
   // Every call ends, and only so many can leave the stream paused.
   claim terminates
+
+  // A panic would end every search on the connection. All that's left is the overflow of a 64-bit
+  // count or estimate of work.
+  claim never panics except [
+    search.count_dead_end,
+    explanation.suspicion,
+    Search.step_cost,
+    search.start_cost,
+    prelude.Slice.sum,
+    prelude.overflow,
+  ]
   claim result.status is :done | :conflict(_) or @steps_left() < (old self).steps_left()
 
   var timetables = List<Picks>(), work_left = work
@@ -86,6 +97,7 @@ pub spec fn Stream.is_part_of_call(self, items: [Item]) -> Bool {
 }
 
 fn Stream.explain(edit self, work: Int) -> Status {
+  proved require @search.is_finished() and not @search.has_found
   claim @steps_left() <= (old self).steps_left()
   claim if work > 0 and result is :narrowing(_) { @steps_left() < (old self).steps_left() }
 
