@@ -1,6 +1,6 @@
 // The term's courses, with each class's sections grouped by when and where they meet.
 import bitset { BitSet }
-import ./listing { Listing, Name }
+import ./listing { Listing, Name, Sitting }
 import ./times { Campus, Meeting, Period, Walks, max_campuses }
 
 // `lectures` has the positions of the course's lecture sections that this one can be taken with.
@@ -42,6 +42,8 @@ fn inside<T>(place: Str, read_part: fn() -> T fails Invalid) -> T {
 }
 
 fn check_unique(kind: Str, names: [Name]) {
+  claim succeeds == names.all_distinct(name => name)
+
   var seen = Set<Text>()
   for name in names {
     if not seen.add(name) { invalid("{kind} {name} is listed twice") }
@@ -56,11 +58,29 @@ fn find_campus(listed: Listing, name: Name) -> Campus {
 
 // Every pair of campuses needs a walk, since taking a missing one as 0 would make students late.
 fn read_walks(listed: Listing) -> Walks {
+  claim if succeeds { has_walks(listed, result) }
+
   if listed.campuses.size > max_campuses { invalid("there are over {max_campuses} campuses") }
   check_unique("campus", listed.campuses)
 
   var walks = Walks {}, pairs = Set<(Int, Int)>()
-  for walk in listed.walks {
+  for index, walk in listed.walks {
+    invariant every campus in 0..max_campuses { walks.minutes[campus][campus] == 0 }
+    invariant every x, from in listed.campuses {
+      every y, to in listed.campuses {
+        pairs.has((min(x, y), max(x, y)))
+          == any done in listed.walks[..index] { done.joins(from, to) }
+      }
+    }
+
+    invariant every x, from in listed.campuses {
+      every y, to in listed.campuses {
+        every done in listed.walks[..index] {
+          if done.joins(from, to) { walks.minutes[x][y] == done.minutes }
+        }
+      }
+    }
+
     a = find_campus(listed, walk.between[0])
     b = find_campus(listed, walk.between[1])
     if a == b {
@@ -76,7 +96,13 @@ fn read_walks(listed: Listing) -> Walks {
   }
 
   for b, name in listed.campuses {
+    invariant every y in 0..b {
+      every x in 0..y { pairs.has((x, y)) }
+    }
+
     for a in 0..b {
+      invariant every x in 0..a { pairs.has((x, b)) }
+
       if not pairs.has((a, b)) {
         invalid("there's no walk between {listed.campuses[a]} and {name}")
       }
@@ -84,6 +110,15 @@ fn read_walks(listed: Listing) -> Walks {
   }
 
   walks
+}
+
+// Whether each campus has one position, and `walks` has the file's minutes for each two of them.
+pub spec fn has_walks(listed: Listing, walks: Walks) -> Bool {
+  listed.campuses.size <= max_campuses
+    and listed.campuses.all_distinct(name => name)
+    and every a, from in listed.campuses {
+      every b, to in listed.campuses { listed.is_walk(from, to, walks.minutes[a][b]) }
+    }
 }
 
 // ## Courses
@@ -147,8 +182,19 @@ fn permitted_lectures(
 // Returns a section's meetings in one standard form, so that sections with identical times are
 // equal however the registrar ordered their meetings or divided their weeks.
 fn read_meetings(listed: Listing, walks: Walks, written: [listing.Meeting]) -> List<Meeting> {
+  claim if succeeds {
+    are_read_from(listed, result, written) and never_clash(walks, result)
+  }
+
   var meetings = List<Meeting>()
-  for each in written {
+  for index, each in written {
+    invariant every meeting in meetings { meeting.campus < listed.campuses.size }
+    invariant every sitting: Sitting {
+      meets(listed.campuses, meetings, sitting) == listed.meets(written[..index], sitting)
+    }
+
+    invariant never_clash(walks, meetings)
+
     meeting = read_meeting(listed, each)
     if meetings.any(earlier => walks.clash(earlier, meeting)) {
       invalid("its meeting on {each.day.name} at {each.start} clashes with another of its own")
@@ -165,6 +211,12 @@ fn read_meetings(listed: Listing, walks: Walks, written: [listing.Meeting]) -> L
 }
 
 fn read_meeting(listed: Listing, written: listing.Meeting) -> Meeting {
+  claim if succeeds {
+    result.campus < listed.campuses.size and every sitting: Sitting {
+      includes(listed.campuses, result, sitting) == listed.includes(written, sitting)
+    }
+  }
+
   listing.Meeting { day, start, end, campus, weeks } = written
   if end.minutes <= start.minutes { invalid("its meeting at {start} has to end after it starts") }
   period = Period { day, start, end, weeks: weeks else listed.weeks }
@@ -175,4 +227,34 @@ fn read_meeting(listed: Listing, written: listing.Meeting) -> Meeting {
 fn weekly_key(meeting: Meeting) -> (Int, Int, Int, Int) {
   period = meeting.period
   (Int(period.day), period.start.minutes, period.end.minutes, meeting.campus)
+}
+
+// Whether `meetings` are held at just the times and places that the file's are, in every week.
+pub spec fn are_read_from(
+  listed: Listing,
+  meetings: [Meeting],
+  written: [listing.Meeting],
+) -> Bool {
+  every meeting in meetings { meeting.campus < listed.campuses.size } and every sitting: Sitting {
+    meets(listed.campuses, meetings, sitting) == listed.meets(written, sitting)
+  }
+}
+
+pub spec fn meets(campuses: [Name], meetings: [Meeting], sitting: Sitting) -> Bool {
+  any meeting in meetings { includes(campuses, meeting, sitting) }
+}
+
+pub spec fn includes(campuses: [Name], meeting: Meeting, sitting: Sitting) -> Bool {
+  meeting.period.weeks.has(sitting.week)
+    and meeting.period.day == sitting.day
+    and meeting.period.start == sitting.start
+    and meeting.period.end == sitting.end
+    and meeting.campus < campuses.size
+    and campuses[meeting.campus] == sitting.campus
+}
+
+pub spec fn never_clash(walks: Walks, meetings: [Meeting]) -> Bool {
+  every a, x in meetings {
+    every b, y in meetings { a == b or not walks.clash(x, y) }
+  }
 }

@@ -24,3 +24,32 @@ pub data Section {
 }
 
 pub data Meeting is Json { day: Day, start: Time, end: Time, campus: Name, weeks: Weeks? = none }
+
+// ## What the file means
+
+// A meeting in one of its weeks.
+pub data Sitting { week: Int, day: Day, start: Time, end: Time, campus: Name }
+
+pub spec fn Listing.meets(self, meetings: [Meeting], sitting: Sitting) -> Bool {
+  any meeting in meetings { @includes(meeting, sitting) }
+}
+
+pub spec fn Listing.includes(self, meeting: Meeting, sitting: Sitting) -> Bool {
+  (meeting.weeks else @weeks).has(sitting.week)
+    and meeting.day == sitting.day
+    and meeting.start == sitting.start
+    and meeting.end == sitting.end
+    and meeting.campus == sitting.campus
+}
+
+// Whether the file gives this many minutes for the walk from one campus to another.
+pub spec fn Listing.is_walk(self, from: Name, to: Name, minutes: Int) -> Bool {
+  if from == to { return minutes == 0 }
+  any walk in @walks { walk.joins(from, to) } and every walk in @walks {
+    if walk.joins(from, to) { walk.minutes == minutes }
+  }
+}
+
+pub spec fn Walk.joins(self, a: Name, b: Name) -> Bool {
+  (@between[0] == a and @between[1] == b) or (@between[0] == b and @between[1] == a)
+}

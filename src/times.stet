@@ -38,7 +38,11 @@ pub const every_week: Weeks = Weeks { bits: (1 << (last_week + 1)) - 2 }
 
 pub fn Weeks.has(self, week: Int) -> Bool { 0 <= week < 64 and ((@bits >> week) & 1) == 1 }
 
-pub fn Weeks.union(self, other: Weeks) -> Weeks { Weeks { bits: @bits | other.bits } }
+pub fn Weeks.union(self, other: Weeks) -> Weeks {
+  claim every week: Int { result.has(week) == (@has(week) or other.has(week)) }
+
+  Weeks { bits: @bits | other.bits }
+}
 
 pub fn Weeks.has_any(self, other: Weeks) -> Bool {
   claim result == any week in 0..64 { @has(week) and other.has(week) }
