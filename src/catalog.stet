@@ -16,14 +16,28 @@ pub data Course { code: Text, classes: List<Frozen<Class>> }
 pub type Catalog {
   pub readonly campuses: List<Name>,
   pub readonly walks: Frozen<Walks>,
-  courses: Map<Text, Course>,
+  pub readonly courses: Map<Text, Course>,
+  pub readonly listed: ProofOnly<Listing>,  // the file that it was read from
 }
+  claim @campuses == @listed.campuses and has_walks(@listed, @walks.value)
+
+  // It has each of the file's courses, and no other.
+  claim @listed.courses.all_distinct(written => written.code)
+  claim every written in @listed.courses {
+    @courses.get(written.code) is some(course)
+      and course.is_read_from(@listed, @walks.value, written)
+  }
+  claim every code, _ in @courses {
+    any written in @listed.courses { written.code == code }
+  }
 
 pub data Invalid { reason: Text }
 
 pub fn Catalog.course(self, code: Str) -> read Course? { @courses.get(code) }
 
 pub fn Catalog.of(listed: Listing) -> Catalog fails Invalid {
+  claim if succeeds { result.listed == listed }
+
   walks = read_walks(listed)
   check_unique("course", listed.courses.map(course => course.code))
   var courses = Map<Text, Course>()
@@ -31,7 +45,12 @@ pub fn Catalog.of(listed: Listing) -> Catalog fails Invalid {
     courses[course.code] = inside(course.code, () => read_course(listed, walks, course))
   }
 
-  Catalog { campuses: listed.campuses, walks: Frozen.of(walks), courses }
+  Catalog {
+    campuses: listed.campuses,
+    walks: Frozen.of(walks),
+    courses,
+    listed: proof_only(listed),
+  }
 }
 
 fn invalid(reason: Str) -> never { fail Invalid { reason } }
@@ -124,35 +143,44 @@ pub spec fn has_walks(listed: Listing, walks: Walks) -> Bool {
 // ## Courses
 
 fn read_course(listed: Listing, walks: Walks, course: listing.Course) -> Course {
-  lecture = course.classes.first() else invalid("it has no classes")
+  claim if succeeds { result.is_read_from(listed, walks, course) }
+
+  if course.classes.is_empty() { invalid("it has no classes") }
   check_unique("class", course.classes.map(class => class.name))
 
   var classes = List<Frozen<Class>>()
   for index, class in course.classes {
-    slots = inside(class.name, () => {
-      read_slots(listed, walks, class.sections, lecture.sections, is_lecture: index == 0)
-    })
+    invariant classes.size == index
+    invariant every done, each in classes { each.is_read_from(listed, walks, course, done) }
 
+    slots = inside(class.name, () => read_slots(listed, walks, course, index))
     classes.push(Frozen.of(Class { name: class.name, slots }))
   }
 
   Course { code: course.code, classes }
 }
 
-fn read_slots(
-  listed: Listing,
-  walks: Walks,
-  sections: [listing.Section],
-  lectures: [listing.Section],
-  is_lecture: Bool,
-) -> List<Slot> {
+fn read_slots(listed: Listing, walks: Walks, course: listing.Course, class: Size) -> List<Slot> {
+  proved require class < course.classes.size
+  proved require class == 0 or course.classes[0].has_distinct_ids()
+  claim if succeeds { are_slots_of(result, listed, walks, course, class) }
+
+  sections = course.classes[class].sections
   if sections.is_empty() { invalid("it has no sections") }
   check_unique("section", sections.map(section => section.id))
 
   var slots = Map<List<Meeting>, Slot>()
-  for section in sections {
+  for index, section in sections {
+    invariant every meetings, slot in slots {
+      slot.meetings == meetings and slot.is_read_from(listed, walks, course, class)
+    }
+
+    invariant every done in sections[..index] {
+      any _, slot in slots { slot.has_section(done.id) }
+    }
+
     meetings = inside(section.id, () => read_meetings(listed, walks, section.meetings))
-    permitted = inside(section.id, () => permitted_lectures(section, lectures, is_lecture))
+    permitted = inside(section.id, () => permitted_lectures(course, class, section))
     edit slot = slots.get_or_insert(meetings, Slot { meetings, sections: [], lectures: BitSet() })
     slot.lectures.add_all(permitted)
     slot.sections.push(Section { id: section.id, lectures: permitted })
@@ -161,11 +189,15 @@ fn read_slots(
   slots.values()
 }
 
-fn permitted_lectures(
-  section: listing.Section,
-  lectures: [listing.Section],
-  is_lecture: Bool,
-) -> BitSet {
+fn permitted_lectures(course: listing.Course, class: Size, section: listing.Section) -> BitSet {
+  claim if succeeds and course.classes[0].has_distinct_ids() {
+    every lecture: Int {
+      result.has(lecture) == course.permits(class, section, lecture)
+    }
+  }
+
+  lectures = course.classes[0].sections
+  is_lecture = class == 0
   if is_lecture and section.lectures is not none { invalid("a lecture can't list lectures") }
   ids: List<Name> = if is_lecture {
     [section.id]
@@ -227,6 +259,80 @@ fn read_meeting(listed: Listing, written: listing.Meeting) -> Meeting {
 fn weekly_key(meeting: Meeting) -> (Int, Int, Int, Int) {
   period = meeting.period
   (Int(period.day), period.start.minutes, period.end.minutes, meeting.campus)
+}
+
+// ## How the catalog has to match the file
+
+pub spec fn Course.is_read_from(
+  self,
+  listed: Listing,
+  walks: Walks,
+  written: listing.Course,
+) -> Bool {
+  opaque
+  @code == written.code
+    and @classes.size == written.classes.size > 0
+    and written.classes.all_distinct(class => class.name)
+    and every index, class in @classes { class.is_read_from(listed, walks, written, index) }
+}
+
+pub spec fn Class.is_read_from(
+  self,
+  listed: Listing,
+  walks: Walks,
+  course: listing.Course,
+  class: Int,
+) -> Bool {
+  0 <= class < course.classes.size
+    and @name == course.classes[class].name
+    and are_slots_of(@slots, listed, walks, course, class)
+}
+
+// Each section of the class is in a slot, and no two slots have the same meetings.
+pub spec fn are_slots_of(
+  slots: [Slot],
+  listed: Listing,
+  walks: Walks,
+  course: listing.Course,
+  class: Int,
+) -> Bool {
+  0 <= class < course.classes.size
+    and course.classes[class].has_distinct_ids()
+    and slots.all_distinct(slot => slot.meetings)
+    and every slot in slots { slot.is_read_from(listed, walks, course, class) }
+    and every written in course.classes[class].sections {
+      any slot in slots { slot.has_section(written.id) }
+    }
+}
+
+pub spec fn Slot.has_section(self, id: Text) -> Bool {
+  any section in @sections { section.id == id }
+}
+
+// Each of the slot's sections is one of the class's, meets when and where the slot does, and goes
+// with the lectures that the file permits.
+pub spec fn Slot.is_read_from(
+  self,
+  listed: Listing,
+  walks: Walks,
+  course: listing.Course,
+  class: Int,
+) -> Bool {
+  0 <= class < course.classes.size
+    and @sections.size > 0
+    and never_clash(walks, @meetings)
+    and every section in @sections {
+      any written in course.classes[class].sections {
+        section.id == written.id
+          and are_read_from(listed, @meetings, written.meetings)
+          and every lecture: Int {
+            section.lectures.has(lecture) == course.permits(class, written, lecture)
+          }
+      }
+    }
+    and every lecture: Int {
+      @lectures.has(lecture) == any section in @sections { section.lectures.has(lecture) }
+    }
 }
 
 // Whether `meetings` are held at just the times and places that the file's are, in every week.

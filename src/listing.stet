@@ -42,6 +42,22 @@ pub spec fn Listing.includes(self, meeting: Meeting, sitting: Sitting) -> Bool {
     and meeting.campus == sitting.campus
 }
 
+pub spec fn Class.has_distinct_ids(self) -> Bool { @sections.all_distinct(section => section.id) }
+
+// Whether a section of the class at this position can be taken with the lecture section at that
+// one.
+pub spec fn Course.permits(self, class: Int, section: Section, lecture: Int) -> Bool {
+  if @classes.size == 0 or not (0 <= lecture < @classes[0].sections.size) { return false }
+  id = @classes[0].sections[lecture].id
+  if class == 0 {
+    section.id == id
+  } else if section.lectures is some(ids) {
+    ids.has(id)
+  } else {
+    true
+  }
+}
+
 // Whether the file gives this many minutes for the walk from one campus to another.
 pub spec fn Listing.is_walk(self, from: Name, to: Name, minutes: Int) -> Bool {
   if from == to { return minutes == 0 }
