@@ -11,7 +11,9 @@ pub data Section { id: Text, lectures: BitSet }
 pub data Slot { meetings: List<Meeting>, sections: List<Section>, lectures: BitSet }
 
 pub data Class { name: Text, slots: List<Slot> }
-pub data Course { code: Text, classes: List<Frozen<Class>> }
+
+pub type Course { pub readonly code: Text, pub readonly classes: List<Frozen<Class>> }
+  claim @classes.size > 0 and @classes.all_distinct(class => class.name)
 
 pub type Catalog {
   pub readonly campuses: List<Name>,
@@ -261,6 +263,16 @@ fn weekly_key(meeting: Meeting) -> (Int, Int, Int, Int) {
   (Int(period.day), period.start.minutes, period.end.minutes, meeting.campus)
 }
 
+// Whether `slots` has the position of a slot for each class.
+pub spec fn Course.has_slots(self, slots: [Size]) -> Bool {
+  slots.size == @classes.size > 0
+    and every index, class in @classes { slots[index] < class.slots.size }
+}
+
+pub spec fn Section.goes_with(self, other: Section) -> Bool {
+  any lecture: Int { @lectures.has(lecture) and other.lectures.has(lecture) }
+}
+
 // ## How the catalog has to match the file
 
 pub spec fn Course.is_read_from(
@@ -271,7 +283,7 @@ pub spec fn Course.is_read_from(
 ) -> Bool {
   opaque
   @code == written.code
-    and @classes.size == written.classes.size > 0
+    and @classes.size == written.classes.size
     and written.classes.all_distinct(class => class.name)
     and every index, class in @classes { class.is_read_from(listed, walks, written, index) }
 }

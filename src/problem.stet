@@ -10,13 +10,15 @@ pub type Item = course(Size) | restriction(Size)
 
 pub data Required { course: Size, class: Frozen<Class> }
 
-pub data Problem {
-  courses: List<Text>,
-  classes: List<Required>,
-  restrictions: List<Restriction>,
-  walks: Frozen<Walks>,
-  most_meetings: Size,  // in any one slot
+pub type Problem {
+  pub readonly courses: List<Course>,
+  pub readonly classes: List<Required>,    // those of all the courses, in order
+  pub readonly first_classes: List<Size>,  // where each course's classes begin
+  pub readonly restrictions: List<Restriction>,
+  pub readonly walks: Frozen<Walks>,
+  pub readonly most_meetings: Size,  // in any one slot
 }
+  claim are_in_order(@courses, @classes, @first_classes)
 
 // For each of a problem's classes, the position of its slot. It's none if the class's course is
 // left out, which only happens while a conflict is being explained.
@@ -30,25 +32,53 @@ pub fn Problem.of(
   claim result.restrictions == restrictions and identical(result.walks, walks)
 
   // It has each class of each course, once.
-  claim result.courses.size == courses.size
+  claim identical(result.courses, courses)
   claim every required in result.classes { required.course < courses.size }
   claim every index, course in courses { classes_of(result.classes, index) == course.classes }
 
-  var classes = List<Required>(), most_meetings: Size = 0
+  var classes = List<Required>(), first_classes = List<Size>(), most_meetings: Size = 0
   for index, course in courses {
-    for class in course.classes {
+    invariant are_in_order(courses[..index], classes, first_classes)
+
+    first_classes.push(classes.size)
+    spec earlier = classes
+    for position, class in course.classes {
+      invariant classes.size == earlier.size + position
+      invariant every at, required in earlier { identical(classes[at], required) }
+      invariant every at in earlier.size..classes.size {
+        classes[at].course == index
+          and identical(classes[at].class, course.classes[at - earlier.size])
+      }
+
       classes.push(Required { course: index, class })
       for slot in class.slots { most_meetings = max(most_meetings, slot.meetings.size) }
     }
   }
 
-  Problem {
-    courses: courses.map(course => course.code),
-    classes,
-    restrictions,
-    walks,
-    most_meetings,
-  }
+  Problem { courses, classes, first_classes, restrictions, walks, most_meetings }
+}
+
+pub spec fn are_in_order(courses: [Course], classes: [Required], first_classes: [Size]) -> Bool {
+  opaque
+  first_classes.size == courses.size
+    and every index, course in courses {
+      every position, class in course.classes {
+        at = first_classes[index] + position
+        at < classes.size and classes[at].course == index and identical(classes[at].class, class)
+      }
+    }
+    and every at, required in classes {
+      required.course < courses.size
+        and 0 <= at - first_classes[required.course] < courses[required.course].classes.size
+    }
+}
+
+// The part of `picks` that's for one course.
+pub spec fn Problem.slots_of(self, course: Int, picks: [Size?]) -> [Size] {
+  if not (0 <= course < min(@courses.size, @first_classes.size)) { return [] }
+  range_list(0, @courses[course].classes.size).map(position => {
+    if picks.get(@first_classes[course] + position) is some(some(slot)) { slot } else { 0 }
+  })
 }
 
 spec fn classes_of(classes: [Required], course: Int) -> [Frozen<Class>] {

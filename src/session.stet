@@ -123,7 +123,7 @@ fn name_conflict(id: SearchId, asked: Problem, items: [Item]) -> Conflict {
   var conflict = Conflict { id }
   for item in items {
     match item {
-      :course(index) => conflict.courses.push(asked.courses[index])
+      :course(index) => conflict.courses.push(asked.courses[index].code)
       :restriction(index) => conflict.unavailable.push(asked.restrictions[index].name)
     }
   }

@@ -1,6 +1,6 @@
 // A timetable as the portal sees it, with names in place of positions.
 import json { Json }
-import ./catalog { Class, Slot }
+import ./catalog { Course, Section, Slot }
 import ./listing { Meeting, Name }
 import ./problem { Picks, Problem }
 import ./times
@@ -17,24 +17,34 @@ pub data Entry is Json {
 // For each class, some sections. Any one from each class makes a permitted enrollment.
 pub type SectionGroup = Map<Text, List<Text>>
 
-data Placed { class: read Class, slot: read Slot }
-
 pub fn describe(problem: Problem, campuses: [Name], picks: Picks) -> Timetable {
-  List.filled_by(problem.courses.size, course => {
-    var placed = List<Placed>()
-    for index, required in problem.classes {
-      if required.course != course { continue }
-      pick = picks[index] else panic("every class of a wanted course has a slot")
-      placed.push(Placed { class: required.class.value, slot: required.class.slots[pick] })
-    }
+  claim shows(result, problem, campuses, picks)
 
-    var meetings = Map<Text, List<Meeting>>()
-    for each in placed {
-      meetings[each.class.name] = each.slot.meetings.map(meeting => named(meeting, campuses))
-    }
+  List.filled_by(problem.courses.size, index => {
+    course = problem.courses[index]
+    slots = List.filled_by(course.classes.size, position => {
+      picks[problem.first_classes[index] + position]
+        else panic("every class of a wanted course has a slot")
+    })
 
-    Entry { course: problem.courses[course], meetings, sections: section_groups(placed) }
+    describe_course(course, campuses, slots)
   })
+}
+
+// `slots` has the position of each class's slot.
+fn describe_course(course: Course, campuses: [Name], slots: [Size]) -> Entry {
+  proved require slots.size == course.classes.size
+  claim result.shows(course, campuses, slots)
+
+  meetings = List.filled_by(slots.size, class => {
+    course.classes[class].slots[slots[class]].meetings.map(meeting => named(meeting, campuses))
+  })
+
+  Entry {
+    course: course.code,
+    meetings: by_class(course, meetings),
+    sections: section_groups(course, slots),
+  }
 }
 
 fn named(meeting: times.Meeting, campuses: [Name]) -> Meeting {
@@ -42,26 +52,156 @@ fn named(meeting: times.Meeting, campuses: [Name]) -> Meeting {
   Meeting { day, start, end, campus: campuses[meeting.campus], weeks }
 }
 
+fn by_class<T>(course: Course, take values: List<T>) -> Map<Text, T> {
+  proved require values.size == course.classes.size
+  claim has_classes(result, course)
+  claim every class, value in old values { identical(result[course.classes[class].name], value) }
+
+  var map = Map<Text, T>()
+  for class, value in take values { map[course.classes[class].name] = value }
+  map
+}
+
 // Lectures at the same time can permit different labs. Those that permit the same ones share a
 // group, and one that permits none in some class's slot is left out.
-fn section_groups(placed: [Placed]) -> List<SectionGroup> {
-  var lectures_by_labs = Map<List<List<Text>>, List<Text>>()
-  for lecture in placed[0].slot.sections {
-    labs = placed[1..].map(each => {
-      each.slot.sections.filter_map(lab => {
-        if lab.lectures.has_any(lecture.lectures) { some(copy lab.id) } else { none }
-      })
-    })
+fn section_groups(course: Course, slots: [Size]) -> List<SectionGroup> {
+  proved require course.has_slots(slots)
+  claim are_groups_of(result, course, slots)
 
+  var lectures_by_labs = Map<List<List<Text>>, List<Text>>()
+  lectures = course.classes[0].slots[slots[0]].sections
+  for index, lecture in lectures {
+    invariant every labs, ids in lectures_by_labs {
+      labs.size == slots.size - 1 and ids.size > 0 and every each in labs { each.size > 0 }
+    }
+
+    invariant every labs, ids in lectures_by_labs {
+      every id in ids {
+        any each in lectures {
+          each.id == id and are_all_labs_for(labs, course, slots, each)
+        }
+      }
+    }
+
+    invariant every done in lectures[..index] {
+      if has_labs(course, slots, done) {
+        any _, ids in lectures_by_labs { ids.has(done.id) }
+      }
+    }
+
+    labs = permitted_labs(course, slots, lecture)
     if labs.all(ids => not ids.is_empty()) {
       lectures_by_labs.get_or_insert(labs, []).push(lecture.id)
     }
   }
 
-  lectures_by_labs.map((labs, lectures) => {
-    var group = SectionGroup()
-    group[placed[0].class.name] = lectures
-    for index, ids in labs { group[placed[index + 1].class.name] = ids }
-    group
+  lectures_by_labs.map((labs, ids) => by_class(course, [ids] + labs))
+}
+
+// Returns the ids that go with this lecture, for each class after the first.
+fn permitted_labs(course: Course, slots: [Size], lecture: Section) -> List<List<Text>> {
+  proved require course.has_slots(slots)
+  claim are_all_labs_for(result, course, slots, lecture)
+  claim if has_labs(course, slots, lecture) {
+    every ids in result { ids.size > 0 }
+  }
+
+  List.filled_by(
+    slots.size - 1,
+    other => labs_for(course.classes[other + 1].slots[slots[other + 1]], lecture),
+  )
+}
+
+fn labs_for(slot: Slot, lecture: Section) -> List<Text> {
+  claim are_labs_for(result, slot, lecture)
+
+  slot.sections.filter_map(lab => {
+    if lab.lectures.has_any(lecture.lectures) { some(copy lab.id) } else { none }
   })
+}
+
+spec fn are_all_labs_for(
+  labs: [List<Text>],
+  course: Course,
+  slots: [Size],
+  lecture: Section,
+) -> Bool {
+  course.has_slots(slots) and labs.size == slots.size - 1 and every class in 1..slots.size {
+    are_labs_for(labs[class - 1], course.classes[class].slots[slots[class]], lecture)
+  }
+}
+
+// ## How a timetable has to match its slots
+
+pub spec fn shows(timetable: [Entry], problem: Problem, campuses: [Name], picks: [Size?]) -> Bool {
+  timetable.size == problem.courses.size and every index, entry in timetable {
+    entry.shows(problem.courses[index], campuses, problem.slots_of(index, picks))
+  }
+}
+
+pub spec fn Entry.shows(self, course: Course, campuses: [Name], slots: [Size]) -> Bool {
+  opaque
+  course.has_slots(slots)
+    and @course == course.code
+    and has_classes(@meetings, course)
+    and every position, class in course.classes {
+      are_named(@meetings[class.name], class.slots[slots[position]].meetings, campuses)
+    }
+    and are_groups_of(@sections, course, slots)
+}
+
+pub spec fn has_classes<T>(map: Map<Text, T>, course: Course) -> Bool {
+  every name: Text {
+    map.has(name) == any class in course.classes { class.name == name }
+  }
+}
+
+pub spec fn are_named(shown: [Meeting], meetings: [times.Meeting], campuses: [Name]) -> Bool {
+  shown.size == meetings.size and every index, meeting in meetings {
+    shown[index].day == meeting.period.day
+      and shown[index].start == meeting.period.start
+      and shown[index].end == meeting.period.end
+      and shown[index].weeks == some(meeting.period.weeks)
+      and meeting.campus < campuses.size
+      and shown[index].campus == campuses[meeting.campus]
+  }
+}
+
+// Each group has some lectures, with just the labs that they permit. Each lecture is in a group
+// if it permits a lab in every other class.
+pub spec fn are_groups_of(groups: [SectionGroup], course: Course, slots: [Size]) -> Bool {
+  if not course.has_slots(slots) { return false }
+  lectures = course.classes[0].slots[slots[0]].sections
+  every group in groups {
+    has_classes(group, course)
+      and every class in course.classes { group[class.name].size > 0 }
+      and every id in group[course.classes[0].name] {
+        any lecture in lectures {
+          lecture.id == id and every class in 1..slots.size {
+            are_labs_for(
+              group[course.classes[class].name],
+              course.classes[class].slots[slots[class]],
+              lecture,
+            )
+          }
+        }
+      }
+  }
+    and every lecture in lectures {
+      if has_labs(course, slots, lecture) {
+        any group in groups { group[course.classes[0].name].has(lecture.id) }
+      }
+    }
+}
+
+pub spec fn has_labs(course: Course, slots: [Size], lecture: Section) -> Bool {
+  course.has_slots(slots) and every class in 1..slots.size {
+    any lab in course.classes[class].slots[slots[class]].sections { lab.goes_with(lecture) }
+  }
+}
+
+pub spec fn are_labs_for(ids: [Text], slot: Slot, lecture: Section) -> Bool {
+  every id: Text {
+    ids.has(id) == any lab in slot.sections { lab.id == id and lab.goes_with(lecture) }
+  }
 }
