@@ -16,12 +16,12 @@ pub type Course { pub readonly code: Text, pub readonly classes: List<Frozen<Cla
   claim @classes.size > 0 and @classes.all_distinct(class => class.name)
 
 pub type Catalog {
-  pub readonly campuses: List<Name>,
+  pub readonly campuses: Frozen<List<Name>>,
   pub readonly walks: Frozen<Walks>,
   pub readonly courses: Map<Text, Course>,
   pub readonly listed: ProofOnly<Listing>,  // the file that it was read from
 }
-  claim @campuses == @listed.campuses and has_walks(@listed, @walks.value)
+  claim @campuses.value == @listed.campuses and has_walks(@listed, @walks.value)
 
   // It has each of the file's courses, and no other.
   claim @listed.courses.all_distinct(written => written.code)
@@ -35,7 +35,15 @@ pub type Catalog {
 
 pub data Invalid { reason: Text }
 
-pub fn Catalog.course(self, code: Str) -> read Course? { @courses.get(code) }
+pub fn Catalog.course(self, code: Str) -> read Course? {
+  claim (result is not none) == any written in @listed.courses { written.code == code }
+  claim if result is some(course) {
+    course.code == code
+      and any written in @listed.courses { course.is_read_from(@listed, @walks.value, written) }
+  }
+
+  @courses.get(code)
+}
 
 pub fn Catalog.of(listed: Listing) -> Catalog fails Invalid {
   claim if succeeds { result.listed == listed }
@@ -48,7 +56,7 @@ pub fn Catalog.of(listed: Listing) -> Catalog fails Invalid {
   }
 
   Catalog {
-    campuses: listed.campuses,
+    campuses: Frozen.of(listed.campuses),
     walks: Frozen.of(walks),
     courses,
     listed: proof_only(listed),
@@ -281,7 +289,6 @@ pub spec fn Course.is_read_from(
   walks: Walks,
   written: listing.Course,
 ) -> Bool {
-  opaque
   @code == written.code
     and @classes.size == written.classes.size
     and written.classes.all_distinct(class => class.name)
@@ -295,6 +302,7 @@ pub spec fn Class.is_read_from(
   course: listing.Course,
   class: Int,
 ) -> Bool {
+  opaque
   0 <= class < course.classes.size
     and @name == course.classes[class].name
     and are_slots_of(@slots, listed, walks, course, class)

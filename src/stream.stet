@@ -27,8 +27,6 @@ pub fn Stream.new(take problem: Frozen<Problem>) -> Stream {
   Stream { search: Search(problem, problem.items()) }
 }
 
-pub fn Stream.problem(self) -> read Problem { @search.problem.value }
-
 // The most steps that the stream can still take, to search and then to explain.
 pub spec fn Stream.steps_left(self) -> Int {
   claim result >= 0

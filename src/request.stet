@@ -1,0 +1,113 @@
+// One student's `start` call, looked up in the catalog.
+import ./catalog { Catalog, has_walks }
+import ./listing { Listing, Name }
+import ./problem { Item, Picks, Problem, Restriction }
+import ./protocol { Conflict, Refusal, SearchId, Start, Unavailable }
+import ./times { Period }
+import ./timetable { Timetable }
+
+pub type Request {
+  pub readonly id: SearchId,
+  pub readonly problem: Frozen<Problem>,
+  pub readonly listed: ProofOnly<Listing>,
+  pub readonly call: ProofOnly<Start>,
+  campuses: Frozen<List<Name>>,
+}
+  claim @id == @call.id
+  claim @campuses.value == @listed.campuses and has_walks(@listed, @problem.walks.value)
+  claim has_courses(@problem.value, @listed, @call.courses)
+  claim has_restrictions(@problem.restrictions, @call.unavailable)
+
+// Whether the problem has the file's course for each code, once, and no other.
+spec fn has_courses(problem: Problem, listed: Listing, codes: [Text]) -> Bool {
+  opaque
+  problem.courses.all_distinct(course => course.code)
+    and listed.courses.all_distinct(written => written.code)
+    and every code: Text {
+      codes.has(code) == any course in problem.courses { course.code == code }
+    }
+    and every course in problem.courses {
+      any written in listed.courses {
+        written.code == course.code and course.is_read_from(listed, problem.walks.value, written)
+      }
+    }
+}
+
+spec fn has_restrictions(restrictions: [Restriction], unavailable: [Unavailable]) -> Bool {
+  opaque
+  restrictions.size == unavailable.size
+    and unavailable.all_distinct(hours => hours.name)
+    and every index, hours in unavailable { is_read_from(restrictions[index], hours) }
+}
+
+spec fn is_read_from(restriction: Restriction, hours: Unavailable) -> Bool {
+  restriction.name == hours.name
+    and restriction.periods.size == hours.days.size
+    and every index, period in restriction.periods {
+      period.day == hours.days[index]
+        and period.start == hours.start
+        and period.end == hours.end
+        and period.weeks == hours.weeks
+    }
+}
+
+pub fn Request.of(offered: Catalog, start: Start) -> Request fails Refusal {
+  claim if succeeds { result.listed == offered.listed and result.call == start }
+
+  // No other call is refused.
+  claim succeeds
+    == (every code in start.courses {
+      any written in offered.listed.courses { written.code == code }
+    } and start.unavailable.all_distinct(hours => hours.name))
+
+  // A course that's listed twice is still taken once.
+  codes = Set.of(start.courses).keys()
+  courses = codes.map(code => {
+    course = offered.course(code) else fail Refusal {
+      id: start.id,
+      error: :unknown_course,
+      message: "there's no course {code}",
+    }
+
+    copy course
+  })
+
+  prove codes.all_distinct(code => code)
+  prove every code: Text { codes.has(code) == start.courses.has(code) }
+  prove courses.size == codes.size and every index, code in codes { courses[index].code == code }
+  if Set.of(start.unavailable.map(hours => copy hours.name)).size < start.unavailable.size {
+    fail Refusal { id: start.id, error: :bad_call, message: "two restrictions have the same name" }
+  }
+
+  restrictions = start.unavailable.map(hours => read_restriction(hours))
+  Request {
+    id: start.id,
+    problem: Frozen.of(Problem.of(courses, restrictions, offered.walks)),
+    listed: offered.listed,
+    call: proof_only(start),
+    campuses: offered.campuses,
+  }
+}
+
+fn read_restriction(hours: Unavailable) -> Restriction {
+  claim is_read_from(result, hours)
+
+  Unavailable { name, days, start, end, weeks } = hours
+  Restriction { name, periods: days.map(day => Period { day, start, end, weeks }) }
+}
+
+pub fn Request.describe(self, picks: Picks) -> Timetable {
+  timetable.describe(@problem.value, @campuses.value, picks)
+}
+
+pub fn Request.name_conflict(self, items: [Item]) -> Conflict {
+  var conflict = Conflict { id: @id }
+  for item in items {
+    match item {
+      :course(index) => conflict.courses.push(@problem.courses[index].code)
+      :restriction(index) => conflict.unavailable.push(@problem.restrictions[index].name)
+    }
+  }
+
+  conflict
+}
