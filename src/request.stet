@@ -1,9 +1,12 @@
 // One student's `start` call, looked up in the catalog.
-import ./catalog { Catalog, has_walks }
-import ./listing { Listing, Name }
+part proofs/meetings
+
+import ./catalog { Catalog, are_read_from, has_walks, includes, meets, never_clash }
+import ./listing { Listing, Name, Sitting }
 import ./problem { Item, Picks, Problem, Restriction }
 import ./protocol { Conflict, Refusal, SearchId, Start, Unavailable }
-import ./times { Period }
+import ./rules
+import ./times { Meeting, Period, Walks }
 import ./timetable { Timetable }
 
 pub type Request {
