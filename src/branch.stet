@@ -84,6 +84,18 @@ pub fn Branch.root(problem: Problem, items: [Item]) -> Branch {
 
   var choices = List<Choice>()
   for class, required in problem.classes {
+    // Each class so far is offered every slot that it could take by itself.
+    invariant choices.size == class
+    invariant every done, choice in choices {
+      (if problem.is_wanted(items, done) { choice is :open(_) } else { choice is :left_out })
+        and every slot: Size {
+          choice.offers(slot)
+            == (problem.is_wanted(items, done)
+              and problem.is_usable(items, done, slot)
+              and any lecture: Size { problem.goes_with(done, slot, lecture) })
+        }
+    }
+
     if items.has(:course(required.course)) {
       choices.push(:open(available_slots(problem, items, class)))
     } else {

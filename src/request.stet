@@ -1,13 +1,13 @@
 // One student's `start` call, looked up in the catalog.
-part proofs/meetings
+part proofs/meetings, proofs/seats, proofs/entries
 
-import ./catalog { Catalog, are_read_from, has_walks, includes, meets, never_clash }
+import ./catalog { Catalog, Course, are_read_from, has_walks, includes, meets, never_clash }
 import ./listing { Listing, Name, Sitting }
 import ./problem { Item, Picks, Problem, Restriction }
 import ./protocol { Conflict, Refusal, SearchId, Start, Unavailable }
-import ./rules
+import ./rules { Seat }
 import ./times { Meeting, Period, Walks }
-import ./timetable { Timetable }
+import ./timetable { Entry, SectionGroup, Timetable }
 
 pub type Request {
   pub readonly id: SearchId,
@@ -100,6 +100,8 @@ fn read_restriction(hours: Unavailable) -> Restriction {
 }
 
 pub fn Request.describe(self, picks: Picks) -> Timetable {
+  claim @shows(result, picks)
+
   timetable.describe(@problem.value, @campuses.value, picks)
 }
 

@@ -1,7 +1,143 @@
 // The rules of NOTES.md, in terms of the catalog file, a call and its replies. They use nothing
 // that the search is made of, and only claims use them.
-import ./listing { Course, Listing, Meeting, Section, Sitting }
-import ./protocol { Unavailable }
+import ./listing { Class, Course, Listing, Meeting, Section, Sitting }
+import ./protocol { Start, Unavailable }
+import ./timetable { Entry, SectionGroup }
+
+// ## Timetables
+
+// It tells the truth about its sections, and the student can take whichever of them they choose.
+pub spec fn is_right_timetable(listed: Listing, call: Start, timetable: [Entry]) -> Bool {
+  opaque
+  is_true_to_file(listed, call.courses, timetable) and every seats: List<Seat> {
+    if is_enrollment(listed, call.courses, seats) and offers(timetable, seats) {
+      can_take(listed, call.courses, call.unavailable, seats)
+    }
+  }
+}
+
+// Whether there's one entry for each of these courses, and no other.
+pub spec fn is_true_to_file(listed: Listing, codes: [Text], timetable: [Entry]) -> Bool {
+  timetable.all_distinct(entry => entry.course)
+    and every code: Text {
+      codes.has(code) == any entry in timetable { entry.course == code }
+    }
+    and every entry in timetable {
+      any course in listed.courses { describes(listed, entry, course) }
+    }
+}
+
+// Whether the entry has some groups, each with sections of every class that meet as it shows.
+pub spec fn describes(listed: Listing, entry: Entry, course: Course) -> Bool {
+  opaque
+  entry.course == course.code
+    and has_each_class(entry.meetings, course)
+    and entry.sections.size > 0
+    and every group in entry.sections {
+      has_each_class(group, course) and every class in course.classes {
+        meet_as_shown(listed, class, group[class.name], entry.meetings[class.name])
+      }
+    }
+}
+
+pub spec fn has_each_class<T>(by_name: Map<Text, T>, course: Course) -> Bool {
+  every name: Text {
+    by_name.has(name) == any class in course.classes { class.name == name }
+  }
+}
+
+pub spec fn meet_as_shown(listed: Listing, class: Class, ids: [Text], shown: [Meeting]) -> Bool {
+  ids.size > 0 and every id in ids {
+    any section in class.sections {
+      section.id == id and are_same_meetings(listed, shown, section.meetings)
+    }
+  }
+}
+
+pub spec fn are_same_meetings(listed: Listing, a: [Meeting], b: [Meeting]) -> Bool {
+  opaque
+  every sitting: Sitting { listed.meets(a, sitting) == listed.meets(b, sitting) }
+}
+
+// Whether each course's seats are all in one of its entry's groups.
+pub spec fn offers(timetable: [Entry], seats: [Seat]) -> Bool {
+  every entry in timetable {
+    any group in entry.sections {
+      every seat in seats { seat.course.code != entry.course or lists(group, seat) }
+    }
+  }
+}
+
+pub spec fn lists(group: SectionGroup, seat: Seat) -> Bool {
+  seat.course.classes.get(seat.class) is some(class)
+    and group.get(class.name) is some(ids)
+    and ids.has(seat.section.id)
+}
+
+// ## Enrollments
+
+// A place in one section of the course's class at this position.
+pub data Seat { course: Course, class: Size, section: Section }
+
+pub spec fn Seat.is_in(self, listed: Listing) -> Bool {
+  listed.courses.has(@course)
+    and @class < @course.classes.size
+    and @course.classes[@class].sections.has(@section)
+}
+
+// Whether a student who wants these courses and has these unavailable hours could take the seats.
+pub spec fn can_take(
+  listed: Listing,
+  codes: [Text],
+  unavailable: [Unavailable],
+  seats: [Seat],
+) -> Bool {
+  is_enrollment(listed, codes, seats)
+    and can_attend(listed, unavailable, seats)
+    and has_permitted_labs(seats)
+}
+
+// Rule 1: there's exactly one seat in each class of these courses, and no other.
+pub spec fn is_enrollment(listed: Listing, codes: [Text], seats: [Seat]) -> Bool {
+  every seat in seats { seat.is_in(listed) and codes.has(seat.course.code) }
+    and every course in listed.courses {
+      every class in 0..course.classes.size {
+        if codes.has(course.code) {
+          any seat in seats { seat.course == course and seat.class == class }
+        }
+      }
+    }
+    and every i, a in seats {
+      every j, b in seats { i == j or a.course != b.course or a.class != b.class }
+    }
+}
+
+// Rule 2: the student can be at every sitting in full, and none is in their unavailable hours.
+pub spec fn can_attend(listed: Listing, unavailable: [Unavailable], seats: [Seat]) -> Bool {
+  every seat in seats {
+    can_attend_all(listed, seat.section.meetings)
+      and every hours in unavailable { avoid(listed, seat.section.meetings, hours) }
+  }
+    and every i, a in seats {
+      every j, b in seats {
+        i == j or are_apart(listed, a.section.meetings, b.section.meetings)
+      }
+    }
+}
+
+// Rule 3: a section that lists its lectures is only taken with one of them.
+pub spec fn has_permitted_labs(seats: [Seat]) -> Bool {
+  every lecture in seats {
+    every lab in seats {
+      if lab.course == lecture.course
+          and lecture.class == 0
+          and lab.class > 0
+          and lab.section.lectures is some(ids) {
+        ids.has(lecture.section.id)
+      }
+    }
+  }
+}
 
 // ## Clashes
 

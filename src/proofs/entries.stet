@@ -1,0 +1,362 @@
+// Shows that a timetable's entries offer just the seats that are in its slots and go together.
+part of request
+
+// Whether the entry shows these slots of the course that was read from `written`.
+spec fn is_entry_for(
+  listed: Listing,
+  walks: Walks,
+  entry: Entry,
+  course: Course,
+  written: listing.Course,
+  slots: [Size],
+) -> Bool {
+  course.is_read_from(listed, walks, written)
+    and course.has_slots(slots)
+    and entry.shows(course, listed.campuses, slots)
+}
+
+proof fn named_meetings_are_the_same(
+  listed: Listing,
+  shown: [listing.Meeting],
+  meetings: [Meeting],
+  written: [listing.Meeting],
+) {
+  require timetable.are_named(shown, meetings, listed.campuses),
+    are_read_from(listed, meetings, written)
+  claim rules.are_same_meetings(listed, shown, written)
+
+  prove every sitting: Sitting {
+    listed.meets(shown, sitting) == meets(listed.campuses, meetings, sitting)
+  }
+}
+
+proof fn group_is_in_slots(
+  course: Course,
+  slots: [Size],
+  groups: [SectionGroup],
+  group: SectionGroup,
+  class: Int,
+) {
+  require timetable.are_groups_of(groups, course, slots),
+    any each in groups { identical(each, group) },
+    0 <= class < course.classes.size
+  claim group.has(course.classes[class].name) and group[course.classes[class].name].size > 0
+  claim every id in group[course.classes[class].name] {
+    course.classes[class].slots[slots[class]].has_section(id)
+  }
+
+  prove group[course.classes[0].name].size > 0
+
+  spec first = group[course.classes[0].name][0]
+  prove any lecture in course.classes[0].slots[slots[0]].sections {
+    lecture.id == first
+      and (class == 0
+        or timetable.are_labs_for(
+          group[course.classes[class].name],
+          course.classes[class].slots[slots[class]],
+          lecture,
+        ))
+  }
+}
+
+proof fn entry_describes_course(
+  listed: Listing,
+  walks: Walks,
+  entry: Entry,
+  course: Course,
+  written: listing.Course,
+  slots: [Size],
+  lecture: Size,
+) {
+  require is_entry_for(listed, walks, entry, course, written, slots)
+  require every position, class in course.classes {
+    class.slots[slots[position]].lectures.has(lecture)
+  }
+
+  claim rules.describes(listed, entry, written)
+
+  prove every position, class in course.classes {
+    class.name == written.classes[position].name
+      and class.slots[slots[position]].is_read_from(listed, walks, written, position)
+  }
+
+  prove timetable.are_groups_of(entry.sections, course, slots)
+  prove every section in course.classes[0].slots[slots[0]].sections {
+    if section.lectures.has(lecture) { timetable.has_labs(course, slots, section) }
+  }
+
+  prove entry.sections.size > 0
+
+  prove every position, class in course.classes {
+    every section in written.classes[position].sections {
+      if are_read_from(listed, class.slots[slots[position]].meetings, section.meetings) {
+        rules.are_same_meetings(listed, entry.meetings[class.name], section.meetings)
+      }
+    }
+  } by {
+    named_meetings_are_the_same(
+      listed,
+      entry.meetings[class.name],
+      class.slots[slots[position]].meetings,
+      section.meetings,
+    )
+  }
+
+  prove every group in entry.sections {
+    every position, class in written.classes {
+      group.has(class.name)
+        and rules.meet_as_shown(listed, class, group[class.name], entry.meetings[class.name])
+    }
+  } by {
+    group_is_in_slots(course, slots, entry.sections, group, position)
+  }
+}
+
+proof fn group_is_permitted(
+  listed: Listing,
+  walks: Walks,
+  entry: Entry,
+  course: Course,
+  slots: [Size],
+  group: SectionGroup,
+  lecture: Seat,
+  lab: Seat,
+) {
+  require is_entry_for(listed, walks, entry, course, lecture.course, slots),
+    any each in entry.sections { identical(each, group) }
+  require lecture.is_in(listed),
+    lab.is_in(listed),
+    lab.course == lecture.course,
+    lecture.class == 0,
+    lab.class > 0
+  require rules.lists(group, lecture), rules.lists(group, lab)
+  claim if lab.section.lectures is some(ids) { ids.has(lecture.section.id) }
+
+  spec written = lecture.course
+  spec lectures = course.classes[0].slots[slots[0]]
+  spec labs = course.classes[lab.class].slots[slots[lab.class]]
+  prove course.classes[0].name == written.classes[0].name
+    and course.classes[lab.class].name == written.classes[lab.class].name
+  prove lectures.is_read_from(listed, walks, written, 0)
+    and labs.is_read_from(listed, walks, written, lab.class)
+  prove written.classes[lab.class].has_distinct_ids()
+  prove timetable.are_groups_of(entry.sections, course, slots)
+  prove any a in lectures.sections {
+    a.id == lecture.section.id
+      and timetable.are_labs_for(group[course.classes[lab.class].name], labs, a)
+  }
+
+  prove any a in lectures.sections {
+    any b in labs.sections {
+      a.id == lecture.section.id and b.id == lab.section.id and b.goes_with(a)
+    }
+  }
+}
+
+// ## A whole timetable
+
+// Whether this is how a reply shows these picks.
+pub spec fn Request.shows(self, shown: [Entry], picks: [Size?]) -> Bool {
+  timetable.shows(shown, @problem.value, @campuses.value, picks)
+}
+
+proof fn entry_of_course(
+  request: Request,
+  items: [Item],
+  shown: [Entry],
+  picks: [Size?],
+  index: Int,
+) {
+  require request.problem.is_everything(items),
+    request.problem.fits(items, picks),
+    request.shows(shown, picks)
+  require 0 <= index < request.problem.courses.size
+
+  spec course = request.problem.courses[index]
+  spec slots = request.problem.slots_of(index, picks)
+  claim shown[index].course == course.code and course.has_slots(slots)
+  claim index < request.problem.first_classes.size
+  claim every position, class in course.classes {
+    at = request.problem.first_classes[index] + position
+    at < picks.size
+      and picks[at] == some(slots[position])
+      and request.problem.classes[at].course == index
+      and identical(request.problem.classes[at].class, class)
+  }
+}
+
+proof fn timetable_is_true_to_file(
+  request: Request,
+  items: [Item],
+  shown: [Entry],
+  picks: [Size?],
+) {
+  require request.problem.is_everything(items),
+    request.problem.fits(items, picks),
+    request.shows(shown, picks)
+  claim rules.is_true_to_file(request.listed, request.call.courses, shown)
+
+  prove every index, course in request.problem.courses {
+    shown[index].course == course.code and any written in request.listed.courses {
+      rules.describes(request.listed, shown[index], written)
+    }
+  } by {
+    entry_of_course(request, items, shown, picks, index)
+    spec slots = request.problem.slots_of(index, picks)
+    spec first = request.problem.first_classes[index]
+    prove picks[first] is not none
+    prove every written in request.listed.courses {
+      every lecture: Size {
+        if course.is_read_from(request.listed, request.problem.walks.value, written)
+            and request.problem.suits_course(picks, first, lecture) {
+          rules.describes(request.listed, shown[index], written)
+        }
+      }
+    } by {
+      prove every position, class in course.classes {
+        request.problem.goes_with(first + position, slots[position], lecture)
+      }
+
+      entry_describes_course(
+        request.listed,
+        request.problem.walks.value,
+        shown[index],
+        course,
+        written,
+        slots,
+        lecture,
+      )
+    }
+  }
+}
+
+proof fn listed_seat_is_in_slot(
+  request: Request,
+  items: [Item],
+  shown: [Entry],
+  picks: [Size?],
+  index: Int,
+  group: SectionGroup,
+  seat: Seat,
+) {
+  require request.problem.is_everything(items),
+    request.problem.fits(items, picks),
+    request.shows(shown, picks)
+  require 0 <= index < shown.size, any each in shown[index].sections { identical(each, group) }
+  require seat.is_in(request.listed),
+    seat.course.code == request.problem.courses[index].code,
+    rules.lists(group, seat)
+  claim index < request.problem.first_classes.size
+
+  spec class = request.problem.first_classes[index] + seat.class
+  claim class < picks.size and picks[class] is some(slot) and request.is_in_slot(seat, class, slot)
+
+  entry_of_course(request, items, shown, picks, index)
+  spec course = request.problem.courses[index]
+  prove course.is_read_from(request.listed, request.problem.walks.value, seat.course)
+  prove course.classes[seat.class].name == seat.course.classes[seat.class].name
+  prove request.is_in_class(seat, class)
+  group_is_in_slots(
+    course,
+    request.problem.slots_of(index, picks),
+    shown[index].sections,
+    group,
+    seat.class,
+  )
+}
+
+proof fn offered_seats_can_be_taken(
+  request: Request,
+  items: [Item],
+  shown: [Entry],
+  picks: [Size?],
+  seats: [Seat],
+) {
+  require request.problem.is_everything(items),
+    request.problem.fits(items, picks),
+    request.shows(shown, picks)
+  require rules.is_enrollment(request.listed, request.call.courses, seats),
+    rules.offers(shown, seats)
+  claim request.takes(seats, picks)
+  claim rules.can_take(request.listed, request.call.courses, request.call.unavailable, seats)
+
+  prove every index, course in request.problem.courses { shown[index].course == course.code } by {
+    entry_of_course(request, items, shown, picks, index)
+  }
+
+  prove every seat in seats {
+    any course in request.problem.courses { course.code == seat.course.code }
+  }
+
+  prove every index, course in request.problem.courses {
+    every group in shown[index].sections {
+      every seat in seats {
+        if seat.course.code == course.code and rules.lists(group, seat) {
+          any class, pick in picks { pick is some(slot) and request.is_in_slot(seat, class, slot) }
+        }
+      }
+    }
+  } by {
+    listed_seat_is_in_slot(request, items, shown, picks, index, group, seat)
+  }
+
+  prove every seat in seats {
+    any class, pick in picks { pick is some(slot) and request.is_in_slot(seat, class, slot) }
+  }
+
+  everything_is_the_call(request, items)
+  seats_fill_picks(request, items, request.call.courses, request.call.unavailable, seats, picks)
+  fitting_picks_can_be_attended(
+    request, items, request.call.courses, request.call.unavailable, seats, picks,
+  )
+
+  prove every index, course in request.problem.courses {
+    every group in shown[index].sections {
+      every lecture in seats {
+        every lab in seats {
+          if lecture.course.code == course.code
+              and lab.course == lecture.course
+              and lecture.class == 0
+              and lab.class > 0
+              and rules.lists(group, lecture)
+              and rules.lists(group, lab)
+              and lab.section.lectures is some(ids) {
+            ids.has(lecture.section.id)
+          }
+        }
+      }
+    }
+  } by {
+    entry_of_course(request, items, shown, picks, index)
+    prove course.is_read_from(request.listed, request.problem.walks.value, lecture.course)
+    group_is_permitted(
+      request.listed,
+      request.problem.walks.value,
+      shown[index],
+      course,
+      request.problem.slots_of(index, picks),
+      group,
+      lecture,
+      lab,
+    )
+  }
+
+  prove rules.has_permitted_labs(seats)
+}
+
+pub proof fn timetable_is_right(request: Request, items: [Item], shown: [Entry], picks: [Size?]) {
+  require request.problem.is_everything(items),
+    request.problem.fits(items, picks),
+    request.shows(shown, picks)
+  claim rules.is_right_timetable(request.listed, request.call, shown)
+
+  timetable_is_true_to_file(request, items, shown, picks)
+  prove every seats: List<Seat> {
+    if rules.is_enrollment(request.listed, request.call.courses, seats)
+        and rules.offers(shown, seats) {
+      rules.can_take(request.listed, request.call.courses, request.call.unavailable, seats)
+    }
+  } by {
+    offered_seats_can_be_taken(request, items, shown, picks, seats)
+  }
+}
