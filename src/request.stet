@@ -1,5 +1,5 @@
 // One student's `start` call, looked up in the catalog.
-part proofs/meetings, proofs/seats, proofs/entries
+part proofs/meetings, proofs/seats, proofs/entries, proofs/fitting
 
 import ./catalog { Catalog, Course, are_read_from, has_walks, includes, meets, never_clash }
 import ./listing { Listing, Name, Sitting }

@@ -2,7 +2,7 @@
 // that the search is made of, and only claims use them.
 import ./listing { Class, Course, Listing, Meeting, Section, Sitting }
 import ./protocol { Start, Unavailable }
-import ./timetable { Entry, SectionGroup }
+import ./timetable { Entry, SectionGroup, Timetable }
 
 // ## Timetables
 
@@ -12,6 +12,16 @@ pub spec fn is_right_timetable(listed: Listing, call: Start, timetable: [Entry])
   is_true_to_file(listed, call.courses, timetable) and every seats: List<Seat> {
     if is_enrollment(listed, call.courses, seats) and offers(timetable, seats) {
       can_take(listed, call.courses, call.unavailable, seats)
+    }
+  }
+}
+
+// Rule 4: each enrollment that the student could take is offered by one of the timetables.
+pub spec fn offer_everything(listed: Listing, call: Start, timetables: [Timetable]) -> Bool {
+  opaque
+  every seats: List<Seat> {
+    if can_take(listed, call.courses, call.unavailable, seats) {
+      any timetable in timetables { offers(timetable, seats) }
     }
   }
 }

@@ -1,0 +1,419 @@
+// Shows that some picks fit just when a student could take some seats, so the search misses no
+// enrollment and invents no conflict.
+part of request
+
+// ## From seats to picks
+
+spec fn Request.slot_for(self, seats: [Seat], class: Int) -> Size? {
+  opaque
+
+  claim if result is some(slot) {
+    any seat in seats { @is_in_slot(seat, class, slot) }
+  } else {
+    every seat in seats {
+      every slot: Size { not @is_in_slot(seat, class, slot) }
+    }
+  }
+
+  required = try @problem.classes.get(class)
+  required.class.slots.find_where(slot => {
+    any seat in seats {
+      @is_in_class(seat, class) and slot.has_section(seat.section.id)
+    }
+  })
+}
+
+spec fn Request.picks_for(self, seats: [Seat]) -> [Size?] {
+  range_list(0, @problem.classes.size).map(class => @slot_for(seats, class))
+}
+
+proof fn seat_has_slot(request: Request, seat: Seat) {
+  require seat.is_in(request.listed), request.call.courses.has(seat.course.code)
+  claim any class in 0..request.problem.classes.size {
+    any slot: Size { request.is_in_slot(seat, class, slot) }
+  }
+
+  prove any course in request.problem.courses { course.code == seat.course.code }
+
+  if request.problem.courses.find_where(course => course.code == seat.course.code) is some(index) {
+    prove request.problem.courses[index].is_read_from(
+      request.listed, request.problem.walks.value, seat.course,
+    )
+    prove index < request.problem.first_classes.size
+    spec class = request.problem.first_classes[index] + seat.class
+    prove class < request.problem.classes.size
+      and identical(
+        request.problem.classes[class].class,
+        request.problem.courses[index].classes[seat.class],
+      )
+    prove request.is_in_class(seat, class)
+    class_of_seat(request, seat, class)
+    prove any slot in request.problem.classes[class].class.slots {
+      slot.has_section(seat.section.id)
+    }
+
+    if request.problem.classes[class].class.slots.find_where(
+      slot => slot.has_section(seat.section.id)
+    ) is some(slot) {
+      prove request.is_in_slot(seat, class, slot)
+    }
+  }
+}
+
+proof fn seats_have_picks(request: Request, codes: [Text], seats: [Seat]) {
+  require rules.is_enrollment(request.listed, codes, seats),
+    every code in codes { request.call.courses.has(code) }
+  claim request.takes(seats, request.picks_for(seats))
+
+  spec picks = request.picks_for(seats)
+  prove every a in seats {
+    every b in seats {
+      every class in 0..picks.size {
+        if request.is_in_class(a, class) and request.is_in_class(b, class) { a == b }
+      }
+    }
+  } by {
+    classes_of_seats(request, a, class, b, class)
+  }
+
+  prove every seat in seats {
+    any class, pick in picks { pick is some(slot) and request.is_in_slot(seat, class, slot) }
+  } by {
+    seat_has_slot(request, seat)
+    prove every class in 0..picks.size {
+      every index: Size {
+        if request.is_in_slot(seat, class, index) {
+          picks[class] is some(slot) and request.is_in_slot(seat, class, slot)
+        }
+      }
+    }
+  }
+}
+
+// A course's seats all go with the lecture section that's among them.
+proof fn seats_share_a_lecture(request: Request, codes: [Text], seats: [Seat], seat: Seat) {
+  require rules.is_enrollment(request.listed, codes, seats),
+    rules.has_permitted_labs(seats),
+    seats.has(seat)
+  claim any lecture: Size { go_with(seats, seat.course, lecture) }
+
+  prove any first in seats { first.course == seat.course and first.class == 0 }
+  prove every first in seats {
+    every lecture, section in seat.course.classes[0].sections {
+      if first.course == seat.course and first.class == 0 and section == first.section {
+        go_with(seats, seat.course, lecture)
+      }
+    }
+  }
+}
+
+spec fn go_with(seats: [Seat], course: listing.Course, lecture: Int) -> Bool {
+  every seat in seats {
+    seat.course != course or course.permits(seat.class, seat.section, lecture)
+  }
+}
+
+proof fn permitted_seats_have_permitted_picks(
+  request: Request,
+  codes: [Text],
+  seats: [Seat],
+  picks: [Size?],
+) {
+  require rules.is_enrollment(request.listed, codes, seats),
+    rules.has_permitted_labs(seats),
+    request.takes(seats, picks)
+  claim request.problem.has_permitted_labs(picks)
+
+  prove every class in 0..picks.size {
+    every seat in seats {
+      if request.is_in_class(seat, class) {
+        any lecture: Size { request.problem.suits_course(picks, class, lecture) }
+      }
+    }
+  } by {
+    seats_share_a_lecture(request, codes, seats, seat)
+    prove every lecture: Size {
+      if go_with(seats, seat.course, lecture) {
+        request.problem.suits_course(picks, class, lecture)
+      }
+    } by {
+      prove every other, pick in picks {
+        every each in seats {
+          if request.problem.is_same_course(class, other)
+              and pick is some(slot)
+              and request.is_in_slot(each, other, slot) {
+            request.problem.goes_with(other, slot, lecture)
+          }
+        }
+      } by {
+        classes_of_seats(request, seat, class, each, other)
+        if pick is some(slot) { slot_of_seat(request, each, other, slot) }
+      }
+    }
+  }
+}
+
+proof fn picks_fit_if_seats_do(
+  request: Request,
+  items: [Item],
+  codes: [Text],
+  unavailable: [Unavailable],
+  seats: [Seat],
+) {
+  require request.stands_for(items, codes, unavailable),
+    rules.can_take(request.listed, codes, unavailable, seats)
+  claim request.problem.fits(items, request.picks_for(seats))
+    and request.takes(seats, request.picks_for(seats))
+
+  spec picks = request.picks_for(seats)
+  seats_have_picks(request, codes, seats)
+  permitted_seats_have_permitted_picks(request, codes, seats, picks)
+  prove every class, pick in picks {
+    if request.problem.is_wanted(items, class) { pick is not none }
+  } by {
+    wanted_class_has_seat(request, items, codes, unavailable, seats, class)
+    prove every seat in seats {
+      every other in 0..picks.size {
+        if request.is_in_class(seat, class) and request.is_in_class(seat, other) { class == other }
+      }
+    } by {
+      classes_of_seats(request, seat, class, seat, other)
+    }
+  }
+
+  prove every class, pick in picks {
+    every seat in seats {
+      if pick is some(slot) and request.is_in_slot(seat, class, slot) {
+        request.problem.is_wanted(items, class) and request.problem.is_usable(items, class, slot)
+      }
+    }
+  } by {
+    if pick is some(slot) {
+      seat_is_available(request, items, codes, unavailable, seat, class, slot)
+    }
+  }
+
+  prove request.problem.has_each_class_once(items, picks)
+
+  prove every i, a in seats {
+    every j, b in seats {
+      every class_a, pick_a in picks {
+        every class_b, pick_b in picks {
+          if class_a != class_b
+              and pick_a is some(x)
+              and pick_b is some(y)
+              and request.is_in_slot(a, class_a, x)
+              and request.is_in_slot(b, class_b, y) {
+            i != j and request.problem.are_apart(class_a, x, class_b, y)
+          }
+        }
+      }
+    }
+  } by {
+    if pick_a is some(x) and pick_b is some(y) {
+      classes_of_seats(request, a, class_a, b, class_b)
+      seats_are_apart(request, a, class_a, x, b, class_b, y)
+    }
+  }
+
+  prove request.problem.has_no_clash(picks)
+}
+
+// ## From seats to the groups that offer them
+
+proof fn some_group_lists_seats(
+  listed: Listing,
+  walks: Walks,
+  entry: Entry,
+  course: Course,
+  written: listing.Course,
+  slots: [Size],
+  seats: [Seat],
+  lecture: Size,
+) {
+  require is_entry_for(listed, walks, entry, course, written, slots),
+    go_with(seats, written, lecture)
+  require every class in 0..slots.size {
+    any seat in seats { seat.course == written and seat.class == class }
+  }
+
+  require every seat in seats {
+    seat.is_in(listed)
+      and (seat.course != written
+        or course.classes[seat.class].slots[slots[seat.class]].has_section(seat.section.id))
+  }
+
+  claim any group in entry.sections {
+    every seat in seats { seat.course != written or rules.lists(group, seat) }
+  }
+
+  prove every position, class in course.classes {
+    class.name == written.classes[position].name
+      and class.slots[slots[position]].is_read_from(listed, walks, written, position)
+      and written.classes[position].has_distinct_ids()
+  }
+
+  prove every seat in seats {
+    if seat.course == written {
+      every section in course.classes[seat.class].slots[slots[seat.class]].sections {
+        section.id != seat.section.id or section.lectures.has(lecture)
+      }
+    }
+  }
+
+  prove timetable.are_groups_of(entry.sections, course, slots)
+
+  spec lectures = course.classes[0].slots[slots[0]].sections
+  prove lecture < written.classes[0].sections.size
+  spec id = written.classes[0].sections[lecture].id
+  prove every seat in seats {
+    if seat.course == written and seat.class == 0 { seat.section.id == id }
+  }
+
+  prove any section in lectures { section.id == id }
+  prove every section in lectures {
+    if section.id == id { section.lectures.has(lecture) }
+  }
+
+  prove every class in 0..slots.size {
+    any section in course.classes[class].slots[slots[class]].sections {
+      section.lectures.has(lecture)
+    }
+  }
+
+  prove every section in lectures {
+    if section.id == id { timetable.has_labs(course, slots, section) }
+  }
+
+  prove every group in entry.sections {
+    every seat in seats {
+      if group[course.classes[0].name].has(id) and seat.course == written {
+        rules.lists(group, seat)
+      }
+    }
+  } by {
+    if seat.class > 0 {
+      prove any section in lectures {
+        section.id == id
+          and timetable.are_labs_for(
+            group[course.classes[seat.class].name],
+            course.classes[seat.class].slots[slots[seat.class]],
+            section,
+          )
+      }
+    }
+  }
+}
+
+proof fn seats_are_offered(
+  request: Request,
+  items: [Item],
+  shown: [Entry],
+  picks: [Size?],
+  seats: [Seat],
+) {
+  require request.problem.is_everything(items),
+    request.problem.fits(items, picks),
+    request.shows(shown, picks)
+  require rules.is_enrollment(request.listed, request.call.courses, seats),
+    rules.has_permitted_labs(seats),
+    request.takes(seats, picks)
+  claim rules.offers(shown, seats)
+
+  prove every course in request.problem.courses {
+    any seat in seats { seat.course.code == course.code }
+  } by {
+    prove any written in request.listed.courses {
+      written.code == course.code and written.classes.size > 0
+    }
+  }
+
+  prove every index, course in request.problem.courses {
+    every first in seats {
+      if first.course.code == course.code {
+        any group in shown[index].sections {
+          every seat in seats {
+            seat.course.code != shown[index].course or rules.lists(group, seat)
+          }
+        }
+      }
+    }
+  } by {
+    entry_of_course(request, items, shown, picks, index)
+    spec slots = request.problem.slots_of(index, picks)
+    prove course.is_read_from(request.listed, request.problem.walks.value, first.course)
+    prove every seat in seats {
+      (seat.course.code == course.code) == (seat.course == first.course)
+    }
+
+    prove every seat in seats {
+      if seat.course == first.course {
+        course.classes[seat.class].slots[slots[seat.class]].has_section(seat.section.id)
+      }
+    } by {
+      spec at = request.problem.first_classes[index] + seat.class
+      prove identical(request.problem.classes[at].class, course.classes[seat.class])
+      prove request.is_in_class(seat, at)
+      prove every other in 0..picks.size {
+        if request.is_in_class(seat, other) { at == other }
+      } by {
+        classes_of_seats(request, seat, at, seat, other)
+      }
+    }
+
+    seats_share_a_lecture(request, request.call.courses, seats, first)
+    prove every lecture: Size {
+      if go_with(seats, first.course, lecture) {
+        any group in shown[index].sections {
+          every seat in seats { seat.course != first.course or rules.lists(group, seat) }
+        }
+      }
+    } by {
+      some_group_lists_seats(
+        request.listed,
+        request.problem.walks.value,
+        shown[index],
+        course,
+        first.course,
+        slots,
+        seats,
+        lecture,
+      )
+    }
+  }
+}
+
+// Once every fitting timetable has been shown, so has every enrollment that the student could take.
+pub proof fn nothing_is_missing(
+  request: Request,
+  items: [Item],
+  given: [Picks],
+  shown: [Timetable],
+) {
+  require request.problem.is_everything(items), request.shows_all(shown, given)
+  require every picks: Picks {
+    if request.problem.fits(items, picks) { given.has(picks) }
+  }
+
+  claim rules.offer_everything(request.listed, request.call, shown)
+
+  everything_is_the_call(request, items)
+  prove every seats: List<Seat> {
+    if rules.can_take(request.listed, request.call.courses, request.call.unavailable, seats) {
+      any each in shown { rules.offers(each, seats) }
+    }
+  } by {
+    picks_fit_if_seats_do(request, items, request.call.courses, request.call.unavailable, seats)
+    spec picks = request.picks_for(seats)
+    prove given.has(picks)
+    prove every index, each in given {
+      if each == picks { rules.offers(shown[index], seats) }
+    } by {
+      seats_are_offered(request, items, shown[index], picks, seats)
+    }
+  }
+}
+
+pub spec fn Request.shows_all(self, shown: [Timetable], given: [Picks]) -> Bool {
+  shown.size == given.size and every index, picks in given { @shows(shown[index], picks) }
+}
