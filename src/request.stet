@@ -1,5 +1,5 @@
 // One student's `start` call, looked up in the catalog.
-part proofs/meetings, proofs/seats, proofs/entries, proofs/fitting
+part proofs/meetings, proofs/seats, proofs/entries, proofs/fitting, proofs/conflicts
 
 import ./catalog { Catalog, Course, are_read_from, has_walks, includes, meets, never_clash }
 import ./listing { Listing, Name, Sitting }
@@ -106,11 +106,16 @@ pub fn Request.describe(self, picks: Picks) -> Timetable {
 }
 
 pub fn Request.name_conflict(self, items: [Item]) -> Conflict {
+  claim result.id == @id and @are_named(items, result.courses, result.unavailable)
+
   var conflict = Conflict { id: @id }
-  for item in items {
+  for index, item in items {
+    invariant conflict.id == @id
+      and @are_named(items[..index], conflict.courses, conflict.unavailable)
+
     match item {
-      :course(index) => conflict.courses.push(@problem.courses[index].code)
-      :restriction(index) => conflict.unavailable.push(@problem.restrictions[index].name)
+      :course(at) => conflict.courses.push(@problem.courses[at].code)
+      :restriction(at) => conflict.unavailable.push(@problem.restrictions[at].name)
     }
   }
 

@@ -1,7 +1,7 @@
 // The rules of NOTES.md, in terms of the catalog file, a call and its replies. They use nothing
 // that the search is made of, and only claims use them.
 import ./listing { Class, Course, Listing, Meeting, Section, Sitting }
-import ./protocol { Start, Unavailable }
+import ./protocol { Conflict, Start, Unavailable }
 import ./timetable { Entry, SectionGroup, Timetable }
 
 // ## Timetables
@@ -82,6 +82,40 @@ pub spec fn lists(group: SectionGroup, seat: Seat) -> Bool {
   seat.course.classes.get(seat.class) is some(class)
     and group.get(class.name) is some(ids)
     and ids.has(seat.section.id)
+}
+
+// ## Conflicts
+
+// Rule 5: the items come from the call, and no enrollment suits them all.
+pub spec fn is_real(listed: Listing, call: Start, conflict: Conflict) -> Bool {
+  opaque
+  every code in conflict.courses { call.courses.has(code) }
+    and every name in conflict.unavailable {
+      any hours in call.unavailable { hours.name == name }
+    }
+    and not can_fit(listed, call, conflict.courses, conflict.unavailable)
+}
+
+// Dropping any one item makes the rest of them fit.
+pub spec fn has_no_spare_item(listed: Listing, call: Start, conflict: Conflict) -> Bool {
+  opaque
+  every code in conflict.courses {
+    can_fit(listed, call, without(conflict.courses, code), conflict.unavailable)
+  }
+    and every name in conflict.unavailable {
+      can_fit(listed, call, conflict.courses, without(conflict.unavailable, name))
+    }
+}
+
+// Whether some enrollment in these courses avoids the call's restrictions that have these names.
+pub spec fn can_fit(listed: Listing, call: Start, codes: [Text], names: [Text]) -> Bool {
+  opaque
+  unavailable = call.unavailable.filter(hours => names.has(hours.name))
+  any seats: List<Seat> { can_take(listed, codes, unavailable, seats) }
+}
+
+pub spec fn without(names: [Text], dropped: Text) -> [Text] {
+  names.filter(name => name != dropped)
 }
 
 // ## Enrollments

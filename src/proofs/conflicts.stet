@@ -1,0 +1,304 @@
+// Shows that a conflict among the problem's items is one among the call's courses and hours.
+part of request
+
+// ## From picks to seats
+
+// The first lecture section that goes with all of the course's picked slots.
+spec fn Request.lecture_for(self, picks: [Size?], course: listing.Course, class: Int) -> Int? {
+  lectures = (try course.classes.first()).sections
+  range_list(0, lectures.size).first_where(lecture => @suits(picks, class, lecture))
+}
+
+spec fn Request.suits(self, picks: [Size?], class: Int, lecture: Int) -> Bool {
+  0 <= lecture <= 1 << 56 and @problem.suits_course(picks, class, lecture)
+}
+
+// Whether the seat is in the class's picked slot, and goes with that lecture.
+spec fn Request.is_seat_for(self, seat: Seat, picks: [Size?], class: Int) -> Bool {
+  opaque
+  seat.is_in(@listed)
+    and 0 <= class < picks.size
+    and picks[class] is some(slot)
+    and @is_in_slot(seat, class, slot)
+    and @lecture_for(picks, seat.course, class) is some(lecture)
+    and seat.course.permits(seat.class, seat.section, lecture)
+}
+
+// Whether there's just one seat for each of the first `count` classes that has a pick.
+spec fn Request.are_seats_for(self, seats: [Seat], picks: [Size?], count: Int) -> Bool {
+  seats.size <= count
+    and every seat in seats {
+      any class in 0..count { @is_seat_for(seat, picks, class) }
+    }
+    and every class, pick in picks {
+      if class < count and pick is not none {
+        any seat in seats { @is_seat_for(seat, picks, class) }
+      }
+    }
+    and every i, a in seats {
+      every j, b in seats { i == j or a.course != b.course or a.class != b.class }
+    }
+}
+
+spec fn Request.has_seats_for(self, picks: [Size?], count: Int) -> Bool {
+  any seats: List<Seat> { @are_seats_for(seats, picks, count) }
+}
+
+proof fn pick_has_seat(request: Request, items: [Item], picks: [Size?], class: Int) {
+  require request.problem.fits(items, picks), 0 <= class < picks.size, picks[class] is not none
+  claim any seat: Seat { request.is_seat_for(seat, picks, class) }
+
+  spec index = request.problem.classes[class].course
+  prove index < request.problem.courses.size and index < request.problem.first_classes.size
+  spec course = request.problem.courses[index]
+  spec position = class - request.problem.first_classes[index]
+  prove 0 <= position < course.classes.size
+  prove identical(request.problem.classes[class].class, course.classes[position])
+  prove any written in request.listed.courses {
+    course.is_read_from(request.listed, request.problem.walks.value, written)
+  }
+
+  if picks[class] is some(pick) {
+    spec slot = course.classes[position].slots[pick]
+    prove every written in request.listed.courses {
+      if course.is_read_from(request.listed, request.problem.walks.value, written) {
+        any seat: Seat { request.is_seat_for(seat, picks, class) }
+      }
+    } by {
+      prove slot.is_read_from(request.listed, request.problem.walks.value, written, position)
+      prove every lecture: Size {
+        if request.problem.suits_course(picks, class, lecture) {
+          slot.lectures.has(lecture)
+            and lecture < written.classes[0].sections.size
+            and request.suits(picks, class, lecture)
+        }
+      }
+
+      prove request.lecture_for(picks, written, class) is not none
+      if request.lecture_for(picks, written, class) is some(lecture) {
+        prove slot.lectures.has(lecture)
+        prove any section in written.classes[position].sections {
+          slot.has_section(section.id) and written.permits(position, section, lecture)
+        }
+
+        prove every section in written.classes[position].sections {
+          if slot.has_section(section.id) and written.permits(position, section, lecture) {
+            any seat: Seat { request.is_seat_for(seat, picks, class) }
+          }
+        } by {
+          spec seat = Seat { course: written, class: position, section }
+          prove request.is_in_class(seat, class)
+          prove request.is_seat_for(seat, picks, class)
+        }
+      }
+    }
+  }
+}
+
+proof fn picks_have_seats(request: Request, items: [Item], picks: [Size?], count: Int) {
+  require request.problem.fits(items, picks), 0 <= count <= picks.size
+  decreases count
+  claim request.has_seats_for(picks, count)
+
+  if count == 0 {
+    prove request.are_seats_for([], picks, 0)
+  } else {
+    spec class = count - 1
+    picks_have_seats(request, items, picks, class)
+    prove every seats: List<Seat> {
+      if request.are_seats_for(seats, picks, class) { request.has_seats_for(picks, count) }
+    } by {
+      if picks[class] is none {
+        prove request.are_seats_for(seats, picks, count)
+      } else {
+        pick_has_seat(request, items, picks, class)
+        prove every seat: Seat {
+          if request.is_seat_for(seat, picks, class) { request.has_seats_for(picks, count) }
+        } by {
+          prove every other in seats {
+            every earlier in 0..class {
+              if request.is_seat_for(other, picks, earlier) {
+                other.course != seat.course or other.class != seat.class
+              }
+            }
+          } by {
+            classes_of_seats(request, seat, class, other, earlier)
+          }
+
+          prove request.are_seats_for(seats + [seat], picks, count)
+        }
+      }
+    }
+  }
+}
+
+proof fn seats_for_picks_can_be_taken(
+  request: Request,
+  items: [Item],
+  codes: [Text],
+  unavailable: [Unavailable],
+  seats: [Seat],
+  picks: [Size?],
+) {
+  require request.stands_for(items, codes, unavailable),
+    request.problem.fits(items, picks),
+    request.are_seats_for(seats, picks, picks.size)
+  claim rules.can_take(request.listed, codes, unavailable, seats)
+
+  prove request.takes(seats, picks)
+  prove every seat in seats { seat.is_in(request.listed) }
+  prove every seat in seats {
+    every class, pick in picks {
+      if pick is some(slot) and request.is_in_slot(seat, class, slot) {
+        codes.has(seat.course.code)
+      }
+    }
+  } by {
+    if pick is some(slot) {
+      seat_is_available(request, items, codes, unavailable, seat, class, slot)
+    }
+  }
+
+  prove every written in request.listed.courses {
+    every index, course in request.problem.courses {
+      every position in 0..written.classes.size {
+        if codes.has(written.code) and course.code == written.code {
+          any seat in seats { seat.course == written and seat.class == position }
+        }
+      }
+    }
+  } by {
+    prove course.is_read_from(request.listed, request.problem.walks.value, written)
+    prove index < request.problem.first_classes.size
+    spec class = request.problem.first_classes[index] + position
+    prove class < picks.size
+      and request.problem.classes[class].course == index
+      and identical(request.problem.classes[class].class, course.classes[position])
+    prove picks[class] is not none
+    prove any seat in seats { request.is_in_class(seat, class) }
+  }
+
+  prove every code in codes {
+    any course in request.problem.courses { course.code == code }
+  }
+
+  prove rules.is_enrollment(request.listed, codes, seats)
+
+  fitting_picks_can_be_attended(request, items, codes, unavailable, seats, picks)
+
+  prove every lecture in seats {
+    every lab in seats {
+      every a in 0..picks.size {
+        every b in 0..picks.size {
+          if request.is_seat_for(lecture, picks, a)
+              and request.is_seat_for(lab, picks, b)
+              and lab.course == lecture.course
+              and lecture.class == 0
+              and lab.class > 0
+              and lab.section.lectures is some(ids) {
+            ids.has(lecture.section.id)
+          }
+        }
+      }
+    }
+  } by {
+    classes_of_seats(request, lecture, a, lab, b)
+    prove every each: Int {
+      request.suits(picks, a, each) == request.suits(picks, b, each)
+    }
+
+    prove request.lecture_for(picks, lab.course, a) == request.lecture_for(picks, lab.course, b)
+  }
+
+  prove rules.has_permitted_labs(seats)
+}
+
+// ## Conflicts
+
+// Whether `items` are the courses with these codes, and the restrictions with these names.
+pub spec fn Request.are_named(self, items: [Item], codes: [Text], names: [Text]) -> Bool {
+  every code in codes {
+    any course in @problem.courses { course.code == code }
+  }
+    and every index, course in @problem.courses {
+      items.has(:course(index)) == codes.has(course.code)
+    }
+    and every name in names {
+      any hours in @call.unavailable { hours.name == name }
+    }
+    and every index, hours in @call.unavailable {
+      items.has(:restriction(index)) == names.has(hours.name)
+    }
+}
+
+proof fn items_fit_as_names_do(request: Request, items: [Item], codes: [Text], names: [Text]) {
+  require request.are_named(items, codes, names)
+  claim request.problem.can_fit(items) == rules.can_fit(request.listed, request.call, codes, names)
+
+  spec unavailable = request.call.unavailable.filter(hours => names.has(hours.name))
+  prove request.stands_for(items, codes, unavailable)
+  prove every seats: List<Seat> {
+    if rules.can_take(request.listed, codes, unavailable, seats) { request.problem.can_fit(items) }
+  } by {
+    picks_fit_if_seats_do(request, items, codes, unavailable, seats)
+  }
+
+  prove every picks: Picks {
+    if request.problem.fits(items, picks) {
+      rules.can_fit(request.listed, request.call, codes, names)
+    }
+  } by {
+    picks_have_seats(request, items, picks, picks.size)
+    prove every seats: List<Seat> {
+      if request.are_seats_for(seats, picks, picks.size) {
+        rules.can_take(request.listed, codes, unavailable, seats)
+      }
+    } by {
+      seats_for_picks_can_be_taken(request, items, codes, unavailable, seats, picks)
+    }
+  }
+}
+
+pub proof fn conflict_is_real(request: Request, items: [Item], conflict: Conflict) {
+  require request.are_named(items, conflict.courses, conflict.unavailable)
+  claim if not request.problem.can_fit(items) {
+    rules.is_real(request.listed, request.call, conflict)
+  }
+
+  claim if request.problem.is_minimal_conflict(items) {
+    rules.has_no_spare_item(request.listed, request.call, conflict)
+  }
+
+  items_fit_as_names_do(request, items, conflict.courses, conflict.unavailable)
+  prove every index, course in request.problem.courses {
+    request.problem.can_fit_without(items, :course(index)) == rules.can_fit(
+      request.listed,
+      request.call,
+      rules.without(conflict.courses, course.code),
+      conflict.unavailable,
+    )
+  } by {
+    items_fit_as_names_do(
+      request,
+      items.filter(item => item != :course(index)),
+      rules.without(conflict.courses, course.code),
+      conflict.unavailable,
+    )
+  }
+
+  prove every index, hours in request.call.unavailable {
+    request.problem.can_fit_without(items, :restriction(index)) == rules.can_fit(
+      request.listed,
+      request.call,
+      conflict.courses,
+      rules.without(conflict.unavailable, hours.name),
+    )
+  } by {
+    items_fit_as_names_do(
+      request,
+      items.filter(item => item != :restriction(index)),
+      conflict.courses,
+      rules.without(conflict.unavailable, hours.name),
+    )
+  }
+}
