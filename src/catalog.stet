@@ -225,7 +225,7 @@ fn permitted_lectures(course: listing.Course, class: Size, section: listing.Sect
 // equal however the registrar ordered their meetings or divided their weeks.
 fn read_meetings(listed: Listing, walks: Walks, written: [listing.Meeting]) -> List<Meeting> {
   claim if succeeds {
-    are_read_from(listed, result, written) and never_clash(walks, result)
+    are_read_from(listed, result, written) and never_clash(walks, result) and are_standard(result)
   }
 
   var meetings = List<Meeting>()
@@ -236,6 +236,7 @@ fn read_meetings(listed: Listing, walks: Walks, written: [listing.Meeting]) -> L
     }
 
     invariant never_clash(walks, meetings)
+    invariant meetings.all_distinct(meeting => rank(meeting))
 
     meeting = read_meeting(listed, each)
     if meetings.any(earlier => walks.clash(earlier, meeting)) {
@@ -341,6 +342,7 @@ pub spec fn Slot.is_read_from(
   0 <= class < course.classes.size
     and @sections.size > 0
     and never_clash(walks, @meetings)
+    and are_standard(@meetings)
     and every section in @sections {
       any written in course.classes[class].sections {
         section.id == written.id
@@ -383,4 +385,15 @@ pub spec fn never_clash(walks: Walks, meetings: [Meeting]) -> Bool {
   every a, x in meetings {
     every b, y in meetings { a == b or not walks.clash(x, y) }
   }
+}
+
+// Whether the meetings are in order, and no two differ only in their weeks.
+pub spec fn are_standard(meetings: [Meeting]) -> Bool {
+  opaque
+  meetings.strictly_sorted((a, b) => rank(a) < rank(b))
+}
+
+pub spec fn rank(meeting: Meeting) -> Int {
+  Period { day, start, end, .. } = meeting.period
+  ((Int(day) * 1441 + start.minutes) * 1441 + end.minutes) * max_campuses + meeting.campus
 }

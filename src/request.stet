@@ -1,12 +1,14 @@
 // One student's `start` call, looked up in the catalog.
-part proofs/meetings, proofs/seats, proofs/entries, proofs/fitting, proofs/conflicts
+part proofs/meetings, proofs/seats, proofs/entries, proofs/fitting, proofs/conflicts, proofs/repeats
 
-import ./catalog { Catalog, Course, are_read_from, has_walks, includes, meets, never_clash }
+import ./catalog {
+  Catalog, Course, are_read_from, are_standard, has_walks, includes, meets, never_clash, rank,
+}
 import ./listing { Listing, Name, Sitting }
 import ./problem { Item, Picks, Problem, Restriction }
 import ./protocol { Conflict, Refusal, SearchId, Start, Unavailable }
 import ./rules { Seat }
-import ./times { Meeting, Period, Walks }
+import ./times { Meeting, Period, Walks, Weeks }
 import ./timetable { Entry, SectionGroup, Timetable }
 
 pub type Request {

@@ -16,7 +16,28 @@ pub spec fn is_right_timetable(listed: Listing, call: Start, timetable: [Entry])
   }
 }
 
-// Rule 4: each enrollment that the student could take is offered by one of the timetables.
+// Rule 4: any two of the timetables differ in when or where some class meets.
+pub spec fn never_repeat(listed: Listing, timetables: [Timetable]) -> Bool {
+  opaque
+  every i, a in timetables {
+    every j, b in timetables { i == j or differ(listed, a, b) }
+  }
+}
+
+pub spec fn differ(listed: Listing, a: [Entry], b: [Entry]) -> Bool {
+  opaque
+  any entry in a {
+    any other in b {
+      entry.course == other.course and any class: Text {
+        entry.meetings.has(class)
+          and other.meetings.has(class)
+          and not are_same_meetings(listed, entry.meetings[class], other.meetings[class])
+      }
+    }
+  }
+}
+
+// And each enrollment that the student could take is offered by one of the timetables.
 pub spec fn offer_everything(listed: Listing, call: Start, timetables: [Timetable]) -> Bool {
   opaque
   every seats: List<Seat> {

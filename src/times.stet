@@ -32,7 +32,7 @@ pub Time is FromText {
 pub const last_week = 53
 
 // A set of teaching weeks, in which bit n stands for week n. It's written as "1-6,8,10-13".
-pub data Weeks { bits: u64 }
+pub data Weeks { bits: u64 where it != 0 }
 
 pub const every_week: Weeks = Weeks { bits: (1 << (last_week + 1)) - 2 }
 
