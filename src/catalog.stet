@@ -278,6 +278,14 @@ pub spec fn Course.has_slots(self, slots: [Size]) -> Bool {
     and every index, class in @classes { slots[index] < class.slots.size }
 }
 
+pub spec fn Course.is_held_on(self, campuses: [Name]) -> Bool {
+  every class in @classes {
+    every slot in class.slots {
+      every meeting in slot.meetings { meeting.campus < campuses.size }
+    }
+  }
+}
+
 pub spec fn Section.goes_with(self, other: Section) -> Bool {
   any lecture: Int { @lectures.has(lecture) and other.lectures.has(lecture) }
 }

@@ -73,6 +73,11 @@ pub spec fn are_in_order(courses: [Course], classes: [Required], first_classes: 
     }
 }
 
+pub spec fn Problem.has_every_class(self, picks: [Size?]) -> Bool {
+  picks.size == @classes.size
+    and every class, pick in picks { pick is some(slot) and @has_slot(class, slot) }
+}
+
 // The part of `picks` that's for one course.
 pub spec fn Problem.slots_of(self, course: Int, picks: [Size?]) -> [Size] {
   if not (0 <= course < min(@courses.size, @first_classes.size)) { return [] }

@@ -102,13 +102,28 @@ fn read_restriction(hours: Unavailable) -> Restriction {
 }
 
 pub fn Request.describe(self, picks: Picks) -> Timetable {
+  proved require @problem.has_every_class(picks)
   claim @shows(result, picks)
+
+  prove every course in @problem.courses { course.is_held_on(@campuses.value) } by {
+    prove every written in @listed.courses {
+      every position, class in course.classes {
+        every slot in class.slots {
+          if class.is_read_from(@listed, @problem.walks.value, written, position) {
+            every meeting in slot.meetings { meeting.campus < @campuses.size }
+          }
+        }
+      }
+    }
+  }
 
   timetable.describe(@problem.value, @campuses.value, picks)
 }
 
 pub fn Request.name_conflict(self, items: [Item]) -> Conflict {
-  claim result.id == @id and @are_named(items, result.courses, result.unavailable)
+  claim result.id == @id
+  claim if not @problem.can_fit(items) { rules.is_real(@listed, @call, result) }
+  claim if @problem.is_minimal_conflict(items) { rules.has_no_spare_item(@listed, @call, result) }
 
   var conflict = Conflict { id: @id }
   for index, item in items {
@@ -121,5 +136,6 @@ pub fn Request.name_conflict(self, items: [Item]) -> Conflict {
     }
   }
 
+  proof conflict_is_real(self, items, conflict)
   conflict
 }

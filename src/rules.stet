@@ -1,8 +1,43 @@
 // The rules of NOTES.md, in terms of the catalog file, a call and its replies. They use nothing
 // that the search is made of, and only claims use them.
 import ./listing { Class, Course, Listing, Meeting, Section, Sitting }
-import ./protocol { Conflict, Start, Unavailable }
+import ./protocol { Conflict, Page, Reply, Start, Unavailable }
 import ./timetable { Entry, SectionGroup, Timetable }
+
+// ## Replies
+
+// `shown` has the timetables of all the search's replies, up to and including this one.
+pub spec fn is_right_reply(
+  listed: Listing,
+  call: Start,
+  shown: [Timetable],
+  count: Int,
+  reply: Reply,
+) -> Bool {
+  opaque
+  never_repeat(listed, shown) and match reply {
+    :more(page) => is_right_page(listed, call, page) and page.timetables.size == count
+    :searching(page) => is_right_page(listed, call, page) and page.timetables.size < count
+    :done(page) => is_right_page(listed, call, page)
+      and page.timetables.size <= count
+      and shown.size > 0
+      and offer_everything(listed, call, shown)
+    :narrowing(conflict) => conflict.id == call.id and is_real(listed, call, conflict)
+    :conflict(conflict) => conflict.id == call.id
+      and is_real(listed, call, conflict)
+      and has_no_spare_item(listed, call, conflict)
+    :closed(_) | :error(_) => false
+  }
+}
+
+pub spec fn is_right_page(listed: Listing, call: Start, page: Page) -> Bool {
+  page.id == call.id
+    and every timetable in page.timetables { is_right_timetable(listed, call, timetable) }
+}
+
+pub spec fn timetables_in(reply: Reply) -> [Timetable] {
+  if reply is :more(page) | :searching(page) | :done(page) { page.timetables } else { [] }
+}
 
 // ## Timetables
 

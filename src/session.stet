@@ -1,10 +1,10 @@
 // The searches that are open on one connection, and the answer to each call.
 import runtime
 import ./catalog { Catalog }
+import ./inquiry { Inquiry }
 import ./protocol { Call, Count, Refusal, Reply, SearchId, Start }
 import ./request { Request }
 import ./search
-import ./stream { Stream }
 
 // This takes some 10 ms, which is how long a hard search holds up the call behind it.
 const usual_work_per_call = 4_000_000
@@ -20,8 +20,7 @@ pub type Session { work_per_call: Int where it > 0, searches: Map<Text, Paused> 
 // A search grows as it goes, so `room` sets aside all that it may need. If the process ran out of
 // memory, it would end a whole connection.
 type Paused {
-  request: Request,
-  stream: Stream,
+  inquiry: Inquiry,
   max_bytes: Int,
   room: runtime.Reservation,
   last_call: MonotonicTime,
@@ -59,8 +58,7 @@ fn Session.open(edit self, offered: Catalog, start: Start) {
     else fail Refusal { id: start.id, error: :busy, message: "there's no room for another search" }
 
   @searches[start.id] = Paused {
-    stream: Stream(asked.problem),
-    request: asked,
+    inquiry: Inquiry(asked),
     max_bytes,
     room,
     last_call: Clock.monotonic(),
@@ -78,18 +76,7 @@ fn Session.next_page(edit self, id: SearchId, count: Count) -> Reply {
   edit paused = @searches.get(id)
     else fail Refusal { id, error: :unknown_search, message: "no search with this id is open" }
   paused.last_call = Clock.monotonic()
-  page = paused.stream.next_page(count, @work_per_call)
-  asked = paused.request
-  timetables = page.timetables.map(picks => asked.describe(picks))
-
-  reply: Reply = match page.status {
-    :more => :more(protocol.Page { id, timetables })
-    :searching => :searching(protocol.Page { id, timetables })
-    :done => :done(protocol.Page { id, timetables })
-    :narrowing(items) => :narrowing(asked.name_conflict(items))
-    :conflict(items) => :conflict(asked.name_conflict(items))
-  }
-
-  if page.status is :done | :conflict(_) { _ = @searches.swap_remove(id) }
+  reply = paused.inquiry.next_reply(count, @work_per_call)
+  if reply is :done(_) | :conflict(_) { _ = @searches.swap_remove(id) }
   reply
 }

@@ -18,6 +18,8 @@ pub data Entry is Json {
 pub type SectionGroup = Map<Text, List<Text>>
 
 pub fn describe(problem: Problem, campuses: [Name], picks: Picks) -> Timetable {
+  proved require problem.has_every_class(picks)
+  proved require every course in problem.courses { course.is_held_on(campuses) }
   claim shows(result, problem, campuses, picks)
 
   List.filled_by(problem.courses.size, index => {
@@ -33,7 +35,7 @@ pub fn describe(problem: Problem, campuses: [Name], picks: Picks) -> Timetable {
 
 // `slots` has the position of each class's slot.
 fn describe_course(course: Course, campuses: [Name], slots: [Size]) -> Entry {
-  proved require slots.size == course.classes.size
+  proved require course.has_slots(slots) and course.is_held_on(campuses)
   claim result.shows(course, campuses, slots)
 
   meetings = List.filled_by(slots.size, class => {

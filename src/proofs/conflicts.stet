@@ -216,7 +216,7 @@ proof fn seats_for_picks_can_be_taken(
 // ## Conflicts
 
 // Whether `items` are the courses with these codes, and the restrictions with these names.
-pub spec fn Request.are_named(self, items: [Item], codes: [Text], names: [Text]) -> Bool {
+spec fn Request.are_named(self, items: [Item], codes: [Text], names: [Text]) -> Bool {
   every code in codes {
     any course in @problem.courses { course.code == code }
   }
@@ -259,7 +259,7 @@ proof fn items_fit_as_names_do(request: Request, items: [Item], codes: [Text], n
   }
 }
 
-pub proof fn conflict_is_real(request: Request, items: [Item], conflict: Conflict) {
+proof fn conflict_is_real(request: Request, items: [Item], conflict: Conflict) {
   require request.are_named(items, conflict.courses, conflict.unavailable)
   claim if not request.problem.can_fit(items) {
     rules.is_real(request.listed, request.call, conflict)

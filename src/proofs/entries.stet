@@ -157,6 +157,7 @@ proof fn group_is_permitted(
 
 // Whether this is how a reply shows these picks.
 pub spec fn Request.shows(self, shown: [Entry], picks: [Size?]) -> Bool {
+  opaque
   timetable.shows(shown, @problem.value, @campuses.value, picks)
 }
 

@@ -417,3 +417,14 @@ pub proof fn nothing_is_missing(
 pub spec fn Request.shows_all(self, shown: [Timetable], given: [Picks]) -> Bool {
   shown.size == given.size and every index, picks in given { @shows(shown[index], picks) }
 }
+
+pub proof fn pages_add_up(
+  request: Request,
+  shown: [Timetable],
+  given: [Picks],
+  page: [Timetable],
+  found: [Picks],
+) {
+  require request.shows_all(shown, given), request.shows_all(page, found)
+  claim request.shows_all(shown + page, given + found)
+}

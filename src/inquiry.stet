@@ -1,0 +1,83 @@
+// The replies to one student's `start`, and to each `more` after it.
+import ./explanation
+import ./protocol { Count, Page, Reply }
+import ./request { Request }
+import ./rules
+import ./search { Search }
+import ./stream { Stream }
+import ./timetable { Timetable }
+
+pub type Inquiry {
+  pub readonly request: Request,
+  pub readonly shown: ProofOnly<List<Timetable>> = proof_only([]),  // in all the replies so far
+  stream: Stream,
+}
+  claim identical(@stream.search.problem, @request.problem)
+  claim @request.shows_all(@shown, @stream.search.given)
+  claim every picks in @stream.search.given { @request.problem.fits(@stream.search.items, picks) }
+
+pub fn Inquiry.new(take asked: Request) -> Inquiry {
+  claim identical(result.request, asked) and result.shown.size == 0
+
+  Inquiry { stream: Stream(asked.problem), request: asked }
+}
+
+pub spec fn Inquiry.steps_left(self) -> Int {
+  claim result >= 0
+
+  @stream.steps_left()
+}
+
+pub fn Inquiry.next_reply(edit self, count: Count, work: Int) -> Reply {
+  require work > 0
+  claim identical(@request, old @request)
+  claim identical(@shown, old @shown + rules.timetables_in(result))
+  claim rules.is_right_reply(@request.listed, @request.call, @shown, count, result)
+
+  // Only so many replies can leave it paused.
+  claim terminates
+  claim result is :done(_) | :conflict(_) or @steps_left() < (old self).steps_left()
+  claim never panics except [
+    search.count_dead_end,
+    explanation.suspicion,
+    Search.step_cost,
+    search.start_cost,
+    prelude.Slice.sum,
+    prelude.overflow,
+  ]
+
+  found = @stream.next_page(count, work)
+  page = Page {
+    id: @request.id,
+    timetables: found.timetables.map(picks => @request.describe(picks)),
+  }
+
+  @shown = proof_only(@shown + page.timetables)
+
+  spec items = @stream.search.items
+  prove every index, picks in found.timetables {
+    rules.is_right_timetable(@request.listed, @request.call, page.timetables[index])
+  } by {
+    request.timetable_is_right(@request, items, page.timetables[index], picks)
+  }
+
+  proof request.pages_add_up(
+    @request,
+    old @shown,
+    old @stream.search.given,
+    page.timetables,
+    found.timetables,
+  )
+  proof request.nothing_repeats(@request, items, @stream.search.given, @shown)
+
+  match found.status {
+    :more => :more(page)
+    :searching => :searching(page)
+    :done => {
+      proof request.nothing_is_missing(@request, items, @stream.search.given, @shown)
+      :done(page)
+    }
+    :narrowing(suspects) => :narrowing(@request.name_conflict(suspects))
+    :conflict(culprits) => :conflict(@request.name_conflict(culprits))
+  }
+}
