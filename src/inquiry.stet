@@ -1,6 +1,7 @@
 // The replies to one student's `start`, and to each `more` after it.
 import ./explanation
-import ./protocol { Count, Page, Reply }
+import ./listing { Listing }
+import ./protocol { Count, Page, Reply, Start }
 import ./request { Request }
 import ./rules
 import ./search { Search }
@@ -20,6 +21,11 @@ pub fn Inquiry.new(take asked: Request) -> Inquiry {
   claim identical(result.request, asked) and result.shown.size == 0
 
   Inquiry { stream: Stream(asked.problem), request: asked }
+}
+
+// Whether it's the search for this call in this catalog, and has shown just these timetables.
+pub spec fn Inquiry.is_at(self, listed: Listing, call: Start, shown: [Timetable]) -> Bool {
+  @request.listed == listed and @request.call == call and identical(@shown, shown)
 }
 
 pub spec fn Inquiry.steps_left(self) -> Int {

@@ -13,6 +13,14 @@ pub type SearchId = Text where 1 <= it.size <= 128
 pub type Call = start(Start) | more(More) | close(Close)
 pub Call is Json { tag = :member("call") }
 
+pub spec fn Call.id(self) -> SearchId {
+  match self {
+    :start(start) => start.id
+    :more(more) => more.id
+    :close(close) => close.id
+  }
+}
+
 pub data Start {
   id: SearchId,
   courses: CourseCodes,

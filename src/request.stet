@@ -60,10 +60,7 @@ pub fn Request.of(offered: Catalog, start: Start) -> Request fails Refusal {
   claim if succeeds { result.listed == offered.listed and result.call == start }
 
   // No other call is refused.
-  claim succeeds
-    == (every code in start.courses {
-      any written in offered.listed.courses { written.code == code }
-    } and start.unavailable.all_distinct(hours => hours.name))
+  claim succeeds == rules.is_valid(offered.listed, start)
 
   // A course that's listed twice is still taken once.
   codes = Set.of(start.courses).keys()

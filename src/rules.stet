@@ -4,7 +4,13 @@ import ./listing { Class, Course, Listing, Meeting, Section, Sitting }
 import ./protocol { Conflict, Page, Reply, Start, Unavailable }
 import ./timetable { Entry, SectionGroup, Timetable }
 
-// ## Replies
+// ## Calls and replies
+
+pub spec fn is_valid(listed: Listing, call: Start) -> Bool {
+  every code in call.courses {
+    any course in listed.courses { course.code == code }
+  } and call.unavailable.all_distinct(hours => hours.name)
+}
 
 // `shown` has the timetables of all the search's replies, up to and including this one.
 pub spec fn is_right_reply(

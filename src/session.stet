@@ -4,6 +4,7 @@ import ./catalog { Catalog }
 import ./inquiry { Inquiry }
 import ./protocol { Call, Count, Refusal, Reply, SearchId, Start }
 import ./request { Request }
+import ./rules
 import ./search
 
 // This takes some 10 ms, which is how long a hard search holds up the call behind it.
@@ -16,6 +17,8 @@ const max_search_bytes = 256 << 20  // for all of a connection's searches togeth
 pub const search_lifetime = 30m
 
 pub type Session { work_per_call: Int where it > 0, searches: Map<Text, Paused> = Map() }
+  claim @searches.size <= max_searches
+  claim every id, paused in @searches { paused.inquiry.request.id == id }
 
 // A search grows as it goes, so `room` sets aside all that it may need. If the process ran out of
 // memory, it would end a whole connection.
@@ -30,16 +33,61 @@ pub fn Session.new(work_per_call: Int = usual_work_per_call) -> Session {
   Session { work_per_call }
 }
 
-pub fn Session.answer(edit self, offered: Catalog, call: Call) -> Reply fails Refusal {
-  now = Clock.monotonic()
+// The search that a call with this id would continue at this time.
+spec fn Session.find(self, id: Text, now: MonotonicTime) -> Inquiry? {
+  paused = try @searches.get(id)
+  if now - paused.last_call < search_lifetime { paused.inquiry } else { none }
+}
+
+spec fn is_paused(reply: Reply) -> Bool { reply is :more(_) | :searching(_) | :narrowing(_) }
+
+pub fn Session.answer(edit self, offered: Catalog, call: Call, now: MonotonicTime) -> Reply
+    fails Refusal {
+  // A call leaves every other search as it was, and a refused call leaves them all.
+  claim every id: Text {
+    if fails or id != call.id() { identical(@find(id, now), (old self).find(id, now)) }
+  }
+
+  // A search stays open just while its replies say that it's paused.
+  claim if succeeds { (@find(call.id(), now) is not none) == is_paused(result) }
+
+  // `start` begins a search for this call in this catalog, and replies by the rules.
+  claim if succeeds and call is :start(start) {
+    shown = rules.timetables_in(result)
+    (old self).find(start.id, now) is none
+      and rules.is_right_reply(offered.listed, start, shown, start.count, result)
+      and if @find(start.id, now) is some(opened) { opened.is_at(offered.listed, start, shown) }
+  }
+
+  // `more` is answered if its search is open. It replies by the rules, and gets nearer to the end.
+  claim if call is :more(more) { succeeds == ((old self).find(more.id, now) is not none) }
+  claim if succeeds and call is :more(more) and (old self).find(more.id, now) is some(earlier) {
+    listed = earlier.request.listed
+    start = earlier.request.call
+    shown = earlier.shown + rules.timetables_in(result)
+    rules.is_right_reply(listed, start, shown, more.count, result)
+      and if @find(more.id, now) is some(later) {
+        later.is_at(listed, start, shown) and later.steps_left() < earlier.steps_left()
+      }
+  }
+
+  claim if call is :close(close) { succeeds and result == :closed(close) }
+
+  // A valid `start` is only refused for lack of room.
+  claim if call is :start(start)
+      and (old self).find(start.id, now) is none
+      and rules.is_valid(offered.listed, start) {
+    succeeds or fails Refusal { error: :busy, .. }
+  }
+
   @searches.retain((_, paused) => now - paused.last_call < search_lifetime)
 
   match call {
     :start(start) => {
-      @open(offered, start)
-      @next_page(start.id, start.count)
+      @open(offered, start, now)
+      @next_reply(start.id, start.count, now)
     }
-    :more(more) => @next_page(more.id, more.count)
+    :more(more) => @next_reply(more.id, more.count, now)
     :close(close) => {
       _ = @searches.swap_remove(close.id)
       :closed(close)
@@ -47,7 +95,7 @@ pub fn Session.answer(edit self, offered: Catalog, call: Call) -> Reply fails Re
   }
 }
 
-fn Session.open(edit self, offered: Catalog, start: Start) {
+fn Session.open(edit self, offered: Catalog, start: Start, now: MonotonicTime) {
   if @searches.has(start.id) {
     fail Refusal { id: start.id, error: :id_in_use, message: "a search with this id is open" }
   }
@@ -57,12 +105,7 @@ fn Session.open(edit self, offered: Catalog, start: Start) {
   room = @reserve(max_bytes)
     else fail Refusal { id: start.id, error: :busy, message: "there's no room for another search" }
 
-  @searches[start.id] = Paused {
-    inquiry: Inquiry(asked),
-    max_bytes,
-    room,
-    last_call: Clock.monotonic(),
-  }
+  @searches[start.id] = Paused { inquiry: Inquiry(asked), max_bytes, room, last_call: now }
 }
 
 fn Session.reserve(self, bytes: Size) -> runtime.Reservation? {
@@ -72,10 +115,10 @@ fn Session.reserve(self, bytes: Size) -> runtime.Reservation? {
   runtime.reserve(bytes)
 }
 
-fn Session.next_page(edit self, id: SearchId, count: Count) -> Reply {
+fn Session.next_reply(edit self, id: SearchId, count: Count, now: MonotonicTime) -> Reply {
   edit paused = @searches.get(id)
     else fail Refusal { id, error: :unknown_search, message: "no search with this id is open" }
-  paused.last_call = Clock.monotonic()
+  paused.last_call = now
   reply = paused.inquiry.next_reply(count, @work_per_call)
   if reply is :done(_) | :conflict(_) { _ = @searches.swap_remove(id) }
   reply

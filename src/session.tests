@@ -7,7 +7,10 @@ import ./timetable { Timetable }
 
 // A call and its reply both go through their JSON.
 fn Session.send(edit self, offered: Catalog, line: Str) -> Reply {
-  reply = @answer(offered, protocol.parse_call(line)) catch refusal { Reply.error(refusal) }
+  reply = @answer(offered, protocol.parse_call(line), Clock.monotonic()) catch refusal {
+    Reply.error(refusal)
+  }
+
   json.decode<Reply>(reply.line())
 }
 

@@ -28,7 +28,7 @@ pub fn handle_connection(edit connection: listener.Connection, offered: Catalog)
       continue
     }
 
-    reply = searches.answer(offered, protocol.parse_call(line)) catch refusal {
+    reply = searches.answer(offered, protocol.parse_call(line), Clock.monotonic()) catch refusal {
       Reply.error(refusal)
     }
 
