@@ -68,6 +68,8 @@ pub type Reason = not_json | bad_call | unknown_course | unknown_search | id_in_
 // Fails with `:not_json` only if the line doesn't even begin as an object does. One that's damaged
 // further on, such as by a name that was cut inside a character, is just one student's bad call.
 pub fn parse_call(line: [u8]) -> Call fails Refusal {
+  claim never panics  // or one bad call would end every search on its connection
+
   if not line.trim_start().starts_with("\{") {
     fail Refusal { error: :not_json, message: "a call is one JSON object on one line" }
   }

@@ -79,7 +79,7 @@ pub fn Search.is_finished(self) -> Bool {
 }
 
 // Estimates the most memory that a search holds. It has a branch for each class that it settles.
-pub fn max_bytes(problem: Problem) -> Int {
+pub fn max_bytes(problem: Problem) -> Size {
   classes = problem.classes.size
   (classes + 1) * (64 * classes + 8 * problem.slot_count())
 }

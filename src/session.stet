@@ -1,6 +1,7 @@
 // The searches that are open on one connection, and the answer to each call.
 import runtime
 import ./catalog { Catalog }
+import ./explanation
 import ./inquiry { Inquiry }
 import ./protocol { Call, Count, Refusal, Reply, SearchId, Start }
 import ./request { Request }
@@ -24,7 +25,7 @@ pub type Session { work_per_call: Int where it > 0, searches: Map<Text, Paused> 
 // memory, it would end a whole connection.
 type Paused {
   inquiry: Inquiry,
-  max_bytes: Int,
+  max_bytes: Size,
   room: runtime.Reservation,
   last_call: MonotonicTime,
 }
@@ -79,6 +80,19 @@ pub fn Session.answer(edit self, offered: Catalog, call: Call, now: MonotonicTim
       and rules.is_valid(offered.listed, start) {
     succeeds or fails Refusal { error: :busy, .. }
   }
+
+  // A panic would end every search on the connection. The functions that are let off add up counts
+  // and estimates, which aren't proved to fit in 64 bits.
+  claim never panics except [
+    search.count_dead_end,
+    explanation.suspicion,
+    search.Search.step_cost,
+    search.start_cost,
+    search.max_bytes,
+    Session.reserve,
+    prelude.Slice.sum,
+    prelude.overflow,
+  ]
 
   @searches.retain((_, paused) => now - paused.last_call < search_lifetime)
 

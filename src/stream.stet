@@ -65,8 +65,7 @@ pub fn Stream.next_page(edit self, count: Size, work: Int) -> Page {
   // Every call ends, and only so many can leave the stream paused.
   claim terminates
 
-  // A panic would end every search on the connection. All that's left is the overflow of a 64-bit
-  // count or estimate of work.
+  // The functions that are let off add up counts and estimates of work.
   claim never panics except [
     search.count_dead_end,
     explanation.suspicion,
