@@ -149,6 +149,8 @@ pub fn Branch.settle(edit self, problem: Problem, class: Size, index: Size) {
 
   spec before = self
   @narrow(problem, class, index)
+
+  // The new slot was kept apart from each settled one, so each of those is apart from it.
   prove every other, choice in before.choices {
     if choice is :settled(pick) {
       problem.are_apart(other, pick, class, index) == problem.are_apart(class, index, other, pick)

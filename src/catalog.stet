@@ -161,7 +161,6 @@ fn read_course(listed: Listing, walks: Walks, course: listing.Course) -> Course 
   var classes = List<Frozen<Class>>()
   for index, class in course.classes {
     invariant classes.size == index
-    invariant every done, each in classes { each.is_read_from(listed, walks, course, done) }
 
     slots = inside(class.name, () => read_slots(listed, walks, course, index))
     classes.push(Frozen.of(Class { name: class.name, slots }))

@@ -53,11 +53,7 @@ pub fn Inquiry.next_reply(edit self, count: Count, work: Int) -> Reply {
   ]
 
   found = @stream.next_page(count, work)
-  page = Page {
-    id: @request.id,
-    timetables: found.timetables.map(picks => @request.describe(picks)),
-  }
-
+  page = Page { id: @request.id, timetables: @request.describe_all(found.timetables) }
   @shown = proof_only(@shown + page.timetables)
 
   spec items = @stream.search.items

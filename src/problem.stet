@@ -41,15 +41,7 @@ pub fn Problem.of(
     invariant are_in_order(courses[..index], classes, first_classes)
 
     first_classes.push(classes.size)
-    spec earlier = classes
-    for position, class in course.classes {
-      invariant classes.size == earlier.size + position
-      invariant every at, required in earlier { identical(classes[at], required) }
-      invariant every at in earlier.size..classes.size {
-        classes[at].course == index
-          and identical(classes[at].class, course.classes[at - earlier.size])
-      }
-
+    for class in course.classes {
       classes.push(Required { course: index, class })
       for slot in class.slots { most_meetings = max(most_meetings, slot.meetings.size) }
     }

@@ -98,7 +98,24 @@ fn read_restriction(hours: Unavailable) -> Restriction {
   Restriction { name, periods: days.map(day => Period { day, start, end, weeks }) }
 }
 
-pub fn Request.describe(self, picks: Picks) -> Timetable {
+// Whether this is how a reply shows these picks.
+pub spec fn Request.shows(self, shown: [Entry], picks: [Size?]) -> Bool {
+  opaque
+  timetable.shows(shown, @problem.value, @campuses.value, picks)
+}
+
+pub spec fn Request.shows_all(self, shown: [Timetable], given: [Picks]) -> Bool {
+  shown.size == given.size and every index, picks in given { @shows(shown[index], picks) }
+}
+
+pub fn Request.describe_all(self, found: [Picks]) -> List<Timetable> {
+  proved require every picks in found { @problem.has_every_class(picks) }
+  claim @shows_all(result, found)
+
+  found.map(picks => @describe(picks))
+}
+
+fn Request.describe(self, picks: Picks) -> Timetable {
   proved require @problem.has_every_class(picks)
   claim @shows(result, picks)
 
@@ -123,10 +140,7 @@ pub fn Request.name_conflict(self, items: [Item]) -> Conflict {
   claim if @problem.is_minimal_conflict(items) { rules.has_no_spare_item(@listed, @call, result) }
 
   var conflict = Conflict { id: @id }
-  for index, item in items {
-    invariant conflict.id == @id
-      and @are_named(items[..index], conflict.courses, conflict.unavailable)
-
+  for item in items {
     match item {
       :course(at) => conflict.courses.push(@problem.courses[at].code)
       :restriction(at) => conflict.unavailable.push(@problem.restrictions[at].name)

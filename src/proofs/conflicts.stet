@@ -108,9 +108,7 @@ proof fn picks_have_seats(request: Request, items: [Item], picks: [Size?], count
     prove every seats: List<Seat> {
       if request.are_seats_for(seats, picks, class) { request.has_seats_for(picks, count) }
     } by {
-      if picks[class] is none {
-        prove request.are_seats_for(seats, picks, count)
-      } else {
+      if picks[class] is not none {
         pick_has_seat(request, items, picks, class)
         prove every seat: Seat {
           if request.is_seat_for(seat, picks, class) { request.has_seats_for(picks, count) }
@@ -145,17 +143,12 @@ proof fn seats_for_picks_can_be_taken(
     request.are_seats_for(seats, picks, picks.size)
   claim rules.can_take(request.listed, codes, unavailable, seats)
 
-  prove request.takes(seats, picks)
   prove every seat in seats { seat.is_in(request.listed) }
   prove every seat in seats {
     every class, pick in picks {
       if pick is some(slot) and request.is_in_slot(seat, class, slot) {
         codes.has(seat.course.code)
       }
-    }
-  } by {
-    if pick is some(slot) {
-      seat_is_available(request, items, codes, unavailable, seat, class, slot)
     }
   }
 
@@ -169,7 +162,6 @@ proof fn seats_for_picks_can_be_taken(
     }
   } by {
     prove course.is_read_from(request.listed, request.problem.walks.value, written)
-    prove index < request.problem.first_classes.size
     spec class = request.problem.first_classes[index] + position
     prove class < picks.size
       and request.problem.classes[class].course == index
@@ -177,12 +169,6 @@ proof fn seats_for_picks_can_be_taken(
     prove picks[class] is not none
     prove any seat in seats { request.is_in_class(seat, class) }
   }
-
-  prove every code in codes {
-    any course in request.problem.courses { course.code == code }
-  }
-
-  prove rules.is_enrollment(request.listed, codes, seats)
 
   fitting_picks_can_be_attended(request, items, codes, unavailable, seats, picks)
 
@@ -209,8 +195,6 @@ proof fn seats_for_picks_can_be_taken(
 
     prove request.lecture_for(picks, lab.course, a) == request.lecture_for(picks, lab.course, b)
   }
-
-  prove rules.has_permitted_labs(seats)
 }
 
 // ## Conflicts
@@ -236,7 +220,6 @@ proof fn items_fit_as_names_do(request: Request, items: [Item], codes: [Text], n
   claim request.problem.can_fit(items) == rules.can_fit(request.listed, request.call, codes, names)
 
   spec unavailable = request.call.unavailable.filter(hours => names.has(hours.name))
-  prove request.stands_for(items, codes, unavailable)
   prove every seats: List<Seat> {
     if rules.can_take(request.listed, codes, unavailable, seats) { request.problem.can_fit(items) }
   } by {

@@ -24,10 +24,6 @@ proof fn named_meetings_are_the_same(
   require timetable.are_named(shown, meetings, listed.campuses),
     are_read_from(listed, meetings, written)
   claim rules.are_same_meetings(listed, shown, written)
-
-  prove every sitting: Sitting {
-    listed.meets(shown, sitting) == meets(listed.campuses, meetings, sitting)
-  }
 }
 
 proof fn group_is_in_slots(
@@ -44,8 +40,6 @@ proof fn group_is_in_slots(
   claim every id in group[course.classes[class].name] {
     course.classes[class].slots[slots[class]].has_section(id)
   }
-
-  prove group[course.classes[0].name].size > 0
 
   spec first = group[course.classes[0].name][0]
   prove any lecture in course.classes[0].slots[slots[0]].sections {
@@ -155,12 +149,6 @@ proof fn group_is_permitted(
 
 // ## A whole timetable
 
-// Whether this is how a reply shows these picks.
-pub spec fn Request.shows(self, shown: [Entry], picks: [Size?]) -> Bool {
-  opaque
-  timetable.shows(shown, @problem.value, @campuses.value, picks)
-}
-
 proof fn entry_of_course(
   request: Request,
   items: [Item],
@@ -205,7 +193,6 @@ proof fn timetable_is_true_to_file(
     entry_of_course(request, items, shown, picks, index)
     spec slots = request.problem.slots_of(index, picks)
     spec first = request.problem.first_classes[index]
-    prove picks[first] is not none
     prove every written in request.listed.courses {
       every lecture: Size {
         if course.is_read_from(request.listed, request.problem.walks.value, written)
@@ -214,10 +201,6 @@ proof fn timetable_is_true_to_file(
         }
       }
     } by {
-      prove every position, class in course.classes {
-        request.problem.goes_with(first + position, slots[position], lecture)
-      }
-
       entry_describes_course(
         request.listed,
         request.problem.walks.value,
@@ -252,11 +235,8 @@ proof fn listed_seat_is_in_slot(
   spec class = request.problem.first_classes[index] + seat.class
   claim class < picks.size and picks[class] is some(slot) and request.is_in_slot(seat, class, slot)
 
-  entry_of_course(request, items, shown, picks, index)
   spec course = request.problem.courses[index]
   prove course.is_read_from(request.listed, request.problem.walks.value, seat.course)
-  prove course.classes[seat.class].name == seat.course.classes[seat.class].name
-  prove request.is_in_class(seat, class)
   group_is_in_slots(
     course,
     request.problem.slots_of(index, picks),
@@ -301,11 +281,6 @@ proof fn offered_seats_can_be_taken(
     listed_seat_is_in_slot(request, items, shown, picks, index, group, seat)
   }
 
-  prove every seat in seats {
-    any class, pick in picks { pick is some(slot) and request.is_in_slot(seat, class, slot) }
-  }
-
-  everything_is_the_call(request, items)
   seats_fill_picks(request, items, request.call.courses, request.call.unavailable, seats, picks)
   fitting_picks_can_be_attended(
     request, items, request.call.courses, request.call.unavailable, seats, picks,
@@ -328,7 +303,6 @@ proof fn offered_seats_can_be_taken(
       }
     }
   } by {
-    entry_of_course(request, items, shown, picks, index)
     prove course.is_read_from(request.listed, request.problem.walks.value, lecture.course)
     group_is_permitted(
       request.listed,

@@ -33,30 +33,16 @@ proof fn seat_has_slot(request: Request, seat: Seat) {
     any slot: Size { request.is_in_slot(seat, class, slot) }
   }
 
-  prove any course in request.problem.courses { course.code == seat.course.code }
-
   if request.problem.courses.find_where(course => course.code == seat.course.code) is some(index) {
     prove request.problem.courses[index].is_read_from(
       request.listed, request.problem.walks.value, seat.course,
     )
-    prove index < request.problem.first_classes.size
     spec class = request.problem.first_classes[index] + seat.class
     prove class < request.problem.classes.size
       and identical(
         request.problem.classes[class].class,
         request.problem.courses[index].classes[seat.class],
       )
-    prove request.is_in_class(seat, class)
-    class_of_seat(request, seat, class)
-    prove any slot in request.problem.classes[class].class.slots {
-      slot.has_section(seat.section.id)
-    }
-
-    if request.problem.classes[class].class.slots.find_where(
-      slot => slot.has_section(seat.section.id)
-    ) is some(slot) {
-      prove request.is_in_slot(seat, class, slot)
-    }
   }
 }
 
@@ -72,21 +58,12 @@ proof fn seats_have_picks(request: Request, codes: [Text], seats: [Seat]) {
         if request.is_in_class(a, class) and request.is_in_class(b, class) { a == b }
       }
     }
-  } by {
-    classes_of_seats(request, a, class, b, class)
   }
 
   prove every seat in seats {
     any class, pick in picks { pick is some(slot) and request.is_in_slot(seat, class, slot) }
   } by {
     seat_has_slot(request, seat)
-    prove every class in 0..picks.size {
-      every index: Size {
-        if request.is_in_slot(seat, class, index) {
-          picks[class] is some(slot) and request.is_in_slot(seat, class, slot)
-        }
-      }
-    }
   }
 }
 
@@ -98,13 +75,6 @@ proof fn seats_share_a_lecture(request: Request, codes: [Text], seats: [Seat], s
   claim any lecture: Size { go_with(seats, seat.course, lecture) }
 
   prove any first in seats { first.course == seat.course and first.class == 0 }
-  prove every first in seats {
-    every lecture, section in seat.course.classes[0].sections {
-      if first.course == seat.course and first.class == 0 and section == first.section {
-        go_with(seats, seat.course, lecture)
-      }
-    }
-  }
 }
 
 spec fn go_with(seats: [Seat], course: listing.Course, lecture: Int) -> Bool {
@@ -193,8 +163,6 @@ proof fn picks_fit_if_seats_do(
     }
   }
 
-  prove request.problem.has_each_class_once(items, picks)
-
   prove every i, a in seats {
     every j, b in seats {
       every class_a, pick_a in picks {
@@ -215,8 +183,6 @@ proof fn picks_fit_if_seats_do(
       seats_are_apart(request, a, class_a, x, b, class_b, y)
     }
   }
-
-  prove request.problem.has_no_clash(picks)
 }
 
 // ## From seats to the groups that offer them
@@ -264,11 +230,7 @@ proof fn some_group_lists_seats(
   prove timetable.are_groups_of(entry.sections, course, slots)
 
   spec lectures = course.classes[0].slots[slots[0]].sections
-  prove lecture < written.classes[0].sections.size
   spec id = written.classes[0].sections[lecture].id
-  prove every seat in seats {
-    if seat.course == written and seat.class == 0 { seat.section.id == id }
-  }
 
   prove any section in lectures { section.id == id }
   prove every section in lectures {
@@ -279,10 +241,6 @@ proof fn some_group_lists_seats(
     any section in course.classes[class].slots[slots[class]].sections {
       section.lectures.has(lecture)
     }
-  }
-
-  prove every section in lectures {
-    if section.id == id { timetable.has_labs(course, slots, section) }
   }
 
   prove every group in entry.sections {
@@ -322,10 +280,6 @@ proof fn seats_are_offered(
 
   prove every course in request.problem.courses {
     any seat in seats { seat.course.code == course.code }
-  } by {
-    prove any written in request.listed.courses {
-      written.code == course.code and written.classes.size > 0
-    }
   }
 
   prove every index, course in request.problem.courses {
@@ -352,12 +306,8 @@ proof fn seats_are_offered(
       }
     } by {
       spec at = request.problem.first_classes[index] + seat.class
-      prove identical(request.problem.classes[at].class, course.classes[seat.class])
-      prove request.is_in_class(seat, at)
       prove every other in 0..picks.size {
         if request.is_in_class(seat, other) { at == other }
-      } by {
-        classes_of_seats(request, seat, at, seat, other)
       }
     }
 
@@ -397,7 +347,6 @@ pub proof fn nothing_is_missing(
 
   claim rules.offer_everything(request.listed, request.call, shown)
 
-  everything_is_the_call(request, items)
   prove every seats: List<Seat> {
     if rules.can_take(request.listed, request.call.courses, request.call.unavailable, seats) {
       any each in shown { rules.offers(each, seats) }
@@ -405,17 +354,12 @@ pub proof fn nothing_is_missing(
   } by {
     picks_fit_if_seats_do(request, items, request.call.courses, request.call.unavailable, seats)
     spec picks = request.picks_for(seats)
-    prove given.has(picks)
     prove every index, each in given {
       if each == picks { rules.offers(shown[index], seats) }
     } by {
       seats_are_offered(request, items, shown[index], picks, seats)
     }
   }
-}
-
-pub spec fn Request.shows_all(self, shown: [Timetable], given: [Picks]) -> Bool {
-  shown.size == given.size and every index, picks in given { @shows(shown[index], picks) }
 }
 
 pub proof fn pages_add_up(

@@ -19,12 +19,9 @@ proof fn sittings_clash_as_meetings_do(
   require includes(listed.campuses, a, x), includes(listed.campuses, b, y)
   claim if not walks.clash(a, b) { rules.can_attend_both(listed, x, y) }
   claim if walks.clash(a, b) and x.week == y.week { not rules.can_attend_both(listed, x, y) }
-
-  prove listed.is_walk(x.campus, y.campus, walks.minutes[a.campus][b.campus])
-  prove listed.is_walk(y.campus, x.campus, walks.minutes[b.campus][a.campus])
 }
 
-pub proof fn slots_clash_as_sections_do(
+proof fn slots_clash_as_sections_do(
   listed: Listing,
   walks: Walks,
   a: [Meeting],
@@ -51,8 +48,6 @@ pub proof fn slots_clash_as_sections_do(
         }
       }
     }
-  } by {
-    sittings_clash_as_meetings_do(listed, walks, m, n, x, y)
   }
 
   prove every m in a {
@@ -72,33 +67,7 @@ pub proof fn slots_clash_as_sections_do(
   }
 }
 
-pub proof fn a_section_can_be_attended(
-  listed: Listing,
-  walks: Walks,
-  meetings: [Meeting],
-  written: [listing.Meeting],
-) {
-  require has_walks(listed, walks),
-    are_read_from(listed, meetings, written),
-    never_clash(walks, meetings)
-  claim rules.can_attend_all(listed, written)
-
-  prove every i, m in meetings {
-    every j, n in meetings {
-      every x: Sitting {
-        every y: Sitting {
-          if includes(listed.campuses, m, x) and includes(listed.campuses, n, y) and x != y {
-            rules.can_attend_both(listed, x, y)
-          }
-        }
-      }
-    }
-  } by {
-    if i != j { sittings_clash_as_meetings_do(listed, walks, m, n, x, y) }
-  }
-}
-
-pub proof fn slots_avoid_hours_as_sections_do(
+proof fn slots_avoid_hours_as_sections_do(
   listed: Listing,
   meetings: [Meeting],
   written: [listing.Meeting],

@@ -1,10 +1,6 @@
 // Shows that different picks make timetables that differ in when or where some class meets.
 part of request
 
-proof fn some_week_is_held(weeks: Weeks) {
-  claim any week in 0..64 { weeks.has(week) }
-}
-
 proof fn same_weeks_are_equal(a: Weeks, b: Weeks) {
   require every week in 0..64 { a.has(week) == b.has(week) }
   claim a == b
@@ -19,7 +15,6 @@ proof fn meeting_is_in_both(campuses: [Name], a: [Meeting], b: [Meeting], meetin
   require every sitting: Sitting { meets(campuses, a, sitting) == meets(campuses, b, sitting) }
   claim b.has(meeting)
 
-  some_week_is_held(meeting.period.weeks)
   prove every week in 0..64 {
     meeting.period.weeks.has(week) == any other in b {
       rank(other) == rank(meeting) and other.period.weeks.has(week)
@@ -52,8 +47,6 @@ proof fn same_sittings_are_equal(campuses: [Name], a: [Meeting], b: [Meeting]) {
 
   prove every meeting in a { b.has(meeting) } by { meeting_is_in_both(campuses, a, b, meeting) }
   prove every meeting in b { a.has(meeting) } by { meeting_is_in_both(campuses, b, a, meeting) }
-
-  same_members_sorted(a, b, (x, y) => rank(x) < rank(y))
 }
 
 proof fn slots_look_different(
@@ -67,14 +60,6 @@ proof fn slots_look_different(
   require timetable.are_named(shown_a, a, listed.campuses),
     timetable.are_named(shown_b, b, listed.campuses)
   claim if rules.are_same_meetings(listed, shown_a, shown_b) { a == b }
-
-  prove every sitting: Sitting {
-    listed.meets(shown_a, sitting) == meets(listed.campuses, a, sitting)
-  }
-
-  prove every sitting: Sitting {
-    listed.meets(shown_b, sitting) == meets(listed.campuses, b, sitting)
-  }
 
   if rules.are_same_meetings(listed, shown_a, shown_b) {
     same_sittings_are_equal(listed.campuses, a, b)
@@ -96,32 +81,24 @@ proof fn picks_look_different(
     request.shows(shown_b, b)
   claim rules.differ(request.listed, shown_a, shown_b)
 
-  prove any class in 0..a.size { a[class] != b[class] }
   prove every class in 0..a.size {
     if a[class] != b[class] { rules.differ(request.listed, shown_a, shown_b) }
   } by {
     spec index = request.problem.classes[class].course
-    prove index < request.problem.courses.size and index < request.problem.first_classes.size
     spec course = request.problem.courses[index]
     spec position = class - request.problem.first_classes[index]
-    prove 0 <= position < course.classes.size
     entry_of_course(request, items, shown_a, a, index)
     entry_of_course(request, items, shown_b, b, index)
-    prove identical(request.problem.classes[class].class, course.classes[position])
     spec name = course.classes[position].name
     spec slots = course.classes[position].slots
     spec x = request.problem.slots_of(index, a)[position]
     spec y = request.problem.slots_of(index, b)[position]
-    prove x != y and x < slots.size and y < slots.size
     prove any written in request.listed.courses {
       course.classes[position].is_read_from(
         request.listed, request.problem.walks.value, written, position,
       )
     }
 
-    prove are_standard(slots[x].meetings)
-      and are_standard(slots[y].meetings)
-      and slots[x].meetings != slots[y].meetings
     prove shown_a[index].meetings.has(name) and shown_b[index].meetings.has(name)
     slots_look_different(
       request.listed,

@@ -50,10 +50,6 @@ proof fn class_of_seat(request: Request, seat: Seat, class: Int) {
   claim request.problem.classes[class].class.is_read_from(
     request.listed, request.problem.walks.value, seat.course, seat.class,
   )
-
-  spec course = request.problem.courses[request.problem.classes[class].course]
-  prove course.is_read_from(request.listed, request.problem.walks.value, seat.course)
-  prove identical(request.problem.classes[class].class, course.classes[seat.class])
 }
 
 proof fn classes_of_seats(request: Request, a: Seat, class_a: Int, b: Seat, class_b: Int) {
@@ -74,7 +70,6 @@ proof fn slot_of_seat(request: Request, seat: Seat, class: Int, index: Int) {
   }
 
   class_of_seat(request, seat, class)
-  prove slot.is_read_from(request.listed, request.problem.walks.value, seat.course, seat.class)
 }
 
 proof fn seat_is_available(
@@ -95,9 +90,6 @@ proof fn seat_is_available(
 
   slot_of_seat(request, seat, class, index)
   spec slot = request.problem.classes[class].class.slots[index]
-  a_section_can_be_attended(
-    request.listed, request.problem.walks.value, slot.meetings, seat.section.meetings,
-  )
   prove request.problem.restrictions.size == request.call.unavailable.size
   prove every at, restriction in request.problem.restrictions {
     rules.avoid(request.listed, seat.section.meetings, request.call.unavailable[at])
@@ -191,13 +183,6 @@ proof fn fitting_picks_can_be_attended(
   }
 }
 
-proof fn everything_is_the_call(request: Request, items: [Item]) {
-  require request.problem.is_everything(items)
-  claim request.stands_for(items, request.call.courses, request.call.unavailable)
-
-  prove request.problem.restrictions.size == request.call.unavailable.size
-}
-
 proof fn wanted_class_has_seat(
   request: Request,
   items: [Item],
@@ -212,13 +197,8 @@ proof fn wanted_class_has_seat(
   claim any seat in seats { request.is_in_class(seat, class) }
 
   spec index = request.problem.classes[class].course
-  prove index < request.problem.courses.size and index < request.problem.first_classes.size
   spec course = request.problem.courses[index]
   spec position = class - request.problem.first_classes[index]
-  prove 0 <= position < course.classes.size
-  prove any written in request.listed.courses {
-    written.code == course.code and written.classes.size == course.classes.size
-  }
 
   prove any seat in seats { seat.course.code == course.code and seat.class == position }
 }
@@ -247,15 +227,5 @@ proof fn seats_fill_picks(
     }
   } by {
     wanted_class_has_seat(request, items, codes, unavailable, seats, class)
-  }
-
-  prove every seat in seats {
-    every a in 0..picks.size {
-      every b in 0..picks.size {
-        if request.is_in_class(seat, a) and request.is_in_class(seat, b) { a == b }
-      }
-    }
-  } by {
-    classes_of_seats(request, seat, a, seat, b)
   }
 }
