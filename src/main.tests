@@ -178,6 +178,63 @@ test "a refused call names its search, and leaves the connection open" with scen
   })
 }
 
+// A `start` for CS101 that has this many of each thing that's limited.
+fn sized_start(
+  id: Size = 1,
+  courses: Size = 1,
+  hours: Size = 1,
+  name: Size = 2,
+  count: Int = 1,
+) -> Text {
+  periods = List.filled_by(hours, i => {
+    `{"name":"` + i.zero_pad(name) + `","days":["sun"],"start":"09:00","end":"10:00"}`
+  })
+
+  `{"call":"start","id":"`
+    + "x".repeat(id)
+    + `","count":`
+    + "{count}"
+    + `,"courses":[`
+    + List.filled_by(courses, _ => Text(`"CS101"`)).join(",")
+    + `],"unavailable":[`
+    + periods.join(",")
+    + "]}"
+}
+
+test "a call is accepted at each limit, and refused just past it" with scenarios {
+  with_server(small_catalog(), () => {
+    largest = sized_start(id: 128, courses: 20, hours: 64, name: 128, count: 100)
+    expect summary(call("portal", largest.pad_end(64 << 10))) == "done L1"
+
+    for line in [
+      sized_start(id: 129),
+      sized_start(courses: 21),
+      sized_start(hours: 65),
+      sized_start(name: 129),
+      sized_start(count: 101),
+      largest.pad_end((64 << 10) + 1),
+    ] {
+      expect outcome(call("portal", line)) == "bad_call"
+    }
+  })
+}
+
+test "a connection is closed after 60 seconds in a call, or 30 minutes of silence" with scenarios {
+  with_server(small_catalog(), () => {
+    _ = call("quiet", `{"call":"close","id":"ann"}`)
+    _ = write_bytes("stuck", `{"call":`, 1s)
+    wait(50s)
+    expect not write_bytes("stuck", "", 1s).is_closed()
+    wait(15s)
+    expect write_bytes("stuck", "", 1s).is_closed()
+
+    wait(28m, jumps: 5)
+    expect not write_bytes("quiet", "", 1s).is_closed()
+    wait(2m)
+    expect write_bytes("quiet", "", 1s).is_closed()
+  })
+}
+
 test "one student's damaged call doesn't end another's search" with scenarios {
   with_server(small_catalog(), () => {
     _ = call("portal", `{"call":"start","id":"ann","courses":["ART"],"count":1}`)

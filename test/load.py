@@ -187,6 +187,11 @@ save_catalog([CROWDED[0], CROWDED[0]])
 refused = subprocess.run(COMMAND, capture_output=True, text=True, timeout=30)
 assert refused.returncode == 2 and "CROWDED0 is listed twice" in refused.stderr, refused
 
+# If a misspelled `lectures` were ignored, its lab would be offered with every lecture.
+save_catalog([course("CS101", [[dict(id="L1", meetings=[])], [dict(id="A", meetings=[], lectrues=["L1"])]])])
+refused = subprocess.run(COMMAND, capture_output=True, text=True, timeout=30)
+assert refused.returncode == 2 and "lectrues" in refused.stderr, refused
+
 save_catalog(list(COURSES.values()))
 with running():
     registration_day()
