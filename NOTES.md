@@ -13,6 +13,8 @@
 4. I never see the same timetable twice in a stream, and when it ends I've seen them all.
 5. If I'm told that some courses and restrictions conflict, they really do. Once the explanation is finished, dropping any one of them makes the rest of them fit.
 6. Another student's hard search or bad request doesn't stall or spoil mine.
+7. The meetings that I'm shown are those of the sections that I'm offered.
+8. If I keep asking for more, my search ends.
 
 ## Other rules
 - A class may start in the minute that another on its campus ends. Between campuses, a gap that equals the walk is enough.
@@ -22,7 +24,7 @@
 - Timetables aren't ranked, but the same call always gives them in the same order.
 - A conflict is one reason why nothing fits. With one of its items dropped, the whole call may still have another.
 - A section may have no meetings, and then clashes with nothing. A lecture section that no lab is permitted with is never offered.
-- The catalog is read once, at the start. It's refused if it has over 64 campuses, a repeated or unknown name, a course with no classes, a class with no sections, a lab that's permitted with no lecture, or a section whose own meetings clash.
+- The catalog is read once, at the start. It's refused if it has over 64 campuses, an unknown field, a repeated or unknown name, a course with no classes, a class with no sections, a lab that's permitted with no lecture, or a section whose own meetings clash.
 - A call has at most 64 KiB, and an id or a restriction's name at most 128 bytes. An unknown field is a `bad_call`.
 - A line that doesn't begin with `{` gets `not_json`, and closes the connection. No other bad call does. An error has no `id` if none could be read.
 - `start` gets `busy` if its connection has 2,000 searches, if they could together need over 256 MiB, or if the server is short of memory. Open searches carry on.

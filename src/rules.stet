@@ -99,7 +99,7 @@ pub spec fn is_true_to_file(listed: Listing, codes: [Text], timetable: [Entry]) 
     }
 }
 
-// Whether the entry has some groups, each with sections of every class that meet as it shows.
+// Rule 7: the entry has some groups, each with sections of every class that meet as it shows.
 pub spec fn describes(listed: Listing, entry: Entry, course: Course) -> Bool {
   opaque
   entry.course == course.code
