@@ -189,8 +189,9 @@ assert refused.returncode == 2 and "CROWDED0 is listed twice" in refused.stderr,
 
 # If a misspelled `lectures` were ignored, its lab would be offered with every lecture.
 save_catalog([course("CS101", [[dict(id="L1", meetings=[])], [dict(id="A", meetings=[], lectrues=["L1"])]])])
-refused = subprocess.run(COMMAND, capture_output=True, text=True, timeout=30)
-assert refused.returncode == 2 and "lectrues" in refused.stderr, refused
+for settings in [{}, dict(STET_UNKNOWN_KEYS="warn")]:
+    refused = subprocess.run(COMMAND, capture_output=True, text=True, timeout=30, env=dict(os.environ, **settings))
+    assert refused.returncode == 2 and "lectrues" in refused.stderr, refused
 
 save_catalog(list(COURSES.values()))
 with running():
