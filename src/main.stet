@@ -3,8 +3,9 @@
 // Streams students' possible timetables to a registration portal. README.md has the protocol.
 
 import cli
+import io
+import json
 import net
-import settings
 import tasks
 import server/config
 import server/listener
@@ -20,7 +21,7 @@ data Options is cli.Cli {
 // The exit code is 2 for a bad option or catalog, and 1 for any other failure.
 fn main() {
   Options { listen: address, catalog: file } = cli.read<Options>("schedules")
-  offered = Catalog.of(settings.json_file<Listing>(file.path())) catch catalog.Invalid(e) {
+  offered = Catalog.of(read_listing(file)) catch catalog.Invalid(e) {
     fail config.exit_error(2, "the catalog is invalid: {e.reason}")
   }
 
@@ -33,4 +34,14 @@ fn main() {
     talk.send_goodbye,
   )
   if not has_listened { tasks.quit(1) }
+}
+
+// A setting can make `settings.json_file` skip unknown keys, and skipping a misspelled `lectures`
+// would permit its lab with every lecture.
+fn read_listing(file: cli.File) -> Listing {
+  bytes = io.read(file.path()) catch e { fail config.exit_error(2, "can't read the catalog: {e}") }
+  json.decode_strict<Listing>(bytes) catch e {
+    line = 1 + bytes.first_items(e.offset else bytes.size).count(byte => byte == '\n')
+    fail config.exit_error(2, "the catalog is invalid at line {line}: {e}")
+  }
 }
