@@ -5,6 +5,7 @@ import contextlib, json, os, random, socket, subprocess, time
 PROGRAM, PORT = os.environ["PROGRAM"], int(os.environ["PORT"])
 COMMAND = [PROGRAM, "--listen", f"127.0.0.1:{PORT}", "--catalog", "catalog.json"]
 DAYS = ["mon", "tue", "wed", "thu", "fri"]
+WEEK = DAYS + ["sat", "sun"]
 WEEKS = {"1-12": set(range(1, 13)), "1,3,5,7,9,11": set(range(1, 13, 2)), "2,4,6,8,10,12": set(range(2, 13, 2))}
 WALK = 20
 rng = random.Random(1)
@@ -49,6 +50,14 @@ def crowded_course(code):
     return course(code, [[dict(id=f"S{h}", meetings=[meeting("sun", h * 60, 60)]) for h in range(19)]])
 
 
+def spread_courses(count, sizes):
+    """Each has a class for each size, with that many sections. No two classes ever clash."""
+    def sections(place, size):
+        return [dict(id=f"S{i}", meetings=[meeting(WEEK[place % 7], i, 1, weeks=f"{1 + place // 7}")]) for i in range(size)]
+
+    return [course(f"SPREAD{i}", [sections(i * len(sizes) + k, size) for k, size in enumerate(sizes)]) for i in range(count)]
+
+
 def course(code, classes):
     return dict(code=code, classes=[dict(name=f"class{i}", sections=each) for i, each in enumerate(classes)])
 
@@ -66,6 +75,12 @@ class Portal:
 
     def send(self, calls):
         self.socket.sendall("".join(json.dumps(call) + "\n" for call in calls).encode())
+
+    def call(self, call):
+        self.send([call])
+        line = self.lines.readline()
+        assert line, "the server closed the connection"
+        return json.loads(line)
 
     def ask(self, label, calls):
         """Sends all the calls before it reads any reply."""
@@ -127,8 +142,7 @@ def registration_day():
 
 def largest_calls():
     portal = Portal()
-    week = DAYS + ["sat", "sun"]
-    hours = [dict(name=f"r{i}", days=week, start=clock(i * 20), end=clock(i * 20 + 1)) for i in range(64)]
+    hours = [dict(name=f"r{i}", days=WEEK, start=clock(i * 20), end=clock(i * 20 + 1)) for i in range(64)]
     start = dict(call="start", id="big", courses=[each["code"] for each in HUGE], unavailable=hours, count=100)
     timetables = portal.ask("largest start", [start])[0]["timetables"]
     for reply in portal.ask("largest more", [dict(call="more", id="big", count=100)] * 8):
@@ -166,6 +180,24 @@ def short_of_memory():
     assert portals[-1].ask("new search", [dict(start, id="new")])[0]["status"] == "more"
 
 
+def fill_memory(courses, restrictions):
+    """Opens this search again and again until the server is busy. No portal loses those that it has."""
+    hours = [dict(name=f"{i:0128}", days=WEEK, start="23:50", end="23:55") for i in range(restrictions)]
+    start = dict(call="start", courses=[each["code"] for each in courses], unavailable=hours, count=1)
+    portals, opened = [], 0
+    while True:
+        if opened % 2000 == 0:
+            portals.append(Portal())
+        reply = portals[-1].call(dict(start, id=f"{opened:0128}"))
+        if "error" in reply:
+            break
+        opened += 1
+
+    assert reply["error"] == "busy" and opened > 0
+    for portal, first in zip(portals, range(0, opened, 2000)):
+        assert portal.call(dict(call="more", id=f"{first:0128}", count=1))["timetables"]
+
+
 @contextlib.contextmanager
 def running(**settings):
     server = subprocess.Popen(COMMAND, stdout=subprocess.PIPE, env=dict(os.environ, **settings))
@@ -200,3 +232,8 @@ with running():
     hard_searches()
 with running(STET_MEMORY="150M"):
     short_of_memory()
+
+small = spread_courses(1, [3])
+save_catalog(small)
+with running(STET_MEMORY="40M"):
+    fill_memory(small, restrictions=64)
