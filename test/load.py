@@ -233,7 +233,11 @@ with running():
 with running(STET_MEMORY="150M"):
     short_of_memory()
 
-small = spread_courses(1, [3])
-save_catalog(small)
-with running(STET_MEMORY="40M"):
-    fill_memory(small, restrictions=64)
+# Each part of a search is the largest in one of these.
+for count, sizes in [(1, [3]), (20, [2]), (1, [1000]), (1, [2] * 8 + [1000]), (20, [2] * 6)]:
+    spread = spread_courses(count, sizes)
+    save_catalog(spread)
+    for restrictions in [0, 8, 64]:
+        print(f"filling memory: {count} courses with {sizes} sections, {restrictions} restrictions")
+        with running(STET_MEMORY="40M"):
+            fill_memory(spread, restrictions)
