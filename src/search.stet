@@ -8,6 +8,10 @@ import ./problem { Item, Picks, Problem }
 // Copying a class's slots takes about as long as this many comparisons.
 const cost_per_class = 8
 
+// What an open search holds besides its branches, rounded up.
+const bytes_per_search = 2048  // its records and its id
+const bytes_per_item = 640     // a course, or a restriction with the longest name and seven days
+
 pub type Search {
   pub readonly problem: Frozen<Problem>,
   pub readonly items: List<Item>,
@@ -78,10 +82,13 @@ pub fn Search.is_finished(self) -> Bool {
   @branches.is_empty()
 }
 
-// Estimates the most memory that a search holds. It has a branch for each class that it settles.
+// Estimates the most memory that a search holds, with its problem. It has a branch for each class
+// that it settles.
 pub fn max_bytes(problem: Problem) -> Size {
+  items = problem.courses.size + problem.restrictions.size
   classes = problem.classes.size
-  (classes + 1) * (64 * classes + 8 * problem.slot_count())
+  branch_bytes = 64 * classes + 8 * problem.slot_count()
+  bytes_per_search + bytes_per_item * items + (classes + 1) * branch_bytes
 }
 
 // Estimates the work of `Search.new` from above, in comparisons of two meetings.

@@ -140,6 +140,15 @@ def registration_day():
         assert all(reply["timetables"] for reply in Portal().ask("conflicts less one item", retries[at:at + 2000]))
 
 
+def most_restrictions():
+    """The memory quota has room for 2,000 usual students, even with every restriction that's allowed."""
+    portal = Portal()
+    hours = [dict(name=f"{i:0128}", days=WEEK, start="23:50", end="23:55") for i in range(64)]
+    for student in range(2000):
+        courses = [each["code"] for each in rng.sample(USUAL, 7)]
+        assert "error" not in portal.call(dict(call="start", id=f"s{student}", courses=courses, unavailable=hours))
+
+
 def largest_calls():
     portal = Portal()
     hours = [dict(name=f"r{i}", days=WEEK, start=clock(i * 20), end=clock(i * 20 + 1)) for i in range(64)]
@@ -228,6 +237,7 @@ for settings in [{}, dict(STET_UNKNOWN_KEYS="warn")]:
 save_catalog(list(COURSES.values()))
 with running():
     registration_day()
+    most_restrictions()
     largest_calls()
     hard_searches()
 with running(STET_MEMORY="150M"):
