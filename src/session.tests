@@ -1,8 +1,9 @@
 import json
 import random { Rng }
+import runtime
 import ./listing { Listing }
 import ./model { Busy }
-import ./samples { hourly, term }
+import ./samples { course, hourly, section, term }
 import ./timetable { Timetable }
 
 // A call and its reply both go through their JSON.
@@ -129,4 +130,30 @@ test "a full connection refuses new searches until one ends, and continues the r
   expect session.send(offered, late) is :error(Refusal { error: :busy, .. })
   expect session.send(offered, more_call("7", 5)) is :done(_)
   expect session.send(offered, late) is :more(_)
+}
+
+// How many steps it takes to answer this call and write the reply. Unlike time, they never vary.
+fn Session.steps_for(edit self, offered: Catalog, line: Str) -> Int {
+  before = runtime.read(:test_steps) else panic("a test counts its steps")
+  expect not @answer(offered, protocol.parse_call(line), Clock.monotonic()).line().is_empty()
+  (runtime.read(:test_steps) else panic("a test counts its steps")) - before
+}
+
+test "a page of timetables with many sections holds others up no longer than a hard search" {
+  sections = List.filled_by(300, i => section("S{i}", []))
+  hours = List.filled_by(20, hour => hour)
+  easy = [
+    course("ONLINE", [sections, sections]),
+    hourly("A", "mon", hours),
+    hourly("B", "tue", hours),
+  ]
+  hard = samples.crowded(20)
+  offered = Catalog.of(term(easy + hard))
+
+  var session = Session()
+  _ = session.send(offered, start_call("ann", easy))
+  _ = session.send(offered, start_call("bob", hard))
+  large_page = session.steps_for(offered, more_call("ann", 100))
+  hard_search = session.steps_for(offered, more_call("bob", 100))
+  expect large_page < 2 * hard_search
 }
