@@ -157,3 +157,42 @@ test "a page of timetables with many sections holds others up no longer than a h
   hard_search = session.steps_for(offered, more_call("bob", 100))
   expect large_page < 2 * hard_search
 }
+
+// Each class has this many sections, which all have the same meetings and clash with no other
+// class. If they're paired, each lab is permitted with just one lecture.
+fn wide_course(classes: Size, sections: Size, meetings: Size, are_paired: Bool) -> listing.Course {
+  listing.Course {
+    code: "WIDE",
+    classes: List.filled_by(classes, class => {
+      held = List.filled_by(meetings, at => {
+        "fri 09:{at.zero_pad(2)} 09:{(at + 1).zero_pad(2)} north {class + 1}"
+      })
+
+      listing.Class {
+        name: "class{class}",
+        sections: List.filled_by(sections, i => {
+          lectures: List<listing.Name>? = if are_paired and class > 0 { ["S{i}"] } else { none }
+          section("S{i}", held.map(text => text[..]), lectures)
+        }),
+      }
+    }),
+  }
+}
+
+test "whatever makes its timetables large, a call stops soon after its share of work" {
+  wide = wide_course(each(1, 2, 12), each(1, 10, 100), each(0, 2, 30), each(false, true))
+  hours = List.filled_by(20, hour => hour)
+  listed = term([wide, hourly("A", "mon", hours), hourly("B", "tue", hours)])
+  offered = Catalog.of(listed)
+
+  work = 50_000
+  var session = Session(work_per_call: work)
+  _ = session.send(offered, start_call("ann", listed.courses))
+  var one_timetable = 0
+  for _ in 0..5 {
+    one_timetable = max(one_timetable, session.steps_for(offered, more_call("ann", 1)))
+  }
+
+  // A hard search takes about 8 steps for each unit of work.
+  expect session.steps_for(offered, more_call("ann", 100)) < 16 * work + 2 * one_timetable
+}
