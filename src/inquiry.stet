@@ -48,6 +48,7 @@ pub fn Inquiry.next_reply(edit self, count: Count, work: Int) -> Reply {
     explanation.suspicion,
     Search.step_cost,
     search.start_cost,
+    timetable.cost,
     prelude.Slice.sum,
     prelude.overflow,
   ]

@@ -98,7 +98,7 @@ pub fn start_cost(problem: Problem) -> Int {
 }
 
 // Estimates the work of the next step in the same way.
-pub fn Search.step_cost(self) -> Int {
+pub fn Search.step_cost(self) -> Size {
   branch = @branches.last() else return 0
   slots = branch.choices.sum(choice => if choice is :open(options) { options.size } else { 0 })
   cost_per_class * branch.choices.size + slots * (1 + @problem.most_meetings.pow(2))

@@ -7,6 +7,7 @@ import ./protocol { Call, Count, Refusal, Reply, SearchId, Start }
 import ./request { Request }
 import ./rules
 import ./search
+import ./timetable
 
 // This takes some 10 ms, which is how long a hard search holds up the call behind it.
 const usual_work_per_call = 4_000_000
@@ -88,6 +89,7 @@ pub fn Session.answer(edit self, offered: Catalog, call: Call, now: MonotonicTim
     explanation.suspicion,
     search.Search.step_cost,
     search.start_cost,
+    timetable.cost,
     search.max_bytes,
     Session.reserve,
     prelude.Slice.sum,

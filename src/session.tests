@@ -111,8 +111,8 @@ test "every stream and explanation agrees with the model" {
 
 test "they still agree when calls run out of work" {
   var tally = Tally {}
-  for seed in 0..1500 {
-    compare_with_model(seed, Session(work_per_call: [1, 60, 250][seed % 3]), edit tally)
+  for seed in 0..2000 {
+    compare_with_model(seed, Session(work_per_call: [1, 60, 250, 3000][seed % 4]), edit tally)
   }
 
   expect tally.part_pages > 200 and tally.innocent_lists > 200

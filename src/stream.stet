@@ -3,6 +3,7 @@
 import ./explanation { Explanation }
 import ./problem { Item, Picks, Problem }
 import ./search { Search }
+import ./timetable
 
 pub type Stream { pub readonly search: Search, explanation: Explanation? = none }
   // It leaves out nothing that the student asked for.
@@ -39,8 +40,8 @@ pub spec fn Stream.steps_left(self) -> Int {
     }
 }
 
-// Continues until it has `count` timetables or has done `work`, in the units of `step_cost`. It
-// takes at least one step, so that every call makes progress.
+// Continues until it has `count` timetables or has done `work`, in the units of `step_cost`. That
+// includes describing them. It takes at least one step, so that every call makes progress.
 pub fn Stream.next_page(edit self, count: Size, work: Int) -> Page {
   require count > 0, work > 0
   claim identical(@search.problem, old @search.problem)
@@ -71,6 +72,7 @@ pub fn Stream.next_page(edit self, count: Size, work: Int) -> Page {
     explanation.suspicion,
     Search.step_cost,
     search.start_cost,
+    timetable.cost,
     prelude.Slice.sum,
     prelude.overflow,
   ]
@@ -83,7 +85,10 @@ pub fn Stream.next_page(edit self, count: Size, work: Int) -> Page {
     if timetables.size == count { return Page { timetables, status: :more } }
     if work_left <= 0 { return Page { timetables, status: :searching } }
     work_left -= @search.step_cost()
-    if @search.step() is some(picks) { timetables.push(picks) }
+    if @search.step() is some(picks) {
+      work_left -= timetable.cost(@search.problem.value, picks)
+      timetables.push(picks)
+    }
   }
 
   Page { timetables, status: if @search.has_found { :done } else { @explain(work_left) } }

@@ -7,7 +7,7 @@ test "the timetables and their order don't depend on where the stream is paused"
   expect whole.timetables.size == 24 and whole.status == :done
 
   count = each(1, 5, 24)
-  work = each(1, 500, 1 << 40)
+  work = each(1, 500, 3000, 1 << 40)
   var paused = Stream(wanted), found = List<Picks>()
   loop {
     page = paused.next_page(count, work)

@@ -22,15 +22,40 @@ pub fn describe(problem: Problem, campuses: [Name], picks: Picks) -> Timetable {
   proved require every course in problem.courses { course.is_held_on(campuses) }
   claim shows(result, problem, campuses, picks)
 
-  List.filled_by(problem.courses.size, index => {
-    course = problem.courses[index]
-    slots = List.filled_by(course.classes.size, position => {
-      picks[problem.first_classes[index] + position]
-        else panic("every class of a wanted course has a slot")
-    })
+  List.filled_by(
+    problem.courses.size,
+    index => describe_course(problem.courses[index], campuses, picked_slots(problem, index, picks)),
+  )
+}
 
-    describe_course(course, campuses, slots)
+// Returns the position of the slot for each class of the course at this position.
+fn picked_slots(problem: Problem, course: Size, picks: Picks) -> List<Size> {
+  List.filled_by(problem.courses[course].classes.size, position => {
+    picks[problem.first_classes[course] + position]
+      else panic("every class of a wanted course has a slot")
   })
+}
+
+// What each of these takes to describe and write out, in the units of `Search.step_cost`.
+const cost_per_meeting = 200
+const cost_per_list = 50  // of one class's sections, for one lecture
+const cost_per_lab = 5    // in such a list
+
+// Estimates the work of describing a timetable, which can be far more than that of finding it.
+pub fn cost(problem: Problem, picks: Picks) -> Size {
+  var total: Size = 0
+  for index, course in problem.courses {
+    slots = picked_slots(problem, index, picks)
+    lectures = course.classes[0].slots[slots[0]].sections.size
+    for position, class in course.classes {
+      slot = class.slots[slots[position]]
+      labs = if position == 0 { 0 } else { slot.sections.size }
+      total += slot.meetings.size * cost_per_meeting
+      total += lectures * (cost_per_list + labs * cost_per_lab)
+    }
+  }
+
+  total
 }
 
 // `slots` has the position of each class's slot.
