@@ -44,3 +44,12 @@ test "a small conflict isn't met again for each arrangement of the other courses
   (found, steps) = run(wanting_all(term(easy + samples.crowded(5))))
   expect found == [] and steps < 1000
 }
+
+test "it leaves time to walk when midnight falls between two classes" {
+  late = course("A", [[section("late", ["mon 23:00 23:55 north"])]])
+  city = course("B", [
+    [section("soon", ["tue 00:14 01:00 city"]), section("later", ["tue 00:15 01:00 city"])],
+  ])
+
+  expect run(wanting_all(term([late, city]))).0 == [[0, 1]]
+}
