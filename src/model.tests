@@ -8,6 +8,7 @@ import ./timetable { Timetable }
 import ./times { Day, Time, Weeks }
 
 const last_week = 53
+const day_minutes = 24 * 60
 
 pub data Busy is Json { name: Text, days: List<Day>, start: Time, end: Time, weeks: Weeks }
 
@@ -38,15 +39,24 @@ pub fn enrollments(listed: Listing, courses: [Course], busy: [Busy]) -> List<Enr
 }
 
 fn can_attend(listed: Listing, sections: [Section], busy: [Busy]) -> Bool {
-  meetings =
-    sections.flat_map(section => section.meetings).sorted_by(meeting => meeting.start.minutes)
+  meetings = sections
+    .flat_map(section => section.meetings)
+    .sorted_by(meeting => (Int(meeting.day), meeting.start.minutes))
 
+  // The first minute of the term when the student could be on each campus.
+  var arrivals = List.filled(listed.campuses.size, 0)
   for week in 1..=last_week {
-    held = meetings.filter(meeting => is_in(meeting.weeks else listed.weeks, week))
-    for index, meeting in held {
-      for earlier in held[..index] {
-        arrival = earlier.end.minutes + walk(listed, earlier.campus, meeting.campus)
-        if earlier.day == meeting.day and arrival > meeting.start.minutes { return false }
+    for meeting in meetings {
+      if not is_in(meeting.weeks else listed.weeks, week) { continue }
+
+      midnight = (week * 7 + Int(meeting.day)) * day_minutes
+      for index, campus in listed.campuses {
+        if campus == meeting.campus and arrivals[index] > midnight + meeting.start.minutes {
+          return false
+        }
+
+        arrival = midnight + meeting.end.minutes + walk(listed, meeting.campus, campus)
+        arrivals[index] = max(arrivals[index], arrival)
       }
 
       for hours in busy {
@@ -137,16 +147,23 @@ fn diary(listed: Listing, meetings: [Meeting]) -> List<Text> {
 // ## Random terms
 // Each has few days, hours and weeks, so that sections often clash or meet at identical times.
 
-// The three days and three weeks that a term uses, and the minute when its days begin.
+// The three days and three weeks that a term uses, and the minute when its six hours of classes
+// begin. Those may run through midnight.
 pub data Calendar { days: List<Day>, weeks: List<Int>, opening: Int }
 
 pub fn random_calendar(edit rng: Rng) -> Calendar {
   Calendar {
     days: rng.sample(Day.all, 3),
     weeks: rng.sample([1, 2, 3, 4, 31, 32, 33, 52, 53], 3),
-    opening: [0, 540, 1020][rng.below(3)],
+    opening: [0, 540, 1020, 1260][rng.below(4)],
   }
 }
+
+fn Calendar.random_start(self, edit rng: Rng) -> Int {
+  (@opening + 30 * rng.below(12)) % day_minutes
+}
+
+fn ending_at(minutes: Int) -> Time { Time { minutes: min(minutes, day_minutes) } }
 
 // Bit n of `which` says whether to include the calendar's nth week.
 fn Calendar.some_weeks(self, which: Int) -> Weeks {
@@ -166,11 +183,13 @@ pub fn random_term(edit rng: Rng, calendar: Calendar) -> Listing {
     walks.push(Walk { between: [campuses[a], campuses[b]], minutes: u16(rng.below(5) * 10) })
   }
 
-  courses = List.filled_by(1 + rng.below(4), index => random_course(edit rng, calendar, "C{index}"))
-  Listing { weeks: calendar.some_weeks(0b111), campuses, walks, courses }
+  empty = Listing { weeks: calendar.some_weeks(0b111), campuses, walks, courses: [] }
+  courses =
+    List.filled_by(1 + rng.below(4), index => random_course(edit rng, calendar, empty, "C{index}"))
+  Listing { ..empty, courses }
 }
 
-fn random_course(edit rng: Rng, calendar: Calendar, code: Name) -> Course {
+fn random_course(edit rng: Rng, calendar: Calendar, listed: Listing, code: Name) -> Course {
   var classes = List<Class>()
   for index in 0..1 + rng.below(3) {
     var sections = List<Section>()
@@ -189,7 +208,10 @@ fn random_course(edit rng: Rng, calendar: Calendar, code: Name) -> Course {
         lectures = rng.sample(ids, 1 + rng.below(ids.size))
       }
 
-      sections.push(Section { id: "{code}-{index}-{number}", meetings, lectures })
+      // A catalog is refused if a section's own meetings clash.
+      var section = Section { id: "{code}-{index}-{number}", meetings, lectures }
+      if not can_attend(listed, [section], []) { section.meetings.truncate(1) }
+      sections.push(section)
     }
 
     classes.push(Class { name: "class{index}", sections })
@@ -201,11 +223,11 @@ fn random_course(edit rng: Rng, calendar: Calendar, code: Name) -> Course {
 fn random_meetings(edit rng: Rng, calendar: Calendar) -> List<Meeting> {
   count = if rng.chance(0.05) { 0 } else { 1 + rng.below(2) }
   rng.sample(calendar.days, count).map(day => {
-    start = calendar.opening + 30 * rng.below(12)
+    start = calendar.random_start(edit rng)
     Meeting {
       day,
       start: Time { minutes: start },
-      end: Time { minutes: start + 30 + 10 * rng.below(4) },
+      end: ending_at(start + 30 + 10 * rng.below(4)),
       campus: campuses[rng.below(3)],
       weeks: if rng.chance(0.5) { none } else { calendar.some_weeks(1 + rng.below(7)) },
     }
@@ -221,7 +243,7 @@ fn split_by_weeks(edit rng: Rng, calendar: Calendar, edit meetings: List<Meeting
   var other = Meeting { ..meetings[at], weeks: calendar.some_weeks(0b111 - which) }
   match rng.below(5) {
     0 => other.start = Time { minutes: other.start.minutes + 10 }
-    1 => other.end = Time { minutes: other.end.minutes + 30 }
+    1 => other.end = ending_at(other.end.minutes + 30)
     2 => other.campus = campuses[rng.below(3)]
     else => {}
   }
@@ -231,12 +253,12 @@ fn split_by_weeks(edit rng: Rng, calendar: Calendar, edit meetings: List<Meeting
 
 pub fn random_busy(edit rng: Rng, calendar: Calendar) -> List<Busy> {
   List.filled_by(rng.below(3), index => {
-    start = calendar.opening + 30 * rng.below(12)
+    start = calendar.random_start(edit rng)
     Busy {
       name: "busy{index}",
       days: rng.sample(calendar.days, 1 + rng.below(2)),
       start: Time { minutes: start },
-      end: Time { minutes: start + 30 + 30 * rng.below(3) },
+      end: ending_at(start + 30 + 30 * rng.below(3)),
       weeks: calendar.some_weeks(1 + rng.below(7)),
     }
   })

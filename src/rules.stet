@@ -247,15 +247,19 @@ pub spec fn has_permitted_labs(seats: [Seat]) -> Bool {
 
 // ## Clashes
 
+// When the sitting's day begins, in minutes on one clock that runs through the whole term.
+pub spec fn midnight(sitting: Sitting) -> Int { (sitting.week * 7 + Int(sitting.day)) * 24 * 60 }
+
 // Whether a student who leaves `from` as it ends reaches `to` by its start.
 pub spec fn is_on_time(listed: Listing, from: Sitting, to: Sitting) -> Bool {
   any walk: u16 {
-    listed.is_walk(from.campus, to.campus, walk) and from.end.minutes + walk <= to.start.minutes
+    listed.is_walk(from.campus, to.campus, walk)
+      and midnight(from) + from.end.minutes + walk <= midnight(to) + to.start.minutes
   }
 }
 
 pub spec fn can_attend_both(listed: Listing, a: Sitting, b: Sitting) -> Bool {
-  a.week != b.week or a.day != b.day or is_on_time(listed, a, b) or is_on_time(listed, b, a)
+  is_on_time(listed, a, b) or is_on_time(listed, b, a)
 }
 
 pub spec fn are_apart(listed: Listing, some_meetings: [Meeting], others: [Meeting]) -> Bool {

@@ -36,3 +36,18 @@ test "the gap between campuses has to cover the walk" {
   expect not walks.clash(lecture, meeting(:mon, "10:20", "11:00", campus: 1))
   expect not walks.clash(lecture, meeting(:mon, "10:00", "11:00", "13", campus: 1))
 }
+
+test "a walk can run into the next day, and from Sunday into the next week" {
+  var walks = Walks {}
+  walks.minutes[0][1] = 20
+  day = each(0..7)
+  week = each(1, 31, 32, 52)
+  late = meeting(Day.all[day], "23:00", "24:00", "{week}")
+  for other_day in 0..7 {
+    for other_week in 1..=last_week {
+      early = meeting(Day.all[other_day], "00:19", "01:00", "{other_week}", campus: 1)
+      is_next_day = other_week * 7 + other_day == week * 7 + day + 1
+      expect walks.clash(late, early) == is_next_day
+    }
+  }
+}
