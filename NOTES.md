@@ -4,6 +4,7 @@
 - **Are sections at identical times on different campuses one group?** Here they aren't, since the walks to them differ. Two timetables can therefore differ only in where a class meets.
 - **How small is "a small group" of courses?** Here no item in it can be spared, as the spec's last sentence asks. Another, shorter group may exist.
 - **Does an unavailable hour need a walk before or after it?** Here it has no campus, so it doesn't.
+- **Do weeks run from Monday to Sunday, with no break between them?** Here they do, so a walk late on the Sunday of week 6 runs into the Monday of week 7. It only matters for a walk that crosses that midnight.
 - **Who may call?** The spec names no sign-in, so anyone who can reach the port may.
 
 ## Rules that must always hold
@@ -18,13 +19,13 @@
 
 ## Other rules
 - A class may start in the minute that another on its campus ends. Between campuses, a gap that equals the walk is enough.
-- A walk takes as long in either direction. It applies between any two meetings on a day, even with a third between them.
-- Times run from 00:00 to 24:00 and weeks from 1 to 53. No period or walk crosses midnight, so an unavailable night is two periods.
+- A walk takes as long in either direction. It applies between any two meetings, even with midnight or a third meeting between them.
+- Times run from 00:00 to 24:00 and weeks from 1 to 53. No period crosses midnight, so an unavailable night is two periods.
 - A course that a call lists twice is taken once. Codes and names have to match exactly, including their case.
 - Timetables aren't ranked, but the same call always gives them in the same order.
 - A conflict is one reason why nothing fits. With one of its items dropped, the whole call may still have another.
 - A section may have no meetings, and then clashes with nothing. A lecture section that no lab is permitted with is never offered.
-- The catalog is read once, at the start. It's refused if it has over 64 campuses, an unknown field, a repeated or unknown name, a course with no classes, a class with no sections, a lab that's permitted with no lecture, or a section whose own meetings clash.
+- The catalog is read once, at the start. It's refused if it has over 64 campuses, a walk of over 24 hours, an unknown field, a repeated or unknown name, a course with no classes, a class with no sections, a lab that's permitted with no lecture, or a section whose own meetings clash.
 - A call has at most 64 KiB, and an id or a restriction's name at most 128 bytes. An unknown field is a `bad_call`.
 - A line that doesn't begin with `{` gets `not_json`, and closes the connection. No other bad call does. An error has no `id` if none could be read.
 - `start` gets `busy` if its connection has 2,000 searches, if they could together need over 256 MiB, or if the server is short of memory. Open searches carry on.

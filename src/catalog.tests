@@ -1,3 +1,4 @@
+import json
 import ./samples { course, section, term }
 
 fn refusal(listed: Listing) -> Text {
@@ -62,6 +63,10 @@ test "a mistake in a section is refused, with its place" {
       section("A", ["mon 09:00 10:00 north", "mon 10:10 11:00 city"]),
       "its meeting on mon at 10:10 clashes with another of its own",
     ),
+    (
+      section("A", ["mon 22:00 24:00 north", "tue 00:00 02:00 city"]),
+      "its meeting on tue at 00:00 clashes with another of its own",
+    ),
   ] {
     expect refusal(term([course("CS101", [[section("L1", [])], [lab]])]))
       == "CS101: lab: A: {reason}"
@@ -92,4 +97,10 @@ test "each pair of campuses needs exactly one walk" {
 
   expect refusal(Listing { ..term([]), campuses: List.filled_by(65, i => "c{i}") })
     == "there are over 64 campuses"
+}
+
+test "a walk takes a day at most" {
+  file = json.encode(term([]))
+  expect refusal(json.decode<Listing>(file.replace(`"minutes":20`, `"minutes":1440`))) == "accepted"
+  expect json.try_decode<Listing>(file.replace(`"minutes":20`, `"minutes":1441`)) is none
 }

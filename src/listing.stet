@@ -1,6 +1,6 @@
 // The catalog file as the registrar writes it. catalog.stet checks it, and groups its sections.
 import json { Json }
-import ./times { Day, Time, Weeks }
+import ./times { Day, Time, Weeks, day_minutes }
 
 pub type Name = Text where not it.is_blank(), "can't be blank"
 
@@ -11,7 +11,7 @@ pub data Listing is Json {
   courses: List<Course>,
 }
 
-pub data Walk { between: [Name; 2], minutes: u16 }
+pub data Walk { between: [Name; 2], minutes: u16 where it <= day_minutes }
 
 // A student takes one section of each class. The first class is the course's lecture.
 pub data Course { code: Name, classes: List<Class> }

@@ -6,8 +6,10 @@ pub Day is Json
 
 // ## Times of day
 
+pub const day_minutes = 24 * 60
+
 // Minutes since midnight. It's written as "09:30", and "24:00" is the end of the day.
-pub data Time { minutes: Int where 0 <= it <= 24 * 60 }
+pub data Time { minutes: Int where 0 <= it <= day_minutes }
 
 pub Time is Shown {
   fn text(self) -> Text {
@@ -48,6 +50,13 @@ pub fn Weeks.has_any(self, other: Weeks) -> Bool {
   claim result == any week in 0..64 { @has(week) and other.has(week) }
 
   (@bits & other.bits) != 0
+}
+
+// Returns true if `other` has the week after one of these.
+fn Weeks.has_any_before(self, other: Weeks) -> Bool {
+  claim result == any week in 0..64 { @has(week) and other.has(week + 1) }
+
+  (@bits & (other.bits >> 1)) != 0
 }
 
 pub Weeks is Shown {
@@ -93,7 +102,7 @@ pub fn Period.overlaps(self, other: Period) -> Bool {
   claim result
     == (@day == other.day
       and any week in 0..64 { @weeks.has(week) and other.weeks.has(week) }
-      and any minute in 0..24 * 60 { @is_during(minute) and other.is_during(minute) })
+      and any minute in 0..day_minutes { @is_during(minute) and other.is_during(minute) })
 
   share_hours = @start.minutes < other.end.minutes and other.start.minutes < @end.minutes
   spec later_start = max(@start.minutes, other.start.minutes)
@@ -103,6 +112,15 @@ pub fn Period.overlaps(self, other: Period) -> Bool {
 
 fn Period.shares_a_date(self, other: Period) -> Bool {
   @day == other.day and @weeks.has_any(other.weeks)
+}
+
+// Returns true if `other` is ever held on the day after this is. Weeks run from Monday to Sunday.
+fn Period.is_on_eve_of(self, other: Period) -> Bool {
+  if @day == :sun {
+    return other.day == :mon and @weeks.has_any_before(other.weeks)
+  }
+
+  Int(other.day) == Int(@day) + 1 and @weeks.has_any(other.weeks)
 }
 
 pub const max_campuses = 64
@@ -122,17 +140,27 @@ pub fn Walks.clash(self, a: Meeting, b: Meeting) -> Bool {
   // Meetings that are allowed together never put a student in two places at once.
   claim if not result { not a.period.overlaps(b.period) }
 
-  // They clash exactly if, on some date, the walk from the earlier one is longer than the gap.
-  claim if a.period.start.minutes <= b.period.start.minutes {
+  // On one day, they clash exactly if the walk from the earlier one is longer than the gap.
+  claim if a.period.day == b.period.day and a.period.start.minutes <= b.period.start.minutes {
     result
-      == (a.period.day == b.period.day
-        and any week in 0..64 { a.period.weeks.has(week) and b.period.weeks.has(week) }
+      == (any week in 0..64 { a.period.weeks.has(week) and b.period.weeks.has(week) }
         and @minutes[a.campus][b.campus] > b.period.start.minutes - a.period.end.minutes)
   }
 
+  if a.period.day != b.period.day { return @is_late_overnight(a, b) or @is_late_overnight(b, a) }
   a.period.shares_a_date(b.period) and not @is_on_time(a, b) and not @is_on_time(b, a)
 }
 
 fn Walks.is_on_time(self, from: Meeting, to: Meeting) -> Bool {
-  from.period.end.minutes + @minutes[from.campus][to.campus] <= to.period.start.minutes
+  @arrival(from, to) <= to.period.start.minutes
+}
+
+// A walk takes a day at most, so it can't run into any day but the next.
+fn Walks.is_late_overnight(self, from: Meeting, to: Meeting) -> Bool {
+  @arrival(from, to) > day_minutes + to.period.start.minutes and from.period.is_on_eve_of(to.period)
+}
+
+// When a student gets from one meeting to the other's campus, in minutes since that day began.
+fn Walks.arrival(self, from: Meeting, to: Meeting) -> Int {
+  from.period.end.minutes + @minutes[from.campus][to.campus]
 }

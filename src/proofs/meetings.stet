@@ -7,6 +7,15 @@ spec fn sitting_of(campus: Name, meeting: Meeting, week: Int) -> Sitting? {
   Sitting { week, day, start, end, campus }
 }
 
+// How many weeks after a sitting of `a` the nearest sitting of `b` would be, if their days adjoin.
+spec fn weeks_between(a: Meeting, b: Meeting) -> Int {
+  match (a.period.day, b.period.day) {
+    (:sun, :mon) => 1
+    (:mon, :sun) => -1
+    else => 0
+  }
+}
+
 proof fn sittings_clash_as_meetings_do(
   listed: Listing,
   walks: Walks,
@@ -18,7 +27,11 @@ proof fn sittings_clash_as_meetings_do(
   require has_walks(listed, walks)
   require includes(listed.campuses, a, x), includes(listed.campuses, b, y)
   claim if not walks.clash(a, b) { rules.can_attend_both(listed, x, y) }
-  claim if walks.clash(a, b) and x.week == y.week { not rules.can_attend_both(listed, x, y) }
+  claim if walks.clash(a, b) and are_within_a_day(x, y) { not rules.can_attend_both(listed, x, y) }
+}
+
+spec fn are_within_a_day(x: Sitting, y: Sitting) -> Bool {
+  -times.day_minutes <= rules.midnight(x) - rules.midnight(y) <= times.day_minutes
 }
 
 proof fn slots_clash_as_sections_do(
@@ -53,14 +66,16 @@ proof fn slots_clash_as_sections_do(
   prove every m in a {
     every n in b {
       every week in 0..64 {
-        if m.period.weeks.has(week) and n.period.weeks.has(week) and walks.clash(m, n) {
+        if m.period.weeks.has(week)
+            and n.period.weeks.has(week + weeks_between(m, n))
+            and walks.clash(m, n) {
           not rules.are_apart(listed, written_a, written_b)
         }
       }
     }
   } by {
     if sitting_of(listed.campuses[m.campus], m, week) is some(x)
-        and sitting_of(listed.campuses[n.campus], n, week) is some(y) {
+        and sitting_of(listed.campuses[n.campus], n, week + weeks_between(m, n)) is some(y) {
       sittings_clash_as_meetings_do(listed, walks, m, n, x, y)
       prove meets(listed.campuses, a, x) and meets(listed.campuses, b, y)
     }
