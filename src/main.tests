@@ -50,6 +50,23 @@ test "a timetable gives each class's meetings and sections" with scenarios {
   })
 }
 
+const sample_catalog: [u8] = embed "../sample-catalog.json"
+
+test "the sample catalog gives the replies in README.md" with scenarios {
+  settings = ["--listen", "127.0.0.1:8090", "--catalog", "catalog.json"]
+  scenarios.run(main, settings: settings, files: [("catalog.json", sample_catalog)], () => {
+    first = call("portal", `{"call":"start","id":"ann","courses":["CS101"],"count":1}`)
+    expect first.ends_with(`"weeks":"2,4,6"}]},"sections":[{"lecture":["L1"],"lab":["A","B"]}]}]]}`)
+    second = call("portal", `{"call":"more","id":"ann","count":1}`)
+    expect second.ends_with(`"weeks":"2,4,6"}]},"sections":[{"lecture":["L2"],"lab":["B"]}]}]]}`)
+
+    job = `{"name":"job","days":["tue","fri"],"start":"13:00","end":"18:00"}`
+    start = `{"call":"start","id":"bob","courses":["CS101","MATH120","ART110"],"unavailable":[`
+    expect call("portal", start + job + "]}")
+      == `{"status":"conflict","id":"bob","courses":["CS101","ART110"],"unavailable":["job"]}`
+  })
+}
+
 test "each search on a connection continues from where it paused" with scenarios {
   with_server(small_catalog(), () => {
     for (line, expected) in [
