@@ -75,6 +75,9 @@ pub fn Session.answer(edit self, offered: Catalog, call: Call, now: MonotonicTim
 
   claim if call is :close(close) { succeeds and result == :closed(close) }
 
+  // A refusal says whose call it was.
+  claim fails == fails Refusal { id: some(call.id()), .. }
+
   // A valid `start` is only refused for lack of room.
   claim if call is :start(start)
       and (old self).find(start.id, now) is none
