@@ -1,11 +1,14 @@
 # Notes
 
 ## Open questions
+- **How soon does a student with too few free hours need an explanation?** The search finds that out by trying each arrangement. Four courses with 12 one-hour classes that can each go in any of 11 free hours take about 3,000 calls, or 13 s, and each further class takes some 12 times as long. Counting classes against hours would answer such a call at once, but no method is quick on every call.
 - **Are sections at identical times on different campuses one group?** Here they aren't, since the walks to them differ. Two timetables can therefore differ only in where a class meets.
 - **How small is "a small group" of courses?** Here no item in it can be spared, as the spec's last sentence asks. Another, shorter group may exist.
-- **Does an unavailable hour need a walk before or after it?** Here it has no campus, so it doesn't.
+- **Does an unavailable hour need a walk before or after it?** Here it has no campus, so it doesn't, and a walk between two classes may fall in it.
+- **May a student go by way of a third campus, if that's quicker than the listed walk?** Here they may not. With walks of 10 minutes from A to B and from B to C, but 60 from A to C, classes at A and C that are 40 minutes apart conflict, even with a short one at B between them.
 - **Do weeks run from Monday to Sunday, with no break between them?** Here they do, so a walk late on the Sunday of week 6 runs into the Monday of week 7. It only matters for a walk that crosses that midnight.
-- **Who may call?** The spec names no sign-in, so anyone who can reach the port may.
+- **Should a blank line close the connection?** Here it does, like any line that isn't a call, and that ends all of the portal's searches. It could be skipped instead.
+- **Who may call?** The spec names no sign-in, so anyone who can reach the port may, and can open searches until everyone else gets `busy`.
 
 ## Rules that must always hold
 1. My timetable has every class of every course that I asked for, exactly once, and nothing else.
@@ -27,7 +30,8 @@
 - A section may have no meetings, and then clashes with nothing. A lecture section that no lab is permitted with is never offered.
 - The catalog is read once, at the start. It's refused if it has over 64 campuses, a walk of over 24 hours, an unknown field, a repeated or unknown name, a course with no classes, a class with no sections, a lab that's permitted with no lecture, or a section whose own meetings clash.
 - A call has at most 64 KiB, and an id or a restriction's name at most 128 bytes. An unknown field is a `bad_call`.
-- A line that doesn't begin with `{` gets `not_json`, and closes the connection. No other bad call does. An error has no `id` if none could be read.
+- A line of up to 64 KiB that doesn't begin with `{` gets `not_json`, and closes the connection. No other bad call does. An error has no `id` if the line was too long, or none could be read.
 - `start` gets `busy` if its connection has 2,000 searches, if they could together need over 256 MiB, or if the server is short of memory. Open searches carry on.
 - Closing a search that isn't open succeeds. An id can be used again once its search has ended.
-- A connection is closed after 30 minutes of silence, or 60 seconds in the middle of a call.
+- A connection is closed after 30 minutes of silence, or 60 seconds of it in the middle of a call.
+- A portal can send up to 4 MiB of calls before it reads their replies, or less if memory is short. If it leaves a reply waiting for 60 seconds, its connection is closed.
