@@ -161,12 +161,10 @@ proof fn seats_for_picks_can_be_taken(
       }
     }
   } by {
-    prove course.is_read_from(request.listed, request.problem.walks.value, written)
     spec class = request.problem.first_classes[index] + position
     prove class < picks.size
       and request.problem.classes[class].course == index
       and identical(request.problem.classes[class].class, course.classes[position])
-    prove picks[class] is not none
     prove any seat in seats { request.is_in_class(seat, class) }
   }
 

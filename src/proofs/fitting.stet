@@ -32,18 +32,6 @@ proof fn seat_has_slot(request: Request, seat: Seat) {
   claim any class in 0..request.problem.classes.size {
     any slot: Size { request.is_in_slot(seat, class, slot) }
   }
-
-  if request.problem.courses.find_where(course => course.code == seat.course.code) is some(index) {
-    prove request.problem.courses[index].is_read_from(
-      request.listed, request.problem.walks.value, seat.course,
-    )
-    spec class = request.problem.first_classes[index] + seat.class
-    prove class < request.problem.classes.size
-      and identical(
-        request.problem.classes[class].class,
-        request.problem.courses[index].classes[seat.class],
-      )
-  }
 }
 
 proof fn seats_have_picks(request: Request, codes: [Text], seats: [Seat]) {

@@ -21,11 +21,6 @@ proof fn meeting_is_in_both(campuses: [Name], a: [Meeting], b: [Meeting], meetin
     }
   } by {
     if sitting_of(campuses[meeting.campus], meeting, week) is some(sitting) {
-      prove every other: Meeting {
-        includes(campuses, other, sitting)
-          == (rank(other) == rank(meeting) and other.period.weeks.has(week))
-      }
-
       prove meets(campuses, a, sitting) == meeting.period.weeks.has(week)
     }
   }
