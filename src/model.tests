@@ -11,6 +11,7 @@ const last_week = 53
 const day_minutes = 24 * 60
 
 pub data Busy is Json { name: Text, days: List<Day>, start: Time, end: Time, weeks: Weeks }
+pub data Hours is Json { days: List<Day>, start: Time, end: Time, weeks: Weeks }
 
 // The id of one section for each class of each course, in order.
 pub type Enrollment = List<Text>
@@ -144,6 +145,37 @@ fn diary(listed: Listing, meetings: [Meeting]) -> List<Text> {
   lines.sorted()
 }
 
+// Returns the timetable's score for each goal, by going through the term a date at a time.
+pub fn scores(listed: Listing, avoid: [Hours], timetable: Timetable) -> Map<Text, Int> {
+  meetings = timetable.flat_map(entry => entry.meetings.values().flat_map(each => each))
+  var days = 0, gaps = 0, walks = 0, avoided = 0
+  for week in 1..=last_week {
+    this_week = meetings.filter(meeting => is_in(meeting.weeks else listed.weeks, week))
+    if this_week.is_empty() { continue }
+
+    for day in Day.all {
+      today = this_week.filter(each => each.day == day).sorted_by(each => each.start.minutes)
+      if not today.is_empty() { days += 1 }
+      for next in 1..today.size {
+        gaps += today[next].start.minutes - today[next - 1].end.minutes
+        if today[next].campus != today[next - 1].campus { walks += 1 }
+      }
+
+      for meeting in today {
+        for minute in meeting.start.minutes..meeting.end.minutes {
+          if avoid.any(hours => hours.cover(week, day, minute)) { avoided += 1 }
+        }
+      }
+    }
+  }
+
+  Map.of_pairs([("days", days), ("gaps", gaps), ("walks", walks), ("avoided", avoided)])
+}
+
+fn Hours.cover(self, week: Int, day: Day, minute: Int) -> Bool {
+  @start.minutes <= minute < @end.minutes and is_in(@weeks, week) and @days.has(day)
+}
+
 // ## Random terms
 // Each has few days, hours and weeks, so that sections often clash or meet at identical times.
 
@@ -261,5 +293,12 @@ pub fn random_busy(edit rng: Rng, calendar: Calendar) -> List<Busy> {
       end: ending_at(start + 30 + 30 * rng.below(3)),
       weeks: calendar.some_weeks(1 + rng.below(7)),
     }
+  })
+}
+
+// There are enough of these that they often overlap.
+pub fn random_avoid(edit rng: Rng, calendar: Calendar) -> List<Hours> {
+  (random_busy(edit rng, calendar) + random_busy(edit rng, calendar)).map(busy => {
+    Hours { days: busy.days, start: busy.start, end: busy.end, weeks: busy.weeks }
   })
 }

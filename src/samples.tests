@@ -63,7 +63,10 @@ pub fn wanting_all(listed: Listing, restrictions: [Restriction] = []) -> Frozen<
   Frozen.of(Problem.of(courses, restrictions, offered.walks))
 }
 
+pub fn period(day: Day, start: Str, end: Str, held: Str = "1-53") -> Period {
+  Period { day, start: time(start), end: time(end), weeks: weeks(held) }
+}
+
 pub fn unavailable(name: Str, day: Day, start: Str, end: Str) -> Restriction {
-  period = Period { day, start: time(start), end: time(end), weeks: times.every_week }
-  Restriction { name, periods: [period] }
+  Restriction { name, periods: [period(day, start, end)] }
 }
