@@ -54,6 +54,18 @@ pub fn Scorer.score(self, slots: [Size]) -> Score {
   })
 }
 
+// What scoring a timetable takes, in the units of `Search.step_cost`.
+const cost_per_score = 100
+const cost_per_meeting = 10
+
+// Estimates the work of `score`. On average, a meeting is compared with no more earlier ones than
+// there are weeks.
+pub fn Scorer.cost(self, slots: [Size]) -> Size {
+  var meetings: Size = 0
+  for class, slot in slots { meetings += @problem.slots(class)[slot].meetings.size }
+  cost_per_score + meetings * (cost_per_meeting + min(meetings, times.last_week) / 2)
+}
+
 fn minute_of_week(meeting: Meeting) -> Int {
   Int(meeting.period.day) * day_minutes + meeting.period.start.minutes
 }

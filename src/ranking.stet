@@ -1,0 +1,71 @@
+// Gives a search's timetables from best to worst, without keeping them all.
+//
+// It runs the whole search, and keeps a shortlist of the best timetables that it hasn't given yet.
+// When it has given those, it runs the search again for the next ones.
+import ./goals { Score, Scorer }
+import ./problem { Picks }
+import ./search { Search }
+
+// A page has no more timetables than this, so it waits for one run of the search at most.
+const usual_shortlist_size = 100
+
+// The slots break ties, so each timetable has just one place in the order.
+data Candidate { score: Score, slots: List<Size> }
+Candidate is Ordered
+
+fn Candidate.picks(self) -> Picks { @slots.map(slot => some(slot)) }
+
+pub type Ranking {
+  pub readonly scorer: Scorer,
+  shortlist_size: Size where it > 0,
+  unstarted: Search,  // Each run begins with a copy, which is much quicker than setting one up.
+  last_given: Candidate? = none,
+  shortlist: List<Candidate> = [],  // best first
+  has_overflowed: Bool = false,     // whether this run has found more than the shortlist holds
+}
+
+pub fn Ranking.new(
+  take scorer: Scorer,
+  take unstarted: Search,
+  shortlist_size: Size = usual_shortlist_size,
+) -> Ranking {
+  Ranking { scorer, shortlist_size, unstarted }
+}
+
+pub fn Ranking.is_finished(self, run: Search) -> Bool {
+  run.is_finished() and @shortlist.is_empty()
+}
+
+// Takes one step of the current run, or gives the next timetable if that run has ended. It takes
+// the work of scoring from `work_left`.
+pub fn Ranking.step(edit self, edit run: Search, edit work_left: Int) -> Picks? {
+  if run.is_finished() { return @give_next(edit run) }
+
+  picks = try run.step()
+  slots = picks.map(pick => pick else panic("every class of a wanted course has a slot"))
+  work_left -= @scorer.cost(slots)
+  @consider(Candidate { score: @scorer.score(slots), slots })
+  none
+}
+
+fn Ranking.consider(edit self, take candidate: Candidate) {
+  if @last_given is some(last) and candidate <= last { return }
+
+  @shortlist.insert(@shortlist.partition_point(other => other < candidate), candidate)
+  if @shortlist.size > @shortlist_size {
+    _ = @shortlist.pop()
+    @has_overflowed = true
+  }
+}
+
+fn Ranking.give_next(edit self, edit run: Search) -> Picks {
+  next = @shortlist.remove(0)
+  picks = next.picks()
+  @last_given = next
+  if @shortlist.is_empty() and @has_overflowed {
+    run = copy @unstarted
+    @has_overflowed = false
+  }
+
+  picks
+}
