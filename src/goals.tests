@@ -1,5 +1,4 @@
 import random
-import ./listing { Listing }
 import ./model
 import ./samples { course, period, section, term, wanting_all }
 import ./search { Search }
@@ -49,7 +48,7 @@ test "every score agrees with the model" {
     while not finder.is_finished() {
       picks = finder.step() else continue
       shown = timetable.describe(wanted.value, listed.campuses, picks)
-      score = scorer.score(picks.map(pick => pick else panic("no slot")))
+      score = scorer.score(problem.all_slots(picks))
       expect score == Goal.all.map(goal => model.scores(listed, avoid, shown)[goal.name])
       for goal, total in score {
         if total > 0 { above_zero[goal] += 1 }

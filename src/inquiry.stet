@@ -20,7 +20,7 @@ pub type Inquiry {
 pub fn Inquiry.new(take asked: Request) -> Inquiry {
   claim identical(result.request, asked) and result.shown.size == 0
 
-  Inquiry { stream: Stream(asked.problem), request: asked }
+  Inquiry { stream: Stream(asked.problem, asked.scorer), request: asked }
 }
 
 // Whether it's the search for this call in this catalog, and has shown just these timetables.
@@ -54,7 +54,12 @@ pub fn Inquiry.next_reply(edit self, count: Count, work: Int) -> Reply {
   ]
 
   found = @stream.next_page(count, work)
-  page = Page { id: @request.id, timetables: @request.describe_all(found.timetables) }
+  page = Page {
+    id: @request.id,
+    timetables: @request.describe_all(found.timetables),
+    scores: @request.score_all(found.timetables),
+  }
+
   @shown = proof_only(@shown + page.timetables)
 
   spec items = @stream.search.items

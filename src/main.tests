@@ -284,3 +284,136 @@ test "a shutdown doesn't wait for an idle portal" with scenarios {
     expect checkpoint().at - since.at < 1000
   })
 }
+
+// ## Preferences
+
+fn ranking_catalog() -> Listing {
+  b = [
+    section("B1", ["mon 13:00 14:00 north"]),
+    section("B2", ["tue 09:00 10:00 north"]),
+    section("B3", ["mon 10:30 11:30 city"]),
+    section("B4", ["wed 09:00 10:00 north 1,3"]),
+    section("B5", ["mon 13:00 14:00 north"]),
+  ]
+
+  listed = term([
+    course("A", [[section("A1", ["mon 09:00 10:00 north"])]]),
+    course("B", [b]),
+    course("C", [[section("C1", ["mon 11:00 12:00 north 1-2"])]]),
+    course("D", [[section("D1", [])]]),
+  ])
+
+  Listing { ..listed, weeks: samples.weeks("1-4") }
+}
+
+// Starts ann's search with these fields.
+fn start_with(fields: Str) -> Text { call("portal", `{"call":"start","id":"ann",` + fields + "}") }
+
+// Returns a reply's outcome, and then each timetable's first course's sections, with its score.
+fn ranks(reply: Str) -> Text {
+  parsed = json.parse(reply)
+  var parts: List<Text> = [outcome(reply)]
+  for index, score in parsed.at("scores").decode<List<Map<Text, Int>>>() {
+    group = parsed.at("timetables").item(index).item(0).at("sections").item(0)
+    ids = group.at("lecture").decode<List<Text>>().join("+")
+    parts.push("{ids} {score.values()}")
+  }
+
+  parts.join(" ")
+}
+
+test "timetables come from best to worst, by the first goal and then the second" with scenarios {
+  with_server(ranking_catalog(), () => {
+    for (fields, expected) in [
+      (
+        `"courses":["B","A"],"prefer":["days","gaps"]`,
+        "done B3 [4, 120] B1+B5 [4, 720] B4 [6, 0] B2 [8, 0]",
+      ),
+      (
+        `"courses":["B","A"],"prefer":["walks","days"]`,
+        "done B1+B5 [0, 4] B4 [0, 6] B2 [0, 8] B3 [4, 4]",
+      ),
+      (
+        `"courses":["B","A","C"],"prefer":["gaps","days"]`,
+        "done B4 [120, 6] B2 [120, 8] B1+B5 [600, 4]",
+      ),
+    ] {
+      expect ranks(start_with(fields)) == expected
+    }
+  })
+}
+
+test "the order holds from one page to the next" with scenarios {
+  with_server(ranking_catalog(), () => {
+    expect ranks(start_with(`"courses":["B","A"],"prefer":["gaps","days"],"count":1`))
+      == "more B4 [0, 6]"
+    for expected in ["more B2 [0, 8]", "more B3 [120, 4]", "done B1+B5 [720, 4]"] {
+      expect ranks(call("portal", `{"call":"more","id":"ann","count":1}`)) == expected
+    }
+  })
+}
+
+test "a timetable with no meetings scores 0 on each goal" with scenarios {
+  with_server(ranking_catalog(), () => {
+    expect start_with(`"courses":["D"],"prefer":["days","gaps","walks","avoided"]`)
+      == `{"status":"done","id":"ann","timetables":[[{"course":"D","meetings":{"lecture":[]},`
+        + `"sections":[{"lecture":["D1"]}]}]],"scores":[{"days":0,"gaps":0,"walks":0,"avoided":0}]}`
+  })
+}
+
+test "hours to avoid count against a timetable, but never rule it out" with scenarios {
+  with_server(ranking_catalog(), () => {
+    early = `{"days":["mon","tue"],"start":"08:00","end":"09:30"}`
+    dentist = `{"days":["tue"],"start":"09:15","end":"09:45","weeks":"1-2"}`
+    expect ranks(
+      start_with(`"courses":["B","A"],"prefer":["avoided","gaps"],"avoid":[` + "{early},{dentist}]")
+    ) == "done B4 [120, 0] B3 [120, 120] B1+B5 [120, 720] B2 [270, 0]"
+
+    hours = `"days":["mon"],"start":"09:30","end":"12:00"}]`
+    fields = `"courses":["A"],"prefer":["avoided"],"avoid":[{` + hours
+    expect ranks(start_with(fields)) == "done A1 [120]"
+    expect start_with(fields + `,"unavailable":[{"name":"job",` + hours)
+      == `{"status":"conflict","id":"ann","courses":["A"],"unavailable":["job"]}`
+  })
+}
+
+test "a mistake in the preferences is a bad call, and changes no search" with scenarios {
+  with_server(ranking_catalog(), () => {
+    hours = `{"days":["mon"],"start":"09:00","end":"10:00"}`
+    avoiding = `"prefer":["avoided"],"avoid":[`
+    for fields in [
+      `"prefer":["days","days"]`,
+      `"prefer":["days","gaps","days"]`,
+      `"prefer":["sleep"]`,
+      `"prefer":["days"],"avoid":[` + hours + "]",
+      `"avoid":[` + hours + "]",
+      avoiding + `{"name":"job","days":["mon"],"start":"09:00","end":"10:00"}]`,
+      avoiding + `{"days":["mon"],"start":"10:00","end":"10:00"}]`,
+      avoiding + `{"days":[],"start":"09:00","end":"10:00"}]`,
+      avoiding + "{hours},".repeat(64) + hours + "]",
+    ] {
+      expect start_with(`"courses":["B"],"count":1,` + fields)
+        .starts_with(`{"status":"error","id":"ann","error":"bad_call"`)
+      expect outcome(call("portal", `{"call":"more","id":"ann"}`)) == "unknown_search"
+    }
+
+    most = avoiding + "{hours},".repeat(63) + hours + "]"
+    expect outcome(start_with(`"courses":["B"],"count":1,` + most)) == "more"
+    for name in ["more", "close"] {
+      for field in [`"prefer":["days"]`, `"avoid":[` + hours + "]", `"prefer":[]`, `"avoid":[]`] {
+        line = `{"call":"` + name + `","id":"ann",` + field + "}"
+        expect outcome(call("portal", line)) == "bad_call"
+      }
+    }
+
+    expect ranks(call("portal", `{"call":"more","id":"ann"}`)) == "done B2 [0] B3 [0] B4 [0]"
+  })
+}
+
+test "empty preferences are the same as none" with scenarios {
+  with_server(ranking_catalog(), () => {
+    plain = start_with(`"courses":["B","A"]`)
+    expect summary(plain) == "done B1 B2 B3 B4" and not plain.contains("scores")
+    expect start_with(`"courses":["B","A"],"prefer":[],"avoid":[]`) == plain
+  })
+}

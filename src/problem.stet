@@ -24,6 +24,10 @@ pub type Problem {
 // left out, which only happens while a conflict is being explained.
 pub type Picks = List<Size?>
 
+pub fn all_slots(picks: Picks) -> List<Size> {
+  picks.map(pick => pick else panic("every class of a wanted course has a slot"))
+}
+
 pub fn Problem.of(
   courses: [Course],
   take restrictions: List<Restriction>,

@@ -1,11 +1,13 @@
 // The calls that a portal sends, and the replies that it gets. Each is one line of JSON.
 import json { Json }
+import ./goals { Goal }
 import ./times { Day, Time, Weeks }
 import ./timetable { Timetable }
 
 pub const max_line_size = 64 << 10
 pub const max_courses = 20
 pub const max_restrictions = 64
+pub const max_avoided = 64
 
 // The portal's own name for a search.
 pub type SearchId = Text where 1 <= it.size <= 128
@@ -25,8 +27,10 @@ pub data Start {
   id: SearchId,
   courses: CourseCodes,
   unavailable: List<Unavailable> where it.size <= max_restrictions = [],
+  prefer: Goals = [],
+  avoid: List<Hours> where it.size <= max_avoided = [],
   count: Count = default_count,
-}
+} where avoid.is_empty() or prefer.has(:avoided), "has hours to avoid, but not the goal `avoided`"
 
 pub data More { id: SearchId, count: Count = default_count }
 pub data Close { id: SearchId }
@@ -36,6 +40,17 @@ pub type CourseCodes = List<Text> where 1 <= it.size <= max_courses
 // A personal restriction. An explanation refers to it by its name.
 pub data Unavailable {
   name: Text where 1 <= it.size <= 128,
+  days: List<Day> where 1 <= it.size <= 7,
+  start: Time,
+  end: Time,
+  weeks: Weeks = times.every_week,
+} where start.minutes < end.minutes, "has to end after it starts"
+
+// The most important comes first.
+pub type Goals = List<Goal> where Set.of(it).size == it.size, "can't repeat a goal"
+
+// Hours that the student would rather keep free.
+pub data Hours {
   days: List<Day> where 1 <= it.size <= 7,
   start: Time,
   end: Time,
@@ -57,7 +72,14 @@ pub type Reply =
 
 pub Reply is Json { tag = :member("status") }
 
-pub data Page { id: SearchId, timetables: List<Timetable> }
+pub data Page {
+  id: SearchId,
+  timetables: List<Timetable>,
+  scores: List<NamedScore>? = none,  // one for each timetable, if the call has goals
+}
+
+// A timetable's total for each of the call's goals, by the goal's name.
+pub type NamedScore = Map<Text, Int>
 
 // The courses' codes and the restrictions' names, in the order of the call.
 pub data Conflict { id: SearchId, courses: List<Text> = [], unavailable: List<Text> = [] }

@@ -16,7 +16,7 @@ Candidate is Ordered
 fn Candidate.picks(self) -> Picks { @slots.map(slot => some(slot)) }
 
 pub type Ranking {
-  pub readonly scorer: Scorer,
+  pub readonly scorer: Frozen<Scorer>,
   shortlist_size: Size where it > 0,
   unstarted: Search,  // Each run begins with a copy, which is much quicker than setting one up.
   last_given: Candidate? = none,
@@ -25,7 +25,7 @@ pub type Ranking {
 }
 
 pub fn Ranking.new(
-  take scorer: Scorer,
+  take scorer: Frozen<Scorer>,
   take unstarted: Search,
   shortlist_size: Size = usual_shortlist_size,
 ) -> Ranking {
@@ -41,8 +41,7 @@ pub fn Ranking.is_finished(self, run: Search) -> Bool {
 pub fn Ranking.step(edit self, edit run: Search, edit work_left: Int) -> Picks? {
   if run.is_finished() { return @give_next(edit run) }
 
-  picks = try run.step()
-  slots = picks.map(pick => pick else panic("every class of a wanted course has a slot"))
+  slots = problem.all_slots(try run.step())
   work_left -= @scorer.cost(slots)
   @consider(Candidate { score: @scorer.score(slots), slots })
   none

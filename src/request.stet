@@ -4,9 +4,10 @@ part proofs/meetings, proofs/seats, proofs/entries, proofs/fitting, proofs/confl
 import ./catalog {
   Catalog, Course, are_read_from, are_standard, has_walks, includes, meets, never_clash, rank,
 }
+import ./goals { Scorer }
 import ./listing { Listing, Name, Sitting }
 import ./problem { Item, Picks, Problem, Restriction }
-import ./protocol { Conflict, Refusal, SearchId, Start, Unavailable }
+import ./protocol { Conflict, Hours, NamedScore, Refusal, SearchId, Start, Unavailable }
 import ./rules { Seat }
 import ./times { Meeting, Period, Walks, Weeks }
 import ./timetable { Entry, SectionGroup, Timetable }
@@ -14,6 +15,7 @@ import ./timetable { Entry, SectionGroup, Timetable }
 pub type Request {
   pub readonly id: SearchId,
   pub readonly problem: Frozen<Problem>,
+  pub readonly scorer: Frozen<Scorer>?,  // if the call has goals
   pub readonly listed: ProofOnly<Listing>,
   pub readonly call: ProofOnly<Start>,
   campuses: Frozen<List<Name>>,
@@ -82,9 +84,11 @@ pub fn Request.of(offered: Catalog, start: Start) -> Request fails Refusal {
   }
 
   restrictions = start.unavailable.map(hours => read_restriction(hours))
+  wanted = Frozen.of(Problem.of(courses, restrictions, offered.walks))
   Request {
     id: start.id,
-    problem: Frozen.of(Problem.of(courses, restrictions, offered.walks)),
+    problem: wanted,
+    scorer: read_goals(wanted, start),
     listed: offered.listed,
     call: proof_only(start),
     campuses: offered.campuses,
@@ -96,6 +100,16 @@ fn read_restriction(hours: Unavailable) -> Restriction {
 
   Unavailable { name, days, start, end, weeks } = hours
   Restriction { name, periods: days.map(day => Period { day, start, end, weeks }) }
+}
+
+fn read_goals(wanted: Frozen<Problem>, start: Start) -> Frozen<Scorer>? {
+  if start.prefer.is_empty() { return none }
+  Frozen.of(Scorer(wanted, start.prefer, start.avoid.flat_map(hours => periods_of(hours))))
+}
+
+fn periods_of(hours: Hours) -> List<Period> {
+  Hours { days, start, end, weeks } = hours
+  days.map(day => Period { day, start, end, weeks })
 }
 
 // Whether this is how a reply shows these picks.
@@ -132,6 +146,21 @@ fn Request.describe(self, picks: Picks) -> Timetable {
   }
 
   timetable.describe(@problem.value, @campuses.value, picks)
+}
+
+// Returns none if the call has no goals.
+pub fn Request.score_all(self, found: [Picks]) -> List<NamedScore>? {
+  scorer = try @scorer
+  found.map(picks => named_score(scorer.value, picks))
+}
+
+fn named_score(scorer: Scorer, picks: Picks) -> NamedScore {
+  var named = Map<Text, Int>()
+  for index, total in scorer.score(problem.all_slots(picks)) {
+    named[scorer.goals[index].name] = total
+  }
+
+  named
 }
 
 pub fn Request.name_conflict(self, items: [Item]) -> Conflict {

@@ -2,7 +2,7 @@ import json
 import random { Rng }
 import runtime
 import ./listing { Listing }
-import ./model { Busy }
+import ./model { Busy, Hours }
 import ./samples { course, hourly, section, term }
 import ./timetable { Timetable }
 
@@ -15,12 +15,20 @@ fn Session.send(edit self, offered: Catalog, line: Str) -> Reply {
   json.decode<Reply>(reply.line())
 }
 
-fn start_call(id: Str, courses: [listing.Course], busy: [Busy] = []) -> Text {
+fn start_call(
+  id: Str,
+  courses: [listing.Course],
+  busy: [Busy] = [],
+  prefer: [Text] = [],
+  avoid: [Hours] = [],
+) -> Text {
   json.object()
     .put("call", "start")
     .put("id", id)
     .put("courses", courses.map(course => copy course.code))
     .put("unavailable", busy)
+    .put("prefer", prefer)
+    .put("avoid", avoid)
     .finish()
 }
 
@@ -130,6 +138,88 @@ test "a full connection refuses new searches until one ends, and continues the r
   expect session.send(offered, late) is :error(Refusal { error: :busy, .. })
   expect session.send(offered, more_call("7", 5)) is :done(_)
   expect session.send(offered, late) is :more(_)
+}
+
+// Follows a search to its end, asking for random counts, and returns all of its replies.
+fn Session.follow(edit self, offered: Catalog, start: Str, edit rng: Rng) -> List<Reply> {
+  var replies: List<Reply> = [@send(offered, start)]
+  while not @searches.is_empty() {
+    replies.push(@send(offered, more_call("ann", 1 + rng.below(4))))
+  }
+
+  replies
+}
+
+fn pages_in(replies: [Reply]) -> List<protocol.Page> {
+  replies.filter_map(reply => {
+    if reply is :more(page) | :searching(page) | :done(page) { some(copy page) } else { none }
+  })
+}
+
+fn timetables_in(replies: [Reply]) -> List<Timetable> {
+  pages_in(replies).flat_map(page => page.timetables)
+}
+
+// Checks that the score has just these goals, with the model's totals. Returns those in order.
+fn check_score(
+  listed: Listing,
+  prefer: [Text],
+  avoid: [Hours],
+  shown: Timetable,
+  score: protocol.NamedScore,
+) -> List<Int> {
+  expected = model.scores(listed, avoid, shown)
+  expect score == Map.of(prefer, goal => (copy goal, expected[goal]))
+  prefer.map(goal => expected[goal])
+}
+
+test "preferences put the same timetables in the model's order, and change no conflict" {
+  var reordered = 0, conflicts = 0
+  for seed in 0..2000 {
+    var rng = random.new(seed)
+    calendar = model.random_calendar(edit rng)
+    listed = model.random_term(edit rng, calendar)
+    busy = model.random_busy(edit rng, calendar)
+    goals: List<Text> = ["days", "gaps", "walks", "avoided"]
+    prefer = rng.sample(goals, 1 + rng.below(4))
+    avoid: List<Hours> = if prefer.has("avoided") {
+      model.random_avoid(edit rng, calendar)
+    } else {
+      []
+    }
+
+    offered = Catalog.of(listed)
+    start = start_call("ann", listed.courses, busy, prefer, avoid)
+    var session = Session(work_per_call: [1, 60, 3000, usual_work_per_call][seed % 4])
+    unranked = session.follow(offered, start_call("ann", listed.courses, busy), edit rng)
+    ranked = session.follow(offered, start, edit rng)
+
+    var totals = List<List<Int>>()
+    for page in pages_in(ranked) {
+      scores = page.scores else panic("a ranked page has scores")
+      expect scores.size == page.timetables.size
+      for index, shown in page.timetables {
+        totals.push(check_score(listed, prefer, avoid, shown, scores[index]))
+      }
+    }
+
+    expect totals.is_sorted() and pages_in(unranked).all(page => page.scores is none)
+
+    found = timetables_in(ranked)
+    expect found.map(each => json.encode(each)).sorted()
+      == timetables_in(unranked).map(each => json.encode(each)).sorted()
+    if found != timetables_in(unranked) { reordered += 1 }
+    if unranked.last() is some(:conflict(_)) {
+      expect ranked.last() == unranked.last() and ranked.size == unranked.size
+      conflicts += 1
+    }
+
+    // The order doesn't depend on the counts, or on where the calls run out of work.
+    var unhurried = Session()
+    expect timetables_in(unhurried.follow(offered, start, edit rng)) == found
+  }
+
+  expect reordered > 100 and conflicts > 300
 }
 
 // How many steps it takes to answer this call and write the reply. Unlike time, they never vary.

@@ -1,11 +1,17 @@
 // One student's stream of timetables, or its explanation if there are none. It does a limited
 // amount of work for each call.
 import ./explanation { Explanation }
+import ./goals { Scorer }
 import ./problem { Item, Picks, Problem }
+import ./ranking { Ranking }
 import ./search { Search }
 import ./timetable
 
-pub type Stream { pub readonly search: Search, explanation: Explanation? = none }
+pub type Stream {
+  pub readonly search: Search,
+  ranking: Ranking?,  // if the student has goals
+  explanation: Explanation? = none,
+}
   // It leaves out nothing that the student asked for.
   claim @search.problem.is_everything(@search.items)
   claim if @explanation is some(explanation) {
@@ -22,10 +28,11 @@ pub type Status =
   | narrowing(List<Item>)  // Nothing fits, because of these items or just some of them.
   | conflict(List<Item>)   // Nothing fits, and each of these items has a part in that.
 
-pub fn Stream.new(take problem: Frozen<Problem>) -> Stream {
+pub fn Stream.new(take problem: Frozen<Problem>, scorer: Frozen<Scorer>? = none) -> Stream {
   claim identical(result.search.problem, problem) and result.search.given.size == 0
 
-  Stream { search: Search(problem, problem.items()) }
+  unstarted = Search(problem, problem.items())
+  Stream { ranking: scorer.map(each => Ranking(each, unstarted)), search: unstarted }
 }
 
 // The most steps that the stream can still take, to search and then to explain.
@@ -79,19 +86,29 @@ pub fn Stream.next_page(edit self, count: Size, work: Int) -> Page {
   claim result.status is :done | :conflict(_) or @steps_left() < (old self).steps_left()
 
   var timetables = List<Picks>(), work_left = work
-  while not @search.is_finished() {
+  while not @has_given_all() {
     decreases @search.steps_left()
 
     if timetables.size == count { return Page { timetables, status: :more } }
     if work_left <= 0 { return Page { timetables, status: :searching } }
-    work_left -= @search.step_cost()
-    if @search.step() is some(picks) {
+    if @step(edit work_left) is some(picks) {
       work_left -= timetable.cost(@search.problem.value, picks)
       timetables.push(picks)
     }
   }
 
   Page { timetables, status: if @search.has_found { :done } else { @explain(work_left) } }
+}
+
+fn Stream.has_given_all(self) -> Bool {
+  if @ranking is some(ranking) { ranking.is_finished(@search) } else { @search.is_finished() }
+}
+
+// Takes one step, and returns the stream's next timetable if that step gave it.
+fn Stream.step(edit self, edit work_left: Int) -> Picks? {
+  work_left -= @search.step_cost()
+  edit ranking = @ranking else return @search.step()
+  ranking.step(edit @search, edit work_left)
 }
 
 pub spec fn Stream.is_part_of_call(self, items: [Item]) -> Bool {
