@@ -58,6 +58,7 @@ pub fn Inquiry.next_reply(edit self, count: Count, work: Int) -> Reply {
     id: @request.id,
     timetables: @request.describe_all(found.timetables),
     scores: @request.score_all(found.timetables),
+    preview: @stream.preview().map(picks => @request.preview(picks)),
   }
 
   @shown = proof_only(@shown + page.timetables)

@@ -417,3 +417,20 @@ test "empty preferences are the same as none" with scenarios {
     expect start_with(`"courses":["B","A"],"prefer":[],"avoid":[]`) == plain
   })
 }
+
+test "a ranked search that can't finish sends previews, and lets others be answered"
+    with scenarios {
+  many = List.filled_by(10, i => hourly("M{i}", "sun", List.filled_by(20, hour => hour)))
+  with_server(Listing { ..ranking_catalog(), courses: ranking_catalog().courses + many }, () => {
+    codes = json.encode(many.map(each => copy each.code))
+    first = call("portal", `{"call":"start","id":"bob","prefer":["gaps"],"courses":` + codes + "}")
+    expect first.starts_with(
+      `{"status":"searching","id":"bob","timetables":[],"scores":[],"preview":{"timetable":[{"course"`
+    )
+    expect first.ends_with(`"score":{"gaps":0}}}`)
+
+    expect ranks(start_with(`"courses":["B","A"],"prefer":["days","gaps"]`))
+      == "done B3 [4, 120] B1+B5 [4, 720] B4 [6, 0] B2 [8, 0]"
+    expect call("portal", `{"call":"more","id":"bob"}`) == first
+  })
+}

@@ -76,7 +76,11 @@ pub data Page {
   id: SearchId,
   timetables: List<Timetable>,
   scores: List<NamedScore>? = none,  // one for each timetable, if the call has goals
+  preview: Preview? = none,          // while a ranked search has yet to send a timetable
 }
+
+// The best timetable that has been found so far. It's no part of the stream.
+pub data Preview { timetable: Timetable, score: NamedScore }
 
 // A timetable's total for each of the call's goals, by the goal's name.
 pub type NamedScore = Map<Text, Int>

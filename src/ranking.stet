@@ -36,6 +36,12 @@ pub fn Ranking.is_finished(self, run: Search) -> Bool {
   run.is_finished() and @shortlist.is_empty()
 }
 
+// Returns the best timetable that it has found, until it has given one.
+pub fn Ranking.preview(self) -> Picks? {
+  if @last_given is not none { return none }
+  (try @shortlist.first()).picks()
+}
+
 // Takes one step of the current run, or gives the next timetable if that run has ended. It takes
 // the work of scoring from `work_left`.
 pub fn Ranking.step(edit self, edit run: Search, edit work_left: Int) -> Picks? {

@@ -7,7 +7,7 @@ import ./catalog {
 import ./goals { Scorer }
 import ./listing { Listing, Name, Sitting }
 import ./problem { Item, Picks, Problem, Restriction }
-import ./protocol { Conflict, Hours, NamedScore, Refusal, SearchId, Start, Unavailable }
+import ./protocol { Conflict, Hours, NamedScore, Preview, Refusal, SearchId, Start, Unavailable }
 import ./rules { Seat }
 import ./times { Meeting, Period, Walks, Weeks }
 import ./timetable { Entry, SectionGroup, Timetable }
@@ -152,6 +152,11 @@ fn Request.describe(self, picks: Picks) -> Timetable {
 pub fn Request.score_all(self, found: [Picks]) -> List<NamedScore>? {
   scorer = try @scorer
   found.map(picks => named_score(scorer.value, picks))
+}
+
+pub fn Request.preview(self, picks: Picks) -> Preview {
+  scorer = @scorer else panic("only a ranked search has previews")
+  Preview { timetable: @describe(picks), score: named_score(scorer.value, picks) }
 }
 
 fn named_score(scorer: Scorer, picks: Picks) -> NamedScore {

@@ -173,8 +173,32 @@ fn check_score(
   prefer.map(goal => expected[goal])
 }
 
+// Checks that a reply has a preview just from when one is found until the first timetable is sent,
+// and that each is one of the stream's and no worse than the last. Returns their scores.
+fn check_previews(
+  listed: Listing,
+  prefer: [Text],
+  avoid: [Hours],
+  replies: [Reply],
+) -> List<List<Int>> {
+  found = timetables_in(replies)
+  var totals = List<List<Int>>(), has_sent = false
+  for page in pages_in(replies) {
+    if not page.timetables.is_empty() { has_sent = true }
+    if page.preview is some(preview) {
+      expect not has_sent and found.has(preview.timetable)
+      totals.push(check_score(listed, prefer, avoid, preview.timetable, preview.score))
+    } else {
+      expect has_sent or totals.is_empty()
+    }
+  }
+
+  expect totals.reversed().is_sorted()
+  totals
+}
+
 test "preferences put the same timetables in the model's order, and change no conflict" {
-  var reordered = 0, conflicts = 0
+  var reordered = 0, conflicts = 0, improved = 0
   for seed in 0..2000 {
     var rng = random.new(seed)
     calendar = model.random_calendar(edit rng)
@@ -205,6 +229,12 @@ test "preferences put the same timetables in the model's order, and change no co
 
     expect totals.is_sorted() and pages_in(unranked).all(page => page.scores is none)
 
+    // With one step to a call, the last preview comes once the search has seen everything.
+    previews = check_previews(listed, prefer, avoid, ranked)
+    if session.work_per_call == 1 { expect previews.last() == totals.first() }
+    if previews.first() != previews.last() { improved += 1 }
+    expect pages_in(unranked).all(page => page.preview is none)
+
     found = timetables_in(ranked)
     expect found.map(each => json.encode(each)).sorted()
       == timetables_in(unranked).map(each => json.encode(each)).sorted()
@@ -219,7 +249,7 @@ test "preferences put the same timetables in the model's order, and change no co
     expect timetables_in(unhurried.follow(offered, start, edit rng)) == found
   }
 
-  expect reordered > 100 and conflicts > 300
+  expect reordered > 100 and conflicts > 300 and improved > 30
 }
 
 // How many steps it takes to answer this call and write the reply. Unlike time, they never vary.

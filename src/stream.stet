@@ -100,6 +100,8 @@ pub fn Stream.next_page(edit self, count: Size, work: Int) -> Page {
   Page { timetables, status: if @search.has_found { :done } else { @explain(work_left) } }
 }
 
+pub fn Stream.preview(self) -> Picks? { (try @ranking).preview() }
+
 fn Stream.has_given_all(self) -> Bool {
   if @ranking is some(ranking) { ranking.is_finished(@search) } else { @search.is_finished() }
 }
