@@ -63,7 +63,7 @@ const cost_per_meeting = 10
 pub fn Scorer.cost(self, slots: [Size]) -> Size {
   var meetings: Size = 0
   for class, slot in slots { meetings += @problem.slots(class)[slot].meetings.size }
-  cost_per_score + meetings * (cost_per_meeting + min(meetings, times.last_week) / 2)
+  cost_per_score + meetings * (cost_per_meeting + min(meetings, times.last_week))
 }
 
 fn minute_of_week(meeting: Meeting) -> Int {

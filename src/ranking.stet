@@ -3,7 +3,7 @@
 // It runs the whole search, and keeps a shortlist of the best timetables that it hasn't given yet.
 // When it has given those, it runs the search again for the next ones.
 import ./goals { Score, Scorer }
-import ./problem { Picks }
+import ./problem { Picks, Problem }
 import ./search { Search }
 
 // A page has no more timetables than this, so it waits for one run of the search at most.
@@ -32,6 +32,20 @@ pub fn Ranking.new(
   Ranking { scorer, shortlist_size, unstarted }
 }
 
+// What a ranking holds besides its lists' items, rounded up.
+const bytes_per_ranking = 1024
+const bytes_per_candidate = 160
+
+// Estimates the most memory that a ranking and its scorer add to a search's.
+pub fn max_bytes(wanted: Problem) -> Size {
+  items = wanted.courses.size + wanted.restrictions.size
+  classes = wanted.classes.size
+  unstarted = 16 * items + 80 * classes + 8 * wanted.slot_count()
+  scorer = 48 * classes + 8 * wanted.slot_count()
+  candidates = (usual_shortlist_size + 2) * (bytes_per_candidate + 10 * classes)
+  bytes_per_ranking + unstarted + scorer + candidates
+}
+
 pub fn Ranking.is_finished(self, run: Search) -> Bool {
   run.is_finished() and @shortlist.is_empty()
 }
@@ -45,7 +59,7 @@ pub fn Ranking.preview(self) -> Picks? {
 // Takes one step of the current run, or gives the next timetable if that run has ended. It takes
 // the work of scoring from `work_left`.
 pub fn Ranking.step(edit self, edit run: Search, edit work_left: Int) -> Picks? {
-  if run.is_finished() { return @give_next(edit run) }
+  if run.is_finished() { return @give_next(edit run, edit work_left) }
 
   slots = problem.all_slots(try run.step())
   work_left -= @scorer.cost(slots)
@@ -63,8 +77,9 @@ fn Ranking.consider(edit self, take candidate: Candidate) {
   }
 }
 
-fn Ranking.give_next(edit self, edit run: Search) -> Picks {
+fn Ranking.give_next(edit self, edit run: Search, edit work_left: Int) -> Picks {
   next = @shortlist.remove(0)
+  work_left -= @scorer.cost(next.slots)  // It's scored again for the reply.
   picks = next.picks()
   @last_given = next
   if @shortlist.is_empty() and @has_overflowed {

@@ -4,6 +4,7 @@ import ./catalog { Catalog }
 import ./explanation
 import ./inquiry { Inquiry }
 import ./protocol { Call, Count, Refusal, Reply, SearchId, Start }
+import ./ranking
 import ./request { Request }
 import ./rules
 import ./search
@@ -121,6 +122,7 @@ fn Session.open(edit self, offered: Catalog, start: Start, now: MonotonicTime) {
 
   asked = Request.of(offered, start)
   max_bytes = search.max_bytes(asked.problem.value)
+    + if asked.scorer is none { 0 } else { ranking.max_bytes(asked.problem.value) }
   room = @reserve(max_bytes)
     else fail Refusal { id: start.id, error: :busy, message: "there's no room for another search" }
 

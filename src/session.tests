@@ -316,3 +316,21 @@ test "whatever makes its timetables large, a call stops soon after its share of 
   // A hard search takes about 8 steps for each unit of work.
   expect session.steps_for(offered, more_call("ann", 100)) < 16 * work + 2 * one_timetable
 }
+
+test "a ranked call stops soon after its share of work, from its start to its end" {
+  wide = wide_course(each(1, 4), each(1, 30), each(0, 2, 30), false)
+  hours = List.filled_by(11, hour => hour)
+  listed = term([wide, hourly("A", "mon", hours), hourly("B", "tue", hours)])
+  offered = Catalog.of(listed)
+
+  work = 20_000
+  var session = Session(work_per_call: work)
+  _ = session.send(offered, start_call("bob", listed.courses))
+  while timetables_in([session.send(offered, more_call("bob", 1))]).is_empty() {}
+  one_timetable = session.steps_for(offered, more_call("bob", 1))
+
+  _ = session.send(offered, start_call("ann", listed.courses, prefer: ["gaps", "walks"]))
+  while session.searches.has("ann") {
+    expect session.steps_for(offered, more_call("ann", 100)) < 16 * work + 2 * one_timetable
+  }
+}

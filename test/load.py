@@ -8,6 +8,7 @@ DAYS = ["mon", "tue", "wed", "thu", "fri"]
 WEEK = DAYS + ["sat", "sun"]
 WEEKS = {"1-12": set(range(1, 13)), "1,3,5,7,9,11": set(range(1, 13, 2)), "2,4,6,8,10,12": set(range(2, 13, 2))}
 WALK = 20
+GOALS = ["days", "gaps", "walks", "avoided"]
 rng = random.Random(1)
 
 
@@ -48,6 +49,21 @@ def huge_course(code):
 def crowded_course(code):
     """20 of these compete for 19 hours, which no search can finish."""
     return course(code, [[dict(id=f"S{h}", meetings=[meeting("sun", h * 60, 60)]) for h in range(19)]])
+
+
+def hourly_courses(name, count, days, hours):
+    """Each has a 50-minute section at each of these hours, in weeks 1-4."""
+    sections = [dict(id=f"{day}{hour}", meetings=[meeting(day, hour * 60, 50, weeks="1-4")]) for day in days for hour in hours]
+    return [course(f"{name}{i}", [sections]) for i in range(count)]
+
+
+def restless_courses():
+    """These five have 100,000 timetables, whose classes meet at another time in each of 20 weeks."""
+    def section(day, i):
+        held = [meeting(day, i * 120 + week, 50, ["north", "city"][week % 2], f"{week}") for week in range(1, 21)]
+        return dict(id=f"S{i}", meetings=held)
+
+    return [course(f"RESTLESS{i}", [[section(day, i) for i in range(10)]]) for i, day in enumerate(DAYS)]
 
 
 def spread_courses(count, sizes):
@@ -176,6 +192,85 @@ def hard_searches():
     assert other.ask("beside a hard search", [easy])[0]["status"] == "more"
 
 
+def ranked_pages(portal, courses, prefer, count, total):
+    """Returns the first `total` timetables with their scores. Each page has to come in two seconds."""
+    call = dict(call="start", id="ranked", courses=[each["code"] for each in courses], prefer=prefer, count=count)
+    found, slowest = [], 0
+    while len(found) < total:
+        started, page_end = time.monotonic(), len(found) + count
+        while len(found) < page_end:
+            reply = portal.call(call)
+            found += zip(reply["timetables"], [tuple(score[goal] for goal in prefer) for score in reply["scores"]])
+            call = dict(call="more", id="ranked", count=page_end - len(found) or count)
+        slowest = max(slowest, time.monotonic() - started)
+
+    print(f"ranking {courses[0]['code']}, {count} to a page: the slowest took {slowest:.3f} s")
+    assert slowest < 2
+    portal.call(dict(call="close", id="ranked"))
+    return found[:total]
+
+
+def many_timetables():
+    portal = Portal()
+    found = ranked_pages(portal, TWELVE_HOURS, ["days", "gaps"], 100, 1441)
+    assert [score for _, score in found] == [(4, 160)] * 480 + [(4, 400)] * 960 + [(8, 120)]
+    assert len({json.dumps(timetable) for timetable, _ in found}) == 1441
+    assert ranked_pages(portal, TWELVE_HOURS, ["days", "gaps"], 7, 1441) == found
+    ranked_pages(portal, RESTLESS, GOALS, 5, 5)
+
+
+def ranked_registration_day():
+    """A connection holds 2,000 ranked searches, even with all the hours that a call may have."""
+    portal = Portal()
+    avoid = [dict(days=WEEK, start=clock(i * 20), end=clock(i * 20 + 10)) for i in range(64)]
+    hours = [dict(name=f"{i:0128}", days=WEEK, start="23:50", end="23:55") for i in range(64)]
+    opened = 0
+    while opened < 2000:
+        courses = [each["code"] for each in rng.sample(USUAL, 5)]
+        call = dict(call="start", id=f"s{opened}", courses=courses, unavailable=hours, prefer=GOALS, avoid=avoid, count=1)
+        reply = portal.call(call)
+        assert "error" not in reply, reply
+        opened += reply["status"] not in ["done", "conflict"]
+    assert portal.call(dict(call, id="late"))["error"] == "busy"
+
+
+def resident_kib(server):
+    with open(f"/proc/{server.pid}/statm") as file:
+        return int(file.read().split()[1]) * os.sysconf("SC_PAGE_SIZE") // 1024
+
+
+def endless_ranking(server):
+    """A search with billions of timetables sends previews, stops growing, and holds nobody up."""
+    portal = Portal()
+    more = dict(call="more", id="endless")
+    start = dict(call="start", id="endless", courses=[each["code"] for each in FIFTY_HOURS], prefer=["gaps"])
+    replies = portal.ask("endless ranking", [start] + [more] * 9)
+    for turn in range(1000):
+        replies.append(portal.call(more))
+        if turn % 100 == 0:
+            started = time.monotonic()
+            easy = portal.call(dict(call="start", id="easy", courses=["TWELVE0"], prefer=["days"], count=12))
+            assert easy["scores"] == [dict(days=4)] * 12 and time.monotonic() - started < 1
+        if turn == 100:
+            settled = resident_kib(server)
+
+    assert resident_kib(server) < settled + 1024
+    assert {reply["status"] for reply in replies} == {"searching"}
+    gaps = [reply["preview"]["score"]["gaps"] for reply in replies[9:]]
+    assert gaps == sorted(gaps, reverse=True)
+
+
+def largest_ranked_call():
+    portal = Portal()
+    hours = [dict(name=f"r{i}", days=WEEK, start=clock(i * 20), end=clock(i * 20 + 1)) for i in range(64)]
+    avoid = [dict(days=WEEK, start=clock(i), end="24:00", weeks=f"{1 + i % 53}") for i in range(64)]
+    courses = [each["code"] for each in HUGE]
+    start = dict(call="start", id="big", courses=courses, unavailable=hours, prefer=GOALS, avoid=avoid, count=100)
+    assert portal.ask("largest ranked start", [start])[0]["status"] == "searching"
+    replies = portal.ask("largest ranked more", [dict(call="more", id="big", count=100)] * 8)
+    check_stream(start, [replies[-1]["preview"]["timetable"]])
+
+
 def short_of_memory():
     """Portals are told that the server is busy, and keep the searches that they have."""
     portals = [Portal() for _ in range(6)]
@@ -189,10 +284,10 @@ def short_of_memory():
     assert portals[-1].ask("new search", [dict(start, id="new")])[0]["status"] == "more"
 
 
-def fill_memory(courses, restrictions):
+def fill_memory(courses, restrictions, prefer=[]):
     """Opens this search again and again until the server is busy. No portal loses those that it has."""
     hours = [dict(name=f"{i:0128}", days=WEEK, start="23:50", end="23:55") for i in range(restrictions)]
-    start = dict(call="start", courses=[each["code"] for each in courses], unavailable=hours, count=1)
+    start = dict(call="start", courses=[each["code"] for each in courses], unavailable=hours, prefer=prefer, count=1)
     portals, opened = [], 0
     while True:
         if opened % 2000 == 0:
@@ -204,7 +299,8 @@ def fill_memory(courses, restrictions):
 
     assert reply["error"] == "busy" and opened > 0
     for portal, first in zip(portals, range(0, opened, 2000)):
-        assert portal.call(dict(call="more", id=f"{first:0128}", count=1))["timetables"]
+        reply = portal.call(dict(call="more", id=f"{first:0128}", count=1))
+        assert reply["timetables"] or (prefer and reply["preview"])
 
 
 @contextlib.contextmanager
@@ -212,7 +308,7 @@ def running(**settings):
     server = subprocess.Popen(COMMAND, stdout=subprocess.PIPE, env=dict(os.environ, **settings))
     try:
         assert server.stdout.readline().startswith(b"listening on ")
-        yield
+        yield server
         server.terminate()
         assert server.wait(timeout=15) == 0
     finally:
@@ -222,7 +318,10 @@ def running(**settings):
 USUAL = [usual_course(f"C{i}") for i in range(3000)]
 HUGE = [huge_course(f"HUGE{i}") for i in range(20)]
 CROWDED = [crowded_course(f"CROWDED{i}") for i in range(20)]
-COURSES = {each["code"]: each for each in USUAL + HUGE + CROWDED}
+TWELVE_HOURS = hourly_courses("TWELVE", 5, DAYS[:2], range(9, 15))
+FIFTY_HOURS = hourly_courses("FIFTY", 20, DAYS, range(8, 18))
+RESTLESS = restless_courses()
+COURSES = {each["code"]: each for each in USUAL + HUGE + CROWDED + TWELVE_HOURS + FIFTY_HOURS + RESTLESS}
 
 save_catalog([CROWDED[0], CROWDED[0]])
 refused = subprocess.run(COMMAND, capture_output=True, text=True, timeout=30)
@@ -240,6 +339,11 @@ with running():
     most_restrictions()
     largest_calls()
     hard_searches()
+with running() as server:
+    endless_ranking(server)
+    many_timetables()
+    largest_ranked_call()
+    ranked_registration_day()
 with running(STET_MEMORY="150M"):
     short_of_memory()
 
@@ -251,3 +355,5 @@ for count, sizes in [(1, [3]), (20, [2]), (1, [1000]), (1, [2] * 8 + [1000]), (2
         print(f"filling memory: {count} courses with {sizes} sections, {restrictions} restrictions")
         with running(STET_MEMORY="40M"):
             fill_memory(spread, restrictions)
+    with running(STET_MEMORY="40M"):
+        fill_memory(spread, 0, GOALS)
