@@ -1,5 +1,8 @@
 // What a student may prefer, and a timetable's score by each of those goals.
+part proofs/totals
+
 import json { Json }
+import ./catalog
 import ./problem { Problem }
 import ./times { Day, Meeting, Period, day_minutes }
 
@@ -18,40 +21,87 @@ pub type Score = List<Int>
 pub type Scorer {
   pub readonly problem: Frozen<Problem>,
   pub readonly goals: List<Goal>,
+  pub readonly avoid: ProofOnly<List<Period>>,
   avoided: List<List<Int>>,  // the minutes of each slot of each class
 }
+  claim @problem.can_attend_each_slot()
+  claim @avoided.size == @problem.classes.size
+  claim every class, required in @problem.classes {
+    @avoided[class].size == required.class.slots.size
+      and every index, slot in required.class.slots {
+        @avoided[class][index] == avoided_in(slot.meetings, @avoid)
+      }
+  }
 
 pub fn Scorer.new(
   take problem: Frozen<Problem>,
   take goals: List<Goal>,
   avoid: [Period],
 ) -> Scorer {
+  proved require problem.can_attend_each_slot()
+  claim identical(result.problem, problem) and result.goals == goals and result.avoid == avoid
+
   calendar = Calendar.of(avoid)
   avoided = problem.classes.map(required => {
     required.class.slots.map(slot => slot.meetings.sum(meeting => calendar.minutes_in(meeting)))
   })
 
-  Scorer { problem, goals, avoided }
-}
-
-// `slots` has the position of each class's slot, in a timetable that fits.
-pub fn Scorer.score(self, slots: [Size]) -> Score {
-  var meetings = List<Meeting>(), avoided = 0
-  for class, slot in slots {
-    meetings.extend(@problem.slots(class)[slot].meetings)
-    avoided += @avoided[class][slot]
+  prove every meeting: Meeting { calendar.covered(meeting) == avoided_by(meeting, avoid) } by {
+    calendar_counts_minutes(calendar, avoid, meeting)
   }
 
+  Scorer { problem, goals, avoid: proof_only(avoid), avoided }
+}
+
+// `slots` has the position of each class's slot.
+pub fn Scorer.score(self, slots: [Size]) -> Score {
+  proved require @problem.has_slots(slots) and @problem.can_attend_all(slots)
+  claim result == @true_score(slots)
+  claim never panics except [prelude.overflow]
+
+  var meetings = List<Meeting>()
+  for class, slot in slots {
+    invariant meetings == @problem.meetings_in(slots[..class])
+
+    meetings.extend(@problem.slots(class)[slot].meetings)
+  }
+
+  proof meetings_never_overlap(@problem.value, slots)
+  spec unsorted = meetings
   meetings.sort_by_int(meeting => minute_of_week(meeting))
+  proof sorting_keeps_totals(meetings, unsorted, @avoid)
+
   var totals = Totals {}
-  for index, meeting in meetings { totals.add(meetings[..index], meeting) }
+  for index, meeting in meetings {
+    invariant totals.are_for(meetings[..index], @avoid)
+
+    proof next_meeting_adds(meetings, index, @avoid)
+    totals.add(meetings[..index], meeting)
+  }
 
   @goals.map(goal => match goal {
     :days => totals.days
     :gaps => totals.gaps
     :walks => totals.walks
-    :avoided => avoided
+    :avoided => @avoided_minutes(slots)
   })
+}
+
+fn Scorer.avoided_minutes(self, slots: [Size]) -> Int {
+  proved require @problem.has_slots(slots)
+  proved require avoided_in(@problem.meetings_in(slots), @avoid) <= term_minutes
+  claim result == avoided_in(@problem.meetings_in(slots), @avoid)
+  claim never panics
+
+  var minutes = 0
+  for class, slot in slots {
+    invariant minutes == avoided_in(@problem.meetings_in(slots[..class]), @avoid)
+
+    proof first_classes_avoid_less(@problem.value, slots, class + 1, @avoid)
+    minutes += @avoided[class][slot]
+  }
+
+  minutes
 }
 
 // What scoring a timetable takes, in the units of `Search.step_cost`.
@@ -61,6 +111,8 @@ const cost_per_meeting = 10
 // Estimates the work of `score`. On average, a meeting is compared with no more earlier ones than
 // there are weeks.
 pub fn Scorer.cost(self, slots: [Size]) -> Size {
+  proved require @problem.has_slots(slots)
+
   var meetings: Size = 0
   for class, slot in slots { meetings += @problem.slots(class)[slot].meetings.size }
   cost_per_score + meetings * (cost_per_meeting + min(meetings, times.last_week))
@@ -76,16 +128,36 @@ data Totals { days: Int = 0, gaps: Int = 0, walks: Int = 0 }
 // Which of them it follows can differ from week to week, and it begins the day in the weeks when it
 // follows none.
 fn Totals.add(edit self, earlier: [Meeting], meeting: Meeting) {
+  proved require comes_last(earlier, meeting)
+  proved require 0 <= @days <= term_minutes
+    and 0 <= @gaps <= term_minutes
+    and 0 <= @walks <= term_minutes
+  spec all_weeks = meeting.period.weeks.bits
+  claim @days == old @days + added(:days, earlier, meeting, all_weeks)
+  claim @gaps == old @gaps + added(:gaps, earlier, meeting, all_weeks)
+  claim @walks == old @walks + added(:walks, earlier, meeting, all_weeks)
+  claim never panics
+
   var weeks_left = meeting.period.weeks.bits
-  for before in reverse earlier {
+  for at, before in reverse earlier {
+    invariant follows_none(earlier[at..], meeting, weeks_left)
+    invariant @days + added(:days, earlier, meeting, weeks_left)
+      == old @days + added(:days, earlier, meeting, all_weeks)
+    invariant @gaps + added(:gaps, earlier, meeting, weeks_left)
+      == old @gaps + added(:gaps, earlier, meeting, all_weeks)
+    invariant @walks + added(:walks, earlier, meeting, weeks_left)
+      == old @walks + added(:walks, earlier, meeting, all_weeks)
+
     if weeks_left == 0 or before.period.day != meeting.period.day { break }
 
+    proof following_adds(earlier, at, meeting, weeks_left)
     dates = (weeks_left & before.period.weeks.bits).count_ones()
     @gaps += dates * (meeting.period.start.minutes - before.period.end.minutes)
     if before.campus != meeting.campus { @walks += dates }
     weeks_left &= ~before.period.weeks.bits
   }
 
+  proof beginning_adds(earlier, meeting, weeks_left)
   @days += weeks_left.count_ones()
 }
 
@@ -93,18 +165,118 @@ fn Totals.add(edit self, earlier: [Meeting], meeting: Meeting) {
 data Calendar { weeks: [[u64; day_minutes]; 7] = [[0; day_minutes]; 7] }
 
 fn Calendar.of(periods: [Period]) -> Calendar {
+  claim result.shows(periods)
+
   var calendar = Calendar {}
-  for period in periods {
-    for minute in period.start.minutes..period.end.minutes {
-      calendar.weeks[Int(period.day)][minute] |= period.weeks.bits
-    }
+  for index, period in periods {
+    invariant calendar.shows(periods[..index])
+
+    calendar.add(period)
   }
 
   calendar
 }
 
+fn Calendar.add(edit self, period: Period) {
+  claim every day: Day {
+    every minute in 0..day_minutes {
+      every week in 0..64 {
+        @has(week, day, minute)
+          == ((old self).has(week, day, minute) or period.covers(week, day, minute))
+      }
+    }
+  }
+
+  for minute in period.start.minutes..period.end.minutes {
+    invariant every day: Day {
+      every each in 0..day_minutes {
+        is_done = day == period.day and period.start.minutes <= each < minute
+        before = (old @weeks)[Int(day)][each]
+        @weeks[Int(day)][each] == if is_done { before | period.weeks.bits } else { before }
+      }
+    }
+
+    @weeks[Int(period.day)][minute] |= period.weeks.bits
+  }
+}
+
 // Returns how many of the meeting's minutes are covered, over the whole term.
 fn Calendar.minutes_in(self, meeting: Meeting) -> Int {
+  claim result == @covered(meeting)
+  claim never panics
+
   Period { day, start, end, weeks } = meeting.period
-  @weeks[Int(day)][start.minutes..end.minutes].sum(covered => (covered & weeks.bits).count_ones())
+  var covered = 0
+  for minute in start.minutes..end.minutes {
+    invariant covered == range_list(start.minutes, minute).sum(each => @dates(meeting, each))
+    invariant 0 <= covered <= 64 * minute
+
+    covered += (@weeks[Int(day)][minute] & weeks.bits).count_ones()
+  }
+
+  covered
+}
+
+// ## What a score has to be
+
+pub spec fn Scorer.true_score(self, slots: [Size]) -> [Int] {
+  opaque
+  @goals.map(goal => total(goal, @problem.meetings_in(slots), @avoid))
+}
+
+// Each goal's total is a number of minutes in the term, which `counts` picks out.
+pub spec fn total(goal: Goal, meetings: [Meeting], avoid: [Period]) -> Int {
+  opaque
+  range_list(0, 64).sum(week => Day.all.sum(day => on_date(goal, meetings, avoid, week, day)))
+}
+
+pub spec fn on_date(goal: Goal, meetings: [Meeting], avoid: [Period], week: Int, day: Day) -> Int {
+  opaque
+
+  claim 0 <= result <= day_minutes
+
+  range_list(0, day_minutes).count(minute => counts(goal, meetings, avoid, week, day, minute))
+}
+
+pub spec fn counts(
+  goal: Goal,
+  meetings: [Meeting],
+  avoid: [Period],
+  week: Int,
+  day: Day,
+  minute: Int,
+) -> Bool {
+  opaque
+  is_in_class = any meeting in meetings { meeting.period.covers(week, day, minute) }
+  match goal {
+    :days => minute == 0 and any meeting in meetings { meeting.period.is_on(week, day) }
+    :gaps => not is_in_class
+      and any a in meetings { a.period.is_on(week, day) and a.period.end.minutes <= minute }
+      and any b in meetings {
+        b.period.is_on(week, day) and minute < b.period.start.minutes
+      }
+    :walks => any a in meetings {
+      any b in meetings {
+        b.period.start.minutes == minute
+          and a.campus != b.campus
+          and is_next(meetings, week, day, a, b)
+      }
+    }
+    :avoided => is_in_class and is_covered(avoid, week, day, minute)
+  }
+}
+
+// Whether `b` is the next meeting after `a` on this date.
+pub spec fn is_next(meetings: [Meeting], week: Int, day: Day, a: Meeting, b: Meeting) -> Bool {
+  a.period.is_on(week, day)
+    and b.period.is_on(week, day)
+    and a.period.start.minutes < b.period.start.minutes
+    and not any other in meetings {
+      other.period.is_on(week, day)
+        and a.period.start.minutes < other.period.start.minutes < b.period.start.minutes
+    }
+}
+
+pub spec fn is_covered(periods: [Period], week: Int, day: Day, minute: Int) -> Bool {
+  any period in periods { period.covers(week, day, minute) }
 }

@@ -1,6 +1,6 @@
 // What one student asks for, and what it means for a timetable to fit that.
 import ./catalog { Class, Course, Slot }
-import ./times { Period, Walks }
+import ./times { Meeting, Period, Walks }
 
 // Hours when the student is unavailable.
 pub data Restriction { name: Text, periods: List<Period> }
@@ -25,6 +25,9 @@ pub type Problem {
 pub type Picks = List<Size?>
 
 pub fn all_slots(picks: Picks) -> List<Size> {
+  proved require every pick in picks { pick is not none }
+  claim result == slots_in(picks)
+
   picks.map(pick => pick else panic("every class of a wanted course has a slot"))
 }
 
@@ -223,6 +226,41 @@ pub spec fn Problem.never_clash(self, a: Slot, b: Slot) -> Bool {
   }
 }
 
+// Whether `slots` has the position of a slot for each class.
+pub spec fn Problem.has_slots(self, slots: [Size]) -> Bool {
+  slots.size == @classes.size and every class, slot in slots { @has_slot(class, slot) }
+}
+
+pub spec fn slots_in(picks: [Size?]) -> [Size] { picks.map(pick => pick else 0) }
+
+// Whether no slot's meetings clash with each other.
+pub spec fn Problem.can_attend_each_slot(self) -> Bool {
+  opaque
+  every required in @classes {
+    every slot in required.class.slots { catalog.never_clash(@walks.value, slot.meetings) }
+  }
+}
+
+pub spec fn Problem.can_attend_all(self, slots: [Size]) -> Bool {
+  every a, x in slots {
+    every b, y in slots { a == b or @are_apart(a, x, b, y) }
+  }
+}
+
+// The meetings of the first classes, as far as there are slots.
+pub spec fn Problem.meetings_in(self, slots: [Size]) -> [Meeting] {
+  claim every meeting: Meeting {
+    result.has(meeting) == any class, slot in slots { @meetings_of(class, slot).has(meeting) }
+  }
+
+  last = slots.last() else return []
+  @meetings_in(slots[..slots.size - 1]) + @meetings_of(slots.size - 1, last)
+}
+
+pub spec fn Problem.meetings_of(self, class: Int, slot: Int) -> [Meeting] {
+  if @has_slot(class, slot) { @classes[class].class.slots[slot].meetings } else { [] }
+}
+
 // ## What an explanation has to be
 
 pub spec fn Problem.can_fit(self, items: [Item]) -> Bool {
@@ -249,6 +287,12 @@ pub proof fn fewer_items_fit(problem: Problem, more: [Item], fewer: [Item]) {
       .map(class => if problem.is_wanted(fewer, class) { picks[class] } else { none })
     prove problem.fits(fewer, kept)
   }
+}
+
+pub proof fn picks_have_slots(problem: Problem, items: [Item], picks: [Size?]) {
+  require problem.is_everything(items), problem.fits(items, picks)
+  claim problem.has_every_class(picks)
+  claim problem.has_slots(slots_in(picks)) and problem.can_attend_all(slots_in(picks))
 }
 
 pub proof fn clashes_go_both_ways(problem: Problem, a: Int, x: Int, b: Int, y: Int) {

@@ -2,8 +2,10 @@
 //
 // It runs the whole search, and keeps a shortlist of the best timetables that it hasn't given yet.
 // When it has given those, it runs the search again for the next ones.
+part proofs/order
+
 import ./goals { Score, Scorer }
-import ./problem { Picks, Problem }
+import ./problem { Picks, Problem, picks_have_slots, slots_in }
 import ./search { Search }
 
 // A page has no more timetables than this, so it waits for one run of the search at most.
@@ -13,22 +15,56 @@ const usual_shortlist_size = 100
 data Candidate { score: Score, slots: List<Size> }
 Candidate is Ordered
 
-fn Candidate.picks(self) -> Picks { @slots.map(slot => some(slot)) }
+fn Candidate.picks(self) -> Picks {
+  claim result == @as_picks()
+
+  @slots.map(slot => some(slot))
+}
 
 pub type Ranking {
   pub readonly scorer: Frozen<Scorer>,
+  pub readonly given: ProofOnly<List<Picks>> = proof_only([]),  // each timetable so far
   shortlist_size: Size where it > 0,
   unstarted: Search,  // Each run begins with a copy, which is much quicker than setting one up.
   last_given: Candidate? = none,
   shortlist: List<Candidate> = [],  // best first
   has_overflowed: Bool = false,     // whether this run has found more than the shortlist holds
 }
+  claim identical(@unstarted.problem, @scorer.problem) and @unstarted.given.size == 0
+  claim @scorer.problem.is_everything(@unstarted.items)
+
+  // It has given the best timetables, in order, and skipped none.
+  claim are_ranked(@scorer.value, @given)
+  claim every picks in @given { @scorer.problem.fits(@unstarted.items, picks) }
+  claim if @last_given is some(last) {
+    @given.last() == some(last.as_picks()) and last.is_scored_by(@scorer.value)
+  } else {
+    @given.size == 0
+  }
+  claim every picks: Picks {
+    if @scorer.problem.fits(@unstarted.items, picks) and @given.last() is some(last) {
+      @given.has(picks) or comes_before(@scorer.value, last, picks)
+    }
+  }
+
+  // The shortlist comes after those, in order.
+  claim @shortlist.size <= @shortlist_size and @shortlist.strictly_sorted((a, b) => a < b)
+  claim every candidate in @shortlist {
+    candidate.is_scored_by(@scorer.value)
+      and @scorer.problem.fits(@unstarted.items, candidate.as_picks())
+      and if @last_given is some(last) { last < candidate }
+  }
 
 pub fn Ranking.new(
   take scorer: Frozen<Scorer>,
   take unstarted: Search,
   shortlist_size: Size = usual_shortlist_size,
 ) -> Ranking {
+  proved require identical(unstarted.problem, scorer.problem) and unstarted.given.size == 0
+  proved require scorer.problem.is_everything(unstarted.items) and shortlist_size > 0
+  claim identical(result.scorer, scorer) and result.follows(unstarted)
+  claim result.given.size == 0 and result.best_so_far() is none
+
   Ranking { scorer, shortlist_size, unstarted }
 }
 
@@ -47,11 +83,22 @@ pub fn max_bytes(wanted: Problem) -> Size {
 }
 
 pub fn Ranking.is_finished(self, run: Search) -> Bool {
+  // A finished ranking has missed nothing.
+  claim if result and @follows(run) {
+    every picks in run.given { @given.has(picks) }
+  }
+
   run.is_finished() and @shortlist.is_empty()
 }
 
 // Returns the best timetable that it has found, until it has given one.
 pub fn Ranking.preview(self) -> Picks? {
+  claim if result is some(picks) {
+    @best_so_far() is some(best) and best == picks
+  } else {
+    @best_so_far() is none
+  }
+
   if @last_given is not none { return none }
   (try @shortlist.first()).picks()
 }
@@ -59,15 +106,53 @@ pub fn Ranking.preview(self) -> Picks? {
 // Takes one step of the current run, or gives the next timetable if that run has ended. It takes
 // the work of scoring from `work_left`.
 pub fn Ranking.step(edit self, edit run: Search, edit work_left: Int) -> Picks? {
+  proved require @follows(run) and not @is_finished(run)
+  claim @follows(run) and identical(@scorer, old @scorer) and run.items == (old run).items
+  claim @steps_left(run) < (old self).steps_left(old run)
+  claim if result is some(picks) { @given == old @given + [picks] } else { @given == old @given }
+  claim if @given.size == 0 {
+    is_no_worse(@scorer.value, @best_so_far(), (old self).best_so_far())
+  }
+
   if run.is_finished() { return @give_next(edit run, edit work_left) }
 
-  slots = problem.all_slots(try run.step())
+  picks = try run.step()
+  proof picks_have_slots(run.problem.value, run.items, picks)
+  slots = problem.all_slots(picks)
   work_left -= @scorer.cost(slots)
-  @consider(Candidate { score: @scorer.score(slots), slots })
+  found = Candidate { score: @scorer.score(slots), slots }
+  prove found.as_picks() == picks
+  spec before = self
+  @consider(found)
+  prove every each in (old run).given { before.accounts_for(each) }
+  prove every each in (old run).given { @accounts_for(each) }
+  prove @accounts_for(picks)
+  prove every each in run.given { @accounts_for(each) }
+  prove if before.shortlist.first() is some(best) {
+    @shortlist[0].is_scored_by(@scorer.value) and @shortlist[0].score <= best.score
+  }
+
   none
 }
 
 fn Ranking.consider(edit self, take candidate: Candidate) {
+  proved require candidate.is_scored_by(@scorer.value) and not @shortlist.has(candidate)
+  proved require @scorer.problem.fits(@unstarted.items, candidate.as_picks())
+  proved require not @has_overflowed or @shortlist.size == @shortlist_size
+  claim identical(self, Ranking {
+    ..old self,
+    shortlist: @shortlist,
+    has_overflowed: @has_overflowed,
+  })
+
+  claim not @has_overflowed or @shortlist.size == @shortlist_size
+  claim every each in @shortlist { each == candidate or (old @shortlist).has(each) }
+  claim if (old @shortlist).first() is some(best) { @shortlist.size > 0 and @shortlist[0] <= best }
+  claim @accounts_for(candidate.as_picks())
+  claim every picks: Picks {
+    if (old self).accounts_for(picks) { @accounts_for(picks) }
+  }
+
   if @last_given is some(last) and candidate <= last { return }
 
   @shortlist.insert(@shortlist.partition_point(other => other < candidate), candidate)
@@ -78,9 +163,16 @@ fn Ranking.consider(edit self, take candidate: Candidate) {
 }
 
 fn Ranking.give_next(edit self, edit run: Search, edit work_left: Int) -> Picks {
+  proved require @follows(run) and run.is_finished() and not @shortlist.is_empty()
+  claim @follows(run) and identical(@scorer, old @scorer) and run.items == (old run).items
+  claim @steps_left(run) < (old self).steps_left(old run)
+  claim @given == old @given + [result]
+
   next = @shortlist.remove(0)
   work_left -= @scorer.cost(next.slots)  // It's scored again for the reply.
   picks = next.picks()
+  @given = proof_only(@given + [picks])
+  proof pigeonhole(@given, each => each, run.given)
   @last_given = next
   if @shortlist.is_empty() and @has_overflowed {
     run = copy @unstarted
@@ -89,3 +181,69 @@ fn Ranking.give_next(edit self, edit run: Search, edit work_left: Int) -> Picks 
 
   picks
 }
+
+// ## What the order has to be
+
+pub spec fn score_of(scorer: Scorer, picks: [Size?]) -> [Int] { scorer.true_score(slots_in(picks)) }
+
+pub spec fn comes_before(scorer: Scorer, a: [Size?], b: [Size?]) -> Bool {
+  opaque
+  score_of(scorer, a) < score_of(scorer, b)
+    or (score_of(scorer, a) == score_of(scorer, b) and slots_in(a) < slots_in(b))
+}
+
+pub spec fn are_ranked(scorer: Scorer, given: [Picks]) -> Bool {
+  every j, later in given {
+    every i in 0..j { comes_before(scorer, given[i], later) }
+  }
+}
+
+pub spec fn is_no_worse(scorer: Scorer, later: Picks?, earlier: Picks?) -> Bool {
+  before = earlier else return true
+  later is some(now) and score_of(scorer, now) <= score_of(scorer, before)
+}
+
+pub spec fn Ranking.best_so_far(self) -> Picks? {
+  if @given.size == 0 and @shortlist.first() is some(best) { best.as_picks() } else { none }
+}
+
+// Whether it has considered just the timetables that this run has found.
+pub spec fn Ranking.follows(self, run: Search) -> Bool {
+  identical(run.problem, @unstarted.problem)
+    and run.items == @unstarted.items
+    and run.given.size + run.steps_left() <= @unstarted.steps_left()
+    and every candidate in @shortlist { run.given.has(candidate.as_picks()) }
+    and every picks in run.given { run.problem.fits(run.items, picks) and @accounts_for(picks) }
+    and if @has_overflowed {
+      @shortlist.size == @shortlist_size or (run.is_finished() and @shortlist.size > 0)
+    }
+}
+
+// Whether the timetable has been given, is on the shortlist, or is left for a later run.
+spec fn Ranking.accounts_for(self, picks: [Size?]) -> Bool {
+  opaque
+  @given.has(picks)
+    or any candidate in @shortlist { candidate.as_picks() == picks }
+    or (@has_overflowed and every candidate in @shortlist {
+      comes_before(@scorer.value, candidate.as_picks(), picks)
+    })
+}
+
+// The most steps that it can still take. There's at most one run for each timetable, and a run
+// finds at most one in each step.
+pub spec fn Ranking.steps_left(self, run: Search) -> Int {
+  claim result >= 0
+
+  per_run = @unstarted.steps_left()
+  run.steps_left() + max(per_run - @given.size, 0) * (per_run + 1)
+}
+
+spec fn Candidate.as_picks(self) -> Picks {
+  opaque
+
+  claim slots_in(result) == @slots and every pick in result { pick is not none }
+
+  @slots.map(slot => some(slot))
+}
+
+spec fn Candidate.is_scored_by(self, scorer: Scorer) -> Bool { @score == scorer.true_score(@slots) }

@@ -98,6 +98,12 @@ pub data Period { day: Day, start: Time, end: Time, weeks: Weeks } where start.m
 
 spec fn Period.is_during(self, minute: Int) -> Bool { @start.minutes <= minute < @end.minutes }
 
+pub spec fn Period.is_on(self, week: Int, day: Day) -> Bool { @day == day and @weeks.has(week) }
+
+pub spec fn Period.covers(self, week: Int, day: Day, minute: Int) -> Bool {
+  @is_on(week, day) and @is_during(minute)
+}
+
 pub fn Period.overlaps(self, other: Period) -> Bool {
   claim result
     == (@day == other.day
