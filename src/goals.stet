@@ -57,7 +57,7 @@ pub fn Scorer.new(
 pub fn Scorer.score(self, slots: [Size]) -> Score {
   proved require @problem.has_slots(slots) and @problem.can_attend_all(slots)
   claim result == @true_score(slots)
-  claim never panics except [prelude.overflow]
+  claim never panics
 
   var meetings = List<Meeting>()
   for class, slot in slots {

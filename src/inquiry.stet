@@ -1,5 +1,6 @@
 // The replies to one student's `start`, and to each `more` after it.
 import ./explanation
+import ./goals
 import ./listing { Listing }
 import ./protocol { Count, Page, Reply, Start }
 import ./request { Request }
@@ -14,8 +15,9 @@ pub type Inquiry {
   stream: Stream,
 }
   claim identical(@stream.search.problem, @request.problem)
-  claim @request.shows_all(@shown, @stream.search.given)
-  claim every picks in @stream.search.given { @request.problem.fits(@stream.search.items, picks) }
+  claim identical(@stream.scorer(), @request.scorer)
+  claim @request.shows_all(@shown, @stream.given())
+  claim every picks in @stream.given() { @request.problem.fits(@stream.search.items, picks) }
 
 pub fn Inquiry.new(take asked: Request) -> Inquiry {
   claim identical(result.request, asked) and result.shown.size == 0
@@ -49,11 +51,13 @@ pub fn Inquiry.next_reply(edit self, count: Count, work: Int) -> Reply {
     Search.step_cost,
     search.start_cost,
     timetable.cost,
+    goals.Scorer.cost,
     prelude.Slice.sum,
     prelude.overflow,
   ]
 
   found = @stream.next_page(count, work)
+  spec items = @stream.search.items
   page = Page {
     id: @request.id,
     timetables: @request.describe_all(found.timetables),
@@ -63,7 +67,6 @@ pub fn Inquiry.next_reply(edit self, count: Count, work: Int) -> Reply {
 
   @shown = proof_only(@shown + page.timetables)
 
-  spec items = @stream.search.items
   prove every index, picks in found.timetables {
     rules.is_right_timetable(@request.listed, @request.call, page.timetables[index])
   } by {
@@ -73,20 +76,24 @@ pub fn Inquiry.next_reply(edit self, count: Count, work: Int) -> Reply {
   proof request.pages_add_up(
     @request,
     old @shown,
-    old @stream.search.given,
+    (old @stream).given(),
     page.timetables,
     found.timetables,
   )
-  proof request.nothing_repeats(@request, items, @stream.search.given, @shown)
+  proof request.nothing_repeats(@request, items, @stream.given(), @shown)
 
-  match found.status {
+  spec timetables = page.timetables
+  reply: Reply = match found.status {
     :more => :more(page)
     :searching => :searching(page)
     :done => {
-      proof request.nothing_is_missing(@request, items, @stream.search.given, @shown)
+      proof request.nothing_is_missing(@request, items, @stream.given(), @shown)
       :done(page)
     }
     :narrowing(suspects) => :narrowing(@request.name_conflict(suspects))
     :conflict(culprits) => :conflict(@request.name_conflict(culprits))
   }
+
+  prove identical(rules.timetables_in(reply), timetables)
+  reply
 }

@@ -241,6 +241,11 @@ pub spec fn Problem.can_attend_each_slot(self) -> Bool {
   }
 }
 
+// Whether each class has a slot, and no two of those clash.
+pub spec fn Problem.is_timetable(self, picks: [Size?]) -> Bool {
+  @has_every_class(picks) and @has_slots(slots_in(picks)) and @can_attend_all(slots_in(picks))
+}
+
 pub spec fn Problem.can_attend_all(self, slots: [Size]) -> Bool {
   every a, x in slots {
     every b, y in slots { a == b or @are_apart(a, x, b, y) }
@@ -290,9 +295,10 @@ pub proof fn fewer_items_fit(problem: Problem, more: [Item], fewer: [Item]) {
 }
 
 pub proof fn picks_have_slots(problem: Problem, items: [Item], picks: [Size?]) {
-  require problem.is_everything(items), problem.fits(items, picks)
-  claim problem.has_every_class(picks)
-  claim problem.has_slots(slots_in(picks)) and problem.can_attend_all(slots_in(picks))
+  about problem.is_everything(items), problem.fits(items, picks)
+  claim if problem.is_everything(items) and problem.fits(items, picks) {
+    problem.is_timetable(picks)
+  }
 }
 
 pub proof fn clashes_go_both_ways(problem: Problem, a: Int, x: Int, b: Int, y: Int) {

@@ -72,14 +72,14 @@ pub fn Ranking.new(
 const bytes_per_ranking = 1024
 const bytes_per_candidate = 160
 
-// Estimates the most memory that a ranking and its scorer add to a search's.
+// Estimates the most memory that a ranked search holds, with its scorer.
 pub fn max_bytes(wanted: Problem) -> Size {
   items = wanted.courses.size + wanted.restrictions.size
   classes = wanted.classes.size
   unstarted = 16 * items + 80 * classes + 8 * wanted.slot_count()
   scorer = 48 * classes + 8 * wanted.slot_count()
   candidates = (usual_shortlist_size + 2) * (bytes_per_candidate + 10 * classes)
-  bytes_per_ranking + unstarted + scorer + candidates
+  search.max_bytes(wanted) + bytes_per_ranking + unstarted + scorer + candidates
 }
 
 pub fn Ranking.is_finished(self, run: Search) -> Bool {
@@ -106,7 +106,8 @@ pub fn Ranking.preview(self) -> Picks? {
 // Takes one step of the current run, or gives the next timetable if that run has ended. It takes
 // the work of scoring from `work_left`.
 pub fn Ranking.step(edit self, edit run: Search, edit work_left: Int) -> Picks? {
-  proved require @follows(run) and not @is_finished(run)
+  proved require @follows(run) and not @is_finished(run) and work_left >= -(1 << 56)
+  claim work_left >= old work_left - (1 << 56)
   claim @follows(run) and identical(@scorer, old @scorer) and run.items == (old run).items
   claim @steps_left(run) < (old self).steps_left(old run)
   claim if result is some(picks) { @given == old @given + [picks] } else { @given == old @given }
@@ -164,6 +165,8 @@ fn Ranking.consider(edit self, take candidate: Candidate) {
 
 fn Ranking.give_next(edit self, edit run: Search, edit work_left: Int) -> Picks {
   proved require @follows(run) and run.is_finished() and not @shortlist.is_empty()
+  proved require work_left >= -(1 << 56)
+  claim work_left >= old work_left - (1 << 56)
   claim @follows(run) and identical(@scorer, old @scorer) and run.items == (old run).items
   claim @steps_left(run) < (old self).steps_left(old run)
   claim @given == old @given + [result]
@@ -209,6 +212,7 @@ pub spec fn Ranking.best_so_far(self) -> Picks? {
 
 // Whether it has considered just the timetables that this run has found.
 pub spec fn Ranking.follows(self, run: Search) -> Bool {
+  opaque
   identical(run.problem, @unstarted.problem)
     and run.items == @unstarted.items
     and run.given.size + run.steps_left() <= @unstarted.steps_left()
@@ -232,6 +236,8 @@ spec fn Ranking.accounts_for(self, picks: [Size?]) -> Bool {
 // The most steps that it can still take. There's at most one run for each timetable, and a run
 // finds at most one in each step.
 pub spec fn Ranking.steps_left(self, run: Search) -> Int {
+  opaque
+
   claim result >= 0
 
   per_run = @unstarted.steps_left()

@@ -24,6 +24,7 @@ pub type Request {
   claim @campuses.value == @listed.campuses and has_walks(@listed, @problem.walks.value)
   claim has_courses(@problem.value, @listed, @call.courses)
   claim has_restrictions(@problem.restrictions, @call.unavailable)
+  claim if @scorer is some(scorer) { identical(scorer.problem, @problem) }
 
 // Whether the problem has the file's course for each code, once, and no other.
 spec fn has_courses(problem: Problem, listed: Listing, codes: [Text]) -> Bool {
@@ -85,6 +86,7 @@ pub fn Request.of(offered: Catalog, start: Start) -> Request fails Refusal {
 
   restrictions = start.unavailable.map(hours => read_restriction(hours))
   wanted = Frozen.of(Problem.of(courses, restrictions, offered.walks))
+  proof slots_can_be_attended(wanted.value, offered.listed, start.courses)
   Request {
     id: start.id,
     problem: wanted,
@@ -103,6 +105,9 @@ fn read_restriction(hours: Unavailable) -> Restriction {
 }
 
 fn read_goals(wanted: Frozen<Problem>, start: Start) -> Frozen<Scorer>? {
+  proved require wanted.can_attend_each_slot()
+  claim if result is some(scorer) { identical(scorer.problem, wanted) }
+
   if start.prefer.is_empty() { return none }
   Frozen.of(Scorer(wanted, start.prefer, start.avoid.flat_map(hours => periods_of(hours))))
 }
@@ -150,16 +155,22 @@ fn Request.describe(self, picks: Picks) -> Timetable {
 
 // Returns none if the call has no goals.
 pub fn Request.score_all(self, found: [Picks]) -> List<NamedScore>? {
+  proved require every picks in found { @problem.is_timetable(picks) }
+
   scorer = try @scorer
   found.map(picks => named_score(scorer.value, picks))
 }
 
 pub fn Request.preview(self, picks: Picks) -> Preview {
+  proved require @scorer is not none and @problem.is_timetable(picks)
+
   scorer = @scorer else panic("only a ranked search has previews")
   Preview { timetable: @describe(picks), score: named_score(scorer.value, picks) }
 }
 
 fn named_score(scorer: Scorer, picks: Picks) -> NamedScore {
+  proved require scorer.problem.is_timetable(picks)
+
   var named = Map<Text, Int>()
   for index, total in scorer.score(problem.all_slots(picks)) {
     named[scorer.goals[index].name] = total

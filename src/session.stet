@@ -2,6 +2,7 @@
 import runtime
 import ./catalog { Catalog }
 import ./explanation
+import ./goals
 import ./inquiry { Inquiry }
 import ./protocol { Call, Count, Refusal, Reply, SearchId, Start }
 import ./ranking
@@ -94,7 +95,9 @@ pub fn Session.answer(edit self, offered: Catalog, call: Call, now: MonotonicTim
     search.Search.step_cost,
     search.start_cost,
     timetable.cost,
+    goals.Scorer.cost,
     search.max_bytes,
+    ranking.max_bytes,
     Session.reserve,
     prelude.Slice.sum,
     prelude.overflow,
@@ -121,8 +124,13 @@ fn Session.open(edit self, offered: Catalog, start: Start, now: MonotonicTime) {
   }
 
   asked = Request.of(offered, start)
-  max_bytes = search.max_bytes(asked.problem.value)
-    + if asked.scorer is none { 0 } else { ranking.max_bytes(asked.problem.value) }
+  wanted = asked.problem.value
+  max_bytes = if asked.scorer is none {
+    search.max_bytes(wanted)
+  } else {
+    ranking.max_bytes(wanted)
+  }
+
   room = @reserve(max_bytes)
     else fail Refusal { id: start.id, error: :busy, message: "there's no room for another search" }
 

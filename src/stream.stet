@@ -3,7 +3,7 @@
 import ./explanation { Explanation }
 import ./goals { Scorer }
 import ./problem { Item, Picks, Problem }
-import ./ranking { Ranking }
+import ./ranking { Ranking, are_ranked, is_no_worse }
 import ./search { Search }
 import ./timetable
 
@@ -14,6 +14,7 @@ pub type Stream {
 }
   // It leaves out nothing that the student asked for.
   claim @search.problem.is_everything(@search.items)
+  claim if @ranking is some(ranking) { ranking.follows(@search) }
   claim if @explanation is some(explanation) {
     identical(explanation.failed.problem, @search.problem)
       and every item in explanation.failed.items { @search.items.has(item) }
@@ -29,17 +30,28 @@ pub type Status =
   | conflict(List<Item>)   // Nothing fits, and each of these items has a part in that.
 
 pub fn Stream.new(take problem: Frozen<Problem>, scorer: Frozen<Scorer>? = none) -> Stream {
-  claim identical(result.search.problem, problem) and result.search.given.size == 0
+  proved require if scorer is some(each) { identical(each.problem, problem) }
+  claim identical(result.search.problem, problem) and identical(result.scorer(), scorer)
+  claim result.given().size == 0 and result.best_so_far() is none
 
   unstarted = Search(problem, problem.items())
   Stream { ranking: scorer.map(each => Ranking(each, unstarted)), search: unstarted }
 }
 
+pub spec fn Stream.scorer(self) -> Frozen<Scorer>? { (try @ranking).scorer }
+
+// Each timetable so far, in order.
+pub spec fn Stream.given(self) -> [Picks] {
+  if @ranking is some(ranking) { ranking.given } else { @search.given }
+}
+
+pub spec fn Stream.best_so_far(self) -> Picks? { (try @ranking).best_so_far() }
+
 // The most steps that the stream can still take, to search and then to explain.
 pub spec fn Stream.steps_left(self) -> Int {
   claim result >= 0
 
-  @search.steps_left()
+  @search_steps_left()
     + if @explanation is some(started) {
       started.steps_left()
     } else {
@@ -47,24 +59,42 @@ pub spec fn Stream.steps_left(self) -> Int {
     }
 }
 
+spec fn Stream.search_steps_left(self) -> Int {
+  claim result >= 0
+
+  if @ranking is some(ranking) { ranking.steps_left(@search) } else { @search.steps_left() }
+}
+
 // Continues until it has `count` timetables or has done `work`, in the units of `step_cost`. That
 // includes describing them. It takes at least one step, so that every call makes progress.
 pub fn Stream.next_page(edit self, count: Size, work: Int) -> Page {
   require count > 0, work > 0
-  claim identical(@search.problem, old @search.problem)
+  claim identical(@search.problem, old @search.problem) and @search.items == old @search.items
+  claim identical(@scorer(), (old self).scorer())
   claim result.timetables.size <= count
 
   // Each timetable fits, and is on no other page or elsewhere on this one.
-  claim @search.given == old @search.given + result.timetables
+  claim @given() == (old self).given() + result.timetables
   claim every picks in result.timetables {
-    @search.problem.fits(@search.items, picks) and @search.given.count_of(picks) == 1
+    @search.problem.fits(@search.items, picks) and @given().count_of(picks) == 1
   }
+
+  // With goals, they're in order, and the best so far only improves until the first is given.
+  claim if @scorer() is some(scorer) {
+    are_ranked(scorer.value, @given())
+      and if @given().size == 0 {
+        is_no_worse(scorer.value, @best_so_far(), (old self).best_so_far())
+      }
+  }
+
+  claim if result.status is :narrowing(_) | :conflict(_) { @given().size == 0 }
+  claim if @best_so_far() is not none { result.status is :searching }
 
   claim match result.status {
     :more => result.timetables.size == count
     :searching => result.timetables.size < count
-    :done => @search.given.size > 0 and every picks: Picks {
-      if @search.problem.fits(@search.items, picks) { @search.given.has(picks) }
+    :done => @given().size > 0 and every picks: Picks {
+      if @search.problem.fits(@search.items, picks) { @given().has(picks) }
     }
     :narrowing(items) => @is_part_of_call(items) and not @search.problem.can_fit(items)
     :conflict(items) => @is_part_of_call(items) and @search.problem.is_minimal_conflict(items)
@@ -80,6 +110,7 @@ pub fn Stream.next_page(edit self, count: Size, work: Int) -> Page {
     Search.step_cost,
     search.start_cost,
     timetable.cost,
+    Scorer.cost,
     prelude.Slice.sum,
     prelude.overflow,
   ]
@@ -87,7 +118,14 @@ pub fn Stream.next_page(edit self, count: Size, work: Int) -> Page {
 
   var timetables = List<Picks>(), work_left = work
   while not @has_given_all() {
-    decreases @search.steps_left()
+    invariant if @scorer() is some(scorer) and @given().size == 0 {
+      is_no_worse(scorer.value, @best_so_far(), (old self).best_so_far())
+    }
+
+    invariant identical(@explanation, old @explanation) and @search.items == old @search.items
+    invariant @search_steps_left() < (old self).search_steps_left()
+      or (@search_steps_left() == (old self).search_steps_left() and work_left == work)
+    decreases @search_steps_left()
 
     if timetables.size == count { return Page { timetables, status: :more } }
     if work_left <= 0 { return Page { timetables, status: :searching } }
@@ -100,14 +138,52 @@ pub fn Stream.next_page(edit self, count: Size, work: Int) -> Page {
   Page { timetables, status: if @search.has_found { :done } else { @explain(work_left) } }
 }
 
-pub fn Stream.preview(self) -> Picks? { (try @ranking).preview() }
+pub fn Stream.preview(self) -> Picks? {
+  claim identical(result, @best_so_far())
+  claim if result is some(picks) { @search.problem.fits(@search.items, picks) }
+
+  (try @ranking).preview()
+}
 
 fn Stream.has_given_all(self) -> Bool {
+  claim if result {
+    @search.is_finished()
+      and @best_so_far() is none
+      and @search.has_found == (@given().size > 0)
+      and every picks: Picks {
+        if @search.problem.fits(@search.items, picks) { @given().has(picks) }
+      }
+  }
+
   if @ranking is some(ranking) { ranking.is_finished(@search) } else { @search.is_finished() }
 }
 
 // Takes one step, and returns the stream's next timetable if that step gave it.
 fn Stream.step(edit self, edit work_left: Int) -> Picks? {
+  proved require not @has_given_all() and work_left > 0
+  claim identical(@search.problem, old @search.problem) and @search.items == old @search.items
+  claim identical(@scorer(), (old self).scorer()) and identical(@explanation, old @explanation)
+  claim old work_left - (1 << 57) <= work_left
+  claim never panics except [
+    search.count_dead_end,
+    Search.step_cost,
+    Scorer.cost,
+    prelude.Slice.sum,
+    prelude.overflow,
+  ]
+  claim @search_steps_left() < (old self).search_steps_left()
+  claim if result is some(picks) {
+    @search.problem.fits(@search.items, picks)
+      and not (old self).given().has(picks)
+      and @given() == (old self).given() + [picks]
+  } else {
+    @given() == (old self).given()
+  }
+
+  claim if @scorer() is some(scorer) and @given().size == 0 {
+    is_no_worse(scorer.value, @best_so_far(), (old self).best_so_far())
+  }
+
   work_left -= @search.step_cost()
   edit ranking = @ranking else return @search.step()
   ranking.step(edit @search, edit work_left)
@@ -119,6 +195,13 @@ pub spec fn Stream.is_part_of_call(self, items: [Item]) -> Bool {
 
 fn Stream.explain(edit self, work: Int) -> Status {
   proved require @search.is_finished() and not @search.has_found
+  claim identical(@search, old @search) and identical(@ranking, old @ranking)
+  claim match result {
+    :narrowing(items) => @is_part_of_call(items) and not @search.problem.can_fit(items)
+    :conflict(items) => @is_part_of_call(items) and @search.problem.is_minimal_conflict(items)
+    :more | :searching | :done => false
+  }
+
   claim @steps_left() <= (old self).steps_left()
   claim if work > 0 and result is :narrowing(_) { @steps_left() < (old self).steps_left() }
 

@@ -42,6 +42,22 @@ spec fn Request.takes(self, seats: [Seat], picks: [Size?]) -> Bool {
     }
 }
 
+proof fn slots_can_be_attended(wanted: Problem, listed: Listing, codes: [Text]) {
+  require has_courses(wanted, listed, codes)
+  claim wanted.can_attend_each_slot()
+
+  prove every at, required in wanted.classes {
+    every slot in required.class.slots { never_clash(wanted.walks.value, slot.meetings) }
+  } by {
+    spec course = wanted.courses[required.course]
+    spec position = at - wanted.first_classes[required.course]
+    prove identical(required.class, course.classes[position])
+    prove any written in listed.courses {
+      required.class.is_read_from(listed, wanted.walks.value, written, position)
+    }
+  }
+}
+
 // ## One seat
 
 proof fn class_of_seat(request: Request, seat: Seat, class: Int) {
