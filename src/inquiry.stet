@@ -41,6 +41,7 @@ pub fn Inquiry.next_reply(edit self, count: Count, work: Int) -> Reply {
   claim identical(@request, old @request)
   claim identical(@shown, old @shown + rules.timetables_in(result))
   claim rules.is_right_reply(@request.listed, @request.call, @shown, count, result)
+  claim rules.is_ranked(@request.listed, @request.call, @shown, result)
 
   // Only so many replies can leave it paused.
   claim terminates
@@ -81,6 +82,16 @@ pub fn Inquiry.next_reply(edit self, count: Count, work: Int) -> Reply {
     found.timetables,
   )
   proof request.nothing_repeats(@request, items, @stream.given(), @shown)
+
+  prove every index, picks in found.timetables {
+    if page.scores is some(scores) {
+      rules.is_true_score(@request.listed, @request.call, page.timetables[index], scores[index])
+    }
+  } by {
+    request.score_is_true(@request, page.timetables[index], picks)
+  }
+
+  proof request.best_come_first(@request, items, @stream.given(), @shown)
 
   spec timetables = page.timetables
   reply: Reply = match found.status {

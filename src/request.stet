@@ -1,15 +1,22 @@
 // One student's `start` call, looked up in the catalog.
-part proofs/meetings, proofs/seats, proofs/entries, proofs/fitting, proofs/conflicts, proofs/repeats
+part proofs/meetings
+part proofs/seats
+part proofs/entries
+part proofs/fitting
+part proofs/conflicts
+part proofs/repeats
+part proofs/scores
 
 import ./catalog {
   Catalog, Course, are_read_from, are_standard, has_walks, includes, meets, never_clash, rank,
 }
-import ./goals { Scorer }
+import ./goals { Goal, Scorer }
 import ./listing { Listing, Name, Sitting }
-import ./problem { Item, Picks, Problem, Restriction }
+import ./problem { Item, Picks, Problem, Restriction, slots_in }
 import ./protocol { Conflict, Hours, NamedScore, Preview, Refusal, SearchId, Start, Unavailable }
+import ./ranking
 import ./rules { Seat }
-import ./times { Meeting, Period, Walks, Weeks }
+import ./times { Day, Meeting, Period, Walks, Weeks }
 import ./timetable { Entry, SectionGroup, Timetable }
 
 pub type Request {
@@ -24,7 +31,7 @@ pub type Request {
   claim @campuses.value == @listed.campuses and has_walks(@listed, @problem.walks.value)
   claim has_courses(@problem.value, @listed, @call.courses)
   claim has_restrictions(@problem.restrictions, @call.unavailable)
-  claim if @scorer is some(scorer) { identical(scorer.problem, @problem) }
+  claim has_goals(@scorer, @problem, @call)
 
 // Whether the problem has the file's course for each code, once, and no other.
 spec fn has_courses(problem: Problem, listed: Listing, codes: [Text]) -> Bool {
@@ -46,6 +53,25 @@ spec fn has_restrictions(restrictions: [Restriction], unavailable: [Unavailable]
   restrictions.size == unavailable.size
     and unavailable.all_distinct(hours => hours.name)
     and every index, hours in unavailable { is_read_from(restrictions[index], hours) }
+}
+
+spec fn has_goals(scorer: Frozen<Scorer>?, wanted: Frozen<Problem>, call: Start) -> Bool {
+  each = scorer else return call.prefer.size == 0
+  identical(each.problem, wanted)
+    and each.goals == call.prefer
+    and call.prefer.size > 0
+    and cover_the_same(each.avoid, call.avoid)
+}
+
+spec fn cover_the_same(periods: [Period], avoid: [Hours]) -> Bool {
+  opaque
+  every week in 0..64 {
+    every day: Day {
+      every minute in 0..times.day_minutes {
+        goals.is_covered(periods, week, day, minute) == rules.is_avoided(avoid, week, day, minute)
+      }
+    }
+  }
 }
 
 spec fn is_read_from(restriction: Restriction, hours: Unavailable) -> Bool {
@@ -106,15 +132,24 @@ fn read_restriction(hours: Unavailable) -> Restriction {
 
 fn read_goals(wanted: Frozen<Problem>, start: Start) -> Frozen<Scorer>? {
   proved require wanted.can_attend_each_slot()
-  claim if result is some(scorer) { identical(scorer.problem, wanted) }
+  claim has_goals(result, wanted, start)
 
   if start.prefer.is_empty() { return none }
-  Frozen.of(Scorer(wanted, start.prefer, start.avoid.flat_map(hours => periods_of(hours))))
+  Frozen.of(Scorer(wanted, start.prefer, periods_of(start.avoid)))
 }
 
-fn periods_of(hours: Hours) -> List<Period> {
-  Hours { days, start, end, weeks } = hours
-  days.map(day => Period { day, start, end, weeks })
+fn periods_of(avoid: [Hours]) -> List<Period> {
+  claim cover_the_same(result, avoid)
+
+  var periods = List<Period>()
+  for index, hours in avoid {
+    invariant cover_the_same(periods, avoid[..index])
+
+    Hours { days, start, end, weeks } = hours
+    periods.append(days.map(day => Period { day, start, end, weeks }))
+  }
+
+  periods
 }
 
 // Whether this is how a reply shows these picks.
@@ -125,6 +160,22 @@ pub spec fn Request.shows(self, shown: [Entry], picks: [Size?]) -> Bool {
 
 pub spec fn Request.shows_all(self, shown: [Timetable], given: [Picks]) -> Bool {
   shown.size == given.size and every index, picks in given { @shows(shown[index], picks) }
+}
+
+// Whether this is how a reply gives the score of these picks.
+pub spec fn Request.is_score_of(self, score: NamedScore, picks: [Size?]) -> Bool {
+  @scorer is some(scorer) and names_totals(score, scorer.value, picks)
+}
+
+spec fn names_totals(score: NamedScore, scorer: Scorer, picks: [Size?]) -> Bool {
+  opaque
+  meetings = scorer.problem.meetings_in(slots_in(picks))
+  every name: Text {
+    score.has(name) == any goal in scorer.goals { goal.name == name }
+  }
+    and every goal in scorer.goals {
+      score.get(goal.name) is some(given) and given == goals.total(goal, meetings, scorer.avoid)
+    }
 }
 
 pub fn Request.describe_all(self, found: [Picks]) -> List<Timetable> {
@@ -156,6 +207,13 @@ fn Request.describe(self, picks: Picks) -> Timetable {
 // Returns none if the call has no goals.
 pub fn Request.score_all(self, found: [Picks]) -> List<NamedScore>? {
   proved require every picks in found { @problem.is_timetable(picks) }
+  claim if result is some(scores) {
+    @call.prefer.size > 0
+      and scores.size == found.size
+      and every index, picks in found { @is_score_of(scores[index], picks) }
+  } else {
+    @call.prefer.size == 0
+  }
 
   scorer = try @scorer
   found.map(picks => named_score(scorer.value, picks))
@@ -170,6 +228,7 @@ pub fn Request.preview(self, picks: Picks) -> Preview {
 
 fn named_score(scorer: Scorer, picks: Picks) -> NamedScore {
   proved require scorer.problem.is_timetable(picks)
+  claim names_totals(result, scorer, picks)
 
   var named = Map<Text, Int>()
   for index, total in scorer.score(problem.all_slots(picks)) {

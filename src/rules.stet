@@ -1,7 +1,9 @@
 // The rules of NOTES.md, in terms of the catalog file, a call and its replies. They use nothing
 // that the search is made of, and only claims use them.
+import ./goals { Goal }
 import ./listing { Class, Course, Listing, Meeting, Section, Sitting }
-import ./protocol { Conflict, Page, Reply, Start, Unavailable }
+import ./protocol { Conflict, Hours, NamedScore, Page, Reply, Start, Unavailable }
+import ./times { Day, day_minutes }
 import ./timetable { Entry, SectionGroup, Timetable }
 
 // ## Calls and replies
@@ -144,6 +146,158 @@ pub spec fn lists(group: SectionGroup, seat: Seat) -> Bool {
   seat.course.classes.get(seat.class) is some(class)
     and group.get(class.name) is some(ids)
     and ids.has(seat.section.id)
+}
+
+// ## Preferences
+
+// Rule 9: the stream runs from best to worst, and each of the reply's timetables has its true
+// score.
+pub spec fn is_ranked(listed: Listing, call: Start, shown: [Timetable], reply: Reply) -> Bool {
+  opaque
+  are_best_first(listed, call, shown)
+    and if page_in(reply) is some(page) {
+      if page.scores is some(scores) {
+        call.prefer.size > 0
+          and scores.size == page.timetables.size
+          and every index, score in scores {
+            is_true_score(listed, call, page.timetables[index], score)
+          }
+      } else {
+        call.prefer.size == 0
+      }
+    }
+}
+
+pub spec fn page_in(reply: Reply) -> Page? {
+  if reply is :more(page) | :searching(page) | :done(page) { page } else { none }
+}
+
+pub spec fn are_best_first(listed: Listing, call: Start, timetables: [Timetable]) -> Bool {
+  opaque
+  every j, later in timetables {
+    every i in 0..j {
+      totals(listed, call, timetables[i]) <= totals(listed, call, later)
+    }
+  }
+}
+
+// Lists compare by their first items, then by their second among equals, and so on.
+pub spec fn totals(listed: Listing, call: Start, timetable: [Entry]) -> [Int] {
+  opaque
+  call.prefer.map(goal => total(listed, call.avoid, timetable, goal))
+}
+
+pub spec fn is_true_score(
+  listed: Listing,
+  call: Start,
+  timetable: [Entry],
+  score: NamedScore,
+) -> Bool {
+  opaque
+  every name: Text {
+    score.has(name) == any goal in call.prefer { goal.name == name }
+  }
+    and every goal in call.prefer {
+      score.get(goal.name) is some(given) and given == total(listed, call.avoid, timetable, goal)
+    }
+}
+
+// Each goal's total is the number of minutes in the term that it counts.
+pub spec fn total(listed: Listing, avoid: [Hours], timetable: [Entry], goal: Goal) -> Int {
+  opaque
+  range_list(0, 64)
+    .sum(week => Day.all.sum(day => on_date(listed, avoid, timetable, goal, week, day)))
+}
+
+pub spec fn on_date(
+  listed: Listing,
+  avoid: [Hours],
+  timetable: [Entry],
+  goal: Goal,
+  week: Int,
+  day: Day,
+) -> Int {
+  opaque
+  range_list(0, day_minutes)
+    .count(minute => counts(listed, avoid, timetable, goal, week, day, minute))
+}
+
+// `days` counts the first minute of a date that has a sitting, and `walks` the first minute of a
+// sitting that's on another campus than the one before it.
+pub spec fn counts(
+  listed: Listing,
+  avoid: [Hours],
+  timetable: [Entry],
+  goal: Goal,
+  week: Int,
+  day: Day,
+  minute: Int,
+) -> Bool {
+  opaque
+  is_in_class = any a: Sitting {
+    attends(listed, timetable, week, day, a) and a.start.minutes <= minute < a.end.minutes
+  }
+
+  match goal {
+    :days => minute == 0 and any a: Sitting { attends(listed, timetable, week, day, a) }
+    :gaps => not is_in_class
+      and any a: Sitting {
+        attends(listed, timetable, week, day, a) and a.end.minutes <= minute
+      }
+      and any b: Sitting {
+        attends(listed, timetable, week, day, b) and minute < b.start.minutes
+      }
+    :walks => any a: Sitting {
+      any b: Sitting {
+        b.start.minutes == minute
+          and a.campus != b.campus
+          and is_next(listed, timetable, week, day, a, b)
+      }
+    }
+    :avoided => is_in_class and is_avoided(avoid, week, day, minute)
+  }
+}
+
+// Whether the sitting is one of the timetable's on this date.
+pub spec fn attends(
+  listed: Listing,
+  timetable: [Entry],
+  week: Int,
+  day: Day,
+  sitting: Sitting,
+) -> Bool {
+  opaque
+  sitting.week == week and sitting.day == day and any entry in timetable {
+    any class: Text {
+      entry.meetings.has(class) and listed.meets(entry.meetings[class], sitting)
+    }
+  }
+}
+
+// Whether `b` is the next sitting after `a` on this date.
+pub spec fn is_next(
+  listed: Listing,
+  timetable: [Entry],
+  week: Int,
+  day: Day,
+  a: Sitting,
+  b: Sitting,
+) -> Bool {
+  attends(listed, timetable, week, day, a)
+    and attends(listed, timetable, week, day, b)
+    and a.start.minutes < b.start.minutes
+    and not any other: Sitting {
+      attends(listed, timetable, week, day, other)
+        and a.start.minutes < other.start.minutes < b.start.minutes
+    }
+}
+
+pub spec fn is_avoided(avoid: [Hours], week: Int, day: Day, minute: Int) -> Bool {
+  any hours in avoid {
+    hours.weeks.has(week)
+      and hours.days.has(day)
+      and hours.start.minutes <= minute < hours.end.minutes
+  }
 }
 
 // ## Conflicts

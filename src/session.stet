@@ -60,6 +60,7 @@ pub fn Session.answer(edit self, offered: Catalog, call: Call, now: MonotonicTim
     shown = rules.timetables_in(result)
     (old self).find(start.id, now) is none
       and rules.is_right_reply(offered.listed, start, shown, start.count, result)
+      and rules.is_ranked(offered.listed, start, shown, result)
       and if @find(start.id, now) is some(opened) { opened.is_at(offered.listed, start, shown) }
   }
 
@@ -70,6 +71,7 @@ pub fn Session.answer(edit self, offered: Catalog, call: Call, now: MonotonicTim
     start = earlier.request.call
     shown = earlier.shown + rules.timetables_in(result)
     rules.is_right_reply(listed, start, shown, more.count, result)
+      and rules.is_ranked(listed, start, shown, result)
       and if @find(more.id, now) is some(later) {
         later.is_at(listed, start, shown) and later.steps_left() < earlier.steps_left()
       }
