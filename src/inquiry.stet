@@ -2,7 +2,7 @@
 import ./explanation
 import ./goals
 import ./listing { Listing }
-import ./protocol { Count, Page, Reply, Start }
+import ./protocol { Count, Page, Preview, Reply, Start }
 import ./request { Request }
 import ./rules
 import ./search { Search }
@@ -12,15 +12,19 @@ import ./timetable { Timetable }
 pub type Inquiry {
   pub readonly request: Request,
   pub readonly shown: ProofOnly<List<Timetable>> = proof_only([]),  // in all the replies so far
+  pub readonly previewed: ProofOnly<Preview?> = proof_only(none),   // in the last reply
   stream: Stream,
 }
   claim identical(@stream.search.problem, @request.problem)
   claim identical(@stream.scorer(), @request.scorer)
   claim @request.shows_all(@shown, @stream.given())
   claim every picks in @stream.given() { @request.problem.fits(@stream.search.items, picks) }
+  claim if @previewed is some(preview) {
+    @stream.best_so_far() is some(picks) and @request.is_preview_of(preview, picks)
+  }
 
 pub fn Inquiry.new(take asked: Request) -> Inquiry {
-  claim identical(result.request, asked) and result.shown.size == 0
+  claim identical(result.request, asked) and result.shown.size == 0 and result.previewed is none
 
   Inquiry { stream: Stream(asked.problem, asked.scorer), request: asked }
 }
@@ -42,6 +46,8 @@ pub fn Inquiry.next_reply(edit self, count: Count, work: Int) -> Reply {
   claim identical(@shown, old @shown + rules.timetables_in(result))
   claim rules.is_right_reply(@request.listed, @request.call, @shown, count, result)
   claim rules.is_ranked(@request.listed, @request.call, @shown, result)
+  claim rules.has_right_preview(@request.listed, @request.call, @shown, old @previewed, result)
+  claim identical(@previewed, rules.preview_in(result))
 
   // Only so many replies can leave it paused.
   claim terminates
@@ -57,6 +63,8 @@ pub fn Inquiry.next_reply(edit self, count: Count, work: Int) -> Reply {
     prelude.overflow,
   ]
 
+  spec best_before = @stream.best_so_far()
+  prove if best_before is some(picks) { @request.problem.fits(@stream.search.items, picks) }
   found = @stream.next_page(count, work)
   spec items = @stream.search.items
   page = Page {
@@ -67,6 +75,7 @@ pub fn Inquiry.next_reply(edit self, count: Count, work: Int) -> Reply {
   }
 
   @shown = proof_only(@shown + page.timetables)
+  @previewed = proof_only(page.preview)
 
   prove every index, picks in found.timetables {
     rules.is_right_timetable(@request.listed, @request.call, page.timetables[index])
@@ -93,6 +102,15 @@ pub fn Inquiry.next_reply(edit self, count: Count, work: Int) -> Reply {
 
   proof request.best_come_first(@request, items, @stream.given(), @shown)
 
+  proof request.preview_is_right(
+    @request,
+    items,
+    old @previewed,
+    best_before,
+    page.preview,
+    @stream.best_so_far(),
+  )
+
   spec timetables = page.timetables
   reply: Reply = match found.status {
     :more => :more(page)
@@ -106,5 +124,6 @@ pub fn Inquiry.next_reply(edit self, count: Count, work: Int) -> Reply {
   }
 
   prove identical(rules.timetables_in(reply), timetables)
+  prove identical(rules.preview_in(reply), @previewed)
   reply
 }

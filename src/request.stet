@@ -167,6 +167,10 @@ pub spec fn Request.is_score_of(self, score: NamedScore, picks: [Size?]) -> Bool
   @scorer is some(scorer) and names_totals(score, scorer.value, picks)
 }
 
+pub spec fn Request.is_preview_of(self, preview: Preview, picks: [Size?]) -> Bool {
+  @shows(preview.timetable, picks) and @is_score_of(preview.score, picks)
+}
+
 spec fn names_totals(score: NamedScore, scorer: Scorer, picks: [Size?]) -> Bool {
   opaque
   meetings = scorer.problem.meetings_in(slots_in(picks))
@@ -221,6 +225,7 @@ pub fn Request.score_all(self, found: [Picks]) -> List<NamedScore>? {
 
 pub fn Request.preview(self, picks: Picks) -> Preview {
   proved require @scorer is not none and @problem.is_timetable(picks)
+  claim @is_preview_of(result, picks)
 
   scorer = @scorer else panic("only a ranked search has previews")
   Preview { timetable: @describe(picks), score: named_score(scorer.value, picks) }

@@ -2,7 +2,7 @@
 // that the search is made of, and only claims use them.
 import ./goals { Goal }
 import ./listing { Class, Course, Listing, Meeting, Section, Sitting }
-import ./protocol { Conflict, Hours, NamedScore, Page, Reply, Start, Unavailable }
+import ./protocol { Conflict, Hours, NamedScore, Page, Preview, Reply, Start, Unavailable }
 import ./times { Day, day_minutes }
 import ./timetable { Entry, SectionGroup, Timetable }
 
@@ -171,6 +171,32 @@ pub spec fn is_ranked(listed: Listing, call: Start, shown: [Timetable], reply: R
 pub spec fn page_in(reply: Reply) -> Page? {
   if reply is :more(page) | :searching(page) | :done(page) { page } else { none }
 }
+
+// Rule 11, where `before` is the preview of the reply before. Once there has been one, each reply
+// has one until the first timetable is sent.
+pub spec fn has_right_preview(
+  listed: Listing,
+  call: Start,
+  shown: [Timetable],
+  before: Preview?,
+  reply: Reply,
+) -> Bool {
+  opaque
+  if preview_in(reply) is some(preview) {
+    reply is :searching(_)
+      and call.prefer.size > 0
+      and shown.size == 0
+      and is_right_timetable(listed, call, preview.timetable)
+      and is_true_score(listed, call, preview.timetable, preview.score)
+      and if before is some(earlier) {
+        totals(listed, call, preview.timetable) <= totals(listed, call, earlier.timetable)
+      }
+  } else {
+    before is none or shown.size > 0
+  }
+}
+
+pub spec fn preview_in(reply: Reply) -> Preview? { (try page_in(reply)).preview }
 
 pub spec fn are_best_first(listed: Listing, call: Start, timetables: [Timetable]) -> Bool {
   opaque

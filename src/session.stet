@@ -61,6 +61,7 @@ pub fn Session.answer(edit self, offered: Catalog, call: Call, now: MonotonicTim
     (old self).find(start.id, now) is none
       and rules.is_right_reply(offered.listed, start, shown, start.count, result)
       and rules.is_ranked(offered.listed, start, shown, result)
+      and rules.has_right_preview(offered.listed, start, shown, none, result)
       and if @find(start.id, now) is some(opened) { opened.is_at(offered.listed, start, shown) }
   }
 
@@ -72,9 +73,15 @@ pub fn Session.answer(edit self, offered: Catalog, call: Call, now: MonotonicTim
     shown = earlier.shown + rules.timetables_in(result)
     rules.is_right_reply(listed, start, shown, more.count, result)
       and rules.is_ranked(listed, start, shown, result)
+      and rules.has_right_preview(listed, start, shown, earlier.previewed, result)
       and if @find(more.id, now) is some(later) {
         later.is_at(listed, start, shown) and later.steps_left() < earlier.steps_left()
       }
+  }
+
+  // The next preview will be judged against this reply's.
+  claim if succeeds and @find(call.id(), now) is some(later) {
+    identical(later.previewed, rules.preview_in(result))
   }
 
   claim if call is :close(close) { succeeds and result == :closed(close) }

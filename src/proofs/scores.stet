@@ -223,3 +223,46 @@ pub proof fn best_come_first(request: Request, items: [Item], given: [Picks], sh
     score_is_true(request, later, given[j])
   }
 }
+
+pub proof fn preview_is_right(
+  request: Request,
+  items: [Item],
+  before: Preview?,
+  best_before: Picks?,
+  preview: Preview?,
+  best: Picks?,
+) {
+  require request.problem.is_everything(items)
+  require if before is some(earlier) {
+    best_before is some(picks)
+      and request.problem.fits(items, picks)
+      and request.is_preview_of(earlier, picks)
+  }
+
+  require if preview is some(latest) {
+    best is some(picks)
+      and request.problem.fits(items, picks)
+      and request.is_preview_of(latest, picks)
+      and request.scorer is some(scorer)
+      and ranking.is_no_worse(scorer.value, best, best_before)
+  }
+
+  claim if preview is some(latest) {
+    request.call.prefer.size > 0
+      and rules.is_right_timetable(request.listed, request.call, latest.timetable)
+      and rules.is_true_score(request.listed, request.call, latest.timetable, latest.score)
+      and if before is some(earlier) {
+        rules.totals(request.listed, request.call, latest.timetable)
+          <= rules.totals(request.listed, request.call, earlier.timetable)
+      }
+  }
+
+  if preview is some(latest) and best is some(picks) {
+    timetable_is_right(request, items, latest.timetable, picks)
+    score_is_true(request, latest.timetable, picks)
+  }
+
+  if before is some(earlier) and best_before is some(picks) {
+    score_is_true(request, earlier.timetable, picks)
+  }
+}
