@@ -64,6 +64,11 @@ test "the sample catalog gives the replies in README.md" with scenarios {
     start = `{"call":"start","id":"bob","courses":["CS101","MATH120","ART110"],"unavailable":[`
     expect call("portal", start + job + "]}")
       == `{"status":"conflict","id":"bob","courses":["CS101","ART110"],"unavailable":["job"]}`
+
+    early = `"avoid":[{"days":["mon"],"start":"08:00","end":"10:00"}]`
+    ranked = `{"call":"start","id":"cat","courses":["CS101"],"prefer":["avoided","days"],"count":2,`
+    expect call("portal", ranked + early + "}")
+      .ends_with(`"scores":[{"avoided":0,"days":15},{"avoided":0,"days":24}]}`)
   })
 }
 
