@@ -158,8 +158,24 @@ fn Ranking.consider(edit self, take candidate: Candidate) {
 
   @shortlist.insert(@shortlist.partition_point(other => other < candidate), candidate)
   if @shortlist.size > @shortlist_size {
+    spec longer = @shortlist
     _ = @shortlist.pop()
     @has_overflowed = true
+
+    // The one that was dropped comes after all that are left, and so does any that came after the
+    // whole shortlist before.
+    spec dropped = longer[@shortlist_size]
+    spec worst = (old @shortlist)[@shortlist_size - 1]
+    prove every each in longer { each == dropped or @shortlist.has(each) }
+    prove every each in @shortlist {
+      comes_before(@scorer.value, each.as_picks(), dropped.as_picks())
+    }
+
+    prove every each in @shortlist {
+      each == worst or comes_before(@scorer.value, each.as_picks(), worst.as_picks())
+    }
+
+    prove every each in old @shortlist { longer.has(each) }
   }
 }
 
