@@ -156,6 +156,7 @@ pub fn Branch.settle(edit self, problem: Problem, class: Size, index: Size) {
       problem.are_apart(other, pick, class, index) == problem.are_apart(class, index, other, pick)
     }
   } by {
+    // A clash doesn't depend on which slot is named first.
     if choice is :settled(pick) { clashes_go_both_ways(problem, other, pick, class, index) }
   }
 

@@ -140,6 +140,7 @@ fn Totals.add(edit self, earlier: [Meeting], meeting: Meeting) {
 
   var weeks_left = meeting.period.weeks.bits
   for at, before in reverse earlier {
+    // The weeks that are left are those in which it follows none of the meetings passed so far.
     invariant follows_none(earlier[at..], meeting, weeks_left)
     invariant @days + added(:days, earlier, meeting, weeks_left)
       == old @days + added(:days, earlier, meeting, all_weeks)
@@ -208,9 +209,6 @@ fn Calendar.minutes_in(self, meeting: Meeting) -> Int {
   Period { day, start, end, weeks } = meeting.period
   var covered = 0
   for minute in start.minutes..end.minutes {
-    invariant covered == range_list(start.minutes, minute).sum(each => @dates(meeting, each))
-    invariant 0 <= covered <= 64 * minute
-
     covered += (@weeks[Int(day)][minute] & weeks.bits).count_ones()
   }
 

@@ -125,9 +125,7 @@ pub fn Ranking.step(edit self, edit run: Search, edit work_left: Int) -> Picks? 
   prove found.as_picks() == picks
   spec before = self
   @consider(found)
-  prove every each in (old run).given { before.accounts_for(each) }
   prove every each in (old run).given { @accounts_for(each) }
-  prove @accounts_for(picks)
   prove every each in run.given { @accounts_for(each) }
   prove if before.shortlist.first() is some(best) {
     @shortlist[0].is_scored_by(@scorer.value) and @shortlist[0].score <= best.score

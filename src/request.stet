@@ -142,9 +142,7 @@ fn periods_of(avoid: [Hours]) -> List<Period> {
   claim cover_the_same(result, avoid)
 
   var periods = List<Period>()
-  for index, hours in avoid {
-    invariant cover_the_same(periods, avoid[..index])
-
+  for hours in avoid {
     Hours { days, start, end, weeks } = hours
     periods.append(days.map(day => Period { day, start, end, weeks }))
   }

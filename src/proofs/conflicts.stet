@@ -250,7 +250,6 @@ proof fn conflict_is_real(request: Request, items: [Item], conflict: Conflict) {
     rules.has_no_spare_item(request.listed, request.call, conflict)
   }
 
-  items_fit_as_names_do(request, items, conflict.courses, conflict.unavailable)
   prove every index, course in request.problem.courses {
     request.problem.can_fit_without(items, :course(index)) == rules.can_fit(
       request.listed,

@@ -261,9 +261,7 @@ proof fn offered_seats_can_be_taken(
   claim request.takes(seats, picks)
   claim rules.can_take(request.listed, request.call.courses, request.call.unavailable, seats)
 
-  prove every index, course in request.problem.courses { shown[index].course == course.code } by {
-    entry_of_course(request, items, shown, picks, index)
-  }
+  prove every index, course in request.problem.courses { shown[index].course == course.code }
 
   prove every seat in seats {
     any course in request.problem.courses { course.code == seat.course.code }

@@ -130,13 +130,6 @@ proof fn picks_fit_if_seats_do(
     if request.problem.is_wanted(items, class) { pick is not none }
   } by {
     wanted_class_has_seat(request, items, codes, unavailable, seats, class)
-    prove every seat in seats {
-      every other in 0..picks.size {
-        if request.is_in_class(seat, class) and request.is_in_class(seat, other) { class == other }
-      }
-    } by {
-      classes_of_seats(request, seat, class, seat, other)
-    }
   }
 
   prove every class, pick in picks {
@@ -286,17 +279,6 @@ proof fn seats_are_offered(
     prove course.is_read_from(request.listed, request.problem.walks.value, first.course)
     prove every seat in seats {
       (seat.course.code == course.code) == (seat.course == first.course)
-    }
-
-    prove every seat in seats {
-      if seat.course == first.course {
-        course.classes[seat.class].slots[slots[seat.class]].has_section(seat.section.id)
-      }
-    } by {
-      spec at = request.problem.first_classes[index] + seat.class
-      prove every other in 0..picks.size {
-        if request.is_in_class(seat, other) { at == other }
-      }
     }
 
     seats_share_a_lecture(request, request.call.courses, seats, first)

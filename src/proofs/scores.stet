@@ -38,11 +38,6 @@ proof fn class_is_shown(
   spec meetings = request.problem.meetings_of(class, slots_in(picks)[class])
   claim are_read_from(request.listed, meetings, shown[index].meetings[name])
 
-  spec course = request.problem.courses[index]
-  spec slots = request.problem.slots_of(index, picks)
-  prove shown[index].shows(course, request.listed.campuses, slots)
-  prove identical(request.problem.classes[class].class, course.classes[position])
-  prove slots[position] == slots_in(picks)[class]
   prove timetable.are_named(shown[index].meetings[name], meetings, request.listed.campuses)
 }
 
@@ -168,16 +163,6 @@ proof fn total_is_true(
     } by {
       minutes_count_alike(listed, shown, meetings, avoid, scorer.avoid, goal, week, day, minute)
     }
-  }
-
-  prove every week in 0..64 {
-    Day.all.sum(day => rules.on_date(listed, avoid, shown, goal, week, day))
-      == Day.all.sum(day => goals.on_date(goal, meetings, scorer.avoid, week, day))
-  }
-
-  prove rules.total(listed, avoid, shown, goal) == goals.total(goal, meetings, scorer.avoid) by {
-    unfold rules.total(listed, avoid, shown, goal)
-    unfold goals.total(goal, meetings, scorer.avoid)
   }
 }
 

@@ -49,9 +49,7 @@ proof fn slots_can_be_attended(wanted: Problem, listed: Listing, codes: [Text]) 
   prove every at, required in wanted.classes {
     every slot in required.class.slots { never_clash(wanted.walks.value, slot.meetings) }
   } by {
-    spec course = wanted.courses[required.course]
     spec position = at - wanted.first_classes[required.course]
-    prove identical(required.class, course.classes[position])
     prove any written in listed.courses {
       required.class.is_read_from(listed, wanted.walks.value, written, position)
     }

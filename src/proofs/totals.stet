@@ -278,8 +278,6 @@ proof fn same_meetings_count_alike(
 
   prove every minute in 0..day_minutes {
     counts(goal, a, avoid, week, day, minute) == counts(goal, b, avoid, week, day, minute)
-  } by {
-    cases goal
   }
 }
 
@@ -324,13 +322,6 @@ proof fn total_gains(goal: Goal, earlier: [Meeting], meeting: Meeting, avoid: [P
   prove if goal is :avoided {
     total(goal, earlier + [meeting], avoid)
       == total(goal, earlier, avoid) + avoided_by(meeting, avoid)
-  } by {
-    sums_add_up(
-      range_list(0, 64),
-      week => Day.all.sum(day => on_date(goal, earlier + [meeting], avoid, week, day)),
-      week => Day.all.sum(day => on_date(goal, earlier, avoid, week, day)),
-      week => avoided_on(meeting, avoid, week),
-    )
   }
 
   prove if goal is not :avoided {
@@ -375,11 +366,6 @@ proof fn following_adds(earlier: [Meeting], at: Int, meeting: Meeting, weeks: u6
   claim added(:walks, earlier, meeting, weeks)
     == added(:walks, earlier, meeting, rest)
       + if before.campus != meeting.campus { shared.count_ones() } else { 0 }
-
-  prove every week in 0..64 {
-    has_week(shared, week) == (has_week(weeks, week) and before.period.weeks.has(week))
-      and has_week(rest, week) == (has_week(weeks, week) and not before.period.weeks.has(week))
-  }
 
   prove every week in 0..64 {
     if has_week(shared, week) {
@@ -494,8 +480,6 @@ proof fn next_meeting_adds(meetings: [Meeting], index: Int, avoid: [Period]) {
   } by {
     total_gains(goal, earlier, meeting, avoid)
   }
-
-  prove meetings[..index + 1] == earlier + [meeting]
 }
 
 proof fn avoided_minutes_add_up(meetings: [Meeting], size: Int, avoid: [Period]) {
@@ -521,10 +505,6 @@ proof fn sorting_keeps_totals(sorted: [Meeting], meetings: [Meeting], avoid: [Pe
   claim every goal: Goal { total(goal, sorted, avoid) == total(goal, meetings, avoid) }
   claim total(:avoided, meetings, avoid) == avoided_in(meetings, avoid) <= term_minutes
 
-  permutation_all_pairs(sorted, meetings, (a, b) => not a.period.overlaps(b.period))
-  prove never_overlap(sorted)
-  prove are_in_order(sorted)
-  permutation_has_same_items(sorted, meetings)
   prove every goal: Goal { total(goal, sorted, avoid) == total(goal, meetings, avoid) } by {
     prove every week in 0..64 {
       every day: Day {
@@ -537,7 +517,6 @@ proof fn sorting_keeps_totals(sorted: [Meeting], meetings: [Meeting], avoid: [Pe
 
   totals_are_small(:avoided, meetings, avoid)
   avoided_minutes_add_up(sorted, sorted.size, avoid)
-  permutation_sum(sorted, meetings, meeting => avoided_by(meeting, avoid))
 }
 
 proof fn first_classes_avoid_less(wanted: Problem, slots: [Size], count: Int, avoid: [Period]) {
