@@ -1,20 +1,22 @@
 # Notes
 
 ## Open questions
-- **Is an empty `prefer` or `avoid` allowed on `more` or `close`?** The ticket calls either field there a mistake, and also says that an empty list is the same as none. Here it's a `bad_call`, as it was before, and only `start` takes an empty list.
+- **Should a conflict say that full sections have a part in it?** The ticket doesn't say what a student is told when `full` leaves no timetable. Here they get the usual explanation, as if the catalog didn't have those sections. So it's true of what they can enroll in, but it names only courses and restrictions, and those might fit if a seat came free. A course with a class that's all full is a conflict by itself.
 
 ## Rules that must always hold
 1. My timetable has every class of every course that I asked for, exactly once, and nothing else.
 2. I'm never due in two places at once in any teaching week, I always have time to walk between campuses, and no class falls in my unavailable hours.
 3. I'm only offered a lab together with a lecture that it's permitted with.
-4. I never see the same timetable twice in a stream, and when it ends I've seen them all.
-5. If I'm told that some courses and restrictions conflict, they really do. Once the explanation is finished, dropping any one of them makes the rest of them fit.
+4. I never see the same timetable twice in a stream, and when it ends I've seen every one that I could enroll in without the sections that my call says are full.
+5. If I'm told that some courses and restrictions conflict, they really do: no sections that are open to me suit them all. Once the explanation is finished, dropping any one of them makes the rest of them fit, with no full section.
 6. Another student's hard search, ranked search or bad request doesn't stall or spoil mine.
 7. The meetings that I'm shown are those of the sections that I'm offered.
 8. If I keep asking for more, my search ends.
 9. No timetable later in my stream is better than an earlier one, by my goals in my order, and each score that I'm shown is that timetable's true score.
 10. Preferences change only the order: they never cost me a timetable, repeat one or cause a conflict.
 11. A preview obeys every rule for a timetable, and is never worse than the preview before.
+12. I'm never offered a section that my call says is full.
+13. Another student's list of full sections never changes my answers.
 
 ## Other rules
 - A class may start in the minute that another on its campus ends. Between campuses, a gap that equals the walk is enough.
@@ -36,6 +38,10 @@
 - The catalog is read once, at the start. It's refused if it has over 64 campuses, a walk of over 24 hours, an unknown field, a repeated or unknown name, a course with no classes, a class with no sections, a lab that's permitted with no lecture, or a section whose own meetings clash.
 - A call has at most 64 KiB, and an id or a restriction's name at most 128 bytes. An unknown field is a `bad_call`.
 - So is an unknown or repeated goal, a bad `avoid` period or over 64 of them, and `avoid` periods without the goal `avoided`. On `start`, an empty `prefer` or `avoid` is the same as none.
+- `prefer`, `avoid` and `full` are a `bad_call` on `more` and `close`, even when they're empty.
+- A lab isn't offered if each lecture that it's permitted with is full, and nor is a lecture if all of its labs in some class are.
+- Each entry of `full` has to be in the catalog, even if the call doesn't want its course. The message names the first that isn't. An unknown course in `courses` is reported before that, as `unknown_course`.
+- A search needs more memory if some of its sections are full, and that counts toward `busy` as the rest does.
 - A line of up to 64 KiB that doesn't begin with `{`, even a blank one, gets `not_json`, and closes the connection with all its searches. No other bad call does. An error has no `id` if the line was too long, or none could be read.
 - Anyone who can reach the port may call, and can open searches until everyone else gets `busy`.
 - `start` gets `busy` if its connection has 2,000 searches, if they could together need over 256 MiB, or if the server is short of memory. Open searches carry on.
