@@ -33,6 +33,9 @@ pub type Catalog {
     any written in @listed.courses { written.code == code }
   }
 
+// A section, as a call names it.
+pub data SectionName { course: Text, class: Text, section: Text }
+
 pub data Invalid { reason: Text }
 
 pub fn Catalog.course(self, code: Str) -> read Course? {
@@ -269,6 +272,43 @@ fn read_meeting(listed: Listing, written: listing.Meeting) -> Meeting {
 fn weekly_key(meeting: Meeting) -> (Int, Int, Int, Int) {
   period = meeting.period
   (Int(period.day), period.start.minutes, period.end.minutes, meeting.campus)
+}
+
+// ## Full sections
+
+// Returns the course as it is for a student who can't have these sections. A class that loses none
+// is still shared with the catalog.
+pub fn Course.without(self, full: [SectionName]) -> Course {
+  classes = @classes.map(class => {
+    ids = full_ids(full, @code, class.name)
+    if ids.is_empty() { copy class } else { Frozen.of(class.without(ids)) }
+  })
+
+  Course { code: @code, classes }
+}
+
+fn full_ids(full: [SectionName], code: Str, class: Str) -> Set<Text> {
+  var ids = Set<Text>()
+  for name in full {
+    if name.course == code and name.class == class { ids.add(name.section) }
+  }
+
+  ids
+}
+
+// It may be left with no slots, and then no timetable has it.
+fn Class.without(self, ids: Set<Text>) -> Class {
+  var slots = @slots.map(slot => slot.without(ids))
+  slots.retain(slot => not slot.sections.is_empty())
+  Class { name: @name, slots }
+}
+
+// The slot no longer goes with a lecture that only those sections did.
+fn Slot.without(self, ids: Set<Text>) -> Slot {
+  sections = @sections.filter(section => not ids.has(section.id))
+  var lectures = BitSet()
+  for section in sections { lectures.add_all(section.lectures) }
+  Slot { meetings: @meetings, sections, lectures }
 }
 
 // Whether `slots` has the position of a slot for each class.
