@@ -48,6 +48,16 @@ pub fn Catalog.course(self, code: Str) -> read Course? {
   @courses.get(code)
 }
 
+// Fails with the first part of the name that the catalog doesn't have.
+pub fn Catalog.check_section(self, name: SectionName) fails Invalid {
+  course = @course(name.course) else invalid("there's no course {name.course}")
+  class = course.classes.first_where(each => each.name == name.class)
+    else invalid("{name.course} has no class {name.class}")
+  if not class.slots.any(slot => slot.sections.any(section => section.id == name.section)) {
+    invalid("{name.course}'s {name.class} has no section {name.section}")
+  }
+}
+
 pub fn Catalog.of(listed: Listing) -> Catalog fails Invalid {
   claim if succeeds { result.listed == listed }
 

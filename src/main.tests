@@ -3,6 +3,7 @@ import json
 import tasks
 import server/scenarios { checkpoint, send_sigterm, wait, write_bytes }
 import ./samples { course, crowded, hourly, section, term }
+import ./timetable { Timetable }
 
 fn small_catalog() -> Listing {
   term([
@@ -52,9 +53,13 @@ test "a timetable gives each class's meetings and sections" with scenarios {
 
 const sample_catalog: [u8] = embed "../sample-catalog.json"
 
-test "the sample catalog gives the replies in README.md" with scenarios {
+fn with_sample_catalog(scenario: fn()) {
   settings = ["--listen", "127.0.0.1:8090", "--catalog", "catalog.json"]
-  scenarios.run(main, settings: settings, files: [("catalog.json", sample_catalog)], () => {
+  scenarios.run(main, settings: settings, files: [("catalog.json", sample_catalog)], scenario)
+}
+
+test "the sample catalog gives the replies in README.md" with scenarios {
+  with_sample_catalog(() => {
     first = call("portal", `{"call":"start","id":"ann","courses":["CS101"],"count":1}`)
     expect first.ends_with(`"weeks":"2,4,6"}]},"sections":[{"lecture":["L1"],"lab":["A","B"]}]}]]}`)
     second = call("portal", `{"call":"more","id":"ann","count":1}`)
@@ -437,5 +442,141 @@ test "a ranked search that can't finish sends previews, and lets others be answe
     expect ranks(start_with(`"courses":["B","A"],"prefer":["days","gaps"]`))
       == "done B3 [4, 120] B1+B5 [4, 720] B4 [6, 0] B2 [8, 0]"
     expect call("portal", `{"call":"more","id":"bob"}`) == first
+  })
+}
+
+// ## Full sections
+
+// Writes the field `full`, from names such as "CS101 lab B".
+fn full(names: [Str]) -> Text {
+  entries = names.map(name => {
+    [course, class, section] = name.words().list() else panic("not a section's name")
+    json.object().put("course", course).put("class", class).put("section", section).finish()
+  })
+
+  `"full":[` + entries.join(",") + "]"
+}
+
+// Returns a reply's outcome, and then all of each timetable's sections.
+fn offers(reply: Str) -> Text {
+  timetables = json.parse(reply).at("timetables").decode<List<Timetable>>().map(entries => {
+    groups = entries.flat_map(entry => entry.sections)
+    groups.flat_map(group => group.values().map(ids => ids.join("+"))).join(" ")
+  })
+
+  "{outcome(reply)}: {timetables.join(", ")}"
+}
+
+test "a full section is left out, and its timetable stays if there's another way in"
+    with scenarios {
+  with_sample_catalog(() => {
+    for (names, expected) in [
+      (full(["CS101 lab A"]), "done: L1 B, L2 B, L2 C"),
+      (full(["CS101 lab B"]), "done: L1 A, L2 C"),
+      (full(["CS101 lab A", "CS101 lab B"]), "done: L2 C"),
+    ] {
+      expect offers(start_with(`"courses":["CS101"],` + names)) == expected
+    }
+  })
+}
+
+test "a full section may be listed twice, or be in a course that isn't wanted" with scenarios {
+  with_sample_catalog(() => {
+    names = full(["CS101 lecture L1", "CS101 lecture L1", "ART110 studio S1"])
+    expect offers(start_with(`"courses":["CS101","MATH120"],` + names)) == "done: L2 B L1, L2 C L1"
+    expect start_with(`"courses":["MATH120"],` + names) == start_with(`"courses":["MATH120"]`)
+  })
+}
+
+test "the timetables that are left are ranked and scored as usual" with scenarios {
+  with_sample_catalog(() => {
+    reply = start_with(
+      `"courses":["CS101","MATH120"],"prefer":["avoided","days"],`
+        + `"avoid":[{"days":["mon"],"start":"08:00","end":"10:00"}],`
+        + full(["CS101 lab B"])
+    )
+    expect offers(reply) == "done: L2 C L1, L1 A L1"
+    expect ranks(reply) == "done L2 [0, 36] L1 [720, 27]"
+  })
+}
+
+test "a list of full sections belongs to one search, and is fixed at its start" with scenarios {
+  with_sample_catalog(() => {
+    expect offers(start_with(`"courses":["CS101"],"count":1,` + full(["CS101 lecture L1"])))
+      == "more: L2 B"
+    expect offers(call("portal", `{"call":"start","id":"bob","courses":["CS101"]}`))
+      == "done: L1 A+B, L2 B, L2 C"
+
+    for name in ["more", "close"] {
+      for field in [full([]), full(["CS101 lab C"])] {
+        line = `{"call":"` + name + `","id":"ann",` + field + "}"
+        expect outcome(call("portal", line)) == "bad_call"
+      }
+    }
+
+    expect offers(call("portal", `{"call":"more","id":"ann"}`)) == "done: L2 C"
+  })
+}
+
+test "portals that send different full sections at the same time each get their own timetables"
+    with scenarios {
+  with_sample_catalog(() => {
+    lists = [full(["CS101 lab A"]), full([]), full(["CS101 lab B"])]
+    streams = simulate(only: [], () => tasks.map_index(3, i => {
+      start = `{"call":"start","id":"ann","courses":["CS101"],"count":1,` + lists[i] + "}"
+      first = call("portal-{i}", start)
+      rest = call("portal-{i}", `{"call":"more","id":"ann"}`)
+      "{offers(first)}; {offers(rest)}"
+    }))
+
+    expect streams == [
+      "more: L1 B; done: L2 B, L2 C",
+      "more: L1 A+B; done: L2 B, L2 C",
+      "more: L1 A; done: L2 C",
+    ]
+  })
+}
+
+test "a mistake in the full sections is a bad call, and opens no search" with scenarios {
+  with_sample_catalog(() => {
+    for (names, message) in [
+      (full(["CS101 lab Z"]), "full: CS101's lab has no section Z"),
+      (full(["CS101 tutorial A"]), "full: CS101 has no class tutorial"),
+      (full(["NOPE lab A"]), "full: there's no course NOPE"),
+      (full(["CS101 lab A", "CS101 lab L1"]), "full: CS101's lab has no section L1"),
+      (full(["ART110 studio s1"]), "full: ART110's studio has no section s1"),
+      (`"full":[{"course":"CS101","section":"A"}]`, "class"),
+      (`"full":[{"course":"CS101","class":"lab","section":"A","seats":0}]`, "full"),
+      (full(List.filled(257, "CS101 lab A"[..])), "full"),
+    ] {
+      reply = start_with(`"courses":["CS101"],"count":1,` + names)
+      expect reply.starts_with(`{"status":"error","id":"ann","error":"bad_call"`)
+      expect json.parse(reply).at("message").text().contains(message)
+      expect outcome(call("portal", `{"call":"more","id":"ann"}`)) == "unknown_search"
+    }
+
+    most = full(List.filled(256, "CS101 lab A"[..]))
+    expect offers(start_with(`"courses":["CS101"],` + most)) == "done: L1 B, L2 B, L2 C"
+    expect start_with(`"courses":["CS101"],"full":[]`) == start_with(`"courses":["CS101"]`)
+  })
+}
+
+test "when full sections leave nothing, the conflict is among the sections that are left"
+    with scenarios {
+  with_sample_catalog(() => {
+    job = `"unavailable":[{"name":"job","days":["fri"],"start":"13:00","end":"18:00"}],`
+    for (names, expected) in [
+      (full(["ART110 studio S1"]), `["ART110"],"unavailable":[]}`),
+      (full(["CS101 lecture L2"]), `["CS101","ART110"],"unavailable":[]}`),
+      (full(["CS101 lab A", "CS101 lab B"]), `["CS101"],"unavailable":["job"]}`),
+    ] {
+      expect start_with(`"courses":["CS101","MATH120","ART110"],` + job + names)
+        == `{"status":"conflict","id":"ann","courses":` + expected
+    }
+
+    // The only lab that's left goes with a lecture that's full.
+    names = full(["CS101 lecture L2", "CS101 lab A", "CS101 lab B"])
+    expect start_with(`"courses":["MATH120","CS101"],"prefer":["days"],` + names)
+      == `{"status":"conflict","id":"ann","courses":["CS101"],"unavailable":[]}`
   })
 }

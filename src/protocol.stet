@@ -1,5 +1,6 @@
 // The calls that a portal sends, and the replies that it gets. Each is one line of JSON.
 import json { Json }
+import ./catalog { SectionName }
 import ./goals { Goal }
 import ./times { Day, Time, Weeks }
 import ./timetable { Timetable }
@@ -8,6 +9,7 @@ pub const max_line_size = 64 << 10
 pub const max_courses = 20
 pub const max_restrictions = 64
 pub const max_avoided = 64
+pub const max_full = 256
 
 // The portal's own name for a search.
 pub type SearchId = Text where 1 <= it.size <= 128
@@ -29,6 +31,7 @@ pub data Start {
   unavailable: List<Unavailable> where it.size <= max_restrictions = [],
   prefer: Goals = [],
   avoid: List<Hours> where it.size <= max_avoided = [],
+  full: List<SectionName> where it.size <= max_full = [],
   count: Count = default_count,
 } where avoid.is_empty() or prefer.has(:avoided), "has hours to avoid, but not the goal `avoided`"
 

@@ -100,7 +100,7 @@ pub fn Request.of(offered: Catalog, start: Start) -> Request fails Refusal {
       message: "there's no course {code}",
     }
 
-    copy course
+    course.without(start.full)
   })
 
   prove codes.all_distinct(code => code)
@@ -108,6 +108,12 @@ pub fn Request.of(offered: Catalog, start: Start) -> Request fails Refusal {
   prove courses.size == codes.size and every index, code in codes { courses[index].code == code }
   if Set.of(start.unavailable.map(hours => copy hours.name)).size < start.unavailable.size {
     fail Refusal { id: start.id, error: :bad_call, message: "two restrictions have the same name" }
+  }
+
+  for name in start.full {
+    offered.check_section(name) catch e {
+      fail Refusal { id: start.id, error: :bad_call, message: "full: {e.reason}" }
+    }
   }
 
   restrictions = start.unavailable.map(hours => read_restriction(hours))
