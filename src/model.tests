@@ -12,18 +12,28 @@ const day_minutes = 24 * 60
 
 pub data Busy is Json { name: Text, days: List<Day>, start: Time, end: Time, weeks: Weeks }
 pub data Hours is Json { days: List<Day>, start: Time, end: Time, weeks: Weeks }
+pub data Full is Json { course: Text, class: Text, section: Text }
 
 // The id of one section for each class of each course, in order.
 pub type Enrollment = List<Text>
 
-// Returns every enrollment in `courses` that a student could attend.
-pub fn enrollments(listed: Listing, courses: [Course], busy: [Busy]) -> List<Enrollment> {
+// Returns every enrollment in `courses` that a student could attend, and that has no full section.
+pub fn enrollments(
+  listed: Listing,
+  courses: [Course],
+  busy: [Busy],
+  full: [Full] = [],
+) -> List<Enrollment> {
   var partial: List<List<Section>> = [[]]
   for course in courses {
     for index, class in course.classes {
       var longer = List<List<Section>>()
       for taken in partial {
         for section in class.sections {
+          if full.has(Full { course: course.code, class: class.name, section: section.id }) {
+            continue
+          }
+
           if section.lectures is some(ids) and not ids.has(taken[taken.size - index].id) {
             continue
           }
@@ -294,6 +304,20 @@ pub fn random_busy(edit rng: Rng, calendar: Calendar) -> List<Busy> {
       weeks: calendar.some_weeks(1 + rng.below(7)),
     }
   })
+}
+
+// Returns about this share of the term's sections, in any order. Some may be listed twice.
+pub fn random_full(edit rng: Rng, listed: Listing, share: F64) -> List<Full> {
+  var all = List<Full>()
+  for course in listed.courses {
+    for class in course.classes {
+      for section in class.sections {
+        all.push(Full { course: course.code, class: class.name, section: section.id })
+      }
+    }
+  }
+
+  List.filled_by(all.count(_ => rng.chance(share)), _ => copy all[rng.below(all.size)])
 }
 
 // There are enough of these that they often overlap.

@@ -2,7 +2,7 @@ import json
 import random { Rng }
 import runtime
 import ./listing { Listing }
-import ./model { Busy, Hours }
+import ./model { Busy, Full, Hours }
 import ./samples { course, hourly, section, term }
 import ./timetable { Timetable }
 
@@ -21,6 +21,7 @@ fn start_call(
   busy: [Busy] = [],
   prefer: [Text] = [],
   avoid: [Hours] = [],
+  full: [Full] = [],
 ) -> Text {
   json.object()
     .put("call", "start")
@@ -29,6 +30,7 @@ fn start_call(
     .put("unavailable", busy)
     .put("prefer", prefer)
     .put("avoid", avoid)
+    .put("full", full)
     .finish()
 }
 
@@ -37,9 +39,10 @@ fn more_call(id: Str, count: Int) -> Text {
 }
 
 // Asks the model whether the named courses and restrictions fit together.
-fn can_fit(listed: Listing, busy: [Busy], names: [Text]) -> Bool {
+fn can_fit(listed: Listing, busy: [Busy], full: [Full], names: [Text]) -> Bool {
   courses = listed.courses.filter(course => names.has(course.code))
-  not model.enrollments(listed, courses, busy.filter(hours => names.has(hours.name))).is_empty()
+  named = busy.filter(hours => names.has(hours.name))
+  not model.enrollments(listed, courses, named, full).is_empty()
 }
 
 // How many replies there have been of the kinds that a random term only sometimes leads to.
@@ -49,10 +52,12 @@ data Tally {
   innocent_lists: Int = 0,  // `narrowing`, with an item that was dropped later
   long_conflicts: Int = 0,
   restricted_conflicts: Int = 0,
+  thinned_streams: Int = 0,  // with fewer enrollments than if no section were full
+  full_conflicts: Int = 0,   // where something would fit if no section were full
 }
 
 // Follows one random student's search to its end, and checks each reply against the model.
-fn compare_with_model(seed: Int, take session: Session, edit tally: Tally) {
+fn compare_with_model(seed: Int, take session: Session, edit tally: Tally, has_full: Bool = false) {
   var rng = random.new(seed)
   calendar = model.random_calendar(edit rng)
   listed = model.random_term(edit rng, calendar)
@@ -60,9 +65,15 @@ fn compare_with_model(seed: Int, take session: Session, edit tally: Tally) {
   var wanted = copy listed.courses
   rng.shuffle(edit wanted)
 
+  var full = List<Full>()
+  if has_full {
+    full = model.random_full(edit rng, listed, 0.2)
+    wanted.truncate(1 + rng.below(wanted.size))
+  }
+
   offered = Catalog.of(listed)
   var found = List<Timetable>(), suspects: List<Text>? = none
-  var reply = session.send(offered, start_call("ann", wanted, busy)), count = 5
+  var reply = session.send(offered, start_call("ann", wanted, busy, full: full)), count = 5
   loop {
     match reply {
       :more(page) => {
@@ -82,14 +93,16 @@ fn compare_with_model(seed: Int, take session: Session, edit tally: Tally) {
       }
       :narrowing(conflict) | :conflict(conflict) => {
         names = conflict.courses + conflict.unavailable
-        expect not can_fit(listed, busy, names)
+        expect not can_fit(listed, busy, full, names)
         if suspects is some(earlier) {
           expect names.all(name => earlier.has(name))
           if names.size < earlier.size { tally.innocent_lists += 1 }
         }
 
         if reply is :conflict(_) {
-          expect names.all(name => can_fit(listed, busy, names.filter(other => other != name)))
+          expect names.all(
+            name => can_fit(listed, busy, full, names.filter(other => other != name))
+          )
           if names.size >= 3 { tally.long_conflicts += 1 }
           if not conflict.unavailable.is_empty() { tally.restricted_conflicts += 1 }
           break
@@ -104,9 +117,14 @@ fn compare_with_model(seed: Int, take session: Session, edit tally: Tally) {
     reply = session.send(offered, more_call("ann", count))
   }
 
-  expect model.offered(found) == model.enrollments(listed, wanted, busy)
+  expected = model.enrollments(listed, wanted, busy, full)
+  expect model.offered(found) == expected
   model.check_meetings(listed, wanted, found)
   expect session.searches.is_empty()
+
+  if has_full and expected != model.enrollments(listed, wanted, busy) {
+    if found.is_empty() { tally.full_conflicts += 1 } else { tally.thinned_streams += 1 }
+  }
 }
 
 test "every stream and explanation agrees with the model" {
@@ -124,6 +142,16 @@ test "they still agree when calls run out of work" {
   }
 
   expect tally.part_pages > 200 and tally.innocent_lists > 200
+}
+
+test "they still agree when some sections are full" {
+  var tally = Tally {}
+  for seed in 0..3000 {
+    session = Session(work_per_call: [1, 250, usual_work_per_call][seed % 3])
+    compare_with_model(seed, session, edit tally, has_full: true)
+  }
+
+  expect tally.thinned_streams > 300 and tally.full_conflicts > 300 and tally.innocent_lists > 100
 }
 
 test "a full connection refuses new searches until one ends, and continues the rest" {
@@ -198,6 +226,7 @@ fn check_previews(
 }
 
 test "preferences put the same timetables in the model's order, and change no conflict" {
+  has_full = each(false, true)
   var reordered = 0, conflicts = 0, improved = 0
   for seed in 0..2000 {
     var rng = random.new(seed)
@@ -212,10 +241,12 @@ test "preferences put the same timetables in the model's order, and change no co
       []
     }
 
+    full: List<Full> = if has_full { model.random_full(edit rng, listed, 0.1) } else { [] }
     offered = Catalog.of(listed)
-    start = start_call("ann", listed.courses, busy, prefer, avoid)
+    start = start_call("ann", listed.courses, busy, prefer, avoid, full)
     var session = Session(work_per_call: [1, 60, 3000, usual_work_per_call][seed % 4])
-    unranked = session.follow(offered, start_call("ann", listed.courses, busy), edit rng)
+    unranked =
+      session.follow(offered, start_call("ann", listed.courses, busy, full: full), edit rng)
     ranked = session.follow(offered, start, edit rng)
 
     var totals = List<List<Int>>()
