@@ -10,7 +10,8 @@ pub data Section { id: Text, lectures: BitSet }
 // All of a class's sections that have the same meetings. `lectures` is the union of theirs.
 pub data Slot { meetings: List<Meeting>, sections: List<Section>, lectures: BitSet }
 
-pub data Class { name: Text, slots: List<Slot> }
+// A copy belongs to one search, and lacks the sections that are full. Any other class is shared.
+pub data Class { name: Text, slots: List<Slot>, is_copy: Bool = false }
 
 pub type Course { pub readonly code: Text, pub readonly classes: List<Frozen<Class>> }
   claim @classes.size > 0 and @classes.all_distinct(class => class.name)
@@ -308,18 +309,42 @@ fn full_ids(full: [SectionName], code: Str, class: Str) -> Set<Text> {
 
 // It may be left with no slots, and then no timetable has it.
 fn Class.without(self, ids: Set<Text>) -> Class {
-  var slots = @slots.map(slot => slot.without(ids))
-  slots.retain(slot => not slot.sections.is_empty())
-  Class { name: @name, slots }
+  Class { name: @name, slots: @slots.filter_map(slot => slot.without(ids)), is_copy: true }
 }
 
-// The slot no longer goes with a lecture that only those sections did.
-fn Slot.without(self, ids: Set<Text>) -> Slot {
+// Returns none if no section is left. The slot loses any lecture that only those sections went
+// with.
+fn Slot.without(self, ids: Set<Text>) -> Slot? {
   sections = @sections.filter(section => not ids.has(section.id))
+  if sections.is_empty() { return none }
+
   var lectures = BitSet()
   for section in sections { lectures.add_all(section.lectures) }
   Slot { meetings: @meetings, sections, lectures }
 }
+
+// What each of these takes besides its text and its lectures, with its list's spare room.
+const bytes_per_class = 384
+const bytes_per_slot = 256
+const bytes_per_section = 128
+const bytes_per_meeting = 48
+
+// Estimates from above the memory that a search holds for this class.
+pub fn Class.copied_bytes(self) -> Size {
+  if not @is_copy { return 0 }
+
+  var total = bytes_per_class + 2 * @name.size
+  for slot in @slots {
+    total += bytes_per_slot + bytes_per_meeting * slot.meetings.size + bytes_of(slot.lectures)
+    for section in slot.sections {
+      total += bytes_per_section + 2 * section.id.size + bytes_of(section.lectures)
+    }
+  }
+
+  total
+}
+
+fn bytes_of(lectures: BitSet) -> Size { 16 * lectures.key().size }
 
 // Whether `slots` has the position of a slot for each class.
 pub spec fn Course.has_slots(self, slots: [Size]) -> Bool {

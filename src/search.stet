@@ -88,7 +88,8 @@ pub fn max_bytes(problem: Problem) -> Size {
   items = problem.courses.size + problem.restrictions.size
   classes = problem.classes.size
   branch_bytes = 64 * classes + 8 * problem.slot_count()
-  bytes_per_search + bytes_per_item * items + (classes + 1) * branch_bytes
+  copies = problem.classes.sum(required => required.class.copied_bytes())
+  bytes_per_search + bytes_per_item * items + (classes + 1) * branch_bytes + copies
 }
 
 // Estimates the work of `Search.new` from above, in comparisons of two meetings.

@@ -74,8 +74,24 @@ def spread_courses(count, sizes):
     return [course(f"SPREAD{i}", [sections(i * len(sizes) + k, size) for k, size in enumerate(sizes)]) for i in range(count)]
 
 
+def lectures_and_labs(lectures):
+    """Returns one course with these lectures, and three labs on Sunday."""
+    return [course("COPIED", [lectures, [dict(id=f"S{i}", meetings=[meeting("sun", i, 1)]) for i in range(3)]])]
+
+
 def course(code, classes):
     return dict(code=code, classes=[dict(name=f"class{i}", sections=each) for i, each in enumerate(classes)])
+
+
+def section_names(courses):
+    """Returns each of the courses' sections, as `full` names it."""
+    return [dict(course=each["code"], **{"class": kind["name"]}, section=section["id"])
+            for each in courses for kind in each["classes"] for section in kind["sections"]]
+
+
+def last_sections(courses):
+    """With these full, a search can share none of its classes with the catalog."""
+    return [section_names([dict(each, classes=[kind])])[-1] for each in courses for kind in each["classes"]]
 
 
 def save_catalog(courses):
@@ -284,10 +300,10 @@ def short_of_memory():
     assert portals[-1].ask("new search", [dict(start, id="new")])[0]["status"] == "more"
 
 
-def fill_memory(courses, restrictions, prefer=[]):
+def fill_memory(courses, restrictions, prefer=[], full=[]):
     """Opens this search again and again until the server is busy. No portal loses those that it has."""
     hours = [dict(name=f"{i:0128}", days=WEEK, start="23:50", end="23:55") for i in range(restrictions)]
-    start = dict(call="start", courses=[each["code"] for each in courses], unavailable=hours, prefer=prefer, count=1)
+    start = dict(call="start", courses=[each["code"] for each in courses], unavailable=hours, prefer=prefer, full=full, count=1)
     portals, opened = [], 0
     while True:
         if opened % 2000 == 0:
@@ -357,3 +373,17 @@ for count, sizes in [(1, [3]), (20, [2]), (1, [1000]), (1, [2] * 8 + [1000]), (2
             fill_memory(spread, restrictions)
     with running(STET_MEMORY="40M"):
         fill_memory(spread, 0, GOALS)
+
+# And each part of a class that has to be copied is the largest in one of these.
+for part, copied in [
+    ("classes", spread_courses(2, [3] * 3)),
+    ("slots", spread_courses(1, [1000])),
+    ("sections", lectures_and_labs([dict(id=f"S{i}", meetings=[]) for i in range(1000)])),
+    ("ids", lectures_and_labs([dict(id=f"{i:05000}", meetings=[]) for i in range(20)])),
+    ("meetings", lectures_and_labs([dict(id=day, meetings=[meeting(day, at, 1) for at in range(200)]) for day in DAYS])),
+    ("lectures", spread_courses(1, [1400, 1400])),
+]:
+    print(f"filling memory: copies of {part}")
+    save_catalog(copied)
+    with running(STET_MEMORY="40M"):
+        fill_memory(copied, 0, full=last_sections(copied))
