@@ -133,6 +133,9 @@ def check_stream(call, timetables):
         for entry in timetable:
             assert list(entry["meetings"]) == [each["name"] for each in COURSES[entry["course"]]["classes"]]
             assert entry["sections"]
+            for name in call.get("full", []):
+                if name["course"] == entry["course"]:
+                    assert all(name["section"] not in group[name["class"]] for group in entry["sections"])
             held += [each for meetings in entry["meetings"].values() for each in meetings]
         for day in DAYS:
             today = sorted((each for each in held if each["day"] == day), key=lambda each: each["start"])
@@ -287,6 +290,44 @@ def largest_ranked_call():
     check_stream(start, [replies[-1]["preview"]["timetable"]])
 
 
+def full_mondays():
+    """Full sections are left out before the search begins, so it never has to get past them."""
+    full = [name for name in section_names(FIFTY_HOURS) if name["section"].startswith("mon")]
+    start = dict(call="start", id="late", courses=[each["code"] for each in FIFTY_HOURS], prefer=["gaps"], full=full)
+    assert len(full) == 200
+    for turn, reply in enumerate(Portal().ask("full Mondays", [start] + [dict(call="more", id="late")] * 99)):
+        shown = reply["timetables"] + ([reply["preview"]["timetable"]] if "preview" in reply else [])
+        assert shown or turn < 9
+        assert all(held["day"] != "mon" for each in shown for entry in each for held in entry["meetings"]["class0"])
+
+
+def late_registration_day():
+    """A connection holds 2,000 ranked searches, with a fifth of their sections full."""
+    portal = Portal()
+    opened = 0
+    while opened < 2000:
+        courses = rng.sample(USUAL, 5)
+        full = [name for name in section_names(courses) if rng.random() < 0.2]
+        codes = [each["code"] for each in courses]
+        call = dict(call="start", id=f"s{opened}", courses=codes, unavailable=[], prefer=["days"], full=full, count=1)
+        reply = portal.call(call)
+        assert "error" not in reply, reply
+        check_stream(call, reply.get("timetables", []))
+        opened += reply["status"] not in ["done", "conflict"]
+
+
+def largest_call_with_full_sections():
+    portal = Portal()
+    hours = [dict(name=f"r{i}", days=WEEK, start=clock(i * 20), end=clock(i * 20 + 1)) for i in range(64)]
+    full = (section_names(HUGE)[::200] + last_sections(HUGE) * 2)[:256]
+    start = dict(call="start", id="big", courses=[each["code"] for each in HUGE], unavailable=hours, full=full, count=100)
+    replies = portal.ask("largest start with full sections", [start])
+    replies += portal.ask("largest more with full sections", [dict(call="more", id="big", count=100)] * 8)
+    timetables = [each for reply in replies for each in reply["timetables"]]
+    assert len(timetables) >= 100
+    check_stream(start, timetables[:100])
+
+
 def short_of_memory():
     """Portals are told that the server is busy, and keep the searches that they have."""
     portals = [Portal() for _ in range(6)]
@@ -360,6 +401,10 @@ with running() as server:
     many_timetables()
     largest_ranked_call()
     ranked_registration_day()
+with running():
+    full_mondays()
+    late_registration_day()
+    largest_call_with_full_sections()
 with running(STET_MEMORY="150M"):
     short_of_memory()
 
