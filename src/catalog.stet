@@ -29,6 +29,7 @@ pub type Catalog {
   claim every written in @listed.courses {
     @courses.get(written.code) is some(course)
       and course.is_read_from(@listed, @walks.value, written)
+      and course.has_all_but([], written)
   }
   claim every code, _ in @courses {
     any written in @listed.courses { written.code == code }
@@ -42,8 +43,9 @@ pub data Invalid { reason: Text }
 pub fn Catalog.course(self, code: Str) -> read Course? {
   claim (result is not none) == any written in @listed.courses { written.code == code }
   claim if result is some(course) {
-    course.code == code
-      and any written in @listed.courses { course.is_read_from(@listed, @walks.value, written) }
+    course.code == code and any written in @listed.courses {
+      course.is_read_from(@listed, @walks.value, written) and course.has_all_but([], written)
+    }
   }
 
   @courses.get(code)
@@ -51,6 +53,8 @@ pub fn Catalog.course(self, code: Str) -> read Course? {
 
 // Fails with the first part of the name that the catalog doesn't have.
 pub fn Catalog.check_section(self, name: SectionName) fails Invalid {
+  claim succeeds == @listed.has_section(name.course, name.class, name.section)
+
   course = @course(name.course) else invalid("there's no course {name.course}")
   class = course.classes.first_where(each => each.name == name.class)
     else invalid("{name.course} has no class {name.class}")
@@ -167,7 +171,9 @@ pub spec fn has_walks(listed: Listing, walks: Walks) -> Bool {
 // ## Courses
 
 fn read_course(listed: Listing, walks: Walks, course: listing.Course) -> Course {
-  claim if succeeds { result.is_read_from(listed, walks, course) }
+  claim if succeeds {
+    result.is_read_from(listed, walks, course) and result.has_all_but([], course)
+  }
 
   if course.classes.is_empty() { invalid("it has no classes") }
   check_unique("class", course.classes.map(class => class.name))
@@ -187,6 +193,11 @@ fn read_slots(listed: Listing, walks: Walks, course: listing.Course, class: Size
   proved require class < course.classes.size
   proved require class == 0 or course.classes[0].has_distinct_ids()
   claim if succeeds { are_slots_of(result, listed, walks, course, class) }
+  claim if succeeds {
+    every id: Text {
+      have_section(result, id) == course.classes[class].has_section(id)
+    }
+  }
 
   sections = course.classes[class].sections
   if sections.is_empty() { invalid("it has no sections") }
@@ -290,6 +301,19 @@ fn weekly_key(meeting: Meeting) -> (Int, Int, Int, Int) {
 // Returns the course as it is for a student who can't have these sections. A class that loses none
 // is still shared with the catalog.
 pub fn Course.without(self, full: [SectionName]) -> Course {
+  claim result.code == @code
+  claim every written: listing.Course {
+    if @has_all_but([], written) { result.has_all_but(full, written) }
+  }
+
+  claim every listed: Listing {
+    every walks: Walks {
+      every written: listing.Course {
+        if @is_read_from(listed, walks, written) { result.is_read_from(listed, walks, written) }
+      }
+    }
+  }
+
   classes = @classes.map(class => {
     ids = full_ids(full, @code, class.name)
     if ids.is_empty() { copy class } else { Frozen.of(class.without(ids)) }
@@ -299,6 +323,8 @@ pub fn Course.without(self, full: [SectionName]) -> Course {
 }
 
 fn full_ids(full: [SectionName], code: Str, class: Str) -> Set<Text> {
+  claim every id: Text { result.has(id) == is_among(full, code, class, id) }
+
   var ids = Set<Text>()
   for name in full {
     if name.course == code and name.class == class { ids.add(name.section) }
@@ -309,12 +335,37 @@ fn full_ids(full: [SectionName], code: Str, class: Str) -> Set<Text> {
 
 // It may be left with no slots, and then no timetable has it.
 fn Class.without(self, ids: Set<Text>) -> Class {
+  claim result.name == @name
+  claim every id: Text {
+    have_section(result.slots, id) == (have_section(@slots, id) and not ids.has(id))
+  }
+
+  claim every listed: Listing {
+    every walks: Walks {
+      every course: listing.Course {
+        every class: Int {
+          if @is_read_from(listed, walks, course, class) {
+            result.is_read_from(listed, walks, course, class)
+          }
+        }
+      }
+    }
+  }
+
   Class { name: @name, slots: @slots.filter_map(slot => slot.without(ids)), is_copy: true }
 }
 
 // Returns none if no section is left. The slot loses any lecture that only those sections went
 // with.
 fn Slot.without(self, ids: Set<Text>) -> Slot? {
+  claim if result is some(left) {
+    left.is_part_of(self) and every id: Text {
+      left.has_section(id) == (@has_section(id) and not ids.has(id))
+    }
+  } else {
+    every section in @sections { ids.has(section.id) }
+  }
+
   sections = @sections.filter(section => not ids.has(section.id))
   if sections.is_empty() { return none }
 
@@ -391,7 +442,7 @@ pub spec fn Class.is_read_from(
     and are_slots_of(@slots, listed, walks, course, class)
 }
 
-// Each section of the class is in a slot, and no two slots have the same meetings.
+// Each slot has some of the class's sections, and no two have the same meetings.
 pub spec fn are_slots_of(
   slots: [Slot],
   listed: Listing,
@@ -403,13 +454,43 @@ pub spec fn are_slots_of(
     and course.classes[class].has_distinct_ids()
     and slots.all_distinct(slot => slot.meetings)
     and every slot in slots { slot.is_read_from(listed, walks, course, class) }
-    and every written in course.classes[class].sections {
-      any slot in slots { slot.has_section(written.id) }
+}
+
+// Whether each class has just those of the file's sections that aren't full.
+pub spec fn Course.has_all_but(self, full: [SectionName], written: listing.Course) -> Bool {
+  opaque
+  @classes.size == written.classes.size and every index, class in @classes {
+    every id: Text {
+      have_section(class.slots, id)
+        == (written.classes[index].has_section(id) and not is_among(full, @code, class.name, id))
     }
+  }
+}
+
+pub spec fn is_among(names: [SectionName], code: Str, class: Str, id: Text) -> Bool {
+  any name in names {
+    name.course == code and name.class == class and name.section == id
+  }
+}
+
+pub spec fn have_section(slots: [Slot], id: Text) -> Bool {
+  any slot in slots { slot.has_section(id) }
 }
 
 pub spec fn Slot.has_section(self, id: Text) -> Bool {
   any section in @sections { section.id == id }
+}
+
+// Whether it's that slot with just some of its sections.
+spec fn Slot.is_part_of(self, whole: Slot) -> Bool {
+  @meetings == whole.meetings
+    and @sections.size > 0
+    and every section in @sections {
+      any each in whole.sections { identical(each, section) }
+    }
+    and every lecture: Int {
+      @lectures.has(lecture) == any section in @sections { section.lectures.has(lecture) }
+    }
 }
 
 // Each of the slot's sections is one of the class's, meets when and where the slot does, and goes

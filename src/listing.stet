@@ -42,6 +42,17 @@ pub spec fn Listing.includes(self, meeting: Meeting, sitting: Sitting) -> Bool {
     and meeting.campus == sitting.campus
 }
 
+pub spec fn Listing.has_section(self, code: Text, class: Text, id: Text) -> Bool {
+  any course in @courses {
+    course.code == code
+      and any each in course.classes { each.name == class and each.has_section(id) }
+  }
+}
+
+pub spec fn Class.has_section(self, id: Text) -> Bool {
+  any section in @sections { section.id == id }
+}
+
 pub spec fn Class.has_distinct_ids(self) -> Bool { @sections.all_distinct(section => section.id) }
 
 // Whether a section of the class at this position can be taken with the lecture section at that

@@ -8,7 +8,8 @@ part proofs/repeats
 part proofs/scores
 
 import ./catalog {
-  Catalog, Course, are_read_from, are_standard, has_walks, includes, meets, never_clash, rank,
+  Catalog, Course, SectionName, are_read_from, are_standard, has_walks, includes, meets,
+  never_clash, rank,
 }
 import ./goals { Goal, Scorer }
 import ./listing { Listing, Name, Sitting }
@@ -30,6 +31,7 @@ pub type Request {
   claim @id == @call.id
   claim @campuses.value == @listed.campuses and has_walks(@listed, @problem.walks.value)
   claim has_courses(@problem.value, @listed, @call.courses)
+  claim has_open_sections(@problem.value, @listed, @call.full)
   claim has_restrictions(@problem.restrictions, @call.unavailable)
   claim has_goals(@scorer, @problem, @call)
 
@@ -46,6 +48,16 @@ spec fn has_courses(problem: Problem, listed: Listing, codes: [Text]) -> Bool {
         written.code == course.code and course.is_read_from(listed, problem.walks.value, written)
       }
     }
+}
+
+// Whether its courses have all of the file's sections but those that are full.
+spec fn has_open_sections(problem: Problem, listed: Listing, full: [SectionName]) -> Bool {
+  opaque
+  every course in problem.courses {
+    every written in listed.courses {
+      if written.code == course.code { course.has_all_but(full, written) }
+    }
+  }
 }
 
 spec fn has_restrictions(restrictions: [Restriction], unavailable: [Unavailable]) -> Bool {
@@ -93,15 +105,24 @@ pub fn Request.of(offered: Catalog, start: Start) -> Request fails Refusal {
 
   // A course that's listed twice is still taken once.
   codes = Set.of(start.courses).keys()
-  courses = codes.map(code => {
+  var courses = List<Course>()
+  for index, code in codes {
+    invariant courses.size == index
+    invariant every at, course in courses {
+      course.code == codes[at] and any written in offered.listed.courses {
+        course.is_read_from(offered.listed, offered.walks.value, written)
+          and course.has_all_but(start.full, written)
+      }
+    }
+
     course = offered.course(code) else fail Refusal {
       id: start.id,
       error: :unknown_course,
       message: "there's no course {code}",
     }
 
-    course.without(start.full)
-  })
+    courses.push(course.without(start.full))
+  }
 
   prove codes.all_distinct(code => code)
   prove every code: Text { codes.has(code) == start.courses.has(code) }

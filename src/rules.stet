@@ -1,5 +1,6 @@
 // The rules of NOTES.md, in terms of the catalog file, a call and its replies. They use nothing
 // that the search is made of, and only claims use them.
+import ./catalog { SectionName }
 import ./goals { Goal }
 import ./listing { Class, Course, Listing, Meeting, Section, Sitting }
 import ./protocol { Conflict, Hours, NamedScore, Page, Preview, Reply, Start, Unavailable }
@@ -11,7 +12,9 @@ import ./timetable { Entry, SectionGroup, Timetable }
 pub spec fn is_valid(listed: Listing, call: Start) -> Bool {
   every code in call.courses {
     any course in listed.courses { course.code == code }
-  } and call.unavailable.all_distinct(hours => hours.name)
+  }
+    and call.unavailable.all_distinct(hours => hours.name)
+    and every name in call.full { listed.has_section(name.course, name.class, name.section) }
 }
 
 // `shown` has the timetables of all the search's replies, up to and including this one.
@@ -52,9 +55,25 @@ pub spec fn timetables_in(reply: Reply) -> [Timetable] {
 // It tells the truth about its sections, and the student can take whichever of them they choose.
 pub spec fn is_right_timetable(listed: Listing, call: Start, timetable: [Entry]) -> Bool {
   opaque
-  is_true_to_file(listed, call.courses, timetable) and every seats: List<Seat> {
-    if is_enrollment(listed, call.courses, seats) and offers(timetable, seats) {
-      can_take(listed, call.courses, call.unavailable, seats)
+  is_true_to_file(listed, call.courses, timetable)
+    and lists_none_of(call.full, timetable)
+    and every seats: List<Seat> {
+      if is_enrollment(listed, call.courses, seats) and offers(timetable, seats) {
+        can_take(listed, call.courses, call.unavailable, call.full, seats)
+      }
+    }
+}
+
+// Rule 12: no group lists a full section.
+pub spec fn lists_none_of(full: [SectionName], timetable: [Entry]) -> Bool {
+  opaque
+  every entry in timetable {
+    every group in entry.sections {
+      every name in full {
+        if name.course == entry.course and group.get(name.class) is some(ids) {
+          not ids.has(name.section)
+        }
+      }
     }
   }
 }
@@ -84,7 +103,7 @@ pub spec fn differ(listed: Listing, a: [Entry], b: [Entry]) -> Bool {
 pub spec fn offer_everything(listed: Listing, call: Start, timetables: [Timetable]) -> Bool {
   opaque
   every seats: List<Seat> {
-    if can_take(listed, call.courses, call.unavailable, seats) {
+    if can_take(listed, call.courses, call.unavailable, call.full, seats) {
       any timetable in timetables { offers(timetable, seats) }
     }
   }
@@ -349,11 +368,12 @@ pub spec fn has_no_spare_item(listed: Listing, call: Start, conflict: Conflict) 
     }
 }
 
-// Whether some enrollment in these courses avoids the call's restrictions that have these names.
+// Whether some enrollment in these courses avoids the call's full sections, and its restrictions
+// that have these names.
 pub spec fn can_fit(listed: Listing, call: Start, codes: [Text], names: [Text]) -> Bool {
   opaque
   unavailable = call.unavailable.filter(hours => names.has(hours.name))
-  any seats: List<Seat> { can_take(listed, codes, unavailable, seats) }
+  any seats: List<Seat> { can_take(listed, codes, unavailable, call.full, seats) }
 }
 
 pub spec fn without(names: [Text], dropped: Text) -> [Text] {
@@ -371,16 +391,24 @@ pub spec fn Seat.is_in(self, listed: Listing) -> Bool {
     and @course.classes[@class].sections.has(@section)
 }
 
+pub spec fn Seat.is_full(self, full: [SectionName]) -> Bool {
+  @course.classes.get(@class) is some(class) and any name in full {
+    name.course == @course.code and name.class == class.name and name.section == @section.id
+  }
+}
+
 // Whether a student who wants these courses and has these unavailable hours could take the seats.
 pub spec fn can_take(
   listed: Listing,
   codes: [Text],
   unavailable: [Unavailable],
+  full: [SectionName],
   seats: [Seat],
 ) -> Bool {
   is_enrollment(listed, codes, seats)
     and can_attend(listed, unavailable, seats)
     and has_permitted_labs(seats)
+    and every seat in seats { not seat.is_full(full) }
 }
 
 // Rule 1: there's exactly one seat in each class of these courses, and no other.

@@ -105,6 +105,7 @@ pub fn Session.answer(edit self, offered: Catalog, call: Call, now: MonotonicTim
     search.start_cost,
     timetable.cost,
     goals.Scorer.cost,
+    catalog.Class.copied_bytes,
     search.max_bytes,
     ranking.max_bytes,
     Session.reserve,

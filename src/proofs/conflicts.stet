@@ -141,7 +141,7 @@ proof fn seats_for_picks_can_be_taken(
   require request.stands_for(items, codes, unavailable),
     request.problem.fits(items, picks),
     request.are_seats_for(seats, picks, picks.size)
-  claim rules.can_take(request.listed, codes, unavailable, seats)
+  claim rules.can_take(request.listed, codes, unavailable, request.call.full, seats)
 
   prove every seat in seats { seat.is_in(request.listed) }
   prove every seat in seats {
@@ -169,6 +169,7 @@ proof fn seats_for_picks_can_be_taken(
   }
 
   fitting_picks_can_be_attended(request, items, codes, unavailable, seats, picks)
+  no_taken_seat_is_full(request, seats, picks)
 
   prove every lecture in seats {
     every lab in seats {
@@ -219,7 +220,9 @@ proof fn items_fit_as_names_do(request: Request, items: [Item], codes: [Text], n
 
   spec unavailable = request.call.unavailable.filter(hours => names.has(hours.name))
   prove every seats: List<Seat> {
-    if rules.can_take(request.listed, codes, unavailable, seats) { request.problem.can_fit(items) }
+    if rules.can_take(request.listed, codes, unavailable, request.call.full, seats) {
+      request.problem.can_fit(items)
+    }
   } by {
     picks_fit_if_seats_do(request, items, codes, unavailable, seats)
   }
@@ -232,7 +235,7 @@ proof fn items_fit_as_names_do(request: Request, items: [Item], codes: [Text], n
     picks_have_seats(request, items, picks, picks.size)
     prove every seats: List<Seat> {
       if request.are_seats_for(seats, picks, picks.size) {
-        rules.can_take(request.listed, codes, unavailable, seats)
+        rules.can_take(request.listed, codes, unavailable, request.call.full, seats)
       }
     } by {
       seats_for_picks_can_be_taken(request, items, codes, unavailable, seats, picks)

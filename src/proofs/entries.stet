@@ -259,7 +259,9 @@ proof fn offered_seats_can_be_taken(
   require rules.is_enrollment(request.listed, request.call.courses, seats),
     rules.offers(shown, seats)
   claim request.takes(seats, picks)
-  claim rules.can_take(request.listed, request.call.courses, request.call.unavailable, seats)
+  claim rules.can_take(
+    request.listed, request.call.courses, request.call.unavailable, request.call.full, seats,
+  )
 
   prove every index, course in request.problem.courses { shown[index].course == course.code }
 
@@ -280,6 +282,7 @@ proof fn offered_seats_can_be_taken(
   }
 
   seats_fill_picks(request, items, request.call.courses, request.call.unavailable, seats, picks)
+  no_taken_seat_is_full(request, seats, picks)
   fitting_picks_can_be_attended(
     request, items, request.call.courses, request.call.unavailable, seats, picks,
   )
@@ -317,6 +320,32 @@ proof fn offered_seats_can_be_taken(
   prove rules.has_permitted_labs(seats)
 }
 
+proof fn no_full_section_is_listed(request: Request, shown: [Entry], picks: [Size?]) {
+  require request.shows(shown, picks)
+  claim rules.lists_none_of(request.call.full, shown)
+
+  prove shown.size == request.problem.courses.size
+  prove every index, course in request.problem.courses {
+    shown[index].course == course.code
+      and every group in shown[index].sections { timetable.has_classes(group, course) }
+  }
+
+  prove every index, course in request.problem.courses {
+    every group in shown[index].sections {
+      every position, class in course.classes {
+        every id in group[class.name] {
+          not catalog.is_among(request.call.full, course.code, class.name, id)
+        }
+      }
+    }
+  } by {
+    spec slots = request.problem.slots_of(index, picks)
+    group_is_in_slots(course, slots, shown[index].sections, group, position)
+    prove any written in request.listed.courses { course.has_all_but(request.call.full, written) }
+    prove catalog.have_section(class.slots, id)
+  }
+}
+
 pub proof fn timetable_is_right(request: Request, items: [Item], shown: [Entry], picks: [Size?]) {
   require request.problem.is_everything(items),
     request.problem.fits(items, picks),
@@ -324,10 +353,13 @@ pub proof fn timetable_is_right(request: Request, items: [Item], shown: [Entry],
   claim rules.is_right_timetable(request.listed, request.call, shown)
 
   timetable_is_true_to_file(request, items, shown, picks)
+  no_full_section_is_listed(request, shown, picks)
   prove every seats: List<Seat> {
     if rules.is_enrollment(request.listed, request.call.courses, seats)
         and rules.offers(shown, seats) {
-      rules.can_take(request.listed, request.call.courses, request.call.unavailable, seats)
+      rules.can_take(
+        request.listed, request.call.courses, request.call.unavailable, request.call.full, seats,
+      )
     }
   } by {
     offered_seats_can_be_taken(request, items, shown, picks, seats)

@@ -29,14 +29,25 @@ spec fn Request.picks_for(self, seats: [Seat]) -> [Size?] {
 
 proof fn seat_has_slot(request: Request, seat: Seat) {
   require seat.is_in(request.listed), request.call.courses.has(seat.course.code)
+  require not seat.is_full(request.call.full)
   claim any class in 0..request.problem.classes.size {
     any slot: Size { request.is_in_slot(seat, class, slot) }
+  }
+
+  prove any class in 0..request.problem.classes.size { request.is_in_class(seat, class) }
+  prove every class in 0..request.problem.classes.size {
+    if request.is_in_class(seat, class) {
+      any slot: Size { request.is_in_slot(seat, class, slot) }
+    }
+  } by {
+    open_seat_has_slot(request, seat, class)
   }
 }
 
 proof fn seats_have_picks(request: Request, codes: [Text], seats: [Seat]) {
   require rules.is_enrollment(request.listed, codes, seats),
     every code in codes { request.call.courses.has(code) }
+  require every seat in seats { not seat.is_full(request.call.full) }
   claim request.takes(seats, request.picks_for(seats))
 
   spec picks = request.picks_for(seats)
@@ -119,7 +130,7 @@ proof fn picks_fit_if_seats_do(
   seats: [Seat],
 ) {
   require request.stands_for(items, codes, unavailable),
-    rules.can_take(request.listed, codes, unavailable, seats)
+    rules.can_take(request.listed, codes, unavailable, request.call.full, seats)
   claim request.problem.fits(items, request.picks_for(seats))
     and request.takes(seats, request.picks_for(seats))
 
@@ -318,7 +329,9 @@ pub proof fn nothing_is_missing(
   claim rules.offer_everything(request.listed, request.call, shown)
 
   prove every seats: List<Seat> {
-    if rules.can_take(request.listed, request.call.courses, request.call.unavailable, seats) {
+    if rules.can_take(
+      request.listed, request.call.courses, request.call.unavailable, request.call.full, seats,
+    ) {
       any each in shown { rules.offers(each, seats) }
     }
   } by {
