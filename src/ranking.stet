@@ -125,6 +125,8 @@ pub fn Ranking.step(edit self, edit run: Search, edit work_left: Int) -> Picks? 
   prove found.as_picks() == picks
   spec before = self
   @consider(found)
+
+  // Considering the new timetable loses none of the run's earlier ones.
   prove every each in (old run).given { @accounts_for(each) }
   prove every each in run.given { @accounts_for(each) }
   prove if before.shortlist.first() is some(best) {

@@ -324,7 +324,6 @@ proof fn no_full_section_is_listed(request: Request, shown: [Entry], picks: [Siz
   require request.shows(shown, picks)
   claim rules.lists_none_of(request.call.full, shown)
 
-  prove shown.size == request.problem.courses.size
   prove every index, course in request.problem.courses {
     shown[index].course == course.code
       and every group in shown[index].sections { timetable.has_classes(group, course) }
@@ -342,7 +341,6 @@ proof fn no_full_section_is_listed(request: Request, shown: [Entry], picks: [Siz
     spec slots = request.problem.slots_of(index, picks)
     group_is_in_slots(course, slots, shown[index].sections, group, position)
     prove any written in request.listed.courses { course.has_all_but(request.call.full, written) }
-    prove catalog.have_section(class.slots, id)
   }
 }
 

@@ -34,7 +34,6 @@ proof fn seat_has_slot(request: Request, seat: Seat) {
     any slot: Size { request.is_in_slot(seat, class, slot) }
   }
 
-  prove any class in 0..request.problem.classes.size { request.is_in_class(seat, class) }
   prove every class in 0..request.problem.classes.size {
     if request.is_in_class(seat, class) {
       any slot: Size { request.is_in_slot(seat, class, slot) }

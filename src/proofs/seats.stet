@@ -73,7 +73,6 @@ proof fn open_seat_has_slot(request: Request, seat: Seat, class: Int) {
   claim catalog.have_section(request.problem.classes[class].class.slots, seat.section.id)
     == not seat.is_full(request.call.full)
 
-  class_of_seat(request, seat, class)
   spec course = request.problem.courses[request.problem.classes[class].course]
   prove course.has_all_but(request.call.full, seat.course)
 }

@@ -319,6 +319,7 @@ proof fn total_gains(goal: Goal, earlier: [Meeting], meeting: Meeting, avoid: [P
     }
   }
 
+  // Only `avoided` gains the same whatever came before the meeting.
   prove if goal is :avoided {
     total(goal, earlier + [meeting], avoid)
       == total(goal, earlier, avoid) + avoided_by(meeting, avoid)
