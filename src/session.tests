@@ -283,6 +283,28 @@ test "preferences put the same timetables in the model's order, and change no co
   expect reordered > 100 and conflicts > 300 and improved > 30
 }
 
+test "another student's full sections change none of my replies" {
+  for seed in 0..1000 {
+    var rng = random.new(seed)
+    calendar = model.random_calendar(edit rng)
+    listed = model.random_term(edit rng, calendar)
+    mine = start_call("ann", listed.courses, full: model.random_full(edit rng, listed, 0.1))
+
+    offered = Catalog.of(listed)
+    also_offered = Catalog.of(listed)
+    var alone = Session(work_per_call: 250), together = Session(work_per_call: 250)
+    var line = mine
+    loop {
+      theirs = model.random_full(edit rng, listed, 0.5)
+      _ = together.send(also_offered, `{"call":"close","id":"bob"}`)
+      _ = together.send(also_offered, start_call("bob", listed.courses, full: theirs))
+      expect together.send(also_offered, line).line() == alone.send(offered, line).line()
+      if alone.searches.is_empty() { break }
+      line = more_call("ann", 2)
+    }
+  }
+}
+
 // How many steps it takes to answer this call and write the reply. Unlike time, they never vary.
 fn Session.steps_for(edit self, offered: Catalog, line: Str) -> Int {
   before = runtime.read(:test_steps) else panic("a test counts its steps")
