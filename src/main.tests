@@ -74,6 +74,9 @@ test "the sample catalog gives the replies in README.md" with scenarios {
     ranked = `{"call":"start","id":"cat","courses":["CS101"],"prefer":["avoided","days"],"count":2,`
     expect call("portal", ranked + early + "}")
       .ends_with(`"scores":[{"avoided":0,"days":15},{"avoided":0,"days":24}]}`)
+
+    late = `{"call":"start","id":"dan","courses":["CS101"],"count":1,` + full(["CS101 lab B"])
+    expect offers(call("portal", late + "}")) == "more: L1 A"
   })
 }
 
