@@ -37,3 +37,46 @@ README.md or NOTES.md gives each of these. I saw each, and each could hurt a use
 - Eight connections at once with the same ids, which got the replies that one got alone. Another connection's id. Pages of 20 courses with full sections from a server short of memory. Catalogs that were cut short, doubled or had a repeated key.
 
 I didn't wait for the 30-minute and 60-second timeouts.
+
+## 2027-01-09, at 797d970 (a second look)
+The code hasn't changed since the review above, so its bug is still open.
+
+### Bug: a clash among three courses can go unexplained for over five minutes, depending on their place in the call
+**Input.** C1 to C5 are as above. ART and BIO each have one evening section, and each of MATH's three sections clashes with one of those. This prints the catalog:
+
+    import json
+    def section(id, *times):
+        return dict(id=id, meetings=[dict(day=day, start=f"{hour:02}:00", end=f"{hour:02}:50", campus="north") for day, hour in times])
+    def course(code, names, *sections):
+        return dict(code=code, classes=[dict(name=name, sections=sections) for name in names])
+    hourly = [section(f"{day}{hour}", (day, hour)) for day in ["mon", "tue", "wed", "thu", "fri"] for hour in range(9, 17)]
+    courses = [course(f"C{i}", ["lecture", "lab", "tutorial"], *hourly) for i in range(1, 6)]
+    courses.append(course("ART", ["lecture"], section("A", ("wed", 19))))
+    courses.append(course("BIO", ["lecture"], section("A", ("tue", 19))))
+    courses.append(course("MATH", ["lecture"], section("A", ("mon", 9), ("wed", 19)), section("B", ("mon", 19), ("wed", 19)), section("C", ("tue", 19))))
+    print(json.dumps(dict(weeks="1-12", campuses=["north"], courses=courses)))
+
+Send this, and then `{"call":"more","id":"a"}` after each `narrowing`:
+
+    {"call":"start","id":"a","courses":["ART","BIO","MATH","C1","C2","C3","C4","C5"],"unavailable":[{"name":"job","days":["mon","tue","wed","thu","fri"],"start":"12:00","end":"18:00"}]}
+
+**Right answer.** A `conflict` of ART, BIO and MATH, within a few calls, since SPEC.md says that the server "narrows the trouble to a few conflicting courses". Without any one of the three, the whole call fits, so the student isn't short of free hours, which is the slow case that NOTES.md gives. The server itself sends that conflict in its first reply, in under a millisecond, if the call lists those three courses last, or leaves out the job.
+
+**What it did.** Its first reply, after 5 ms, was `narrowing` with all eight courses and the job. It sent that same list to 83,000 calls, for five minutes, until I stopped. So the student learns only that nothing fits.
+
+Try a fix on this variant too, in which the student is also short of hours: ART meets only on Monday at 09:00, BIO only on Tuesday at 09:00, and MATH has a section at each of those times. It did the same for five minutes, and was also explained at once with the three courses last.
+
+This seems rarer than the bug above. Among 750,000 random calls from working students with 5 to 9 courses, I found 13 that were still `narrowing` after 0.1 s, though another order of their courses quickly got a conflict of three or four. In their own order they all finished within a second, but named six to eight courses.
+
+### For the owner to decide
+README.md or NOTES.md gives or implies each of these. I saw each, and each could hurt a user.
+- **A preview can stay the worst possible.** In the catalog above, ask for C1 to C5 with `"prefer":["avoided"]` and `"avoid":[{"days":["mon"],"start":"00:00","end":"24:00"}]`. The preview has a class in all eight of Monday's hours (4,800 minutes), and didn't improve in five minutes, or 97,000 calls. With Monday `unavailable` instead, a timetable with no Monday class comes in a millisecond.
+- **Ordinary ranked students may get only previews, and slow their connection down for the rest.** I drew courses with 2 to 6 lectures, most of them with 10 to 30 labs, or tutorials, or both. Of 60 five-course students who preferred `days` and `gaps`, half had no first page after 3 s with the server to themselves. With 500 on one connection, each asking again after `searching`, 438 had none after two minutes. A one-course call sent behind each round of theirs waited 1.3 s, though rule 6 says that another student's ranked search doesn't stall mine.
+
+### What else I tried, and found right
+- The timeouts, in real time. A search could be continued after 29:40, and was gone after 30:20, when its id and its place were free again. Refused calls didn't keep it alive. A silent connection closed at 30 minutes, and one with half a call at 60 s. Replies left unread for 50 s all came, and at 75 s the connection had closed. A slow sender and a slow reader lost nothing.
+- SIGTERM, SIGINT and SIGKILL with 5,000 calls waiting, and a restart on the same port. The last reply was whole each time, and the old search was then `unknown_search`.
+- A half-closed connection, CRLF, a call sent a byte at a time, two calls on one line, a 50 MB line, an HTTP request, and a reply sent back as a call. The replies to 10,000 calls before a blank line all came. A last call with no newline gets no reply.
+- With 100 MB of memory, 150 connections in turn each sent 1,000 `start`s and were closed or reset. None got `busy`, and memory stayed at 16 MB. Then 500 connected at once: those over the limit got `busy`, and an earlier search carried on.
+- Catalogs read through a link or a pipe, overwritten while in use, or with a byte order mark. One of 640,000 sections loaded in under a second. Online courses with 300 lectures and 600 labs, none with meetings, were grouped rightly in the one that I checked.
+- 3.4 million calls from working students with 5 to 8 courses, on up to three campuses. Each had a timetable or a finished conflict within a second. I only timed those.
