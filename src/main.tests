@@ -564,22 +564,53 @@ test "a mistake in the full sections is a bad call, and opens no search" with sc
   })
 }
 
-test "when full sections leave nothing, the conflict is among the sections that are left"
+// The reply that tells ann of a conflict. It has no field `full` unless there are some names.
+fn conflict_of(courses: [Str], unavailable: [Str], names: [Str]) -> Text {
+  `{"status":"conflict","id":"ann","courses":`
+    + json.encode(courses)
+    + `,"unavailable":`
+    + json.encode(unavailable)
+    + if names.is_empty() { "}" } else { ",{full(names)}}" }
+}
+
+test "a conflict names the full sections that have a part in it, in the call's order"
     with scenarios {
   with_sample_catalog(() => {
-    job = `"unavailable":[{"name":"job","days":["fri"],"start":"13:00","end":"18:00"}],`
-    for (names, expected) in [
-      (full(["ART110 studio S1"]), `["ART110"],"unavailable":[]}`),
-      (full(["CS101 lecture L2"]), `["CS101","ART110"],"unavailable":[]}`),
-      (full(["CS101 lab A", "CS101 lab B"]), `["CS101"],"unavailable":["job"]}`),
-    ] {
-      expect start_with(`"courses":["CS101","MATH120","ART110"],` + job + names)
-        == `{"status":"conflict","id":"ann","courses":` + expected
+    for goals in [`"prefer":[],`, `"prefer":["days"],`] {
+      expect start_with(goals + `"courses":["CS101","ART110"],` + full(["CS101 lecture L2"]))
+        == `{"status":"conflict","id":"ann","courses":["CS101","ART110"],"unavailable":[],`
+          + `"full":[{"course":"CS101","class":"lecture","section":"L2"}]}`
     }
 
+    twice = full(["MATH120 lecture L1", "MATH120 lecture L1", "ART110 studio S1"])
+    expect start_with(`"courses":["MATH120"],` + twice)
+      == conflict_of(["MATH120"], [], ["MATH120 lecture L1"])
+
     // The only lab that's left goes with a lecture that's full.
-    names = full(["CS101 lecture L2", "CS101 lab A", "CS101 lab B"])
-    expect start_with(`"courses":["MATH120","CS101"],"prefer":["days"],` + names)
-      == `{"status":"conflict","id":"ann","courses":["CS101"],"unavailable":[]}`
+    names = ["CS101 lab B", "CS101 lecture L2", "CS101 lab A"]
+    expect start_with(`"courses":["CS101","MATH120"],` + full(names))
+      == conflict_of(["CS101"], [], names)
+  })
+}
+
+test "a conflict with a job names just the full sections that matter" with scenarios {
+  with_sample_catalog(() => {
+    late = `"unavailable":[{"name":"job","days":["tue","fri"],"start":"13:00","end":"18:00"}],`
+    expect start_with(`"courses":["CS101"],` + late + full(["CS101 lecture L1", "CS101 lab C"]))
+      == conflict_of(["CS101"], ["job"], ["CS101 lecture L1"])
+
+    all_three = `"courses":["CS101","MATH120","ART110"],`
+    expect start_with(all_three + late + full(["CS101 lab A"]))
+      == conflict_of(["CS101", "ART110"], ["job"], [])
+
+    early = `"unavailable":[{"name":"job","days":["mon"],"start":"09:00","end":"12:00"}],`
+    expect start_with(`"courses":["CS101"],` + early + full(["CS101 lecture L2"]))
+      == conflict_of(["CS101"], ["job"], ["CS101 lecture L2"])
+
+    friday = `"unavailable":[{"name":"job","days":["fri"],"start":"13:00","end":"18:00"}],`
+    expect start_with(all_three + friday + full(["ART110 studio S1"]))
+      == conflict_of(["ART110"], [], ["ART110 studio S1"])
+    labs = ["CS101 lab A", "CS101 lab B"]
+    expect start_with(all_three + friday + full(labs)) == conflict_of(["CS101"], ["job"], labs)
   })
 }
