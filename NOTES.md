@@ -1,14 +1,14 @@
 # Notes
 
 ## Open questions
-- **Should a conflict say that full sections have a part in it?** The ticket doesn't say what a student is told when `full` leaves no timetable. Here they get the usual explanation, as if the catalog didn't have those sections. So it's true of what they can enroll in, but it names only courses and restrictions, and those might fit if a seat came free. A course with a class that's all full is a conflict by itself.
+None.
 
 ## Rules that must always hold
 1. My timetable has every class of every course that I asked for, exactly once, and nothing else.
 2. I'm never due in two places at once in any teaching week, I always have time to walk between campuses, and no class falls in my unavailable hours.
 3. I'm only offered a lab together with a lecture that it's permitted with.
 4. I never see the same timetable twice in a stream, and when it ends I've seen every one that I could enroll in without the sections that my call says are full.
-5. If I'm told that some courses and restrictions conflict, they really do: no sections that are open to me suit them all. Once the explanation is finished, dropping any one of them makes the rest of them fit, with no full section.
+5. If I'm told that some courses, restrictions and full sections conflict, those alone really do, with every other section open. Once the explanation is finished, dropping any one of them makes the rest of them fit.
 6. Another student's hard search, ranked search or bad request doesn't stall or spoil mine.
 7. The meetings that I'm shown are those of the sections that I'm offered.
 8. If I keep asking for more, my search ends.

@@ -88,8 +88,17 @@ pub data Preview { timetable: Timetable, score: NamedScore }
 // A timetable's total for each of the call's goals, by the goal's name.
 pub type NamedScore = Map<Text, Int>
 
-// The courses' codes and the restrictions' names, in the order of the call.
-pub data Conflict { id: SearchId, courses: List<Text> = [], unavailable: List<Text> = [] }
+// The courses' codes, the restrictions' names and the full sections, in the order of the call.
+pub data Conflict {
+  id: SearchId,
+  courses: List<Text> = [],
+  unavailable: List<Text> = [],
+  full: List<SectionName>? = none,  // if there are any
+}
+
+pub spec fn Conflict.full_sections(self) -> [SectionName] {
+  if @full is some(names) { names } else { [] }
+}
 
 pub data Refusal { id: Text? = none, error: Reason, message: Text }
 pub type Reason = not_json | bad_call | unknown_course | unknown_search | id_in_use | busy

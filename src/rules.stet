@@ -354,29 +354,44 @@ pub spec fn is_real(listed: Listing, call: Start, conflict: Conflict) -> Bool {
     and every name in conflict.unavailable {
       any hours in call.unavailable { hours.name == name }
     }
-    and not can_fit(listed, call, conflict.courses, conflict.unavailable)
+    and every name in conflict.full_sections() { call.full.has(name) }
+    and not can_fit(listed, call, conflict.courses, conflict.unavailable, conflict.full_sections())
 }
 
 // Dropping any one item makes the rest of them fit.
 pub spec fn has_no_spare_item(listed: Listing, call: Start, conflict: Conflict) -> Bool {
   opaque
+  full = conflict.full_sections()
   every code in conflict.courses {
-    can_fit(listed, call, without(conflict.courses, code), conflict.unavailable)
+    can_fit(listed, call, without(conflict.courses, code), conflict.unavailable, full)
   }
     and every name in conflict.unavailable {
-      can_fit(listed, call, conflict.courses, without(conflict.unavailable, name))
+      can_fit(listed, call, conflict.courses, without(conflict.unavailable, name), full)
+    }
+    and every name in full {
+      can_fit(listed, call, conflict.courses, conflict.unavailable, without_section(full, name))
     }
 }
 
-// Whether some enrollment in these courses avoids the call's full sections, and its restrictions
-// that have these names.
-pub spec fn can_fit(listed: Listing, call: Start, codes: [Text], names: [Text]) -> Bool {
+// Whether some enrollment in these courses avoids the call's restrictions that have these names,
+// and these full sections. Every other section is open, whatever the call says.
+pub spec fn can_fit(
+  listed: Listing,
+  call: Start,
+  codes: [Text],
+  names: [Text],
+  full: [SectionName],
+) -> Bool {
   opaque
   unavailable = call.unavailable.filter(hours => names.has(hours.name))
-  any seats: List<Seat> { can_take(listed, codes, unavailable, call.full, seats) }
+  any seats: List<Seat> { can_take(listed, codes, unavailable, full, seats) }
 }
 
 pub spec fn without(names: [Text], dropped: Text) -> [Text] {
+  names.filter(name => name != dropped)
+}
+
+pub spec fn without_section(names: [SectionName], dropped: SectionName) -> [SectionName] {
   names.filter(name => name != dropped)
 }
 

@@ -38,11 +38,26 @@ fn more_call(id: Str, count: Int) -> Text {
   json.object().put("call", "more").put("id", id).put("count", count).finish()
 }
 
-// Asks the model whether the named courses and restrictions fit together.
+// Returns the name of each of a conflict's items. A random term uses no name twice.
+fn names_in(conflict: protocol.Conflict) -> List<Text> {
+  conflict.courses + conflict.unavailable + (conflict.full else []).map(name => copy name.section)
+}
+
+// Asks the model whether the named courses, restrictions and full sections fit together.
 fn can_fit(listed: Listing, busy: [Busy], full: [Full], names: [Text]) -> Bool {
   courses = listed.courses.filter(course => names.has(course.code))
   named = busy.filter(hours => names.has(hours.name))
-  not model.enrollments(listed, courses, named, full).is_empty()
+  closed = full.filter(name => names.has(name.section))
+  not model.enrollments(listed, courses, named, closed).is_empty()
+}
+
+// Checks that a conflict's full sections are written as in the call, in its order, and each once.
+fn check_full(full: [Full], conflict: protocol.Conflict) {
+  named = conflict.full else return
+  expected = Set.of(full).keys().filter(name => named.any(each => each.section == name.section))
+  expect not named.is_empty()
+  expect named.map(name => Full { course: name.course, class: name.class, section: name.section })
+    == expected
 }
 
 // How many replies there have been of the kinds that a random term only sometimes leads to.
@@ -52,8 +67,9 @@ data Tally {
   innocent_lists: Int = 0,  // `narrowing`, with an item that was dropped later
   long_conflicts: Int = 0,
   restricted_conflicts: Int = 0,
-  thinned_streams: Int = 0,  // with fewer enrollments than if no section were full
-  full_conflicts: Int = 0,   // where something would fit if no section were full
+  thinned_streams: Int = 0,    // with fewer enrollments than if no section were full
+  full_conflicts: Int = 0,     // where something would fit if no section were full
+  crowded_conflicts: Int = 0,  // with several full sections
 }
 
 // Follows one random student's search to its end, and checks each reply against the model.
@@ -92,8 +108,9 @@ fn compare_with_model(seed: Int, take session: Session, edit tally: Tally, has_f
         break
       }
       :narrowing(conflict) | :conflict(conflict) => {
-        names = conflict.courses + conflict.unavailable
+        names = names_in(conflict)
         expect not can_fit(listed, busy, full, names)
+        check_full(full, conflict)
         if suspects is some(earlier) {
           expect names.all(name => earlier.has(name))
           if names.size < earlier.size { tally.innocent_lists += 1 }
@@ -105,6 +122,7 @@ fn compare_with_model(seed: Int, take session: Session, edit tally: Tally, has_f
           )
           if names.size >= 3 { tally.long_conflicts += 1 }
           if not conflict.unavailable.is_empty() { tally.restricted_conflicts += 1 }
+          if (conflict.full else []).size >= 2 { tally.crowded_conflicts += 1 }
           break
         }
 
@@ -152,6 +170,7 @@ test "they still agree when some sections are full" {
   }
 
   expect tally.thinned_streams > 300 and tally.full_conflicts > 300 and tally.innocent_lists > 100
+  expect tally.crowded_conflicts > 30
 }
 
 test "a full connection refuses new searches until one ends, and continues the rest" {

@@ -216,7 +216,8 @@ spec fn Request.are_named(self, items: [Item], codes: [Text], names: [Text]) -> 
 
 proof fn items_fit_as_names_do(request: Request, items: [Item], codes: [Text], names: [Text]) {
   require request.are_named(items, codes, names)
-  claim request.problem.can_fit(items) == rules.can_fit(request.listed, request.call, codes, names)
+  claim request.problem.can_fit(items)
+    == rules.can_fit(request.listed, request.call, codes, names, request.call.full)
 
   spec unavailable = request.call.unavailable.filter(hours => names.has(hours.name))
   prove every seats: List<Seat> {
@@ -229,7 +230,7 @@ proof fn items_fit_as_names_do(request: Request, items: [Item], codes: [Text], n
 
   prove every picks: Picks {
     if request.problem.fits(items, picks) {
-      rules.can_fit(request.listed, request.call, codes, names)
+      rules.can_fit(request.listed, request.call, codes, names, request.call.full)
     }
   } by {
     picks_have_seats(request, items, picks, picks.size)
@@ -259,6 +260,7 @@ proof fn conflict_is_real(request: Request, items: [Item], conflict: Conflict) {
       request.call,
       rules.without(conflict.courses, course.code),
       conflict.unavailable,
+      request.call.full,
     )
   } by {
     items_fit_as_names_do(
@@ -275,6 +277,7 @@ proof fn conflict_is_real(request: Request, items: [Item], conflict: Conflict) {
       request.call,
       conflict.courses,
       rules.without(conflict.unavailable, hours.name),
+      request.call.full,
     )
   } by {
     items_fit_as_names_do(
