@@ -306,10 +306,10 @@ pub fn random_busy(edit rng: Rng, calendar: Calendar) -> List<Busy> {
   })
 }
 
-// Returns about this share of the term's sections, in any order. Some may be listed twice.
-pub fn random_full(edit rng: Rng, listed: Listing, share: F64) -> List<Full> {
+// Returns each of the courses' sections, as `full` names it.
+pub fn section_names(courses: [Course]) -> List<Full> {
   var all = List<Full>()
-  for course in listed.courses {
+  for course in courses {
     for class in course.classes {
       for section in class.sections {
         all.push(Full { course: course.code, class: class.name, section: section.id })
@@ -317,6 +317,12 @@ pub fn random_full(edit rng: Rng, listed: Listing, share: F64) -> List<Full> {
     }
   }
 
+  all
+}
+
+// Returns about this share of the term's sections, in any order. Some may be listed twice.
+pub fn random_full(edit rng: Rng, listed: Listing, share: F64) -> List<Full> {
+  all = section_names(listed.courses)
   List.filled_by(all.count(_ => rng.chance(share)), _ => copy all[rng.below(all.size)])
 }
 

@@ -56,6 +56,33 @@ pub fn crowded(count: Size) -> List<Course> {
   List.filled_by(count, i => hourly("CROWD{i}", "sun", List.filled_by(count - 1, hour => hour)))
 }
 
+pub const weekdays: List<Day> = [:mon, :tue, :wed, :thu, :fri]
+
+// The day and the hour when a meeting begins.
+pub type Hour = (Day, Int)
+
+// Each weekday's hours from `first` to `last`, from Monday on.
+pub fn weekday_hours(first: Int, last: Int) -> List<Hour> {
+  weekdays.flat_map(day => List.filled_by(last - first + 1, i => (day, first + i)))
+}
+
+// A section that meets for 50 minutes at each of these hours.
+pub fn section_at(id: Str, hours: [Hour]) -> Section {
+  held = hours.map(((day, hour)) => "{day.name} {hour.zero_pad(2)}:00 {hour.zero_pad(2)}:50 north")
+  section(id, held.map(text => text[..]))
+}
+
+// One section at each of these hours, with an id such as "mon9".
+pub fn sections_at(hours: [Hour]) -> List<Section> {
+  hours.map(hour => section_at("{hour.0.name}{hour.1}", [hour]))
+}
+
+// C1 to C5. Each of their 15 classes has a section on each hour from 09:00 to 16:00, on weekdays.
+pub fn five_courses() -> List<Course> {
+  daytime = sections_at(weekday_hours(9, 16))
+  List.filled_by(5, i => course("C{i + 1}", [daytime, daytime, daytime]))
+}
+
 // A student who wants every course in the listing.
 pub fn wanting_all(listed: Listing, restrictions: [Restriction] = []) -> Frozen<Problem> {
   offered = Catalog.of(listed)

@@ -22,6 +22,7 @@ fn start_call(
   prefer: [Text] = [],
   avoid: [Hours] = [],
   full: [Full] = [],
+  count: Int = 5,
 ) -> Text {
   json.object()
     .put("call", "start")
@@ -31,6 +32,7 @@ fn start_call(
     .put("prefer", prefer)
     .put("avoid", avoid)
     .put("full", full)
+    .put("count", count)
     .finish()
 }
 
@@ -185,6 +187,22 @@ test "a full connection refuses new searches until one ends, and continues the r
   expect session.send(offered, late) is :error(Refusal { error: :busy, .. })
   expect session.send(offered, more_call("7", 5)) is :done(_)
   expect session.send(offered, late) is :more(_)
+}
+
+// Returns the courses' sections that `is_full` picks, as a call names them.
+fn full_where(courses: [listing.Course], is_full: fn(Full) -> Bool) -> List<Full> {
+  model.section_names(courses).filter(name => is_full(name))
+}
+
+test "a connection holds 2,000 searches when a section of each class is full" {
+  courses = samples.five_courses()
+  offered = Catalog.of(term(courses))
+  full = full_where(courses, name => name.section == "mon9")
+  var session = Session()
+  for id in 0..2000 {
+    start = start_call("{id}", courses, full: full, count: 1)
+    expect session.send(offered, start) is :more(page) and page.timetables.size == 1
+  }
 }
 
 // Follows a search to its end, asking for random counts, and returns all of its replies.
