@@ -57,6 +57,15 @@ def hourly_courses(name, count, days, hours):
     return [course(f"{name}{i}", [sections]) for i in range(count)]
 
 
+def lab_course(code, lectures, labs):
+    """Its labs and tutorials are spread over 40 hours, and share them if there are more."""
+    def sections(count):
+        hours = rng.sample([(day, hour) for day in DAYS for hour in range(9, 17)], 40)
+        return [dict(id=f"S{i}", meetings=[meeting(day, hour * 60, 50)]) for i, (day, hour) in enumerate((hours * 3)[:count])]
+
+    return course(code, [sections(lectures), sections(labs), sections(labs)])
+
+
 def restless_courses():
     """These five have 100,000 timetables, whose classes meet at another time in each of 20 weeks."""
     def section(day, i):
@@ -316,6 +325,18 @@ def late_registration_day():
         opened += reply["status"] not in ["done", "conflict"]
 
 
+def many_full_sections(courses):
+    """However many of a five-course student's sections are full, a connection holds 2,000 searches."""
+    portal = Portal()
+    for student in range(2000):
+        wanted = rng.sample(courses, 5)
+        labs = section_names([dict(each, classes=each["classes"][1:]) for each in wanted])
+        full = rng.sample(labs, rng.choice([rng.randint(1, 256), 256]))
+        call = dict(call="start", id=f"s{student}", courses=[each["code"] for each in wanted], full=full, count=1)
+        reply = portal.call(call)
+        assert reply["status"] == "more", (student, reply)
+
+
 def largest_call_with_full_sections():
     portal = Portal()
     hours = [dict(name=f"r{i}", days=WEEK, start=clock(i * 20), end=clock(i * 20 + 1)) for i in range(64)]
@@ -407,6 +428,12 @@ with running():
     largest_call_with_full_sections()
 with running(STET_MEMORY="150M"):
     short_of_memory()
+
+for lectures, labs in [(40, 40), (6, 100)]:
+    with_labs = [lab_course(f"LABS{i}", lectures, labs) for i in range(20)]
+    save_catalog(with_labs)
+    with running():
+        many_full_sections(with_labs)
 
 # Each part of a search is the largest in one of these.
 for count, sizes in [(1, [3]), (20, [2]), (1, [1000]), (1, [2] * 8 + [1000]), (20, [2] * 6)]:
