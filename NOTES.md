@@ -41,7 +41,7 @@ None.
 - `prefer`, `avoid` and `full` are a `bad_call` on `more` and `close`, even when they're empty.
 - A lab isn't offered if each lecture that it's permitted with is full, and nor is a lecture if all of its labs in some class are.
 - Each entry of `full` has to be in the catalog, even if the call doesn't want its course. The message names the first that isn't. An unknown course in `courses` is reported before that, as `unknown_course`.
-- A search needs more memory if some of its sections are full, and that counts toward `busy` as the rest does.
+- A `narrowing` can list a full section after its course has been dropped from the list, but never one of a course that the call doesn't want.
 - A line of up to 64 KiB that doesn't begin with `{`, even a blank one, gets `not_json`, and closes the connection with all its searches. No other bad call does. An error has no `id` if the line was too long, or none could be read.
 - Anyone who can reach the port may call, and can open searches until everyone else gets `busy`.
 - `start` gets `busy` if its connection has 2,000 searches, if they could together need over 256 MiB, or if the server is short of memory. Open searches carry on.

@@ -1,11 +1,12 @@
 // A branch of a search: some classes have their slot, and the rest have the slots that still fit.
 import bitset { BitSet }
+import ./openings { Openings }
 import ./problem { Item, Picks, Problem, clashes_go_both_ways }
 
 pub type Choice = left_out | settled(Size) | open(List<Size>)
 
 // It has one choice for each of the problem's classes.
-pub data Branch { choices: List<Choice> }
+pub data Branch { choices: List<Choice>, openings: Frozen<Openings> }
 
 // Whether `picks` is one of the ways to finish this branch.
 pub spec fn Branch.holds(self, picks: [Size?]) -> Bool {
@@ -35,6 +36,7 @@ pub spec fn Branch.is_within(self, problem: Problem) -> Bool {
 // Whether each slot that the branch offers fits with all the slots that it has settled.
 pub spec fn Branch.is_consistent(self, problem: Problem, items: [Item]) -> Bool {
   @choices.size == problem.classes.size
+    and @openings.are_for(problem, items)
     and every class, choice in @choices {
       (choice is not :left_out) == problem.is_wanted(items, class)
     }
@@ -51,14 +53,14 @@ pub spec fn Branch.can_take(self, problem: Problem, items: [Item], class: Int, s
       if other != class and choice is :settled(pick) { problem.are_apart(other, pick, class, slot) }
     }
     and any lecture: Size {
-      problem.goes_with(class, slot, lecture) and @suits_settled(problem, class, lecture)
+      @openings.goes_with(problem, class, slot, lecture) and @suits_settled(problem, class, lecture)
     }
 }
 
 pub spec fn Branch.suits_settled(self, problem: Problem, class: Int, lecture: Size) -> Bool {
   every other, choice in @choices {
     if problem.is_same_course(class, other) and choice is :settled(pick) {
-      problem.goes_with(other, pick, lecture)
+      @openings.goes_with(problem, other, pick, lecture)
     }
   }
 }
@@ -82,6 +84,7 @@ pub fn Branch.root(problem: Problem, items: [Item]) -> Branch {
     if problem.fits(items, picks) { result.holds(picks) }
   }
 
+  openings = Openings.of(problem, items)
   var choices = List<Choice>()
   for class, required in problem.classes {
     // Each class so far is offered every slot that it could take by itself.
@@ -92,31 +95,34 @@ pub fn Branch.root(problem: Problem, items: [Item]) -> Branch {
           choice.offers(slot)
             == (problem.is_wanted(items, done)
               and problem.is_usable(items, done, slot)
-              and any lecture: Size { problem.goes_with(done, slot, lecture) })
+              and any lecture: Size { openings.goes_with(problem, done, slot, lecture) })
         }
     }
 
     if items.has(:course(required.course)) {
-      choices.push(:open(available_slots(problem, items, class)))
+      choices.push(:open(available_slots(problem, items, openings, class)))
     } else {
       choices.push(:left_out)
     }
   }
 
-  Branch { choices }
+  Branch { choices, openings: Frozen.of(openings) }
 }
 
-fn available_slots(problem: Problem, items: [Item], class: Size) -> List<Size> {
+fn available_slots(problem: Problem, items: [Item], openings: Openings, class: Size) -> List<Size> {
   claim class < problem.classes.size and result.size <= problem.classes[class].class.slots.size
   claim every slot: Size {
     result.has(slot)
       == (problem.is_usable(items, class, slot)
-        and any lecture: Size { problem.goes_with(class, slot, lecture) })
+        and any lecture: Size { openings.goes_with(problem, class, slot, lecture) })
   }
 
   var available = List<Size>()
   for index, slot in problem.slots(class) {
-    if problem.is_available(items, slot) and not slot.lectures.is_empty() { available.push(index) }
+    if problem.is_available(items, slot)
+        and not openings.lectures(problem, class, index).is_empty() {
+      available.push(index)
+    }
   }
 
   available
@@ -176,7 +182,9 @@ pub fn Branch.settle(edit self, problem: Problem, class: Size, index: Size) {
     every lecture: Size {
       @suits_settled(problem, other, lecture)
         == (before.suits_settled(problem, other, lecture)
-          and if problem.is_same_course(other, class) { problem.goes_with(class, index, lecture) })
+          and if problem.is_same_course(other, class) {
+            @openings.goes_with(problem, class, index, lecture)
+          })
     }
   }
 }
@@ -185,6 +193,7 @@ pub fn Branch.settle(edit self, problem: Problem, class: Size, index: Size) {
 fn Branch.narrow(edit self, problem: Problem, class: Size, index: Size) {
   proved require @is_within(problem) and problem.has_slot(class, index)
   claim @choices.size == (old @choices).size and class < @choices.size
+  claim identical(@openings, old @openings)
   claim @choices[class] is :settled(pick) and pick == index
   claim every other, choice in old @choices {
     @choices[other].option_count() <= choice.option_count()
@@ -209,10 +218,11 @@ fn Branch.narrow(edit self, problem: Problem, class: Size, index: Size) {
   for other in 0..@choices.size {
     if edit @choices[other] is :open(options) {
       slots = problem.slots(other)
+      prove every option in options { option < slots.size }
       is_same_course = problem.classes[other].course == problem.classes[class].course
       options.retain(option => {
         problem.can_attend_both(slot, slots[option])
-          and (not is_same_course or slots[option].lectures.has_any(lectures))
+          and (not is_same_course or @openings.lectures(problem, other, option).has_any(lectures))
       })
     }
   }
@@ -229,8 +239,8 @@ spec fn Branch.survives(
   problem.are_apart(class, index, other, slot)
     and if problem.is_same_course(class, other) {
       any lecture: Size {
-        problem.goes_with(other, slot, lecture)
-          and problem.goes_with(class, index, lecture)
+        @openings.goes_with(problem, other, slot, lecture)
+          and @openings.goes_with(problem, class, index, lecture)
           and @suits_settled(problem, class, lecture)
       }
     }
@@ -242,13 +252,14 @@ fn Branch.shared_lectures(self, problem: Problem, class: Size, index: Size) -> B
   proved require @is_within(problem) and problem.has_slot(class, index)
   claim every lecture: Size {
     result.has(lecture)
-      == (problem.goes_with(class, index, lecture) and @suits_settled(problem, class, lecture))
+      == (@openings.goes_with(problem, class, index, lecture)
+        and @suits_settled(problem, class, lecture))
   }
 
-  var lectures = problem.slots(class)[index].lectures
+  var lectures = copy @openings.lectures(problem, class, index)
   for other, choice in @choices {
     if choice is :settled(pick) and problem.classes[other].course == problem.classes[class].course {
-      lectures.retain_all(problem.slots(other)[pick].lectures)
+      lectures.retain_all(@openings.lectures(problem, other, pick))
     }
   }
 

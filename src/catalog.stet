@@ -7,11 +7,17 @@ import ./times { Campus, Meeting, Period, Walks, max_campuses }
 // A lecture section has just its own.
 pub data Section { id: Text, lectures: BitSet }
 
-// All of a class's sections that have the same meetings. `lectures` is the union of theirs.
-pub data Slot { meetings: List<Meeting>, sections: List<Section>, lectures: BitSet }
+// All of a class's sections that have the same meetings.
+pub type Slot {
+  pub readonly meetings: List<Meeting>,
+  pub readonly sections: List<Section>,
+  pub readonly lectures: BitSet,
+}
+  claim every lecture: Int {
+    @lectures.has(lecture) == any section in @sections { section.lectures.has(lecture) }
+  }
 
-// A copy belongs to one search, and lacks the sections that are full. Any other class is shared.
-pub data Class { name: Text, slots: List<Slot>, is_copy: Bool = false }
+pub data Class { name: Text, slots: List<Slot> }
 
 pub type Course { pub readonly code: Text, pub readonly classes: List<Frozen<Class>> }
   claim @classes.size > 0 and @classes.all_distinct(class => class.name)
@@ -29,7 +35,6 @@ pub type Catalog {
   claim every written in @listed.courses {
     @courses.get(written.code) is some(course)
       and course.is_read_from(@listed, @walks.value, written)
-      and course.has_all_but([], written)
   }
   claim every code, _ in @courses {
     any written in @listed.courses { written.code == code }
@@ -43,9 +48,8 @@ pub data Invalid { reason: Text }
 pub fn Catalog.course(self, code: Str) -> read Course? {
   claim (result is not none) == any written in @listed.courses { written.code == code }
   claim if result is some(course) {
-    course.code == code and any written in @listed.courses {
-      course.is_read_from(@listed, @walks.value, written) and course.has_all_but([], written)
-    }
+    course.code == code
+      and any written in @listed.courses { course.is_read_from(@listed, @walks.value, written) }
   }
 
   @courses.get(code)
@@ -171,9 +175,7 @@ pub spec fn has_walks(listed: Listing, walks: Walks) -> Bool {
 // ## Courses
 
 fn read_course(listed: Listing, walks: Walks, course: listing.Course) -> Course {
-  claim if succeeds {
-    result.is_read_from(listed, walks, course) and result.has_all_but([], course)
-  }
+  claim if succeeds { result.is_read_from(listed, walks, course) }
 
   if course.classes.is_empty() { invalid("it has no classes") }
   check_unique("class", course.classes.map(class => class.name))
@@ -193,11 +195,6 @@ fn read_slots(listed: Listing, walks: Walks, course: listing.Course, class: Size
   proved require class < course.classes.size
   proved require class == 0 or course.classes[0].has_distinct_ids()
   claim if succeeds { are_slots_of(result, listed, walks, course, class) }
-  claim if succeeds {
-    every id: Text {
-      have_section(result, id) == course.classes[class].has_section(id)
-    }
-  }
 
   sections = course.classes[class].sections
   if sections.is_empty() { invalid("it has no sections") }
@@ -296,107 +293,6 @@ fn weekly_key(meeting: Meeting) -> (Int, Int, Int, Int) {
   (Int(period.day), period.start.minutes, period.end.minutes, meeting.campus)
 }
 
-// ## Full sections
-
-// Returns the course as it is for a student who can't have these sections. A class that loses none
-// is still shared with the catalog.
-pub fn Course.without(self, full: [SectionName]) -> Course {
-  claim result.code == @code
-  claim every written: listing.Course {
-    if @has_all_but([], written) { result.has_all_but(full, written) }
-  }
-
-  claim every listed: Listing {
-    every walks: Walks {
-      every written: listing.Course {
-        if @is_read_from(listed, walks, written) { result.is_read_from(listed, walks, written) }
-      }
-    }
-  }
-
-  classes = @classes.map(class => {
-    ids = full_ids(full, @code, class.name)
-    if ids.is_empty() { copy class } else { Frozen.of(class.without(ids)) }
-  })
-
-  Course { code: @code, classes }
-}
-
-fn full_ids(full: [SectionName], code: Str, class: Str) -> Set<Text> {
-  claim every id: Text { result.has(id) == is_among(full, code, class, id) }
-
-  var ids = Set<Text>()
-  for name in full {
-    if name.course == code and name.class == class { ids.add(name.section) }
-  }
-
-  ids
-}
-
-// It may be left with no slots, and then no timetable has it.
-fn Class.without(self, ids: Set<Text>) -> Class {
-  claim result.name == @name
-  claim every id: Text {
-    have_section(result.slots, id) == (have_section(@slots, id) and not ids.has(id))
-  }
-
-  claim every listed: Listing {
-    every walks: Walks {
-      every course: listing.Course {
-        every class: Int {
-          if @is_read_from(listed, walks, course, class) {
-            result.is_read_from(listed, walks, course, class)
-          }
-        }
-      }
-    }
-  }
-
-  Class { name: @name, slots: @slots.filter_map(slot => slot.without(ids)), is_copy: true }
-}
-
-// Returns none if no section is left. The slot loses any lecture that only those sections went
-// with.
-fn Slot.without(self, ids: Set<Text>) -> Slot? {
-  claim if result is some(left) {
-    left.is_part_of(self) and every id: Text {
-      left.has_section(id) == (@has_section(id) and not ids.has(id))
-    }
-  } else {
-    every section in @sections { ids.has(section.id) }
-  }
-
-  sections = @sections.filter(section => not ids.has(section.id))
-  if sections.is_empty() { return none }
-
-  var lectures = BitSet()
-  for section in sections { lectures.add_all(section.lectures) }
-  Slot { meetings: @meetings, sections, lectures }
-}
-
-// What each of these takes besides its text and its lectures, with its list's spare room.
-const bytes_per_class = 384
-const bytes_per_slot = 256
-const bytes_per_section = 128
-const bytes_per_meeting = 48
-
-// Estimates from above the memory that a search holds for this class.
-pub fn Class.copied_bytes(self) -> Size {
-  if not @is_copy { return 0 }
-
-  var total = bytes_per_class + 2 * @name.size
-  for slot in @slots {
-    total += bytes_per_slot + bytes_per_meeting * slot.meetings.size + bytes_of(slot.lectures)
-    for section in slot.sections {
-      total += bytes_per_section + 2 * section.id.size + bytes_of(section.lectures)
-    }
-  }
-
-  total
-}
-
-fn bytes_of(lectures: BitSet) -> Size { 16 * lectures.key().size }
-
 // Whether `slots` has the position of a slot for each class.
 pub spec fn Course.has_slots(self, slots: [Size]) -> Bool {
   slots.size == @classes.size > 0
@@ -442,7 +338,7 @@ pub spec fn Class.is_read_from(
     and are_slots_of(@slots, listed, walks, course, class)
 }
 
-// Each slot has some of the class's sections, and no two have the same meetings.
+// The slots have just the class's sections, and no two have the same meetings.
 pub spec fn are_slots_of(
   slots: [Slot],
   listed: Listing,
@@ -454,23 +350,7 @@ pub spec fn are_slots_of(
     and course.classes[class].has_distinct_ids()
     and slots.all_distinct(slot => slot.meetings)
     and every slot in slots { slot.is_read_from(listed, walks, course, class) }
-}
-
-// Whether each class has just those of the file's sections that aren't full.
-pub spec fn Course.has_all_but(self, full: [SectionName], written: listing.Course) -> Bool {
-  opaque
-  @classes.size == written.classes.size and every index, class in @classes {
-    every id: Text {
-      have_section(class.slots, id)
-        == (written.classes[index].has_section(id) and not is_among(full, @code, class.name, id))
-    }
-  }
-}
-
-pub spec fn is_among(names: [SectionName], code: Str, class: Str, id: Text) -> Bool {
-  any name in names {
-    name.course == code and name.class == class and name.section == id
-  }
+    and every section in course.classes[class].sections { have_section(slots, section.id) }
 }
 
 pub spec fn have_section(slots: [Slot], id: Text) -> Bool {
@@ -479,18 +359,6 @@ pub spec fn have_section(slots: [Slot], id: Text) -> Bool {
 
 pub spec fn Slot.has_section(self, id: Text) -> Bool {
   any section in @sections { section.id == id }
-}
-
-// Whether it's that slot with just some of its sections.
-spec fn Slot.is_part_of(self, whole: Slot) -> Bool {
-  @meetings == whole.meetings
-    and @sections.size > 0
-    and every section in @sections {
-      any each in whole.sections { identical(each, section) }
-    }
-    and every lecture: Int {
-      @lectures.has(lecture) == any section in @sections { section.lectures.has(lecture) }
-    }
 }
 
 // Each of the slot's sections is one of the class's, meets when and where the slot does, and goes
@@ -514,9 +382,6 @@ pub spec fn Slot.is_read_from(
             section.lectures.has(lecture) == course.permits(class, written, lecture)
           }
       }
-    }
-    and every lecture: Int {
-      @lectures.has(lecture) == any section in @sections { section.lectures.has(lecture) }
     }
 }
 

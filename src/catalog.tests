@@ -104,41 +104,3 @@ test "a walk takes a day at most" {
   expect refusal(json.decode<Listing>(file.replace(`"minutes":20`, `"minutes":1440`))) == "accepted"
   expect json.try_decode<Listing>(file.replace(`"minutes":20`, `"minutes":1441`)) is none
 }
-
-// Returns each slot of each of CS101's classes as its sections and the lectures that it goes with.
-fn slots_without(full: [SectionName]) -> List<Text> {
-  friday = ["fri 09:00 10:00 city"]
-  offered = Catalog.of(term([
-    course("CS101", [
-      [section("A", []), section("B", []), section("C", friday)],
-      [section("A", [], ["C"]), section("B", [], ["A"]), section("C", friday)],
-    ]),
-  ]))
-
-  left = (offered.course("CS101") else panic("no course")).without(full)
-  left.classes.map(class => {
-    slots = class.slots.map(slot => {
-      slot.sections.map(each => each.id).join("") + " {slot.lectures.list()}"
-    })
-
-    slots.join(", ")
-  })
-}
-
-fn named(class: Str, id: Str) -> SectionName { SectionName { course: "CS101", class, section: id } }
-
-test "a full section leaves its slot, and takes the lectures that only it went with" {
-  expect slots_without([]) == ["AB [0, 1], C [2]", "AB [0, 2], C [0, 1, 2]"]
-  expect slots_without([named("lab", "A")]) == ["AB [0, 1], C [2]", "B [0], C [0, 1, 2]"]
-  expect slots_without([named("lecture", "A")]) == ["B [1], C [2]", "AB [0, 2], C [0, 1, 2]"]
-}
-
-test "a slot goes when all of its sections are full, even if it's the last" {
-  labs = [named("lab", "B"), named("lab", "A"), named("lab", "B")]
-  expect slots_without(labs)[1] == "C [0, 1, 2]"
-  expect slots_without(labs + [named("lab", "C")]) == ["AB [0, 1], C [2]", ""]
-}
-
-test "another course's full section changes nothing, even if it has the same names" {
-  expect slots_without([SectionName { ..named("lab", "A"), course: "ART" }]) == slots_without([])
-}

@@ -68,7 +68,7 @@ pub fn Explanation.step_cost(self) -> Int {
   if @trial is some(trial) {
     trial.search.step_cost()
   } else {
-    search.start_cost(@failed.problem.value)
+    search.start_cost(@failed.problem.value, @failed.items)
   }
 }
 
@@ -104,9 +104,15 @@ pub fn Explanation.step(edit self) {
 
 // The least suspicious item is tried first. That keeps the conflict that the search ran into, and
 // doesn't trade it for one that may be larger or far harder to confirm. Dead ends aren't counted
-// for restrictions, which come after the courses that had no part in any.
+// for restrictions, which come after the courses that had no part in any. Full sections come last,
+// since there can be many, and each trial is then of the fewest courses.
 fn suspicion(failed: Search, item: Item) -> (Int, Int) {
-  :course(course) = item else return (1, 0)
+  course = match item {
+    :course(at) => at
+    :restriction(_) => return (1, 0)
+    :full(_) => return (3, 0)
+  }
+
   var dead_ends = 0
   for class, required in failed.problem.classes {
     if required.course == course { dead_ends += failed.dead_ends[class] }

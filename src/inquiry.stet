@@ -2,6 +2,7 @@
 import ./explanation
 import ./goals
 import ./listing { Listing }
+import ./openings
 import ./protocol { Count, Page, Preview, Reply, Start }
 import ./request { Request }
 import ./rules
@@ -57,6 +58,7 @@ pub fn Inquiry.next_reply(edit self, count: Count, work: Int) -> Reply {
     explanation.suspicion,
     Search.step_cost,
     search.start_cost,
+    openings.cost,
     timetable.cost,
     goals.Scorer.cost,
     prelude.Slice.sum,

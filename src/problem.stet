@@ -5,8 +5,11 @@ import ./times { Meeting, Period, Walks }
 // Hours when the student is unavailable.
 pub data Restriction { name: Text, periods: List<Period> }
 
-// One thing that the student asks for, by its position in the problem's courses or restrictions.
-pub type Item = course(Size) | restriction(Size)
+// A section that's full, by its course's position in the problem and its class's in that course.
+pub data Full { course: Size, class: Size, id: Text }
+
+// One thing that a timetable has to suit, by its position in the problem's list of that kind.
+pub type Item = course(Size) | restriction(Size) | full(Size)
 
 pub data Required { course: Size, class: Frozen<Class> }
 
@@ -15,10 +18,16 @@ pub type Problem {
   pub readonly classes: List<Required>,    // those of all the courses, in order
   pub readonly first_classes: List<Size>,  // where each course's classes begin
   pub readonly restrictions: List<Restriction>,
+  pub readonly full: List<Full>,
   pub readonly walks: Frozen<Walks>,
   pub readonly most_meetings: Size,  // in any one slot
 }
   claim are_in_order(@courses, @classes, @first_classes)
+  claim every each in @full { each.is_among(@courses) }
+
+pub spec fn Full.is_among(self, courses: [Course]) -> Bool {
+  @course < courses.size and @class < courses[@course].classes.size
+}
 
 // For each of a problem's classes, the position of its slot. It's none if the class's course is
 // left out, which only happens while a conflict is being explained.
@@ -35,8 +44,11 @@ pub fn Problem.of(
   courses: [Course],
   take restrictions: List<Restriction>,
   take walks: Frozen<Walks>,
+  take full: List<Full> = [],
 ) -> Problem {
+  proved require every each in full { each.is_among(courses) }
   claim result.restrictions == restrictions and identical(result.walks, walks)
+  claim result.full == full
 
   // It has each class of each course, once.
   claim identical(result.courses, courses)
@@ -54,7 +66,7 @@ pub fn Problem.of(
     }
   }
 
-  Problem { courses, classes, first_classes, restrictions, walks, most_meetings }
+  Problem { courses, classes, first_classes, restrictions, full, walks, most_meetings }
 }
 
 pub spec fn are_in_order(courses: [Course], classes: [Required], first_classes: [Size]) -> Bool {
@@ -95,6 +107,7 @@ pub fn Problem.items(self) -> List<Item> {
   var items = List<Item>()
   for index in 0..@courses.size { items.push(:course(index)) }
   for index in 0..@restrictions.size { items.push(:restriction(index)) }
+  for index in 0..@full.size { items.push(:full(index)) }
   items
 }
 
@@ -123,6 +136,29 @@ fn Restriction.rules_out(self, slot: Slot) -> Bool {
   @periods.any(period => slot.meetings.any(meeting => period.overlaps(meeting.period)))
 }
 
+// Returns the ids of the class's full sections that are among `items`.
+pub fn Problem.full_ids(self, items: [Item], class: Size) -> Set<Text> {
+  claim every id: Text { result.has(id) == @is_full(items, class, id) }
+
+  var ids = Set<Text>()
+  for item in items {
+    if item is :full(index) and @full.get(index) is some(each) and @is_in(each, class) {
+      ids.add(each.id)
+    }
+  }
+
+  ids
+}
+
+pub fn Problem.is_in(self, full: Full, class: Int) -> Bool {
+  @first_classes.get(full.course) is some(first) and first + full.class == class
+}
+
+// Returns the full sections of the course at this position.
+pub fn Problem.full_in(self, course: Int) -> List<Full> {
+  @full.filter(each => each.course == course)
+}
+
 pub fn Problem.can_attend_both(self, a: Slot, b: Slot) -> Bool {
   claim result == @never_clash(a, b)
   claim result == @never_clash(b, a)
@@ -132,19 +168,28 @@ pub fn Problem.can_attend_both(self, a: Slot, b: Slot) -> Bool {
 
 // ## What a timetable has to be
 
+pub spec fn Problem.has_item(self, item: Item) -> Bool {
+  match item {
+    :course(index) => index < @courses.size
+    :restriction(index) => index < @restrictions.size
+    :full(index) => index < @full.size
+  }
+}
+
 pub spec fn Problem.is_everything(self, items: [Item]) -> Bool {
   every index: Size {
     items.has(:course(index)) == (index < @courses.size)
       and items.has(:restriction(index)) == (index < @restrictions.size)
+      and items.has(:full(index)) == (index < @full.size)
   }
 }
 
-// Whether `picks` is a timetable for the courses and restrictions in `items`.
+// Whether `picks` is a timetable for the courses, restrictions and full sections in `items`.
 pub spec fn Problem.fits(self, items: [Item], picks: [Size?]) -> Bool {
   picks.size == @classes.size
     and @has_each_class_once(items, picks)
     and @has_no_clash(picks)
-    and @has_permitted_labs(picks)
+    and @has_permitted_labs(items, picks)
 }
 
 // Each class of a wanted course has one slot, outside the unavailable hours. No other class has
@@ -167,18 +212,26 @@ pub spec fn Problem.has_no_clash(self, picks: [Size?]) -> Bool {
   }
 }
 
-// Each course has one lecture section that all of its slots go with.
-pub spec fn Problem.has_permitted_labs(self, picks: [Size?]) -> Bool {
+// Each course has one lecture section that some open section in each of its slots goes with.
+pub spec fn Problem.has_permitted_labs(self, items: [Item], picks: [Size?]) -> Bool {
   every class, pick in picks {
     if pick is not none {
-      any lecture: Size { @suits_course(picks, class, lecture) }
+      any lecture: Size { @suits_course(items, picks, class, lecture) }
     }
   }
 }
 
-pub spec fn Problem.suits_course(self, picks: [Size?], class: Int, lecture: Size) -> Bool {
+pub spec fn Problem.suits_course(
+  self,
+  items: [Item],
+  picks: [Size?],
+  class: Int,
+  lecture: Size,
+) -> Bool {
   every other, pick in picks {
-    if @is_same_course(class, other) and pick is some(slot) { @goes_with(other, slot, lecture) }
+    if @is_same_course(class, other) and pick is some(slot) {
+      @goes_with(items, other, slot, lecture)
+    }
   }
 }
 
@@ -204,8 +257,18 @@ pub spec fn Problem.are_apart(self, a: Int, x: Int, b: Int, y: Int) -> Bool {
     and @never_clash(@classes[a].class.slots[x], @classes[b].class.slots[y])
 }
 
-pub spec fn Problem.goes_with(self, class: Int, slot: Int, lecture: Size) -> Bool {
-  @has_slot(class, slot) and @classes[class].class.slots[slot].lectures.has(lecture)
+pub spec fn Problem.goes_with(self, items: [Item], class: Int, slot: Int, lecture: Size) -> Bool {
+  opaque
+  @has_slot(class, slot) and any section in @classes[class].class.slots[slot].sections {
+    section.lectures.has(lecture) and not @is_full(items, class, section.id)
+  }
+}
+
+pub spec fn Problem.is_full(self, items: [Item], class: Int, id: Text) -> Bool {
+  opaque
+  any index, each in @full {
+    items.has(:full(index)) and @is_in(each, class) and each.id == id
+  }
 }
 
 pub spec fn Problem.avoids_restrictions(self, items: [Item], slot: Slot) -> Bool {
@@ -285,11 +348,35 @@ pub proof fn fewer_items_fit(problem: Problem, more: [Item], fewer: [Item]) {
   require every item in fewer { more.has(item) }
   claim if problem.can_fit(more) { problem.can_fit(fewer) }
 
+  prove every class: Size {
+    every id: Text {
+      if problem.is_full(fewer, class, id) { problem.is_full(more, class, id) }
+    }
+  }
+
+  prove every class: Size {
+    every slot: Size {
+      every lecture: Size {
+        if problem.goes_with(more, class, slot, lecture) {
+          problem.goes_with(fewer, class, slot, lecture)
+        }
+      }
+    }
+  }
+
   prove every picks: Picks {
     if problem.fits(more, picks) { problem.can_fit(fewer) }
   } by {
     spec kept = range_list(0, picks.size)
       .map(class => if problem.is_wanted(fewer, class) { picks[class] } else { none })
+    prove every class in 0..picks.size {
+      every lecture: Size {
+        if problem.suits_course(more, picks, class, lecture) {
+          problem.suits_course(fewer, kept, class, lecture)
+        }
+      }
+    }
+
     prove problem.fits(fewer, kept)
   }
 }

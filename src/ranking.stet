@@ -74,7 +74,7 @@ const bytes_per_candidate = 160
 
 // Estimates the most memory that a ranked search holds, with its scorer.
 pub fn max_bytes(wanted: Problem) -> Size {
-  items = wanted.courses.size + wanted.restrictions.size
+  items = wanted.courses.size + wanted.restrictions.size + wanted.full.size
   classes = wanted.classes.size
   unstarted = 16 * items + 80 * classes + 8 * wanted.slot_count()
   scorer = 48 * classes + 8 * wanted.slot_count()

@@ -1,6 +1,7 @@
 // One student's `start` call, looked up in the catalog.
 part proofs/meetings
 part proofs/seats
+part proofs/full
 part proofs/entries
 part proofs/fitting
 part proofs/conflicts
@@ -13,7 +14,7 @@ import ./catalog {
 }
 import ./goals { Goal, Scorer }
 import ./listing { Listing, Name, Sitting }
-import ./problem { Item, Picks, Problem, Restriction, slots_in }
+import ./problem { Full, Item, Picks, Problem, Restriction, slots_in }
 import ./protocol { Conflict, Hours, NamedScore, Preview, Refusal, SearchId, Start, Unavailable }
 import ./ranking
 import ./rules { Seat }
@@ -31,7 +32,7 @@ pub type Request {
   claim @id == @call.id
   claim @campuses.value == @listed.campuses and has_walks(@listed, @problem.walks.value)
   claim has_courses(@problem.value, @listed, @call.courses)
-  claim has_open_sections(@problem.value, @listed, @call.full)
+  claim has_full(@problem.courses, @problem.full, @call.full)
   claim has_restrictions(@problem.restrictions, @call.unavailable)
   claim has_goals(@scorer, @problem, @call)
 
@@ -50,14 +51,20 @@ spec fn has_courses(problem: Problem, listed: Listing, codes: [Text]) -> Bool {
     }
 }
 
-// Whether its courses have all of the file's sections but those that are full.
-spec fn has_open_sections(problem: Problem, listed: Listing, full: [SectionName]) -> Bool {
+// Whether `full` has each of the named sections that's in one of these courses, once, and no other.
+spec fn has_full(courses: [Course], full: [Full], names: [SectionName]) -> Bool {
   opaque
-  every course in problem.courses {
-    every written in listed.courses {
-      if written.code == course.code { course.has_all_but(full, written) }
+  full.all_distinct(each => each)
+    and every each in full { each.is_among(courses) and names.has(name_of(courses, each)) }
+    and every name in names {
+      every at, course in courses {
+        every position, class in course.classes {
+          if name.course == course.code and name.class == class.name {
+            full.has(Full { course: at, class: position, id: name.section })
+          }
+        }
+      }
     }
-  }
 }
 
 spec fn has_restrictions(restrictions: [Restriction], unavailable: [Unavailable]) -> Bool {
@@ -105,24 +112,15 @@ pub fn Request.of(offered: Catalog, start: Start) -> Request fails Refusal {
 
   // A course that's listed twice is still taken once.
   codes = Set.of(start.courses).keys()
-  var courses = List<Course>()
-  for index, code in codes {
-    invariant courses.size == index
-    invariant every at, course in courses {
-      course.code == codes[at] and any written in offered.listed.courses {
-        course.is_read_from(offered.listed, offered.walks.value, written)
-          and course.has_all_but(start.full, written)
-      }
-    }
-
+  courses = codes.map(code => {
     course = offered.course(code) else fail Refusal {
       id: start.id,
       error: :unknown_course,
       message: "there's no course {code}",
     }
 
-    courses.push(course.without(start.full))
-  }
+    copy course
+  })
 
   prove codes.all_distinct(code => code)
   prove every code: Text { codes.has(code) == start.courses.has(code) }
@@ -138,7 +136,8 @@ pub fn Request.of(offered: Catalog, start: Start) -> Request fails Refusal {
   }
 
   restrictions = start.unavailable.map(hours => read_restriction(hours))
-  wanted = Frozen.of(Problem.of(courses, restrictions, offered.walks))
+  full = read_full(courses, start.full)
+  wanted = Frozen.of(Problem.of(courses, restrictions, offered.walks, full))
   proof slots_can_be_attended(wanted.value, offered.listed, start.courses)
   Request {
     id: start.id,
@@ -155,6 +154,30 @@ fn read_restriction(hours: Unavailable) -> Restriction {
 
   Unavailable { name, days, start, end, weeks } = hours
   Restriction { name, periods: days.map(day => Period { day, start, end, weeks }) }
+}
+
+// It keeps the call's order, and leaves out repeats and the sections of other courses.
+fn read_full(courses: [Course], names: [SectionName]) -> List<Full> {
+  proved require courses.all_distinct(course => course.code)
+  claim has_full(courses, result, names)
+
+  var full = List<Full>()
+  for index, name in names {
+    invariant has_full(courses, full, names[..index])
+
+    course = courses.find_where(each => each.code == name.course) else continue
+    class = courses[course].classes.find_where(each => each.name == name.class) else continue
+    full.push_unique(Full { course, class, id: name.section })
+  }
+
+  full
+}
+
+fn name_of(courses: [Course], full: Full) -> SectionName {
+  proved require full.is_among(courses)
+
+  course = courses[full.course]
+  SectionName { course: course.code, class: course.classes[full.class].name, section: full.id }
 }
 
 fn read_goals(wanted: Frozen<Problem>, start: Start) -> Frozen<Scorer>? {
@@ -269,18 +292,33 @@ fn named_score(scorer: Scorer, picks: Picks) -> NamedScore {
 }
 
 pub fn Request.name_conflict(self, items: [Item]) -> Conflict {
+  proved require every item in items { @problem.has_item(item) }
   claim result.id == @id
   claim if not @problem.can_fit(items) { rules.is_real(@listed, @call, result) }
   claim if @problem.is_minimal_conflict(items) { rules.has_no_spare_item(@listed, @call, result) }
 
-  var conflict = Conflict { id: @id }
-  for item in items {
+  var conflict = Conflict { id: @id }, full = List<SectionName>()
+  for done, item in items {
+    invariant @are_named(items[..done], conflict.courses, conflict.unavailable)
+    invariant every name in full {
+      any index, each in @problem.full {
+        items[..done].has(:full(index)) and name_of(@problem.courses, each) == name
+      }
+    }
+
+    invariant every index, each in @problem.full {
+      if items[..done].has(:full(index)) { full.has(name_of(@problem.courses, each)) }
+    }
+
     match item {
       :course(at) => conflict.courses.push(@problem.courses[at].code)
       :restriction(at) => conflict.unavailable.push(@problem.restrictions[at].name)
+      :full(at) => full.push(name_of(@problem.courses, @problem.full[at]))
     }
   }
 
+  if not full.is_empty() { conflict.full = full }
+  proof full_sections_have_distinct_names(self)
   proof conflict_is_real(self, items, conflict)
   conflict
 }

@@ -3,6 +3,7 @@
 // All of its state is a stack of branches that share no timetable. A step splits the top one in
 // two, by whether some class takes some slot.
 import ./branch { Branch }
+import ./openings
 import ./problem { Item, Picks, Problem }
 
 // Copying a class's slots takes about as long as this many comparisons.
@@ -11,6 +12,7 @@ const cost_per_class = 8
 // What an open search holds besides its branches, rounded up.
 const bytes_per_search = 2048  // its records and its id
 const bytes_per_item = 640     // a course, or a restriction with the longest name and seven days
+const bytes_per_full = 128     // a full section, besides its id
 
 pub type Search {
   pub readonly problem: Frozen<Problem>,
@@ -88,14 +90,14 @@ pub fn max_bytes(problem: Problem) -> Size {
   items = problem.courses.size + problem.restrictions.size
   classes = problem.classes.size
   branch_bytes = 64 * classes + 8 * problem.slot_count()
-  copies = problem.classes.sum(required => required.class.copied_bytes())
-  bytes_per_search + bytes_per_item * items + (classes + 1) * branch_bytes + copies
+  full = problem.full.sum(each => bytes_per_full + each.id.size) + openings.max_bytes(problem)
+  bytes_per_search + bytes_per_item * items + (classes + 1) * branch_bytes + full
 }
 
 // Estimates the work of `Search.new` from above, in comparisons of two meetings.
-pub fn start_cost(problem: Problem) -> Int {
+pub fn start_cost(problem: Problem, items: [Item]) -> Size {
   periods = problem.restrictions.sum(restriction => restriction.periods.size)
-  problem.slot_count() * (1 + periods * (1 + problem.most_meetings))
+  problem.slot_count() * (1 + periods * (1 + problem.most_meetings)) + openings.cost(problem, items)
 }
 
 // Estimates the work of the next step in the same way.

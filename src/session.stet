@@ -4,6 +4,7 @@ import ./catalog { Catalog }
 import ./explanation
 import ./goals
 import ./inquiry { Inquiry }
+import ./openings
 import ./protocol { Call, Count, Refusal, Reply, SearchId, Start }
 import ./ranking
 import ./request { Request }
@@ -103,9 +104,10 @@ pub fn Session.answer(edit self, offered: Catalog, call: Call, now: MonotonicTim
     explanation.suspicion,
     search.Search.step_cost,
     search.start_cost,
+    openings.cost,
     timetable.cost,
     goals.Scorer.cost,
-    catalog.Class.copied_bytes,
+    openings.max_bytes,
     search.max_bytes,
     ranking.max_bytes,
     Session.reserve,

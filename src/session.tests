@@ -55,11 +55,15 @@ fn can_fit(listed: Listing, busy: [Busy], full: [Full], names: [Text]) -> Bool {
 
 // Checks that a conflict's full sections are written as in the call, in its order, and each once.
 fn check_full(full: [Full], conflict: protocol.Conflict) {
-  named = conflict.full else return
-  expected = Set.of(full).keys().filter(name => named.any(each => each.section == name.section))
-  expect not named.is_empty()
-  expect named.map(name => Full { course: name.course, class: name.class, section: name.section })
-    == expected
+  named = as_in_call(conflict)
+  expect named == Set.of(full).keys().filter(name => named.has(name))
+  expect named.is_empty() == (conflict.full is none)
+}
+
+fn as_in_call(conflict: protocol.Conflict) -> List<Full> {
+  (conflict.full else []).map(name => {
+    Full { course: name.course, class: name.class, section: name.section }
+  })
 }
 
 // How many replies there have been of the kinds that a random term only sometimes leads to.
@@ -203,6 +207,35 @@ test "a connection holds 2,000 searches when a section of each class is full" {
     start = start_call("{id}", courses, full: full, count: 1)
     expect session.send(offered, start) is :more(page) and page.timetables.size == 1
   }
+}
+
+// Starts ann's search, and returns its first reply that's wanted. That has to come within 50 calls.
+fn soon(offered: Catalog, start: Str, is_wanted: fn(Reply) -> Bool) -> Reply {
+  var session = Session()
+  var reply = session.send(offered, start)
+  for _ in 1..50 {
+    if not is_wanted(reply) { reply = session.send(offered, more_call("ann", 1)) }
+  }
+
+  expect is_wanted(reply)
+  reply
+}
+
+fn conflict_soon(offered: Catalog, start: Str) -> protocol.Conflict {
+  :conflict(conflict) = soon(offered, start, reply => reply is :conflict(_)) else panic("it's one")
+  conflict
+}
+
+test "a class that's all full is soon told from many other full sections" {
+  courses = samples.five_courses()
+  labs = full_where(courses, name => name.course == "C3" and name.class == "lab")
+  others = full_where(courses, name => name.class != "lab" and name.section[..3] is "mon" | "tue")
+  expect labs.size + others.size == 200
+
+  conflict =
+    conflict_soon(Catalog.of(term(courses)), start_call("ann", courses, full: others + labs))
+  expect conflict.courses == ["C3"] and conflict.unavailable.is_empty()
+  expect as_in_call(conflict) == labs
 }
 
 // Follows a search to its end, asking for random counts, and returns all of its replies.

@@ -2,6 +2,7 @@
 // amount of work for each call.
 import ./explanation { Explanation }
 import ./goals { Scorer }
+import ./openings
 import ./problem { Item, Picks, Problem }
 import ./ranking { Ranking, are_ranked, is_no_worse }
 import ./search { Search }
@@ -109,6 +110,7 @@ pub fn Stream.next_page(edit self, count: Size, work: Int) -> Page {
     explanation.suspicion,
     Search.step_cost,
     search.start_cost,
+    openings.cost,
     timetable.cost,
     Scorer.cost,
     prelude.Slice.sum,

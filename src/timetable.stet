@@ -2,7 +2,7 @@
 import json { Json }
 import ./catalog { Course, Section, Slot }
 import ./listing { Meeting, Name }
-import ./problem { Picks, Problem }
+import ./problem { Full, Picks, Problem }
 import ./times
 
 // It has one entry for each wanted course, in the order of the call.
@@ -22,14 +22,17 @@ pub fn describe(problem: Problem, campuses: [Name], picks: Picks) -> Timetable {
   proved require every course in problem.courses { course.is_held_on(campuses) }
   claim shows(result, problem, campuses, picks)
 
-  List.filled_by(
-    problem.courses.size,
-    index => describe_course(problem.courses[index], campuses, picked_slots(problem, index, picks)),
-  )
+  List.filled_by(problem.courses.size, index => {
+    slots = picked_slots(problem, index, picks)
+    describe_course(problem.courses[index], campuses, slots, problem.full_in(index))
+  })
 }
 
 // Returns the position of the slot for each class of the course at this position.
 fn picked_slots(problem: Problem, course: Size, picks: Picks) -> List<Size> {
+  proved require problem.has_every_class(picks) and course < problem.courses.size
+  claim never panics
+
   List.filled_by(problem.courses[course].classes.size, position => {
     picks[problem.first_classes[course] + position]
       else panic("every class of a wanted course has a slot")
@@ -40,10 +43,13 @@ fn picked_slots(problem: Problem, course: Size, picks: Picks) -> List<Size> {
 const cost_per_meeting = 200
 const cost_per_list = 50  // of one class's sections, for one lecture
 const cost_per_lab = 5    // in such a list
+const cost_per_full = 30  // section of the call
 
 // Estimates the work of describing a timetable, which can be far more than that of finding it.
 pub fn cost(problem: Problem, picks: Picks) -> Size {
-  var total: Size = 0
+  proved require problem.has_every_class(picks)
+
+  var total = problem.full.size * cost_per_full
   for index, course in problem.courses {
     slots = picked_slots(problem, index, picks)
     lectures = course.classes[0].slots[slots[0]].sections.size
@@ -58,10 +64,10 @@ pub fn cost(problem: Problem, picks: Picks) -> Size {
   total
 }
 
-// `slots` has the position of each class's slot.
-fn describe_course(course: Course, campuses: [Name], slots: [Size]) -> Entry {
+// `slots` has the position of each class's slot, and `full` has the course's full sections.
+fn describe_course(course: Course, campuses: [Name], slots: [Size], full: [Full]) -> Entry {
   proved require course.has_slots(slots) and course.is_held_on(campuses)
-  claim result.shows(course, campuses, slots)
+  claim result.shows(course, campuses, slots, full)
 
   meetings = List.filled_by(slots.size, class => {
     course.classes[class].slots[slots[class]].meetings.map(meeting => named(meeting, campuses))
@@ -70,7 +76,7 @@ fn describe_course(course: Course, campuses: [Name], slots: [Size]) -> Entry {
   Entry {
     course: course.code,
     meetings: by_class(course, meetings),
-    sections: section_groups(course, slots),
+    sections: section_groups(course, slots, full),
   }
 }
 
@@ -90,11 +96,12 @@ fn by_class<T>(course: Course, take values: List<T>) -> Map<Text, T> {
 }
 
 // Lectures at the same time can permit different labs. Those that permit the same ones share a
-// group, and one that permits none in some class's slot is left out.
-fn section_groups(course: Course, slots: [Size]) -> List<SectionGroup> {
+// group, and one that's full or permits no open lab in some class's slot is left out.
+fn section_groups(course: Course, slots: [Size], full: [Full]) -> List<SectionGroup> {
   proved require course.has_slots(slots)
-  claim are_groups_of(result, course, slots)
+  claim are_groups_of(result, course, slots, full)
 
+  closed = Closed.of(full, slots.size)
   var lectures_by_labs = Map<List<List<Text>>, List<Text>>()
   lectures = course.classes[0].slots[slots[0]].sections
   for index, lecture in lectures {
@@ -104,19 +111,21 @@ fn section_groups(course: Course, slots: [Size]) -> List<SectionGroup> {
 
     invariant every labs, ids in lectures_by_labs {
       every id in ids {
-        any each in lectures {
-          each.id == id and are_all_labs_for(labs, course, slots, each)
+        is_open(full, 0, id) and any each in lectures {
+          each.id == id and are_all_labs_for(labs, course, slots, full, each)
         }
       }
     }
 
     invariant every done in lectures[..index] {
-      if has_labs(course, slots, done) {
+      if can_enroll_with(course, slots, full, done) {
         any _, ids in lectures_by_labs { ids.has(done.id) }
       }
     }
 
-    labs = permitted_labs(course, slots, lecture)
+    if closed.has(0, lecture.id) { continue }
+
+    labs = permitted_labs(course, slots, closed, lecture)
     if labs.all(ids => not ids.is_empty()) {
       lectures_by_labs.get_or_insert(labs, []).push(lecture.id)
     }
@@ -125,25 +134,63 @@ fn section_groups(course: Course, slots: [Size]) -> List<SectionGroup> {
   lectures_by_labs.map((labs, ids) => by_class(course, [ids] + labs))
 }
 
-// Returns the ids that go with this lecture, for each class after the first.
-fn permitted_labs(course: Course, slots: [Size], lecture: Section) -> List<List<Text>> {
-  proved require course.has_slots(slots)
-  claim are_all_labs_for(result, course, slots, lecture)
-  claim if has_labs(course, slots, lecture) {
+// One course's full sections, sorted by class so that they're quick to look up.
+type Closed { full: ProofOnly<List<Full>>, ids: List<Set<Text>> }
+  claim every class, ids in @ids {
+    every id: Text { ids.has(id) == not is_open(@full, class, id) }
+  }
+
+fn Closed.of(full: [Full], classes: Size) -> Closed {
+  claim result.full == full and result.ids.size == classes
+
+  ids = List.filled_by(classes, class => ids_in(full, class))
+  Closed { full: proof_only(full), ids }
+}
+
+fn ids_in(full: [Full], class: Size) -> Set<Text> {
+  claim every id: Text { result.has(id) == not is_open(full, class, id) }
+
+  var ids = Set<Text>()
+  for each in full {
+    if each.class == class { ids.add(each.id) }
+  }
+
+  ids
+}
+
+fn Closed.has(self, class: Size, id: Text) -> Bool {
+  proved require class < @ids.size
+  claim result == not is_open(@full, class, id)
+
+  @ids[class].has(id)
+}
+
+// Returns the ids of the open sections that go with this lecture, for each class after the first.
+fn permitted_labs(
+  course: Course,
+  slots: [Size],
+  closed: Closed,
+  lecture: Section,
+) -> List<List<Text>> {
+  proved require course.has_slots(slots) and closed.ids.size == slots.size
+  claim are_all_labs_for(result, course, slots, closed.full, lecture)
+  claim if can_enroll_with(course, slots, closed.full, lecture) {
     every ids in result { ids.size > 0 }
   }
 
-  List.filled_by(
-    slots.size - 1,
-    other => labs_for(course.classes[other + 1].slots[slots[other + 1]], lecture),
-  )
+  List.filled_by(slots.size - 1, other => {
+    class = other + 1
+    labs_for(course.classes[class].slots[slots[class]], class, closed, lecture)
+  })
 }
 
-fn labs_for(slot: Slot, lecture: Section) -> List<Text> {
-  claim are_labs_for(result, slot, lecture)
+fn labs_for(slot: Slot, class: Size, closed: Closed, lecture: Section) -> List<Text> {
+  proved require class < closed.ids.size
+  claim are_labs_for(result, slot, class, closed.full, lecture)
 
   slot.sections.filter_map(lab => {
-    if lab.lectures.has_any(lecture.lectures) { some(copy lab.id) } else { none }
+    is_offered = lab.lectures.has_any(lecture.lectures) and not closed.has(class, lab.id)
+    if is_offered { some(copy lab.id) } else { none }
   })
 }
 
@@ -151,10 +198,11 @@ spec fn are_all_labs_for(
   labs: [List<Text>],
   course: Course,
   slots: [Size],
+  full: [Full],
   lecture: Section,
 ) -> Bool {
   course.has_slots(slots) and labs.size == slots.size - 1 and every class in 1..slots.size {
-    are_labs_for(labs[class - 1], course.classes[class].slots[slots[class]], lecture)
+    are_labs_for(labs[class - 1], course.classes[class].slots[slots[class]], class, full, lecture)
   }
 }
 
@@ -162,11 +210,22 @@ spec fn are_all_labs_for(
 
 pub spec fn shows(timetable: [Entry], problem: Problem, campuses: [Name], picks: [Size?]) -> Bool {
   timetable.size == problem.courses.size and every index, entry in timetable {
-    entry.shows(problem.courses[index], campuses, problem.slots_of(index, picks))
+    entry.shows(
+      problem.courses[index],
+      campuses,
+      problem.slots_of(index, picks),
+      problem.full_in(index),
+    )
   }
 }
 
-pub spec fn Entry.shows(self, course: Course, campuses: [Name], slots: [Size]) -> Bool {
+pub spec fn Entry.shows(
+  self,
+  course: Course,
+  campuses: [Name],
+  slots: [Size],
+  full: [Full],
+) -> Bool {
   opaque
   course.has_slots(slots)
     and @course == course.code
@@ -174,7 +233,7 @@ pub spec fn Entry.shows(self, course: Course, campuses: [Name], slots: [Size]) -
     and every position, class in course.classes {
       are_named(@meetings[class.name], class.slots[slots[position]].meetings, campuses)
     }
-    and are_groups_of(@sections, course, slots)
+    and are_groups_of(@sections, course, slots, full)
 }
 
 pub spec fn has_classes<T>(map: Map<Text, T>, course: Course) -> Bool {
@@ -194,20 +253,27 @@ pub spec fn are_named(shown: [Meeting], meetings: [times.Meeting], campuses: [Na
   }
 }
 
-// Each group has some lectures, with just the labs that they permit. Each lecture is in a group
-// if it permits a lab in every other class.
-pub spec fn are_groups_of(groups: [SectionGroup], course: Course, slots: [Size]) -> Bool {
+// Each group has some open lectures, with just the open labs that they permit. Each open lecture is
+// in a group if it permits an open lab in every other class.
+pub spec fn are_groups_of(
+  groups: [SectionGroup],
+  course: Course,
+  slots: [Size],
+  full: [Full],
+) -> Bool {
   if not course.has_slots(slots) { return false }
   lectures = course.classes[0].slots[slots[0]].sections
   every group in groups {
     has_classes(group, course)
       and every class in course.classes { group[class.name].size > 0 }
       and every id in group[course.classes[0].name] {
-        any lecture in lectures {
+        is_open(full, 0, id) and any lecture in lectures {
           lecture.id == id and every class in 1..slots.size {
             are_labs_for(
               group[course.classes[class].name],
               course.classes[class].slots[slots[class]],
+              class,
+              full,
               lecture,
             )
           }
@@ -215,20 +281,35 @@ pub spec fn are_groups_of(groups: [SectionGroup], course: Course, slots: [Size])
       }
   }
     and every lecture in lectures {
-      if has_labs(course, slots, lecture) {
+      if can_enroll_with(course, slots, full, lecture) {
         any group in groups { group[course.classes[0].name].has(lecture.id) }
       }
     }
 }
 
-pub spec fn has_labs(course: Course, slots: [Size], lecture: Section) -> Bool {
-  course.has_slots(slots) and every class in 1..slots.size {
-    any lab in course.classes[class].slots[slots[class]].sections { lab.goes_with(lecture) }
+pub spec fn can_enroll_with(course: Course, slots: [Size], full: [Full], lecture: Section) -> Bool {
+  course.has_slots(slots) and is_open(full, 0, lecture.id) and every class in 1..slots.size {
+    any lab in course.classes[class].slots[slots[class]].sections {
+      lab.goes_with(lecture) and is_open(full, class, lab.id)
+    }
   }
 }
 
-pub spec fn are_labs_for(ids: [Text], slot: Slot, lecture: Section) -> Bool {
+pub spec fn are_labs_for(
+  ids: [Text],
+  slot: Slot,
+  class: Int,
+  full: [Full],
+  lecture: Section,
+) -> Bool {
   every id: Text {
-    ids.has(id) == any lab in slot.sections { lab.id == id and lab.goes_with(lecture) }
+    ids.has(id)
+      == (is_open(full, class, id)
+        and any lab in slot.sections { lab.id == id and lab.goes_with(lecture) })
   }
+}
+
+pub spec fn is_open(full: [Full], class: Int, id: Text) -> Bool {
+  opaque
+  every each in full { each.class != class or each.id != id }
 }

@@ -4,35 +4,48 @@ part of request
 // ## From picks to seats
 
 // The first lecture section that goes with all of the course's picked slots.
-spec fn Request.lecture_for(self, picks: [Size?], course: listing.Course, class: Int) -> Int? {
+spec fn Request.lecture_for(
+  self,
+  items: [Item],
+  picks: [Size?],
+  course: listing.Course,
+  class: Int,
+) -> Int? {
   lectures = (try course.classes.first()).sections
-  range_list(0, lectures.size).first_where(lecture => @suits(picks, class, lecture))
+  range_list(0, lectures.size).first_where(lecture => @suits(items, picks, class, lecture))
 }
 
-spec fn Request.suits(self, picks: [Size?], class: Int, lecture: Int) -> Bool {
-  0 <= lecture <= 1 << 56 and @problem.suits_course(picks, class, lecture)
+spec fn Request.suits(self, items: [Item], picks: [Size?], class: Int, lecture: Int) -> Bool {
+  0 <= lecture <= 1 << 56 and @problem.suits_course(items, picks, class, lecture)
 }
 
-// Whether the seat is in the class's picked slot, and goes with that lecture.
-spec fn Request.is_seat_for(self, seat: Seat, picks: [Size?], class: Int) -> Bool {
+// Whether the seat is open, is in the class's picked slot, and goes with that lecture.
+spec fn Request.is_seat_for(self, seat: Seat, items: [Item], picks: [Size?], class: Int) -> Bool {
   opaque
   seat.is_in(@listed)
     and 0 <= class < picks.size
     and picks[class] is some(slot)
     and @is_in_slot(seat, class, slot)
-    and @lecture_for(picks, seat.course, class) is some(lecture)
+    and not @problem.is_full(items, class, seat.section.id)
+    and @lecture_for(items, picks, seat.course, class) is some(lecture)
     and seat.course.permits(seat.class, seat.section, lecture)
 }
 
 // Whether there's just one seat for each of the first `count` classes that has a pick.
-spec fn Request.are_seats_for(self, seats: [Seat], picks: [Size?], count: Int) -> Bool {
+spec fn Request.are_seats_for(
+  self,
+  seats: [Seat],
+  items: [Item],
+  picks: [Size?],
+  count: Int,
+) -> Bool {
   seats.size <= count
     and every seat in seats {
-      any class in 0..count { @is_seat_for(seat, picks, class) }
+      any class in 0..count { @is_seat_for(seat, items, picks, class) }
     }
     and every class, pick in picks {
       if class < count and pick is not none {
-        any seat in seats { @is_seat_for(seat, picks, class) }
+        any seat in seats { @is_seat_for(seat, items, picks, class) }
       }
     }
     and every i, a in seats {
@@ -40,13 +53,13 @@ spec fn Request.are_seats_for(self, seats: [Seat], picks: [Size?], count: Int) -
     }
 }
 
-spec fn Request.has_seats_for(self, picks: [Size?], count: Int) -> Bool {
-  any seats: List<Seat> { @are_seats_for(seats, picks, count) }
+spec fn Request.has_seats_for(self, items: [Item], picks: [Size?], count: Int) -> Bool {
+  any seats: List<Seat> { @are_seats_for(seats, items, picks, count) }
 }
 
 proof fn pick_has_seat(request: Request, items: [Item], picks: [Size?], class: Int) {
   require request.problem.fits(items, picks), 0 <= class < picks.size, picks[class] is not none
-  claim any seat: Seat { request.is_seat_for(seat, picks, class) }
+  claim any seat: Seat { request.is_seat_for(seat, items, picks, class) }
 
   spec index = request.problem.classes[class].course
   prove index < request.problem.courses.size and index < request.problem.first_classes.size
@@ -62,33 +75,37 @@ proof fn pick_has_seat(request: Request, items: [Item], picks: [Size?], class: I
     spec slot = course.classes[position].slots[pick]
     prove every written in request.listed.courses {
       if course.is_read_from(request.listed, request.problem.walks.value, written) {
-        any seat: Seat { request.is_seat_for(seat, picks, class) }
+        any seat: Seat { request.is_seat_for(seat, items, picks, class) }
       }
     } by {
       prove slot.is_read_from(request.listed, request.problem.walks.value, written, position)
       prove every lecture: Size {
-        if request.problem.suits_course(picks, class, lecture) {
-          slot.lectures.has(lecture)
+        if request.problem.suits_course(items, picks, class, lecture) {
+          request.problem.goes_with(items, class, pick, lecture)
             and lecture < written.classes[0].sections.size
-            and request.suits(picks, class, lecture)
+            and request.suits(items, picks, class, lecture)
         }
       }
 
-      prove request.lecture_for(picks, written, class) is not none
-      if request.lecture_for(picks, written, class) is some(lecture) {
-        prove slot.lectures.has(lecture)
+      prove request.lecture_for(items, picks, written, class) is not none
+      if request.lecture_for(items, picks, written, class) is some(lecture) {
+        prove request.problem.goes_with(items, class, pick, lecture)
         prove any section in written.classes[position].sections {
-          slot.has_section(section.id) and written.permits(position, section, lecture)
+          slot.has_section(section.id)
+            and written.permits(position, section, lecture)
+            and not request.problem.is_full(items, class, section.id)
         }
 
         prove every section in written.classes[position].sections {
-          if slot.has_section(section.id) and written.permits(position, section, lecture) {
-            any seat: Seat { request.is_seat_for(seat, picks, class) }
+          if slot.has_section(section.id)
+              and written.permits(position, section, lecture)
+              and not request.problem.is_full(items, class, section.id) {
+            any seat: Seat { request.is_seat_for(seat, items, picks, class) }
           }
         } by {
           spec seat = Seat { course: written, class: position, section }
           prove request.is_in_class(seat, class)
-          prove request.is_seat_for(seat, picks, class)
+          prove request.is_seat_for(seat, items, picks, class)
         }
       }
     }
@@ -98,24 +115,28 @@ proof fn pick_has_seat(request: Request, items: [Item], picks: [Size?], class: I
 proof fn picks_have_seats(request: Request, items: [Item], picks: [Size?], count: Int) {
   require request.problem.fits(items, picks), 0 <= count <= picks.size
   decreases count
-  claim request.has_seats_for(picks, count)
+  claim request.has_seats_for(items, picks, count)
 
   if count == 0 {
-    prove request.are_seats_for([], picks, 0)
+    prove request.are_seats_for([], items, picks, 0)
   } else {
     spec class = count - 1
     picks_have_seats(request, items, picks, class)
     prove every seats: List<Seat> {
-      if request.are_seats_for(seats, picks, class) { request.has_seats_for(picks, count) }
+      if request.are_seats_for(seats, items, picks, class) {
+        request.has_seats_for(items, picks, count)
+      }
     } by {
       if picks[class] is not none {
         pick_has_seat(request, items, picks, class)
         prove every seat: Seat {
-          if request.is_seat_for(seat, picks, class) { request.has_seats_for(picks, count) }
+          if request.is_seat_for(seat, items, picks, class) {
+            request.has_seats_for(items, picks, count)
+          }
         } by {
           prove every other in seats {
             every earlier in 0..class {
-              if request.is_seat_for(other, picks, earlier) {
+              if request.is_seat_for(other, items, picks, earlier) {
                 other.course != seat.course or other.class != seat.class
               }
             }
@@ -123,7 +144,7 @@ proof fn picks_have_seats(request: Request, items: [Item], picks: [Size?], count
             classes_of_seats(request, seat, class, other, earlier)
           }
 
-          prove request.are_seats_for(seats + [seat], picks, count)
+          prove request.are_seats_for(seats + [seat], items, picks, count)
         }
       }
     }
@@ -135,13 +156,15 @@ proof fn seats_for_picks_can_be_taken(
   items: [Item],
   codes: [Text],
   unavailable: [Unavailable],
+  full: [SectionName],
   seats: [Seat],
   picks: [Size?],
 ) {
   require request.stands_for(items, codes, unavailable),
+    request.closes(items, full),
     request.problem.fits(items, picks),
-    request.are_seats_for(seats, picks, picks.size)
-  claim rules.can_take(request.listed, codes, unavailable, request.call.full, seats)
+    request.are_seats_for(seats, items, picks, picks.size)
+  claim rules.can_take(request.listed, codes, unavailable, full, seats)
 
   prove every seat in seats { seat.is_in(request.listed) }
   prove every seat in seats {
@@ -169,14 +192,20 @@ proof fn seats_for_picks_can_be_taken(
   }
 
   fitting_picks_can_be_attended(request, items, codes, unavailable, seats, picks)
-  no_taken_seat_is_full(request, seats, picks)
+  prove every seat in seats {
+    every class in 0..picks.size {
+      if request.is_seat_for(seat, items, picks, class) { not seat.is_full(full) }
+    }
+  } by {
+    seat_is_full(request, items, full, seat, class)
+  }
 
   prove every lecture in seats {
     every lab in seats {
       every a in 0..picks.size {
         every b in 0..picks.size {
-          if request.is_seat_for(lecture, picks, a)
-              and request.is_seat_for(lab, picks, b)
+          if request.is_seat_for(lecture, items, picks, a)
+              and request.is_seat_for(lab, items, picks, b)
               and lab.course == lecture.course
               and lecture.class == 0
               and lab.class > 0
@@ -189,10 +218,11 @@ proof fn seats_for_picks_can_be_taken(
   } by {
     classes_of_seats(request, lecture, a, lab, b)
     prove every each: Int {
-      request.suits(picks, a, each) == request.suits(picks, b, each)
+      request.suits(items, picks, a, each) == request.suits(items, picks, b, each)
     }
 
-    prove request.lecture_for(picks, lab.course, a) == request.lecture_for(picks, lab.course, b)
+    prove request.lecture_for(items, picks, lab.course, a)
+      == request.lecture_for(items, picks, lab.course, b)
   }
 }
 
@@ -214,38 +244,49 @@ spec fn Request.are_named(self, items: [Item], codes: [Text], names: [Text]) -> 
     }
 }
 
-proof fn items_fit_as_names_do(request: Request, items: [Item], codes: [Text], names: [Text]) {
-  require request.are_named(items, codes, names)
+proof fn items_fit_as_names_do(
+  request: Request,
+  items: [Item],
+  codes: [Text],
+  names: [Text],
+  full: [SectionName],
+) {
+  require request.are_named(items, codes, names), request.closes(items, full)
   claim request.problem.can_fit(items)
-    == rules.can_fit(request.listed, request.call, codes, names, request.call.full)
+    == rules.can_fit(request.listed, request.call, codes, names, full)
 
   spec unavailable = request.call.unavailable.filter(hours => names.has(hours.name))
   prove every seats: List<Seat> {
-    if rules.can_take(request.listed, codes, unavailable, request.call.full, seats) {
+    if rules.can_take(request.listed, codes, unavailable, full, seats) {
       request.problem.can_fit(items)
     }
   } by {
-    picks_fit_if_seats_do(request, items, codes, unavailable, seats)
+    picks_fit_if_seats_do(request, items, codes, unavailable, full, seats)
   }
 
   prove every picks: Picks {
     if request.problem.fits(items, picks) {
-      rules.can_fit(request.listed, request.call, codes, names, request.call.full)
+      rules.can_fit(request.listed, request.call, codes, names, full)
     }
   } by {
     picks_have_seats(request, items, picks, picks.size)
     prove every seats: List<Seat> {
-      if request.are_seats_for(seats, picks, picks.size) {
-        rules.can_take(request.listed, codes, unavailable, request.call.full, seats)
+      if request.are_seats_for(seats, items, picks, picks.size) {
+        rules.can_take(request.listed, codes, unavailable, full, seats)
       }
     } by {
-      seats_for_picks_can_be_taken(request, items, codes, unavailable, seats, picks)
+      seats_for_picks_can_be_taken(request, items, codes, unavailable, full, seats, picks)
     }
   }
 }
 
 proof fn conflict_is_real(request: Request, items: [Item], conflict: Conflict) {
   require request.are_named(items, conflict.courses, conflict.unavailable)
+  require request.closes(items, conflict.full_sections())
+  require every name in conflict.full_sections() {
+    any each in request.problem.full { name_of(request.problem.courses, each) == name }
+  }
+
   claim if not request.problem.can_fit(items) {
     rules.is_real(request.listed, request.call, conflict)
   }
@@ -254,13 +295,15 @@ proof fn conflict_is_real(request: Request, items: [Item], conflict: Conflict) {
     rules.has_no_spare_item(request.listed, request.call, conflict)
   }
 
+  spec full = conflict.full_sections()
+  items_fit_as_names_do(request, items, conflict.courses, conflict.unavailable, full)
   prove every index, course in request.problem.courses {
     request.problem.can_fit_without(items, :course(index)) == rules.can_fit(
       request.listed,
       request.call,
       rules.without(conflict.courses, course.code),
       conflict.unavailable,
-      request.call.full,
+      full,
     )
   } by {
     items_fit_as_names_do(
@@ -268,6 +311,7 @@ proof fn conflict_is_real(request: Request, items: [Item], conflict: Conflict) {
       items.filter(item => item != :course(index)),
       rules.without(conflict.courses, course.code),
       conflict.unavailable,
+      full,
     )
   }
 
@@ -277,7 +321,7 @@ proof fn conflict_is_real(request: Request, items: [Item], conflict: Conflict) {
       request.call,
       conflict.courses,
       rules.without(conflict.unavailable, hours.name),
-      request.call.full,
+      full,
     )
   } by {
     items_fit_as_names_do(
@@ -285,6 +329,26 @@ proof fn conflict_is_real(request: Request, items: [Item], conflict: Conflict) {
       items.filter(item => item != :restriction(index)),
       conflict.courses,
       rules.without(conflict.unavailable, hours.name),
+      full,
+    )
+  }
+
+  prove every index, each in request.problem.full {
+    request.problem.can_fit_without(items, :full(index)) == rules.can_fit(
+      request.listed,
+      request.call,
+      conflict.courses,
+      conflict.unavailable,
+      rules.without_section(full, name_of(request.problem.courses, each)),
+    )
+  } by {
+    full_sections_have_distinct_names(request)
+    items_fit_as_names_do(
+      request,
+      items.filter(item => item != :full(index)),
+      conflict.courses,
+      conflict.unavailable,
+      rules.without_section(full, name_of(request.problem.courses, each)),
     )
   }
 }

@@ -9,10 +9,11 @@ spec fn is_entry_for(
   course: Course,
   written: listing.Course,
   slots: [Size],
+  full: [Full],
 ) -> Bool {
   course.is_read_from(listed, walks, written)
     and course.has_slots(slots)
-    and entry.shows(course, listed.campuses, slots)
+    and entry.shows(course, listed.campuses, slots, full)
 }
 
 proof fn named_meetings_are_the_same(
@@ -29,16 +30,17 @@ proof fn named_meetings_are_the_same(
 proof fn group_is_in_slots(
   course: Course,
   slots: [Size],
+  full: [Full],
   groups: [SectionGroup],
   group: SectionGroup,
   class: Int,
 ) {
-  require timetable.are_groups_of(groups, course, slots),
+  require timetable.are_groups_of(groups, course, slots, full),
     any each in groups { identical(each, group) },
     0 <= class < course.classes.size
   claim group.has(course.classes[class].name) and group[course.classes[class].name].size > 0
   claim every id in group[course.classes[class].name] {
-    course.classes[class].slots[slots[class]].has_section(id)
+    course.classes[class].slots[slots[class]].has_section(id) and timetable.is_open(full, class, id)
   }
 
   spec first = group[course.classes[0].name][0]
@@ -48,6 +50,8 @@ proof fn group_is_in_slots(
         or timetable.are_labs_for(
           group[course.classes[class].name],
           course.classes[class].slots[slots[class]],
+          class,
+          full,
           lecture,
         ))
   }
@@ -60,11 +64,14 @@ proof fn entry_describes_course(
   course: Course,
   written: listing.Course,
   slots: [Size],
+  full: [Full],
   lecture: Size,
 ) {
-  require is_entry_for(listed, walks, entry, course, written, slots)
+  require is_entry_for(listed, walks, entry, course, written, slots, full)
   require every position, class in course.classes {
-    class.slots[slots[position]].lectures.has(lecture)
+    any section in class.slots[slots[position]].sections {
+      section.lectures.has(lecture) and timetable.is_open(full, position, section.id)
+    }
   }
 
   claim rules.describes(listed, entry, written)
@@ -74,9 +81,11 @@ proof fn entry_describes_course(
       and class.slots[slots[position]].is_read_from(listed, walks, written, position)
   }
 
-  prove timetable.are_groups_of(entry.sections, course, slots)
+  prove timetable.are_groups_of(entry.sections, course, slots, full)
   prove every section in course.classes[0].slots[slots[0]].sections {
-    if section.lectures.has(lecture) { timetable.has_labs(course, slots, section) }
+    if section.lectures.has(lecture) and timetable.is_open(full, 0, section.id) {
+      timetable.can_enroll_with(course, slots, full, section)
+    }
   }
 
   prove entry.sections.size > 0
@@ -102,7 +111,7 @@ proof fn entry_describes_course(
         and rules.meet_as_shown(listed, class, group[class.name], entry.meetings[class.name])
     }
   } by {
-    group_is_in_slots(course, slots, entry.sections, group, position)
+    group_is_in_slots(course, slots, full, entry.sections, group, position)
   }
 }
 
@@ -112,11 +121,12 @@ proof fn group_is_permitted(
   entry: Entry,
   course: Course,
   slots: [Size],
+  full: [Full],
   group: SectionGroup,
   lecture: Seat,
   lab: Seat,
 ) {
-  require is_entry_for(listed, walks, entry, course, lecture.course, slots),
+  require is_entry_for(listed, walks, entry, course, lecture.course, slots, full),
     any each in entry.sections { identical(each, group) }
   require lecture.is_in(listed),
     lab.is_in(listed),
@@ -134,10 +144,10 @@ proof fn group_is_permitted(
   prove lectures.is_read_from(listed, walks, written, 0)
     and labs.is_read_from(listed, walks, written, lab.class)
   prove written.classes[lab.class].has_distinct_ids()
-  prove timetable.are_groups_of(entry.sections, course, slots)
+  prove timetable.are_groups_of(entry.sections, course, slots, full)
   prove any a in lectures.sections {
     a.id == lecture.section.id
-      and timetable.are_labs_for(group[course.classes[lab.class].name], labs, a)
+      and timetable.are_labs_for(group[course.classes[lab.class].name], labs, lab.class, full, a)
   }
 
   prove any a in lectures.sections {
@@ -196,11 +206,28 @@ proof fn timetable_is_true_to_file(
     prove every written in request.listed.courses {
       every lecture: Size {
         if course.is_read_from(request.listed, request.problem.walks.value, written)
-            and request.problem.suits_course(picks, first, lecture) {
+            and request.problem.suits_course(items, picks, first, lecture) {
           rules.describes(request.listed, shown[index], written)
         }
       }
     } by {
+      prove every position, class in course.classes {
+        any section in class.slots[slots[position]].sections {
+          section.lectures.has(lecture)
+            and timetable.is_open(request.problem.full_in(index), position, section.id)
+        }
+      } by {
+        prove request.problem.goes_with(items, first + position, slots[position], lecture)
+        prove every section in class.slots[slots[position]].sections {
+          timetable.is_open(request.problem.full_in(index), position, section.id)
+            == not request.problem.is_full(items, first + position, section.id)
+        } by {
+          everything_closes_all(request, items)
+          full_as_named(request, items, request.call.full, index, position, section.id)
+          open_as_named(request, index, position, section.id)
+        }
+      }
+
       entry_describes_course(
         request.listed,
         request.problem.walks.value,
@@ -208,6 +235,7 @@ proof fn timetable_is_true_to_file(
         course,
         written,
         slots,
+        request.problem.full_in(index),
         lecture,
       )
     }
@@ -240,6 +268,7 @@ proof fn listed_seat_is_in_slot(
   group_is_in_slots(
     course,
     request.problem.slots_of(index, picks),
+    request.problem.full_in(index),
     shown[index].sections,
     group,
     seat.class,
@@ -282,7 +311,8 @@ proof fn offered_seats_can_be_taken(
   }
 
   seats_fill_picks(request, items, request.call.courses, request.call.unavailable, seats, picks)
-  no_taken_seat_is_full(request, seats, picks)
+  no_full_section_is_listed(request, shown, picks)
+  prove every seat in seats { not seat.is_full(request.call.full) }
   fitting_picks_can_be_attended(
     request, items, request.call.courses, request.call.unavailable, seats, picks,
   )
@@ -311,6 +341,7 @@ proof fn offered_seats_can_be_taken(
       shown[index],
       course,
       request.problem.slots_of(index, picks),
+      request.problem.full_in(index),
       group,
       lecture,
       lab,
@@ -333,14 +364,15 @@ proof fn no_full_section_is_listed(request: Request, shown: [Entry], picks: [Siz
     every group in shown[index].sections {
       every position, class in course.classes {
         every id in group[class.name] {
-          not catalog.is_among(request.call.full, course.code, class.name, id)
+          not is_among(request.call.full, course.code, class.name, id)
         }
       }
     }
   } by {
     spec slots = request.problem.slots_of(index, picks)
-    group_is_in_slots(course, slots, shown[index].sections, group, position)
-    prove any written in request.listed.courses { course.has_all_but(request.call.full, written) }
+    spec full = request.problem.full_in(index)
+    group_is_in_slots(course, slots, full, shown[index].sections, group, position)
+    open_as_named(request, index, position, id)
   }
 }
 

@@ -29,7 +29,6 @@ spec fn Request.picks_for(self, seats: [Seat]) -> [Size?] {
 
 proof fn seat_has_slot(request: Request, seat: Seat) {
   require seat.is_in(request.listed), request.call.courses.has(seat.course.code)
-  require not seat.is_full(request.call.full)
   claim any class in 0..request.problem.classes.size {
     any slot: Size { request.is_in_slot(seat, class, slot) }
   }
@@ -39,14 +38,13 @@ proof fn seat_has_slot(request: Request, seat: Seat) {
       any slot: Size { request.is_in_slot(seat, class, slot) }
     }
   } by {
-    open_seat_has_slot(request, seat, class)
+    class_of_seat(request, seat, class)
   }
 }
 
 proof fn seats_have_picks(request: Request, codes: [Text], seats: [Seat]) {
   require rules.is_enrollment(request.listed, codes, seats),
     every code in codes { request.call.courses.has(code) }
-  require every seat in seats { not seat.is_full(request.call.full) }
   claim request.takes(seats, request.picks_for(seats))
 
   spec picks = request.picks_for(seats)
@@ -83,26 +81,29 @@ spec fn go_with(seats: [Seat], course: listing.Course, lecture: Int) -> Bool {
 
 proof fn permitted_seats_have_permitted_picks(
   request: Request,
+  items: [Item],
   codes: [Text],
+  full: [SectionName],
   seats: [Seat],
   picks: [Size?],
 ) {
+  require request.closes(items, full), every seat in seats { not seat.is_full(full) }
   require rules.is_enrollment(request.listed, codes, seats),
     rules.has_permitted_labs(seats),
     request.takes(seats, picks)
-  claim request.problem.has_permitted_labs(picks)
+  claim request.problem.has_permitted_labs(items, picks)
 
   prove every class in 0..picks.size {
     every seat in seats {
       if request.is_in_class(seat, class) {
-        any lecture: Size { request.problem.suits_course(picks, class, lecture) }
+        any lecture: Size { request.problem.suits_course(items, picks, class, lecture) }
       }
     }
   } by {
     seats_share_a_lecture(request, codes, seats, seat)
     prove every lecture: Size {
       if go_with(seats, seat.course, lecture) {
-        request.problem.suits_course(picks, class, lecture)
+        request.problem.suits_course(items, picks, class, lecture)
       }
     } by {
       prove every other, pick in picks {
@@ -110,11 +111,12 @@ proof fn permitted_seats_have_permitted_picks(
           if request.problem.is_same_course(class, other)
               and pick is some(slot)
               and request.is_in_slot(each, other, slot) {
-            request.problem.goes_with(other, slot, lecture)
+            request.problem.goes_with(items, other, slot, lecture)
           }
         }
       } by {
         classes_of_seats(request, seat, class, each, other)
+        seat_is_full(request, items, full, each, other)
         if pick is some(slot) { slot_of_seat(request, each, other, slot) }
       }
     }
@@ -126,16 +128,18 @@ proof fn picks_fit_if_seats_do(
   items: [Item],
   codes: [Text],
   unavailable: [Unavailable],
+  full: [SectionName],
   seats: [Seat],
 ) {
   require request.stands_for(items, codes, unavailable),
-    rules.can_take(request.listed, codes, unavailable, request.call.full, seats)
+    request.closes(items, full),
+    rules.can_take(request.listed, codes, unavailable, full, seats)
   claim request.problem.fits(items, request.picks_for(seats))
     and request.takes(seats, request.picks_for(seats))
 
   spec picks = request.picks_for(seats)
   seats_have_picks(request, codes, seats)
-  permitted_seats_have_permitted_picks(request, codes, seats, picks)
+  permitted_seats_have_permitted_picks(request, items, codes, full, seats, picks)
   prove every class, pick in picks {
     if request.problem.is_wanted(items, class) { pick is not none }
   } by {
@@ -185,11 +189,16 @@ proof fn some_group_lists_seats(
   course: Course,
   written: listing.Course,
   slots: [Size],
+  full: [Full],
   seats: [Seat],
   lecture: Size,
 ) {
-  require is_entry_for(listed, walks, entry, course, written, slots),
+  require is_entry_for(listed, walks, entry, course, written, slots, full),
     go_with(seats, written, lecture)
+  require every seat in seats {
+    seat.course != written or timetable.is_open(full, seat.class, seat.section.id)
+  }
+
   require every class in 0..slots.size {
     any seat in seats { seat.course == written and seat.class == class }
   }
@@ -218,7 +227,7 @@ proof fn some_group_lists_seats(
     }
   }
 
-  prove timetable.are_groups_of(entry.sections, course, slots)
+  prove timetable.are_groups_of(entry.sections, course, slots, full)
 
   spec lectures = course.classes[0].slots[slots[0]].sections
   spec id = written.classes[0].sections[lecture].id
@@ -230,8 +239,13 @@ proof fn some_group_lists_seats(
 
   prove every class in 0..slots.size {
     any section in course.classes[class].slots[slots[class]].sections {
-      section.lectures.has(lecture)
+      section.lectures.has(lecture) and timetable.is_open(full, class, section.id)
     }
+  }
+
+  prove timetable.is_open(full, 0, id)
+  prove every section in lectures {
+    if section.id == id { timetable.can_enroll_with(course, slots, full, section) }
   }
 
   prove every group in entry.sections {
@@ -247,6 +261,8 @@ proof fn some_group_lists_seats(
           and timetable.are_labs_for(
             group[course.classes[seat.class].name],
             course.classes[seat.class].slots[slots[seat.class]],
+            seat.class,
+            full,
             section,
           )
       }
@@ -267,6 +283,7 @@ proof fn seats_are_offered(
   require rules.is_enrollment(request.listed, request.call.courses, seats),
     rules.has_permitted_labs(seats),
     request.takes(seats, picks)
+  require every seat in seats { not seat.is_full(request.call.full) }
   claim rules.offers(shown, seats)
 
   prove every course in request.problem.courses {
@@ -291,6 +308,14 @@ proof fn seats_are_offered(
       (seat.course.code == course.code) == (seat.course == first.course)
     }
 
+    prove every seat in seats {
+      if seat.course == first.course {
+        timetable.is_open(request.problem.full_in(index), seat.class, seat.section.id)
+      }
+    } by {
+      seat_is_open(request, seat, index)
+    }
+
     seats_share_a_lecture(request, request.call.courses, seats, first)
     prove every lecture: Size {
       if go_with(seats, first.course, lecture) {
@@ -306,6 +331,7 @@ proof fn seats_are_offered(
         course,
         first.course,
         slots,
+        request.problem.full_in(index),
         seats,
         lecture,
       )
@@ -334,7 +360,10 @@ pub proof fn nothing_is_missing(
       any each in shown { rules.offers(each, seats) }
     }
   } by {
-    picks_fit_if_seats_do(request, items, request.call.courses, request.call.unavailable, seats)
+    everything_closes_all(request, items)
+    picks_fit_if_seats_do(
+      request, items, request.call.courses, request.call.unavailable, request.call.full, seats,
+    )
     spec picks = request.picks_for(seats)
     prove every index, each in given {
       if each == picks { rules.offers(shown[index], seats) }

@@ -66,17 +66,6 @@ proof fn class_of_seat(request: Request, seat: Seat, class: Int) {
   )
 }
 
-// A seat is in one of its class's slots unless it's full.
-proof fn open_seat_has_slot(request: Request, seat: Seat, class: Int) {
-  require seat.is_in(request.listed), request.is_in_class(seat, class)
-  claim 0 <= class < request.problem.classes.size
-  claim catalog.have_section(request.problem.classes[class].class.slots, seat.section.id)
-    == not seat.is_full(request.call.full)
-
-  spec course = request.problem.courses[request.problem.classes[class].course]
-  prove course.has_all_but(request.call.full, seat.course)
-}
-
 proof fn classes_of_seats(request: Request, a: Seat, class_a: Int, b: Seat, class_b: Int) {
   require a.is_in(request.listed), request.is_in_class(a, class_a)
   require b.is_in(request.listed), request.is_in_class(b, class_b)
@@ -91,7 +80,11 @@ proof fn slot_of_seat(request: Request, seat: Seat, class: Int, index: Int) {
   claim are_read_from(request.listed, slot.meetings, seat.section.meetings)
   claim never_clash(request.problem.walks.value, slot.meetings)
   claim every lecture: Size {
-    if seat.course.permits(seat.class, seat.section, lecture) { slot.lectures.has(lecture) }
+    if seat.course.permits(seat.class, seat.section, lecture) {
+      any section in slot.sections {
+        section.id == seat.section.id and section.lectures.has(lecture)
+      }
+    }
   }
 
   class_of_seat(request, seat, class)
@@ -159,21 +152,6 @@ proof fn seats_are_apart(
 }
 
 // ## All the seats
-
-proof fn no_taken_seat_is_full(request: Request, seats: [Seat], picks: [Size?]) {
-  require request.takes(seats, picks), every seat in seats { seat.is_in(request.listed) }
-  claim every seat in seats { not seat.is_full(request.call.full) }
-
-  prove every seat in seats {
-    every class, pick in picks {
-      if pick is some(slot) and request.is_in_slot(seat, class, slot) {
-        not seat.is_full(request.call.full)
-      }
-    }
-  } by {
-    open_seat_has_slot(request, seat, class)
-  }
-}
 
 proof fn fitting_picks_can_be_attended(
   request: Request,

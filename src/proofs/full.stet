@@ -1,0 +1,102 @@
+// Shows that the search and the replies both take a section as full just when the call does.
+part of request
+
+// Whether the full sections among `items` are those with these names.
+spec fn Request.closes(self, items: [Item], full: [SectionName]) -> Bool {
+  opaque
+  every name in full { @call.full.has(name) } and every index, each in @problem.full {
+    items.has(:full(index)) == full.has(name_of(@problem.courses, each))
+  }
+}
+
+proof fn everything_closes_all(request: Request, items: [Item]) {
+  require request.problem.is_everything(items)
+  claim request.closes(items, request.call.full)
+}
+
+proof fn full_sections_have_distinct_names(request: Request) {
+  claim every i, a in request.problem.full {
+    every j, b in request.problem.full {
+      i == j or name_of(request.problem.courses, a) != name_of(request.problem.courses, b)
+    }
+  }
+}
+
+spec fn is_among(names: [SectionName], code: Str, class: Str, id: Text) -> Bool {
+  any name in names {
+    name.course == code and name.class == class and name.section == id
+  }
+}
+
+// It's about the class at `position` in the course at `index`.
+proof fn full_as_named(
+  request: Request,
+  items: [Item],
+  full: [SectionName],
+  index: Int,
+  position: Int,
+  id: Text,
+) {
+  require request.closes(items, full), 0 <= index < request.problem.courses.size
+  require 0 <= position < request.problem.courses[index].classes.size
+  claim index < request.problem.first_classes.size
+
+  spec course = request.problem.courses[index]
+  spec class = request.problem.first_classes[index] + position
+  claim request.problem.is_full(items, class, id)
+    == is_among(full, course.code, course.classes[position].name, id)
+
+  prove every each in request.problem.full {
+    request.problem.is_in(each, class) == (each.course == index and each.class == position)
+  }
+
+  prove every each in request.problem.full {
+    name = name_of(request.problem.courses, each)
+    (name.course == course.code and name.class == course.classes[position].name)
+      == (each.course == index and each.class == position)
+  }
+}
+
+proof fn open_as_named(request: Request, index: Int, position: Int, id: Text) {
+  require 0 <= index < request.problem.courses.size
+  require 0 <= position < request.problem.courses[index].classes.size
+
+  spec course = request.problem.courses[index]
+  claim timetable.is_open(request.problem.full_in(index), position, id)
+    == not is_among(request.call.full, course.code, course.classes[position].name, id)
+
+  prove every each in request.problem.full {
+    name = name_of(request.problem.courses, each)
+    (name.course == course.code and name.class == course.classes[position].name)
+      == (each.course == index and each.class == position)
+  }
+}
+
+proof fn seat_is_full(
+  request: Request,
+  items: [Item],
+  full: [SectionName],
+  seat: Seat,
+  class: Int,
+) {
+  require request.closes(items, full), seat.is_in(request.listed), request.is_in_class(seat, class)
+  claim request.problem.is_full(items, class, seat.section.id) == seat.is_full(full)
+
+  spec index = request.problem.classes[class].course
+  spec course = request.problem.courses[index]
+  prove course.is_read_from(request.listed, request.problem.walks.value, seat.course)
+  prove course.classes[seat.class].name == seat.course.classes[seat.class].name
+  full_as_named(request, items, full, index, seat.class, seat.section.id)
+}
+
+proof fn seat_is_open(request: Request, seat: Seat, index: Int) {
+  require seat.is_in(request.listed), 0 <= index < request.problem.courses.size
+  require request.problem.courses[index].code == seat.course.code
+  claim timetable.is_open(request.problem.full_in(index), seat.class, seat.section.id)
+    == not seat.is_full(request.call.full)
+
+  spec course = request.problem.courses[index]
+  prove course.is_read_from(request.listed, request.problem.walks.value, seat.course)
+  prove course.classes[seat.class].name == seat.course.classes[seat.class].name
+  open_as_named(request, index, seat.class, seat.section.id)
+}
