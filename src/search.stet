@@ -84,14 +84,21 @@ pub fn Search.is_finished(self) -> Bool {
   @branches.is_empty()
 }
 
-// Estimates the most memory that a search holds, with its problem. It has a branch for each class
-// that it settles.
+// Estimates the most memory that a search holds, with its problem.
 pub fn max_bytes(problem: Problem) -> Size {
   items = problem.courses.size + problem.restrictions.size
-  classes = problem.classes.size
-  branch_bytes = 64 * classes + 8 * problem.slot_count()
   full = problem.full.sum(each => bytes_per_full + each.id.size) + openings.max_bytes(problem)
-  bytes_per_search + bytes_per_item * items + (classes + 1) * branch_bytes + full
+  bytes_per_search + bytes_per_item * items + full + max_branch_bytes(problem)
+}
+
+// A search has a branch for each class that it settles, and a settled class has no list of slots.
+// So its branches are largest if it settles the smallest classes first. The top one may still have
+// room for every slot.
+fn max_branch_bytes(problem: Problem) -> Size {
+  sizes = problem.classes.map(required => required.class.slots.size).sorted()
+  var slots = problem.slot_count()
+  for settled_before, size in sizes { slots += (settled_before + 1) * size }
+  64 * sizes.size * (sizes.size + 1) + 8 * slots
 }
 
 // Estimates the work of `Search.new` from above, in comparisons of two meetings.

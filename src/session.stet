@@ -109,6 +109,7 @@ pub fn Session.answer(edit self, offered: Catalog, call: Call, now: MonotonicTim
     goals.Scorer.cost,
     openings.max_bytes,
     search.max_bytes,
+    search.max_branch_bytes,
     ranking.max_bytes,
     Session.reserve,
     prelude.Slice.sum,

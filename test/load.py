@@ -85,7 +85,7 @@ def spread_courses(count, sizes):
 
 def lectures_and_labs(lectures):
     """Returns one course with these lectures, and three labs on Sunday."""
-    return [course("COPIED", [lectures, [dict(id=f"S{i}", meetings=[meeting("sun", i, 1)]) for i in range(3)]])]
+    return [course("WIDE", [lectures, [dict(id=f"S{i}", meetings=[meeting("sun", i, 1)]) for i in range(3)]])]
 
 
 def course(code, classes):
@@ -99,7 +99,7 @@ def section_names(courses):
 
 
 def last_sections(courses):
-    """With these full, a search can share none of its classes with the catalog."""
+    """With these full, each of a search's classes has a full section."""
     return [section_names([dict(each, classes=[kind])])[-1] for each in courses for kind in each["classes"]]
 
 
@@ -203,7 +203,7 @@ def largest_calls():
     assert len(timetables) >= 100
     check_stream(start, timetables[:100])
 
-    replies = portal.ask("up to the memory quota", [dict(start, id=f"big{i}") for i in range(12)])
+    replies = portal.ask("up to the memory quota", [dict(start, id=f"big{i}") for i in range(24)])
     assert replies[0]["status"] != "error" and replies[-1]["error"] == "busy"
 
 
@@ -436,7 +436,7 @@ for lectures, labs in [(40, 40), (6, 100)]:
         many_full_sections(with_labs)
 
 # Each part of a search is the largest in one of these.
-for count, sizes in [(1, [3]), (20, [2]), (1, [1000]), (1, [2] * 8 + [1000]), (20, [2] * 6)]:
+for count, sizes in [(1, [3]), (20, [2]), (1, [1000]), (1, [2] * 8 + [1000]), (20, [2] * 6), (4, [500] * 3)]:
     spread = spread_courses(count, sizes)
     save_catalog(spread)
     for restrictions in [0, 8, 64]:
@@ -446,16 +446,18 @@ for count, sizes in [(1, [3]), (20, [2]), (1, [1000]), (1, [2] * 8 + [1000]), (2
     with running(STET_MEMORY="40M"):
         fill_memory(spread, 0, GOALS)
 
-# And each part of a class that has to be copied is the largest in one of these.
-for part, copied in [
-    ("classes", spread_courses(2, [3] * 3)),
-    ("slots", spread_courses(1, [1000])),
-    ("sections", lectures_and_labs([dict(id=f"S{i}", meetings=[]) for i in range(1000)])),
-    ("ids", lectures_and_labs([dict(id=f"{i:05000}", meetings=[]) for i in range(20)])),
-    ("meetings", lectures_and_labs([dict(id=day, meetings=[meeting(day, at, 1) for at in range(200)]) for day in DAYS])),
-    ("lectures", spread_courses(1, [1400, 1400])),
+# And each part of what it keeps for full sections is the largest in one of these.
+for part, courses, count in [
+    ("classes", spread_courses(2, [3] * 3), 1),
+    ("slots", spread_courses(1, [1000]), 1),
+    ("full slots", spread_courses(1, [300]), 256),
+    ("sections", lectures_and_labs([dict(id=f"S{i}", meetings=[]) for i in range(1000)]), 1),
+    ("full sections", lectures_and_labs([dict(id=f"S{i}", meetings=[]) for i in range(300)]), 255),
+    ("ids", lectures_and_labs([dict(id=f"{i:05000}", meetings=[]) for i in range(20)]), 10),
+    ("meetings", lectures_and_labs([dict(id=day, meetings=[meeting(day, at, 1) for at in range(200)]) for day in DAYS]), 1),
+    ("lectures", spread_courses(1, [1400, 1400]), 255),
 ]:
-    print(f"filling memory: copies of {part}")
-    save_catalog(copied)
+    print(f"filling memory: {part}")
+    save_catalog(courses)
     with running(STET_MEMORY="40M"):
-        fill_memory(copied, 0, full=last_sections(copied))
+        fill_memory(courses, 0, full=last_sections(courses) + section_names(courses)[:count - 1])
