@@ -77,6 +77,11 @@ pub fn sections_at(hours: [Hour]) -> List<Section> {
   hours.map(hour => section_at("{hour.0.name}{hour.1}", [hour]))
 }
 
+// A course with just a lecture, whose sections S0, S1 and so on meet at these hours.
+pub fn lecture_at(code: Str, sections: [List<Hour>]) -> Course {
+  course(code, [List.filled_by(sections.size, i => section_at("S{i}", sections[i]))])
+}
+
 // C1 to C5. Each of their 15 classes has a section on each hour from 09:00 to 16:00, on weekdays.
 pub fn five_courses() -> List<Course> {
   daytime = sections_at(weekday_hours(9, 16))

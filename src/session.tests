@@ -209,35 +209,6 @@ test "a connection holds 2,000 searches when a section of each class is full" {
   }
 }
 
-// Starts ann's search, and returns its first reply that's wanted. That has to come within 50 calls.
-fn soon(offered: Catalog, start: Str, is_wanted: fn(Reply) -> Bool) -> Reply {
-  var session = Session()
-  var reply = session.send(offered, start)
-  for _ in 1..50 {
-    if not is_wanted(reply) { reply = session.send(offered, more_call("ann", 1)) }
-  }
-
-  expect is_wanted(reply)
-  reply
-}
-
-fn conflict_soon(offered: Catalog, start: Str) -> protocol.Conflict {
-  :conflict(conflict) = soon(offered, start, reply => reply is :conflict(_)) else panic("it's one")
-  conflict
-}
-
-test "a class that's all full is soon told from many other full sections" {
-  courses = samples.five_courses()
-  labs = full_where(courses, name => name.course == "C3" and name.class == "lab")
-  others = full_where(courses, name => name.class != "lab" and name.section[..3] is "mon" | "tue")
-  expect labs.size + others.size == 200
-
-  conflict =
-    conflict_soon(Catalog.of(term(courses)), start_call("ann", courses, full: others + labs))
-  expect conflict.courses == ["C3"] and conflict.unavailable.is_empty()
-  expect as_in_call(conflict) == labs
-}
-
 // Follows a search to its end, asking for random counts, and returns all of its replies.
 fn Session.follow(edit self, offered: Catalog, start: Str, edit rng: Rng) -> List<Reply> {
   var replies: List<Reply> = [@send(offered, start)]
@@ -456,4 +427,70 @@ test "a ranked call stops soon after its share of work, from its start to its en
   while session.searches.has("ann") {
     expect session.steps_for(offered, more_call("ann", 100)) < 16 * work + 2 * one_timetable
   }
+}
+
+// ## Calls that have to be answered soon
+
+// Starts ann's search, and returns its first reply that's wanted. That has to come within 50 calls.
+fn soon(offered: Catalog, start: Str, is_wanted: fn(Reply) -> Bool) -> Reply {
+  var session = Session()
+  var reply = session.send(offered, start)
+  for _ in 1..50 {
+    if not is_wanted(reply) { reply = session.send(offered, more_call("ann", 1)) }
+  }
+
+  expect is_wanted(reply)
+  reply
+}
+
+fn conflict_soon(offered: Catalog, start: Str) -> protocol.Conflict {
+  :conflict(conflict) = soon(offered, start, reply => reply is :conflict(_)) else panic("it's one")
+  conflict
+}
+
+test "a class that's all full is soon told from many other full sections" {
+  courses = samples.five_courses()
+  labs = full_where(courses, name => name.course == "C3" and name.class == "lab")
+  others = full_where(courses, name => name.class != "lab" and name.section[..3] is "mon" | "tue")
+  expect labs.size + others.size == 200
+
+  conflict =
+    conflict_soon(Catalog.of(term(courses)), start_call("ann", courses, full: others + labs))
+  expect conflict.courses == ["C3"] and conflict.unavailable.is_empty()
+  expect as_in_call(conflict) == labs
+}
+
+// It leaves just the 15 morning hours that C1 to C5 need.
+fn afternoon_job() -> Busy {
+  Busy {
+    name: "job",
+    days: samples.weekdays,
+    start: samples.time("12:00"),
+    end: samples.time("18:00"),
+    weeks: samples.weeks("1-53"),
+  }
+}
+
+// Returns the reply's first timetable, or else its preview.
+fn first_shown(reply: Reply) -> Timetable? {
+  (:more(page) | :searching(page) | :done(page)) = reply else return none
+  page.timetables.first() else (try page.preview).timetable
+}
+
+fn timetable_soon(offered: Catalog, start: Str) -> Timetable {
+  first_shown(soon(offered, start, reply => first_shown(reply) is not none))
+    else panic("it has one")
+}
+
+test "a course soon goes in the evening if the others need every morning hour" {
+  day = samples.section_at("DAY", [(:mon, 9)])
+  evening = samples.section_at("EVE", [(:mon, 19)])
+  art = course("ART", [if each(true, false) { [day, evening] } else { [evening, day] }])
+  var courses = samples.five_courses()
+  place = each(0, 5)
+  courses.insert(place, art)
+
+  prefer: List<Text> = if each(false, true) { ["days"] } else { [] }
+  start = start_call("ann", courses, [afternoon_job()], prefer)
+  expect timetable_soon(Catalog.of(term(courses)), start)[place].sections[0]["lecture"] == ["EVE"]
 }
