@@ -494,3 +494,49 @@ test "a course soon goes in the evening if the others need every morning hour" {
   start = start_call("ann", courses, [afternoon_job()], prefer)
   expect timetable_soon(Catalog.of(term(courses)), start)[place].sections[0]["lecture"] == ["EVE"]
 }
+
+fn shuffled<T>(edit rng: Rng, take items: List<T>) -> List<T> {
+  rng.shuffle(edit items)
+  items
+}
+
+// Returns the courses in any order, and with each class's sections in any order.
+fn in_any_order(edit rng: Rng, take courses: List<listing.Course>) -> List<listing.Course> {
+  for edit each_course in courses {
+    for edit class in each_course.classes { rng.shuffle(edit class.sections) }
+  }
+
+  shuffled(edit rng, courses)
+}
+
+// Returns courses that fit with the afternoon job, but only if C1 to C5 get every morning hour.
+// Each class has a section at an hour of its own, and any number at the other classes' hours.
+fn tight_courses(edit rng: Rng, others: Size) -> List<listing.Course> {
+  mornings = shuffled(edit rng, samples.weekday_hours(9, 11))
+  evenings = shuffled(edit rng, samples.weekday_hours(18, 20))
+  var courses = samples.five_courses()
+  share = [0.4, 0.7, 1.0][rng.below(3)]
+  for index, own in mornings {
+    hours = samples.weekday_hours(9, 16).filter(hour => hour == own or rng.chance(share))
+    courses[index / 3].classes[index % 3].sections = samples.sections_at(hours)
+  }
+
+  for index, own in evenings[..others] {
+    lures = rng.sample(mornings, 1 + rng.below(14)) + rng.sample(evenings, rng.below(3))
+    hours = Set.of(lures + [own]).keys()
+    courses.push(course("E{index}", [samples.sections_at(hours)]))
+  }
+
+  courses
+}
+
+test "courses that fit with no hour to spare soon get a timetable, in any order" {
+  for seed in 0..300 {
+    var rng = random.new(seed)
+    others = 1 + rng.below(15)
+    courses = in_any_order(edit rng, tight_courses(edit rng, others))
+    prefer: List<Text> = if seed % 10 == 0 { ["gaps"] } else { [] }
+    start = start_call("ann", courses, [afternoon_job()], prefer)
+    expect timetable_soon(Catalog.of(term(courses)), start).size == courses.size
+  }
+}
