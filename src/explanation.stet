@@ -40,7 +40,7 @@ pub spec fn Explanation.steps_left(self) -> Int {
 pub spec fn max_trial_steps(problem: Problem) -> Int {
   claim result >= 0
 
-  search.max_steps(problem.option_count()) + 2
+  search.max_search_steps(problem) + 2
 }
 
 pub fn Explanation.new(take failed: Search) -> Explanation {

@@ -1,13 +1,22 @@
 // A backtracking search for timetables, which can be paused after any step.
 //
-// All of its state is a stack of branches that share no timetable. A step splits the top one in
-// two, by whether some class takes some slot.
+// It keeps a stack of branches that share no timetable. A step splits the top one in two, by
+// whether some class takes some slot.
+//
+// An early choice can leave the other classes one hour too few, and backtracking would try every
+// arrangement of those before it undid that choice. So until it has a timetable, the search starts
+// again from time to time, and then settles the classes that were in trouble first.
 import ./branch { Branch }
 import ./openings
 import ./problem { Item, Picks, Problem }
 
 // Copying a class's slots takes about as long as this many comparisons.
 const cost_per_class = 8
+
+// It starts again after this many dead ends, and each time that their number has doubled. That
+// seldom helps after the first few times, and the last attempt has to run to its end.
+const first_restart = 16
+const max_restarts = 10
 
 // What an open search holds besides its branches, rounded up.
 const bytes_per_search = 2048  // its records and its id
@@ -18,9 +27,12 @@ pub type Search {
   pub readonly problem: Frozen<Problem>,
   pub readonly items: List<Item>,
   pub readonly dead_ends: List<Size>,  // for each class, how many it has had a part in
+  pub readonly dead_end_count: Size = 0,
   pub readonly has_found: Bool = false,
   pub readonly given: ProofOnly<List<Picks>> = proof_only([]),  // each timetable so far
   branches: List<Branch>,
+  root: Frozen<Branch>?,  // to start again from, until it finds a timetable or ends
+  restarts: Int where 0 <= it <= max_restarts = 0,
 }
   claim @has_found == (@given.size > 0)
   claim every branch in @branches { branch.is_consistent(@problem.value, @items) }
@@ -37,15 +49,32 @@ pub type Search {
     }
   }
 
+  claim if @root is some(root) {
+    not @has_found
+      and root.is_consistent(@problem.value, @items)
+      and not root.is_stuck()
+      and root.option_count() <= @problem.option_count()
+      and every picks: Picks {
+        if @problem.fits(@items, picks) { root.holds(picks) }
+      }
+  }
+
 // The most steps that the search can still take. It shows that the search ends, and not how soon.
 pub spec fn Search.steps_left(self) -> Int {
   claim result >= 0
 
   @branches.sum(branch => max_steps(branch.option_count()))
+    + (max_restarts - @restarts) * max_steps(@problem.option_count())
+}
+
+pub spec fn max_search_steps(problem: Problem) -> Int {
+  claim result >= 1
+
+  (max_restarts + 1) * max_steps(problem.option_count())
 }
 
 // A step replaces a branch with at most two that have fewer options.
-pub spec fn max_steps(options: Int) -> Int {
+spec fn max_steps(options: Int) -> Int {
   claim result >= 1
 
   if options <= 0 { 1 } else { 2 * max_steps(options - 1) + 1 }
@@ -59,18 +88,17 @@ proof fn fewer_options_take_fewer_steps(fewer: Int, more: Int) {
 // Starts a search for the timetables that fit `items`, which are some or all of the problem's.
 pub fn Search.new(take problem: Frozen<Problem>, take items: List<Item>) -> Search {
   claim identical(result.problem, problem) and result.items == items and result.given.size == 0
-  claim result.steps_left() <= max_steps(problem.option_count())
+  claim result.steps_left() <= max_search_steps(problem.value)
 
   root = Branch.root(problem.value, items)
   proof fewer_options_take_fewer_steps(root.option_count(), problem.option_count())
-  var dead_ends = List<Size>.filled(problem.classes.size, 0), branches = List<Branch>()
+  var dead_ends = List<Size>.filled(problem.classes.size, 0)
   if root.stuck_class() is some(stuck) {
     count_dead_end(edit dead_ends[stuck])
-  } else {
-    branches.push(root)
+    return Search { problem, items, dead_ends, branches: [], root: none }
   }
 
-  Search { problem, items, dead_ends, branches }
+  Search { problem, items, dead_ends, branches: [root], root: Frozen.of(root) }
 }
 
 pub fn Search.is_finished(self) -> Bool {
@@ -92,13 +120,13 @@ pub fn max_bytes(problem: Problem) -> Size {
 }
 
 // A search has a branch for each class that it settles, and a settled class has no list of slots.
-// So its branches are largest if it settles the smallest classes first. The top one may still have
-// room for every slot.
+// So its branches are largest if it settles the smallest classes first. It also has its root, and
+// each class's list may have spare room in one branch.
 fn max_branch_bytes(problem: Problem) -> Size {
   sizes = problem.classes.map(required => required.class.slots.size).sorted()
-  var slots = problem.slot_count()
+  var slots = 2 * problem.slot_count()
   for settled_before, size in sizes { slots += (settled_before + 1) * size }
-  64 * sizes.size * (sizes.size + 1) + 8 * slots
+  64 * sizes.size * (sizes.size + 2) + 8 * slots
 }
 
 // Estimates the work of `Search.new` from above, in comparisons of two meetings.
@@ -133,6 +161,7 @@ pub fn Search.step(edit self) -> Picks? {
   spec options_before = branch.option_count()
   class = next_class(branch, @dead_ends) else {
     @has_found = true
+    @root = none
     picks = branch.picks()
     @given = proof_only(@given + [picks])
     return picks
@@ -152,11 +181,28 @@ pub fn Search.step(edit self) -> Picks? {
   if branch.stuck_class() is some(stuck) {
     count_dead_end(edit @dead_ends[class])
     count_dead_end(edit @dead_ends[stuck])
+    count_dead_end(edit @dead_end_count)
+    @restart_if_due()
   } else {
     @branches.push(branch)
   }
 
   none
+}
+
+fn Search.restart_if_due(edit self) {
+  claim identical(@problem, old @problem) and @items == old @items and @given == old @given
+  claim @steps_left() <= (old self).steps_left()
+
+  if @branches.is_empty() {
+    @root = none
+  } else if @root is some(root)
+      and @restarts < max_restarts
+      and @dead_end_count >= first_restart << @restarts {
+    proof fewer_options_take_fewer_steps(root.option_count(), @problem.option_count())
+    @branches = [root.value]
+    @restarts += 1
+  }
 }
 
 fn count_dead_end(edit count: Size) { count += 1 }
