@@ -3,7 +3,7 @@ import random { Rng }
 import runtime
 import ./listing { Listing }
 import ./model { Busy, Full, Hours }
-import ./samples { course, hourly, section, term }
+import ./samples { course, hourly, lecture_at, section, term }
 import ./timetable { Timetable }
 
 // A call and its reply both go through their JSON.
@@ -539,4 +539,26 @@ test "courses that fit with no hour to spare soon get a timetable, in any order"
     start = start_call("ann", courses, [afternoon_job()], prefer)
     expect timetable_soon(Catalog.of(term(courses)), start).size == courses.size
   }
+}
+
+test "a clash among three courses is soon explained, wherever they stand in the call" {
+  has_enough_hours = each(true, false)
+  three = if has_enough_hours {
+    [
+      lecture_at("ART", [[(:wed, 19)]]),
+      lecture_at("BIO", [[(:tue, 19)]]),
+      lecture_at("MATH", [[(:mon, 9), (:wed, 19)], [(:mon, 19), (:wed, 19)], [(:tue, 19)]]),
+    ]
+  } else {
+    [
+      lecture_at("ART", [[(:mon, 9)]]),
+      lecture_at("BIO", [[(:tue, 9)]]),
+      lecture_at("MATH", [[(:mon, 9)], [(:tue, 9)]]),
+    ]
+  }
+
+  var courses = samples.five_courses()
+  for clashing in three { courses.insert(each(0, 3, courses.size), clashing) }
+  conflict = conflict_soon(Catalog.of(term(courses)), start_call("ann", courses, [afternoon_job()]))
+  expect names_in(conflict).sorted() == ["ART", "BIO", "MATH"]
 }
