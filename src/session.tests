@@ -562,3 +562,36 @@ test "a clash among three courses is soon explained, wherever they stand in the 
   conflict = conflict_soon(Catalog.of(term(courses)), start_call("ann", courses, [afternoon_job()]))
   expect names_in(conflict).sorted() == ["ART", "BIO", "MATH"]
 }
+
+// Returns up to five courses that have one hour too few. Most may have just one section.
+fn small_clash(edit rng: Rng) -> List<listing.Course> {
+  early_or_late = samples.weekday_hours(9, 11) + samples.weekday_hours(19, 19)
+  hours = rng.sample(early_or_late, 1 + rng.below(4))
+  share_fixed = [0.0, 0.5, 1.0][rng.below(3)]
+  List.filled_by(hours.size + 1, i => {
+    is_fixed = i < hours.size and rng.chance(share_fixed)
+    course("X{i}", [samples.sections_at(if is_fixed { hours[i..i + 1] } else { hours })])
+  })
+}
+
+test "a small clash is soon explained, in any order and among any number of innocent items" {
+  for seed in 0..200 {
+    var rng = random.new(seed)
+    others = rng.below(11)
+    tight = tight_courses(edit rng, others)
+    clash = small_clash(edit rng)
+    courses = in_any_order(edit rng, tight + clash)
+
+    // These rule out no section that the job leaves.
+    var busy: List<Busy> = [afternoon_job()], full = List<Full>()
+    if seed % 4 == 0 {
+      late = Busy { ..afternoon_job(), start: samples.time("22:00"), end: samples.time("23:00") }
+      busy = shuffled(edit rng, busy + List.filled_by(63, i => Busy { ..late, name: "late{i}" }))
+      full =
+        rng.sample(full_where(tight, name => name.section[3..] is "12" | "13" | "14" | "15"), 256)
+    }
+
+    start = start_call("ann", courses, busy, full: full)
+    expect conflict_soon(Catalog.of(term(courses)), start).courses.size <= 5
+  }
+}
