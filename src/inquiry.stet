@@ -55,7 +55,7 @@ pub fn Inquiry.next_reply(edit self, count: Count, work: Int) -> Reply {
   claim result is :done(_) | :conflict(_) or @steps_left() < (old self).steps_left()
   claim never panics except [
     search.count_dead_end,
-    explanation.suspicion,
+    explanation.dead_ends_in,
     Search.step_cost,
     search.start_cost,
     openings.cost,

@@ -111,10 +111,10 @@ const cost_per_section = 10
 
 // Estimates the work of `Openings.of` from above.
 pub fn cost(problem: Problem, items: [Item]) -> Size {
-  if not items.any(item => item is :full(_)) { return 0 }
-
-  sections = problem.classes.sum(required => required.class.slots.sum(slot => slot.sections.size))
-  cost_per_section * sections + problem.classes.size * items.size
+  cost_per_section * problem.classes.sum(required => {
+    has_full = items.any(item => item is :full(at) and problem.full[at].course == required.course)
+    if has_full { required.class.slots.sum(slot => slot.sections.size) } else { 0 }
+  })
 }
 
 // What an entry takes besides its lectures, with the map's spare room.

@@ -132,7 +132,13 @@ fn max_branch_bytes(problem: Problem) -> Size {
 // Estimates the work of `Search.new` from above, in comparisons of two meetings.
 pub fn start_cost(problem: Problem, items: [Item]) -> Size {
   periods = problem.restrictions.sum(restriction => restriction.periods.size)
-  problem.slot_count() * (1 + periods * (1 + problem.most_meetings)) + openings.cost(problem, items)
+  slots = problem.classes.sum(required => {
+    if items.has(:course(required.course)) { required.class.slots.size } else { 0 }
+  })
+
+  slots * (1 + periods * (1 + problem.most_meetings))
+    + items.size * (items.size + problem.classes.size)
+    + openings.cost(problem, items)
 }
 
 // Estimates the work of the next step in the same way.

@@ -101,7 +101,7 @@ pub fn Session.answer(edit self, offered: Catalog, call: Call, now: MonotonicTim
   // and estimates, which aren't proved to fit in 64 bits.
   claim never panics except [
     search.count_dead_end,
-    explanation.suspicion,
+    explanation.dead_ends_in,
     search.Search.step_cost,
     search.start_cost,
     openings.cost,

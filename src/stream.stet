@@ -56,7 +56,7 @@ pub spec fn Stream.steps_left(self) -> Int {
     + if @explanation is some(started) {
       started.steps_left()
     } else {
-      @search.items.size * explanation.max_trial_steps(@search.problem.value)
+      explanation.max_steps(@search.problem.value, @search.items)
     }
 }
 
@@ -107,7 +107,7 @@ pub fn Stream.next_page(edit self, count: Size, work: Int) -> Page {
   // The functions that are let off add up counts and estimates of work.
   claim never panics except [
     search.count_dead_end,
-    explanation.suspicion,
+    explanation.dead_ends_in,
     Search.step_cost,
     search.start_cost,
     openings.cost,
