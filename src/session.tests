@@ -4,6 +4,7 @@ import runtime
 import ./listing { Listing }
 import ./model { Busy, Full, Hours }
 import ./samples { course, hourly, lecture_at, section, term }
+import ./times { Day }
 import ./timetable { Timetable }
 
 // A call and its reply both go through their JSON.
@@ -594,4 +595,26 @@ test "a small clash is soon explained, in any order and among any number of inno
     start = start_call("ann", courses, busy, full: full)
     expect conflict_soon(Catalog.of(term(courses)), start).courses.size <= 5
   }
+}
+
+// Checks that a preview or a timetable soon has no class in the hours that the call avoids.
+fn check_avoided_soon(listed: Listing, start: Str, avoid: [Hours]) {
+  _ = soon(Catalog.of(listed), start, reply => {
+    first_shown(reply) is some(shown) and model.scores(listed, avoid, shown)["avoided"] == 0
+  })
+}
+
+fn whole_days(take days: List<Day>) -> Hours {
+  Hours {
+    days,
+    start: samples.time("00:00"),
+    end: samples.time("24:00"),
+    weeks: samples.weeks("1-53"),
+  }
+}
+
+test "a student who can have the day off that they want is soon shown that" {
+  courses = samples.five_courses()
+  avoid = [whole_days([each(samples.weekdays)])]
+  check_avoided_soon(term(courses), start_call("ann", courses, [], ["avoided"], avoid), avoid)
 }
