@@ -618,3 +618,49 @@ test "a student who can have the day off that they want is soon shown that" {
   avoid = [whole_days([each(samples.weekdays)])]
   check_avoided_soon(term(courses), start_call("ann", courses, [], ["avoided"], avoid), avoid)
 }
+
+// A course with a few lectures that meet twice a week, and many labs and tutorials.
+fn course_with_labs(edit rng: Rng, code: Str) -> listing.Course {
+  daytime = samples.weekday_hours(9, 16)
+  lectures =
+    List.filled_by(3 + rng.below(4), i => samples.section_at("L{i}", rng.sample(daytime, 2)))
+  labs = samples.sections_at(rng.sample(daytime, 20 + rng.below(21)))
+  tutorials = samples.sections_at(rng.sample(daytime, 20 + rng.below(21)))
+  course(code, [lectures, labs, tutorials])
+}
+
+test "hours that can be kept free at once as unavailable are soon kept free as avoided" {
+  var possible = 0
+  for seed in 0..200 {
+    var rng = random.new(seed)
+    is_tight = seed % 2 == 0
+    drawn = if is_tight {
+      tight_courses(edit rng, seed % 16)
+    } else {
+      List.filled_by(5, i => course_with_labs(edit rng, "C{i}"))
+    }
+
+    Busy { days, start, end, weeks, .. } = afternoon_job()
+    hours = if is_tight {
+      Hours { days, start, end, weeks }
+    } else {
+      whole_days(rng.sample(days, 1 + rng.below(2)))
+    }
+
+    listed = term(in_any_order(edit rng, drawn))
+    full: List<Full> = if seed % 3 == 0 { model.random_full(edit rng, listed, 0.1) } else { [] }
+    busy = Busy { name: "off", days: hours.days, start: hours.start, end: hours.end, weeks }
+    var session = Session()
+    strict = session.send(Catalog.of(listed), start_call("ann", listed.courses, [busy], full: full))
+    if first_shown(strict) is none { continue }
+
+    possible += 1
+    others: List<Text> = ["days", "gaps", "walks"]
+    prefer = [Text("avoided")] + rng.sample(others, rng.below(4))
+    check_avoided_soon(listed, start_call("ann", listed.courses, [], prefer, [hours], full), [
+      hours,
+    ])
+  }
+
+  expect possible > 120
+}
