@@ -318,3 +318,27 @@ pub fn Branch.without(self, class: Size, slot: Size) -> Branch {
   rest.choices[class] = :open(options.filter(option => option != slot))
   rest
 }
+
+// Returns a copy in which each open class has only those of its slots that cost the least.
+pub fn Branch.cheapest(self, problem: Problem, costs: [List<Int>]) -> Branch {
+  proved require @is_within(problem) and problem.is_for_each_slot(costs)
+  claim result.option_count() <= @option_count()
+  claim every items: List<Item> {
+    if @is_consistent(problem, items) { result.is_consistent(problem, items) }
+  }
+
+  choices = List.filled_by(@choices.size, class => @choices[class].cheapest(costs[class]))
+  Branch { choices, openings: @openings }
+}
+
+fn Choice.cheapest(self, costs: [Int]) -> Choice {
+  claim result.option_count() <= @option_count()
+  claim if self is :open(_) { result is :open(_) } else { result == self }
+  claim every slot: Size {
+    if result.offers(slot) { @offers(slot) }
+  }
+
+  :open(options) = self else return self
+  least = options.map(slot => costs[slot]).min()
+  :open(options.filter(slot => costs[slot] == least))
+}

@@ -28,6 +28,7 @@ pub type Explanation {
     identical(trial.problem, @failed.problem)
       and @untried.size > 0
       and trial.items == @failed.items.filter(item => not @untried.first_items(@stride).has(item))
+      and trial.is_complete
       and not trial.has_found
   }
 
@@ -64,6 +65,7 @@ pub spec fn max_steps(problem: Problem, items: [Item]) -> Int {
 
 pub fn Explanation.new(take failed: Search) -> Explanation {
   require failed.is_finished(), not failed.has_found
+  proved require failed.is_complete
   claim identical(result.failed, failed)
   claim result.steps_left() <= max_steps(failed.problem.value, failed.items)
 

@@ -22,7 +22,7 @@ pub type Scorer {
   pub readonly problem: Frozen<Problem>,
   pub readonly goals: List<Goal>,
   pub readonly avoid: ProofOnly<List<Period>>,
-  avoided: List<List<Int>>,  // the minutes of each slot of each class
+  pub readonly avoided: List<List<Int>>,  // the minutes of each slot of each class
 }
   claim @problem.can_attend_each_slot()
   claim @avoided.size == @problem.classes.size

@@ -294,6 +294,12 @@ pub spec fn Problem.has_slots(self, slots: [Size]) -> Bool {
   slots.size == @classes.size and every class, slot in slots { @has_slot(class, slot) }
 }
 
+// Whether `values` has one for each slot of each class.
+pub spec fn Problem.is_for_each_slot(self, values: [List<Int>]) -> Bool {
+  values.size == @classes.size
+    and every class, required in @classes { values[class].size == required.class.slots.size }
+}
+
 pub spec fn slots_in(picks: [Size?]) -> [Size] { picks.map(pick => pick else 0) }
 
 // Whether no slot's meetings clash with each other.

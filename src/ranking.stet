@@ -6,6 +6,7 @@ part proofs/order
 
 import ./goals { Score, Scorer }
 import ./problem { Picks, Problem, picks_have_slots, slots_in }
+import ./scouts { Scouts }
 import ./search { Search }
 
 // A page has no more timetables than this, so it waits for one run of the search at most.
@@ -26,12 +27,18 @@ pub type Ranking {
   pub readonly given: ProofOnly<List<Picks>> = proof_only([]),  // each timetable so far
   shortlist_size: Size where it > 0,
   unstarted: Search,  // Each run begins with a copy, which is much quicker than setting one up.
+  scouts: Scouts,
+  best: Candidate? = none,  // of all that the scouts and the runs have found
   last_given: Candidate? = none,
   shortlist: List<Candidate> = [],  // best first
   has_overflowed: Bool = false,     // whether this run has found more than the shortlist holds
 }
   claim identical(@unstarted.problem, @scorer.problem) and @unstarted.given.size == 0
-  claim @scorer.problem.is_everything(@unstarted.items)
+  claim @scorer.problem.is_everything(@unstarted.items) and @unstarted.is_complete
+  claim @scouts.are_for(@unstarted.problem, @unstarted.items)
+  claim if @best is some(best) {
+    best.is_scored_by(@scorer.value) and @scorer.problem.fits(@unstarted.items, best.as_picks())
+  }
 
   // It has given the best timetables, in order, and skipped none.
   claim are_ranked(@scorer.value, @given)
@@ -61,11 +68,12 @@ pub fn Ranking.new(
   shortlist_size: Size = usual_shortlist_size,
 ) -> Ranking {
   proved require identical(unstarted.problem, scorer.problem) and unstarted.given.size == 0
-  proved require scorer.problem.is_everything(unstarted.items) and shortlist_size > 0
+  proved require scorer.problem.is_everything(unstarted.items) and unstarted.is_complete
+  proved require shortlist_size > 0
   claim identical(result.scorer, scorer) and result.follows(unstarted)
   claim result.given.size == 0 and result.best_so_far() is none
 
-  Ranking { scorer, shortlist_size, unstarted }
+  Ranking { scouts: Scouts(scorer.value, unstarted), scorer, shortlist_size, unstarted }
 }
 
 // What a ranking holds besides its lists' items, rounded up.
@@ -73,19 +81,23 @@ const bytes_per_ranking = 1024
 const bytes_per_candidate = 160
 
 // Estimates the most memory that a ranked search holds, with its scorer.
-pub fn max_bytes(wanted: Problem) -> Size {
+pub fn max_bytes(scorer: Scorer) -> Size {
+  wanted = scorer.problem.value
   items = wanted.courses.size + wanted.restrictions.size + wanted.full.size
   classes = wanted.classes.size
   unstarted = 16 * items + 80 * classes + 8 * wanted.slot_count()
-  scorer = 48 * classes + 8 * wanted.slot_count()
-  candidates = (usual_shortlist_size + 2) * (bytes_per_candidate + 10 * classes)
-  search.max_bytes(wanted) + bytes_per_ranking + unstarted + scorer + candidates
+
+  // While a scout is under way, the run and the other scout wait, and that has a root of its own.
+  waiting = if scouts.are_needed(scorer) { bytes_per_ranking + 3 * unstarted } else { 0 }
+  avoided = 48 * classes + 8 * wanted.slot_count()
+  candidates = (usual_shortlist_size + 3) * (bytes_per_candidate + 10 * classes)
+  search.max_bytes(wanted) + bytes_per_ranking + unstarted + waiting + avoided + candidates
 }
 
 pub fn Ranking.is_finished(self, run: Search) -> Bool {
   // A finished ranking has missed nothing.
   claim if result and @follows(run) {
-    every picks in run.given { @given.has(picks) }
+    @best_so_far() is none and every picks in run.given { @given.has(picks) }
   }
 
   run.is_finished() and @shortlist.is_empty()
@@ -100,11 +112,16 @@ pub fn Ranking.preview(self) -> Picks? {
   }
 
   if @last_given is not none { return none }
-  (try @shortlist.first()).picks()
+  (try @best).picks()
 }
 
-// Takes one step of the current run, or gives the next timetable if that run has ended. It takes
-// the work of scoring from `work_left`.
+// Estimates the work of the next step, apart from scoring.
+pub fn Ranking.step_cost(self, run: Search) -> Size {
+  if @scouts.are_finished() { run.step_cost() } else { @scouts.step_cost() }
+}
+
+// Takes one step of a scout or the current run, or gives the next timetable if that run has ended.
+// It takes the work of scoring from `work_left`.
 pub fn Ranking.step(edit self, edit run: Search, edit work_left: Int) -> Picks? {
   proved require @follows(run) and not @is_finished(run) and work_left >= -(1 << 56)
   claim work_left >= old work_left - (1 << 56)
@@ -115,25 +132,38 @@ pub fn Ranking.step(edit self, edit run: Search, edit work_left: Int) -> Picks? 
     is_no_worse(@scorer.value, @best_so_far(), (old self).best_so_far())
   }
 
+  if not @scouts.are_finished() {
+    _ = @score(try @scouts.step(), edit work_left)
+    return none
+  }
+
   if run.is_finished() { return @give_next(edit run, edit work_left) }
 
-  picks = try run.step()
-  proof picks_have_slots(run.problem.value, run.items, picks)
-  slots = problem.all_slots(picks)
-  work_left -= @scorer.cost(slots)
-  found = Candidate { score: @scorer.score(slots), slots }
-  prove found.as_picks() == picks
-  spec before = self
+  found = @score(try run.step(), edit work_left)
   @consider(found)
 
   // Considering the new timetable loses none of the run's earlier ones.
   prove every each in (old run).given { @accounts_for(each) }
   prove every each in run.given { @accounts_for(each) }
-  prove if before.shortlist.first() is some(best) {
-    @shortlist[0].is_scored_by(@scorer.value) and @shortlist[0].score <= best.score
-  }
 
   none
+}
+
+// Scores a timetable that has been found, and keeps it for the preview if it's the best so far.
+fn Ranking.score(edit self, picks: Picks, edit work_left: Int) -> Candidate {
+  proved require @scorer.problem.fits(@unstarted.items, picks) and work_left >= -(1 << 56)
+  claim work_left >= old work_left - (1 << 56)
+  claim result.as_picks() == picks and result.is_scored_by(@scorer.value)
+  claim identical(self, Ranking { ..old self, best: @best })
+  claim is_no_worse(@scorer.value, @best_so_far(), (old self).best_so_far())
+
+  proof picks_have_slots(@scorer.problem.value, @unstarted.items, picks)
+  slots = problem.all_slots(picks)
+  work_left -= @scorer.cost(slots)
+  found = Candidate { score: @scorer.score(slots), slots }
+  prove found.as_picks() == picks
+  if not (@best is some(best) and best <= found) { @best = found }
+  found
 }
 
 fn Ranking.consider(edit self, take candidate: Candidate) {
@@ -148,7 +178,6 @@ fn Ranking.consider(edit self, take candidate: Candidate) {
 
   claim not @has_overflowed or @shortlist.size == @shortlist_size
   claim every each in @shortlist { each == candidate or (old @shortlist).has(each) }
-  claim if (old @shortlist).first() is some(best) { @shortlist.size > 0 and @shortlist[0] <= best }
   claim @accounts_for(candidate.as_picks())
   claim every picks: Picks {
     if (old self).accounts_for(picks) { @accounts_for(picks) }
@@ -157,6 +186,9 @@ fn Ranking.consider(edit self, take candidate: Candidate) {
   if @last_given is some(last) and candidate <= last { return }
 
   @shortlist.insert(@shortlist.partition_point(other => other < candidate), candidate)
+
+  // It's new to the shortlist, so it ties with neither of its neighbors.
+  prove @shortlist.strictly_sorted((a, b) => a < b)
   if @shortlist.size > @shortlist_size {
     spec longer = @shortlist
     _ = @shortlist.pop()
@@ -223,7 +255,7 @@ pub spec fn is_no_worse(scorer: Scorer, later: Picks?, earlier: Picks?) -> Bool 
 }
 
 pub spec fn Ranking.best_so_far(self) -> Picks? {
-  if @given.size == 0 and @shortlist.first() is some(best) { best.as_picks() } else { none }
+  if @given.size == 0 and @best is some(best) { best.as_picks() } else { none }
 }
 
 // Whether it has considered just the timetables that this run has found.
@@ -231,6 +263,7 @@ pub spec fn Ranking.follows(self, run: Search) -> Bool {
   opaque
   identical(run.problem, @unstarted.problem)
     and run.items == @unstarted.items
+    and run.is_complete
     and run.given.size + run.steps_left() <= @unstarted.steps_left()
     and every candidate in @shortlist { run.given.has(candidate.as_picks()) }
     and every picks in run.given { run.problem.fits(run.items, picks) and @accounts_for(picks) }
@@ -257,7 +290,7 @@ pub spec fn Ranking.steps_left(self, run: Search) -> Int {
   claim result >= 0
 
   per_run = @unstarted.steps_left()
-  run.steps_left() + max(per_run - @given.size, 0) * (per_run + 1)
+  @scouts.steps_left() + run.steps_left() + max(per_run - @given.size, 0) * (per_run + 1)
 }
 
 spec fn Candidate.as_picks(self) -> Picks {

@@ -137,11 +137,10 @@ fn Session.open(edit self, offered: Catalog, start: Start, now: MonotonicTime) {
   }
 
   asked = Request.of(offered, start)
-  wanted = asked.problem.value
-  max_bytes = if asked.scorer is none {
-    search.max_bytes(wanted)
+  max_bytes = if asked.scorer is some(scorer) {
+    ranking.max_bytes(scorer.value)
   } else {
-    ranking.max_bytes(wanted)
+    search.max_bytes(asked.problem.value)
   }
 
   room = @reserve(max_bytes)

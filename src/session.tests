@@ -313,7 +313,8 @@ test "preferences put the same timetables in the model's order, and change no co
       == timetables_in(unranked).map(each => json.encode(each)).sorted()
     if found != timetables_in(unranked) { reordered += 1 }
     if unranked.last() is some(:conflict(_)) {
-      expect ranked.last() == unranked.last() and ranked.size == unranked.size
+      expect ranked.last() == unranked.last()
+      expect ranked.size == unranked.size or prefer[0] == "avoided"  // Its scouts go first.
       conflicts += 1
     }
 
@@ -418,13 +419,14 @@ test "a ranked call stops soon after its share of work, from its start to its en
   listed = term([wide, hourly("A", "mon", hours), hourly("B", "tue", hours)])
   offered = Catalog.of(listed)
 
+  prefer: List<Text> = if each(false, true) { ["avoided", "gaps"] } else { ["gaps", "walks"] }
   work = 20_000
   var session = Session(work_per_call: work)
   _ = session.send(offered, start_call("bob", listed.courses))
   while timetables_in([session.send(offered, more_call("bob", 1))]).is_empty() {}
   one_timetable = session.steps_for(offered, more_call("bob", 1))
 
-  _ = session.send(offered, start_call("ann", listed.courses, prefer: ["gaps", "walks"]))
+  _ = session.send(offered, start_call("ann", listed.courses, prefer: prefer))
   while session.searches.has("ann") {
     expect session.steps_for(offered, more_call("ann", 100)) < 16 * work + 2 * one_timetable
   }
@@ -663,4 +665,11 @@ test "hours that can be kept free at once as unavailable are soon kept free as a
   }
 
   expect possible > 120
+}
+
+test "hours that can't all be kept free don't hold up the first preview" {
+  courses = samples.five_courses()
+  start = start_call("ann", courses, [], ["avoided"], [whole_days([:mon, :tue, :wed, :thu])])
+  var session = Session()
+  expect first_shown(session.send(Catalog.of(term(courses)), start)) is not none
 }

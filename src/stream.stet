@@ -14,7 +14,7 @@ pub type Stream {
   explanation: Explanation? = none,
 }
   // It leaves out nothing that the student asked for.
-  claim @search.problem.is_everything(@search.items)
+  claim @search.problem.is_everything(@search.items) and @search.is_complete
   claim if @ranking is some(ranking) { ranking.follows(@search) }
   claim if @explanation is some(explanation) {
     identical(explanation.failed.problem, @search.problem)
@@ -186,8 +186,12 @@ fn Stream.step(edit self, edit work_left: Int) -> Picks? {
     is_no_worse(scorer.value, @best_so_far(), (old self).best_so_far())
   }
 
-  work_left -= @search.step_cost()
-  edit ranking = @ranking else return @search.step()
+  edit ranking = @ranking else {
+    work_left -= @search.step_cost()
+    return @search.step()
+  }
+
+  work_left -= ranking.step_cost(@search)
   ranking.step(edit @search, edit work_left)
 }
 

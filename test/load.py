@@ -247,7 +247,7 @@ def many_timetables():
     ranked_pages(portal, RESTLESS, GOALS, 5, 5)
 
 
-def ranked_registration_day():
+def ranked_registration_day(prefer):
     """A connection holds 2,000 ranked searches, even with all the hours that a call may have."""
     portal = Portal()
     avoid = [dict(days=WEEK, start=clock(i * 20), end=clock(i * 20 + 10)) for i in range(64)]
@@ -255,7 +255,7 @@ def ranked_registration_day():
     opened = 0
     while opened < 2000:
         courses = [each["code"] for each in rng.sample(USUAL, 5)]
-        call = dict(call="start", id=f"s{opened}", courses=courses, unavailable=hours, prefer=GOALS, avoid=avoid, count=1)
+        call = dict(call="start", id=f"s{opened}", courses=courses, unavailable=hours, prefer=prefer, avoid=avoid, count=1)
         reply = portal.call(call)
         assert "error" not in reply, reply
         opened += reply["status"] not in ["done", "conflict"]
@@ -288,12 +288,12 @@ def endless_ranking(server):
     assert gaps == sorted(gaps, reverse=True)
 
 
-def largest_ranked_call():
+def largest_ranked_call(prefer):
     portal = Portal()
     hours = [dict(name=f"r{i}", days=WEEK, start=clock(i * 20), end=clock(i * 20 + 1)) for i in range(64)]
     avoid = [dict(days=WEEK, start=clock(i), end="24:00", weeks=f"{1 + i % 53}") for i in range(64)]
     courses = [each["code"] for each in HUGE]
-    start = dict(call="start", id="big", courses=courses, unavailable=hours, prefer=GOALS, avoid=avoid, count=100)
+    start = dict(call="start", id="big", courses=courses, unavailable=hours, prefer=prefer, avoid=avoid, count=100)
     assert portal.ask("largest ranked start", [start])[0]["status"] == "searching"
     replies = portal.ask("largest ranked more", [dict(call="more", id="big", count=100)] * 8)
     check_stream(start, [replies[-1]["preview"]["timetable"]])
@@ -420,8 +420,9 @@ with running():
 with running() as server:
     endless_ranking(server)
     many_timetables()
-    largest_ranked_call()
-    ranked_registration_day()
+    for prefer in [GOALS, GOALS[::-1]]:
+        largest_ranked_call(prefer)
+        ranked_registration_day(prefer)
 with running():
     full_mondays()
     late_registration_day()
@@ -443,8 +444,9 @@ for count, sizes in [(1, [3]), (20, [2]), (1, [1000]), (1, [2] * 8 + [1000]), (2
         print(f"filling memory: {count} courses with {sizes} sections, {restrictions} restrictions")
         with running(STET_MEMORY="40M"):
             fill_memory(spread, restrictions)
-    with running(STET_MEMORY="40M"):
-        fill_memory(spread, 0, GOALS)
+    for prefer in [GOALS, GOALS[::-1]]:
+        with running(STET_MEMORY="40M"):
+            fill_memory(spread, 0, prefer)
 
 # And each part of what it keeps for full sections is the largest in one of these.
 for part, courses, count in [
