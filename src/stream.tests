@@ -41,3 +41,22 @@ test "an explanation that's paused gives a list that only shrinks" {
   sizes.dedup()
   expect sizes == [5, 4, 3]
 }
+
+test "a search that has started again gives each timetable once, wherever it's paused" {
+  // ART's first section leaves the other six courses five hours.
+  six = List.filled_by(6, i => hourly("C{i}", "mon", [9, 10, 11, 12, 13, 14]))
+  var stream = Stream(wanting_all(term([hourly("ART", "mon", [9, 19])] + six)))
+  var unpaused = copy stream
+  whole = unpaused.next_page(1000, 1 << 40)
+  expect whole.status == :done and whole.timetables.size == 720
+  expect Set.of(whole.timetables).size == 720
+
+  // Going through the 120 ways to fill those five hours would have met that many dead ends.
+  expect unpaused.search.dead_end_count < 120
+
+  count = each(1, 100)
+  work = each(1, 3000)
+  var found = List<Picks>()
+  while found.size < 720 { found.append(stream.next_page(count, work).timetables) }
+  expect found == whole.timetables
+}

@@ -349,6 +349,24 @@ def largest_call_with_full_sections():
     check_stream(start, timetables[:100])
 
 
+def largest_conflict():
+    """One class of the largest call is all full. No call on the way to saying so takes long."""
+    portal = Portal()
+    hours = [dict(name=f"r{i}", days=WEEK, start=clock(i * 20), end=clock(i * 20 + 1)) for i in range(64)]
+    culprits = section_names(HUGE[7:8])[200:400]
+    full = last_sections(HUGE[8:])[:56] + culprits
+    call = dict(call="start", id="big", courses=[each["code"] for each in HUGE], unavailable=hours, full=full)
+    for _ in range(200):
+        started = time.monotonic()
+        reply = portal.call(call)
+        assert time.monotonic() - started < 2
+        if reply["status"] != "narrowing":
+            break
+        call = dict(call="more", id="big")
+    assert reply["status"] == "conflict" and reply["courses"] == ["HUGE7"]
+    assert all(name in culprits for name in reply["full"])
+
+
 def short_of_memory():
     """Portals are told that the server is busy, and keep the searches that they have."""
     portals = [Portal() for _ in range(6)]
@@ -427,6 +445,7 @@ with running():
     full_mondays()
     late_registration_day()
     largest_call_with_full_sections()
+    largest_conflict()
 with running(STET_MEMORY="150M"):
     short_of_memory()
 
