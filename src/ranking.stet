@@ -86,12 +86,19 @@ pub fn max_bytes(scorer: Scorer) -> Size {
   items = wanted.courses.size + wanted.restrictions.size + wanted.full.size
   classes = wanted.classes.size
   unstarted = 16 * items + 80 * classes + 8 * wanted.slot_count()
-
-  // While a scout is under way, the run and the other scout wait, and that has a root of its own.
-  waiting = if scouts.are_needed(scorer) { bytes_per_ranking + 3 * unstarted } else { 0 }
   avoided = 48 * classes + 8 * wanted.slot_count()
-  candidates = (usual_shortlist_size + 3) * (bytes_per_candidate + 10 * classes)
-  search.max_bytes(wanted) + bytes_per_ranking + unstarted + waiting + avoided + candidates
+  candidate = bytes_per_candidate + 10 * classes
+  shortlist = (usual_shortlist_size + 2) * candidate
+
+  // The shortlist is empty until the scouts have gone. While one is under way, the run and the
+  // other scout wait, and that has a root of its own.
+  waiting = if scouts.are_needed(scorer) { bytes_per_ranking + 3 * unstarted } else { 0 }
+  search.max_bytes(wanted)
+    + bytes_per_ranking
+    + unstarted
+    + avoided
+    + candidate
+    + max(shortlist, waiting)
 }
 
 pub fn Ranking.is_finished(self, run: Search) -> Bool {

@@ -208,6 +208,13 @@ test "a connection holds 2,000 searches when a section of each class is full" {
     start = start_call("{id}", courses, full: full, count: 1)
     expect session.send(offered, start) is :more(page) and page.timetables.size == 1
   }
+
+  // So does one of ranked searches, which are given too little work here to get far.
+  var ranked = Session(work_per_call: 1)
+  for id in 0..2000 {
+    start = start_call("{id}", courses, prefer: ["avoided"], full: full)
+    expect ranked.send(offered, start) is :searching(_)
+  }
 }
 
 // Follows a search to its end, asking for random counts, and returns all of its replies.
