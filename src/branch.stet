@@ -156,6 +156,22 @@ pub fn Branch.settle(edit self, problem: Problem, class: Size, index: Size) {
   spec before = self
   @narrow(problem, class, index)
 
+  // A timetable's other slots survive, since they're apart from this one and share its lecture.
+  prove every items: List<Item> {
+    every picks: Picks {
+      if before.is_consistent(problem, items)
+          and problem.fits(items, picks)
+          and before.holds(picks)
+          and picks[class] == some(index) {
+        every other, pick in picks {
+          if other != class and pick is some(slot) {
+            before.survives(problem, class, index, other, slot)
+          }
+        }
+      }
+    }
+  }
+
   // The new slot was kept apart from each settled one, so each of those is apart from it.
   prove every other, choice in before.choices {
     if choice is :settled(pick) {

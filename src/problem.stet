@@ -360,16 +360,6 @@ pub proof fn fewer_items_fit(problem: Problem, more: [Item], fewer: [Item]) {
     }
   }
 
-  prove every class: Size {
-    every slot: Size {
-      every lecture: Size {
-        if problem.goes_with(more, class, slot, lecture) {
-          problem.goes_with(fewer, class, slot, lecture)
-        }
-      }
-    }
-  }
-
   prove every picks: Picks {
     if problem.fits(more, picks) { problem.can_fit(fewer) }
   } by {

@@ -151,7 +151,6 @@ pub fn Ranking.step(edit self, edit run: Search, edit work_left: Int) -> Picks? 
 
   // Considering the new timetable loses none of the run's earlier ones.
   prove every each in (old run).given { @accounts_for(each) }
-  prove every each in run.given { @accounts_for(each) }
 
   none
 }
@@ -164,11 +163,9 @@ fn Ranking.score(edit self, picks: Picks, edit work_left: Int) -> Candidate {
   claim identical(self, Ranking { ..old self, best: @best })
   claim is_no_worse(@scorer.value, @best_so_far(), (old self).best_so_far())
 
-  proof picks_have_slots(@scorer.problem.value, @unstarted.items, picks)
   slots = problem.all_slots(picks)
   work_left -= @scorer.cost(slots)
   found = Candidate { score: @scorer.score(slots), slots }
-  prove found.as_picks() == picks
   if not (@best is some(best) and best <= found) { @best = found }
   found
 }
@@ -201,20 +198,18 @@ fn Ranking.consider(edit self, take candidate: Candidate) {
     _ = @shortlist.pop()
     @has_overflowed = true
 
-    // The one that was dropped comes after all that are left, and so does any that came after the
-    // whole shortlist before.
+    // The one that was dropped comes after all that are left.
     spec dropped = longer[@shortlist_size]
-    spec worst = (old @shortlist)[@shortlist_size - 1]
     prove every each in longer { each == dropped or @shortlist.has(each) }
     prove every each in @shortlist {
       comes_before(@scorer.value, each.as_picks(), dropped.as_picks())
     }
 
+    // So does any that came after the whole shortlist before.
+    spec worst = (old @shortlist)[@shortlist_size - 1]
     prove every each in @shortlist {
       each == worst or comes_before(@scorer.value, each.as_picks(), worst.as_picks())
     }
-
-    prove every each in old @shortlist { longer.has(each) }
   }
 }
 

@@ -162,9 +162,7 @@ fn read_full(courses: [Course], names: [SectionName]) -> List<Full> {
   claim has_full(courses, result, names)
 
   var full = List<Full>()
-  for index, name in names {
-    invariant has_full(courses, full, names[..index])
-
+  for name in names {
     course = courses.find_where(each => each.code == name.course) else continue
     class = courses[course].classes.find_where(each => each.name == name.class) else continue
     full.push_unique(Full { course, class, id: name.section })
@@ -299,7 +297,6 @@ pub fn Request.name_conflict(self, items: [Item]) -> Conflict {
 
   var conflict = Conflict { id: @id }, full = List<SectionName>()
   for done, item in items {
-    invariant @are_named(items[..done], conflict.courses, conflict.unavailable)
     invariant every name in full {
       any index, each in @problem.full {
         items[..done].has(:full(index)) and name_of(@problem.courses, each) == name

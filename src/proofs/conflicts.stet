@@ -62,14 +62,8 @@ proof fn pick_has_seat(request: Request, items: [Item], picks: [Size?], class: I
   claim any seat: Seat { request.is_seat_for(seat, items, picks, class) }
 
   spec index = request.problem.classes[class].course
-  prove index < request.problem.courses.size and index < request.problem.first_classes.size
   spec course = request.problem.courses[index]
   spec position = class - request.problem.first_classes[index]
-  prove 0 <= position < course.classes.size
-  prove identical(request.problem.classes[class].class, course.classes[position])
-  prove any written in request.listed.courses {
-    course.is_read_from(request.listed, request.problem.walks.value, written)
-  }
 
   if picks[class] is some(pick) {
     spec slot = course.classes[position].slots[pick]
@@ -166,7 +160,6 @@ proof fn seats_for_picks_can_be_taken(
     request.are_seats_for(seats, items, picks, picks.size)
   claim rules.can_take(request.listed, codes, unavailable, full, seats)
 
-  prove every seat in seats { seat.is_in(request.listed) }
   prove every seat in seats {
     every class, pick in picks {
       if pick is some(slot) and request.is_in_slot(seat, class, slot) {

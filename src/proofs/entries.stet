@@ -81,13 +81,6 @@ proof fn entry_describes_course(
       and class.slots[slots[position]].is_read_from(listed, walks, written, position)
   }
 
-  prove timetable.are_groups_of(entry.sections, course, slots, full)
-  prove every section in course.classes[0].slots[slots[0]].sections {
-    if section.lectures.has(lecture) and timetable.is_open(full, 0, section.id) {
-      timetable.can_enroll_with(course, slots, full, section)
-    }
-  }
-
   prove entry.sections.size > 0
 
   prove every position, class in course.classes {
@@ -222,7 +215,6 @@ proof fn timetable_is_true_to_file(
           timetable.is_open(request.problem.full_in(index), position, section.id)
             == not request.problem.is_full(items, first + position, section.id)
         } by {
-          everything_closes_all(request, items)
           full_as_named(request, items, request.call.full, index, position, section.id)
           open_as_named(request, index, position, section.id)
         }

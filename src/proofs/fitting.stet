@@ -243,11 +243,6 @@ proof fn some_group_lists_seats(
     }
   }
 
-  prove timetable.is_open(full, 0, id)
-  prove every section in lectures {
-    if section.id == id { timetable.can_enroll_with(course, slots, full, section) }
-  }
-
   prove every group in entry.sections {
     every seat in seats {
       if group[course.classes[0].name].has(id) and seat.course == written {
@@ -360,7 +355,6 @@ pub proof fn nothing_is_missing(
       any each in shown { rules.offers(each, seats) }
     }
   } by {
-    everything_closes_all(request, items)
     picks_fit_if_seats_do(
       request, items, request.call.courses, request.call.unavailable, request.call.full, seats,
     )

@@ -9,11 +9,6 @@ spec fn Request.closes(self, items: [Item], full: [SectionName]) -> Bool {
   }
 }
 
-proof fn everything_closes_all(request: Request, items: [Item]) {
-  require request.problem.is_everything(items)
-  claim request.closes(items, request.call.full)
-}
-
 proof fn full_sections_have_distinct_names(request: Request) {
   claim every i, a in request.problem.full {
     every j, b in request.problem.full {
@@ -45,16 +40,6 @@ proof fn full_as_named(
   spec class = request.problem.first_classes[index] + position
   claim request.problem.is_full(items, class, id)
     == is_among(full, course.code, course.classes[position].name, id)
-
-  prove every each in request.problem.full {
-    request.problem.is_in(each, class) == (each.course == index and each.class == position)
-  }
-
-  prove every each in request.problem.full {
-    name = name_of(request.problem.courses, each)
-    (name.course == course.code and name.class == course.classes[position].name)
-      == (each.course == index and each.class == position)
-  }
 }
 
 proof fn open_as_named(request: Request, index: Int, position: Int, id: Text) {
@@ -64,12 +49,6 @@ proof fn open_as_named(request: Request, index: Int, position: Int, id: Text) {
   spec course = request.problem.courses[index]
   claim timetable.is_open(request.problem.full_in(index), position, id)
     == not is_among(request.call.full, course.code, course.classes[position].name, id)
-
-  prove every each in request.problem.full {
-    name = name_of(request.problem.courses, each)
-    (name.course == course.code and name.class == course.classes[position].name)
-      == (each.course == index and each.class == position)
-  }
 }
 
 proof fn seat_is_full(
@@ -83,9 +62,6 @@ proof fn seat_is_full(
   claim request.problem.is_full(items, class, seat.section.id) == seat.is_full(full)
 
   spec index = request.problem.classes[class].course
-  spec course = request.problem.courses[index]
-  prove course.is_read_from(request.listed, request.problem.walks.value, seat.course)
-  prove course.classes[seat.class].name == seat.course.classes[seat.class].name
   full_as_named(request, items, full, index, seat.class, seat.section.id)
 }
 
@@ -97,6 +73,5 @@ proof fn seat_is_open(request: Request, seat: Seat, index: Int) {
 
   spec course = request.problem.courses[index]
   prove course.is_read_from(request.listed, request.problem.walks.value, seat.course)
-  prove course.classes[seat.class].name == seat.course.classes[seat.class].name
   open_as_named(request, index, seat.class, seat.section.id)
 }
