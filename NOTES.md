@@ -31,6 +31,7 @@ None.
 - A score covers the whole term, and each date by itself. So a night is no gap, and a change of campus overnight isn't one of the `walks`. Sections that are grouped count once.
 - `avoided` counts only minutes of class, and a minute in several `avoid` periods counts once.
 - A ranked search sends no timetable until it has seen them all. A `searching` reply has a preview only if neither it nor an earlier reply has a timetable.
+- If `avoided` is the first goal, a preview is first sought among each class's least avoided sections. If that's hard, the search's first page or explanation comes up to four calls later.
 - A ranked search sets aside all the memory that it can need at `start`, and is never refused or ended for lack of it later.
 - A conflict is one reason why nothing fits. None of its items can be spared, but a shorter one may exist, and with one of its items dropped, the whole call may still have another.
 - A student with too few free hours may wait long for an explanation, since the search tries each arrangement. Four courses with 12 one-hour classes that can each go in any of 11 free hours take about 3,000 calls, or 13 s, and each further class takes some 12 times as long.
