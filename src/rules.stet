@@ -64,7 +64,7 @@ pub spec fn is_right_timetable(listed: Listing, call: Start, timetable: [Entry])
     }
 }
 
-// Rule 12: no group lists a full section.
+// Rule 11: no group lists a full section.
 pub spec fn lists_none_of(full: [SectionName], timetable: [Entry]) -> Bool {
   opaque
   every entry in timetable {
@@ -191,7 +191,7 @@ pub spec fn page_in(reply: Reply) -> Page? {
   if reply is :more(page) | :searching(page) | :done(page) { page } else { none }
 }
 
-// Rule 11, where `before` is the preview of the reply before. Once there has been one, each reply
+// Rule 10, where `before` is the preview of the reply before. Once there has been one, each reply
 // has one until the first timetable is sent.
 pub spec fn has_right_preview(
   listed: Listing,
@@ -374,7 +374,7 @@ pub spec fn has_no_spare_item(listed: Listing, call: Start, conflict: Conflict) 
 }
 
 // Whether some enrollment in these courses avoids the call's restrictions that have these names,
-// and these full sections. Every other section is open, whatever the call says.
+// and these full sections. No other section is full, whatever the call says.
 pub spec fn can_fit(
   listed: Listing,
   call: Start,
