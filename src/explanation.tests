@@ -10,12 +10,12 @@ fn explain(wanted: Frozen<Problem>) -> List<Item> {
 }
 
 test "three courses can conflict although any two of them fit" {
-  listed = term([hourly("ART", "mon", [9, 10])] + crowded(3))
+  listed = term([hourly("ART", :mon, [9, 10])] + crowded(3))
   expect explain(wanting_all(listed)) == [:course(1), :course(2), :course(3)]
 }
 
 test "it names just the restrictions that matter" {
-  listed = term([hourly("ART", "mon", [9, 10]), hourly("BIO", "tue", [9, 10])])
+  listed = term([hourly("ART", :mon, [9, 10]), hourly("BIO", :tue, [9, 10])])
   restrictions = [
     unavailable("gym", :tue, "09:00", "10:00"),
     unavailable("bus", :mon, "09:00", "10:00"),
@@ -29,11 +29,11 @@ test "it names just the restrictions that matter" {
 test "a course can conflict with itself" {
   hour = ["mon 09:00 10:00 north"]
   broken = course("BIO", [[section("L", hour)], [section("A", hour)]])
-  expect explain(wanting_all(term([hourly("ART", "mon", [9]), broken]))) == [:course(1)]
+  expect explain(wanting_all(term([hourly("ART", :mon, [9]), broken]))) == [:course(1)]
 }
 
 test "a plain clash is found without solving a hard one beside it" {
-  pair = [hourly("ART", "mon", [9]), hourly("BIO", "mon", [9])]
+  pair = [hourly("ART", :mon, [9]), hourly("BIO", :mon, [9])]
   expect explain(wanting_all(term(pair + crowded(18)))) == [:course(0), :course(1)]
   expect explain(wanting_all(term(crowded(18) + pair))) == [:course(18), :course(19)]
 }

@@ -8,7 +8,7 @@ import ./timetable { Timetable }
 fn small_catalog() -> Listing {
   term([
     course("CS101", [[section("L1", ["mon 09:00 10:00 north"])]]),
-    hourly("ART", "tue", [9, 10, 11]),
+    hourly("ART", :tue, [9, 10, 11]),
   ])
 }
 
@@ -83,16 +83,16 @@ test "the sample catalog gives the replies in README.md" with scenarios {
 test "each search on a connection continues from where it paused" with scenarios {
   with_server(small_catalog(), () => {
     for (line, expected) in [
-      (`{"call":"start","id":"ann","courses":["ART"],"count":1}`, "more H9"),
-      (`{"call":"start","id":"bob","courses":["ART"],"count":2}`, "more H9 H10"),
+      (`{"call":"start","id":"ann","courses":["ART"],"count":1}`, "more tue9"),
+      (`{"call":"start","id":"bob","courses":["ART"],"count":2}`, "more tue9 tue10"),
       (`{"call":"start","id":"ann","courses":["CS101"]}`, "id_in_use"),
       (`{"call":"more","id":"ann","count":0}`, "bad_call"),
-      (`{"call":"more","id":"ann"}`, "done H10 H11"),
+      (`{"call":"more","id":"ann"}`, "done tue10 tue11"),
       (`{"call":"more","id":"ann"}`, "unknown_search"),
       (`{"call":"close","id":"bob"}`, "closed"),
       (`{"call":"close","id":"bob"}`, "closed"),
       (`{"call":"more","id":"bob"}`, "unknown_search"),
-      (`{"call":"start","id":"bob","courses":["ART"]}`, "done H9 H10 H11"),
+      (`{"call":"start","id":"bob","courses":["ART"]}`, "done tue9 tue10 tue11"),
     ] {
       expect summary(call("portal", line)) == expected
     }
@@ -103,9 +103,9 @@ test "classes avoid the unavailable hours, in the weeks that those apply" with s
   with_server(small_catalog(), () => {
     job = `{"name":"job","days":["mon","tue"],"start":"10:00","end":"11:00"`
     for (hours, expected) in [
-      (job + "}", "done H9 H11"),
-      (job + `,"weeks":"12-20"}`, "done H9 H11"),
-      (job + `,"weeks":"13-20"}`, "done H9 H10 H11"),
+      (job + "}", "done tue9 tue11"),
+      (job + `,"weeks":"12-20"}`, "done tue9 tue11"),
+      (job + `,"weeks":"13-20"}`, "done tue9 tue10 tue11"),
       (job + "}," + job + "}", "bad_call"),
       (`{"name":"night","days":["mon"],"start":"22:00","end":"06:00"}`, "bad_call"),
       (`{"name":"never","days":[],"start":"10:00","end":"11:00"}`, "bad_call"),
@@ -147,7 +147,7 @@ test "portals that use the same id at the same time have separate searches" with
       "{summary(first)}, {summary(rest)}"
     }))
 
-    expect streams.all(stream => stream == "more H9, done H10 H11")
+    expect streams.all(stream => stream == "more tue9, done tue10 tue11")
   })
 }
 
@@ -157,12 +157,12 @@ test "a hard search is paused, so the call behind it is answered" with scenarios
     hard = `{"call":"start","id":"ann","courses":` + codes + "}"
     easy = `{"call":"start","id":"bob","courses":["CROWD0"],"count":1}`
     replies = call("portal", "{hard}\n{easy}")
-    expect replies.lines().map(reply => summary(reply)) == ["searching", "more H0"]
+    expect replies.lines().map(reply => summary(reply)) == ["searching", "more sun0"]
   })
 }
 
 test "a slow explanation is `narrowing` until it has no innocent course" with scenarios {
-  courses = crowded(9) + [hourly("ART", "mon", [9]), hourly("BIO", "tue", [9])]
+  courses = crowded(9) + [hourly("ART", :mon, [9]), hourly("BIO", :tue, [9])]
   with_server(term(courses), () => {
     codes = courses.map(each => copy each.code)
     more = `{"call":"more","id":"ann"}`
@@ -183,10 +183,10 @@ test "a search is forgotten after 30 minutes without a call" with scenarios {
     _ = call("portal", `{"call":"start","id":"ann","courses":["ART"],"count":1}`)
     _ = call("portal", `{"call":"start","id":"bob","courses":["ART"],"count":1}`)
     wait(29m, jumps: 5)
-    expect summary(call("portal", `{"call":"more","id":"ann","count":1}`)) == "more H10"
+    expect summary(call("portal", `{"call":"more","id":"ann","count":1}`)) == "more tue10"
     wait(2m)
     expect summary(call("portal", `{"call":"more","id":"bob"}`)) == "unknown_search"
-    expect summary(call("portal", `{"call":"more","id":"ann"}`)) == "done H11"
+    expect summary(call("portal", `{"call":"more","id":"ann"}`)) == "done tue11"
   })
 }
 
@@ -276,7 +276,7 @@ test "one student's damaged call doesn't end another's search" with scenarios {
       expect outcome(call("portal", line)) == "bad_call"
     }
 
-    expect summary(call("portal", `{"call":"more","id":"ann"}`)) == "done H10 H11"
+    expect summary(call("portal", `{"call":"more","id":"ann"}`)) == "done tue10 tue11"
   })
 }
 
@@ -433,7 +433,7 @@ test "empty preferences are the same as none" with scenarios {
 
 test "a ranked search that can't finish sends previews, and lets others be answered"
     with scenarios {
-  many = List.filled_by(10, i => hourly("M{i}", "sun", List.filled_by(20, hour => hour)))
+  many = List.filled_by(10, i => hourly("M{i}", :sun, samples.range(0, 20)))
   with_server(Listing { ..ranking_catalog(), courses: ranking_catalog().courses + many }, () => {
     codes = json.encode(many.map(each => copy each.code))
     first = call("portal", `{"call":"start","id":"bob","prefer":["gaps"],"courses":` + codes + "}")

@@ -42,44 +42,42 @@ pub fn term(take courses: List<Course>) -> Listing {
   }
 }
 
-// A course with one class, which has a section at each of these hours of the day.
-pub fn hourly(code: Str, day: Str, hours: [Int]) -> Course {
-  course(code, [
-    hours.map(hour => {
-      section("H{hour}", ["{day} {hour.zero_pad(2)}:00 {(hour + 1).zero_pad(2)}:00 north"])
+// ## Sections that meet on the hour
+
+// The day and the hour when a meeting begins. It lasts until the next hour, on the north campus.
+pub type Hour = (Day, Int)
+
+pub const weekdays: List<Day> = [:mon, :tue, :wed, :thu, :fri]
+
+// Each weekday's hours from `first` to `last`, from Monday on.
+pub fn weekday_hours(first: Int, last: Int) -> List<Hour> {
+  weekdays.flat_map(day => range(first, last + 1).map(hour => (day, hour)))
+}
+
+// The numbers from `start` up to just before `end`.
+pub fn range(start: Int, end: Int) -> List<Int> { List.filled_by(end - start, i => start + i) }
+
+// A section that meets at all of these hours. Its id is such as "mon9", or "mon9wed19".
+pub fn section_at(hours: [Hour]) -> Section {
+  Section {
+    id: hours.map(((day, hour)) => "{day.name}{hour}").join(""),
+    meetings: hours.map(((day, hour)) => {
+      meeting("{day.name} {hour.zero_pad(2)}:00 {(hour + 1).zero_pad(2)}:00 north")
     }),
-  ])
+  }
+}
+
+// One section for each of these hours.
+pub fn sections_at(hours: [Hour]) -> List<Section> { hours.map(hour => section_at([hour])) }
+
+// A course with just a lecture, which has a section at each of these hours of one day.
+pub fn hourly(code: Str, day: Day, hours: [Int]) -> Course {
+  course(code, [sections_at(hours.map(hour => (day, hour)))])
 }
 
 // `count` courses that compete for one hour too few. No search is quick to see that they can't fit.
 pub fn crowded(count: Size) -> List<Course> {
-  List.filled_by(count, i => hourly("CROWD{i}", "sun", List.filled_by(count - 1, hour => hour)))
-}
-
-pub const weekdays: List<Day> = [:mon, :tue, :wed, :thu, :fri]
-
-// The day and the hour when a meeting begins.
-pub type Hour = (Day, Int)
-
-// Each weekday's hours from `first` to `last`, from Monday on.
-pub fn weekday_hours(first: Int, last: Int) -> List<Hour> {
-  weekdays.flat_map(day => List.filled_by(last - first + 1, i => (day, first + i)))
-}
-
-// A section that meets for 50 minutes at each of these hours.
-pub fn section_at(id: Str, hours: [Hour]) -> Section {
-  held = hours.map(((day, hour)) => "{day.name} {hour.zero_pad(2)}:00 {hour.zero_pad(2)}:50 north")
-  section(id, held.map(text => text[..]))
-}
-
-// One section at each of these hours, with an id such as "mon9".
-pub fn sections_at(hours: [Hour]) -> List<Section> {
-  hours.map(hour => section_at("{hour.0.name}{hour.1}", [hour]))
-}
-
-// A course with just a lecture, whose sections S0, S1 and so on meet at these hours.
-pub fn lecture_at(code: Str, sections: [List<Hour>]) -> Course {
-  course(code, [List.filled_by(sections.size, i => section_at("S{i}", sections[i]))])
+  List.filled_by(count, i => hourly("CROWD{i}", :sun, range(0, count - 1)))
 }
 
 // C1 to C5. Each of their 15 classes has a section on each hour from 09:00 to 16:00, on weekdays.
@@ -87,6 +85,8 @@ pub fn five_courses() -> List<Course> {
   daytime = sections_at(weekday_hours(9, 16))
   List.filled_by(5, i => course("C{i + 1}", [daytime, daytime, daytime]))
 }
+
+// ## Problems
 
 // A student who wants every course in the listing.
 pub fn wanting_all(listed: Listing, restrictions: [Restriction] = []) -> Frozen<Problem> {

@@ -12,7 +12,7 @@ fn run(problem: Frozen<Problem>) -> (List<List<Size>>, Int) {
 }
 
 test "it finds each way to place two courses, outside the unavailable hours" {
-  listed = term([hourly("A", "mon", [9, 10, 11]), hourly("B", "mon", [9, 10])])
+  listed = term([hourly("A", :mon, [9, 10, 11]), hourly("B", :mon, [9, 10])])
   expect run(wanting_all(listed)).0 == [[0, 1], [1, 0], [2, 0], [2, 1]]
   expect run(wanting_all(listed, [unavailable("job", :mon, "10:59", "11:00")])).0 == [[2, 0]]
   expect run(wanting_all(listed, [unavailable("job", :mon, "09:30", "10:30")])).0 == []
@@ -23,7 +23,7 @@ test "it leaves time to walk" {
     [section("soon", ["mon 10:19 11:00 city"]), section("later", ["mon 10:20 11:00 city"])],
   ])
 
-  expect run(wanting_all(term([hourly("A", "mon", [9]), city]))).0 == [[0, 1]]
+  expect run(wanting_all(term([hourly("A", :mon, [9]), city]))).0 == [[0, 1]]
 }
 
 test "a lab and a tutorial have to be permitted with the same lecture" {
@@ -40,7 +40,7 @@ test "a lab and a tutorial have to be permitted with the same lecture" {
 }
 
 test "a small conflict isn't met again for each arrangement of the other courses" {
-  easy = List.filled_by(12, i => hourly("E{i}", "tue", [2 * i, 2 * i + 1]))
+  easy = List.filled_by(12, i => hourly("E{i}", :tue, [2 * i, 2 * i + 1]))
   (found, steps) = run(wanting_all(term(easy + samples.crowded(5))))
   expect found == [] and steps < 1000
 }

@@ -3,7 +3,7 @@ import random { Rng }
 import runtime
 import ./listing { Listing }
 import ./model { Busy, Full, Hours }
-import ./samples { course, hourly, lecture_at, section, term }
+import ./samples { course, hourly, section, section_at, term }
 import ./times { Day }
 import ./timetable { Timetable }
 
@@ -181,7 +181,7 @@ test "they still agree when some sections are full" {
 }
 
 test "a full connection refuses new searches until one ends, and continues the rest" {
-  listed = term([hourly("ART", "mon", [9, 10, 11, 12, 13, 14, 15])])
+  listed = term([hourly("ART", :mon, [9, 10, 11, 12, 13, 14, 15])])
   offered = Catalog.of(listed)
   var session = Session()
   for id in 0..2000 {
@@ -364,11 +364,11 @@ fn Session.steps_for(edit self, offered: Catalog, line: Str) -> Int {
 
 test "a page of timetables with many sections holds others up no longer than a hard search" {
   sections = List.filled_by(300, i => section("S{i}", []))
-  hours = List.filled_by(20, hour => hour)
+  hours = samples.range(0, 20)
   easy = [
     course("ONLINE", [sections, sections]),
-    hourly("A", "mon", hours),
-    hourly("B", "tue", hours),
+    hourly("A", :mon, hours),
+    hourly("B", :tue, hours),
   ]
   hard = samples.crowded(20)
   offered = Catalog.of(term(easy + hard))
@@ -404,8 +404,8 @@ fn wide_course(classes: Size, sections: Size, meetings: Size, are_paired: Bool) 
 
 test "whatever makes its timetables large, a call stops soon after its share of work" {
   wide = wide_course(each(1, 2, 12), each(1, 10, 100), each(0, 2, 30), each(false, true))
-  hours = List.filled_by(20, hour => hour)
-  listed = term([wide, hourly("A", "mon", hours), hourly("B", "tue", hours)])
+  hours = samples.range(0, 20)
+  listed = term([wide, hourly("A", :mon, hours), hourly("B", :tue, hours)])
   offered = Catalog.of(listed)
 
   work = 50_000
@@ -422,8 +422,8 @@ test "whatever makes its timetables large, a call stops soon after its share of 
 
 test "a ranked call stops soon after its share of work, from its start to its end" {
   wide = wide_course(each(1, 4), each(1, 30), each(0, 2, 30), false)
-  hours = List.filled_by(11, hour => hour)
-  listed = term([wide, hourly("A", "mon", hours), hourly("B", "tue", hours)])
+  hours = samples.range(0, 11)
+  listed = term([wide, hourly("A", :mon, hours), hourly("B", :tue, hours)])
   offered = Catalog.of(listed)
 
   prefer: List<Text> = if each(false, true) { ["avoided", "gaps"] } else { ["gaps", "walks"] }
@@ -493,16 +493,15 @@ fn timetable_soon(offered: Catalog, start: Str) -> Timetable {
 }
 
 test "a course soon goes in the evening if the others need every morning hour" {
-  day = samples.section_at("DAY", [(:mon, 9)])
-  evening = samples.section_at("EVE", [(:mon, 19)])
-  art = course("ART", [if each(true, false) { [day, evening] } else { [evening, day] }])
+  art = hourly("ART", :mon, each([9, 19], [19, 9]))
   var courses = samples.five_courses()
   place = each(0, 5)
   courses.insert(place, art)
 
   prefer: List<Text> = if each(false, true) { ["days"] } else { [] }
   start = start_call("ann", courses, [afternoon_job()], prefer)
-  expect timetable_soon(Catalog.of(term(courses)), start)[place].sections[0]["lecture"] == ["EVE"]
+  shown = timetable_soon(Catalog.of(term(courses)), start)
+  expect shown[place].sections[0]["lecture"] == ["mon19"]
 }
 
 fn shuffled<T>(edit rng: Rng, take items: List<T>) -> List<T> {
@@ -554,17 +553,16 @@ test "courses that fit with no hour to spare soon get a timetable, in any order"
 test "a clash among three courses is soon explained, wherever they stand in the call" {
   has_enough_hours = each(true, false)
   three = if has_enough_hours {
-    [
-      lecture_at("ART", [[(:wed, 19)]]),
-      lecture_at("BIO", [[(:tue, 19)]]),
-      lecture_at("MATH", [[(:mon, 9), (:wed, 19)], [(:mon, 19), (:wed, 19)], [(:tue, 19)]]),
+    math = [
+      section_at([(:mon, 9), (:wed, 19)]),
+      section_at([(:mon, 19), (:wed, 19)]),
+      section_at([(:tue, 19)]),
     ]
+
+    [hourly("ART", :wed, [19]), hourly("BIO", :tue, [19]), course("MATH", [math])]
   } else {
-    [
-      lecture_at("ART", [[(:mon, 9)]]),
-      lecture_at("BIO", [[(:tue, 9)]]),
-      lecture_at("MATH", [[(:mon, 9)], [(:tue, 9)]]),
-    ]
+    math = samples.sections_at([(:mon, 9), (:tue, 9)])
+    [hourly("ART", :mon, [9]), hourly("BIO", :tue, [9]), course("MATH", [math])]
   }
 
   var courses = samples.five_courses()
@@ -631,8 +629,10 @@ test "a student who can have the day off that they want is soon shown that" {
 // A course with a few lectures that meet twice a week, and many labs and tutorials.
 fn course_with_labs(edit rng: Rng, code: Str) -> listing.Course {
   daytime = samples.weekday_hours(9, 16)
-  lectures =
-    List.filled_by(3 + rng.below(4), i => samples.section_at("L{i}", rng.sample(daytime, 2)))
+  lectures = List.filled_by(3 + rng.below(4), i => {
+    listing.Section { ..section_at(rng.sample(daytime, 2)), id: "L{i}" }  // Two may meet alike.
+  })
+
   labs = samples.sections_at(rng.sample(daytime, 20 + rng.below(21)))
   tutorials = samples.sections_at(rng.sample(daytime, 20 + rng.below(21)))
   course(code, [lectures, labs, tutorials])

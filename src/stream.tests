@@ -1,7 +1,7 @@
 import ./samples { crowded, hourly, term, wanting_all }
 
 test "the timetables and their order don't depend on where the stream is paused" {
-  wanted = wanting_all(term(["A", "B", "C"].map(code => hourly(code, "mon", [9, 10, 11, 12]))))
+  wanted = wanting_all(term(["A", "B", "C"].map(code => hourly(code, :mon, [9, 10, 11, 12]))))
   var unpaused = Stream(wanted)
   whole = unpaused.next_page(100, 1 << 40)
   expect whole.timetables.size == 24 and whole.status == :done
@@ -24,7 +24,7 @@ test "the timetables and their order don't depend on where the stream is paused"
 }
 
 test "an explanation that's paused gives a list that only shrinks" {
-  wanted = wanting_all(term(crowded(3) + [hourly("A", "mon", [9]), hourly("B", "tue", [9])]))
+  wanted = wanting_all(term(crowded(3) + [hourly("A", :mon, [9]), hourly("B", :tue, [9])]))
   var paused = Stream(wanted), sizes = List<Int>()
   loop {
     match paused.next_page(1, 1).status {
@@ -44,8 +44,8 @@ test "an explanation that's paused gives a list that only shrinks" {
 
 test "a search that has started again gives each timetable once, wherever it's paused" {
   // ART's first section leaves the other six courses five hours.
-  six = List.filled_by(6, i => hourly("C{i}", "mon", [9, 10, 11, 12, 13, 14]))
-  var stream = Stream(wanting_all(term([hourly("ART", "mon", [9, 19])] + six)))
+  six = List.filled_by(6, i => hourly("C{i}", :mon, [9, 10, 11, 12, 13, 14]))
+  var stream = Stream(wanting_all(term([hourly("ART", :mon, [9, 19])] + six)))
   var unpaused = copy stream
   whole = unpaused.next_page(1000, 1 << 40)
   expect whole.status == :done and whole.timetables.size == 720
