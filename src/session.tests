@@ -1,50 +1,13 @@
 import json
 import random { Rng }
 import runtime
+import ./calls { codes, full_where, more, start }
 import ./listing { Listing }
 import ./model { Busy, Full, Hours }
+import ./portal { Portal, first_shown, full_in, names_in, page_in }
 import ./samples { course, hourly, section, section_at, term }
 import ./times { Day }
 import ./timetable { Timetable }
-
-// A call and its reply both go through their JSON.
-fn Session.send(edit self, offered: Catalog, line: Str) -> Reply {
-  reply = @answer(offered, protocol.parse_call(line), Clock.monotonic()) catch refusal {
-    Reply.error(refusal)
-  }
-
-  json.decode<Reply>(reply.line())
-}
-
-fn start_call(
-  id: Str,
-  courses: [listing.Course],
-  busy: [Busy] = [],
-  prefer: [Text] = [],
-  avoid: [Hours] = [],
-  full: [Full] = [],
-  count: Int = 5,
-) -> Text {
-  json.object()
-    .put("call", "start")
-    .put("id", id)
-    .put("courses", courses.map(course => copy course.code))
-    .put("unavailable", busy)
-    .put("prefer", prefer)
-    .put("avoid", avoid)
-    .put("full", full)
-    .put("count", count)
-    .finish()
-}
-
-fn more_call(id: Str, count: Int) -> Text {
-  json.object().put("call", "more").put("id", id).put("count", count).finish()
-}
-
-// Returns the name of each of a conflict's items. A random term uses no name twice.
-fn names_in(conflict: protocol.Conflict) -> List<Text> {
-  conflict.courses + conflict.unavailable + (conflict.full else []).map(name => copy name.section)
-}
 
 // Asks the model whether the named courses, restrictions and full sections fit together.
 fn can_fit(listed: Listing, busy: [Busy], full: [Full], names: [Text]) -> Bool {
@@ -56,15 +19,9 @@ fn can_fit(listed: Listing, busy: [Busy], full: [Full], names: [Text]) -> Bool {
 
 // Checks that a conflict's full sections are written as in the call, in its order, and each once.
 fn check_full(full: [Full], conflict: protocol.Conflict) {
-  named = as_in_call(conflict)
+  named = full_in(conflict)
   expect named == Set.of(full).keys().filter(name => named.has(name))
   expect named.is_empty() == (conflict.full is none)
-}
-
-fn as_in_call(conflict: protocol.Conflict) -> List<Full> {
-  (conflict.full else []).map(name => {
-    Full { course: name.course, class: name.class, section: name.section }
-  })
 }
 
 // How many replies there have been of the kinds that a random term only sometimes leads to.
@@ -94,9 +51,9 @@ fn compare_with_model(seed: Int, take session: Session, edit tally: Tally, has_f
     wanted.truncate(1 + rng.below(wanted.size))
   }
 
-  offered = Catalog.of(listed)
+  var portal = Portal(listed, session)
   var found = List<Timetable>(), suspects: List<Text>? = none
-  var reply = session.send(offered, start_call("ann", wanted, busy, full: full)), count = 5
+  var reply = portal.send(start("ann", codes(wanted), busy, full: full)), count = 5
   loop {
     match reply {
       :more(page) => {
@@ -139,13 +96,13 @@ fn compare_with_model(seed: Int, take session: Session, edit tally: Tally, has_f
     }
 
     count = 1 + rng.below(4)
-    reply = session.send(offered, more_call("ann", count))
+    reply = portal.send(more("ann", count))
   }
 
   expected = model.enrollments(listed, wanted, busy, full)
   expect model.offered(found) == expected
   model.check_meetings(listed, wanted, found)
-  expect session.searches.is_empty()
+  expect portal.session.searches.is_empty()
 
   if has_full and expected != model.enrollments(listed, wanted, busy) {
     if found.is_empty() { tally.full_conflicts += 1 } else { tally.thinned_streams += 1 }
@@ -182,56 +139,44 @@ test "they still agree when some sections are full" {
 
 test "a full connection refuses new searches until one ends, and continues the rest" {
   listed = term([hourly("ART", :mon, [9, 10, 11, 12, 13, 14, 15])])
-  offered = Catalog.of(listed)
-  var session = Session()
+  var portal = Portal(listed)
   for id in 0..2000 {
-    expect session.send(offered, start_call("{id}", listed.courses)) is :more(_)
+    expect portal.send(start("{id}", codes(listed.courses))) is :more(_)
   }
 
-  late = start_call("late", listed.courses)
-  expect session.send(offered, late) is :error(Refusal { error: :busy, .. })
-  expect session.send(offered, more_call("7", 5)) is :done(_)
-  expect session.send(offered, late) is :more(_)
-}
-
-// Returns the courses' sections that `is_full` picks, as a call names them.
-fn full_where(courses: [listing.Course], is_full: fn(Full) -> Bool) -> List<Full> {
-  model.section_names(courses).filter(name => is_full(name))
+  late = start("late", codes(listed.courses))
+  expect portal.send(late) is :error(Refusal { error: :busy, .. })
+  expect portal.send(more("7", 5)) is :done(_)
+  expect portal.send(late) is :more(_)
 }
 
 test "a connection holds 2,000 searches when a section of each class is full" {
   courses = samples.five_courses()
-  offered = Catalog.of(term(courses))
+  listed = term(courses)
   full = full_where(courses, name => name.section == "mon9")
-  var session = Session()
+  var portal = Portal(listed)
   for id in 0..2000 {
-    start = start_call("{id}", courses, full: full, count: 1)
-    expect session.send(offered, start) is :more(page) and page.timetables.size == 1
+    call = start("{id}", codes(courses), full: full, count: 1)
+    expect portal.send(call) is :more(page) and page.timetables.size == 1
   }
 
   // So does one of ranked searches, which are given too little work here to get far.
-  var ranked = Session(work_per_call: 1)
+  var ranked = Portal(listed, Session(work_per_call: 1))
   for id in 0..2000 {
-    start = start_call("{id}", courses, prefer: ["avoided"], full: full)
-    expect ranked.send(offered, start) is :searching(_)
+    call = start("{id}", codes(courses), prefer: ["avoided"], full: full)
+    expect ranked.send(call) is :searching(_)
   }
 }
 
 // Follows a search to its end, asking for random counts, and returns all of its replies.
-fn Session.follow(edit self, offered: Catalog, start: Str, edit rng: Rng) -> List<Reply> {
-  var replies: List<Reply> = [@send(offered, start)]
-  while not @searches.is_empty() {
-    replies.push(@send(offered, more_call("ann", 1 + rng.below(4))))
-  }
+fn Portal.follow(edit self, call: Str, edit rng: Rng) -> List<Reply> {
+  var replies: List<Reply> = [@send(call)]
+  while not @session.searches.is_empty() { replies.push(@send(more("ann", 1 + rng.below(4)))) }
 
   replies
 }
 
-fn pages_in(replies: [Reply]) -> List<protocol.Page> {
-  replies.filter_map(reply => {
-    if reply is :more(page) | :searching(page) | :done(page) { some(copy page) } else { none }
-  })
-}
+fn pages_in(replies: [Reply]) -> List<protocol.Page> { replies.filter_map(reply => page_in(reply)) }
 
 fn timetables_in(replies: [Reply]) -> List<Timetable> {
   pages_in(replies).flat_map(page => page.timetables)
@@ -291,12 +236,11 @@ test "preferences put the same timetables in the model's order, and change no co
     }
 
     full: List<Full> = if has_full { model.random_full(edit rng, listed, 0.1) } else { [] }
-    offered = Catalog.of(listed)
-    start = start_call("ann", listed.courses, busy, prefer, avoid, full)
-    var session = Session(work_per_call: [1, 60, 3000, usual_work_per_call][seed % 4])
-    unranked =
-      session.follow(offered, start_call("ann", listed.courses, busy, full: full), edit rng)
-    ranked = session.follow(offered, start, edit rng)
+    call = start("ann", codes(listed.courses), busy, prefer, avoid, full)
+    var portal =
+      Portal(listed, Session(work_per_call: [1, 60, 3000, usual_work_per_call][seed % 4]))
+    unranked = portal.follow(start("ann", codes(listed.courses), busy, full: full), edit rng)
+    ranked = portal.follow(call, edit rng)
 
     var totals = List<List<Int>>()
     for page in pages_in(ranked) {
@@ -311,7 +255,7 @@ test "preferences put the same timetables in the model's order, and change no co
 
     // With one step to a call, the last preview comes once the search has seen everything.
     previews = check_previews(listed, prefer, avoid, ranked)
-    if session.work_per_call == 1 { expect previews.last() == totals.first() }
+    if portal.session.work_per_call == 1 { expect previews.last() == totals.first() }
     if previews.first() != previews.last() { improved += 1 }
     expect pages_in(unranked).all(page => page.preview is none)
 
@@ -326,8 +270,8 @@ test "preferences put the same timetables in the model's order, and change no co
     }
 
     // The order doesn't depend on the counts, or on where the calls run out of work.
-    var unhurried = Session()
-    expect timetables_in(unhurried.follow(offered, start, edit rng)) == found
+    var unhurried = Portal(listed)
+    expect timetables_in(unhurried.follow(call, edit rng)) == found
   }
 
   expect reordered > 100 and conflicts > 300 and improved > 30
@@ -338,27 +282,26 @@ test "another student's full sections change none of my replies" {
     var rng = random.new(seed)
     calendar = model.random_calendar(edit rng)
     listed = model.random_term(edit rng, calendar)
-    mine = start_call("ann", listed.courses, full: model.random_full(edit rng, listed, 0.1))
+    mine = start("ann", codes(listed.courses), full: model.random_full(edit rng, listed, 0.1))
 
-    offered = Catalog.of(listed)
-    also_offered = Catalog.of(listed)
-    var alone = Session(work_per_call: 250), together = Session(work_per_call: 250)
+    var alone = Portal(listed, Session(work_per_call: 250))
+    var together = Portal(listed, Session(work_per_call: 250))
     var line = mine
     loop {
       theirs = model.random_full(edit rng, listed, 0.5)
-      _ = together.send(also_offered, `{"call":"close","id":"bob"}`)
-      _ = together.send(also_offered, start_call("bob", listed.courses, full: theirs))
-      expect together.send(also_offered, line).line() == alone.send(offered, line).line()
-      if alone.searches.is_empty() { break }
-      line = more_call("ann", 2)
+      _ = together.send(calls.close("bob"))
+      _ = together.send(start("bob", codes(listed.courses), full: theirs))
+      expect together.reply_line(line) == alone.reply_line(line)
+      if alone.session.searches.is_empty() { break }
+      line = more("ann", 2)
     }
   }
 }
 
 // How many steps it takes to answer this call and write the reply. Unlike time, they never vary.
-fn Session.steps_for(edit self, offered: Catalog, line: Str) -> Int {
+fn Portal.steps_for(edit self, line: Str) -> Int {
   before = runtime.read(:test_steps) else panic("a test counts its steps")
-  expect not @answer(offered, protocol.parse_call(line), Clock.monotonic()).line().is_empty()
+  expect not @reply_line(line).starts_with(`{"status":"error"`)
   (runtime.read(:test_steps) else panic("a test counts its steps")) - before
 }
 
@@ -371,13 +314,13 @@ test "a page of timetables with many sections holds others up no longer than a h
     hourly("B", :tue, hours),
   ]
   hard = samples.crowded(20)
-  offered = Catalog.of(term(easy + hard))
+  listed = term(easy + hard)
 
-  var session = Session()
-  _ = session.send(offered, start_call("ann", easy))
-  _ = session.send(offered, start_call("bob", hard))
-  large_page = session.steps_for(offered, more_call("ann", 100))
-  hard_search = session.steps_for(offered, more_call("bob", 100))
+  var portal = Portal(listed)
+  _ = portal.send(start("ann", codes(easy)))
+  _ = portal.send(start("bob", codes(hard)))
+  large_page = portal.steps_for(more("ann", 100))
+  hard_search = portal.steps_for(more("bob", 100))
   expect large_page < 2 * hard_search
 }
 
@@ -406,55 +349,53 @@ test "whatever makes its timetables large, a call stops soon after its share of 
   wide = wide_course(each(1, 2, 12), each(1, 10, 100), each(0, 2, 30), each(false, true))
   hours = samples.range(0, 20)
   listed = term([wide, hourly("A", :mon, hours), hourly("B", :tue, hours)])
-  offered = Catalog.of(listed)
 
   work = 50_000
-  var session = Session(work_per_call: work)
-  _ = session.send(offered, start_call("ann", listed.courses))
+  var portal = Portal(listed, Session(work_per_call: work))
+  _ = portal.send(start("ann", codes(listed.courses)))
   var one_timetable = 0
   for _ in 0..5 {
-    one_timetable = max(one_timetable, session.steps_for(offered, more_call("ann", 1)))
+    one_timetable = max(one_timetable, portal.steps_for(more("ann", 1)))
   }
 
   // A hard search takes about 8 steps for each unit of work.
-  expect session.steps_for(offered, more_call("ann", 100)) < 16 * work + 2 * one_timetable
+  expect portal.steps_for(more("ann", 100)) < 16 * work + 2 * one_timetable
 }
 
 test "a ranked call stops soon after its share of work, from its start to its end" {
   wide = wide_course(each(1, 4), each(1, 30), each(0, 2, 30), false)
   hours = samples.range(0, 11)
   listed = term([wide, hourly("A", :mon, hours), hourly("B", :tue, hours)])
-  offered = Catalog.of(listed)
 
   prefer: List<Text> = if each(false, true) { ["avoided", "gaps"] } else { ["gaps", "walks"] }
   work = 20_000
-  var session = Session(work_per_call: work)
-  _ = session.send(offered, start_call("bob", listed.courses))
-  while timetables_in([session.send(offered, more_call("bob", 1))]).is_empty() {}
-  one_timetable = session.steps_for(offered, more_call("bob", 1))
+  var portal = Portal(listed, Session(work_per_call: work))
+  _ = portal.send(start("bob", codes(listed.courses)))
+  while timetables_in([portal.send(more("bob", 1))]).is_empty() {}
+  one_timetable = portal.steps_for(more("bob", 1))
 
-  _ = session.send(offered, start_call("ann", listed.courses, prefer: prefer))
-  while session.searches.has("ann") {
-    expect session.steps_for(offered, more_call("ann", 100)) < 16 * work + 2 * one_timetable
+  _ = portal.send(start("ann", codes(listed.courses), prefer: prefer))
+  while portal.session.searches.has("ann") {
+    expect portal.steps_for(more("ann", 100)) < 16 * work + 2 * one_timetable
   }
 }
 
 // ## Calls that have to be answered soon
 
 // Starts ann's search, and returns its first reply that's wanted. That has to come within 50 calls.
-fn soon(offered: Catalog, start: Str, is_wanted: fn(Reply) -> Bool) -> Reply {
-  var session = Session()
-  var reply = session.send(offered, start)
+fn soon(listed: Listing, call: Str, is_wanted: fn(Reply) -> Bool) -> Reply {
+  var portal = Portal(listed)
+  var reply = portal.send(call)
   for _ in 1..50 {
-    if not is_wanted(reply) { reply = session.send(offered, more_call("ann", 1)) }
+    if not is_wanted(reply) { reply = portal.send(more("ann", 1)) }
   }
 
   expect is_wanted(reply)
   reply
 }
 
-fn conflict_soon(offered: Catalog, start: Str) -> protocol.Conflict {
-  :conflict(conflict) = soon(offered, start, reply => reply is :conflict(_)) else panic("it's one")
+fn conflict_soon(listed: Listing, call: Str) -> protocol.Conflict {
+  :conflict(conflict) = soon(listed, call, reply => reply is :conflict(_)) else panic("it's one")
   conflict
 }
 
@@ -464,32 +405,16 @@ test "a class that's all full is soon told from many other full sections" {
   others = full_where(courses, name => name.class != "lab" and name.section[..3] is "mon" | "tue")
   expect labs.size + others.size == 200
 
-  conflict =
-    conflict_soon(Catalog.of(term(courses)), start_call("ann", courses, full: others + labs))
+  conflict = conflict_soon(term(courses), start("ann", codes(courses), full: others + labs))
   expect conflict.courses == ["C3"] and conflict.unavailable.is_empty()
-  expect as_in_call(conflict) == labs
+  expect full_in(conflict) == labs
 }
 
 // It leaves just the 15 morning hours that C1 to C5 need.
-fn afternoon_job() -> Busy {
-  Busy {
-    name: "job",
-    days: samples.weekdays,
-    start: samples.time("12:00"),
-    end: samples.time("18:00"),
-    weeks: samples.weeks("1-53"),
-  }
-}
+fn afternoon_job() -> Busy { calls.busy("job", samples.weekdays, "12:00", "18:00") }
 
-// Returns the reply's first timetable, or else its preview.
-fn first_shown(reply: Reply) -> Timetable? {
-  (:more(page) | :searching(page) | :done(page)) = reply else return none
-  page.timetables.first() else (try page.preview).timetable
-}
-
-fn timetable_soon(offered: Catalog, start: Str) -> Timetable {
-  first_shown(soon(offered, start, reply => first_shown(reply) is not none))
-    else panic("it has one")
+fn timetable_soon(listed: Listing, call: Str) -> Timetable {
+  first_shown(soon(listed, call, reply => first_shown(reply) is not none)) else panic("it has one")
 }
 
 test "a course soon goes in the evening if the others need every morning hour" {
@@ -499,8 +424,8 @@ test "a course soon goes in the evening if the others need every morning hour" {
   courses.insert(place, art)
 
   prefer: List<Text> = if each(false, true) { ["days"] } else { [] }
-  start = start_call("ann", courses, [afternoon_job()], prefer)
-  shown = timetable_soon(Catalog.of(term(courses)), start)
+  call = start("ann", codes(courses), [afternoon_job()], prefer)
+  shown = timetable_soon(term(courses), call)
   expect shown[place].sections[0]["lecture"] == ["mon19"]
 }
 
@@ -545,8 +470,8 @@ test "courses that fit with no hour to spare soon get a timetable, in any order"
     others = 1 + rng.below(15)
     courses = in_any_order(edit rng, tight_courses(edit rng, others))
     prefer: List<Text> = if seed % 10 == 0 { ["gaps"] } else { [] }
-    start = start_call("ann", courses, [afternoon_job()], prefer)
-    expect timetable_soon(Catalog.of(term(courses)), start).size == courses.size
+    call = start("ann", codes(courses), [afternoon_job()], prefer)
+    expect timetable_soon(term(courses), call).size == courses.size
   }
 }
 
@@ -567,7 +492,7 @@ test "a clash among three courses is soon explained, wherever they stand in the 
 
   var courses = samples.five_courses()
   for clashing in three { courses.insert(each(0, 3, courses.size), clashing) }
-  conflict = conflict_soon(Catalog.of(term(courses)), start_call("ann", courses, [afternoon_job()]))
+  conflict = conflict_soon(term(courses), start("ann", codes(courses), [afternoon_job()]))
   expect names_in(conflict).sorted() == ["ART", "BIO", "MATH"]
 }
 
@@ -599,31 +524,24 @@ test "a small clash is soon explained, in any order and among any number of inno
         rng.sample(full_where(tight, name => name.section[3..] is "12" | "13" | "14" | "15"), 256)
     }
 
-    start = start_call("ann", courses, busy, full: full)
-    expect conflict_soon(Catalog.of(term(courses)), start).courses.size <= 5
+    call = start("ann", codes(courses), busy, full: full)
+    expect conflict_soon(term(courses), call).courses.size <= 5
   }
 }
 
 // Checks that a preview or a timetable soon has no class in the hours that the call avoids.
-fn check_avoided_soon(listed: Listing, start: Str, avoid: [Hours]) {
-  _ = soon(Catalog.of(listed), start, reply => {
+fn check_avoided_soon(listed: Listing, call: Str, avoid: [Hours]) {
+  _ = soon(listed, call, reply => {
     first_shown(reply) is some(shown) and model.scores(listed, avoid, shown)["avoided"] == 0
   })
 }
 
-fn whole_days(take days: List<Day>) -> Hours {
-  Hours {
-    days,
-    start: samples.time("00:00"),
-    end: samples.time("24:00"),
-    weeks: samples.weeks("1-53"),
-  }
-}
+fn whole_days(days: [Day]) -> Hours { calls.hours(days, "00:00", "24:00") }
 
 test "a student who can have the day off that they want is soon shown that" {
   courses = samples.five_courses()
   avoid = [whole_days([each(samples.weekdays)])]
-  check_avoided_soon(term(courses), start_call("ann", courses, [], ["avoided"], avoid), avoid)
+  check_avoided_soon(term(courses), start("ann", codes(courses), [], ["avoided"], avoid), avoid)
 }
 
 // A course with a few lectures that meet twice a week, and many labs and tutorials.
@@ -649,24 +567,31 @@ test "hours that can be kept free at once as unavailable are soon kept free as a
       List.filled_by(5, i => course_with_labs(edit rng, "C{i}"))
     }
 
-    Busy { days, start, end, weeks, .. } = afternoon_job()
+    job = afternoon_job()
     hours = if is_tight {
-      Hours { days, start, end, weeks }
+      Hours { days: job.days, start: job.start, end: job.end, weeks: job.weeks }
     } else {
-      whole_days(rng.sample(days, 1 + rng.below(2)))
+      whole_days(rng.sample(job.days, 1 + rng.below(2)))
     }
 
     listed = term(in_any_order(edit rng, drawn))
     full: List<Full> = if seed % 3 == 0 { model.random_full(edit rng, listed, 0.1) } else { [] }
-    busy = Busy { name: "off", days: hours.days, start: hours.start, end: hours.end, weeks }
-    var session = Session()
-    strict = session.send(Catalog.of(listed), start_call("ann", listed.courses, [busy], full: full))
+    busy = Busy {
+      name: "off",
+      days: hours.days,
+      start: hours.start,
+      end: hours.end,
+      weeks: hours.weeks,
+    }
+
+    var portal = Portal(listed)
+    strict = portal.send(start("ann", codes(listed.courses), [busy], full: full))
     if first_shown(strict) is none { continue }
 
     possible += 1
     others: List<Text> = ["days", "gaps", "walks"]
     prefer = [Text("avoided")] + rng.sample(others, rng.below(4))
-    check_avoided_soon(listed, start_call("ann", listed.courses, [], prefer, [hours], full), [
+    check_avoided_soon(listed, start("ann", codes(listed.courses), [], prefer, [hours], full), [
       hours,
     ])
   }
@@ -676,7 +601,7 @@ test "hours that can be kept free at once as unavailable are soon kept free as a
 
 test "hours that can't all be kept free don't hold up the first preview" {
   courses = samples.five_courses()
-  start = start_call("ann", courses, [], ["avoided"], [whole_days([:mon, :tue, :wed, :thu])])
-  var session = Session()
-  expect first_shown(session.send(Catalog.of(term(courses)), start)) is not none
+  call = start("ann", codes(courses), [], ["avoided"], [whole_days([:mon, :tue, :wed, :thu])])
+  var portal = Portal(term(courses))
+  expect first_shown(portal.send(call)) is not none
 }
