@@ -42,6 +42,27 @@ pub fn term(take courses: List<Course>) -> Listing {
   }
 }
 
+// Each class has this many sections, which all have the same meetings and clash with no other
+// class. If they're paired, each lab is permitted with just one lecture.
+pub fn wide_course(classes: Size, sections: Size, meetings: Size, are_paired: Bool) -> Course {
+  Course {
+    code: "WIDE",
+    classes: List.filled_by(classes, class => {
+      held = List.filled_by(meetings, at => {
+        "fri 09:{at.zero_pad(2)} 09:{(at + 1).zero_pad(2)} north {class + 1}"
+      })
+
+      Class {
+        name: "class{class}",
+        sections: List.filled_by(sections, i => {
+          lectures: List<Name>? = if are_paired and class > 0 { ["S{i}"] } else { none }
+          section("S{i}", held.map(text => text[..]), lectures)
+        }),
+      }
+    }),
+  }
+}
+
 // ## Sections that meet on the hour
 
 // The day and the hour when a meeting begins. It lasts until the next hour, on the north campus.
