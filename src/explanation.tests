@@ -1,10 +1,7 @@
-import ./samples { course, crowded, hourly, section, term, unavailable, wanting_all }
+import ./samples { course, crowded, hourly, run_to_end, section, term, unavailable, wanting_all }
 
 fn explain(wanted: Frozen<Problem>) -> List<Item> {
-  var failed = Search(wanted, wanted.items())
-  while not failed.is_finished() { _ = failed.step() }
-
-  var explanation = Explanation(failed)
+  var explanation = Explanation(run_to_end(wanted).search)
   while not explanation.is_finished() { explanation.step() }
   copy explanation.conflict()
 }

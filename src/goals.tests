@@ -1,7 +1,6 @@
 import random
 import ./model
-import ./samples { course, period, section, term, wanting_all }
-import ./search { Search }
+import ./samples { course, period, run_to_end, section, term, wanting_all }
 import ./timetable
 
 // Scores a timetable that has one class for each of these meetings.
@@ -44,9 +43,7 @@ test "every score agrees with the model" {
 
     wanted = wanting_all(listed)
     scorer = Scorer(wanted, Goal.all, periods)
-    var finder = Search(wanted, wanted.items())
-    while not finder.is_finished() {
-      picks = finder.step() else continue
+    for picks in run_to_end(wanted).found {
       shown = timetable.describe(wanted.value, listed.campuses, picks)
       score = scorer.score(problem.all_slots(picks))
       expect score == Goal.all.map(goal => model.scores(listed, avoid, shown)[goal.name])

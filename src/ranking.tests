@@ -1,17 +1,8 @@
 import random
 import ./goals { Goal }
 import ./model
-import ./problem { Problem, all_slots }
-import ./samples { wanting_all }
-
-fn unranked(wanted: Frozen<Problem>) -> List<Picks> {
-  var run = Search(wanted, wanted.items()), found = List<Picks>()
-  while not run.is_finished() {
-    if run.step() is some(picks) { found.push(picks) }
-  }
-
-  found
-}
+import ./problem { all_slots }
+import ./samples { run_to_end, wanting_all }
 
 fn ranked(scorer: Frozen<Scorer>, shortlist_size: Size) -> List<Picks> {
   var run = Search(scorer.problem, scorer.problem.items()), found = List<Picks>(), work = 0
@@ -33,8 +24,8 @@ test "it gives the search's timetables from best to worst, however short its sho
     prefer = rng.sample([Goal.days, Goal.gaps, Goal.walks], 1 + rng.below(3))
     scorer = Frozen.of(Scorer(wanted, prefer, []))
 
-    expected =
-      unranked(wanted).sorted_by(picks => (scorer.score(all_slots(picks)), all_slots(picks)))
+    found = run_to_end(wanted).found
+    expected = found.sorted_by(picks => (scorer.score(all_slots(picks)), all_slots(picks)))
     for shortlist_size in [1, 2, 3, 100] { expect ranked(scorer, shortlist_size) == expected }
     if expected.size > 6 { long_streams += 1 }
   }

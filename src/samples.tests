@@ -1,7 +1,8 @@
-// Short ways to write a catalog and a problem in a test.
+// Short ways to write a catalog and a problem in a test, and to search it.
 import ./catalog { Catalog }
 import ./listing { Class, Course, Listing, Meeting, Name, Section, Walk }
-import ./problem { Problem, Restriction }
+import ./problem { Picks, Problem, Restriction }
+import ./search { Search }
 import ./times { Day, Period, Time, Weeks }
 
 pub fn time(text: Str) -> Time { Time.read(text) else panic("not a time") }
@@ -122,4 +123,17 @@ pub fn period(day: Day, start: Str, end: Str, held: Str = "1-53") -> Period {
 
 pub fn unavailable(name: Str, day: Day, start: Str, end: Str) -> Restriction {
   Restriction { name, periods: [period(day, start, end)] }
+}
+
+// A search that has ended, with each timetable that it found, in order.
+pub data Run { search: Search, found: List<Picks>, steps: Int }
+
+pub fn run_to_end(wanted: Frozen<Problem>) -> Run {
+  var run = Run { search: Search(wanted, wanted.items()), found: [], steps: 0 }
+  while not run.search.is_finished() {
+    if run.search.step() is some(picks) { run.found.push(picks) }
+    run.steps += 1
+  }
+
+  run
 }

@@ -1,21 +1,18 @@
-import ./samples { course, hourly, section, term, unavailable, wanting_all }
+import ./listing { Listing }
+import ./problem { Restriction }
+import ./samples { course, hourly, run_to_end, section, term, unavailable, wanting_all }
 
-// Returns the slots of each timetable, in order, and how many steps the search took.
-fn run(problem: Frozen<Problem>) -> (List<List<Size>>, Int) {
-  var search = Search(problem, problem.items()), found = List<List<Size>>(), steps = 0
-  while not search.is_finished() {
-    if search.step() is some(picks) { found.push(picks.map(pick => pick else panic("no slot"))) }
-    steps += 1
-  }
-
-  (found.sorted(), steps)
+fn sorted_timetables(listed: Listing, restrictions: [Restriction] = []) -> List<List<Size>> {
+  run_to_end(wanting_all(listed, restrictions)).found
+    .map(picks => problem.all_slots(picks))
+    .sorted()
 }
 
 test "it finds each way to place two courses, outside the unavailable hours" {
   listed = term([hourly("A", :mon, [9, 10, 11]), hourly("B", :mon, [9, 10])])
-  expect run(wanting_all(listed)).0 == [[0, 1], [1, 0], [2, 0], [2, 1]]
-  expect run(wanting_all(listed, [unavailable("job", :mon, "10:59", "11:00")])).0 == [[2, 0]]
-  expect run(wanting_all(listed, [unavailable("job", :mon, "09:30", "10:30")])).0 == []
+  expect sorted_timetables(listed) == [[0, 1], [1, 0], [2, 0], [2, 1]]
+  expect sorted_timetables(listed, [unavailable("job", :mon, "10:59", "11:00")]) == [[2, 0]]
+  expect sorted_timetables(listed, [unavailable("job", :mon, "09:30", "10:30")]) == []
 }
 
 test "it leaves time to walk" {
@@ -23,7 +20,7 @@ test "it leaves time to walk" {
     [section("soon", ["mon 10:19 11:00 city"]), section("later", ["mon 10:20 11:00 city"])],
   ])
 
-  expect run(wanting_all(term([hourly("A", :mon, [9]), city]))).0 == [[0, 1]]
+  expect sorted_timetables(term([hourly("A", :mon, [9]), city])) == [[0, 1]]
 }
 
 test "a lab and a tutorial have to be permitted with the same lecture" {
@@ -36,13 +33,13 @@ test "a lab and a tutorial have to be permitted with the same lecture" {
     ]),
   ])
 
-  expect run(wanting_all(listed)).0 == [[1, 0, 0]]
+  expect sorted_timetables(listed) == [[1, 0, 0]]
 }
 
 test "a small conflict isn't met again for each arrangement of the other courses" {
   easy = List.filled_by(12, i => hourly("E{i}", :tue, [2 * i, 2 * i + 1]))
-  (found, steps) = run(wanting_all(term(easy + samples.crowded(5))))
-  expect found == [] and steps < 1000
+  run = run_to_end(wanting_all(term(easy + samples.crowded(5))))
+  expect run.found.is_empty() and run.steps < 1000
 }
 
 test "it leaves time to walk when midnight falls between two classes" {
@@ -51,5 +48,5 @@ test "it leaves time to walk when midnight falls between two classes" {
     [section("soon", ["tue 00:14 01:00 city"]), section("later", ["tue 00:15 01:00 city"])],
   ])
 
-  expect run(wanting_all(term([late, city]))).0 == [[0, 1]]
+  expect sorted_timetables(term([late, city])) == [[0, 1]]
 }

@@ -1,17 +1,11 @@
 import random
 import ./model
 import ./listing { Listing }
-import ./samples { course, section, term, wanting_all }
-import ./search { Search }
+import ./samples { course, run_to_end, section, term, wanting_all }
 
 fn all_timetables(listed: Listing) -> List<Timetable> {
   wanted = wanting_all(listed)
-  var finder = Search(wanted, wanted.items()), found = List<Timetable>()
-  while not finder.is_finished() {
-    if finder.step() is some(picks) { found.push(describe(wanted.value, listed.campuses, picks)) }
-  }
-
-  found
+  run_to_end(wanted).found.map(picks => describe(wanted.value, listed.campuses, picks))
 }
 
 test "sections at identical times make one timetable, even if they permit different labs" {
