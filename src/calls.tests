@@ -47,3 +47,11 @@ pub fn hours(days: [Day], from: Str, to: Str, weeks: Str = "1-53") -> Hours {
 pub fn full_where(courses: [Course], is_full: fn(Full) -> Bool) -> List<Full> {
   model.section_names(courses).filter(name => is_full(name))
 }
+
+// Reads names such as "CS101 lab B", for `full`.
+pub fn full_sections(names: [Str]) -> List<Full> {
+  names.map(name => {
+    [course, class, section] = name.words().list() else panic("not a section's name")
+    Full { course, class, section }
+  })
+}
