@@ -4,8 +4,9 @@
 // as a whole line.
 import json
 import tasks
-import server/scenarios { checkpoint, send_sigterm, wait, write_bytes }
+import server/scenarios { checkpoint, run_command, send_sigterm, wait, write_bytes }
 import ./calls { busy, close, codes, full_sections, hours, more, start }
+import ./listing { Walk }
 import ./samples { course, crowded, hourly, section, term }
 import ./times { Day }
 import ./timetable { Timetable }
@@ -116,6 +117,15 @@ test "each search on a connection continues from where it paused" with scenarios
   })
 }
 
+test "a call with no count gets five timetables, whatever the count before it" with scenarios {
+  with_server(three_campuses(), () => {
+    expect ask(start("ann", ["D"])) == "more: S1, S2, S3, S4, S5"
+    expect ask(more("ann", 1)) == "more: S6"
+    expect ask(more("ann")) == "more: S7, S8, S9, S10, S11"
+    expect ask(more("ann")) == "done: S12"
+  })
+}
+
 test "classes avoid the unavailable hours, in the weeks that those apply" with scenarios {
   with_server(small_catalog(), () => {
     every_week = `{"call":"start","id":"ann","courses":["ART"],"unavailable":[{"name":"job","days":["mon","tue"],"start":"10:00","end":"11:00"}]}`
@@ -205,7 +215,62 @@ test "a search is forgotten after 30 minutes without a call" with scenarios {
   })
 }
 
+// ## Campuses
+
+// From north to farm, the listed walk is longer than going by way of city.
+fn three_campuses() -> Text {
+  wednesday = samples.range(9, 21).map(hour => {
+    section("S{hour - 8}", ["wed {hour.zero_pad(2)}:00 {hour.zero_pad(2)}:50 north"])
+  })
+
+  json.encode(Listing {
+    weeks: samples.weeks("1-12"),
+    campuses: ["north", "city", "farm"],
+    walks: [
+      Walk { between: ["north", "city"], minutes: 10 },
+      Walk { between: ["city", "farm"], minutes: 10 },
+      Walk { between: ["north", "farm"], minutes: 60 },
+    ],
+    courses: [
+      course("A", [[section("S1", ["mon 09:00 10:00 north"])]]),
+      course("B", [
+        [section("S1", ["mon 10:30 11:30 farm"]), section("S2", ["mon 11:00 12:00 farm"])],
+      ]),
+      course("C", [
+        [section("S1", ["tue 09:00 10:00 north"]), section("S2", ["tue 09:00 10:00 city"])],
+      ]),
+      course("D", [wednesday]),
+    ],
+  })
+}
+
+test "a student takes the listed walk, even if a third campus is a quicker way" with scenarios {
+  with_server(three_campuses(), () => {
+    expect ask(start("ann", ["A", "B"])) == "done: S1 S2"
+    expect send(start("ann", ["A", "B"], prefer: ["gaps", "walks"]))
+      .ends_with(`"sections":[{"lecture":["S2"]}]}]],"scores":[{"gaps":720,"walks":12}]}`)
+  })
+}
+
+test "unavailable hours need no walk, and a walk may fall in them" with scenarios {
+  with_server(three_campuses(), () => {
+    expect ask(start("ann", ["A", "B"], [busy("job", [:mon], "10:00", "11:00")])) == "done: S1 S2"
+  })
+}
+
+test "sections at one time on different campuses make different timetables" with scenarios {
+  with_server(three_campuses(), () => { expect ask(start("ann", ["C"])) == "done: S1, S2" })
+}
+
 // ## Bad calls and connections
+
+test "a code's case matters, and an unknown course is reported before a full section"
+    with scenarios {
+  with_server(sample_catalog, () => {
+    expect send(start("a", ["cs101"], full: full_sections(["CS101 lab Z"])))
+      == `{"status":"error","id":"a","error":"unknown_course","message":"there's no course cs101"}`
+  })
+}
 
 test "a refused call names its search, and leaves the connection open" with scenarios {
   with_server(small_catalog(), () => {
@@ -282,6 +347,31 @@ test "a line that isn't JSON closes the connection" with scenarios {
     reply = write_bytes("portal", "hello\n", 1s)
     expect summary(reply.bytes().utf8_lossy()) == "not_json"
     expect reply.is_closed()
+  })
+}
+
+test "a blank line closes just its own connection, and spaces around a call don't" with scenarios {
+  with_server(sample_catalog, () => {
+    call = start("a", ["CS101"], count: 1)
+    expect ask("  {call}\r", "first") == "more: L1 A+B"
+    expect ask(call, "second") == "more: L1 A+B"
+
+    reply = write_bytes("first", "\n", 1s)
+    expect reply.bytes().starts_with(`{"status":"error","error":"not_json",`) and reply.is_closed()
+    expect ask(more("a"), "second") == "done: L2 B, L2 C"
+  })
+}
+
+test "the server doesn't listen if its catalog is invalid or missing" with scenarios {
+  invalid = sample_catalog.replace(`"minutes": 20`, `"minutes": "20"`)
+  scenarios.run(main, autostart: false, files: [("invalid.json", invalid)], () => {
+    for (file, error) in [
+      ("invalid.json", "the catalog is invalid at line 4"),
+      ("missing.json", "can't read the catalog"),
+    ] {
+      ended = run_command("--listen 127.0.0.1:8090 --catalog {file}")
+      expect ended.exit_code == 2 and ended.stderr.contains(error) and ended.stdout.is_empty()
+    }
   })
 }
 
@@ -538,6 +628,14 @@ test "a conflict names the full sections that have a part in it, in the call's o
     names = ["CS101 lab B", "CS101 lecture L2", "CS101 lab A"]
     expect send(start("ann", ["CS101", "MATH120"], full: full_sections(names)))
       == conflict(["CS101"], full: names)
+  })
+}
+
+test "a conflict names a course once, where the call first lists it" with scenarios {
+  with_server(sample_catalog, () => {
+    l2 = full_sections(["CS101 lecture L2"])
+    expect send(start("ann", ["ART110", "MATH120", "CS101", "ART110"], full: l2))
+      == conflict(["ART110", "CS101"], full: ["CS101 lecture L2"])
   })
 }
 
