@@ -1,12 +1,12 @@
 // A branch of a search: some classes have their slot, and the rest have the slots that still fit.
 import bitset { BitSet }
-import ./openings { Openings }
+import ./pairings { Pairings }
 import ./problem { Item, Picks, Problem, clashes_go_both_ways }
 
-pub type Choice = left_out | settled(Size) | open(List<Size>)
+pub type Choice = left_out | settled(Size) | unsettled(List<Size>)
 
 // It has one choice for each of the problem's classes.
-pub data Branch { choices: List<Choice>, openings: Frozen<Openings> }
+pub data Branch { choices: List<Choice>, pairings: Frozen<Pairings> }
 
 // Whether `picks` is one of the ways to finish this branch.
 pub spec fn Branch.holds(self, picks: [Size?]) -> Bool {
@@ -19,7 +19,7 @@ pub spec fn Choice.offers(self, slot: Size) -> Bool {
   match self {
     :left_out => false
     :settled(pick) => pick == slot
-    :open(options) => options.has(slot)
+    :unsettled(options) => options.has(slot)
   }
 }
 
@@ -36,7 +36,7 @@ pub spec fn Branch.is_within(self, problem: Problem) -> Bool {
 // Whether each slot that the branch offers fits with all the slots that it has settled.
 pub spec fn Branch.is_consistent(self, problem: Problem, items: [Item]) -> Bool {
   @choices.size == problem.classes.size
-    and @openings.are_for(problem, items)
+    and @pairings.are_for(problem, items)
     and every class, choice in @choices {
       (choice is not :left_out) == problem.is_wanted(items, class)
     }
@@ -53,19 +53,19 @@ pub spec fn Branch.can_take(self, problem: Problem, items: [Item], class: Int, s
       if other != class and choice is :settled(pick) { problem.are_apart(other, pick, class, slot) }
     }
     and any lecture: Size {
-      @openings.goes_with(problem, class, slot, lecture) and @suits_settled(problem, class, lecture)
+      @pairings.goes_with(problem, class, slot, lecture) and @suits_settled(problem, class, lecture)
     }
 }
 
 pub spec fn Branch.suits_settled(self, problem: Problem, class: Int, lecture: Size) -> Bool {
   every other, choice in @choices {
     if problem.is_same_course(class, other) and choice is :settled(pick) {
-      @openings.goes_with(problem, other, pick, lecture)
+      @pairings.goes_with(problem, other, pick, lecture)
     }
   }
 }
 
-// How many slots are still on offer to the open classes. Every split of a branch lowers it.
+// How many slots are still on offer to the unsettled classes. Every split of a branch lowers it.
 pub spec fn Branch.option_count(self) -> Int {
   claim result >= 0
 
@@ -73,7 +73,7 @@ pub spec fn Branch.option_count(self) -> Int {
 }
 
 pub spec fn Choice.option_count(self) -> Int {
-  if self is :open(options) { options.size } else { 0 }
+  if self is :unsettled(options) { options.size } else { 0 }
 }
 
 // Returns the branch that holds every timetable for `items`.
@@ -84,43 +84,43 @@ pub fn Branch.root(problem: Problem, items: [Item]) -> Branch {
     if problem.fits(items, picks) { result.holds(picks) }
   }
 
-  openings = Openings.of(problem, items)
+  pairings = Pairings.of(problem, items)
   var choices = List<Choice>()
   for class, required in problem.classes {
     // Each class so far is offered every slot that it could take by itself.
     invariant choices.size == class
     invariant every done, choice in choices {
-      (if problem.is_wanted(items, done) { choice is :open(_) } else { choice is :left_out })
+      (if problem.is_wanted(items, done) { choice is :unsettled(_) } else { choice is :left_out })
         and every slot: Size {
           choice.offers(slot)
             == (problem.is_wanted(items, done)
               and problem.is_usable(items, done, slot)
-              and any lecture: Size { openings.goes_with(problem, done, slot, lecture) })
+              and any lecture: Size { pairings.goes_with(problem, done, slot, lecture) })
         }
     }
 
     if items.has(:course(required.course)) {
-      choices.push(:open(available_slots(problem, items, openings, class)))
+      choices.push(:unsettled(available_slots(problem, items, pairings, class)))
     } else {
       choices.push(:left_out)
     }
   }
 
-  Branch { choices, openings: Frozen.of(openings) }
+  Branch { choices, pairings: Frozen.of(pairings) }
 }
 
-fn available_slots(problem: Problem, items: [Item], openings: Openings, class: Size) -> List<Size> {
+fn available_slots(problem: Problem, items: [Item], pairings: Pairings, class: Size) -> List<Size> {
   claim class < problem.classes.size and result.size <= problem.classes[class].class.slots.size
   claim every slot: Size {
     result.has(slot)
       == (problem.is_usable(items, class, slot)
-        and any lecture: Size { openings.goes_with(problem, class, slot, lecture) })
+        and any lecture: Size { pairings.goes_with(problem, class, slot, lecture) })
   }
 
   var available = List<Size>()
   for index, slot in problem.slots(class) {
     if problem.is_available(items, slot)
-        and not openings.lectures(problem, class, index).is_empty() {
+        and not pairings.lectures(problem, class, index).is_empty() {
       available.push(index)
     }
   }
@@ -128,10 +128,12 @@ fn available_slots(problem: Problem, items: [Item], openings: Openings, class: S
   available
 }
 
-// Gives an open class one of its slots, and removes whatever that rules out for the others.
+// Gives an unsettled class one of its slots, and removes whatever that rules out for the others.
 pub fn Branch.settle(edit self, problem: Problem, class: Size, index: Size) {
   proved require @is_within(problem)
-  proved require class < @choices.size and @choices[class] is :open(options) and options.has(index)
+  proved require class < @choices.size
+    and @choices[class] is :unsettled(options)
+    and options.has(index)
   claim @option_count() < (old self).option_count()
   claim every items: List<Item> {
     if (old self).is_consistent(problem, items) { @is_consistent(problem, items) }
@@ -199,7 +201,7 @@ pub fn Branch.settle(edit self, problem: Problem, class: Size, index: Size) {
       @suits_settled(problem, other, lecture)
         == (before.suits_settled(problem, other, lecture)
           and if problem.is_same_course(other, class) {
-            @openings.goes_with(problem, class, index, lecture)
+            @pairings.goes_with(problem, class, index, lecture)
           })
     }
   }
@@ -209,7 +211,7 @@ pub fn Branch.settle(edit self, problem: Problem, class: Size, index: Size) {
 fn Branch.narrow(edit self, problem: Problem, class: Size, index: Size) {
   proved require @is_within(problem) and problem.has_slot(class, index)
   claim @choices.size == (old @choices).size and class < @choices.size
-  claim identical(@openings, old @openings)
+  claim identical(@pairings, old @pairings)
   claim @choices[class] is :settled(pick) and pick == index
   claim every other, choice in old @choices {
     @choices[other].option_count() <= choice.option_count()
@@ -217,8 +219,8 @@ fn Branch.narrow(edit self, problem: Problem, class: Size, index: Size) {
 
   claim every other, choice in old @choices {
     if other != class {
-      if choice is :open(_) {
-        @choices[other] is :open(_) and every slot: Size {
+      if choice is :unsettled(_) {
+        @choices[other] is :unsettled(_) and every slot: Size {
           @choices[other].offers(slot)
             == (choice.offers(slot) and (old self).survives(problem, class, index, other, slot))
         }
@@ -232,13 +234,13 @@ fn Branch.narrow(edit self, problem: Problem, class: Size, index: Size) {
   lectures = @shared_lectures(problem, class, index)
   @choices[class] = :settled(index)
   for other in 0..@choices.size {
-    if edit @choices[other] is :open(options) {
+    if edit @choices[other] is :unsettled(options) {
       slots = problem.slots(other)
       prove every option in options { option < slots.size }
       is_same_course = problem.classes[other].course == problem.classes[class].course
       options.retain(option => {
         problem.can_attend_both(slot, slots[option])
-          and (not is_same_course or @openings.lectures(problem, other, option).has_any(lectures))
+          and (not is_same_course or @pairings.lectures(problem, other, option).has_any(lectures))
       })
     }
   }
@@ -255,8 +257,8 @@ spec fn Branch.survives(
   problem.are_apart(class, index, other, slot)
     and if problem.is_same_course(class, other) {
       any lecture: Size {
-        @openings.goes_with(problem, other, slot, lecture)
-          and @openings.goes_with(problem, class, index, lecture)
+        @pairings.goes_with(problem, other, slot, lecture)
+          and @pairings.goes_with(problem, class, index, lecture)
           and @suits_settled(problem, class, lecture)
       }
     }
@@ -268,14 +270,14 @@ fn Branch.shared_lectures(self, problem: Problem, class: Size, index: Size) -> B
   proved require @is_within(problem) and problem.has_slot(class, index)
   claim every lecture: Size {
     result.has(lecture)
-      == (@openings.goes_with(problem, class, index, lecture)
+      == (@pairings.goes_with(problem, class, index, lecture)
         and @suits_settled(problem, class, lecture))
   }
 
-  var lectures = copy @openings.lectures(problem, class, index)
+  var lectures = copy @pairings.lectures(problem, class, index)
   for other, choice in @choices {
     if choice is :settled(pick) and problem.classes[other].course == problem.classes[class].course {
-      lectures.retain_all(@openings.lectures(problem, other, pick))
+      lectures.retain_all(@pairings.lectures(problem, other, pick))
     }
   }
 
@@ -283,7 +285,7 @@ fn Branch.shared_lectures(self, problem: Problem, class: Size, index: Size) -> B
 }
 
 pub spec fn Branch.is_stuck(self) -> Bool {
-  any choice in @choices { choice is :open(options) and options.size == 0 }
+  any choice in @choices { choice is :unsettled(options) and options.size == 0 }
 }
 
 // Returns a class that has no slot left, which makes this branch a dead end.
@@ -293,12 +295,12 @@ pub fn Branch.stuck_class(self) -> Size? {
     every picks: Picks { not @holds(picks) }
   }
 
-  @choices.find_where(choice => choice is :open(options) and options.is_empty())
+  @choices.find_where(choice => choice is :unsettled(options) and options.is_empty())
 }
 
-// Returns the timetable of a branch that has no open class.
+// Returns the timetable of a branch that has no unsettled class.
 pub fn Branch.picks(self) -> Picks {
-  proved require every choice in @choices { choice is not :open(_) }
+  proved require every choice in @choices { choice is not :unsettled(_) }
   claim every picks: Picks { @holds(picks) == (picks == result) }
   claim every problem: Problem {
     every items: List<Item> {
@@ -309,11 +311,11 @@ pub fn Branch.picks(self) -> Picks {
   @choices.map(choice => if choice is :settled(pick) { some(pick) } else { none })
 }
 
-// Returns a copy in which an open class can't take this slot.
+// Returns a copy in which an unsettled class can't take this slot.
 pub fn Branch.without(self, class: Size, slot: Size) -> Branch {
-  proved require class < @choices.size and @choices[class] is :open(_)
+  proved require class < @choices.size and @choices[class] is :unsettled(_)
   claim if not @is_stuck()
-      and @choices[class] is :open(options)
+      and @choices[class] is :unsettled(options)
       and options.any(other => other != slot) {
     not result.is_stuck()
   }
@@ -330,12 +332,12 @@ pub fn Branch.without(self, class: Size, slot: Size) -> Branch {
   }
 
   var rest = self
-  :open(options) = @choices[class] else panic("the class is open")
-  rest.choices[class] = :open(options.filter(option => option != slot))
+  :unsettled(options) = @choices[class] else panic("the class is unsettled")
+  rest.choices[class] = :unsettled(options.filter(option => option != slot))
   rest
 }
 
-// Returns a copy in which each open class has only those of its slots that cost the least.
+// Returns a copy in which each unsettled class has only those of its slots that cost the least.
 pub fn Branch.cheapest(self, problem: Problem, costs: [List<Int>]) -> Branch {
   proved require @is_within(problem) and problem.is_for_each_slot(costs)
   claim result.option_count() <= @option_count()
@@ -344,17 +346,17 @@ pub fn Branch.cheapest(self, problem: Problem, costs: [List<Int>]) -> Branch {
   }
 
   choices = List.filled_by(@choices.size, class => @choices[class].cheapest(costs[class]))
-  Branch { choices, openings: @openings }
+  Branch { choices, pairings: @pairings }
 }
 
 fn Choice.cheapest(self, costs: [Int]) -> Choice {
   claim result.option_count() <= @option_count()
-  claim if self is :open(_) { result is :open(_) } else { result == self }
+  claim if self is :unsettled(_) { result is :unsettled(_) } else { result == self }
   claim every slot: Size {
     if result.offers(slot) { @offers(slot) }
   }
 
-  :open(options) = self else return self
+  :unsettled(options) = self else return self
   least = options.map(slot => costs[slot]).min()
-  :open(options.filter(slot => costs[slot] == least))
+  :unsettled(options.filter(slot => costs[slot] == least))
 }

@@ -2,7 +2,7 @@
 import ./explanation
 import ./goals
 import ./listing { Listing }
-import ./openings
+import ./pairings
 import ./protocol { Count, Page, Preview, Reply, Start }
 import ./request { Request }
 import ./rules
@@ -58,7 +58,7 @@ pub fn Inquiry.next_reply(edit self, count: Count, work: Int) -> Reply {
     explanation.dead_ends_in,
     Search.step_cost,
     search.start_cost,
-    openings.cost,
+    pairings.cost,
     timetable.cost,
     goals.Scorer.cost,
     prelude.Slice.sum,

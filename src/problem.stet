@@ -212,7 +212,8 @@ pub spec fn Problem.has_no_clash(self, picks: [Size?]) -> Bool {
   }
 }
 
-// Each course has one lecture section that some open section in each of its slots goes with.
+// Each course has one lecture section that each of its slots goes with, by a section that isn't
+// full.
 pub spec fn Problem.has_permitted_labs(self, items: [Item], picks: [Size?]) -> Bool {
   every class, pick in picks {
     if pick is not none {

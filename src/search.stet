@@ -7,7 +7,7 @@
 // arrangement of those before it undid that choice. So until it has a timetable, the search starts
 // again from time to time, and then settles the classes that were in trouble first.
 import ./branch { Branch }
-import ./openings
+import ./pairings
 import ./problem { Item, Picks, Problem }
 
 // Copying a class's slots takes about as long as this many comparisons.
@@ -146,7 +146,7 @@ pub fn Search.is_finished(self) -> Bool {
 // Estimates the most memory that a search holds, with its problem.
 pub fn max_bytes(problem: Problem) -> Size {
   items = problem.courses.size + problem.restrictions.size
-  full = problem.full.sum(each => bytes_per_full + each.id.size) + openings.max_bytes(problem)
+  full = problem.full.sum(each => bytes_per_full + each.id.size) + pairings.max_bytes(problem)
   bytes_per_search + bytes_per_item * items + full + max_branch_bytes(problem)
 }
 
@@ -169,13 +169,13 @@ pub fn start_cost(problem: Problem, items: [Item]) -> Size {
 
   slots * (1 + periods * (1 + problem.most_meetings))
     + items.size * (items.size + problem.classes.size)
-    + openings.cost(problem, items)
+    + pairings.cost(problem, items)
 }
 
 // Estimates the work of the next step in the same way.
 pub fn Search.step_cost(self) -> Size {
   branch = @branches.last() else return 0
-  slots = branch.choices.sum(choice => if choice is :open(options) { options.size } else { 0 })
+  slots = branch.choices.sum(choice => if choice is :unsettled(options) { options.size } else { 0 })
   cost_per_class * branch.choices.size + slots * (1 + @problem.most_meetings.pow(2))
 }
 
@@ -205,7 +205,7 @@ pub fn Search.step(edit self) -> Picks? {
     return picks
   }
 
-  :open(options) = branch.choices[class] else panic("the next class is open")
+  :unsettled(options) = branch.choices[class] else panic("the next class is unsettled")
   slot = options[0]
 
   if options.any(other => other != slot) {
@@ -246,20 +246,20 @@ fn Search.restart_if_due(edit self) {
 
 fn count_dead_end(edit count: Size) { count += 1 }
 
-// Returns the open class to settle next: a forced one, or else the one with the fewest slots for
-// each dead end that it has had a part in. That moves the search to the classes that are in
+// Returns the unsettled class to settle next: a forced one, or else the one with the fewest slots
+// for each dead end that it has had a part in. That moves the search to the classes that are in
 // trouble. Otherwise it would meet the same conflict again for every arrangement of the others.
 fn next_class(branch: Branch, dead_ends: [Size]) -> Size? {
   proved require dead_ends.size == branch.choices.size
   claim if result is some(class) {
-    class < branch.choices.size and branch.choices[class] is :open(_)
+    class < branch.choices.size and branch.choices[class] is :unsettled(_)
   } else {
-    every choice in branch.choices { choice is not :open(_) }
+    every choice in branch.choices { choice is not :unsettled(_) }
   }
 
   var best: Size? = none, best_score = 0.0
   for class, choice in branch.choices {
-    :open(options) = choice else continue
+    :unsettled(options) = choice else continue
     if options.size == 1 { return class }
     score = F64(options.size) / F64(dead_ends[class] + 1)
     if best is none or score < best_score {

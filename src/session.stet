@@ -4,7 +4,7 @@ import ./catalog { Catalog }
 import ./explanation
 import ./goals
 import ./inquiry { Inquiry }
-import ./openings
+import ./pairings
 import ./protocol { Call, Count, Refusal, Reply, SearchId, Start }
 import ./ranking
 import ./request { Request }
@@ -104,10 +104,10 @@ pub fn Session.answer(edit self, offered: Catalog, call: Call, now: MonotonicTim
     explanation.dead_ends_in,
     search.Search.step_cost,
     search.start_cost,
-    openings.cost,
+    pairings.cost,
     timetable.cost,
     goals.Scorer.cost,
-    openings.max_bytes,
+    pairings.max_bytes,
     search.max_bytes,
     search.max_branch_bytes,
     ranking.max_bytes,

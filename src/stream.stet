@@ -2,7 +2,7 @@
 // amount of work for each call.
 import ./explanation { Explanation }
 import ./goals { Scorer }
-import ./openings
+import ./pairings
 import ./problem { Item, Picks, Problem }
 import ./ranking { Ranking, are_ranked, is_no_worse }
 import ./search { Search }
@@ -110,7 +110,7 @@ pub fn Stream.next_page(edit self, count: Size, work: Int) -> Page {
     explanation.dead_ends_in,
     Search.step_cost,
     search.start_cost,
-    openings.cost,
+    pairings.cost,
     timetable.cost,
     Scorer.cost,
     prelude.Slice.sum,

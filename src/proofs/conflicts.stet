@@ -19,7 +19,7 @@ spec fn Request.suits(self, items: [Item], picks: [Size?], class: Int, lecture: 
   0 <= lecture <= 1 << 56 and @problem.suits_course(items, picks, class, lecture)
 }
 
-// Whether the seat is open, is in the class's picked slot, and goes with that lecture.
+// Whether the seat isn't full, is in the class's picked slot, and goes with that lecture.
 spec fn Request.is_seat_for(self, seat: Seat, items: [Item], picks: [Size?], class: Int) -> Bool {
   opaque
   seat.is_in(@listed)
@@ -155,7 +155,7 @@ proof fn seats_for_picks_can_be_taken(
   picks: [Size?],
 ) {
   require request.stands_for(items, codes, unavailable),
-    request.closes(items, full),
+    request.are_full_as_named(items, full),
     request.problem.fits(items, picks),
     request.are_seats_for(seats, items, picks, picks.size)
   claim rules.can_take(request.listed, codes, unavailable, full, seats)
@@ -244,7 +244,7 @@ proof fn items_fit_as_names_do(
   names: [Text],
   full: [SectionName],
 ) {
-  require request.are_named(items, codes, names), request.closes(items, full)
+  require request.are_named(items, codes, names), request.are_full_as_named(items, full)
   claim request.problem.can_fit(items)
     == rules.can_fit(request.listed, request.call, codes, names, full)
 
@@ -275,7 +275,7 @@ proof fn items_fit_as_names_do(
 
 proof fn conflict_is_real(request: Request, items: [Item], conflict: Conflict) {
   require request.are_named(items, conflict.courses, conflict.unavailable)
-  require request.closes(items, conflict.full_sections())
+  require request.are_full_as_named(items, conflict.full_sections())
   require every name in conflict.full_sections() {
     any each in request.problem.full { name_of(request.problem.courses, each) == name }
   }

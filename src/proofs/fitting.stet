@@ -87,7 +87,7 @@ proof fn permitted_seats_have_permitted_picks(
   seats: [Seat],
   picks: [Size?],
 ) {
-  require request.closes(items, full), every seat in seats { not seat.is_full(full) }
+  require request.are_full_as_named(items, full), every seat in seats { not seat.is_full(full) }
   require rules.is_enrollment(request.listed, codes, seats),
     rules.has_permitted_labs(seats),
     request.takes(seats, picks)
@@ -132,7 +132,7 @@ proof fn picks_fit_if_seats_do(
   seats: [Seat],
 ) {
   require request.stands_for(items, codes, unavailable),
-    request.closes(items, full),
+    request.are_full_as_named(items, full),
     rules.can_take(request.listed, codes, unavailable, full, seats)
   claim request.problem.fits(items, request.picks_for(seats))
     and request.takes(seats, request.picks_for(seats))

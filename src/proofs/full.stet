@@ -2,7 +2,7 @@
 part of request
 
 // Whether the full sections among `items` are those with these names.
-spec fn Request.closes(self, items: [Item], full: [SectionName]) -> Bool {
+spec fn Request.are_full_as_named(self, items: [Item], full: [SectionName]) -> Bool {
   opaque
   every name in full { @call.full.has(name) } and every index, each in @problem.full {
     items.has(:full(index)) == full.has(name_of(@problem.courses, each))
@@ -32,7 +32,7 @@ proof fn full_as_named(
   position: Int,
   id: Text,
 ) {
-  require request.closes(items, full), 0 <= index < request.problem.courses.size
+  require request.are_full_as_named(items, full), 0 <= index < request.problem.courses.size
   require 0 <= position < request.problem.courses[index].classes.size
   claim index < request.problem.first_classes.size
 
@@ -58,7 +58,9 @@ proof fn seat_is_full(
   seat: Seat,
   class: Int,
 ) {
-  require request.closes(items, full), seat.is_in(request.listed), request.is_in_class(seat, class)
+  require request.are_full_as_named(items, full),
+    seat.is_in(request.listed),
+    request.is_in_class(seat, class)
   claim request.problem.is_full(items, class, seat.section.id) == seat.is_full(full)
 
   spec index = request.problem.classes[class].course

@@ -1,40 +1,40 @@
-// The lectures that each slot still goes with, when some of a problem's sections are full.
+// The lectures that each slot can still be paired with, when some of a problem's sections are full.
 //
 // A search shares its classes with the catalog, and keeps just what's different for it here.
 import bitset { BitSet }
 import ./catalog { Slot }
 import ./problem { Item, Problem }
 
-pub type Openings {
-  thinned: Map<(Size, Size), BitSet>,  // for each slot with a full section, by class and position
+pub type Pairings {
+  with_full: Map<(Size, Size), BitSet>,  // for each slot with a full section, by class and position
 }
 
 // A section is only full if it's among `items`.
-pub fn Openings.of(problem: Problem, items: [Item]) -> Openings {
+pub fn Pairings.of(problem: Problem, items: [Item]) -> Pairings {
   claim result.are_for(problem, items)
 
-  var thinned = Map<(Size, Size), BitSet>()
+  var with_full = Map<(Size, Size), BitSet>()
   for class, required in problem.classes {
-    invariant are_thinned(thinned, problem, items, class, 0)
+    invariant are_done_before(with_full, problem, items, class, 0)
 
     ids = problem.full_ids(items, class)
     if ids.is_empty() { continue }
 
     for index, slot in required.class.slots {
-      invariant are_thinned(thinned, problem, items, class, index)
+      invariant are_done_before(with_full, problem, items, class, index)
 
       if slot.sections.any(section => ids.has(section.id)) {
-        thinned[(class, index)] = open_lectures(slot, ids)
+        with_full[(class, index)] = lectures_left(slot, ids)
       }
     }
   }
 
-  Openings { thinned }
+  Pairings { with_full }
 }
 
 // Whether it has each slot with a full section that comes before this one, and no later slot.
-spec fn are_thinned(
-  thinned: Map<(Size, Size), BitSet>,
+spec fn are_done_before(
+  with_full: Map<(Size, Size), BitSet>,
   problem: Problem,
   items: [Item],
   next_class: Int,
@@ -43,7 +43,7 @@ spec fn are_thinned(
   every class, required in problem.classes {
     every index, slot in required.class.slots {
       is_done = class < next_class or (class == next_class and index < next_slot)
-      if thinned.get((class, index)) is some(lectures) {
+      if with_full.get((class, index)) is some(lectures) {
         is_done and every lecture: Size {
           lectures.has(lecture) == problem.goes_with(items, class, index, lecture)
         }
@@ -55,7 +55,7 @@ spec fn are_thinned(
   }
 }
 
-fn open_lectures(slot: Slot, full_ids: Set<Text>) -> BitSet {
+fn lectures_left(slot: Slot, full_ids: Set<Text>) -> BitSet {
   claim every lecture: Size {
     result.has(lecture) == any section in slot.sections {
       section.lectures.has(lecture) and not full_ids.has(section.id)
@@ -70,17 +70,17 @@ fn open_lectures(slot: Slot, full_ids: Set<Text>) -> BitSet {
   lectures
 }
 
-// Returns the lecture sections that some open section of this slot goes with.
-pub fn Openings.lectures(self, problem: Problem, class: Size, slot: Size) -> read BitSet {
+// Returns the lecture sections that go with one of this slot's sections that isn't full.
+pub fn Pairings.lectures(self, problem: Problem, class: Size, slot: Size) -> read BitSet {
   claim every lecture: Size {
     result.has(lecture) == @goes_with(problem, class, slot, lecture)
   }
 
   whole = problem.slots(class)[slot]
-  @thinned.get((class, slot)) else whole.lectures
+  @with_full.get((class, slot)) else whole.lectures
 }
 
-pub spec fn Openings.goes_with(
+pub spec fn Pairings.goes_with(
   self,
   problem: Problem,
   class: Int,
@@ -89,14 +89,14 @@ pub spec fn Openings.goes_with(
 ) -> Bool {
   opaque
   if not problem.has_slot(class, slot) { return false }
-  if @thinned.get((class, slot)) is some(lectures) {
+  if @with_full.get((class, slot)) is some(lectures) {
     lectures.has(lecture)
   } else {
     problem.classes[class].class.slots[slot].lectures.has(lecture)
   }
 }
 
-pub spec fn Openings.are_for(self, problem: Problem, items: [Item]) -> Bool {
+pub spec fn Pairings.are_for(self, problem: Problem, items: [Item]) -> Bool {
   every class: Size {
     every slot: Size {
       every lecture: Size {
@@ -109,7 +109,7 @@ pub spec fn Openings.are_for(self, problem: Problem, items: [Item]) -> Bool {
 // What looking for one section among the full ones takes, in the units of `Search.step_cost`.
 const cost_per_section = 10
 
-// Estimates the work of `Openings.of` from above.
+// Estimates the work of `Pairings.of` from above.
 pub fn cost(problem: Problem, items: [Item]) -> Size {
   cost_per_section * problem.classes.sum(required => {
     has_full = items.any(item => item is :full(at) and problem.full[at].course == required.course)
@@ -120,7 +120,7 @@ pub fn cost(problem: Problem, items: [Item]) -> Size {
 // What an entry takes besides its lectures, with the map's spare room.
 const bytes_per_entry = 96
 
-// Estimates from above the memory that they hold. Each full section thins one slot.
+// Estimates from above the memory that they hold. Each full section is in one slot.
 pub fn max_bytes(problem: Problem) -> Size {
   problem.full.sum(full => {
     lectures = problem.courses[full.course].classes[0].slots.sum(slot => slot.sections.size)
