@@ -1,7 +1,7 @@
 // A branch of a search: some classes have their slot, and the rest have the slots that still fit.
 import bitset { BitSet }
 import ./pairings { Pairings }
-import ./problem { Item, Picks, Problem, clashes_go_both_ways }
+import ./problem { Item, Picks, Problem, clashes_go_both_ways, no_pick }
 
 pub type Choice = left_out | settled(Size) | unsettled(List<Size>)
 
@@ -9,9 +9,9 @@ pub type Choice = left_out | settled(Size) | unsettled(List<Size>)
 pub data Branch { choices: List<Choice>, pairings: Frozen<Pairings> }
 
 // Whether `picks` is one of the ways to finish this branch.
-pub spec fn Branch.holds(self, picks: [Size?]) -> Bool {
+pub spec fn Branch.holds(self, picks: [Size]) -> Bool {
   picks.size == @choices.size and every class, choice in @choices {
-    if picks[class] is some(slot) { choice.offers(slot) } else { choice is :left_out }
+    if choice is :left_out { picks[class] == no_pick } else { choice.offers(picks[class]) }
   }
 }
 
@@ -141,7 +141,7 @@ pub fn Branch.settle(edit self, problem: Problem, class: Size, index: Size) {
 
   // It keeps only the timetables that take this slot, and loses none of those that fit.
   claim every picks: Picks {
-    if @holds(picks) { (old self).holds(picks) and picks[class] == some(index) }
+    if @holds(picks) { (old self).holds(picks) and picks[class] == index }
   }
 
   claim every items: List<Item> {
@@ -149,7 +149,7 @@ pub fn Branch.settle(edit self, problem: Problem, class: Size, index: Size) {
       if (old self).is_consistent(problem, items)
           and problem.fits(items, picks)
           and (old self).holds(picks)
-          and picks[class] == some(index) {
+          and picks[class] == index {
         @holds(picks)
       }
     }
@@ -164,10 +164,10 @@ pub fn Branch.settle(edit self, problem: Problem, class: Size, index: Size) {
       if before.is_consistent(problem, items)
           and problem.fits(items, picks)
           and before.holds(picks)
-          and picks[class] == some(index) {
+          and picks[class] == index {
         every other, pick in picks {
-          if other != class and pick is some(slot) {
-            before.survives(problem, class, index, other, slot)
+          if other != class and problem.is_wanted(items, other) {
+            before.survives(problem, class, index, other, pick)
           }
         }
       }
@@ -308,7 +308,7 @@ pub fn Branch.picks(self) -> Picks {
     }
   }
 
-  @choices.map(choice => if choice is :settled(pick) { some(pick) } else { none })
+  @choices.map(choice => if choice is :settled(pick) { pick } else { no_pick })
 }
 
 // Returns a copy in which an unsettled class can't take this slot.
@@ -322,7 +322,7 @@ pub fn Branch.without(self, class: Size, slot: Size) -> Branch {
 
   claim if @choices[class].offers(slot) { result.option_count() < @option_count() }
   claim every picks: Picks {
-    result.holds(picks) == (@holds(picks) and picks[class] != some(slot))
+    result.holds(picks) == (@holds(picks) and picks[class] != slot)
   }
 
   claim every problem: Problem {

@@ -293,10 +293,10 @@ fn weekly_key(meeting: Meeting) -> (Int, Int, Int, Int) {
   (Int(period.day), period.start.minutes, period.end.minutes, meeting.campus)
 }
 
-// Whether `slots` has the position of a slot for each class.
-pub spec fn Course.has_slots(self, slots: [Size]) -> Bool {
-  slots.size == @classes.size > 0
-    and every index, class in @classes { slots[index] < class.slots.size }
+// Whether `picks` has the position of a slot for each of the course's classes.
+pub spec fn Course.has_every_class(self, picks: [Size]) -> Bool {
+  picks.size == @classes.size > 0
+    and every index, class in @classes { picks[index] < class.slots.size }
 }
 
 pub spec fn Course.is_held_on(self, campuses: [Name]) -> Bool {

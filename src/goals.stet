@@ -53,20 +53,19 @@ pub fn Scorer.new(
   Scorer { problem, goals, avoid: proof_only(avoid), avoided }
 }
 
-// `slots` has the position of each class's slot.
-pub fn Scorer.score(self, slots: [Size]) -> Score {
-  proved require @problem.has_slots(slots) and @problem.can_attend_all(slots)
-  claim result == @true_score(slots)
+pub fn Scorer.score(self, picks: [Size]) -> Score {
+  proved require @problem.is_timetable(picks)
+  claim result == @true_score(picks)
   claim never panics
 
   var meetings = List<Meeting>()
-  for class, slot in slots {
-    invariant meetings == @problem.meetings_in(slots[..class])
+  for class, pick in picks {
+    invariant meetings == @problem.meetings_in(picks[..class])
 
-    meetings.extend(@problem.slots(class)[slot].meetings)
+    meetings.extend(@problem.slots(class)[pick].meetings)
   }
 
-  proof meetings_never_overlap(@problem.value, slots)
+  proof meetings_never_overlap(@problem.value, picks)
   spec unsorted = meetings
   meetings.sort_by_int(meeting => minute_of_week(meeting))
   proof sorting_keeps_totals(meetings, unsorted, @avoid)
@@ -83,22 +82,22 @@ pub fn Scorer.score(self, slots: [Size]) -> Score {
     :days => totals.days
     :gaps => totals.gaps
     :walks => totals.walks
-    :avoided => @avoided_minutes(slots)
+    :avoided => @avoided_minutes(picks)
   })
 }
 
-fn Scorer.avoided_minutes(self, slots: [Size]) -> Int {
-  proved require @problem.has_slots(slots)
-  proved require avoided_in(@problem.meetings_in(slots), @avoid) <= term_minutes
-  claim result == avoided_in(@problem.meetings_in(slots), @avoid)
+fn Scorer.avoided_minutes(self, picks: [Size]) -> Int {
+  proved require @problem.has_every_class(picks)
+  proved require avoided_in(@problem.meetings_in(picks), @avoid) <= term_minutes
+  claim result == avoided_in(@problem.meetings_in(picks), @avoid)
   claim never panics
 
   var minutes = 0
-  for class, slot in slots {
-    invariant minutes == avoided_in(@problem.meetings_in(slots[..class]), @avoid)
+  for class, pick in picks {
+    invariant minutes == avoided_in(@problem.meetings_in(picks[..class]), @avoid)
 
-    proof first_classes_avoid_less(@problem.value, slots, class + 1, @avoid)
-    minutes += @avoided[class][slot]
+    proof first_classes_avoid_less(@problem.value, picks, class + 1, @avoid)
+    minutes += @avoided[class][pick]
   }
 
   minutes
@@ -110,11 +109,11 @@ const cost_per_meeting = 10
 
 // Estimates the work of `score`. On average, a meeting is compared with no more earlier ones than
 // there are weeks.
-pub fn Scorer.cost(self, slots: [Size]) -> Size {
-  proved require @problem.has_slots(slots)
+pub fn Scorer.cost(self, picks: [Size]) -> Size {
+  proved require @problem.has_every_class(picks)
 
   var meetings: Size = 0
-  for class, slot in slots { meetings += @problem.slots(class)[slot].meetings.size }
+  for class, pick in picks { meetings += @problem.slots(class)[pick].meetings.size }
   cost_per_score + meetings * (cost_per_meeting + min(meetings, times.last_week))
 }
 
@@ -217,9 +216,9 @@ fn Calendar.minutes_in(self, meeting: Meeting) -> Int {
 
 // ## What a score has to be
 
-pub spec fn Scorer.true_score(self, slots: [Size]) -> [Int] {
+pub spec fn Scorer.true_score(self, picks: [Size]) -> [Int] {
   opaque
-  @goals.map(goal => total(goal, @problem.meetings_in(slots), @avoid))
+  @goals.map(goal => total(goal, @problem.meetings_in(picks), @avoid))
 }
 
 // Each goal's total is a number of minutes in the term, which `counts` picks out.

@@ -45,7 +45,7 @@ test "every score agrees with the model" {
     scorer = Scorer(wanted, Goal.all, periods)
     for picks in run_to_end(wanted).found {
       shown = timetable.describe(wanted.value, listed.campuses, picks)
-      score = scorer.score(problem.all_slots(picks))
+      score = scorer.score(picks)
       expect score == Goal.all.map(goal => model.scores(listed, avoid, shown)[goal.name])
       for goal, total in score {
         if total > 0 { above_zero[goal] += 1 }

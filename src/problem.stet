@@ -29,16 +29,13 @@ pub spec fn Full.is_among(self, courses: [Course]) -> Bool {
   @course < courses.size and @class < courses[@course].classes.size
 }
 
-// For each of a problem's classes, the position of its slot. It's none if the class's course is
-// left out, which only happens while a conflict is being explained.
-pub type Picks = List<Size?>
-
-pub fn all_slots(picks: Picks) -> List<Size> {
-  proved require every pick in picks { pick is not none }
-  claim result == slots_in(picks)
-
-  picks.map(pick => pick else panic("every class of a wanted course has a slot"))
-}
+// A timetable, as the search, the scorer and the reply all take it. For each of the problem's
+// classes, it has the position of one of that class's slots.
+//
+// While a conflict is being explained, a search leaves some courses out. Their classes then have
+// the pick `no_pick`, so only the search's items say which picks count.
+pub type Picks = List<Size>
+pub const no_pick = 0
 
 pub fn Problem.of(
   courses: [Course],
@@ -84,17 +81,12 @@ pub spec fn are_in_order(courses: [Course], classes: [Required], first_classes: 
     }
 }
 
-pub spec fn Problem.has_every_class(self, picks: [Size?]) -> Bool {
-  picks.size == @classes.size
-    and every class, pick in picks { pick is some(slot) and @has_slot(class, slot) }
-}
-
-// The part of `picks` that's for one course.
-pub spec fn Problem.slots_of(self, course: Int, picks: [Size?]) -> [Size] {
+// The part of `values`, which has one for each of the problem's classes, that's for one course.
+pub spec fn Problem.course_part<T: Exact>(self, course: Int, values: [T]) -> [T] {
   if not (0 <= course < min(@courses.size, @first_classes.size)) { return [] }
-  range_list(0, @courses[course].classes.size).map(position => {
-    if picks.get(@first_classes[course] + position) is some(some(slot)) { slot } else { 0 }
-  })
+  first = @first_classes[course]
+  end = first + @courses[course].classes.size
+  if end <= values.size { values[first..end] } else { [] }
 }
 
 spec fn classes_of(classes: [Required], course: Int) -> [Frozen<Class>] {
@@ -185,38 +177,34 @@ pub spec fn Problem.is_everything(self, items: [Item]) -> Bool {
 }
 
 // Whether `picks` is a timetable for the courses, restrictions and full sections in `items`.
-pub spec fn Problem.fits(self, items: [Item], picks: [Size?]) -> Bool {
+pub spec fn Problem.fits(self, items: [Item], picks: [Size]) -> Bool {
   picks.size == @classes.size
     and @has_each_class_once(items, picks)
-    and @has_no_clash(picks)
+    and @has_no_clash(items, picks)
     and @has_permitted_labs(items, picks)
 }
 
 // Each class of a wanted course has one slot, outside the unavailable hours. No other class has
 // any.
-pub spec fn Problem.has_each_class_once(self, items: [Item], picks: [Size?]) -> Bool {
+pub spec fn Problem.has_each_class_once(self, items: [Item], picks: [Size]) -> Bool {
   every class, pick in picks {
-    if pick is some(slot) {
-      @is_wanted(items, class) and @is_usable(items, class, slot)
-    } else {
-      not @is_wanted(items, class)
-    }
+    if @is_wanted(items, class) { @is_usable(items, class, pick) } else { pick == no_pick }
   }
 }
 
-pub spec fn Problem.has_no_clash(self, picks: [Size?]) -> Bool {
-  every a in 0..picks.size {
-    every b in 0..picks.size {
-      if a != b and picks[a] is some(x) and picks[b] is some(y) { @are_apart(a, x, b, y) }
+pub spec fn Problem.has_no_clash(self, items: [Item], picks: [Size]) -> Bool {
+  every a, x in picks {
+    every b, y in picks {
+      if a != b and @is_wanted(items, a) and @is_wanted(items, b) { @are_apart(a, x, b, y) }
     }
   }
 }
 
 // Each course has one lecture section that each of its slots goes with, by a section that isn't
 // full.
-pub spec fn Problem.has_permitted_labs(self, items: [Item], picks: [Size?]) -> Bool {
-  every class, pick in picks {
-    if pick is not none {
+pub spec fn Problem.has_permitted_labs(self, items: [Item], picks: [Size]) -> Bool {
+  every class in 0..picks.size {
+    if @is_wanted(items, class) {
       any lecture: Size { @suits_course(items, picks, class, lecture) }
     }
   }
@@ -225,14 +213,12 @@ pub spec fn Problem.has_permitted_labs(self, items: [Item], picks: [Size?]) -> B
 pub spec fn Problem.suits_course(
   self,
   items: [Item],
-  picks: [Size?],
+  picks: [Size],
   class: Int,
   lecture: Size,
 ) -> Bool {
   every other, pick in picks {
-    if @is_same_course(class, other) and pick is some(slot) {
-      @goes_with(items, other, slot, lecture)
-    }
+    if @is_same_course(class, other) { @goes_with(items, other, pick, lecture) }
   }
 }
 
@@ -290,9 +276,9 @@ pub spec fn Problem.never_clash(self, a: Slot, b: Slot) -> Bool {
   }
 }
 
-// Whether `slots` has the position of a slot for each class.
-pub spec fn Problem.has_slots(self, slots: [Size]) -> Bool {
-  slots.size == @classes.size and every class, slot in slots { @has_slot(class, slot) }
+// Whether `picks` has the position of a slot for each class.
+pub spec fn Problem.has_every_class(self, picks: [Size]) -> Bool {
+  picks.size == @classes.size and every class, pick in picks { @has_slot(class, pick) }
 }
 
 // Whether `values` has one for each slot of each class.
@@ -300,8 +286,6 @@ pub spec fn Problem.is_for_each_slot(self, values: [List<Int>]) -> Bool {
   values.size == @classes.size
     and every class, required in @classes { values[class].size == required.class.slots.size }
 }
-
-pub spec fn slots_in(picks: [Size?]) -> [Size] { picks.map(pick => pick else 0) }
 
 // Whether no slot's meetings clash with each other.
 pub spec fn Problem.can_attend_each_slot(self) -> Bool {
@@ -312,24 +296,24 @@ pub spec fn Problem.can_attend_each_slot(self) -> Bool {
 }
 
 // Whether each class has a slot, and no two of those clash.
-pub spec fn Problem.is_timetable(self, picks: [Size?]) -> Bool {
-  @has_every_class(picks) and @has_slots(slots_in(picks)) and @can_attend_all(slots_in(picks))
+pub spec fn Problem.is_timetable(self, picks: [Size]) -> Bool {
+  @has_every_class(picks) and @can_attend_all(picks)
 }
 
-pub spec fn Problem.can_attend_all(self, slots: [Size]) -> Bool {
-  every a, x in slots {
-    every b, y in slots { a == b or @are_apart(a, x, b, y) }
+pub spec fn Problem.can_attend_all(self, picks: [Size]) -> Bool {
+  every a, x in picks {
+    every b, y in picks { a == b or @are_apart(a, x, b, y) }
   }
 }
 
-// The meetings of the first classes, as far as there are slots.
-pub spec fn Problem.meetings_in(self, slots: [Size]) -> [Meeting] {
+// The meetings of the first classes, as far as there are picks.
+pub spec fn Problem.meetings_in(self, picks: [Size]) -> [Meeting] {
   claim every meeting: Meeting {
-    result.has(meeting) == any class, slot in slots { @meetings_of(class, slot).has(meeting) }
+    result.has(meeting) == any class, pick in picks { @meetings_of(class, pick).has(meeting) }
   }
 
-  last = slots.last() else return []
-  @meetings_in(slots[..slots.size - 1]) + @meetings_of(slots.size - 1, last)
+  last = picks.last() else return []
+  @meetings_in(picks[..picks.size - 1]) + @meetings_of(picks.size - 1, last)
 }
 
 pub spec fn Problem.meetings_of(self, class: Int, slot: Int) -> [Meeting] {
@@ -365,10 +349,10 @@ pub proof fn fewer_items_fit(problem: Problem, more: [Item], fewer: [Item]) {
     if problem.fits(more, picks) { problem.can_fit(fewer) }
   } by {
     spec kept = range_list(0, picks.size)
-      .map(class => if problem.is_wanted(fewer, class) { picks[class] } else { none })
+      .map(class => if problem.is_wanted(fewer, class) { picks[class] } else { no_pick })
     prove every class in 0..picks.size {
       every lecture: Size {
-        if problem.suits_course(more, picks, class, lecture) {
+        if problem.is_wanted(fewer, class) and problem.suits_course(more, picks, class, lecture) {
           problem.suits_course(fewer, kept, class, lecture)
         }
       }
@@ -378,7 +362,7 @@ pub proof fn fewer_items_fit(problem: Problem, more: [Item], fewer: [Item]) {
   }
 }
 
-pub proof fn picks_have_slots(problem: Problem, items: [Item], picks: [Size?]) {
+pub proof fn fitting_picks_are_a_timetable(problem: Problem, items: [Item], picks: [Size]) {
   about problem.is_everything(items), problem.fits(items, picks)
   claim if problem.is_everything(items) and problem.fits(items, picks) {
     problem.is_timetable(picks)

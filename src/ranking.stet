@@ -5,22 +5,16 @@
 part proofs/order
 
 import ./goals { Score, Scorer }
-import ./problem { Picks, Problem, picks_have_slots, slots_in }
+import ./problem { Picks, Problem, fitting_picks_are_a_timetable }
 import ./scouts { Scouts }
 import ./search { Search }
 
 // A page has no more timetables than this, so it waits for one run of the search at most.
 const usual_shortlist_size = 100
 
-// The slots break ties, so each timetable has just one place in the order.
-data Candidate { score: Score, slots: List<Size> }
+// The picks break ties, so each timetable has just one place in the order.
+data Candidate { score: Score, picks: Picks }
 Candidate is Ordered
-
-fn Candidate.picks(self) -> Picks {
-  claim result == @as_picks()
-
-  @slots.map(slot => some(slot))
-}
 
 pub type Ranking {
   pub readonly scorer: Frozen<Scorer>,
@@ -37,14 +31,14 @@ pub type Ranking {
   claim @scorer.problem.is_everything(@unstarted.items) and @unstarted.is_complete
   claim @scouts.are_for(@unstarted.problem, @unstarted.items)
   claim if @best is some(best) {
-    best.is_scored_by(@scorer.value) and @scorer.problem.fits(@unstarted.items, best.as_picks())
+    best.is_scored_by(@scorer.value) and @scorer.problem.fits(@unstarted.items, best.picks)
   }
 
   // It has given the best timetables, in order, and skipped none.
   claim are_ranked(@scorer.value, @given)
   claim every picks in @given { @scorer.problem.fits(@unstarted.items, picks) }
   claim if @last_given is some(last) {
-    @given.last() == some(last.as_picks()) and last.is_scored_by(@scorer.value)
+    @given.last() == some(last.picks) and last.is_scored_by(@scorer.value)
   } else {
     @given.size == 0
   }
@@ -58,7 +52,7 @@ pub type Ranking {
   claim @shortlist.size <= @shortlist_size and @shortlist.strictly_sorted((a, b) => a < b)
   claim every candidate in @shortlist {
     candidate.is_scored_by(@scorer.value)
-      and @scorer.problem.fits(@unstarted.items, candidate.as_picks())
+      and @scorer.problem.fits(@unstarted.items, candidate.picks)
       and if @last_given is some(last) { last < candidate }
   }
 
@@ -119,7 +113,7 @@ pub fn Ranking.preview(self) -> Picks? {
   }
 
   if @last_given is not none { return none }
-  (try @best).picks()
+  (try @best).picks
 }
 
 // Estimates the work of the next step, apart from scoring.
@@ -159,20 +153,19 @@ pub fn Ranking.step(edit self, edit run: Search, edit work_left: Int) -> Picks? 
 fn Ranking.score(edit self, picks: Picks, edit work_left: Int) -> Candidate {
   proved require @scorer.problem.fits(@unstarted.items, picks) and work_left >= -(1 << 56)
   claim work_left >= old work_left - (1 << 56)
-  claim result.as_picks() == picks and result.is_scored_by(@scorer.value)
+  claim result.picks == picks and result.is_scored_by(@scorer.value)
   claim identical(self, Ranking { ..old self, best: @best })
   claim is_no_worse(@scorer.value, @best_so_far(), (old self).best_so_far())
 
-  slots = problem.all_slots(picks)
-  work_left -= @scorer.cost(slots)
-  found = Candidate { score: @scorer.score(slots), slots }
+  work_left -= @scorer.cost(picks)
+  found = Candidate { score: @scorer.score(picks), picks }
   if not (@best is some(best) and best <= found) { @best = found }
   found
 }
 
 fn Ranking.consider(edit self, take candidate: Candidate) {
   proved require candidate.is_scored_by(@scorer.value) and not @shortlist.has(candidate)
-  proved require @scorer.problem.fits(@unstarted.items, candidate.as_picks())
+  proved require @scorer.problem.fits(@unstarted.items, candidate.picks)
   proved require not @has_overflowed or @shortlist.size == @shortlist_size
   claim identical(self, Ranking {
     ..old self,
@@ -182,7 +175,7 @@ fn Ranking.consider(edit self, take candidate: Candidate) {
 
   claim not @has_overflowed or @shortlist.size == @shortlist_size
   claim every each in @shortlist { each == candidate or (old @shortlist).has(each) }
-  claim @accounts_for(candidate.as_picks())
+  claim @accounts_for(candidate.picks)
   claim every picks: Picks {
     if (old self).accounts_for(picks) { @accounts_for(picks) }
   }
@@ -201,14 +194,12 @@ fn Ranking.consider(edit self, take candidate: Candidate) {
     // The one that was dropped comes after all that are left.
     spec dropped = longer[@shortlist_size]
     prove every each in longer { each == dropped or @shortlist.has(each) }
-    prove every each in @shortlist {
-      comes_before(@scorer.value, each.as_picks(), dropped.as_picks())
-    }
+    prove every each in @shortlist { comes_before(@scorer.value, each.picks, dropped.picks) }
 
     // So does any that came after the whole shortlist before.
     spec worst = (old @shortlist)[@shortlist_size - 1]
     prove every each in @shortlist {
-      each == worst or comes_before(@scorer.value, each.as_picks(), worst.as_picks())
+      each == worst or comes_before(@scorer.value, each.picks, worst.picks)
     }
   }
 }
@@ -222,8 +213,8 @@ fn Ranking.give_next(edit self, edit run: Search, edit work_left: Int) -> Picks 
   claim @given == old @given + [result]
 
   next = @shortlist.remove(0)
-  work_left -= @scorer.cost(next.slots)  // It's scored again for the reply.
-  picks = next.picks()
+  work_left -= @scorer.cost(next.picks)  // It's scored again for the reply.
+  picks = copy next.picks
   @given = proof_only(@given + [picks])
   proof pigeonhole(@given, each => each, run.given)
   @last_given = next
@@ -237,12 +228,10 @@ fn Ranking.give_next(edit self, edit run: Search, edit work_left: Int) -> Picks 
 
 // ## What the order has to be
 
-pub spec fn score_of(scorer: Scorer, picks: [Size?]) -> [Int] { scorer.true_score(slots_in(picks)) }
-
-pub spec fn comes_before(scorer: Scorer, a: [Size?], b: [Size?]) -> Bool {
+pub spec fn comes_before(scorer: Scorer, a: [Size], b: [Size]) -> Bool {
   opaque
-  score_of(scorer, a) < score_of(scorer, b)
-    or (score_of(scorer, a) == score_of(scorer, b) and slots_in(a) < slots_in(b))
+  scorer.true_score(a) < scorer.true_score(b)
+    or (scorer.true_score(a) == scorer.true_score(b) and a < b)
 }
 
 pub spec fn are_ranked(scorer: Scorer, given: [Picks]) -> Bool {
@@ -253,11 +242,11 @@ pub spec fn are_ranked(scorer: Scorer, given: [Picks]) -> Bool {
 
 pub spec fn is_no_worse(scorer: Scorer, later: Picks?, earlier: Picks?) -> Bool {
   before = earlier else return true
-  later is some(now) and score_of(scorer, now) <= score_of(scorer, before)
+  later is some(now) and scorer.true_score(now) <= scorer.true_score(before)
 }
 
 pub spec fn Ranking.best_so_far(self) -> Picks? {
-  if @given.size == 0 and @best is some(best) { best.as_picks() } else { none }
+  if @given.size == 0 and @best is some(best) { best.picks } else { none }
 }
 
 // Whether it has considered just the timetables that this run has found.
@@ -267,7 +256,7 @@ pub spec fn Ranking.follows(self, run: Search) -> Bool {
     and run.items == @unstarted.items
     and run.is_complete
     and run.given.size + run.steps_left() <= @unstarted.steps_left()
-    and every candidate in @shortlist { run.given.has(candidate.as_picks()) }
+    and every candidate in @shortlist { run.given.has(candidate.picks) }
     and every picks in run.given { run.problem.fits(run.items, picks) and @accounts_for(picks) }
     and if @has_overflowed {
       @shortlist.size == @shortlist_size or (run.is_finished() and @shortlist.size > 0)
@@ -275,13 +264,12 @@ pub spec fn Ranking.follows(self, run: Search) -> Bool {
 }
 
 // Whether the timetable has been given, is on the shortlist, or is left for a later run.
-spec fn Ranking.accounts_for(self, picks: [Size?]) -> Bool {
+spec fn Ranking.accounts_for(self, picks: [Size]) -> Bool {
   opaque
   @given.has(picks)
-    or any candidate in @shortlist { candidate.as_picks() == picks }
-    or (@has_overflowed and every candidate in @shortlist {
-      comes_before(@scorer.value, candidate.as_picks(), picks)
-    })
+    or any candidate in @shortlist { candidate.picks == picks }
+    or (@has_overflowed
+      and every candidate in @shortlist { comes_before(@scorer.value, candidate.picks, picks) })
 }
 
 // The most steps that it can still take. There's at most one run for each timetable, and a run
@@ -295,12 +283,4 @@ pub spec fn Ranking.steps_left(self, run: Search) -> Int {
   @scouts.steps_left() + run.steps_left() + max(per_run - @given.size, 0) * (per_run + 1)
 }
 
-spec fn Candidate.as_picks(self) -> Picks {
-  opaque
-
-  claim slots_in(result) == @slots and every pick in result { pick is not none }
-
-  @slots.map(slot => some(slot))
-}
-
-spec fn Candidate.is_scored_by(self, scorer: Scorer) -> Bool { @score == scorer.true_score(@slots) }
+spec fn Candidate.is_scored_by(self, scorer: Scorer) -> Bool { @score == scorer.true_score(@picks) }

@@ -1,7 +1,6 @@
 import random
 import ./goals { Goal }
 import ./model
-import ./problem { all_slots }
 import ./samples { run_to_end, wanting_all }
 
 fn ranked(scorer: Frozen<Scorer>, shortlist_size: Size) -> List<Picks> {
@@ -25,7 +24,7 @@ test "it gives the search's timetables from best to worst, however short its sho
     scorer = Frozen.of(Scorer(wanted, prefer, []))
 
     found = run_to_end(wanted).found
-    expected = found.sorted_by(picks => (scorer.score(all_slots(picks)), all_slots(picks)))
+    expected = found.sorted_by(picks => (scorer.score(picks), picks))
     for shortlist_size in [1, 2, 3, 100] { expect ranked(scorer, shortlist_size) == expected }
     if expected.size > 6 { long_streams += 1 }
   }

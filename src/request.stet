@@ -14,7 +14,7 @@ import ./catalog {
 }
 import ./goals { Goal, Scorer }
 import ./listing { Listing, Name, Sitting }
-import ./problem { Full, Item, Picks, Problem, Restriction, slots_in }
+import ./problem { Full, Item, Picks, Problem, Restriction, no_pick }
 import ./protocol { Conflict, Hours, NamedScore, Preview, Refusal, SearchId, Start, Unavailable }
 import ./ranking
 import ./rules { Seat }
@@ -199,7 +199,7 @@ fn periods_of(avoid: [Hours]) -> List<Period> {
 }
 
 // Whether this is how a reply shows these picks.
-pub spec fn Request.shows(self, shown: [Entry], picks: [Size?]) -> Bool {
+pub spec fn Request.shows(self, shown: [Entry], picks: [Size]) -> Bool {
   opaque
   timetable.shows(shown, @problem.value, @campuses.value, picks)
 }
@@ -209,17 +209,17 @@ pub spec fn Request.shows_all(self, shown: [Timetable], given: [Picks]) -> Bool 
 }
 
 // Whether this is how a reply gives the score of these picks.
-pub spec fn Request.is_score_of(self, score: NamedScore, picks: [Size?]) -> Bool {
+pub spec fn Request.is_score_of(self, score: NamedScore, picks: [Size]) -> Bool {
   @scorer is some(scorer) and names_totals(score, scorer.value, picks)
 }
 
-pub spec fn Request.is_preview_of(self, preview: Preview, picks: [Size?]) -> Bool {
+pub spec fn Request.is_preview_of(self, preview: Preview, picks: [Size]) -> Bool {
   @shows(preview.timetable, picks) and @is_score_of(preview.score, picks)
 }
 
-spec fn names_totals(score: NamedScore, scorer: Scorer, picks: [Size?]) -> Bool {
+spec fn names_totals(score: NamedScore, scorer: Scorer, picks: [Size]) -> Bool {
   opaque
-  meetings = scorer.problem.meetings_in(slots_in(picks))
+  meetings = scorer.problem.meetings_in(picks)
   every name: Text {
     score.has(name) == any goal in scorer.goals { goal.name == name }
   }
@@ -282,9 +282,7 @@ fn named_score(scorer: Scorer, picks: Picks) -> NamedScore {
   claim names_totals(result, scorer, picks)
 
   var named = Map<Text, Int>()
-  for index, total in scorer.score(problem.all_slots(picks)) {
-    named[scorer.goals[index].name] = total
-  }
+  for index, total in scorer.score(picks) { named[scorer.goals[index].name] = total }
 
   named
 }

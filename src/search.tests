@@ -2,10 +2,8 @@ import ./listing { Listing }
 import ./problem { Restriction }
 import ./samples { course, hourly, run_to_end, section, term, unavailable, wanting_all }
 
-fn sorted_timetables(listed: Listing, restrictions: [Restriction] = []) -> List<List<Size>> {
-  run_to_end(wanting_all(listed, restrictions)).found
-    .map(picks => problem.all_slots(picks))
-    .sorted()
+fn sorted_timetables(listed: Listing, restrictions: [Restriction] = []) -> List<Picks> {
+  run_to_end(wanting_all(listed, restrictions)).found.sorted()
 }
 
 test "it finds each way to place two courses, outside the unavailable hours" {

@@ -23,19 +23,10 @@ pub fn describe(problem: Problem, campuses: [Name], picks: Picks) -> Timetable {
   claim shows(result, problem, campuses, picks)
 
   List.filled_by(problem.courses.size, index => {
-    slots = picked_slots(problem, index, picks)
-    describe_course(problem.courses[index], campuses, slots, problem.full_in(index))
-  })
-}
-
-// Returns the position of the slot for each class of the course at this position.
-fn picked_slots(problem: Problem, course: Size, picks: Picks) -> List<Size> {
-  proved require problem.has_every_class(picks) and course < problem.courses.size
-  claim never panics
-
-  List.filled_by(problem.courses[course].classes.size, position => {
-    picks[problem.first_classes[course] + position]
-      else panic("every class of a wanted course has a slot")
+    course = problem.courses[index]
+    first = problem.first_classes[index]
+    end = first + course.classes.size
+    describe_course(course, campuses, picks[first..end], problem.full_in(index))
   })
 }
 
@@ -51,10 +42,10 @@ pub fn cost(problem: Problem, picks: Picks) -> Size {
 
   var total = problem.full.size * cost_per_full
   for index, course in problem.courses {
-    slots = picked_slots(problem, index, picks)
-    lectures = course.classes[0].slots[slots[0]].sections.size
+    first = problem.first_classes[index]
+    lectures = course.classes[0].slots[picks[first]].sections.size
     for position, class in course.classes {
-      slot = class.slots[slots[position]]
+      slot = class.slots[picks[first + position]]
       labs = if position == 0 { 0 } else { slot.sections.size }
       total += slot.meetings.size * cost_per_meeting
       total += lectures * (cost_per_list + labs * cost_per_lab)
@@ -64,19 +55,19 @@ pub fn cost(problem: Problem, picks: Picks) -> Size {
   total
 }
 
-// `slots` has the position of each class's slot, and `full` has the course's full sections.
-fn describe_course(course: Course, campuses: [Name], slots: [Size], full: [Full]) -> Entry {
-  proved require course.has_slots(slots) and course.is_held_on(campuses)
-  claim result.shows(course, campuses, slots, full)
+// From here on, `picks` and `full` are just the course's own.
+fn describe_course(course: Course, campuses: [Name], picks: [Size], full: [Full]) -> Entry {
+  proved require course.has_every_class(picks) and course.is_held_on(campuses)
+  claim result.shows(course, campuses, picks, full)
 
-  meetings = List.filled_by(slots.size, class => {
-    course.classes[class].slots[slots[class]].meetings.map(meeting => named(meeting, campuses))
+  meetings = List.filled_by(picks.size, class => {
+    course.classes[class].slots[picks[class]].meetings.map(meeting => named(meeting, campuses))
   })
 
   Entry {
     course: course.code,
     meetings: by_class(course, meetings),
-    sections: section_groups(course, slots, full),
+    sections: section_groups(course, picks, full),
   }
 }
 
@@ -97,35 +88,35 @@ fn by_class<T>(course: Course, take values: List<T>) -> Map<Text, T> {
 
 // Lectures at the same time can permit different labs. Those that permit the same ones share a
 // group, and one that's full or permits no open lab in some class's slot is left out.
-fn section_groups(course: Course, slots: [Size], full: [Full]) -> List<SectionGroup> {
-  proved require course.has_slots(slots)
-  claim are_groups_of(result, course, slots, full)
+fn section_groups(course: Course, picks: [Size], full: [Full]) -> List<SectionGroup> {
+  proved require course.has_every_class(picks)
+  claim are_groups_of(result, course, picks, full)
 
-  closed = Closed.of(full, slots.size)
+  closed = Closed.of(full, picks.size)
   var lectures_by_labs = Map<List<List<Text>>, List<Text>>()
-  lectures = course.classes[0].slots[slots[0]].sections
+  lectures = course.classes[0].slots[picks[0]].sections
   for index, lecture in lectures {
     invariant every labs, ids in lectures_by_labs {
-      labs.size == slots.size - 1 and ids.size > 0 and every each in labs { each.size > 0 }
+      labs.size == picks.size - 1 and ids.size > 0 and every each in labs { each.size > 0 }
     }
 
     invariant every labs, ids in lectures_by_labs {
       every id in ids {
         is_open(full, 0, id) and any each in lectures {
-          each.id == id and are_all_labs_for(labs, course, slots, full, each)
+          each.id == id and are_all_labs_for(labs, course, picks, full, each)
         }
       }
     }
 
     invariant every done in lectures[..index] {
-      if can_enroll_with(course, slots, full, done) {
+      if can_enroll_with(course, picks, full, done) {
         any _, ids in lectures_by_labs { ids.has(done.id) }
       }
     }
 
     if closed.has(0, lecture.id) { continue }
 
-    labs = permitted_labs(course, slots, closed, lecture)
+    labs = permitted_labs(course, picks, closed, lecture)
     if labs.all(ids => not ids.is_empty()) {
       lectures_by_labs.get_or_insert(labs, []).push(lecture.id)
     }
@@ -168,19 +159,19 @@ fn Closed.has(self, class: Size, id: Text) -> Bool {
 // Returns the ids of the open sections that go with this lecture, for each class after the first.
 fn permitted_labs(
   course: Course,
-  slots: [Size],
+  picks: [Size],
   closed: Closed,
   lecture: Section,
 ) -> List<List<Text>> {
-  proved require course.has_slots(slots) and closed.ids.size == slots.size
-  claim are_all_labs_for(result, course, slots, closed.full, lecture)
-  claim if can_enroll_with(course, slots, closed.full, lecture) {
+  proved require course.has_every_class(picks) and closed.ids.size == picks.size
+  claim are_all_labs_for(result, course, picks, closed.full, lecture)
+  claim if can_enroll_with(course, picks, closed.full, lecture) {
     every ids in result { ids.size > 0 }
   }
 
-  List.filled_by(slots.size - 1, other => {
+  List.filled_by(picks.size - 1, other => {
     class = other + 1
-    labs_for(course.classes[class].slots[slots[class]], class, closed, lecture)
+    labs_for(course.classes[class].slots[picks[class]], class, closed, lecture)
   })
 }
 
@@ -197,23 +188,23 @@ fn labs_for(slot: Slot, class: Size, closed: Closed, lecture: Section) -> List<T
 spec fn are_all_labs_for(
   labs: [List<Text>],
   course: Course,
-  slots: [Size],
+  picks: [Size],
   full: [Full],
   lecture: Section,
 ) -> Bool {
-  course.has_slots(slots) and labs.size == slots.size - 1 and every class in 1..slots.size {
-    are_labs_for(labs[class - 1], course.classes[class].slots[slots[class]], class, full, lecture)
+  course.has_every_class(picks) and labs.size == picks.size - 1 and every class in 1..picks.size {
+    are_labs_for(labs[class - 1], course.classes[class].slots[picks[class]], class, full, lecture)
   }
 }
 
-// ## How a timetable has to match its slots
+// ## How a timetable has to match its picks
 
-pub spec fn shows(timetable: [Entry], problem: Problem, campuses: [Name], picks: [Size?]) -> Bool {
+pub spec fn shows(timetable: [Entry], problem: Problem, campuses: [Name], picks: [Size]) -> Bool {
   timetable.size == problem.courses.size and every index, entry in timetable {
     entry.shows(
       problem.courses[index],
       campuses,
-      problem.slots_of(index, picks),
+      problem.course_part(index, picks),
       problem.full_in(index),
     )
   }
@@ -223,17 +214,17 @@ pub spec fn Entry.shows(
   self,
   course: Course,
   campuses: [Name],
-  slots: [Size],
+  picks: [Size],
   full: [Full],
 ) -> Bool {
   opaque
-  course.has_slots(slots)
+  course.has_every_class(picks)
     and @course == course.code
     and has_classes(@meetings, course)
     and every position, class in course.classes {
-      are_named(@meetings[class.name], class.slots[slots[position]].meetings, campuses)
+      are_named(@meetings[class.name], class.slots[picks[position]].meetings, campuses)
     }
-    and are_groups_of(@sections, course, slots, full)
+    and are_groups_of(@sections, course, picks, full)
 }
 
 pub spec fn has_classes<T>(map: Map<Text, T>, course: Course) -> Bool {
@@ -258,20 +249,20 @@ pub spec fn are_named(shown: [Meeting], meetings: [times.Meeting], campuses: [Na
 pub spec fn are_groups_of(
   groups: [SectionGroup],
   course: Course,
-  slots: [Size],
+  picks: [Size],
   full: [Full],
 ) -> Bool {
-  if not course.has_slots(slots) { return false }
-  lectures = course.classes[0].slots[slots[0]].sections
+  if not course.has_every_class(picks) { return false }
+  lectures = course.classes[0].slots[picks[0]].sections
   every group in groups {
     has_classes(group, course)
       and every class in course.classes { group[class.name].size > 0 }
       and every id in group[course.classes[0].name] {
         is_open(full, 0, id) and any lecture in lectures {
-          lecture.id == id and every class in 1..slots.size {
+          lecture.id == id and every class in 1..picks.size {
             are_labs_for(
               group[course.classes[class].name],
-              course.classes[class].slots[slots[class]],
+              course.classes[class].slots[picks[class]],
               class,
               full,
               lecture,
@@ -281,15 +272,15 @@ pub spec fn are_groups_of(
       }
   }
     and every lecture in lectures {
-      if can_enroll_with(course, slots, full, lecture) {
+      if can_enroll_with(course, picks, full, lecture) {
         any group in groups { group[course.classes[0].name].has(lecture.id) }
       }
     }
 }
 
-pub spec fn can_enroll_with(course: Course, slots: [Size], full: [Full], lecture: Section) -> Bool {
-  course.has_slots(slots) and is_open(full, 0, lecture.id) and every class in 1..slots.size {
-    any lab in course.classes[class].slots[slots[class]].sections {
+pub spec fn can_enroll_with(course: Course, picks: [Size], full: [Full], lecture: Section) -> Bool {
+  course.has_every_class(picks) and is_open(full, 0, lecture.id) and every class in 1..picks.size {
+    any lab in course.classes[class].slots[picks[class]].sections {
       lab.goes_with(lecture) and is_open(full, class, lab.id)
     }
   }

@@ -7,7 +7,7 @@ part of request
 spec fn Request.lecture_for(
   self,
   items: [Item],
-  picks: [Size?],
+  picks: [Size],
   course: listing.Course,
   class: Int,
 ) -> Int? {
@@ -15,36 +15,34 @@ spec fn Request.lecture_for(
   range_list(0, lectures.size).first_where(lecture => @suits(items, picks, class, lecture))
 }
 
-spec fn Request.suits(self, items: [Item], picks: [Size?], class: Int, lecture: Int) -> Bool {
+spec fn Request.suits(self, items: [Item], picks: [Size], class: Int, lecture: Int) -> Bool {
   0 <= lecture <= 1 << 56 and @problem.suits_course(items, picks, class, lecture)
 }
 
 // Whether the seat isn't full, is in the class's picked slot, and goes with that lecture.
-spec fn Request.is_seat_for(self, seat: Seat, items: [Item], picks: [Size?], class: Int) -> Bool {
+spec fn Request.is_seat_for(self, seat: Seat, items: [Item], picks: [Size], class: Int) -> Bool {
   opaque
   seat.is_in(@listed)
-    and 0 <= class < picks.size
-    and picks[class] is some(slot)
-    and @is_in_slot(seat, class, slot)
+    and @is_picked(seat, items, picks, class)
     and not @problem.is_full(items, class, seat.section.id)
     and @lecture_for(items, picks, seat.course, class) is some(lecture)
     and seat.course.permits(seat.class, seat.section, lecture)
 }
 
-// Whether there's just one seat for each of the first `count` classes that has a pick.
+// Whether there's just one seat for each of the first `count` classes that's wanted.
 spec fn Request.are_seats_for(
   self,
   seats: [Seat],
   items: [Item],
-  picks: [Size?],
+  picks: [Size],
   count: Int,
 ) -> Bool {
   seats.size <= count
     and every seat in seats {
       any class in 0..count { @is_seat_for(seat, items, picks, class) }
     }
-    and every class, pick in picks {
-      if class < count and pick is not none {
+    and every class in 0..picks.size {
+      if class < count and @problem.is_wanted(items, class) {
         any seat in seats { @is_seat_for(seat, items, picks, class) }
       }
     }
@@ -53,60 +51,58 @@ spec fn Request.are_seats_for(
     }
 }
 
-spec fn Request.has_seats_for(self, items: [Item], picks: [Size?], count: Int) -> Bool {
+spec fn Request.has_seats_for(self, items: [Item], picks: [Size], count: Int) -> Bool {
   any seats: List<Seat> { @are_seats_for(seats, items, picks, count) }
 }
 
-proof fn pick_has_seat(request: Request, items: [Item], picks: [Size?], class: Int) {
-  require request.problem.fits(items, picks), 0 <= class < picks.size, picks[class] is not none
+proof fn pick_has_seat(request: Request, items: [Item], picks: [Size], class: Int) {
+  require request.problem.fits(items, picks), request.problem.is_wanted(items, class)
   claim any seat: Seat { request.is_seat_for(seat, items, picks, class) }
 
   spec index = request.problem.classes[class].course
   spec course = request.problem.courses[index]
   spec position = class - request.problem.first_classes[index]
-
-  if picks[class] is some(pick) {
-    spec slot = course.classes[position].slots[pick]
-    prove every written in request.listed.courses {
-      if course.is_read_from(request.listed, request.problem.walks.value, written) {
-        any seat: Seat { request.is_seat_for(seat, items, picks, class) }
+  spec pick = picks[class]
+  spec slot = course.classes[position].slots[pick]
+  prove every written in request.listed.courses {
+    if course.is_read_from(request.listed, request.problem.walks.value, written) {
+      any seat: Seat { request.is_seat_for(seat, items, picks, class) }
+    }
+  } by {
+    prove slot.is_read_from(request.listed, request.problem.walks.value, written, position)
+    prove every lecture: Size {
+      if request.problem.suits_course(items, picks, class, lecture) {
+        request.problem.goes_with(items, class, pick, lecture)
+          and lecture < written.classes[0].sections.size
+          and request.suits(items, picks, class, lecture)
       }
-    } by {
-      prove slot.is_read_from(request.listed, request.problem.walks.value, written, position)
-      prove every lecture: Size {
-        if request.problem.suits_course(items, picks, class, lecture) {
-          request.problem.goes_with(items, class, pick, lecture)
-            and lecture < written.classes[0].sections.size
-            and request.suits(items, picks, class, lecture)
-        }
+    }
+
+    prove request.lecture_for(items, picks, written, class) is not none
+    if request.lecture_for(items, picks, written, class) is some(lecture) {
+      prove request.problem.goes_with(items, class, pick, lecture)
+      prove any section in written.classes[position].sections {
+        slot.has_section(section.id)
+          and written.permits(position, section, lecture)
+          and not request.problem.is_full(items, class, section.id)
       }
 
-      prove request.lecture_for(items, picks, written, class) is not none
-      if request.lecture_for(items, picks, written, class) is some(lecture) {
-        prove request.problem.goes_with(items, class, pick, lecture)
-        prove any section in written.classes[position].sections {
-          slot.has_section(section.id)
+      prove every section in written.classes[position].sections {
+        if slot.has_section(section.id)
             and written.permits(position, section, lecture)
-            and not request.problem.is_full(items, class, section.id)
+            and not request.problem.is_full(items, class, section.id) {
+          any seat: Seat { request.is_seat_for(seat, items, picks, class) }
         }
-
-        prove every section in written.classes[position].sections {
-          if slot.has_section(section.id)
-              and written.permits(position, section, lecture)
-              and not request.problem.is_full(items, class, section.id) {
-            any seat: Seat { request.is_seat_for(seat, items, picks, class) }
-          }
-        } by {
-          spec seat = Seat { course: written, class: position, section }
-          prove request.is_in_class(seat, class)
-          prove request.is_seat_for(seat, items, picks, class)
-        }
+      } by {
+        spec seat = Seat { course: written, class: position, section }
+        prove request.is_in_class(seat, class)
+        prove request.is_seat_for(seat, items, picks, class)
       }
     }
   }
 }
 
-proof fn picks_have_seats(request: Request, items: [Item], picks: [Size?], count: Int) {
+proof fn picks_have_seats(request: Request, items: [Item], picks: [Size], count: Int) {
   require request.problem.fits(items, picks), 0 <= count <= picks.size
   decreases count
   claim request.has_seats_for(items, picks, count)
@@ -121,7 +117,7 @@ proof fn picks_have_seats(request: Request, items: [Item], picks: [Size?], count
         request.has_seats_for(items, picks, count)
       }
     } by {
-      if picks[class] is not none {
+      if request.problem.is_wanted(items, class) {
         pick_has_seat(request, items, picks, class)
         prove every seat: Seat {
           if request.is_seat_for(seat, items, picks, class) {
@@ -152,7 +148,7 @@ proof fn seats_for_picks_can_be_taken(
   unavailable: [Unavailable],
   full: [SectionName],
   seats: [Seat],
-  picks: [Size?],
+  picks: [Size],
 ) {
   require request.stands_for(items, codes, unavailable),
     request.are_full_as_named(items, full),
@@ -161,10 +157,8 @@ proof fn seats_for_picks_can_be_taken(
   claim rules.can_take(request.listed, codes, unavailable, full, seats)
 
   prove every seat in seats {
-    every class, pick in picks {
-      if pick is some(slot) and request.is_in_slot(seat, class, slot) {
-        codes.has(seat.course.code)
-      }
+    every class in 0..picks.size {
+      if request.is_picked(seat, items, picks, class) { codes.has(seat.course.code) }
     }
   }
 

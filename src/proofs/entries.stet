@@ -1,19 +1,19 @@
-// Shows that a timetable's entries offer just the seats that are in its slots and go together.
+// Shows that a timetable's entries offer just the seats that are in its own_picks and go together.
 part of request
 
-// Whether the entry shows these slots of the course that was read from `written`.
+// Whether the entry shows these picks of the course that was read from `written`.
 spec fn is_entry_for(
   listed: Listing,
   walks: Walks,
   entry: Entry,
   course: Course,
   written: listing.Course,
-  slots: [Size],
+  picks: [Size],
   full: [Full],
 ) -> Bool {
   course.is_read_from(listed, walks, written)
-    and course.has_slots(slots)
-    and entry.shows(course, listed.campuses, slots, full)
+    and course.has_every_class(picks)
+    and entry.shows(course, listed.campuses, picks, full)
 }
 
 proof fn named_meetings_are_the_same(
@@ -29,27 +29,27 @@ proof fn named_meetings_are_the_same(
 
 proof fn group_is_in_slots(
   course: Course,
-  slots: [Size],
+  picks: [Size],
   full: [Full],
   groups: [SectionGroup],
   group: SectionGroup,
   class: Int,
 ) {
-  require timetable.are_groups_of(groups, course, slots, full),
+  require timetable.are_groups_of(groups, course, picks, full),
     any each in groups { identical(each, group) },
     0 <= class < course.classes.size
   claim group.has(course.classes[class].name) and group[course.classes[class].name].size > 0
   claim every id in group[course.classes[class].name] {
-    course.classes[class].slots[slots[class]].has_section(id) and timetable.is_open(full, class, id)
+    course.classes[class].slots[picks[class]].has_section(id) and timetable.is_open(full, class, id)
   }
 
   spec first = group[course.classes[0].name][0]
-  prove any lecture in course.classes[0].slots[slots[0]].sections {
+  prove any lecture in course.classes[0].slots[picks[0]].sections {
     lecture.id == first
       and (class == 0
         or timetable.are_labs_for(
           group[course.classes[class].name],
-          course.classes[class].slots[slots[class]],
+          course.classes[class].slots[picks[class]],
           class,
           full,
           lecture,
@@ -63,13 +63,13 @@ proof fn entry_describes_course(
   entry: Entry,
   course: Course,
   written: listing.Course,
-  slots: [Size],
+  picks: [Size],
   full: [Full],
   lecture: Size,
 ) {
-  require is_entry_for(listed, walks, entry, course, written, slots, full)
+  require is_entry_for(listed, walks, entry, course, written, picks, full)
   require every position, class in course.classes {
-    any section in class.slots[slots[position]].sections {
+    any section in class.slots[picks[position]].sections {
       section.lectures.has(lecture) and timetable.is_open(full, position, section.id)
     }
   }
@@ -78,14 +78,14 @@ proof fn entry_describes_course(
 
   prove every position, class in course.classes {
     class.name == written.classes[position].name
-      and class.slots[slots[position]].is_read_from(listed, walks, written, position)
+      and class.slots[picks[position]].is_read_from(listed, walks, written, position)
   }
 
   prove entry.sections.size > 0
 
   prove every position, class in course.classes {
     every section in written.classes[position].sections {
-      if are_read_from(listed, class.slots[slots[position]].meetings, section.meetings) {
+      if are_read_from(listed, class.slots[picks[position]].meetings, section.meetings) {
         rules.are_same_meetings(listed, entry.meetings[class.name], section.meetings)
       }
     }
@@ -93,7 +93,7 @@ proof fn entry_describes_course(
     named_meetings_are_the_same(
       listed,
       entry.meetings[class.name],
-      class.slots[slots[position]].meetings,
+      class.slots[picks[position]].meetings,
       section.meetings,
     )
   }
@@ -104,7 +104,7 @@ proof fn entry_describes_course(
         and rules.meet_as_shown(listed, class, group[class.name], entry.meetings[class.name])
     }
   } by {
-    group_is_in_slots(course, slots, full, entry.sections, group, position)
+    group_is_in_slots(course, picks, full, entry.sections, group, position)
   }
 }
 
@@ -113,13 +113,13 @@ proof fn group_is_permitted(
   walks: Walks,
   entry: Entry,
   course: Course,
-  slots: [Size],
+  picks: [Size],
   full: [Full],
   group: SectionGroup,
   lecture: Seat,
   lab: Seat,
 ) {
-  require is_entry_for(listed, walks, entry, course, lecture.course, slots, full),
+  require is_entry_for(listed, walks, entry, course, lecture.course, picks, full),
     any each in entry.sections { identical(each, group) }
   require lecture.is_in(listed),
     lab.is_in(listed),
@@ -130,14 +130,14 @@ proof fn group_is_permitted(
   claim if lab.section.lectures is some(ids) { ids.has(lecture.section.id) }
 
   spec written = lecture.course
-  spec lectures = course.classes[0].slots[slots[0]]
-  spec labs = course.classes[lab.class].slots[slots[lab.class]]
+  spec lectures = course.classes[0].slots[picks[0]]
+  spec labs = course.classes[lab.class].slots[picks[lab.class]]
   prove course.classes[0].name == written.classes[0].name
     and course.classes[lab.class].name == written.classes[lab.class].name
   prove lectures.is_read_from(listed, walks, written, 0)
     and labs.is_read_from(listed, walks, written, lab.class)
   prove written.classes[lab.class].has_distinct_ids()
-  prove timetable.are_groups_of(entry.sections, course, slots, full)
+  prove timetable.are_groups_of(entry.sections, course, picks, full)
   prove any a in lectures.sections {
     a.id == lecture.section.id
       and timetable.are_labs_for(group[course.classes[lab.class].name], labs, lab.class, full, a)
@@ -156,7 +156,7 @@ proof fn entry_of_course(
   request: Request,
   items: [Item],
   shown: [Entry],
-  picks: [Size?],
+  picks: [Size],
   index: Int,
 ) {
   require request.problem.is_everything(items),
@@ -165,24 +165,19 @@ proof fn entry_of_course(
   require 0 <= index < request.problem.courses.size
 
   spec course = request.problem.courses[index]
-  spec slots = request.problem.slots_of(index, picks)
-  claim shown[index].course == course.code and course.has_slots(slots)
+  spec own_picks = request.problem.course_part(index, picks)
+  claim shown[index].course == course.code and course.has_every_class(own_picks)
   claim index < request.problem.first_classes.size
   claim every position, class in course.classes {
     at = request.problem.first_classes[index] + position
     at < picks.size
-      and picks[at] == some(slots[position])
+      and picks[at] == own_picks[position]
       and request.problem.classes[at].course == index
       and identical(request.problem.classes[at].class, class)
   }
 }
 
-proof fn timetable_is_true_to_file(
-  request: Request,
-  items: [Item],
-  shown: [Entry],
-  picks: [Size?],
-) {
+proof fn timetable_is_true_to_file(request: Request, items: [Item], shown: [Entry], picks: [Size]) {
   require request.problem.is_everything(items),
     request.problem.fits(items, picks),
     request.shows(shown, picks)
@@ -194,7 +189,7 @@ proof fn timetable_is_true_to_file(
     }
   } by {
     entry_of_course(request, items, shown, picks, index)
-    spec slots = request.problem.slots_of(index, picks)
+    spec own_picks = request.problem.course_part(index, picks)
     spec first = request.problem.first_classes[index]
     prove every written in request.listed.courses {
       every lecture: Size {
@@ -205,13 +200,13 @@ proof fn timetable_is_true_to_file(
       }
     } by {
       prove every position, class in course.classes {
-        any section in class.slots[slots[position]].sections {
+        any section in class.slots[own_picks[position]].sections {
           section.lectures.has(lecture)
             and timetable.is_open(request.problem.full_in(index), position, section.id)
         }
       } by {
-        prove request.problem.goes_with(items, first + position, slots[position], lecture)
-        prove every section in class.slots[slots[position]].sections {
+        prove request.problem.goes_with(items, first + position, own_picks[position], lecture)
+        prove every section in class.slots[own_picks[position]].sections {
           timetable.is_open(request.problem.full_in(index), position, section.id)
             == not request.problem.is_full(items, first + position, section.id)
         } by {
@@ -226,7 +221,7 @@ proof fn timetable_is_true_to_file(
         shown[index],
         course,
         written,
-        slots,
+        own_picks,
         request.problem.full_in(index),
         lecture,
       )
@@ -238,7 +233,7 @@ proof fn listed_seat_is_in_slot(
   request: Request,
   items: [Item],
   shown: [Entry],
-  picks: [Size?],
+  picks: [Size],
   index: Int,
   group: SectionGroup,
   seat: Seat,
@@ -253,13 +248,13 @@ proof fn listed_seat_is_in_slot(
   claim index < request.problem.first_classes.size
 
   spec class = request.problem.first_classes[index] + seat.class
-  claim class < picks.size and picks[class] is some(slot) and request.is_in_slot(seat, class, slot)
+  claim request.is_picked(seat, items, picks, class)
 
   spec course = request.problem.courses[index]
   prove course.is_read_from(request.listed, request.problem.walks.value, seat.course)
   group_is_in_slots(
     course,
-    request.problem.slots_of(index, picks),
+    request.problem.course_part(index, picks),
     request.problem.full_in(index),
     shown[index].sections,
     group,
@@ -271,7 +266,7 @@ proof fn offered_seats_can_be_taken(
   request: Request,
   items: [Item],
   shown: [Entry],
-  picks: [Size?],
+  picks: [Size],
   seats: [Seat],
 ) {
   require request.problem.is_everything(items),
@@ -279,7 +274,7 @@ proof fn offered_seats_can_be_taken(
     request.shows(shown, picks)
   require rules.is_enrollment(request.listed, request.call.courses, seats),
     rules.offers(shown, seats)
-  claim request.takes(seats, picks)
+  claim request.takes(seats, items, picks)
   claim rules.can_take(
     request.listed, request.call.courses, request.call.unavailable, request.call.full, seats,
   )
@@ -294,7 +289,7 @@ proof fn offered_seats_can_be_taken(
     every group in shown[index].sections {
       every seat in seats {
         if seat.course.code == course.code and rules.lists(group, seat) {
-          any class, pick in picks { pick is some(slot) and request.is_in_slot(seat, class, slot) }
+          any class in 0..picks.size { request.is_picked(seat, items, picks, class) }
         }
       }
     }
@@ -332,7 +327,7 @@ proof fn offered_seats_can_be_taken(
       request.problem.walks.value,
       shown[index],
       course,
-      request.problem.slots_of(index, picks),
+      request.problem.course_part(index, picks),
       request.problem.full_in(index),
       group,
       lecture,
@@ -343,7 +338,7 @@ proof fn offered_seats_can_be_taken(
   prove rules.has_permitted_labs(seats)
 }
 
-proof fn no_full_section_is_listed(request: Request, shown: [Entry], picks: [Size?]) {
+proof fn no_full_section_is_listed(request: Request, shown: [Entry], picks: [Size]) {
   require request.shows(shown, picks)
   claim rules.lists_none_of(request.call.full, shown)
 
@@ -361,14 +356,14 @@ proof fn no_full_section_is_listed(request: Request, shown: [Entry], picks: [Siz
       }
     }
   } by {
-    spec slots = request.problem.slots_of(index, picks)
+    spec own_picks = request.problem.course_part(index, picks)
     spec full = request.problem.full_in(index)
-    group_is_in_slots(course, slots, full, shown[index].sections, group, position)
+    group_is_in_slots(course, own_picks, full, shown[index].sections, group, position)
     open_as_named(request, index, position, id)
   }
 }
 
-pub proof fn timetable_is_right(request: Request, items: [Item], shown: [Entry], picks: [Size?]) {
+pub proof fn timetable_is_right(request: Request, items: [Item], shown: [Entry], picks: [Size]) {
   require request.problem.is_everything(items),
     request.problem.fits(items, picks),
     request.shows(shown, picks)

@@ -23,8 +23,8 @@ spec fn Request.slot_for(self, seats: [Seat], class: Int) -> Size? {
   })
 }
 
-spec fn Request.picks_for(self, seats: [Seat]) -> [Size?] {
-  range_list(0, @problem.classes.size).map(class => @slot_for(seats, class))
+spec fn Request.picks_for(self, seats: [Seat]) -> [Size] {
+  range_list(0, @problem.classes.size).map(class => @slot_for(seats, class) else no_pick)
 }
 
 proof fn seat_has_slot(request: Request, seat: Seat) {
@@ -42,12 +42,20 @@ proof fn seat_has_slot(request: Request, seat: Seat) {
   }
 }
 
-proof fn seats_have_picks(request: Request, codes: [Text], seats: [Seat]) {
-  require rules.is_enrollment(request.listed, codes, seats),
-    every code in codes { request.call.courses.has(code) }
-  claim request.takes(seats, request.picks_for(seats))
+proof fn seats_have_picks(
+  request: Request,
+  items: [Item],
+  codes: [Text],
+  unavailable: [Unavailable],
+  seats: [Seat],
+) {
+  require request.stands_for(items, codes, unavailable),
+    rules.is_enrollment(request.listed, codes, seats)
 
   spec picks = request.picks_for(seats)
+  claim request.takes(seats, items, picks)
+  claim every class, pick in picks { request.problem.is_wanted(items, class) or pick == no_pick }
+
   prove every a in seats {
     every b in seats {
       every class in 0..picks.size {
@@ -57,9 +65,23 @@ proof fn seats_have_picks(request: Request, codes: [Text], seats: [Seat]) {
   }
 
   prove every seat in seats {
-    any class, pick in picks { pick is some(slot) and request.is_in_slot(seat, class, slot) }
+    every class in 0..picks.size {
+      if request.is_in_class(seat, class) { request.problem.is_wanted(items, class) }
+    }
+  }
+
+  prove every seat in seats {
+    any class in 0..picks.size { request.is_picked(seat, items, picks, class) }
   } by {
     seat_has_slot(request, seat)
+  }
+
+  prove every class in 0..picks.size {
+    if request.problem.is_wanted(items, class) {
+      any seat in seats { request.is_in_class(seat, class) }
+    }
+  } by {
+    wanted_class_has_seat(request, items, codes, unavailable, seats, class)
   }
 }
 
@@ -85,12 +107,12 @@ proof fn permitted_seats_have_permitted_picks(
   codes: [Text],
   full: [SectionName],
   seats: [Seat],
-  picks: [Size?],
+  picks: [Size],
 ) {
   require request.are_full_as_named(items, full), every seat in seats { not seat.is_full(full) }
   require rules.is_enrollment(request.listed, codes, seats),
     rules.has_permitted_labs(seats),
-    request.takes(seats, picks)
+    request.takes(seats, items, picks)
   claim request.problem.has_permitted_labs(items, picks)
 
   prove every class in 0..picks.size {
@@ -109,15 +131,14 @@ proof fn permitted_seats_have_permitted_picks(
       prove every other, pick in picks {
         every each in seats {
           if request.problem.is_same_course(class, other)
-              and pick is some(slot)
-              and request.is_in_slot(each, other, slot) {
-            request.problem.goes_with(items, other, slot, lecture)
+              and request.is_in_slot(each, other, pick) {
+            request.problem.goes_with(items, other, pick, lecture)
           }
         }
       } by {
         classes_of_seats(request, seat, class, each, other)
         seat_is_full(request, items, full, each, other)
-        if pick is some(slot) { slot_of_seat(request, each, other, slot) }
+        slot_of_seat(request, each, other, pick)
       }
     }
   }
@@ -135,36 +156,24 @@ proof fn picks_fit_if_seats_do(
     request.are_full_as_named(items, full),
     rules.can_take(request.listed, codes, unavailable, full, seats)
   claim request.problem.fits(items, request.picks_for(seats))
-    and request.takes(seats, request.picks_for(seats))
+    and request.takes(seats, items, request.picks_for(seats))
 
   spec picks = request.picks_for(seats)
-  seats_have_picks(request, codes, seats)
+  seats_have_picks(request, items, codes, unavailable, seats)
   permitted_seats_have_permitted_picks(request, items, codes, full, seats, picks)
   prove every class, pick in picks {
-    if request.problem.is_wanted(items, class) { pick is not none }
-  } by {
-    wanted_class_has_seat(request, items, codes, unavailable, seats, class)
-  }
-
-  prove every class, pick in picks {
     every seat in seats {
-      if pick is some(slot) and request.is_in_slot(seat, class, slot) {
-        request.problem.is_wanted(items, class) and request.problem.is_usable(items, class, slot)
-      }
+      if request.is_in_slot(seat, class, pick) { request.problem.is_usable(items, class, pick) }
     }
   } by {
-    if pick is some(slot) {
-      seat_is_available(request, items, codes, unavailable, seat, class, slot)
-    }
+    seat_is_available(request, items, codes, unavailable, seat, class, pick)
   }
 
   prove every i, a in seats {
     every j, b in seats {
-      every class_a, pick_a in picks {
-        every class_b, pick_b in picks {
+      every class_a, x in picks {
+        every class_b, y in picks {
           if class_a != class_b
-              and pick_a is some(x)
-              and pick_b is some(y)
               and request.is_in_slot(a, class_a, x)
               and request.is_in_slot(b, class_b, y) {
             i != j and request.problem.are_apart(class_a, x, class_b, y)
@@ -173,10 +182,8 @@ proof fn picks_fit_if_seats_do(
       }
     }
   } by {
-    if pick_a is some(x) and pick_b is some(y) {
-      classes_of_seats(request, a, class_a, b, class_b)
-      seats_are_apart(request, a, class_a, x, b, class_b, y)
-    }
+    classes_of_seats(request, a, class_a, b, class_b)
+    seats_are_apart(request, a, class_a, x, b, class_b, y)
   }
 }
 
@@ -188,25 +195,25 @@ proof fn some_group_lists_seats(
   entry: Entry,
   course: Course,
   written: listing.Course,
-  slots: [Size],
+  picks: [Size],
   full: [Full],
   seats: [Seat],
   lecture: Size,
 ) {
-  require is_entry_for(listed, walks, entry, course, written, slots, full),
+  require is_entry_for(listed, walks, entry, course, written, picks, full),
     go_with(seats, written, lecture)
   require every seat in seats {
     seat.course != written or timetable.is_open(full, seat.class, seat.section.id)
   }
 
-  require every class in 0..slots.size {
+  require every class in 0..picks.size {
     any seat in seats { seat.course == written and seat.class == class }
   }
 
   require every seat in seats {
     seat.is_in(listed)
       and (seat.course != written
-        or course.classes[seat.class].slots[slots[seat.class]].has_section(seat.section.id))
+        or course.classes[seat.class].slots[picks[seat.class]].has_section(seat.section.id))
   }
 
   claim any group in entry.sections {
@@ -215,21 +222,21 @@ proof fn some_group_lists_seats(
 
   prove every position, class in course.classes {
     class.name == written.classes[position].name
-      and class.slots[slots[position]].is_read_from(listed, walks, written, position)
+      and class.slots[picks[position]].is_read_from(listed, walks, written, position)
       and written.classes[position].has_distinct_ids()
   }
 
   prove every seat in seats {
     if seat.course == written {
-      every section in course.classes[seat.class].slots[slots[seat.class]].sections {
+      every section in course.classes[seat.class].slots[picks[seat.class]].sections {
         section.id != seat.section.id or section.lectures.has(lecture)
       }
     }
   }
 
-  prove timetable.are_groups_of(entry.sections, course, slots, full)
+  prove timetable.are_groups_of(entry.sections, course, picks, full)
 
-  spec lectures = course.classes[0].slots[slots[0]].sections
+  spec lectures = course.classes[0].slots[picks[0]].sections
   spec id = written.classes[0].sections[lecture].id
 
   prove any section in lectures { section.id == id }
@@ -237,8 +244,8 @@ proof fn some_group_lists_seats(
     if section.id == id { section.lectures.has(lecture) }
   }
 
-  prove every class in 0..slots.size {
-    any section in course.classes[class].slots[slots[class]].sections {
+  prove every class in 0..picks.size {
+    any section in course.classes[class].slots[picks[class]].sections {
       section.lectures.has(lecture) and timetable.is_open(full, class, section.id)
     }
   }
@@ -255,7 +262,7 @@ proof fn some_group_lists_seats(
         section.id == id
           and timetable.are_labs_for(
             group[course.classes[seat.class].name],
-            course.classes[seat.class].slots[slots[seat.class]],
+            course.classes[seat.class].slots[picks[seat.class]],
             seat.class,
             full,
             section,
@@ -269,7 +276,7 @@ proof fn seats_are_offered(
   request: Request,
   items: [Item],
   shown: [Entry],
-  picks: [Size?],
+  picks: [Size],
   seats: [Seat],
 ) {
   require request.problem.is_everything(items),
@@ -277,7 +284,7 @@ proof fn seats_are_offered(
     request.shows(shown, picks)
   require rules.is_enrollment(request.listed, request.call.courses, seats),
     rules.has_permitted_labs(seats),
-    request.takes(seats, picks)
+    request.takes(seats, items, picks)
   require every seat in seats { not seat.is_full(request.call.full) }
   claim rules.offers(shown, seats)
 
@@ -297,7 +304,7 @@ proof fn seats_are_offered(
     }
   } by {
     entry_of_course(request, items, shown, picks, index)
-    spec slots = request.problem.slots_of(index, picks)
+    spec own_picks = request.problem.course_part(index, picks)
     prove course.is_read_from(request.listed, request.problem.walks.value, first.course)
     prove every seat in seats {
       (seat.course.code == course.code) == (seat.course == first.course)
@@ -325,7 +332,7 @@ proof fn seats_are_offered(
         shown[index],
         course,
         first.course,
-        slots,
+        own_picks,
         request.problem.full_in(index),
         seats,
         lecture,

@@ -64,9 +64,9 @@ proof fn slots_look_different(
 proof fn picks_look_different(
   request: Request,
   items: [Item],
-  a: [Size?],
+  a: [Size],
   shown_a: [Entry],
-  b: [Size?],
+  b: [Size],
   shown_b: [Entry],
 ) {
   require request.problem.is_everything(items), a != b
@@ -86,8 +86,8 @@ proof fn picks_look_different(
     entry_of_course(request, items, shown_b, b, index)
     spec name = course.classes[position].name
     spec slots = course.classes[position].slots
-    spec x = request.problem.slots_of(index, a)[position]
-    spec y = request.problem.slots_of(index, b)[position]
+    spec x = request.problem.course_part(index, a)[position]
+    spec y = request.problem.course_part(index, b)[position]
     prove any written in request.listed.courses {
       course.classes[position].is_read_from(
         request.listed, request.problem.walks.value, written, position,

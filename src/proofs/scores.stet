@@ -22,7 +22,7 @@ spec fn has_sittings(
 proof fn class_is_shown(
   request: Request,
   shown: [Entry],
-  picks: [Size?],
+  picks: [Size],
   index: Int,
   position: Int,
 ) {
@@ -35,22 +35,21 @@ proof fn class_is_shown(
   spec name = request.problem.courses[index].classes[position].name
   claim class < picks.size and shown[index].meetings.has(name)
 
-  spec meetings = request.problem.meetings_of(class, slots_in(picks)[class])
+  spec meetings = request.problem.meetings_of(class, picks[class])
   claim are_read_from(request.listed, meetings, shown[index].meetings[name])
 
   prove timetable.are_named(shown[index].meetings[name], meetings, request.listed.campuses)
 }
 
-proof fn meetings_are_shown(request: Request, shown: [Entry], picks: [Size?], week: Int, day: Day) {
+proof fn meetings_are_shown(request: Request, shown: [Entry], picks: [Size], week: Int, day: Day) {
   require request.problem.is_timetable(picks), request.shows(shown, picks)
 
   spec listed = request.listed
-  spec slots = slots_in(picks)
-  spec meetings = request.problem.meetings_in(slots)
+  spec meetings = request.problem.meetings_in(picks)
   claim has_sittings(listed, shown, meetings, week, day)
 
-  prove every class, slot in slots {
-    every meeting in request.problem.meetings_of(class, slot) {
+  prove every class, pick in picks {
+    every meeting in request.problem.meetings_of(class, pick) {
       meeting.campus < listed.campuses.size and every sitting: Sitting {
         if sitting.week == week
             and sitting.day == day
@@ -80,7 +79,7 @@ proof fn meetings_are_shown(request: Request, shown: [Entry], picks: [Size?], we
   } by {
     class_is_shown(request, shown, picks, index, position)
     spec at = request.problem.first_classes[index] + position
-    prove every meeting in request.problem.meetings_of(at, slots[at]) { meetings.has(meeting) }
+    prove every meeting in request.problem.meetings_of(at, picks[at]) { meetings.has(meeting) }
   }
 
   prove every sitting: Sitting {
@@ -137,7 +136,7 @@ proof fn total_is_true(
   request: Request,
   scorer: Scorer,
   shown: [Entry],
-  picks: [Size?],
+  picks: [Size],
   goal: Goal,
 ) {
   require request.problem.is_timetable(picks),
@@ -146,7 +145,7 @@ proof fn total_is_true(
 
   spec listed = request.listed
   spec avoid = request.call.avoid
-  spec meetings = request.problem.meetings_in(slots_in(picks))
+  spec meetings = request.problem.meetings_in(picks)
   claim rules.total(listed, avoid, shown, goal) == goals.total(goal, meetings, scorer.avoid)
 
   spec minutes = range_list(0, times.day_minutes)
@@ -166,12 +165,12 @@ proof fn total_is_true(
   }
 }
 
-pub proof fn score_is_true(request: Request, shown: [Entry], picks: [Size?]) {
+pub proof fn score_is_true(request: Request, shown: [Entry], picks: [Size]) {
   require request.problem.is_timetable(picks), request.shows(shown, picks)
 
   spec totals = rules.totals(request.listed, request.call, shown)
   claim if request.scorer is some(scorer) {
-    totals == ranking.score_of(scorer.value, picks)
+    totals == scorer.true_score(picks)
   } else {
     totals.size == 0
   }
@@ -185,7 +184,7 @@ pub proof fn score_is_true(request: Request, shown: [Entry], picks: [Size?]) {
   if request.scorer is some(scorer) {
     prove every goal: Goal {
       rules.total(request.listed, request.call.avoid, shown, goal)
-        == goals.total(goal, request.problem.meetings_in(slots_in(picks)), scorer.avoid)
+        == goals.total(goal, request.problem.meetings_in(picks), scorer.avoid)
     } by {
       total_is_true(request, scorer.value, shown, picks, goal)
     }

@@ -29,15 +29,22 @@ spec fn Request.is_in_slot(self, seat: Seat, class: Int, slot: Int) -> Bool {
     and @problem.classes[class].class.slots[slot].has_section(seat.section.id)
 }
 
-// Whether each seat is in the slot that's picked for its class, and each picked slot has a seat.
-spec fn Request.takes(self, seats: [Seat], picks: [Size?]) -> Bool {
+// Whether the class is wanted, and the seat is in the slot that's picked for it.
+spec fn Request.is_picked(self, seat: Seat, items: [Item], picks: [Size], class: Int) -> Bool {
+  0 <= class < picks.size
+    and @problem.is_wanted(items, class)
+    and @is_in_slot(seat, class, picks[class])
+}
+
+// Whether each seat is in the slot that's picked for its class, and each wanted class has a seat.
+spec fn Request.takes(self, seats: [Seat], items: [Item], picks: [Size]) -> Bool {
   picks.size == @problem.classes.size
     and every seat in seats {
-      any class, pick in picks { pick is some(slot) and @is_in_slot(seat, class, slot) }
+      any class in 0..picks.size { @is_picked(seat, items, picks, class) }
     }
-    and every class, pick in picks {
-      if pick is some(slot) {
-        any seat in seats { @is_in_slot(seat, class, slot) }
+    and every class in 0..picks.size {
+      if @problem.is_wanted(items, class) {
+        any seat in seats { @is_picked(seat, items, picks, class) }
       }
     }
 }
@@ -159,45 +166,39 @@ proof fn fitting_picks_can_be_attended(
   codes: [Text],
   unavailable: [Unavailable],
   seats: [Seat],
-  picks: [Size?],
+  picks: [Size],
 ) {
-  require request.stands_for(items, codes, unavailable), request.takes(seats, picks)
+  require request.stands_for(items, codes, unavailable), request.takes(seats, items, picks)
   require rules.is_enrollment(request.listed, codes, seats), request.problem.fits(items, picks)
   claim rules.can_attend(request.listed, unavailable, seats)
 
   prove every seat in seats {
     every class, pick in picks {
-      if pick is some(slot) and request.is_in_slot(seat, class, slot) {
+      if request.is_picked(seat, items, picks, class) {
         rules.can_attend_all(request.listed, seat.section.meetings) and every hours in unavailable {
           rules.avoid(request.listed, seat.section.meetings, hours)
         }
       }
     }
   } by {
-    if pick is some(slot) {
-      seat_is_available(request, items, codes, unavailable, seat, class, slot)
-    }
+    seat_is_available(request, items, codes, unavailable, seat, class, pick)
   }
 
   prove every i, a in seats {
     every j, b in seats {
-      every class_a, pick_a in picks {
-        every class_b, pick_b in picks {
+      every class_a, x in picks {
+        every class_b, y in picks {
           if i != j
-              and pick_a is some(x)
-              and pick_b is some(y)
-              and request.is_in_slot(a, class_a, x)
-              and request.is_in_slot(b, class_b, y) {
+              and request.is_picked(a, items, picks, class_a)
+              and request.is_picked(b, items, picks, class_b) {
             rules.are_apart(request.listed, a.section.meetings, b.section.meetings)
           }
         }
       }
     }
   } by {
-    if pick_a is some(x) and pick_b is some(y) {
-      classes_of_seats(request, a, class_a, b, class_b)
-      seats_are_apart(request, a, class_a, x, b, class_b, y)
-    }
+    classes_of_seats(request, a, class_a, b, class_b)
+    seats_are_apart(request, a, class_a, x, b, class_b, y)
   }
 }
 
@@ -228,19 +229,19 @@ proof fn seats_fill_picks(
   codes: [Text],
   unavailable: [Unavailable],
   seats: [Seat],
-  picks: [Size?],
+  picks: [Size],
 ) {
   require request.stands_for(items, codes, unavailable),
     rules.is_enrollment(request.listed, codes, seats),
     request.problem.fits(items, picks)
   require every seat in seats {
-    any class, pick in picks { pick is some(slot) and request.is_in_slot(seat, class, slot) }
+    any class in 0..picks.size { request.is_picked(seat, items, picks, class) }
   }
 
-  claim request.takes(seats, picks)
+  claim request.takes(seats, items, picks)
 
-  prove every class, pick in picks {
-    if pick is not none {
+  prove every class in 0..picks.size {
+    if request.problem.is_wanted(items, class) {
       any seat in seats { request.is_in_class(seat, class) }
     }
   } by {

@@ -437,16 +437,16 @@ spec fn never_overlap(meetings: [Meeting]) -> Bool {
   }
 }
 
-proof fn meetings_never_overlap(wanted: Problem, slots: [Size]) {
-  require wanted.can_attend_each_slot(), wanted.can_attend_all(slots)
-  claim never_overlap(wanted.meetings_in(slots))
+proof fn meetings_never_overlap(wanted: Problem, picks: [Size]) {
+  require wanted.can_attend_each_slot(), wanted.can_attend_all(picks)
+  claim never_overlap(wanted.meetings_in(picks))
 
-  if slots.last() is some(last) {
-    spec class = slots.size - 1
-    meetings_never_overlap(wanted, slots[..class])
+  if picks.last() is some(last) {
+    spec class = picks.size - 1
+    meetings_never_overlap(wanted, picks[..class])
     prove catalog.never_clash(wanted.walks.value, wanted.meetings_of(class, last))
     prove never_overlap(wanted.meetings_of(class, last))
-    prove every a in wanted.meetings_in(slots[..class]) {
+    prove every a in wanted.meetings_in(picks[..class]) {
       every b in wanted.meetings_of(class, last) {
         not wanted.walks.clash(a, b) and not wanted.walks.clash(b, a)
       }
@@ -520,14 +520,14 @@ proof fn sorting_keeps_totals(sorted: [Meeting], meetings: [Meeting], avoid: [Pe
   avoided_minutes_add_up(sorted, sorted.size, avoid)
 }
 
-proof fn first_classes_avoid_less(wanted: Problem, slots: [Size], count: Int, avoid: [Period]) {
-  require 0 <= count <= slots.size
+proof fn first_classes_avoid_less(wanted: Problem, picks: [Size], count: Int, avoid: [Period]) {
+  require 0 <= count <= picks.size
   claim 0
-    <= avoided_in(wanted.meetings_in(slots[..count]), avoid)
-    <= avoided_in(wanted.meetings_in(slots), avoid)
+    <= avoided_in(wanted.meetings_in(picks[..count]), avoid)
+    <= avoided_in(wanted.meetings_in(picks), avoid)
 
-  if count < slots.size {
-    first_classes_avoid_less(wanted, slots[..slots.size - 1], count, avoid)
+  if count < picks.size {
+    first_classes_avoid_less(wanted, picks[..picks.size - 1], count, avoid)
   }
 }
 
