@@ -44,7 +44,7 @@ test "every score agrees with the model" {
     wanted = wanting_all(listed)
     scorer = Scorer(wanted, Goal.all, periods)
     for picks in run_to_end(wanted).found {
-      shown = timetable.describe(wanted.value, listed.campuses, picks)
+      shown = timetable.describe(wanted.value, listed.campuses, picks, wanted.full_ids([]))
       score = scorer.score(picks)
       expect score == Goal.all.map(goal => model.scores(listed, avoid, shown)[goal.name])
       for goal, total in score {

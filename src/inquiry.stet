@@ -118,6 +118,12 @@ pub fn Inquiry.next_reply(edit self, count: Count, work: Int) -> Reply {
     :more => :more(page)
     :searching => :searching(page)
     :done => {
+      prove every index, picks in @stream.given() {
+        @request.offers_all_in(@shown[index], picks)
+      } by {
+        request.timetable_offers_all(@request, items, @shown[index], picks)
+      }
+
       proof request.nothing_is_missing(@request, items, @stream.given(), @shown)
       :done(page)
     }

@@ -13,18 +13,18 @@ pub type Pairings {
 pub fn Pairings.of(problem: Problem, items: [Item]) -> Pairings {
   claim result.are_for(problem, items)
 
+  full = problem.full_ids(items)
   var with_full = Map<(Size, Size), BitSet>()
   for class, required in problem.classes {
     invariant are_done_before(with_full, problem, items, class, 0)
 
-    ids = problem.full_ids(items, class)
-    if ids.is_empty() { continue }
+    if full[class].is_empty() { continue }
 
     for index, slot in required.class.slots {
       invariant are_done_before(with_full, problem, items, class, index)
 
-      if slot.sections.any(section => ids.has(section.id)) {
-        with_full[(class, index)] = lectures_left(slot, ids)
+      if slot.sections.any(section => full[class].has(section.id)) {
+        with_full[(class, index)] = lectures_left(slot, full[class])
       }
     }
   }
@@ -55,16 +55,15 @@ spec fn are_done_before(
   }
 }
 
-fn lectures_left(slot: Slot, full_ids: Set<Text>) -> BitSet {
+fn lectures_left(slot: Slot, full: Set<Text>) -> BitSet {
   claim every lecture: Size {
-    result.has(lecture) == any section in slot.sections {
-      section.lectures.has(lecture) and not full_ids.has(section.id)
-    }
+    result.has(lecture)
+      == any section in slot.sections { section.lectures.has(lecture) and not full.has(section.id) }
   }
 
   var lectures = BitSet()
   for section in slot.sections {
-    if not full_ids.has(section.id) { lectures.add_all(section.lectures) }
+    if not full.has(section.id) { lectures.add_all(section.lectures) }
   }
 
   lectures

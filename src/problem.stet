@@ -37,6 +37,9 @@ pub spec fn Full.is_among(self, courses: [Course]) -> Bool {
 pub type Picks = List<Size>
 pub const no_pick = 0
 
+// For each of the problem's classes, the ids of its full sections.
+pub type FullIds = List<Set<Text>>
+
 pub fn Problem.of(
   courses: [Course],
   take restrictions: List<Restriction>,
@@ -128,27 +131,20 @@ fn Restriction.rules_out(self, slot: Slot) -> Bool {
   @periods.any(period => slot.meetings.any(meeting => period.overlaps(meeting.period)))
 }
 
-// Returns the ids of the class's full sections that are among `items`.
-pub fn Problem.full_ids(self, items: [Item], class: Size) -> Set<Text> {
-  claim every id: Text { result.has(id) == @is_full(items, class, id) }
+// Returns the full sections that are among `items`, in the form that's quick to look up.
+pub fn Problem.full_ids(self, items: [Item]) -> FullIds {
+  claim @are_full_ids(items, result)
 
-  var ids = Set<Text>()
-  for item in items {
-    if item is :full(index) and @full.get(index) is some(each) and @is_in(each, class) {
-      ids.add(each.id)
+  var ids = List.filled(@classes.size, Set<Text>())
+  for done, item in items {
+    invariant @are_full_ids(items[..done], ids)
+
+    if item is :full(index) and @full.get(index) is some(each) {
+      ids[@first_classes[each.course] + each.class].add(each.id)
     }
   }
 
   ids
-}
-
-pub fn Problem.is_in(self, full: Full, class: Int) -> Bool {
-  @first_classes.get(full.course) is some(first) and first + full.class == class
-}
-
-// Returns the full sections of the course at this position.
-pub fn Problem.full_in(self, course: Int) -> List<Full> {
-  @full.filter(each => each.course == course)
 }
 
 pub fn Problem.can_attend_both(self, a: Slot, b: Slot) -> Bool {
@@ -254,7 +250,16 @@ pub spec fn Problem.goes_with(self, items: [Item], class: Int, slot: Int, lectur
 pub spec fn Problem.is_full(self, items: [Item], class: Int, id: Text) -> Bool {
   opaque
   any index, each in @full {
-    items.has(:full(index)) and @is_in(each, class) and each.id == id
+    items.has(:full(index))
+      and each.id == id
+      and @first_classes.get(each.course) is some(first)
+      and first + each.class == class
+  }
+}
+
+pub spec fn Problem.are_full_ids(self, items: [Item], full: [Set<Text>]) -> Bool {
+  full.size == @classes.size and every class, ids in full {
+    every id: Text { ids.has(id) == @is_full(items, class, id) }
   }
 }
 

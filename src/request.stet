@@ -14,7 +14,7 @@ import ./catalog {
 }
 import ./goals { Goal, Scorer }
 import ./listing { Listing, Name, Sitting }
-import ./problem { Full, Item, Picks, Problem, Restriction, no_pick }
+import ./problem { Full, FullIds, Item, Picks, Problem, Restriction, no_pick }
 import ./protocol { Conflict, Hours, NamedScore, Preview, Refusal, SearchId, Start, Unavailable }
 import ./ranking
 import ./rules { Seat }
@@ -201,7 +201,14 @@ fn periods_of(avoid: [Hours]) -> List<Period> {
 // Whether this is how a reply shows these picks.
 pub spec fn Request.shows(self, shown: [Entry], picks: [Size]) -> Bool {
   opaque
-  timetable.shows(shown, @problem.value, @campuses.value, picks)
+  any full: FullIds { @shows_without(shown, picks, full) }
+}
+
+// The same, where `full` has all of the call's full sections.
+spec fn Request.shows_without(self, shown: [Entry], picks: [Size], full: [Set<Text>]) -> Bool {
+  timetable.shows(shown, @problem.value, @campuses.value, picks, full) and every items: List<Item> {
+    if @problem.is_everything(items) { @problem.are_full_ids(items, full) }
+  }
 }
 
 pub spec fn Request.shows_all(self, shown: [Timetable], given: [Picks]) -> Bool {
@@ -251,7 +258,10 @@ fn Request.describe(self, picks: Picks) -> Timetable {
     }
   }
 
-  timetable.describe(@problem.value, @campuses.value, picks)
+  full = @problem.full_ids(@problem.items())
+  shown = timetable.describe(@problem.value, @campuses.value, picks, full)
+  prove @shows_without(shown, picks, full)
+  shown
 }
 
 // Returns none if the call has no goals.

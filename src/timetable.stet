@@ -2,7 +2,7 @@
 import json { Json }
 import ./catalog { Course, Section, Slot }
 import ./listing { Meeting, Name }
-import ./problem { Full, Picks, Problem }
+import ./problem { FullIds, Picks, Problem }
 import ./times
 
 // It has one entry for each wanted course, in the order of the call.
@@ -17,16 +17,16 @@ pub data Entry is Json {
 // For each class, some sections. Any one from each class makes a permitted enrollment.
 pub type SectionGroup = Map<Text, List<Text>>
 
-pub fn describe(problem: Problem, campuses: [Name], picks: Picks) -> Timetable {
-  proved require problem.has_every_class(picks)
+pub fn describe(problem: Problem, campuses: [Name], picks: Picks, full: FullIds) -> Timetable {
+  proved require problem.has_every_class(picks) and full.size == picks.size
   proved require every course in problem.courses { course.is_held_on(campuses) }
-  claim shows(result, problem, campuses, picks)
+  claim shows(result, problem, campuses, picks, full)
 
   List.filled_by(problem.courses.size, index => {
     course = problem.courses[index]
     first = problem.first_classes[index]
     end = first + course.classes.size
-    describe_course(course, campuses, picks[first..end], problem.full_in(index))
+    describe_course(course, campuses, picks[first..end], full[first..end])
   })
 }
 
@@ -56,8 +56,10 @@ pub fn cost(problem: Problem, picks: Picks) -> Size {
 }
 
 // From here on, `picks` and `full` are just the course's own.
-fn describe_course(course: Course, campuses: [Name], picks: [Size], full: [Full]) -> Entry {
-  proved require course.has_every_class(picks) and course.is_held_on(campuses)
+fn describe_course(course: Course, campuses: [Name], picks: [Size], full: [Set<Text>]) -> Entry {
+  proved require course.has_every_class(picks)
+    and full.size == picks.size
+    and course.is_held_on(campuses)
   claim result.shows(course, campuses, picks, full)
 
   meetings = List.filled_by(picks.size, class => {
@@ -87,12 +89,11 @@ fn by_class<T>(course: Course, take values: List<T>) -> Map<Text, T> {
 }
 
 // Lectures at the same time can permit different labs. Those that permit the same ones share a
-// group, and one that's full or permits no open lab in some class's slot is left out.
-fn section_groups(course: Course, picks: [Size], full: [Full]) -> List<SectionGroup> {
-  proved require course.has_every_class(picks)
+// group, and one is left out if it's full, or if all that it permits in some class's slot are.
+fn section_groups(course: Course, picks: [Size], full: [Set<Text>]) -> List<SectionGroup> {
+  proved require course.has_every_class(picks) and full.size == picks.size
   claim are_groups_of(result, course, picks, full)
 
-  closed = Closed.of(full, picks.size)
   var lectures_by_labs = Map<List<List<Text>>, List<Text>>()
   lectures = course.classes[0].slots[picks[0]].sections
   for index, lecture in lectures {
@@ -102,7 +103,7 @@ fn section_groups(course: Course, picks: [Size], full: [Full]) -> List<SectionGr
 
     invariant every labs, ids in lectures_by_labs {
       every id in ids {
-        is_open(full, 0, id) and any each in lectures {
+        not full[0].has(id) and any each in lectures {
           each.id == id and are_all_labs_for(labs, course, picks, full, each)
         }
       }
@@ -114,9 +115,9 @@ fn section_groups(course: Course, picks: [Size], full: [Full]) -> List<SectionGr
       }
     }
 
-    if closed.has(0, lecture.id) { continue }
+    if full[0].has(lecture.id) { continue }
 
-    labs = permitted_labs(course, picks, closed, lecture)
+    labs = permitted_labs(course, picks, full, lecture)
     if labs.all(ids => not ids.is_empty()) {
       lectures_by_labs.get_or_insert(labs, []).push(lecture.id)
     }
@@ -125,62 +126,30 @@ fn section_groups(course: Course, picks: [Size], full: [Full]) -> List<SectionGr
   lectures_by_labs.map((labs, ids) => by_class(course, [ids] + labs))
 }
 
-// One course's full sections, sorted by class so that they're quick to look up.
-type Closed { full: ProofOnly<List<Full>>, ids: List<Set<Text>> }
-  claim every class, ids in @ids {
-    every id: Text { ids.has(id) == not is_open(@full, class, id) }
-  }
-
-fn Closed.of(full: [Full], classes: Size) -> Closed {
-  claim result.full == full and result.ids.size == classes
-
-  ids = List.filled_by(classes, class => ids_in(full, class))
-  Closed { full: proof_only(full), ids }
-}
-
-fn ids_in(full: [Full], class: Size) -> Set<Text> {
-  claim every id: Text { result.has(id) == not is_open(full, class, id) }
-
-  var ids = Set<Text>()
-  for each in full {
-    if each.class == class { ids.add(each.id) }
-  }
-
-  ids
-}
-
-fn Closed.has(self, class: Size, id: Text) -> Bool {
-  proved require class < @ids.size
-  claim result == not is_open(@full, class, id)
-
-  @ids[class].has(id)
-}
-
-// Returns the ids of the open sections that go with this lecture, for each class after the first.
+// For each class after the first, returns the sections that go with this lecture and aren't full.
 fn permitted_labs(
   course: Course,
   picks: [Size],
-  closed: Closed,
+  full: [Set<Text>],
   lecture: Section,
 ) -> List<List<Text>> {
-  proved require course.has_every_class(picks) and closed.ids.size == picks.size
-  claim are_all_labs_for(result, course, picks, closed.full, lecture)
-  claim if can_enroll_with(course, picks, closed.full, lecture) {
+  proved require course.has_every_class(picks) and full.size == picks.size
+  claim are_all_labs_for(result, course, picks, full, lecture)
+  claim if can_enroll_with(course, picks, full, lecture) {
     every ids in result { ids.size > 0 }
   }
 
   List.filled_by(picks.size - 1, other => {
     class = other + 1
-    labs_for(course.classes[class].slots[picks[class]], class, closed, lecture)
+    labs_for(course.classes[class].slots[picks[class]], full[class], lecture)
   })
 }
 
-fn labs_for(slot: Slot, class: Size, closed: Closed, lecture: Section) -> List<Text> {
-  proved require class < closed.ids.size
-  claim are_labs_for(result, slot, class, closed.full, lecture)
+fn labs_for(slot: Slot, full: Set<Text>, lecture: Section) -> List<Text> {
+  claim are_labs_for(result, slot, full, lecture)
 
   slot.sections.filter_map(lab => {
-    is_offered = lab.lectures.has_any(lecture.lectures) and not closed.has(class, lab.id)
+    is_offered = lab.lectures.has_any(lecture.lectures) and not full.has(lab.id)
     if is_offered { some(copy lab.id) } else { none }
   })
 }
@@ -189,23 +158,32 @@ spec fn are_all_labs_for(
   labs: [List<Text>],
   course: Course,
   picks: [Size],
-  full: [Full],
+  full: [Set<Text>],
   lecture: Section,
 ) -> Bool {
-  course.has_every_class(picks) and labs.size == picks.size - 1 and every class in 1..picks.size {
-    are_labs_for(labs[class - 1], course.classes[class].slots[picks[class]], class, full, lecture)
-  }
+  course.has_every_class(picks)
+    and full.size == picks.size
+    and labs.size == picks.size - 1
+    and every class in 1..picks.size {
+      are_labs_for(labs[class - 1], course.classes[class].slots[picks[class]], full[class], lecture)
+    }
 }
 
 // ## How a timetable has to match its picks
 
-pub spec fn shows(timetable: [Entry], problem: Problem, campuses: [Name], picks: [Size]) -> Bool {
+pub spec fn shows(
+  timetable: [Entry],
+  problem: Problem,
+  campuses: [Name],
+  picks: [Size],
+  full: [Set<Text>],
+) -> Bool {
   timetable.size == problem.courses.size and every index, entry in timetable {
     entry.shows(
       problem.courses[index],
       campuses,
       problem.course_part(index, picks),
-      problem.full_in(index),
+      problem.course_part(index, full),
     )
   }
 }
@@ -215,7 +193,7 @@ pub spec fn Entry.shows(
   course: Course,
   campuses: [Name],
   picks: [Size],
-  full: [Full],
+  full: [Set<Text>],
 ) -> Bool {
   opaque
   course.has_every_class(picks)
@@ -244,27 +222,26 @@ pub spec fn are_named(shown: [Meeting], meetings: [times.Meeting], campuses: [Na
   }
 }
 
-// Each group has some open lectures, with just the open labs that they permit. Each open lecture is
-// in a group if it permits an open lab in every other class.
+// Leaving aside the full sections, each group has some lectures with just the labs that they
+// permit, and each lecture is in a group if it permits a lab in every other class.
 pub spec fn are_groups_of(
   groups: [SectionGroup],
   course: Course,
   picks: [Size],
-  full: [Full],
+  full: [Set<Text>],
 ) -> Bool {
-  if not course.has_every_class(picks) { return false }
+  if not course.has_every_class(picks) or full.size != picks.size { return false }
   lectures = course.classes[0].slots[picks[0]].sections
   every group in groups {
     has_classes(group, course)
       and every class in course.classes { group[class.name].size > 0 }
       and every id in group[course.classes[0].name] {
-        is_open(full, 0, id) and any lecture in lectures {
+        not full[0].has(id) and any lecture in lectures {
           lecture.id == id and every class in 1..picks.size {
             are_labs_for(
               group[course.classes[class].name],
               course.classes[class].slots[picks[class]],
-              class,
-              full,
+              full[class],
               lecture,
             )
           }
@@ -278,29 +255,25 @@ pub spec fn are_groups_of(
     }
 }
 
-pub spec fn can_enroll_with(course: Course, picks: [Size], full: [Full], lecture: Section) -> Bool {
-  course.has_every_class(picks) and is_open(full, 0, lecture.id) and every class in 1..picks.size {
-    any lab in course.classes[class].slots[picks[class]].sections {
-      lab.goes_with(lecture) and is_open(full, class, lab.id)
-    }
-  }
-}
-
-pub spec fn are_labs_for(
-  ids: [Text],
-  slot: Slot,
-  class: Int,
-  full: [Full],
+pub spec fn can_enroll_with(
+  course: Course,
+  picks: [Size],
+  full: [Set<Text>],
   lecture: Section,
 ) -> Bool {
-  every id: Text {
-    ids.has(id)
-      == (is_open(full, class, id)
-        and any lab in slot.sections { lab.id == id and lab.goes_with(lecture) })
-  }
+  course.has_every_class(picks)
+    and full.size == picks.size
+    and not full[0].has(lecture.id)
+    and every class in 1..picks.size {
+      any lab in course.classes[class].slots[picks[class]].sections {
+        lab.goes_with(lecture) and not full[class].has(lab.id)
+      }
+    }
 }
 
-pub spec fn is_open(full: [Full], class: Int, id: Text) -> Bool {
-  opaque
-  every each in full { each.class != class or each.id != id }
+pub spec fn are_labs_for(ids: [Text], slot: Slot, full: Set<Text>, lecture: Section) -> Bool {
+  every id: Text {
+    ids.has(id)
+      == (not full.has(id) and any lab in slot.sections { lab.id == id and lab.goes_with(lecture) })
+  }
 }

@@ -5,7 +5,8 @@ import ./samples { course, run_to_end, section, term, wanting_all }
 
 fn all_timetables(listed: Listing) -> List<Timetable> {
   wanted = wanting_all(listed)
-  run_to_end(wanted).found.map(picks => describe(wanted.value, listed.campuses, picks))
+  run_to_end(wanted).found
+    .map(picks => describe(wanted.value, listed.campuses, picks, wanted.full_ids([])))
 }
 
 test "sections at identical times make one timetable, even if they permit different labs" {

@@ -9,7 +9,7 @@ spec fn is_entry_for(
   course: Course,
   written: listing.Course,
   picks: [Size],
-  full: [Full],
+  full: [Set<Text>],
 ) -> Bool {
   course.is_read_from(listed, walks, written)
     and course.has_every_class(picks)
@@ -30,7 +30,7 @@ proof fn named_meetings_are_the_same(
 proof fn group_is_in_slots(
   course: Course,
   picks: [Size],
-  full: [Full],
+  full: [Set<Text>],
   groups: [SectionGroup],
   group: SectionGroup,
   class: Int,
@@ -40,7 +40,7 @@ proof fn group_is_in_slots(
     0 <= class < course.classes.size
   claim group.has(course.classes[class].name) and group[course.classes[class].name].size > 0
   claim every id in group[course.classes[class].name] {
-    course.classes[class].slots[picks[class]].has_section(id) and timetable.is_open(full, class, id)
+    course.classes[class].slots[picks[class]].has_section(id) and not full[class].has(id)
   }
 
   spec first = group[course.classes[0].name][0]
@@ -50,8 +50,7 @@ proof fn group_is_in_slots(
         or timetable.are_labs_for(
           group[course.classes[class].name],
           course.classes[class].slots[picks[class]],
-          class,
-          full,
+          full[class],
           lecture,
         ))
   }
@@ -64,13 +63,13 @@ proof fn entry_describes_course(
   course: Course,
   written: listing.Course,
   picks: [Size],
-  full: [Full],
+  full: [Set<Text>],
   lecture: Size,
 ) {
   require is_entry_for(listed, walks, entry, course, written, picks, full)
   require every position, class in course.classes {
     any section in class.slots[picks[position]].sections {
-      section.lectures.has(lecture) and timetable.is_open(full, position, section.id)
+      section.lectures.has(lecture) and not full[position].has(section.id)
     }
   }
 
@@ -114,7 +113,7 @@ proof fn group_is_permitted(
   entry: Entry,
   course: Course,
   picks: [Size],
-  full: [Full],
+  full: [Set<Text>],
   group: SectionGroup,
   lecture: Seat,
   lab: Seat,
@@ -140,7 +139,7 @@ proof fn group_is_permitted(
   prove timetable.are_groups_of(entry.sections, course, picks, full)
   prove any a in lectures.sections {
     a.id == lecture.section.id
-      and timetable.are_labs_for(group[course.classes[lab.class].name], labs, lab.class, full, a)
+      and timetable.are_labs_for(group[course.classes[lab.class].name], labs, full[lab.class], a)
   }
 
   prove any a in lectures.sections {
@@ -177,10 +176,16 @@ proof fn entry_of_course(
   }
 }
 
-proof fn timetable_is_true_to_file(request: Request, items: [Item], shown: [Entry], picks: [Size]) {
+proof fn timetable_is_true_to_file(
+  request: Request,
+  items: [Item],
+  shown: [Entry],
+  picks: [Size],
+  full: [Set<Text>],
+) {
   require request.problem.is_everything(items),
     request.problem.fits(items, picks),
-    request.shows(shown, picks)
+    request.shows_without(shown, picks, full)
   claim rules.is_true_to_file(request.listed, request.call.courses, shown)
 
   prove every index, course in request.problem.courses {
@@ -190,6 +195,7 @@ proof fn timetable_is_true_to_file(request: Request, items: [Item], shown: [Entr
   } by {
     entry_of_course(request, items, shown, picks, index)
     spec own_picks = request.problem.course_part(index, picks)
+    spec own_full = request.problem.course_part(index, full)
     spec first = request.problem.first_classes[index]
     prove every written in request.listed.courses {
       every lecture: Size {
@@ -201,18 +207,10 @@ proof fn timetable_is_true_to_file(request: Request, items: [Item], shown: [Entr
     } by {
       prove every position, class in course.classes {
         any section in class.slots[own_picks[position]].sections {
-          section.lectures.has(lecture)
-            and timetable.is_open(request.problem.full_in(index), position, section.id)
+          section.lectures.has(lecture) and not own_full[position].has(section.id)
         }
       } by {
         prove request.problem.goes_with(items, first + position, own_picks[position], lecture)
-        prove every section in class.slots[own_picks[position]].sections {
-          timetable.is_open(request.problem.full_in(index), position, section.id)
-            == not request.problem.is_full(items, first + position, section.id)
-        } by {
-          full_as_named(request, items, request.call.full, index, position, section.id)
-          open_as_named(request, index, position, section.id)
-        }
       }
 
       entry_describes_course(
@@ -222,7 +220,7 @@ proof fn timetable_is_true_to_file(request: Request, items: [Item], shown: [Entr
         course,
         written,
         own_picks,
-        request.problem.full_in(index),
+        own_full,
         lecture,
       )
     }
@@ -234,13 +232,14 @@ proof fn listed_seat_is_in_slot(
   items: [Item],
   shown: [Entry],
   picks: [Size],
+  full: [Set<Text>],
   index: Int,
   group: SectionGroup,
   seat: Seat,
 ) {
   require request.problem.is_everything(items),
     request.problem.fits(items, picks),
-    request.shows(shown, picks)
+    request.shows_without(shown, picks, full)
   require 0 <= index < shown.size, any each in shown[index].sections { identical(each, group) }
   require seat.is_in(request.listed),
     seat.course.code == request.problem.courses[index].code,
@@ -255,7 +254,7 @@ proof fn listed_seat_is_in_slot(
   group_is_in_slots(
     course,
     request.problem.course_part(index, picks),
-    request.problem.full_in(index),
+    request.problem.course_part(index, full),
     shown[index].sections,
     group,
     seat.class,
@@ -267,11 +266,12 @@ proof fn offered_seats_can_be_taken(
   items: [Item],
   shown: [Entry],
   picks: [Size],
+  full: [Set<Text>],
   seats: [Seat],
 ) {
   require request.problem.is_everything(items),
     request.problem.fits(items, picks),
-    request.shows(shown, picks)
+    request.shows_without(shown, picks, full)
   require rules.is_enrollment(request.listed, request.call.courses, seats),
     rules.offers(shown, seats)
   claim request.takes(seats, items, picks)
@@ -294,11 +294,11 @@ proof fn offered_seats_can_be_taken(
       }
     }
   } by {
-    listed_seat_is_in_slot(request, items, shown, picks, index, group, seat)
+    listed_seat_is_in_slot(request, items, shown, picks, full, index, group, seat)
   }
 
   seats_fill_picks(request, items, request.call.courses, request.call.unavailable, seats, picks)
-  no_full_section_is_listed(request, shown, picks)
+  no_full_section_is_listed(request, items, shown, picks, full)
   prove every seat in seats { not seat.is_full(request.call.full) }
   fitting_picks_can_be_attended(
     request, items, request.call.courses, request.call.unavailable, seats, picks,
@@ -328,7 +328,7 @@ proof fn offered_seats_can_be_taken(
       shown[index],
       course,
       request.problem.course_part(index, picks),
-      request.problem.full_in(index),
+      request.problem.course_part(index, full),
       group,
       lecture,
       lab,
@@ -338,8 +338,14 @@ proof fn offered_seats_can_be_taken(
   prove rules.has_permitted_labs(seats)
 }
 
-proof fn no_full_section_is_listed(request: Request, shown: [Entry], picks: [Size]) {
-  require request.shows(shown, picks)
+proof fn no_full_section_is_listed(
+  request: Request,
+  items: [Item],
+  shown: [Entry],
+  picks: [Size],
+  full: [Set<Text>],
+) {
+  require request.problem.is_everything(items), request.shows_without(shown, picks, full)
   claim rules.lists_none_of(request.call.full, shown)
 
   prove every index, course in request.problem.courses {
@@ -357,9 +363,9 @@ proof fn no_full_section_is_listed(request: Request, shown: [Entry], picks: [Siz
     }
   } by {
     spec own_picks = request.problem.course_part(index, picks)
-    spec full = request.problem.full_in(index)
-    group_is_in_slots(course, own_picks, full, shown[index].sections, group, position)
-    open_as_named(request, index, position, id)
+    spec own_full = request.problem.course_part(index, full)
+    group_is_in_slots(course, own_picks, own_full, shown[index].sections, group, position)
+    full_as_named(request, items, request.call.full, index, position, id)
   }
 }
 
@@ -369,16 +375,22 @@ pub proof fn timetable_is_right(request: Request, items: [Item], shown: [Entry],
     request.shows(shown, picks)
   claim rules.is_right_timetable(request.listed, request.call, shown)
 
-  timetable_is_true_to_file(request, items, shown, picks)
-  no_full_section_is_listed(request, shown, picks)
-  prove every seats: List<Seat> {
-    if rules.is_enrollment(request.listed, request.call.courses, seats)
-        and rules.offers(shown, seats) {
-      rules.can_take(
-        request.listed, request.call.courses, request.call.unavailable, request.call.full, seats,
-      )
+  prove every full: FullIds {
+    if request.shows_without(shown, picks, full) {
+      rules.is_right_timetable(request.listed, request.call, shown)
     }
   } by {
-    offered_seats_can_be_taken(request, items, shown, picks, seats)
+    timetable_is_true_to_file(request, items, shown, picks, full)
+    no_full_section_is_listed(request, items, shown, picks, full)
+    prove every seats: List<Seat> {
+      if rules.is_enrollment(request.listed, request.call.courses, seats)
+          and rules.offers(shown, seats) {
+        rules.can_take(
+          request.listed, request.call.courses, request.call.unavailable, request.call.full, seats,
+        )
+      }
+    } by {
+      offered_seats_can_be_taken(request, items, shown, picks, full, seats)
+    }
   }
 }

@@ -196,14 +196,14 @@ proof fn some_group_lists_seats(
   course: Course,
   written: listing.Course,
   picks: [Size],
-  full: [Full],
+  full: [Set<Text>],
   seats: [Seat],
   lecture: Size,
 ) {
   require is_entry_for(listed, walks, entry, course, written, picks, full),
     go_with(seats, written, lecture)
   require every seat in seats {
-    seat.course != written or timetable.is_open(full, seat.class, seat.section.id)
+    seat.course != written or not full[seat.class].has(seat.section.id)
   }
 
   require every class in 0..picks.size {
@@ -246,7 +246,7 @@ proof fn some_group_lists_seats(
 
   prove every class in 0..picks.size {
     any section in course.classes[class].slots[picks[class]].sections {
-      section.lectures.has(lecture) and timetable.is_open(full, class, section.id)
+      section.lectures.has(lecture) and not full[class].has(section.id)
     }
   }
 
@@ -263,12 +263,81 @@ proof fn some_group_lists_seats(
           and timetable.are_labs_for(
             group[course.classes[seat.class].name],
             course.classes[seat.class].slots[picks[seat.class]],
-            seat.class,
-            full,
+            full[seat.class],
             section,
           )
       }
     }
+  }
+}
+
+// It's about the course at `index`, in which `first` is one of the seats.
+proof fn course_seats_are_offered(
+  request: Request,
+  items: [Item],
+  shown: [Entry],
+  picks: [Size],
+  full: [Set<Text>],
+  seats: [Seat],
+  index: Int,
+  first: Seat,
+) {
+  require request.problem.is_everything(items),
+    request.problem.fits(items, picks),
+    request.shows_without(shown, picks, full)
+  require rules.is_enrollment(request.listed, request.call.courses, seats),
+    rules.has_permitted_labs(seats),
+    request.takes(seats, items, picks)
+  require every seat in seats { not seat.is_full(request.call.full) }
+  require 0 <= index < shown.size,
+    seats.has(first),
+    first.course.code == request.problem.courses[index].code
+  claim any group in shown[index].sections {
+    every seat in seats { seat.course != first.course or rules.lists(group, seat) }
+  }
+
+  entry_of_course(request, items, shown, picks, index)
+  spec course = request.problem.courses[index]
+  spec own_picks = request.problem.course_part(index, picks)
+  spec own_full = request.problem.course_part(index, full)
+  prove course.is_read_from(request.listed, request.problem.walks.value, first.course)
+  prove shown[index].shows(course, request.listed.campuses, own_picks, own_full)
+  prove every seat in seats {
+    if seat.course == first.course { not own_full[seat.class].has(seat.section.id) }
+  } by {
+    spec class = request.problem.first_classes[index] + seat.class
+    seat_is_full(request, items, request.call.full, seat, class)
+  }
+
+  prove every seat in seats {
+    if seat.course == first.course {
+      course.classes[seat.class].slots[own_picks[seat.class]].has_section(seat.section.id)
+    }
+  }
+
+  prove every class in 0..own_picks.size {
+    any seat in seats { seat.course == first.course and seat.class == class }
+  }
+
+  seats_share_a_lecture(request, request.call.courses, seats, first)
+  prove every lecture: Size {
+    if go_with(seats, first.course, lecture) {
+      any group in shown[index].sections {
+        every seat in seats { seat.course != first.course or rules.lists(group, seat) }
+      }
+    }
+  } by {
+    some_group_lists_seats(
+      request.listed,
+      request.problem.walks.value,
+      shown[index],
+      course,
+      first.course,
+      own_picks,
+      own_full,
+      seats,
+      lecture,
+    )
   }
 }
 
@@ -303,41 +372,47 @@ proof fn seats_are_offered(
       }
     }
   } by {
-    entry_of_course(request, items, shown, picks, index)
-    spec own_picks = request.problem.course_part(index, picks)
-    prove course.is_read_from(request.listed, request.problem.walks.value, first.course)
+    prove shown[index].course == course.code
     prove every seat in seats {
       (seat.course.code == course.code) == (seat.course == first.course)
     }
 
-    prove every seat in seats {
-      if seat.course == first.course {
-        timetable.is_open(request.problem.full_in(index), seat.class, seat.section.id)
-      }
-    } by {
-      seat_is_open(request, seat, index)
-    }
-
-    seats_share_a_lecture(request, request.call.courses, seats, first)
-    prove every lecture: Size {
-      if go_with(seats, first.course, lecture) {
+    prove every full: FullIds {
+      if request.shows_without(shown, picks, full) {
         any group in shown[index].sections {
           every seat in seats { seat.course != first.course or rules.lists(group, seat) }
         }
       }
     } by {
-      some_group_lists_seats(
-        request.listed,
-        request.problem.walks.value,
-        shown[index],
-        course,
-        first.course,
-        own_picks,
-        request.problem.full_in(index),
-        seats,
-        lecture,
-      )
+      course_seats_are_offered(request, items, shown, picks, full, seats, index, first)
     }
+  }
+}
+
+// Whether the timetable offers each enrollment that the student could take in these picks.
+pub spec fn Request.offers_all_in(self, shown: [Entry], picks: [Size]) -> Bool {
+  opaque
+  every seats: List<Seat> {
+    if rules.can_take(@listed, @call.courses, @call.unavailable, @call.full, seats)
+        and picks == @picks_for(seats) {
+      rules.offers(shown, seats)
+    }
+  }
+}
+
+pub proof fn timetable_offers_all(request: Request, items: [Item], shown: [Entry], picks: [Size]) {
+  require request.problem.is_everything(items), request.shows(shown, picks)
+  claim request.offers_all_in(shown, picks)
+
+  spec call = request.call
+  prove every seats: List<Seat> {
+    if rules.can_take(request.listed, call.courses, call.unavailable, call.full, seats)
+        and picks == request.picks_for(seats) {
+      rules.offers(shown, seats)
+    }
+  } by {
+    picks_fit_if_seats_do(request, items, call.courses, call.unavailable, call.full, seats)
+    seats_are_offered(request, items, shown, picks, seats)
   }
 }
 
@@ -348,29 +423,21 @@ pub proof fn nothing_is_missing(
   given: [Picks],
   shown: [Timetable],
 ) {
-  require request.problem.is_everything(items), request.shows_all(shown, given)
+  require request.problem.is_everything(items), shown.size == given.size
+  require every index, picks in given { request.offers_all_in(shown[index], picks) }
   require every picks: Picks {
     if request.problem.fits(items, picks) { given.has(picks) }
   }
 
   claim rules.offer_everything(request.listed, request.call, shown)
 
+  spec call = request.call
   prove every seats: List<Seat> {
-    if rules.can_take(
-      request.listed, request.call.courses, request.call.unavailable, request.call.full, seats,
-    ) {
+    if rules.can_take(request.listed, call.courses, call.unavailable, call.full, seats) {
       any each in shown { rules.offers(each, seats) }
     }
   } by {
-    picks_fit_if_seats_do(
-      request, items, request.call.courses, request.call.unavailable, request.call.full, seats,
-    )
-    spec picks = request.picks_for(seats)
-    prove every index, each in given {
-      if each == picks { rules.offers(shown[index], seats) }
-    } by {
-      seats_are_offered(request, items, shown[index], picks, seats)
-    }
+    picks_fit_if_seats_do(request, items, call.courses, call.unavailable, call.full, seats)
   }
 }
 

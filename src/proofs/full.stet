@@ -42,15 +42,6 @@ proof fn full_as_named(
     == is_among(full, course.code, course.classes[position].name, id)
 }
 
-proof fn open_as_named(request: Request, index: Int, position: Int, id: Text) {
-  require 0 <= index < request.problem.courses.size
-  require 0 <= position < request.problem.courses[index].classes.size
-
-  spec course = request.problem.courses[index]
-  claim timetable.is_open(request.problem.full_in(index), position, id)
-    == not is_among(request.call.full, course.code, course.classes[position].name, id)
-}
-
 proof fn seat_is_full(
   request: Request,
   items: [Item],
@@ -65,15 +56,4 @@ proof fn seat_is_full(
 
   spec index = request.problem.classes[class].course
   full_as_named(request, items, full, index, seat.class, seat.section.id)
-}
-
-proof fn seat_is_open(request: Request, seat: Seat, index: Int) {
-  require seat.is_in(request.listed), 0 <= index < request.problem.courses.size
-  require request.problem.courses[index].code == seat.course.code
-  claim timetable.is_open(request.problem.full_in(index), seat.class, seat.section.id)
-    == not seat.is_full(request.call.full)
-
-  spec course = request.problem.courses[index]
-  prove course.is_read_from(request.listed, request.problem.walks.value, seat.course)
-  open_as_named(request, index, seat.class, seat.section.id)
 }
