@@ -7,6 +7,7 @@
 // is put off until the other items have had theirs, by when most of them are usually gone.
 import ./problem { Item, Problem }
 import ./search { Search }
+import ./work
 
 // A trial may meet this many dead ends at first, and twice as many as the conflict took to find.
 const first_patience = 256
@@ -89,7 +90,7 @@ pub fn Explanation.step_cost(self) -> Size {
   if @trial is some(trial) {
     trial.step_cost()
   } else {
-    search.start_cost(@failed.problem.value, @failed.items)
+    work.start_cost(@failed.problem.value, @failed.items)
   }
 }
 

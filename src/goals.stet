@@ -103,20 +103,6 @@ fn Scorer.avoided_minutes(self, picks: [Size]) -> Int {
   minutes
 }
 
-// What scoring a timetable takes, in the units of `Search.step_cost`.
-const cost_per_score = 100
-const cost_per_meeting = 10
-
-// Estimates the work of `score`. On average, a meeting is compared with no more earlier ones than
-// there are weeks.
-pub fn Scorer.cost(self, picks: [Size]) -> Size {
-  proved require @problem.has_every_class(picks)
-
-  var meetings: Size = 0
-  for class, pick in picks { meetings += @problem.slots(class)[pick].meetings.size }
-  cost_per_score + meetings * (cost_per_meeting + min(meetings, times.last_week))
-}
-
 fn minute_of_week(meeting: Meeting) -> Int {
   Int(meeting.period.day) * day_minutes + meeting.period.start.minutes
 }

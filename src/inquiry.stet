@@ -1,12 +1,8 @@
 // The replies to one student's `start`, and to each `more` after it.
-import ./explanation
-import ./goals
 import ./listing { Listing }
-import ./pairings
 import ./protocol { Count, Page, Preview, Reply, Start }
 import ./request { Request }
 import ./rules
-import ./search { Search }
 import ./stream { Stream }
 import ./timetable { Timetable }
 
@@ -41,8 +37,8 @@ pub spec fn Inquiry.steps_left(self) -> Int {
   @stream.steps_left()
 }
 
-pub fn Inquiry.next_reply(edit self, count: Count, work: Int) -> Reply {
-  require work > 0
+pub fn Inquiry.next_reply(edit self, count: Count, share: Int) -> Reply {
+  require share > 0
   claim identical(@request, old @request)
   claim identical(@shown, old @shown + rules.timetables_in(result))
   claim rules.is_right_reply(@request.listed, @request.call, @shown, count, result)
@@ -53,21 +49,10 @@ pub fn Inquiry.next_reply(edit self, count: Count, work: Int) -> Reply {
   // Only so many replies can leave it paused.
   claim terminates
   claim result is :done(_) | :conflict(_) or @steps_left() < (old self).steps_left()
-  claim never panics except [
-    search.count_dead_end,
-    explanation.dead_ends_in,
-    Search.step_cost,
-    search.start_cost,
-    pairings.cost,
-    timetable.cost,
-    goals.Scorer.cost,
-    prelude.Slice.sum,
-    prelude.overflow,
-  ]
 
   spec best_before = @stream.best_so_far()
   prove if best_before is some(picks) { @request.problem.fits(@stream.search.items, picks) }
-  found = @stream.next_page(count, work)
+  found = @stream.next_page(count, share)
   spec items = @stream.search.items
   page = Page {
     id: @request.id,

@@ -105,17 +105,6 @@ pub spec fn Pairings.are_for(self, problem: Problem, items: [Item]) -> Bool {
   }
 }
 
-// What looking for one section among the full ones takes, in the units of `Search.step_cost`.
-const cost_per_section = 10
-
-// Estimates the work of `Pairings.of` from above.
-pub fn cost(problem: Problem, items: [Item]) -> Size {
-  cost_per_section * problem.classes.sum(required => {
-    has_full = items.any(item => item is :full(at) and problem.full[at].course == required.course)
-    if has_full { required.class.slots.sum(slot => slot.sections.size) } else { 0 }
-  })
-}
-
 // What an entry takes besides its lectures, with the map's spare room.
 const bytes_per_entry = 96
 

@@ -8,6 +8,7 @@ import ./goals { Score, Scorer }
 import ./problem { Picks, Problem, fitting_picks_are_a_timetable }
 import ./scouts { Scouts }
 import ./search { Search }
+import ./work { Budget }
 
 // A page has no more timetables than this, so it waits for one run of the search at most.
 const usual_shortlist_size = 100
@@ -122,10 +123,9 @@ pub fn Ranking.step_cost(self, run: Search) -> Size {
 }
 
 // Takes one step of a scout or the current run, or gives the next timetable if that run has ended.
-// It takes the work of scoring from `work_left`.
-pub fn Ranking.step(edit self, edit run: Search, edit work_left: Int) -> Picks? {
-  proved require @follows(run) and not @is_finished(run) and work_left >= -(1 << 56)
-  claim work_left >= old work_left - (1 << 56)
+// It takes the work of scoring from `budget`.
+pub fn Ranking.step(edit self, edit run: Search, edit budget: Budget) -> Picks? {
+  proved require @follows(run) and not @is_finished(run)
   claim @follows(run) and identical(@scorer, old @scorer) and run.items == (old run).items
   claim @steps_left(run) < (old self).steps_left(old run)
   claim if result is some(picks) { @given == old @given + [picks] } else { @given == old @given }
@@ -134,13 +134,13 @@ pub fn Ranking.step(edit self, edit run: Search, edit work_left: Int) -> Picks? 
   }
 
   if not @scouts.are_finished() {
-    _ = @score(try @scouts.step(), edit work_left)
+    _ = @score(try @scouts.step(), edit budget)
     return none
   }
 
-  if run.is_finished() { return @give_next(edit run, edit work_left) }
+  if run.is_finished() { return @give_next(edit run, edit budget) }
 
-  found = @score(try run.step(), edit work_left)
+  found = @score(try run.step(), edit budget)
   @consider(found)
 
   // Considering the new timetable loses none of the run's earlier ones.
@@ -150,14 +150,13 @@ pub fn Ranking.step(edit self, edit run: Search, edit work_left: Int) -> Picks? 
 }
 
 // Scores a timetable that has been found, and keeps it for the preview if it's the best so far.
-fn Ranking.score(edit self, picks: Picks, edit work_left: Int) -> Candidate {
-  proved require @scorer.problem.fits(@unstarted.items, picks) and work_left >= -(1 << 56)
-  claim work_left >= old work_left - (1 << 56)
+fn Ranking.score(edit self, picks: Picks, edit budget: Budget) -> Candidate {
+  proved require @scorer.problem.fits(@unstarted.items, picks)
   claim result.picks == picks and result.is_scored_by(@scorer.value)
   claim identical(self, Ranking { ..old self, best: @best })
   claim is_no_worse(@scorer.value, @best_so_far(), (old self).best_so_far())
 
-  work_left -= @scorer.cost(picks)
+  budget.spend(work.score_cost(@scorer.problem.value, picks))
   found = Candidate { score: @scorer.score(picks), picks }
   if not (@best is some(best) and best <= found) { @best = found }
   found
@@ -204,16 +203,16 @@ fn Ranking.consider(edit self, take candidate: Candidate) {
   }
 }
 
-fn Ranking.give_next(edit self, edit run: Search, edit work_left: Int) -> Picks {
+fn Ranking.give_next(edit self, edit run: Search, edit budget: Budget) -> Picks {
   proved require @follows(run) and run.is_finished() and not @shortlist.is_empty()
-  proved require work_left >= -(1 << 56)
-  claim work_left >= old work_left - (1 << 56)
   claim @follows(run) and identical(@scorer, old @scorer) and run.items == (old run).items
   claim @steps_left(run) < (old self).steps_left(old run)
   claim @given == old @given + [result]
 
   next = @shortlist.remove(0)
-  work_left -= @scorer.cost(next.picks)  // It's scored again for the reply.
+
+  // It's scored again for the reply.
+  budget.spend(work.score_cost(@scorer.problem.value, next.picks))
   picks = copy next.picks
   @given = proof_only(@given + [picks])
   proof pigeonhole(@given, each => each, run.given)

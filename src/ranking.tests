@@ -4,10 +4,11 @@ import ./model
 import ./samples { run_to_end, wanting_all }
 
 fn ranked(scorer: Frozen<Scorer>, shortlist_size: Size) -> List<Picks> {
-  var run = Search(scorer.problem, scorer.problem.items()), found = List<Picks>(), work = 0
+  var run = Search(scorer.problem, scorer.problem.items()), found = List<Picks>()
+  var budget = Budget { left: 0 }  // A step is taken whatever is left.
   var ranking = Ranking(scorer, run, shortlist_size)
   while not ranking.is_finished(run) {
-    if ranking.step(edit run, edit work) is some(picks) { found.push(picks) }
+    if ranking.step(edit run, edit budget) is some(picks) { found.push(picks) }
     expect ranking.shortlist.size <= shortlist_size
   }
 

@@ -8,9 +8,10 @@
 import ./goals { Scorer }
 import ./problem { Item, Picks, Problem }
 import ./search { Search }
+import ./work
 
 // A scout gives up after two calls' work, so it finds whatever a search finds in its first call.
-const work_per_scout = 8_000_000
+const work_per_scout = 2 * work.usual_per_call
 
 pub type Scouts {
   waiting: List<Search> = [],  // Only the first is under way, so only it holds a stack of branches.

@@ -9,9 +9,7 @@
 import ./branch { Branch }
 import ./pairings
 import ./problem { Item, Picks, Problem }
-
-// Copying a class's slots takes about as long as this many comparisons.
-const cost_per_class = 8
+import ./work
 
 // It starts again after this many dead ends, and each time that their number has doubled. That
 // seldom helps after the first few times, and the last attempt has to run to its end.
@@ -160,23 +158,8 @@ fn max_branch_bytes(problem: Problem) -> Size {
   64 * sizes.size * (sizes.size + 2) + 8 * slots
 }
 
-// Estimates the work of `Search.new` from above, in comparisons of two meetings.
-pub fn start_cost(problem: Problem, items: [Item]) -> Size {
-  periods = problem.restrictions.sum(restriction => restriction.periods.size)
-  slots = problem.classes.sum(required => {
-    if items.has(:course(required.course)) { required.class.slots.size } else { 0 }
-  })
-
-  slots * (1 + periods * (1 + problem.most_meetings))
-    + items.size * (items.size + problem.classes.size)
-    + pairings.cost(problem, items)
-}
-
-// Estimates the work of the next step in the same way.
 pub fn Search.step_cost(self) -> Size {
-  branch = @branches.last() else return 0
-  slots = branch.choices.sum(choice => if choice is :unsettled(options) { options.size } else { 0 })
-  cost_per_class * branch.choices.size + slots * (1 + @problem.most_meetings.pow(2))
+  work.step_cost(@problem.value, @branches.last() else return 0)
 }
 
 // Takes one step, and returns a timetable if that step found one.
@@ -244,6 +227,8 @@ fn Search.restart_if_due(edit self) {
   }
 }
 
+// No run could make a count overflow, but that isn't proved. Adding 1 has a function of its own so
+// that `Session.answer` can let off just this from `never panics`, and not a whole step.
 fn count_dead_end(edit count: Size) { count += 1 }
 
 // Returns the unsettled class to settle next: a forced one, or else the one with the fewest slots

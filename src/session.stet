@@ -2,7 +2,6 @@
 import runtime
 import ./catalog { Catalog }
 import ./explanation
-import ./goals
 import ./inquiry { Inquiry }
 import ./pairings
 import ./protocol { Call, Count, Refusal, Reply, SearchId, Start }
@@ -10,10 +9,7 @@ import ./ranking
 import ./request { Request }
 import ./rules
 import ./search
-import ./timetable
-
-// This takes some 10 ms, which is how long a hard search holds up the call behind it.
-const usual_work_per_call = 4_000_000
+import ./work
 
 const max_searches = 2000
 const max_search_bytes = 256 << 20  // for all of a connection's searches together
@@ -34,7 +30,7 @@ type Paused {
   last_call: MonotonicTime,
 }
 
-pub fn Session.new(work_per_call: Int = usual_work_per_call) -> Session {
+pub fn Session.new(work_per_call: Int = work.usual_per_call) -> Session {
   Session { work_per_call }
 }
 
@@ -102,11 +98,10 @@ pub fn Session.answer(edit self, offered: Catalog, call: Call, now: MonotonicTim
   claim never panics except [
     search.count_dead_end,
     explanation.dead_ends_in,
-    search.Search.step_cost,
-    search.start_cost,
-    pairings.cost,
-    timetable.cost,
-    goals.Scorer.cost,
+    work.start_cost,
+    work.step_cost,
+    work.score_cost,
+    work.describe_cost,
     pairings.max_bytes,
     search.max_bytes,
     search.max_branch_bytes,

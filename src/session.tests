@@ -118,7 +118,7 @@ test "every stream and explanation agrees with the model" {
   for seed in 0..3000 {
     var rng = random.new(seed)
     student = random_student(edit rng)
-    compare_with_model(student, usual_work_per_call, edit rng, edit tally)
+    compare_with_model(student, work.usual_per_call, edit rng, edit tally)
   }
 
   // The random terms have to reach each kind of case.
@@ -143,7 +143,7 @@ test "they still agree when some sections are full" {
     var student = random_student(edit rng)
     student.full = model.random_full(edit rng, student.listed, 0.2)
     student.wanted.truncate(1 + rng.below(student.wanted.size))  // Some are in other courses.
-    compare_with_model(student, [1, 250, usual_work_per_call][seed % 3], edit rng, edit tally)
+    compare_with_model(student, [1, 250, work.usual_per_call][seed % 3], edit rng, edit tally)
 
     left = student.enrollments()
     if left != Student { ..student, full: [] }.enrollments() {
@@ -204,7 +204,7 @@ test "preferences put the same timetables in the model's order, and change no co
     var rng = random.new(seed)
     var student = random_student(edit rng)
     student.full = model.random_full(edit rng, student.listed, share_full)
-    work_per_call = [1, 60, 3000, usual_work_per_call][seed % 4]
+    work_per_call = [1, 60, 3000, work.usual_per_call][seed % 4]
     var portal = Portal(student.listed, Session(work_per_call))
     unranked = portal.follow(student.start_call(), edit rng)
 

@@ -2,11 +2,10 @@
 // amount of work for each call.
 import ./explanation { Explanation }
 import ./goals { Scorer }
-import ./pairings
 import ./problem { Item, Picks, Problem }
 import ./ranking { Ranking, are_ranked, is_no_worse }
 import ./search { Search }
-import ./timetable
+import ./work { Budget }
 
 pub type Stream {
   pub readonly search: Search,
@@ -66,10 +65,10 @@ spec fn Stream.search_steps_left(self) -> Int {
   if @ranking is some(ranking) { ranking.steps_left(@search) } else { @search.steps_left() }
 }
 
-// Continues until it has `count` timetables or has done `work`, in the units of `step_cost`. That
-// includes describing them. It takes at least one step, so that every call makes progress.
-pub fn Stream.next_page(edit self, count: Size, work: Int) -> Page {
-  require count > 0, work > 0
+// Continues until it has `count` timetables or has done its `share` of work, which includes
+// describing them. It takes at least one step, so that every call makes progress.
+pub fn Stream.next_page(edit self, count: Size, share: Int) -> Page {
+  require count > 0, share > 0
   claim identical(@search.problem, old @search.problem) and @search.items == old @search.items
   claim identical(@scorer(), (old self).scorer())
   claim result.timetables.size <= count
@@ -103,22 +102,9 @@ pub fn Stream.next_page(edit self, count: Size, work: Int) -> Page {
 
   // Every call ends, and only so many can leave the stream paused.
   claim terminates
-
-  // The functions that are let off add up counts and estimates of work.
-  claim never panics except [
-    search.count_dead_end,
-    explanation.dead_ends_in,
-    Search.step_cost,
-    search.start_cost,
-    pairings.cost,
-    timetable.cost,
-    Scorer.cost,
-    prelude.Slice.sum,
-    prelude.overflow,
-  ]
   claim result.status is :done | :conflict(_) or @steps_left() < (old self).steps_left()
 
-  var timetables = List<Picks>(), work_left = work
+  var timetables = List<Picks>(), budget = Budget { left: share }
   while not @has_given_all() {
     invariant if @scorer() is some(scorer) and @given().size == 0 {
       is_no_worse(scorer.value, @best_so_far(), (old self).best_so_far())
@@ -126,18 +112,18 @@ pub fn Stream.next_page(edit self, count: Size, work: Int) -> Page {
 
     invariant identical(@explanation, old @explanation) and @search.items == old @search.items
     invariant @search_steps_left() < (old self).search_steps_left()
-      or (@search_steps_left() == (old self).search_steps_left() and work_left == work)
+      or (@search_steps_left() == (old self).search_steps_left() and budget.left == share)
     decreases @search_steps_left()
 
     if timetables.size == count { return Page { timetables, status: :more } }
-    if work_left <= 0 { return Page { timetables, status: :searching } }
-    if @step(edit work_left) is some(picks) {
-      work_left -= timetable.cost(@search.problem.value, picks)
+    if budget.is_spent() { return Page { timetables, status: :searching } }
+    if @step(edit budget) is some(picks) {
+      budget.spend(work.describe_cost(@search.problem.value, picks))
       timetables.push(picks)
     }
   }
 
-  Page { timetables, status: if @search.has_found { :done } else { @explain(work_left) } }
+  Page { timetables, status: if @search.has_found { :done } else { @explain(edit budget) } }
 }
 
 pub fn Stream.preview(self) -> Picks? {
@@ -161,18 +147,10 @@ fn Stream.has_given_all(self) -> Bool {
 }
 
 // Takes one step, and returns the stream's next timetable if that step gave it.
-fn Stream.step(edit self, edit work_left: Int) -> Picks? {
-  proved require not @has_given_all() and work_left > 0
+fn Stream.step(edit self, edit budget: Budget) -> Picks? {
+  proved require not @has_given_all()
   claim identical(@search.problem, old @search.problem) and @search.items == old @search.items
   claim identical(@scorer(), (old self).scorer()) and identical(@explanation, old @explanation)
-  claim old work_left - (1 << 57) <= work_left
-  claim never panics except [
-    search.count_dead_end,
-    Search.step_cost,
-    Scorer.cost,
-    prelude.Slice.sum,
-    prelude.overflow,
-  ]
   claim @search_steps_left() < (old self).search_steps_left()
   claim if result is some(picks) {
     @search.problem.fits(@search.items, picks)
@@ -187,19 +165,19 @@ fn Stream.step(edit self, edit work_left: Int) -> Picks? {
   }
 
   edit ranking = @ranking else {
-    work_left -= @search.step_cost()
+    budget.spend(@search.step_cost())
     return @search.step()
   }
 
-  work_left -= ranking.step_cost(@search)
-  ranking.step(edit @search, edit work_left)
+  budget.spend(ranking.step_cost(@search))
+  ranking.step(edit @search, edit budget)
 }
 
 pub spec fn Stream.is_part_of_call(self, items: [Item]) -> Bool {
   every item in items { @search.items.has(item) }
 }
 
-fn Stream.explain(edit self, work: Int) -> Status {
+fn Stream.explain(edit self, edit budget: Budget) -> Status {
   proved require @search.is_finished() and not @search.has_found
   claim identical(@search, old @search) and identical(@ranking, old @ranking)
   claim match result {
@@ -209,16 +187,18 @@ fn Stream.explain(edit self, work: Int) -> Status {
   }
 
   claim @steps_left() <= (old self).steps_left()
-  claim if work > 0 and result is :narrowing(_) { @steps_left() < (old self).steps_left() }
+  claim if old budget.left > 0 and result is :narrowing(_) {
+    @steps_left() < (old self).steps_left()
+  }
 
-  var explanation = @explanation.take() else Explanation(@search), work_left = work
+  var explanation = @explanation.take() else Explanation(@search)
   spec at_first = explanation.steps_left()
-  while work_left > 0 and not explanation.is_finished() {
+  while not budget.is_spent() and not explanation.is_finished() {
     invariant explanation.steps_left() < at_first
-      or (explanation.steps_left() == at_first and work_left == work)
+      or (explanation.steps_left() == at_first and budget.left == old budget.left)
     decreases explanation.steps_left()
 
-    work_left -= explanation.step_cost()
+    budget.spend(explanation.step_cost())
     explanation.step()
   }
 

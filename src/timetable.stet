@@ -30,31 +30,6 @@ pub fn describe(problem: Problem, campuses: [Name], picks: Picks, full: FullIds)
   })
 }
 
-// What each of these takes to describe and write out, in the units of `Search.step_cost`.
-const cost_per_meeting = 200
-const cost_per_list = 50  // of one class's sections, for one lecture
-const cost_per_lab = 5    // in such a list
-const cost_per_full = 30  // section of the call
-
-// Estimates the work of describing a timetable, which can be far more than that of finding it.
-pub fn cost(problem: Problem, picks: Picks) -> Size {
-  proved require problem.has_every_class(picks)
-
-  var total = problem.full.size * cost_per_full
-  for index, course in problem.courses {
-    first = problem.first_classes[index]
-    lectures = course.classes[0].slots[picks[first]].sections.size
-    for position, class in course.classes {
-      slot = class.slots[picks[first + position]]
-      labs = if position == 0 { 0 } else { slot.sections.size }
-      total += slot.meetings.size * cost_per_meeting
-      total += lectures * (cost_per_list + labs * cost_per_lab)
-    }
-  }
-
-  total
-}
-
 // From here on, `picks` and `full` are just the course's own.
 fn describe_course(course: Course, campuses: [Name], picks: [Size], full: [Set<Text>]) -> Entry {
   proved require course.has_every_class(picks)
