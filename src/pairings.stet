@@ -1,6 +1,7 @@
 // The lectures that each slot can still be paired with, when some of a problem's sections are full.
 //
 // A search shares its classes with the catalog, and keeps just what's different for it here.
+// memory.stet counts that.
 import bitset { BitSet }
 import ./catalog { Slot }
 import ./problem { Item, Problem }
@@ -103,15 +104,4 @@ pub spec fn Pairings.are_for(self, problem: Problem, items: [Item]) -> Bool {
       }
     }
   }
-}
-
-// What an entry takes besides its lectures, with the map's spare room.
-const bytes_per_entry = 96
-
-// Estimates from above the memory that they hold. Each full section is in one slot.
-pub fn max_bytes(problem: Problem) -> Size {
-  problem.full.sum(full => {
-    lectures = problem.courses[full.course].classes[0].slots.sum(slot => slot.sections.size)
-    bytes_per_entry + lectures / 4
-  })
 }

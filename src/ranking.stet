@@ -5,18 +5,19 @@
 part proofs/order
 
 import ./goals { Score, Scorer }
-import ./problem { Picks, Problem, fitting_picks_are_a_timetable }
+import ./problem { Picks, fitting_picks_are_a_timetable }
 import ./scouts { Scouts }
 import ./search { Search }
 import ./work { Budget }
 
 // A page has no more timetables than this, so it waits for one run of the search at most.
-const usual_shortlist_size = 100
+pub const usual_shortlist_size = 100
 
 // The picks break ties, so each timetable has just one place in the order.
 data Candidate { score: Score, picks: Picks }
 Candidate is Ordered
 
+// memory.stet counts what it holds, with its scorer and its scouts.
 pub type Ranking {
   pub readonly scorer: Frozen<Scorer>,
   pub readonly given: ProofOnly<List<Picks>> = proof_only([]),  // each timetable so far
@@ -69,31 +70,6 @@ pub fn Ranking.new(
   claim result.given.size == 0 and result.best_so_far() is none
 
   Ranking { scouts: Scouts(scorer.value, unstarted), scorer, shortlist_size, unstarted }
-}
-
-// What a ranking holds besides its lists' items, rounded up.
-const bytes_per_ranking = 1024
-const bytes_per_candidate = 160
-
-// Estimates the most memory that a ranked search holds, with its scorer.
-pub fn max_bytes(scorer: Scorer) -> Size {
-  wanted = scorer.problem.value
-  items = wanted.courses.size + wanted.restrictions.size + wanted.full.size
-  classes = wanted.classes.size
-  unstarted = 16 * items + 80 * classes + 8 * wanted.slot_count()
-  avoided = 48 * classes + 8 * wanted.slot_count()
-  candidate = bytes_per_candidate + 10 * classes
-  shortlist = (usual_shortlist_size + 2) * candidate
-
-  // The shortlist is empty until the scouts have gone. While one is under way, the run and the
-  // other scout wait, and that has a root of its own.
-  waiting = if scouts.are_needed(scorer) { bytes_per_ranking + 3 * unstarted } else { 0 }
-  search.max_bytes(wanted)
-    + bytes_per_ranking
-    + unstarted
-    + avoided
-    + candidate
-    + max(shortlist, waiting)
 }
 
 pub fn Ranking.is_finished(self, run: Search) -> Bool {

@@ -7,7 +7,6 @@
 // arrangement of those before it undid that choice. So until it has a timetable, the search starts
 // again from time to time, and then settles the classes that were in trouble first.
 import ./branch { Branch }
-import ./pairings
 import ./problem { Item, Picks, Problem }
 import ./work
 
@@ -16,11 +15,7 @@ import ./work
 const first_restart = 16
 const max_restarts = 10
 
-// What an open search holds besides its branches, rounded up.
-const bytes_per_search = 2048  // its records and its id
-const bytes_per_item = 640     // a course, or a restriction with the longest name and seven days
-const bytes_per_full = 128     // a full section, besides its id
-
+// memory.stet counts what it holds.
 pub type Search {
   pub readonly problem: Frozen<Problem>,
   pub readonly items: List<Item>,
@@ -139,23 +134,6 @@ pub fn Search.is_finished(self) -> Bool {
   }
 
   @branches.is_empty()
-}
-
-// Estimates the most memory that a search holds, with its problem.
-pub fn max_bytes(problem: Problem) -> Size {
-  items = problem.courses.size + problem.restrictions.size
-  full = problem.full.sum(each => bytes_per_full + each.id.size) + pairings.max_bytes(problem)
-  bytes_per_search + bytes_per_item * items + full + max_branch_bytes(problem)
-}
-
-// A search has a branch for each class that it settles, and a settled class has no list of slots.
-// So its branches are largest if it settles the smallest classes first. It also has its root, and
-// each class's list may have spare room in one branch.
-fn max_branch_bytes(problem: Problem) -> Size {
-  sizes = problem.classes.map(required => required.class.slots.size).sorted()
-  var slots = 2 * problem.slot_count()
-  for settled_before, size in sizes { slots += (settled_before + 1) * size }
-  64 * sizes.size * (sizes.size + 2) + 8 * slots
 }
 
 pub fn Search.step_cost(self) -> Size {

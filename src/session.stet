@@ -3,9 +3,8 @@ import runtime
 import ./catalog { Catalog }
 import ./explanation
 import ./inquiry { Inquiry }
-import ./pairings
+import ./memory
 import ./protocol { Call, Count, Refusal, Reply, SearchId, Start }
-import ./ranking
 import ./request { Request }
 import ./rules
 import ./search
@@ -102,10 +101,11 @@ pub fn Session.answer(edit self, offered: Catalog, call: Call, now: MonotonicTim
     work.step_cost,
     work.score_cost,
     work.describe_cost,
-    pairings.max_bytes,
-    search.max_bytes,
-    search.max_branch_bytes,
-    ranking.max_bytes,
+    memory.max_bytes,
+    memory.call_bytes,
+    memory.pairings_bytes,
+    memory.branches_bytes,
+    memory.ranking_bytes,
     Session.reserve,
     prelude.Slice.sum,
     prelude.overflow,
@@ -132,12 +132,7 @@ fn Session.open(edit self, offered: Catalog, start: Start, now: MonotonicTime) {
   }
 
   asked = Request.of(offered, start)
-  max_bytes = if asked.scorer is some(scorer) {
-    ranking.max_bytes(scorer.value)
-  } else {
-    search.max_bytes(asked.problem.value)
-  }
-
+  max_bytes = memory.max_bytes(asked.problem.value, asked.scorer)
   room = @reserve(max_bytes)
     else fail Refusal { id: start.id, error: :busy, message: "there's no room for another search" }
 
