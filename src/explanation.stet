@@ -1,7 +1,11 @@
 // Narrows a problem that has no timetable down to a conflict in which every item matters.
 //
-// It tries each item in turn. If the rest still don't fit without it, it's dropped. Otherwise it's
-// needed, and stays so, since dropping more items later can only make the rest easier to fit.
+// Each trial searches without some of the items. If the rest still don't fit, those are innocent
+// and are dropped. If they do fit without just one, that one is needed, and stays so, since
+// dropping more items later can only make the rest easier to fit.
+//
+// Most items are usually innocent, so the least suspicious go first, and each trial leaves out
+// twice as many as the last for as long as that works.
 //
 // Without an item of a plain clash, the rest may be very hard to decide. So a trial that takes long
 // is put off until the other items have had theirs, by when most of them are usually gone.
@@ -16,8 +20,8 @@ const max_patience = 1 << 50
 pub type Explanation {
   // the search of the fewest items so far that has ended with no timetable
   pub readonly failed: Search,
-  untried: List<Item>,            // in the order of their turns
-  stride: Size where it > 0 = 1,  // how many of those the next trial drops together
+  untried: List<Item>,                // in the order of their turns
+  batch_size: Size where it > 0 = 1,  // how many of those the next trial leaves out
   patience: Int where 0 < it <= max_patience = first_patience,
   trial: Search? = none,
 }
@@ -26,12 +30,16 @@ pub type Explanation {
     @untried.has(item) or @failed.problem.can_fit_without(@failed.items, item)
   }
   claim if @trial is some(trial) {
-    identical(trial.problem, @failed.problem)
-      and @untried.size > 0
-      and trial.items == @failed.items.filter(item => not @untried.first_items(@stride).has(item))
-      and trial.is_complete
-      and not trial.has_found
+    @untried.size > 0 and is_trial_of(trial, @failed, @untried.first_items(@batch_size))
   }
+
+// Whether it's a search of the failed one's items without the batch, and has found nothing yet.
+spec fn is_trial_of(trial: Search, failed: Search, batch: [Item]) -> Bool {
+  identical(trial.problem, failed.problem)
+    and trial.items == failed.items.filter(item => not batch.has(item))
+    and trial.is_complete
+    and not trial.has_found
+}
 
 // The most steps that it can still take: those of the trial that's under way, and those of each
 // trial after that.
@@ -48,7 +56,7 @@ pub spec fn Explanation.steps_left(self) -> Int {
 
 // Each trial decides an item, goes back to one item at a time or makes it more patient.
 spec fn Explanation.trials_left(self) -> Int {
-  2 * @untried.size + (if @stride > 1 { 1 } else { 0 }) + max_patience - @patience
+  2 * @untried.size + (if @batch_size > 1 { 1 } else { 0 }) + max_patience - @patience
 }
 
 spec fn max_trial_steps(problem: Problem) -> Int {
@@ -100,63 +108,113 @@ pub fn Explanation.step(edit self) {
   claim every item in @failed.items { (old @failed.items).has(item) }
   claim @steps_left() < (old self).steps_left()
 
-  count = min(@stride, @untried.size)
   var trial = @trial.take() else {
-    others = @failed.items.filter(item => not @untried.first_items(@stride).has(item))
-    @trial = Search(@failed.problem, others)
+    @trial = @next_trial()
     return
   }
 
-  fits = trial.step() is not none
-  if not fits and trial.is_finished() {
-    prove every item in trial.items {
-      if @failed.problem.can_fit_without(@failed.items, item) {
-        @failed.problem.can_fit_without(trial.items, item)
-      }
-    } by {
-      problem.fewer_items_fit(
-        @failed.problem.value,
-        @failed.items.filter(other => other != item),
-        trial.items.filter(other => other != item),
-      )
-    }
+  _ = trial.step()
 
-    // Most items are usually innocent, so it drops ever more at once for as long as that works.
-    @failed = take trial
-    @untried.remove_range(0, count)
-    @stride = 2 * count
-  } else if not fits and not @is_overdue(trial) {
-    @trial = trial
-  } else if @stride > 1 {
-    @stride = 1
-  } else if fits {
-    _ = @untried.remove(0)
-  } else {
-    // Its patience about doubles each time that all the items have had their turn.
-    @untried.push(@untried.remove(0))
-    @patience = min(@patience + @patience.ceil_div(@untried.size), max_patience)
+  // If a batch fits or is overdue, that says nothing of any one item, so its first is tried alone.
+  match @verdict(trial) {
+    :undecided => @trial = trial
+    :still_conflicts => @drop_batch(trial)
+    :fits => if @batch_size > 1 { @batch_size = 1 } else { @keep_item() }
+    :overdue => if @batch_size > 1 { @batch_size = 1 } else { @put_off_item() }
   }
 }
 
-// Whether to give the trial up, for now. The last item has none to wait for.
+// Starts a search without the next batch of items.
+fn Explanation.next_trial(self) -> Search {
+  batch = @untried.first_items(@batch_size)
+  Search(@failed.problem, @failed.items.filter(item => not batch.has(item)))
+}
+
+// What a trial has shown so far.
+type Verdict =
+  | fits             // Some item that it left out is needed.
+  | still_conflicts  // All that it left out are innocent.
+  | overdue          // It's given up, for now.
+  | undecided        // It goes on.
+
+fn Explanation.verdict(self, trial: Search) -> Verdict {
+  if trial.has_found { return :fits }
+  if trial.is_finished() { return :still_conflicts }
+  if @is_overdue(trial) { :overdue } else { :undecided }
+}
+
+// The last item has no other to wait for.
 fn Explanation.is_overdue(self, trial: Search) -> Bool {
   @untried.size > 1
     and @patience < max_patience
     and trial.dead_end_count > @patience + 2 * @failed.dead_end_count
 }
 
+// The trial has failed without the batch, so it becomes the search to explain.
+fn Explanation.drop_batch(edit self, take trial: Search) {
+  proved require @trial is none and @untried.size > 0 and trial.is_finished()
+  proved require is_trial_of(trial, @failed, @untried.first_items(@batch_size))
+
+  prove every item in trial.items {
+    if @failed.problem.can_fit_without(@failed.items, item) {
+      @failed.problem.can_fit_without(trial.items, item)
+    }
+  } by {
+    problem.fewer_items_fit(
+      @failed.problem.value,
+      @failed.items.filter(other => other != item),
+      trial.items.filter(other => other != item),
+    )
+  }
+
+  dropped = min(@batch_size, @untried.size)
+  @failed = trial
+  @untried.remove_range(0, dropped)
+  @batch_size = 2 * dropped
+}
+
+// The others fit without the next item, so it's needed, and gets no other trial.
+fn Explanation.keep_item(edit self) {
+  proved require @trial is none and @untried.size > 0
+  proved require @failed.problem.can_fit_without(@failed.items, @untried[0])
+
+  _ = @untried.remove(0)
+}
+
+// Its patience about doubles each time that all the items have had their turn.
+fn Explanation.put_off_item(edit self) {
+  proved require @trial is none and @untried.size > 0
+
+  @untried.push(@untried.remove(0))
+  @patience = min(@patience + @patience.ceil_div(@untried.size), max_patience)
+}
+
+// ## The order of the trials
+
 // The least suspicious item is tried first. That keeps the conflict that the search ran into, and
-// doesn't trade it for one that may be larger or far harder to confirm. Dead ends aren't counted
-// for restrictions, which come after the courses that had no part in any. Full sections come last,
-// since there can be many, and each trial is then of the fewest courses.
-fn suspicion(failed: Search, item: Item) -> (Int, Int) {
+// doesn't trade it for one that may be larger or far harder to confirm.
+data Suspicion { tier: Int, dead_ends: Int = 0 }
+Suspicion is Ordered
+
+// From the least suspicious to the most.
+type Tier =
+  | untroubled_course  // It had no part in any dead end.
+  | restriction        // Dead ends aren't counted for these.
+  | troubled_course
+  | full_section  // There can be many, so they wait until each trial is of the fewest courses.
+
+fn suspicion(failed: Search, item: Item) -> Suspicion {
   match item {
     :course(course) => {
       dead_ends = dead_ends_in(failed, course)
-      if dead_ends == 0 { (0, 0) } else { (2, dead_ends) }
+      tier: Tier = if dead_ends == 0 { :untroubled_course } else { :troubled_course }
+      Suspicion { tier: Int(tier), dead_ends }
     }
-    :restriction(_) => (1, 0)
-    :full(at) => (3, dead_ends_in(failed, failed.problem.full[at].course))
+    :restriction(_) => Suspicion { tier: Int(Tier.restriction) }
+    :full(at) => Suspicion {
+      tier: Int(Tier.full_section),
+      dead_ends: dead_ends_in(failed, failed.problem.full[at].course),
+    }
   }
 }
 
