@@ -110,13 +110,15 @@ pub fn Ranking.step(edit self, edit run: Search, edit budget: Budget) -> Picks? 
   }
 
   if not @scouts.are_finished() {
-    _ = @score(try @scouts.step(), edit budget)
+    scouted = @score(try @scouts.step(), edit budget)
+    @keep_if_best(scouted)
     return none
   }
 
   if run.is_finished() { return @give_next(edit run, edit budget) }
 
   found = @score(try run.step(), edit budget)
+  @keep_if_best(found)
   @consider(found)
 
   // Considering the new timetable loses none of the run's earlier ones.
@@ -125,19 +127,25 @@ pub fn Ranking.step(edit self, edit run: Search, edit budget: Budget) -> Picks? 
   none
 }
 
-// Scores a timetable that has been found, and keeps it for the preview if it's the best so far.
-fn Ranking.score(edit self, picks: Picks, edit budget: Budget) -> Candidate {
+fn Ranking.score(self, take picks: Picks, edit budget: Budget) -> Candidate {
   proved require @scorer.problem.fits(@unstarted.items, picks)
   claim result.picks == picks and result.is_scored_by(@scorer.value)
+
+  budget.spend(work.score_cost(@scorer.problem.value, picks))
+  Candidate { score: @scorer.score(picks), picks }
+}
+
+// The best so far is the preview.
+fn Ranking.keep_if_best(edit self, candidate: Candidate) {
+  proved require candidate.is_scored_by(@scorer.value)
+  proved require @scorer.problem.fits(@unstarted.items, candidate.picks)
   claim identical(self, Ranking { ..old self, best: @best })
   claim is_no_worse(@scorer.value, @best_so_far(), (old self).best_so_far())
 
-  budget.spend(work.score_cost(@scorer.problem.value, picks))
-  found = Candidate { score: @scorer.score(picks), picks }
-  if not (@best is some(best) and best <= found) { @best = found }
-  found
+  if not (@best is some(best) and best <= candidate) { @best = candidate }
 }
 
+// Puts it on the shortlist, unless it has been given already or the shortlist has no room for it.
 fn Ranking.consider(edit self, take candidate: Candidate) {
   proved require candidate.is_scored_by(@scorer.value) and not @shortlist.has(candidate)
   proved require @scorer.problem.fits(@unstarted.items, candidate.picks)
