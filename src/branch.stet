@@ -337,19 +337,20 @@ pub fn Branch.without(self, class: Size, slot: Size) -> Branch {
   rest
 }
 
-// Returns a copy in which each unsettled class has only those of its slots that cost the least.
-pub fn Branch.cheapest(self, problem: Problem, costs: [List<Int>]) -> Branch {
-  proved require @is_within(problem) and problem.is_for_each_slot(costs)
+// Returns a copy in which each unsettled class has only its slots with the fewest `avoided`
+// minutes.
+pub fn Branch.least_avoided(self, problem: Problem, avoided: [List<Int>]) -> Branch {
+  proved require @is_within(problem) and problem.is_for_each_slot(avoided)
   claim result.option_count() <= @option_count()
   claim every items: List<Item> {
     if @is_consistent(problem, items) { result.is_consistent(problem, items) }
   }
 
-  choices = List.filled_by(@choices.size, class => @choices[class].cheapest(costs[class]))
+  choices = List.filled_by(@choices.size, class => @choices[class].least_avoided(avoided[class]))
   Branch { choices, pairings: @pairings }
 }
 
-fn Choice.cheapest(self, costs: [Int]) -> Choice {
+fn Choice.least_avoided(self, avoided: [Int]) -> Choice {
   claim result.option_count() <= @option_count()
   claim if self is :unsettled(_) { result is :unsettled(_) } else { result == self }
   claim every slot: Size {
@@ -357,6 +358,6 @@ fn Choice.cheapest(self, costs: [Int]) -> Choice {
   }
 
   :unsettled(options) = self else return self
-  least = options.map(slot => costs[slot]).min()
-  :unsettled(options.filter(slot => costs[slot] == least))
+  least = options.map(slot => avoided[slot]).min()
+  :unsettled(options.filter(slot => avoided[slot] == least))
 }

@@ -37,7 +37,7 @@ pub type Explanation {
 spec fn is_trial_of(trial: Search, failed: Search, batch: [Item]) -> Bool {
   identical(trial.problem, failed.problem)
     and trial.items == failed.items.filter(item => not batch.has(item))
-    and trial.is_complete
+    and trial.is_exhaustive
     and not trial.has_found
 }
 
@@ -74,7 +74,7 @@ pub spec fn max_steps(problem: Problem, items: [Item]) -> Int {
 
 pub fn Explanation.new(take failed: Search) -> Explanation {
   require failed.is_finished(), not failed.has_found
-  proved require failed.is_complete
+  proved require failed.is_exhaustive
   claim identical(result.failed, failed)
   claim result.steps_left() <= max_steps(failed.problem.value, failed.items)
 

@@ -30,7 +30,7 @@ pub type Ranking {
   has_overflowed: Bool = false,     // whether this run has found more than the shortlist holds
 }
   claim identical(@unstarted.problem, @scorer.problem) and @unstarted.given.size == 0
-  claim @scorer.problem.is_everything(@unstarted.items) and @unstarted.is_complete
+  claim @scorer.problem.is_everything(@unstarted.items) and @unstarted.is_exhaustive
   claim @scouts.are_for(@unstarted.problem, @unstarted.items)
   claim if @best is some(best) {
     best.is_scored_by(@scorer.value) and @scorer.problem.fits(@unstarted.items, best.picks)
@@ -64,7 +64,7 @@ pub fn Ranking.new(
   shortlist_size: Size = usual_shortlist_size,
 ) -> Ranking {
   proved require identical(unstarted.problem, scorer.problem) and unstarted.given.size == 0
-  proved require scorer.problem.is_everything(unstarted.items) and unstarted.is_complete
+  proved require scorer.problem.is_everything(unstarted.items) and unstarted.is_exhaustive
   proved require shortlist_size > 0
   claim identical(result.scorer, scorer) and result.follows(unstarted)
   claim result.given.size == 0 and result.best_so_far() is none
@@ -237,7 +237,7 @@ pub spec fn Ranking.follows(self, run: Search) -> Bool {
   opaque
   identical(run.problem, @unstarted.problem)
     and run.items == @unstarted.items
-    and run.is_complete
+    and run.is_exhaustive
     and run.given.size + run.steps_left() <= @unstarted.steps_left()
     and every candidate in @shortlist { run.given.has(candidate.picks) }
     and every picks in run.given { run.problem.fits(run.items, picks) and @accounts_for(picks) }

@@ -24,8 +24,8 @@ pub fn Scouts.new(scorer: Scorer, unstarted: Search) -> Scouts {
   claim result.are_for(unstarted.problem, unstarted.items)
 
   if not are_needed(scorer) { return Scouts {} }
-  cheapest = unstarted.among_cheapest(scorer.avoided) else return Scouts {}
-  Scouts { waiting: [unstarted, cheapest] }
+  least_avoided = unstarted.among_least_avoided(scorer.avoided) else return Scouts {}
+  Scouts { waiting: [unstarted, least_avoided] }
 }
 
 pub fn are_needed(scorer: Scorer) -> Bool { scorer.goals.first() == :avoided }

@@ -19,8 +19,8 @@ const max_restarts = 10
 pub type Search {
   pub readonly problem: Frozen<Problem>,
   pub readonly items: List<Item>,
-  pub readonly is_complete: ProofOnly<Bool>,  // or else it may miss timetables that fit
-  pub readonly dead_ends: List<Size>,         // for each class, how many it has had a part in
+  pub readonly is_exhaustive: ProofOnly<Bool>,  // or else it skips some slots, as a scout does
+  pub readonly dead_ends: List<Size>,           // for each class, how many it has had a part in
   pub readonly dead_end_count: Size = 0,
   pub readonly has_found: Bool = false,
   pub readonly given: ProofOnly<List<Picks>> = proof_only([]),  // each timetable so far
@@ -38,7 +38,7 @@ pub type Search {
     @given.count_of(picks) + @branches.count(branch => branch.holds(picks)) <= 1
   }
   claim every picks: Picks {
-    if @is_complete and @problem.fits(@items, picks) {
+    if @is_exhaustive and @problem.fits(@items, picks) {
       @given.has(picks) or any branch in @branches { branch.holds(picks) }
     }
   }
@@ -49,7 +49,7 @@ pub type Search {
       and not root.is_stuck()
       and root.option_count() <= @problem.option_count()
       and every picks: Picks {
-        if @is_complete and @problem.fits(@items, picks) { root.holds(picks) }
+        if @is_exhaustive and @problem.fits(@items, picks) { root.holds(picks) }
       }
   }
 
@@ -82,21 +82,19 @@ proof fn fewer_options_take_fewer_steps(fewer: Int, more: Int) {
 // Starts a search for the timetables that fit `items`, which are some or all of the problem's.
 pub fn Search.new(take problem: Frozen<Problem>, take items: List<Item>) -> Search {
   claim identical(result.problem, problem) and result.items == items and result.given.size == 0
-  claim result.is_complete and result.steps_left() <= max_search_steps(problem.value)
+  claim result.is_exhaustive and result.steps_left() <= max_search_steps(problem.value)
 
   root = Branch.root(problem.value, items)
   Search.within(problem, items, root, proof_only(true))
 }
 
-// Starts a search of just the slots that cost the least in each class. It returns none once this
-// one has found a timetable or ended.
-pub fn Search.among_cheapest(self, costs: [List<Int>]) -> Search? {
-  proved require @problem.is_for_each_slot(costs)
-  claim if result is some(cheapest) {
-    identical(cheapest.problem, @problem) and cheapest.items == @items
-  }
+// Starts a search of just each class's slots that have the fewest `avoided` minutes. It returns
+// none once this one has found a timetable or ended.
+pub fn Search.among_least_avoided(self, avoided: [List<Int>]) -> Search? {
+  proved require @problem.is_for_each_slot(avoided)
+  claim if result is some(scout) { identical(scout.problem, @problem) and scout.items == @items }
 
-  root = (try @root).cheapest(@problem.value, costs)
+  root = (try @root).least_avoided(@problem.value, avoided)
   Search.within(@problem, @items, root, proof_only(false))
 }
 
@@ -104,30 +102,31 @@ fn Search.within(
   take problem: Frozen<Problem>,
   take items: List<Item>,
   take root: Branch,
-  is_complete: ProofOnly<Bool>,
+  is_exhaustive: ProofOnly<Bool>,
 ) -> Search {
   proved require root.is_consistent(problem.value, items)
   proved require root.option_count() <= problem.option_count()
   proved require every picks: Picks {
-    if is_complete and problem.fits(items, picks) { root.holds(picks) }
+    if is_exhaustive and problem.fits(items, picks) { root.holds(picks) }
   }
 
   claim identical(result.problem, problem) and result.items == items and result.given.size == 0
-  claim result.is_complete == is_complete and result.steps_left() <= max_search_steps(problem.value)
+  claim result.is_exhaustive == is_exhaustive
+    and result.steps_left() <= max_search_steps(problem.value)
 
   proof fewer_options_take_fewer_steps(root.option_count(), problem.option_count())
   var dead_ends = List<Size>.filled(problem.classes.size, 0)
   if root.stuck_class() is some(stuck) {
     count_dead_end(edit dead_ends[stuck])
-    return Search { problem, items, is_complete, dead_ends, branches: [], root: none }
+    return Search { problem, items, is_exhaustive, dead_ends, branches: [], root: none }
   }
 
-  Search { problem, items, is_complete, dead_ends, branches: [root], root: Frozen.of(root) }
+  Search { problem, items, is_exhaustive, dead_ends, branches: [root], root: Frozen.of(root) }
 }
 
 pub fn Search.is_finished(self) -> Bool {
   // A finished search has missed nothing.
-  claim if result and @is_complete {
+  claim if result and @is_exhaustive {
     every picks: Picks {
       if @problem.fits(@items, picks) { @given.has(picks) }
     }
@@ -143,7 +142,7 @@ pub fn Search.step_cost(self) -> Size {
 // Takes one step, and returns a timetable if that step found one.
 pub fn Search.step(edit self) -> Picks? {
   claim identical(@problem, old @problem) and @items == old @items
-  claim @is_complete == old @is_complete
+  claim @is_exhaustive == old @is_exhaustive
   claim if result is some(picks) {
     @problem.fits(@items, picks) and not (old @given).has(picks) and @given == old @given + [picks]
   } else {
@@ -191,7 +190,7 @@ pub fn Search.step(edit self) -> Picks? {
 
 fn Search.restart_if_due(edit self) {
   claim identical(@problem, old @problem) and @items == old @items and @given == old @given
-  claim @is_complete == old @is_complete
+  claim @is_exhaustive == old @is_exhaustive
   claim @steps_left() <= (old self).steps_left()
 
   if @branches.is_empty() {

@@ -13,7 +13,7 @@ pub type Stream {
   explanation: Explanation? = none,
 }
   // It leaves out nothing that the student asked for.
-  claim @search.problem.is_everything(@search.items) and @search.is_complete
+  claim @search.problem.is_everything(@search.items) and @search.is_exhaustive
   claim if @ranking is some(ranking) { ranking.follows(@search) }
   claim if @explanation is some(explanation) {
     identical(explanation.failed.problem, @search.problem)
