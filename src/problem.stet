@@ -135,7 +135,7 @@ fn Restriction.rules_out(self, slot: Slot) -> Bool {
 pub fn Problem.full_ids(self, items: [Item]) -> FullIds {
   claim @are_full_ids(items, result)
 
-  var ids = List.filled(@classes.size, Set<Text>())
+  var ids = List.filled_by(@classes.size, _ => Set<Text>())
   for done, item in items {
     invariant @are_full_ids(items[..done], ids)
 
