@@ -308,7 +308,20 @@ pub fn Branch.picks(self) -> Picks {
     }
   }
 
-  @choices.map(choice => if choice is :settled(pick) { pick } else { no_pick })
+  picks = @choices.map(choice => if choice is :settled(pick) { pick } else { no_pick })
+
+  // Each wanted class is settled on a slot that it can take. The proof is slow without this.
+  prove every problem: Problem {
+    every items: List<Item> {
+      every class, pick in picks {
+        if @is_consistent(problem, items) and problem.is_wanted(items, class) {
+          @choices[class] == :settled(pick) and @can_take(problem, items, class, pick)
+        }
+      }
+    }
+  }
+
+  picks
 }
 
 // Returns a copy in which an unsettled class can't take this slot.
