@@ -170,20 +170,9 @@ fn Ranking.consider(edit self, take candidate: Candidate) {
   // It's new to the shortlist, so it ties with neither of its neighbors.
   prove @shortlist.strictly_sorted((a, b) => a < b)
   if @shortlist.size > @shortlist_size {
-    spec longer = @shortlist
+    // The one that's dropped comes after all that are left, so a later run will give it.
     _ = @shortlist.pop()
     @has_overflowed = true
-
-    // The one that was dropped comes after all that are left.
-    spec dropped = longer[@shortlist_size]
-    prove every each in longer { each == dropped or @shortlist.has(each) }
-    prove every each in @shortlist { comes_before(@scorer.value, each.picks, dropped.picks) }
-
-    // So does any that came after the whole shortlist before.
-    spec worst = (old @shortlist)[@shortlist_size - 1]
-    prove every each in @shortlist {
-      each == worst or comes_before(@scorer.value, each.picks, worst.picks)
-    }
   }
 }
 

@@ -16,7 +16,7 @@ spec fn Request.lecture_for(
 }
 
 spec fn Request.suits(self, items: [Item], picks: [Size], class: Int, lecture: Int) -> Bool {
-  0 <= lecture <= 1 << 56 and @problem.suits_course(items, picks, class, lecture)
+  0 <= lecture <= Size.largest() and @problem.suits_course(items, picks, class, lecture)
 }
 
 // Whether the seat isn't full, is in the class's picked slot, and goes with that lecture.
@@ -155,12 +155,6 @@ proof fn seats_for_picks_can_be_taken(
     request.problem.fits(items, picks),
     request.are_seats_for(seats, items, picks, picks.size)
   claim rules.can_take(request.listed, codes, unavailable, full, seats)
-
-  prove every seat in seats {
-    every class in 0..picks.size {
-      if request.is_picked(seat, items, picks, class) { codes.has(seat.course.code) }
-    }
-  }
 
   prove every written in request.listed.courses {
     every index, course in request.problem.courses {

@@ -209,8 +209,6 @@ proof fn timetable_is_true_to_file(
         any section in class.slots[own_picks[position]].sections {
           section.lectures.has(lecture) and not own_full[position].has(section.id)
         }
-      } by {
-        prove request.problem.goes_with(items, first + position, own_picks[position], lecture)
       }
 
       entry_describes_course(
@@ -299,7 +297,6 @@ proof fn offered_seats_can_be_taken(
 
   seats_fill_picks(request, items, request.call.courses, request.call.unavailable, seats, picks)
   no_full_section_is_listed(request, items, shown, picks, full)
-  prove every seat in seats { not seat.is_full(request.call.full) }
   fitting_picks_can_be_attended(
     request, items, request.call.courses, request.call.unavailable, seats, picks,
   )

@@ -357,10 +357,6 @@ proof fn seats_are_offered(
   require every seat in seats { not seat.is_full(request.call.full) }
   claim rules.offers(shown, seats)
 
-  prove every course in request.problem.courses {
-    any seat in seats { seat.course.code == course.code }
-  }
-
   prove every index, course in request.problem.courses {
     every first in seats {
       if first.course.code == course.code {

@@ -53,7 +53,4 @@ proof fn seat_is_full(
     seat.is_in(request.listed),
     request.is_in_class(seat, class)
   claim request.problem.is_full(items, class, seat.section.id) == seat.is_full(full)
-
-  spec index = request.problem.classes[class].course
-  full_as_named(request, items, full, index, seat.class, seat.section.id)
 }

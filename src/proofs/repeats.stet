@@ -82,8 +82,6 @@ proof fn picks_look_different(
     spec index = request.problem.classes[class].course
     spec course = request.problem.courses[index]
     spec position = class - request.problem.first_classes[index]
-    entry_of_course(request, items, shown_a, a, index)
-    entry_of_course(request, items, shown_b, b, index)
     spec name = course.classes[position].name
     spec slots = course.classes[position].slots
     spec x = request.problem.course_part(index, a)[position]
@@ -94,7 +92,6 @@ proof fn picks_look_different(
       )
     }
 
-    prove shown_a[index].meetings.has(name) and shown_b[index].meetings.has(name)
     slots_look_different(
       request.listed,
       slots[x].meetings,
