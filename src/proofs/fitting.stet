@@ -396,6 +396,8 @@ pub spec fn Request.offers_all_in(self, shown: [Entry], picks: [Size]) -> Bool {
   }
 }
 
+// Its caller uses it on each timetable. If `nothing_is_missing` did that instead, the prover would
+// ask that the whole stream fit in a list, which isn't known.
 pub proof fn timetable_offers_all(request: Request, items: [Item], shown: [Entry], picks: [Size]) {
   require request.problem.is_everything(items), request.shows(shown, picks)
   claim request.offers_all_in(shown, picks)
